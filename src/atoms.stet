@@ -1,0 +1,34 @@
+// What a description says about each atom. A whole system and a single molecule are both a list of
+// these.
+
+pub data Atom {
+  name: Text,
+  element: Element,
+  residue_name: Text = "",
+  residue_number: Int = 0,
+  bonded: List<Size> = [],  // Positions in the same list, in rising order. Both ends list a bond.
+}
+
+// A chemical element, or one of the massless sites that force fields add.
+pub type Element { pub readonly number: Int } where 0 <= number < symbols.size
+
+// LP is a lone pair, and Du is a dummy atom.
+const symbols = list_words("""
+  H He Li Be B C N O F Ne Na Mg Al Si P S Cl Ar K Ca Sc Ti V Cr Mn Fe Co Ni Cu Zn Ga Ge As Se Br Kr
+  Rb Sr Y Zr Nb Mo Tc Ru Rh Pd Ag Cd In Sn Sb Te I Xe Cs Ba La Ce Pr Nd Pm Sm Eu Gd Tb Dy Ho Er Tm
+  Yb Lu Hf Ta W Re Os Ir Pt Au Hg Tl Pb Bi Po At Rn Fr Ra Ac Th Pa U Np Pu Am Cm Bk Cf Es Fm Md No
+  Lr Rf Db Sg Bh Hs Mt Ds Rg Cn Nh Fl Mc Lv Ts Og LP Du
+  """)
+
+fn list_words(text: Str) -> List<Text> { text.words().map(word => copy word) }
+
+// Case matters, so that a force field's carbon types "ca" and "CA" are never taken for calcium.
+pub fn Element.from_symbol(symbol: Str) -> Element? {
+  Element { number: try symbols.find_where(known => known == symbol) }
+}
+
+pub fn Element.symbol(self) -> Str { symbols[@number] }
+
+expect symbols.size == 118 + 2
+expect Element.from_symbol("Ca")?.symbol() == "Ca"
+expect Element.from_symbol("CA") is none

@@ -1,0 +1,49 @@
+const sample = """
+  # Ids needn't count from 1, and a bond may be listed twice.
+  @<TRIPOS>MOLECULE
+
+   4 4 2
+  SMALL
+  USER_CHARGES
+
+  @<TRIPOS>ATOM
+   30 OW   0.0  0.0 0.0 O.3   7 HOH -0.8
+   10 HW1  0.9  0.0 0.0 H.spc 7 HOH  0.4
+   20 HW2 -0.3  0.9 0.0 H     7 HOH  0.4
+   40 CL   5    5   5   Cl
+  @<TRIPOS>BOND
+   1 30 20 1
+   2 10 30 1
+   3 30 10 1
+   4 40 30 nc
+  @<TRIPOS>SUBSTRUCTURE
+   7 HOH 30
+  """
+
+test "atoms are read in the order of their lines" {
+  parsed = parse(sample.replace("\n", each("\n", "\r\n")))
+  expect parsed.map(
+    atom => "{atom.name} {atom.element.symbol()} {atom.residue_name} {atom.residue_number}"
+  ) == ["OW O HOH 7", "HW1 H HOH 7", "HW2 H HOH 7", "CL Cl  0"]
+  expect parsed.map(atom => "{atom.bonded}") == ["[1, 2]", "[0]", "[0]", "[]"]
+}
+
+fn parse_edited(before: Str, after: Str) -> List<Atom> { parse(sample.replace(before, after)) }
+
+test "a mistake is reported with its line" {
+  expect parse("ATOM 1 N") fails :bad_line(1, :no_molecule)
+  expect parse_edited(" 4 4 2", "four") fails :bad_line(4, :bad_counts)
+  expect parse_edited("0.9  0.0 0.0", "0.9 0.0") fails :bad_line(10, :bad_atom)
+  expect parse_edited("O.3", "ow") fails :bad_line(9, :unknown_element)
+  expect parse_edited("40 CL", "10 CL") fails :bad_line(12, :repeated_id)
+  expect parse_edited("1 30 20 1", "1 30 20") fails :bad_line(14, :bad_bond)
+  expect parse_edited("1 30 20", "1 30 21") fails :bad_line(14, :unknown_atom)
+  expect parse_edited("1 30 20", "1 30 30") fails :bad_line(14, :self_bond)
+  expect parse_edited("SUBSTRUCTURE", "MOLECULE") fails :bad_line(18, :second_molecule)
+}
+
+test "a file that was cut short is refused" {
+  expect parse("") fails :no_atoms
+  expect parse(sample.cut_text(" 40 CL").0) fails :wrong_count("atoms", 4, 3)
+  expect parse(sample.cut_text(" 4 40 30").0) fails :wrong_count("bonds", 4, 3)
+}
