@@ -1,3 +1,4 @@
+import random
 import ./atoms { Atom, Element }
 
 // Builds atoms from a line such as "O H1 H2: O-H1 O-H2". A name is its element and then digits, and
@@ -23,4 +24,66 @@ pub fn add_bond(edit system: [Atom], first: Size, second: Size) {
     system[atom].bonded.push_unique(other)
     system[atom].bonded.sort()
   }
+}
+
+// Lists the same atoms in another order: the result's atom i is `system[order[i]]`. Atoms that
+// `order` leaves out are dropped, with their bonds.
+pub fn reordered(system: [Atom], order: [Size]) -> List<Atom> {
+  var new_position = Map<Size, Size>()
+  for position, atom in order { new_position[atom] = position }
+  order.map(atom => Atom {
+    ..system[atom],
+    bonded: system[atom].bonded.filter_map(other => new_position.get(other)).sorted(),
+  })
+}
+
+pub fn random_order(edit rng: random.Rng, size: Size) -> List<Size> {
+  var order: List<Size> = List.filled_by(size, atom => atom)
+  rng.shuffle(edit order)
+  order
+}
+
+// Mostly carbons, with few names, so that symmetry and misleading names are common.
+pub fn random_atoms(edit rng: random.Rng, size: Size, bonds: Size) -> List<Atom> {
+  names = ["C1", "C2", "C3", "C4", "C5", "N1"]
+  var made = List<Atom>()
+  for _ in 0..size { made.append(sketch(names[rng.below(names.size)])) }
+  for _ in 0..bonds {
+    (first, second) = (rng.below(size), rng.below(size))
+    if first != second { add_bond(edit made, first, second) }
+  }
+
+  made
+}
+
+// The spec's rule for a match, put plainly. `source_of` may cover just the first target atoms.
+pub fn preserves_structure(target: [Atom], source: [Atom], source_of: [Size]) -> Bool {
+  for a, from_a in source_of {
+    if target[a].element != source[from_a].element { return false }
+    for b, from_b in source_of[..a] {
+      if from_a == from_b { return false }
+      if target[a].bonded.has(b) != source[from_a].bonded.has(from_b) { return false }
+    }
+  }
+
+  true
+}
+
+// Every way to give the target's atoms source atoms, found by trying them all.
+pub fn all_matches(target: [Atom], source: [Atom]) -> List<List<Size>> {
+  var matches: List<List<Size>> = [[]]
+  for _ in target {
+    var longer = List<List<Size>>()
+    for start in matches {
+      for next in 0..source.size {
+        var extended = copy start
+        extended.push(next)
+        if preserves_structure(target, source, extended) { longer.push(extended) }
+      }
+    }
+
+    matches = longer
+  }
+
+  matches
 }

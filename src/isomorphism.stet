@@ -1,0 +1,69 @@
+// Matches the atoms of two molecules, by refining, choosing where that leaves a choice, and going
+// back on a choice that leads nowhere.
+import ./atoms { Atom }
+import ./partition { Partition }
+
+// Returns the source atom for each target atom, or none if no match preserves elements and bonds.
+// Names never decide whether there's a match. They only choose among interchangeable atoms.
+pub fn find(target: [Atom], source: [Atom]) -> List<Size>? {
+  var cells = try Partition.of(target, source)
+  everything: List<Size> = List.filled_by(target.size, atom => atom)
+  if not settle(edit cells, everything) { return none }
+  everything.map(atom => cells.candidates(atom)[0])
+}
+
+// Leaves each of these target atoms with one candidate, or returns false if that can't be done.
+//
+// It never goes back into a region that it has finished. Regions have no bonds between them, so if
+// one fits in two places, those places are alike, and what's left is the same either way. Without
+// that, a mismatch would be found again for every way to turn a protein's methyl groups.
+fn settle(edit cells: Partition, target_atoms: [Size]) -> Bool {
+  // Atoms that can keep their names choose first, so that no other atom takes their namesakes.
+  for needs_namesake in [true, false] {
+    for atom in target_atoms {
+      if cells.is_settled(atom) or (needs_namesake and not has_namesake(cells, atom)) { continue }
+      if not settle_region(edit cells, atom) { return false }
+    }
+  }
+
+  true
+}
+
+fn settle_region(edit cells: Partition, atom: Size) -> Bool {
+  region = region_around(cells, atom)
+  checkpoint = cells.checkpoint()
+  for candidate in preferred_candidates(cells, atom) {
+    if cells.pair(atom, candidate) and settle(edit cells, region) { return true }
+    cells.undo(checkpoint)
+  }
+
+  false
+}
+
+// The unsettled target atoms that bonds lead to from `start` without passing a settled one.
+fn region_around(cells: Partition, start: Size) -> List<Size> {
+  var region: List<Size> = [start], seen = Set.of([start]), next = 0
+  while next < region.size {
+    for neighbor in cells.target[region[next]].bonded {
+      if not cells.is_settled(neighbor) and seen.add(neighbor) { region.push(neighbor) }
+    }
+
+    next += 1
+  }
+
+  region.sort()
+  region
+}
+
+fn has_namesake(cells: Partition, atom: Size) -> Bool {
+  cells.candidates(atom).any(candidate => cells.source[candidate].name == cells.target[atom].name)
+}
+
+// Orders the candidates: those of the same name first, then of the same residue, then as listed.
+fn preferred_candidates(cells: Partition, atom: Size) -> List<Size> {
+  wanted = cells.target[atom]
+  cells.candidates(atom).sorted_by(candidate => {
+    offered = cells.source[candidate]
+    (offered.name != wanted.name, offered.residue_number != wanted.residue_number, candidate)
+  })
+}
