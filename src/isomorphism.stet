@@ -1,5 +1,6 @@
 // Matches the atoms of two molecules, by refining, choosing where that leaves a choice, and going
 // back on a choice that leads nowhere.
+import graph
 import ./atoms { Atom }
 import ./partition { Partition }
 
@@ -10,6 +11,40 @@ pub fn find(target: [Atom], source: [Atom]) -> List<Size>? {
   everything: List<Size> = List.filled_by(target.size, atom => atom)
   if not settle(edit cells, everything) { return none }
   everything.map(atom => cells.candidates(atom)[0])
+}
+
+// Returns the sets of two or more atoms that could take each other's places in a match. Each set is
+// in rising order, and so are the sets. Sharing a cell isn't enough, since refining can't tell
+// some rings apart, so each exchange is shown by a match of the molecule with itself.
+pub fn interchangeable_sets(molecule: [Atom]) -> List<List<Size>> {
+  var cells = Partition.of(molecule, molecule) else panic("a molecule matches itself")
+
+  // Pin atoms to themselves until all are settled, and then release them in reverse. Most of the
+  // molecule is pinned during each search, which keeps the search to a few atoms.
+  var pinned = List<(Size, Size)>()
+  for atom in 0..molecule.size {
+    if cells.is_settled(atom) { continue }
+    pinned.push((atom, cells.checkpoint()))
+    if not cells.pair(atom, atom) { panic("an atom matches itself") }
+  }
+
+  var sets = graph.UnionFind.new()
+  for (atom, checkpoint) in reverse pinned {
+    cells.undo(checkpoint)
+    region = region_around(cells, atom)
+    for candidate in cells.candidates(atom).sorted() {
+      if sets.find(candidate) == sets.find(atom) { continue }
+      if cells.pair(atom, candidate) and settle(edit cells, region) {
+        for moved in region { _ = sets.union(moved, cells.candidates(moved)[0]) }
+      }
+
+      cells.undo(checkpoint)
+    }
+  }
+
+  var members = Map<Size, List<Size>>()
+  for atom in 0..molecule.size { members.get_or_insert(sets.find(atom), []).push(atom) }
+  members.values().filter(set => set.size > 1)
 }
 
 // Leaves each of these target atoms with one candidate, or returns false if that can't be done.

@@ -79,3 +79,33 @@ test "a late mismatch isn't tried again for each of 2^200 earlier choices" {
   expect find(with_tail(wheel([6]), 200), with_tail(wheel([3, 3]), 200)) is none
   expect find(with_tail(wheel([6, 3]), 200), with_tail(wheel([3, 6]), 200)) is not none
 }
+
+fn interchangeable_names(line: Str) -> Text {
+  molecule = sketch(line)
+  interchangeable_sets(molecule)
+    .map(set => set.map(atom => molecule[atom].name).join("="))
+    .join(" ")
+}
+
+test interchangeable_names {
+  "Na"                                 => ""
+  "C O H1 H2 H3 H4: H1-C-H2 H3-C-O-H4" => "H1=H2=H3"
+  "O C1 C2 C3 C4 C5 C6: O-C1-C2-C3-C4-C5-C6-C1" => "C2=C6 C3=C5"
+}
+
+test "atoms are interchangeable exactly when some match exchanges them" (seed: u64) {
+  var rng = random.new(seed)
+  molecule = random_atoms(edit rng, 1 + rng.below(6), rng.below(9))
+  sets = interchangeable_sets(molecule)
+  matches = all_matches(molecule, molecule)
+  for a in 0..molecule.size {
+    for b in 0..molecule.size {
+      expect (a == b or sets.any(set => set.has(a) and set.has(b)))
+        == matches.any(found => found[a] == b)
+    }
+  }
+}
+
+test "atoms that only look alike aren't interchangeable" {
+  expect interchangeable_sets(wheel([3, 4, 3])) == [[1, 2, 3, 8, 9, 10], [4, 5, 6, 7]]
+}
