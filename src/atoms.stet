@@ -9,6 +9,13 @@ pub data Atom {
   bonded: List<Size> = [],  // Positions in the same list, in rising order. Both ends list a bond.
 }
 
+// The source atoms that the user asked to leave out, even of molecules that are kept.
+pub data Omissions { elements: List<Element> = [], names: List<Text> = [] }
+
+pub fn Omissions.cover(self, atom: Atom) -> Bool {
+  @elements.has(atom.element) or @names.has(atom.name)
+}
+
 // A chemical element, or one of the massless sites that force fields add.
 pub type Element { pub readonly number: Int } where 0 <= number < symbols.size
 

@@ -87,3 +87,17 @@ pub fn all_matches(target: [Atom], source: [Atom]) -> List<List<Size>> {
 
   matches
 }
+
+// Lists molecules one after another, as a system.
+pub fn joined(parts: [List<Atom>]) -> List<Atom> {
+  var system = List<Atom>()
+  for part in parts {
+    first = system.size
+    system.append(part.map(atom => Atom {
+      ..atom,
+      bonded: atom.bonded.map(other => first + other),
+    }))
+  }
+
+  system
+}

@@ -1,6 +1,6 @@
 // Divides a system into molecules. Copies that are written alike share a template, so that the
 // work of matching is done once for all of them.
-import ./atoms { Atom }
+import ./atoms { Atom, Omissions }
 
 pub data Inventory { molecules: List<Molecule>, templates: List<Template> }
 
@@ -14,11 +14,10 @@ pub data Molecule {
 // A molecule on its own, with its atoms and residues counted from 0.
 pub data Template { atoms: List<Atom> }
 
-// Lists the molecules in the order of their first atoms, as if the atoms for which `is_omitted`
-// holds weren't there.
-pub fn take_inventory(system: [Atom], is_omitted: fn(Atom) -> Bool) -> Inventory {
+// Lists the molecules in the order of their first atoms, as if the omitted atoms weren't there.
+pub fn take_inventory(system: [Atom], omissions: Omissions = Omissions {}) -> Inventory {
   var molecules = List<Molecule>(), templates = Map<Template, Size>()
-  var is_taken = system.map(atom => is_omitted(atom))
+  var is_taken = system.map(atom => omissions.cover(atom))
   for first in 0..system.size {
     if is_taken[first] { continue }
     members = take_connected(system, first, edit is_taken)
@@ -68,6 +67,15 @@ pub fn Template.sequence(self) -> Text {
   residues.sort()
   residues.dedup()
   residues.map(residue => residue.1).join("-")
+}
+
+// Names a molecule for a reader, as in "HOH (H2O)". A polymer is named by its two ends.
+pub fn Template.title(self) -> Text {
+  names = @sequence()
+  residues = names.split('-').list()
+  if names.is_empty() { return @formula() }
+  if residues.size <= 3 { return "{names} ({@formula()})" }
+  "{residues[0]}-...-{residues[residues.size - 1]} ({@formula()})"
 }
 
 // The formula in Hill order: carbon and then hydrogen if there's carbon, and the rest by alphabet.

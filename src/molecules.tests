@@ -1,8 +1,8 @@
 import random
-import ./helpers { random_atoms, random_order, reordered, sketch }
+import ./helpers { element_of, random_atoms, random_order, reordered, sketch }
 
 test "a molecule's atoms needn't be next to each other" {
-  inventory = take_inventory(sketch("O1 Na O2 H1 H2: O1-H2 O2-H1"), _ => false)
+  inventory = take_inventory(sketch("O1 Na O2 H1 H2: O1-H2 O2-H1"))
   expect inventory.molecules.map(molecule => "{molecule.atoms}") == ["[0, 4]", "[1]", "[2, 3]"]
   expect inventory.templates[0].atoms == sketch("O1 H2: O1-H2")
 }
@@ -10,12 +10,13 @@ test "a molecule's atoms needn't be next to each other" {
 test "copies share a template, whatever their residue numbers" {
   var ions = sketch("Na Cl Na")
   ions[2].residue_number = 9
-  expect take_inventory(ions, _ => false).molecules.map(ion => (ion.template, ion.first_residue))
+  expect take_inventory(ions).molecules.map(ion => (ion.template, ion.first_residue))
     == [(0, 0), (1, 0), (0, 9)]
 }
 
 test "omitted atoms and their bonds are in no molecule" {
-  inventory = take_inventory(sketch("H1 C H2 O: H1-C-O-H2"), atom => atom.element.symbol() == "H")
+  inventory =
+    take_inventory(sketch("H1 C H2 O: H1-C-O-H2"), Omissions { elements: [element_of("H")] })
   expect inventory.molecules == [Molecule { atoms: [1, 3], template: 0, first_residue: 0 }]
   expect inventory.templates == [Template { atoms: sketch("C O: C-O") }]
 }
@@ -27,6 +28,10 @@ test "a template is described by its formula and residues" {
   var peptide = sketch("N C", "GLY") + sketch("N C", "ALA")
   for edit atom in peptide[..2] { atom.residue_number = 1 }
   expect Template { atoms: peptide }.sequence() == "ALA-GLY"
+  expect Template { atoms: peptide }.title() == "ALA-GLY (C2N2)"
+
+  for number, edit atom in peptide { atom.residue_number = number }
+  expect Template { atoms: peptide }.title() == "GLY-...-ALA (C2N2)"
 }
 
 test "a fingerprint doesn't depend on the order of the atoms" (seed: u64) {

@@ -1,0 +1,157 @@
+// Matches a whole target system to a source system.
+import ./atoms { Atom, Omissions }
+import ./isomorphism
+import ./molecules { Inventory, Template }
+import ./pairing { Choice, Label }
+
+pub data Match {
+  source_of: List<Size>,  // The source atom of each target atom
+  source: Inventory,
+  target: Inventory,
+  kinds: List<Kind>,
+  origins: List<Choice>,  // The source molecule of each target molecule
+}
+
+// The molecules of both systems that have the same elements and bonds.
+pub data Kind {
+  template: Size,  // That of the first copy in the source
+  sources: List<Size> = [],
+  targets: List<Size> = [],
+}
+
+// `atom` is the first atom of a target molecule that has no source.
+pub type Mismatch =
+  | unknown_molecule(atom: Size, title: Text, lookalike: Text?)
+  | too_few_copies(title: Text, wanted: Size, found: Size)
+
+pub fn Mismatch.message(self) -> Text {
+  match self {
+    :unknown_molecule(atom, title, lookalike) => {
+      hint = if lookalike is some(other) { ", not even {other}" } else { "" }
+      "no source molecule has the elements and bonds of {title} at target atom {atom + 1}{hint}"
+    }
+    :too_few_copies(title, wanted, found) =>
+      "the target has {wanted} copies of {title}, but the source has only {found}"
+  }
+}
+
+// Source molecules that the target doesn't need are omitted whole.
+pub fn find(target: [Atom], source: [Atom], omissions: Omissions) -> Match {
+  var found = Match {
+    source_of: [],
+    source: molecules.take_inventory(source, omissions),
+    target: molecules.take_inventory(target),
+    kinds: [],
+    origins: [],
+  }
+
+  found.kinds = sort_into_kinds(found.target, found.source)
+  found.origins = choose_origins(found.target, found.source, found.kinds)
+  found.source_of = assign_atoms(found.target, found.source, found.origins)
+  found
+}
+
+// The kinds that have been seen so far, in the order of their first copies in the source.
+type Catalog {
+  templates: [Template],
+  kinds: List<Kind> = [],
+  by_fingerprint: Map<u64, List<Size>> = Map(),
+}
+
+fn Catalog.look_up(self, template: Template) -> Size? {
+  (try @by_fingerprint.get(template.fingerprint())).first_where(kind => {
+    isomorphism.find(template.atoms, @templates[@kinds[kind].template].atoms) is not none
+  })
+}
+
+fn Catalog.add(edit self, template: Size) -> Size {
+  if @look_up(@templates[template]) is some(kind) { return kind }
+  @by_fingerprint.get_or_insert(@templates[template].fingerprint(), []).push(@kinds.size)
+  @kinds.push(Kind { template })
+  @kinds.size - 1
+}
+
+fn sort_into_kinds(target: Inventory, source: Inventory) -> List<Kind> {
+  var catalog = Catalog { templates: source.templates }, source_kinds = List<Size>()
+  for template in 0..source.templates.size { source_kinds.push(catalog.add(template)) }
+  target_kinds = target.templates.map(template => catalog.look_up(template))
+
+  var kinds = take catalog.kinds
+  for index, molecule in source.molecules {
+    kinds[source_kinds[molecule.template]].sources.push(index)
+  }
+
+  for index, molecule in target.molecules {
+    kind = target_kinds[molecule.template] else {
+      template = target.templates[molecule.template]
+      fail Mismatch.unknown_molecule(
+        molecule.atoms[0],
+        template.title(),
+        lookalike(template, source),
+      )
+    }
+
+    kinds[kind].targets.push(index)
+  }
+
+  kinds
+}
+
+// The source molecule that was probably meant. Its formula shows the user what there is to omit.
+fn lookalike(wanted: Template, source: Inventory) -> Text? {
+  (sequence, formula) = (wanted.sequence(), wanted.formula())
+  source.templates
+    .first_where(offered => offered.sequence() == sequence or offered.formula() == formula)
+    ?.title()
+}
+
+fn choose_origins(target: Inventory, source: Inventory, kinds: [Kind]) -> List<Choice> {
+  target_sequences = target.templates.map(template => template.sequence())
+  source_sequences = source.templates.map(template => template.sequence())
+
+  var origins = List<Choice?>.filled(target.molecules.size, none)
+  for kind in kinds {
+    if kind.targets.is_empty() { continue }
+    if kind.targets.size > kind.sources.size {
+      title = source.templates[kind.template].title()
+      fail Mismatch.too_few_copies(title, kind.targets.size, kind.sources.size)
+    }
+
+    choices = pairing.pair_copies(
+      labels(target, target_sequences, kind.targets),
+      labels(source, source_sequences, kind.sources),
+    )
+
+    for position, choice in choices {
+      origins[kind.targets[position]] = Choice { ..choice, source: kind.sources[choice.source] }
+    }
+  }
+
+  origins.map(origin => origin else panic("every target molecule has a kind"))
+}
+
+fn labels(inventory: Inventory, sequences: [Text], copies: [Size]) -> List<Label> {
+  copies.map(index => {
+    molecule = inventory.molecules[index]
+    Label { sequence: sequences[molecule.template], first_residue: molecule.first_residue }
+  })
+}
+
+// Each pair of templates is matched once, so copies that are written alike get the same choices.
+fn assign_atoms(target: Inventory, source: Inventory, origins: [Choice]) -> List<Size> {
+  var source_of = List<Size>.filled(target.molecules.sum(molecule => molecule.atoms.size), 0)
+  var known = Map<(Size, Size), List<Size>>()
+  for index, molecule in target.molecules {
+    origin = source.molecules[origins[index].source]
+    order = known.get_or_insert_by((molecule.template, origin.template), () => {
+      isomorphism.find(
+        target.templates[molecule.template].atoms,
+        source.templates[origin.template].atoms,
+      ) else panic("molecules of one kind match")
+    })
+
+    for position, atom in molecule.atoms { source_of[atom] = origin.atoms[order[position]] }
+  }
+
+  source_of
+}

@@ -1,0 +1,81 @@
+import random
+import ./helpers {
+  all_matches, element_of, joined, preserves_structure, random_atoms, random_order, reordered,
+  sketch,
+}
+
+fn water() -> List<Atom> { sketch("O H1 H2: H1-O-H2", "HOH") }
+fn methanol() -> List<Atom> { sketch("C O H1 H2 H3 H4: H1-C-H2 H3-C-O-H4", "MOH") }
+
+test "molecules move, and those that the target lacks are omitted" {
+  source = joined([water(), methanol(), water(), sketch("Na")])
+  target = sketch("Na H9 O C H1 H2 H3: H9-O-C-H1 H2-C-H3")
+  found = find(target, source, Omissions {})
+  expect found.source_of == [12, 8, 4, 3, 5, 6, 7]
+  expect found.kinds.map(kind => (kind.sources.size, kind.targets.size)) == [(2, 0), (1, 1), (1, 1)]
+}
+
+test "copies that are written differently are one kind" {
+  source = joined([water(), sketch("H1 H2 O: H1-O-H2", "WAT")])
+  found = find(joined([water(), water()]), source, Omissions {})
+  expect found.source_of == [0, 1, 2, 5, 3, 4]
+  expect found.kinds.size == 1
+}
+
+test "part of a molecule is omitted only on request" {
+  target = sketch("O C: C-O", "MOH")
+  expect find(target, methanol(), Omissions {}) fails :unknown_molecule(
+    0,
+    "MOH (CO)",
+    some("MOH (CH4O)"),
+  )
+  expect find(target, methanol(), Omissions { elements: [element_of("H")] }).source_of == [1, 0]
+  expect find(sketch("H4 O C: C-O-H4"), methanol(), Omissions {
+    names: ["H1", "H2", "H3"],
+  }).source_of == [5, 1, 0]
+}
+
+test "a source molecule isn't used twice" {
+  expect find(joined([water(), water()]), water(), Omissions {}) fails :too_few_copies(
+    "HOH (H2O)",
+    2,
+    1,
+  )
+}
+
+// Whether no bond leads from a used source atom to an unused one.
+fn keeps_molecules_whole(source: [Atom], source_of: [Size]) -> Bool {
+  source_of.all(atom => source[atom].bonded.all(other => source_of.has(other)))
+}
+
+test "a match is found exactly when trying every assignment finds one" (seed: u64) {
+  var rng = random.new(seed)
+  source = random_atoms(edit rng, 1 + rng.below(6), rng.below(6))
+  target = random_atoms(edit rng, 1 + rng.below(4), rng.below(4))
+  possible =
+    all_matches(target, source).filter(source_of => keeps_molecules_whole(source, source_of))
+  found = find(target, source, Omissions {}) catch _ {
+    expect possible.is_empty()
+    return
+  }
+
+  expect possible.has(found.source_of)
+}
+
+test "a system matches some of its own molecules, with their atoms in any order" (seed: u64) {
+  var rng = random.new(seed), kept = List<List<Atom>>(), all = List<List<Atom>>()
+  for _ in 0..4 {
+    part = random_atoms(edit rng, 1 + rng.below(8), rng.below(10))
+    for _ in 0..3 {
+      all.push(part)
+      if rng.below(3) > 0 { kept.push(part) }
+    }
+  }
+
+  (whole, part) = (joined(all), joined(kept))
+  source = reordered(whole, random_order(edit rng, whole.size))
+  target = reordered(part, random_order(edit rng, part.size))
+  source_of = find(target, source, Omissions {}).source_of
+  expect source_of.size == target.size
+  expect preserves_structure(target, source, source_of) and keeps_molecules_whole(source, source_of)
+}
