@@ -1,5 +1,6 @@
 // Matches a whole target system to a source system.
 import ./atoms { Atom, Omissions }
+import ./faithful
 import ./isomorphism
 import ./molecules { Inventory, Template }
 import ./pairing { Choice, Label }
@@ -37,6 +38,16 @@ pub fn Mismatch.message(self) -> Text {
 
 // Source molecules that the target doesn't need are omitted whole.
 pub fn find(target: [Atom], source: [Atom], omissions: Omissions) -> Match {
+  claim if succeeds {
+    faithful.preserves_elements(target, source, result.source_of)
+  }
+
+  claim if succeeds { faithful.uses_no_atom_twice(result.source_of) }
+  claim if succeeds { faithful.preserves_bonds(target, source, result.source_of) }
+  claim if succeeds {
+    faithful.keeps_molecules_whole(source, result.source_of, omissions)
+  }
+
   var found = Match {
     source_of: [],
     source: molecules.take_inventory(source, omissions),
@@ -48,6 +59,10 @@ pub fn find(target: [Atom], source: [Atom], omissions: Omissions) -> Match {
   found.kinds = sort_into_kinds(found.target, found.source)
   found.origins = choose_origins(found.target, found.source, found.kinds)
   found.source_of = assign_atoms(found.target, found.source, found.origins)
+  if not faithful.check(target, source, found.source_of, omissions) {
+    panic("the search returned a match that doesn't preserve elements and bonds")
+  }
+
   found
 }
 

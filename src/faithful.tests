@@ -1,0 +1,21 @@
+import ./atoms { Element }
+import ./helpers { element_of, sketch }
+
+fn accepts(target: Str, source_of: [Size], omitted: [Element] = []) -> Bool {
+  check(sketch(target), sketch("C1 C2 O Na: C1-C2-O"), source_of, Omissions { elements: omitted })
+}
+
+test "a right match passes" {
+  expect accepts("O C1 C2: O-C1-C2", [2, 1, 0])
+  expect accepts("C1 C2: C1-C2", [1, 0], [element_of("O")])
+}
+
+test "each way to be wrong is caught" {
+  expect not accepts("K", [3])
+  expect not accepts("Na", [])
+  expect not accepts("Na", [4])
+  expect not accepts("Na1 Na2", [3, 3])
+  expect not accepts("C1 C2 O: C1-C2-O-C1", [0, 1, 2])
+  expect not accepts("C1 C2 O: C1-C2", [0, 1, 2])
+  expect not accepts("C1 C2: C1-C2", [0, 1])
+}
