@@ -36,6 +36,15 @@ pub fn Element.from_symbol(symbol: Str) -> Element? {
 
 pub fn Element.symbol(self) -> Str { symbols[@number] }
 
+pub Element is Shown {
+  fn text(self) -> Text { @symbol() }
+}
+
+pub Element is FromText {
+  misfit = "must be an element's symbol, such as H or Cl"
+  fn read(text: Str) -> Element? { Element.from_symbol(text) }
+}
+
 expect symbols.size == 118 + 2
 expect Element.from_symbol("Ca")?.symbol() == "Ca"
 expect Element.from_symbol("CA") is none

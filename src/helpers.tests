@@ -101,3 +101,18 @@ pub fn joined(parts: [List<Atom>]) -> List<Atom> {
 
   system
 }
+
+pub fn as_mol2(system: [Atom]) -> Text {
+  var atom_lines = "", bond_lines = "", bonds = 0
+  for index, atom in system {
+    atom_lines.add(
+      "{index + 1} {atom.name} 0 0 0 {atom.element} {atom.residue_number} {atom.residue_name}\n"
+    )
+    for other in atom.bonded.filter(other => other > index) {
+      bonds += 1
+      bond_lines.add("{bonds} {index + 1} {other + 1} 1\n")
+    }
+  }
+
+  "@<TRIPOS>MOLECULE\ntest\n{system.size} {bonds}\n@<TRIPOS>ATOM\n{atom_lines}@<TRIPOS>BOND\n{bond_lines}"
+}
