@@ -1,0 +1,71 @@
+import random
+import ./helpers { random_order }
+
+fn plain_copy(source_of: [Size], input: [u8]) -> List<u8> {
+  source_of.flat_map(origin => copy input[4 * origin..4 * origin + 4])
+}
+
+type Layout { source_of: List<Size> = [], molecule_of: List<Size> = [], source_atoms: Size = 0 }
+
+// Adds a run of `copies` molecules of `size` atoms, of which `order` lists the retained ones.
+fn Layout.add(edit self, size: Size, order: [Size], copies: Size) {
+  for _ in 0..copies {
+    for atom in order {
+      @source_of.push(@source_atoms + atom)
+      @molecule_of.push(@source_atoms)
+    }
+
+    @source_atoms += size
+  }
+}
+
+fn Layout.plan(self) -> Plan { Plan.compile(@source_of, @molecule_of, @source_atoms) }
+
+fn Layout.expect_plain_copy(self, edit rng: random.Rng) {
+  input = List.filled_by(4 * @source_atoms + slack_bytes, _ => u8(rng.below(256)))
+  var output = List.filled(4 * @source_of.size + slack_bytes, u8(0xee))
+  @plan().apply(input, edit output)
+  expect output[..4 * @source_of.size] == plain_copy(@source_of, input)
+}
+
+test "repeated molecules come out as from a plain indexed copy" (seed: u64) {
+  var rng = random.new(seed), layout = Layout {}
+  for _ in 0..5 {
+    size = 1 + rng.below(if rng.below(2) == 0 { 5 } else { 40 })
+    layout.add(size, random_order(edit rng, size)[rng.below(size + 1)..], rng.below(20))
+  }
+
+  layout.expect_plain_copy(edit rng)
+
+  layout.source_of.reverse()
+  layout.molecule_of.reverse()
+  layout.expect_plain_copy(edit rng)
+}
+
+test "scattered molecules come out as from a plain indexed copy" (seed: u64) {
+  var rng = random.new(seed)
+  source_atoms = 1 + rng.below(100)
+  source_of = copy random_order(edit rng, source_atoms)[rng.below(source_atoms)..]
+  molecules = 1 + rng.below(4)
+  layout = Layout { source_of, molecule_of: source_of.map(_ => rng.below(molecules)), source_atoms }
+  layout.expect_plain_copy(edit rng)
+}
+
+test "each kind of molecule has one shuffle, however its copies are spread" {
+  var layout = Layout {}
+  for _ in 0..2 {
+    layout.add(4, [2, 0, 1], 50)
+    layout.add(12, [11, 0, 1, 2, 3, 4, 5, 6, 7, 8], 20)
+    layout.add(3, [], 7)
+  }
+
+  plan = layout.plan()
+  expect plan.shuffles.map(shuffle => shuffle.steps.size) == [1, 3]
+  expect plan.runs.map(run => run.copies) == [50, 20, 50, 20]
+}
+
+test "the plan's own check notices a wrong lane" {
+  var plan = Plan.compile([2, 0, 1], [0, 0, 0], 3)
+  plan.shuffles[0].steps[0].picks[1] = each(keep_lane, 1, 3)
+  expect not plan.moves_exactly([2, 0, 1])
+}
