@@ -32,7 +32,8 @@ test "repeated molecules come out as from a plain indexed copy" (seed: u64) {
   var rng = random.new(seed), layout = Layout {}
   for _ in 0..5 {
     size = 1 + rng.below(if rng.below(2) == 0 { 5 } else { 40 })
-    layout.add(size, random_order(edit rng, size)[rng.below(size + 1)..], rng.below(20))
+    copies = rng.below(if rng.below(2) == 0 { 20 } else { 3 * batch_atoms / size })
+    layout.add(size, random_order(edit rng, size)[rng.below(size + 1)..], copies)
   }
 
   layout.expect_plain_copy(edit rng)
@@ -61,7 +62,16 @@ test "each kind of molecule has one shuffle, however its copies are spread" {
 
   plan = layout.plan()
   expect plan.shuffles.map(shuffle => shuffle.steps.size) == [1, 3]
-  expect plan.runs.map(run => run.copies) == [50, 20, 50, 20]
+  expect plan.runs.map(run => run.repeats) == [50, 20, 50, 20]
+}
+
+test "a long run of waters is moved in batches, two to a step" {
+  var layout = Layout {}
+  layout.add(4, [2, 0, 1], 1000)  // The fourth site is omitted.
+
+  plan = layout.plan()
+  expect plan.runs.map(run => (run.repeats, plan.shuffles[run.shuffle].steps.size))
+    == [(11, 43), (54, 1)]
 }
 
 test "the plan's own check notices a wrong lane" {
