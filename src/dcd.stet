@@ -1,0 +1,160 @@
+// The DCD recording format. A file is a series of records, each with its size in bytes before and
+// after it. The header has three: the settings, the title and the number of atoms. Each frame then
+// has the unit cell if the settings say so, and a record for each axis with a coordinate per atom.
+import ./shuffle { Plan, coordinate_bytes }
+
+pub type Error =
+  | not_dcd
+  | damaged_header
+  | unsupported(feature: Text)
+  | partial_frame(whole_frames: Size)
+  | missing_frames(declared: Int, found: Size)
+  | damaged_frame(index: Size)
+
+pub fn Error.message(self) -> Text {
+  match self {
+    :not_dcd => "it isn't a DCD recording"
+    :damaged_header => "its header is damaged"
+    :unsupported(feature) => "recordings with {feature} aren't supported"
+    :partial_frame(whole_frames) => "it ends partway through frame {whole_frames + 1}"
+    :missing_frames(declared, found) => "it declares {declared} frames, but has only {found}"
+    :damaged_frame(index) => "frame {index + 1} is damaged"
+  }
+}
+
+const marker_bytes = 4
+const settings_bytes = 84
+const cell_bytes = 48
+
+// Offsets in the file
+const frame_count_at = 8
+const fixed_atoms_at = 40
+const has_cell_at = 48
+const has_fourth_axis_at = 52
+const has_charges_at = 56
+const charmm_version_at = 84
+const title_at = settings_bytes + 2 * marker_bytes
+
+// How much of a file `header_size` needs.
+pub const opening_bytes = title_at + marker_bytes
+
+pub type ByteOrder = little | big
+
+fn ByteOrder.load(self, bytes: [u8], at: Size) -> u32 {
+  if self is :little { bytes.load_le32(at) } else { bytes.load_be32(at) }
+}
+
+fn ByteOrder.store(self, edit bytes: [u8], at: Size, number: u32) {
+  if self is :little { bytes.store_le32(at, number) } else { bytes.store_be32(at, number) }
+}
+
+// Whether a record of `size` bytes starts at `at`, counting from its first marker.
+fn ByteOrder.has_record(self, bytes: [u8], at: Size, size: Size) -> Bool {
+  @load(bytes, at) == size and @load(bytes, at + marker_bytes + size) == size
+}
+
+// An axis's size has to fit in a marker, which is signed.
+pub type AtomCount = Int where 0 < it < 1 << 29
+
+// The shape of every frame of a recording.
+pub data Layout { order: ByteOrder, has_cell: Bool, atoms: AtomCount }
+
+pub fn Layout.frame_bytes(self) -> Size { @axis_at(3) }
+
+fn Layout.axis_bytes(self) -> Size { @atoms * coordinate_bytes }
+
+// Where an axis's first marker is in a frame.
+fn Layout.axis_at(self, axis: Int) -> Size {
+  cell = if @has_cell { cell_bytes + 2 * marker_bytes } else { 0 }
+  cell + axis * (@axis_bytes() + 2 * marker_bytes)
+}
+
+pub type Header {
+  pub readonly bytes: List<u8>,
+  pub readonly layout: Layout,
+  pub readonly frames: Size,
+}
+
+fn byte_order(opening: [u8]) -> ByteOrder {
+  if opening.size < opening_bytes or not opening[marker_bytes..].starts_with("CORD") {
+    fail Error.not_dcd
+  }
+
+  ByteOrder.all.first_where(order => order.has_record(opening, 0, settings_bytes))
+    else fail Error.not_dcd
+}
+
+pub fn header_size(opening: [u8], file_size: Size) -> Size {
+  title_bytes = Int(byte_order(opening).load(opening, title_at))
+  size = title_at + (title_bytes + 2 * marker_bytes) + (4 + 2 * marker_bytes)
+  if size > file_size { fail Error.damaged_header }
+  size
+}
+
+// `bytes` is the start of the file, as far as `header_size` said.
+pub fn Header.parse(take bytes: List<u8>, file_size: Size) -> Header {
+  order = byte_order(bytes)
+  if header_size(bytes, file_size) != bytes.size { fail Error.damaged_header }
+
+  atoms_at = bytes.size - (4 + 2 * marker_bytes)
+  if not order.has_record(bytes, title_at, atoms_at - title_at - 2 * marker_bytes)
+      or not order.has_record(bytes, atoms_at, 4) {
+    fail Error.damaged_header
+  }
+
+  atoms = AtomCount.of(order.load(bytes, atoms_at + marker_bytes)) else fail Error.damaged_header
+
+  // X-PLOR's files have no version and no flags, and part of their time step is where a flag goes.
+  has_flags = order.load(bytes, charmm_version_at) != 0
+  if order.load(bytes, fixed_atoms_at) != 0 { fail Error.unsupported("fixed atoms") }
+  if has_flags and order.load(bytes, has_fourth_axis_at) != 0 {
+    fail Error.unsupported("a fourth axis")
+  }
+
+  if has_flags and order.load(bytes, has_charges_at) != 0 { fail Error.unsupported("charges") }
+
+  layout = Layout { order, has_cell: has_flags and order.load(bytes, has_cell_at) != 0, atoms }
+  frames = count_frames(file_size - bytes.size, layout, order.load(bytes, frame_count_at))
+  Header { bytes, layout, frames }
+}
+
+// Some programs never update the header's count, so only one that's too high is a sign of damage.
+fn count_frames(body_bytes: Size, layout: Layout, declared: Int) -> Size {
+  frames = body_bytes / layout.frame_bytes()
+  if body_bytes % layout.frame_bytes() != 0 { fail Error.partial_frame(frames) }
+  if frames < declared { fail Error.missing_frames(declared, frames) }
+  if frames > i32.max_value() {
+    fail Error.unsupported("more frames than a header can count")
+  }
+
+  frames
+}
+
+// The header of the converted recording. Only its counts of atoms and frames differ.
+pub fn Header.with_atoms(self, atoms: AtomCount) -> Header {
+  var bytes = @bytes
+  @layout.order.store(edit bytes, frame_count_at, u32(@frames))
+  @layout.order.store(edit bytes, @bytes.size - 4 - marker_bytes, u32(atoms))
+  Header { bytes, layout: Layout { ..@layout, atoms }, frames: @frames }
+}
+
+pub fn Layout.is_intact(self, frame: [u8]) -> Bool {
+  if @has_cell and not @order.has_record(frame, 0, cell_bytes) { return false }
+  [0, 1, 2].all(axis => @order.has_record(frame, @axis_at(axis), @axis_bytes()))
+}
+
+// Both buffers start with a frame, and go on for at least the slack that the plan needs.
+pub fn Layout.convert_frame(self, plan: Plan, input: [u8], edit output: [u8]) {
+  require plan.source_atoms == @atoms
+
+  converted = Layout { ..self, atoms: plan.target_atoms }
+  output[..@axis_at(0)].copy_from(input[..@axis_at(0)])
+  for axis in 0..3 {
+    start = converted.axis_at(axis) + marker_bytes
+    plan.apply(input[@axis_at(axis) + marker_bytes..], edit output[start..])
+
+    // The markers come last, since the shuffles write past the coordinates.
+    @order.store(edit output, start - marker_bytes, u32(converted.axis_bytes()))
+    @order.store(edit output, start + converted.axis_bytes(), u32(converted.axis_bytes()))
+  }
+}

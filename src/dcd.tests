@@ -1,0 +1,61 @@
+import ./helpers { Dcd }
+import ./shuffle
+
+fn header_of(file: [u8]) -> Header {
+  Header.parse(copy file[..header_size(file.first_items(opening_bytes), file.size)], file.size)
+}
+
+fn sample() -> List<u8> { Dcd { frames: 2 }.of_atoms([0, 1, 2]) }
+
+fn sample_with(at: Size, number: u32) -> List<u8> {
+  var file = sample()
+  file.store_le32(at, number)
+  file
+}
+
+test "a header and a frame are converted, in either byte order, with a cell or without" {
+  dcd = Dcd { frames: 1, is_big_endian: each(false, true), has_cell: each(false, true) }
+  file = dcd.of_atoms([0, 1, 2, 3, 4])
+  header = header_of(file)
+  converted = header.with_atoms(3)
+
+  var frame = copy file[header.bytes.size..]
+  frame.grow_by(shuffle.slack_bytes, 0)
+  expect header.layout.is_intact(frame)
+
+  var output = List.filled(converted.layout.frame_bytes() + shuffle.slack_bytes, u8(0))
+  header.layout.convert_frame(Plan.compile([3, 4, 1], [0, 0, 0], 5), frame, edit output)
+  expect concat([converted.bytes, output[..converted.layout.frame_bytes()]])
+    == dcd.of_atoms([3, 4, 1])
+}
+
+test "a count of frames that's too low is corrected" {
+  expect sample().starts_with(header_of(sample_with(8, each(0, 1))).with_atoms(3).bytes)
+}
+
+test "an X-PLOR file's time step isn't taken for a flag" {
+  var file = Dcd { frames: 2, has_cell: false }.of_atoms([0])
+  file.store_le32(84, 0)
+  file.store_le64(44, F64(0.002).bits())
+  expect header_of(file).frames == 2
+}
+
+test "a file that's cut short anywhere is refused" {
+  for size in 0..sample().size { expect header_of(sample()[..size]) fails _ }
+
+  expect header_of(sample()[..sample().size - 1]) fails :partial_frame(1)
+  expect header_of(sample_with(8, 3)) fails :missing_frames(3, 2)
+}
+
+test "a header that can't be honored is refused" {
+  expect header_of(sample_with(each(0, 4, 88), 5)) fails :not_dcd
+  expect header_of(sample_with(each(92, 180, 184, 188, 192), 0xffff_ffff)) fails :damaged_header
+  expect header_of(sample_with(40, 1)) fails :unsupported("fixed atoms")
+  expect header_of(sample_with(52, 1)) fails :unsupported("a fourth axis")
+  expect header_of(sample_with(56, 1)) fails :unsupported("charges")
+}
+
+test "each of a frame's markers is checked" {
+  file = sample_with(196 + each(0, 52, 56, 72, 76, 92, 96, 112), 16)
+  expect not header_of(file).layout.is_intact(file[196..])
+}
