@@ -1,26 +1,34 @@
-// reorder SOURCE TARGET --table TABLE
+// reorder SOURCE TARGET --table TABLE [--in RECORDING --out CONVERTED]
 //
 // Reads the command line and the files, and turns failures into messages and exit codes.
 import cli
+import file_changes
 import io
 import system
 import ./atoms { Atom, Element, Omissions }
-import ./matching
+import ./dcd
+import ./matching { Match }
 import ./mol2
+import ./recording { Recording, Unreadable }
 import ./report { Report }
+import ./shuffle { Plan }
 
-// Matches the atoms of two MOL2 descriptions, and writes a table that explains the match.
+// Matches the atoms of two MOL2 descriptions, and converts a DCD recording from the source's atom
+// order to the target's.
 data Options {
   source: cli.File,
   target: cli.File,
-  table: cli.File,              // where to write the table
+  table: cli.File,              // where to write the table that explains the match
+  input: cli.File?,             // the recording to convert
+  out: cli.File?,               // where to write the converted recording
   omit_element: List<Element>,  // leave out the source's atoms of this element
   omit_atom: List<Text>,        // leave out the source's atoms of this name
-}
+} where (input is none) == (out is none), "--in and --out go together"
 
 Options is cli.Cli {
   source as "SOURCE",
   target as "TARGET",
+  input as "--in FILE",
   omit_element as "--omit-element SYMBOL",
   omit_atom as "--omit-atom NAME"
 }
@@ -46,7 +54,7 @@ fn report_error(exit_code: u8, message: Str) -> u8 {
 }
 
 fn run(options: Options) {
-  refuse_overwriting(options.table, [options.source, options.target])
+  refuse_overwriting(options) catch io.Error(e) { fail Failure.bad_input("{e}") }
   source = read_description(options.source)
   target = read_description(options.target)
   omissions = Omissions { elements: options.omit_element, names: options.omit_atom }
@@ -54,24 +62,60 @@ fn run(options: Options) {
 
   explanation = Report(target, source, found)
   {
-    io.save_with(options.table.path(), add => explanation.write_table(add))
+    // The table is begun first, so that a bad path shows before a long conversion, and is put in
+    // place last, so that it's never there without its recording.
+    io.save_with(options.table.path(), add => {
+      explanation.write_table(add)
+      if options.input is some(input) and options.out is some(out) {
+        convert(found, source.size, input, out, options.table)
+      }
+    })
+
     io.write_stdout(explanation.summary())
-  } catch e {
+  } catch io.Error(e) {
     fail Failure.write_failed("{e}")
   }
 }
 
-fn refuse_overwriting(output: cli.File, others: [cli.File]) {
-  for other in others {
-    // The first test sees hard links, and the second sees files that don't exist yet.
-    is_same = (io.is_same_file(output.path(), other.path())
-        or io.is_within(output.path(), other.path())) catch e {
-      fail Failure.bad_input("{e}")
+fn convert(found: Match, source_atoms: Size, input: cli.File, out: cli.File, table: cli.File) {
+  {
+    original = Recording.open(input.path())
+    atoms = original.header.layout.atoms
+    if atoms != source_atoms {
+      fail Failure.bad_input(
+        "{input.text()}: it has {atoms} atoms, but the source has {source_atoms}"
+      )
     }
 
-    if is_same {
-      fail Failure.bad_input("writing {output.text()} would overwrite {other.text()}")
+    plan = Plan.compile(found.source_of, found.molecule_of_target_atoms(), source_atoms)
+    file_changes.save_by_writer(out.path(), (edit writer) => {
+      original.convert(plan, edit writer)
+
+      // Two files can't be replaced at once. If the run ends between them, an earlier run's table
+      // mustn't be left to describe this run's recording.
+      writer.sync()
+      if io.exists(table.path()) { io.save(table.path(), "") }
+    })
+  } catch e {
+    match e {
+      dcd.Error(problem) => fail Failure.bad_input("{input.text()}: {problem.message()}")
+      Unreadable(problem) => fail Failure.bad_input("{problem.reason}")
+      else => fail e
     }
+  }
+}
+
+fn refuse_overwriting(options: Options) {
+  var in_use = [options.source, options.target] + [options.input].filter_map(file => file)
+  for output in [options.table] + [options.out].filter_map(file => file) {
+    for other in in_use {
+      // The first test sees hard links, and the second sees files that don't exist yet.
+      if io.is_same_file(output.path(), other.path()) or io.is_within(output.path(), other.path()) {
+        fail Failure.bad_input("writing {output.text()} would overwrite {other.text()}")
+      }
+    }
+
+    in_use.push(output)
   }
 }
 

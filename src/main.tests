@@ -1,12 +1,21 @@
 // These tests run the real main on a simulated machine.
-import server/scenarios { CommandResult, read_file, run_command, write_file }
-import ./helpers { as_mol2, joined, sketch }
+import server/scenarios { CommandResult, read_file, read_file_bytes, run_command, write_file }
+import ./helpers { Dcd, as_mol2, joined, sketch }
+
+const all_atoms: List<Size> = [0, 1, 2, 3, 4, 5, 6, 7, 8]
+const conversion = "source target --table table --in in --out out"
 
 fn with_tool(scene: fn()) {
   water = sketch("O H1 H2: H1-O-H2", "HOH")
   source = as_mol2(joined([water, sketch("C O H: C-O-H", "LIG"), water]))
   target = as_mol2(sketch("H9 O9 C9: H9-O9-C9", "LIG"))
-  scenarios.run(main, autostart: false, files: [("source", source), ("target", target)], scene)
+  original = Dcd { frames: 3 }.of_atoms(all_atoms)
+  scenarios.run(
+    main,
+    autostart: false,
+    files: [("source", source), ("target", target), ("in", original)],
+    scene,
+  )
 }
 
 fn refused(exit_code: u8, message: Str) -> CommandResult {
@@ -62,5 +71,50 @@ test "each mistake has its message and exit code" with scenarios {
       == refused(3, "\"no/table\": no such file or folder")
     expect run_command("source target --table table --omit-element h").stderr
       .contains("such as H or Cl")
+  })
+}
+
+test "a recording is converted" with scenarios {
+  with_tool(() => {
+    format = Dcd {
+      frames: each(0, 1, 3),
+      is_big_endian: each(false, true),
+      has_cell: each(false, true),
+    }
+
+    write_file("in", format.of_atoms(all_atoms))
+    expect run_command(conversion) == CommandResult { stdout: summary }
+    expect read_file_bytes("out") == format.of_atoms([5, 4, 3])
+    expect saved_pairs(3) == ["1<6", "2<5", "3<4"]
+  })
+}
+
+test "a bad recording leaves the earlier outputs as they were" with scenarios {
+  with_tool(() => {
+    write_file("out", "old recording")
+    write_file("table", "old table")
+    good = Dcd { frames: 3 }.of_atoms(all_atoms)
+
+    write_file("in", good[..good.size - 1])
+    expect run_command(conversion) == refused(2, "in: it ends partway through frame 3")
+    write_file("in", concat([good[..good.size - 1], "x"]))
+    expect run_command(conversion) == refused(2, "in: frame 3 is damaged")
+    write_file("in", Dcd { frames: 3 }.of_atoms([0, 1]))
+    expect run_command(conversion) == refused(2, "in: it has 2 atoms, but the source has 9")
+    write_file("in", "")
+    expect run_command(conversion) == refused(2, "in: it isn't a DCD recording")
+
+    expect read_file("out") == "old recording" and read_file("table") == "old table"
+  })
+}
+
+test "no output may be an input or the other output" with scenarios {
+  with_tool(() => {
+    other = each("source", "target", "in", "table")
+    expect run_command("source target --table table --in in --out ./{other}")
+      == refused(2, "writing ./{other} would overwrite {other}")
+    expect run_command("source target --table in --in in --out out")
+      == refused(2, "writing in would overwrite in")
+    expect run_command("source target --table table --in in").stderr.contains("go together")
   })
 }

@@ -13,6 +13,15 @@ pub data Match {
   origins: List<Choice>,  // The source molecule of each target molecule
 }
 
+pub fn Match.molecule_of_target_atoms(self) -> List<Size> {
+  var molecule_of = List<Size>.filled(@source_of.size, 0)
+  for index, molecule in @target.molecules {
+    for atom in molecule.atoms { molecule_of[atom] = index }
+  }
+
+  molecule_of
+}
+
 // The molecules of both systems that have the same elements and bonds.
 pub data Kind {
   template: Size,  // That of the first copy in the source

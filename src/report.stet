@@ -4,7 +4,6 @@ import unicode
 import ./atoms { Atom }
 import ./isomorphism
 import ./matching { Match }
-import ./molecules { Inventory }
 
 pub type Report {
   target: [Atom],
@@ -31,7 +30,7 @@ pub fn Report.write_table<E>(self, add: fn([u8]) fails E) fails E {
 
   kind_of = @kind_of_source_atoms()
   set_of = @set_of_target_atoms()
-  molecule_of = molecule_of_atoms(@found.target, @target.size)
+  molecule_of = @found.molecule_of_target_atoms()
   var is_retained = List.filled(@source.size, false)
   for atom, origin in @found.source_of {
     is_retained[origin] = true
@@ -41,10 +40,9 @@ pub fn Report.write_table<E>(self, add: fn([u8]) fails E) fails E {
       some(_) => "chosen_other_name"
     }
 
-    molecule = molecule_of[atom] else panic("every target atom is in a molecule")
     add("{atom_cells(@target, atom)}\t{atom_cells(@source, origin)}\t")
     add("{@source[origin].element.symbol()}\t{number_cell(kind_of[origin])}\t{status}\t")
-    add("{number_cell(set_of[atom])}\t{@found.origins[molecule].reason.name}\n")
+    add("{number_cell(set_of[atom])}\t{@found.origins[molecule_of[atom]].reason.name}\n")
   }
 
   for atom, listed in @source {
@@ -62,15 +60,6 @@ fn atom_cells(system: [Atom], atom: Size) -> Text {
 
 fn number_cell(position: Size?) -> Text {
   if position is some(index) { "{index + 1}" } else { "-" }
-}
-
-fn molecule_of_atoms(inventory: Inventory, atom_count: Size) -> List<Size?> {
-  var molecule_of = List<Size?>.filled(atom_count, none)
-  for index, molecule in inventory.molecules {
-    for atom in molecule.atoms { molecule_of[atom] = index }
-  }
-
-  molecule_of
 }
 
 // An atom that was omitted on request is of no kind.
