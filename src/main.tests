@@ -1,5 +1,7 @@
 // These tests run the real main on a simulated machine.
-import server/scenarios { CommandResult, read_file, read_file_bytes, run_command, write_file }
+import server/scenarios {
+  CommandResult, power_loss, read_file, read_file_bytes, run_command, write_file,
+}
 import ./helpers { Dcd, as_mol2, joined, sketch }
 
 const all_atoms: List<Size> = [0, 1, 2, 3, 4, 5, 6, 7, 8]
@@ -116,5 +118,28 @@ test "no output may be an input or the other output" with scenarios {
     expect run_command("source target --table in --in in --out out")
       == refused(2, "writing in would overwrite in")
     expect run_command("source target --table table --in in").stderr.contains("go together")
+  })
+}
+
+test "whatever fails, a recording is whole, and a table describes the one beside it"
+    with scenarios {
+  with_tool(() => {
+    format = Dcd { frames: 3 }
+    write_file("water", as_mol2(sketch("O H1 H2: H1-O-H2", "HOH")))
+    expect run_command("source water --table table --in in --out out").exit_code == 0
+    old_table = read_file("table")
+
+    var exit_code = 0
+    simulate(() => { exit_code = run_command(conversion).exit_code })
+    power_loss()
+
+    if read_file_bytes("out") == format.of_atoms([0, 1, 2]) {
+      expect exit_code != 0
+      expect read_file("table") == old_table or read_file("table") == ""
+    } else {
+      expect read_file_bytes("out") == format.of_atoms([5, 4, 3])
+      expect (exit_code != 0 and read_file("table") == "")
+        or saved_pairs(3) == ["1<6", "2<5", "3<4"]
+    }
   })
 }
