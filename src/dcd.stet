@@ -138,6 +138,18 @@ pub fn Header.with_atoms(self, atoms: AtomCount) -> Header {
   Header { bytes, layout: Layout { ..@layout, atoms }, frames: @frames }
 }
 
+// Calls `visit` with the offset and size of each part of a frame that checking and converting it
+// depend on, in order. `retained` is in rising order.
+pub fn Layout.visit_needed_parts(self, retained: [Size], visit: fn(Size, Size)) {
+  visit(0, @axis_at(0))
+  for axis in 0..3 {
+    start = @axis_at(axis) + marker_bytes
+    visit(start - marker_bytes, marker_bytes)
+    for atom in retained { visit(start + atom * coordinate_bytes, coordinate_bytes) }
+    visit(start + @axis_bytes(), marker_bytes)
+  }
+}
+
 pub fn Layout.is_intact(self, frame: [u8]) -> Bool {
   if @has_cell and not @order.has_record(frame, 0, cell_bytes) { return false }
   [0, 1, 2].all(axis => @order.has_record(frame, @axis_at(axis), @axis_bytes()))

@@ -11,7 +11,6 @@ import ./matching { Match }
 import ./mol2
 import ./recording { Recording, Unreadable }
 import ./report { Report }
-import ./shuffle { Plan }
 
 // Matches the atoms of two MOL2 descriptions, and converts a DCD recording from the source's atom
 // order to the target's.
@@ -87,9 +86,8 @@ fn convert(found: Match, source_atoms: Size, input: cli.File, out: cli.File, tab
       )
     }
 
-    plan = Plan.compile(found.source_of, found.molecule_of_target_atoms(), source_atoms)
     file_changes.save_by_writer(out.path(), (edit writer) => {
-      original.convert(plan, edit writer)
+      original.convert(found.source_of, found.molecule_of_target_atoms(), edit writer)
 
       // Two files can't be replaced at once. If the run ends between them, an earlier run's table
       // mustn't be left to describe this run's recording.
