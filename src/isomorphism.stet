@@ -53,12 +53,19 @@ pub fn interchangeable_sets(molecule: [Atom]) -> List<List<Size>> {
 // one fits in two places, those places are alike, and what's left is the same either way. Without
 // that, a mismatch would be found again for every way to turn a protein's methyl groups.
 fn settle(edit cells: Partition, target_atoms: [Size]) -> Bool {
-  // Atoms that can keep their names choose first, so that no other atom takes their namesakes.
-  for needs_namesake in [true, false] {
-    for atom in target_atoms {
-      if cells.is_settled(atom) or (needs_namesake and not has_namesake(cells, atom)) { continue }
-      if not settle_region(edit cells, atom) { return false }
-    }
+  // Atoms that can keep their names choose first, so that no other atom takes their namesakes. In a
+  // periodic sheet one cell holds every atom, so a cell's names are listed once between choices.
+  var names_in_cell = Map<Size, Set<Text>>()
+  for atom in target_atoms {
+    if cells.is_settled(atom) { continue }
+    names = names_in_cell.get_or_insert_by(cells.cell_of(atom), () => candidate_names(cells, atom))
+    if not names.has(cells.target[atom].name) { continue }
+    if not settle_region(edit cells, atom) { return false }
+    names_in_cell = Map()
+  }
+
+  for atom in target_atoms {
+    if not cells.is_settled(atom) and not settle_region(edit cells, atom) { return false }
   }
 
   true
@@ -90,8 +97,8 @@ fn region_around(cells: Partition, start: Size) -> List<Size> {
   region
 }
 
-fn has_namesake(cells: Partition, atom: Size) -> Bool {
-  cells.candidates(atom).any(candidate => cells.source[candidate].name == cells.target[atom].name)
+fn candidate_names(cells: Partition, atom: Size) -> Set<Text> {
+  Set.of(cells.candidates(atom).map(candidate => cells.source[candidate].name))
 }
 
 // Orders the candidates: those of the same name first, then of the same residue, then as listed.

@@ -54,9 +54,13 @@ fn Side.new(size: Size) -> Side {
   }
 }
 
+pub fn Partition.cell_of(self, target_atom: Size) -> Size {
+  @sides[target_side].cell_of[target_atom]
+}
+
 // The source atoms that a target atom could still correspond to, in no particular order.
 pub fn Partition.candidates(self, target_atom: Size) -> [Size] {
-  @members(source_side, @sides[target_side].cell_of[target_atom])
+  @members(source_side, @cell_of(target_atom))
 }
 
 pub fn Partition.is_settled(self, target_atom: Size) -> Bool { @candidates(target_atom).size == 1 }
@@ -65,7 +69,7 @@ pub fn Partition.is_settled(self, target_atom: Size) -> Bool { @candidates(targe
 // Returns false on a contradiction, after which the partition is only fit for `undo`.
 pub fn Partition.pair(edit self, target_atom: Size, source_atom: Size) -> Bool {
   first_new = @cells.size
-  cell = @sides[target_side].cell_of[target_atom]
+  cell = @cell_of(target_atom)
   @split_off([
     Mark { cell, key: 0, side: target_side, atom: target_atom },
     Mark { cell, key: 0, side: source_side, atom: source_atom },

@@ -61,6 +61,19 @@ def chain(name, head, head_hydrogens, carbons):
     return made
 
 
+def periodic_sheet(side):
+    """Graphene with no edges, in which every atom looks the same."""
+    made = Molecule()
+    for _ in range(side * side):
+        made.add("C", ("GRA", 0))
+    for y in range(side):
+        for x in range(side):
+            made.bonds.append((y * side + x, y * side + (x + 1) % side))
+            if (x + y) % 2 == 0:
+                made.bonds.append((y * side + x, (y + 1) % side * side + x))
+    return made
+
+
 def relisted(molecule):
     """The molecule as another program has it: other names, and each few atoms in another order."""
     order = sorted(range(len(molecule.atoms)), key=lambda atom: atom + 10 * rng.random())
@@ -127,13 +140,13 @@ def check(name, parts):
         assert converted.read() == b""
 
 
-solutes = [(protein(3000), 1), (chain("LIP", "O", 1, 40), 500), (chain("NA", "Na", 0, 0), 600)]
-water = chain("HOH", "O", 2, 0)
-source_elements, source_bonds = write_mol2("source.mol2", [*solutes[:2], (water, 290_000), solutes[2]])
+solutes = [(protein(3000), 1), (periodic_sheet(220), 1), (chain("LIP", "O", 1, 40), 500)]
+water, ions = (chain("HOH", "O", 2, 0), 270_000), (chain("NA", "Na", 0, 0), 600)
+source_elements, source_bonds = write_mol2("source.mol2", [*solutes, water, ions])
 axes = [array("I", rng.randbytes(4 * len(source_elements))) for _ in range(5)]
 with open("source.dcd", "wb") as recording:
     recording.writelines(dcd_pieces(axes))
 
-dry = [(relisted(molecule), copies) for molecule, copies in reversed(solutes)]
-check("dry", dry)
-check("wet", [(relisted(water), 290_000), *dry])
+wet = [(relisted(molecule), copies) for molecule, copies in [water, ions, *reversed(solutes)]]
+check("dry", wet[1:])
+check("wet", wet)
