@@ -130,8 +130,8 @@ fn lookalike(wanted: Template, source: Inventory) -> Text? {
 }
 
 fn choose_origins(target: Inventory, source: Inventory, kinds: [Kind]) -> List<Choice> {
-  target_sequences = target.templates.map(template => template.sequence())
-  source_sequences = source.templates.map(template => template.sequence())
+  target_names = target.templates.map(template => label_names(template))
+  source_names = source.templates.map(template => label_names(template))
 
   var origins = List<Choice?>.filled(target.molecules.size, none)
   for kind in kinds {
@@ -142,8 +142,8 @@ fn choose_origins(target: Inventory, source: Inventory, kinds: [Kind]) -> List<C
     }
 
     choices = pairing.pair_copies(
-      labels(target, target_sequences, kind.targets),
-      labels(source, source_sequences, kind.sources),
+      labels(target, target_names, kind.targets),
+      labels(source, source_names, kind.sources),
     )
 
     for position, choice in choices {
@@ -154,10 +154,16 @@ fn choose_origins(target: Inventory, source: Inventory, kinds: [Kind]) -> List<C
   origins.map(origin => origin else panic("every target molecule has a kind"))
 }
 
-fn labels(inventory: Inventory, sequences: [Text], copies: [Size]) -> List<Label> {
+// A residue can have several sites with no bonds, such as lone pairs, and only their own names tell
+// them apart.
+fn label_names(template: Template) -> Text {
+  if template.atoms is [only] { "{only.residue_name} {only.name}" } else { template.sequence() }
+}
+
+fn labels(inventory: Inventory, names: [Text], copies: [Size]) -> List<Label> {
   copies.map(index => {
     molecule = inventory.molecules[index]
-    Label { sequence: sequences[molecule.template], first_residue: molecule.first_residue }
+    Label { names: names[molecule.template], first_residue: molecule.first_residue }
   })
 }
 

@@ -22,6 +22,10 @@ test "copies that are written differently are one kind" {
   expect found.kinds.size == 1
 }
 
+test "sites with no bonds keep their names" {
+  expect find(sketch("LP2 LP1", "LIG"), sketch("LP1 LP2", "LIG"), Omissions {}).source_of == [1, 0]
+}
+
 test "part of a molecule is omitted only on request" {
   target = sketch("O C: C-O", "MOH")
   expect find(target, methanol(), Omissions {}) fails :unknown_molecule(

@@ -1,14 +1,15 @@
 // Chooses among interchangeable molecules: which of a kind's copies in the source becomes each of
 // its copies in the target. Any choice preserves elements and bonds, so labels decide.
 
-pub data Label { sequence: Str, first_residue: Int }
+// `names` is what a molecule is called, such as its residues' names.
+pub data Label { names: Str, first_residue: Int }
 
 pub data Choice { source: Size, reason: Reason }
 
 pub type Reason =
   | only_copy       // The source has no other.
-  | residue_number  // No other has the same residue names and number.
-  | name_and_order  // It's the next one with the same residue names.
+  | residue_number  // No other has the same names and residue number.
+  | name_and_order  // It's the next one with the same names.
   | order           // It's the next one that was left.
 
 // Returns a choice for each target, and never the same source twice.
@@ -42,13 +43,13 @@ fn pair_by_number(targets: [Label], sources: [Label]) -> List<Choice>? {
 fn pair_in_order(targets: [Label], sources: [Label]) -> List<Choice> {
   var waiting = Map<Text, Deque<Size>>()
   for source, label in sources {
-    waiting.get_or_insert(label.sequence, Deque()).push_back(source)
+    waiting.get_or_insert(label.names, Deque()).push_back(source)
   }
 
   // Every target takes its namesake before any takes what's left.
   var namesakes = List<Size?>()
   for label in targets {
-    namesakes.push(waiting.get_or_insert(label.sequence, Deque()).pop_front())
+    namesakes.push(waiting.get_or_insert(label.names, Deque()).pop_front())
   }
 
   var left = List<Size>()

@@ -1,8 +1,8 @@
 // Reads labels such as "HOH:4 HOH:5".
 fn labels(line: Str) -> List<Label> {
   line.words().map(word => {
-    (sequence, number) = word.cut(':')
-    Label { sequence, first_residue: number?.to_int() else 0 }
+    (names, number) = word.cut(':')
+    Label { names, first_residue: number?.to_int() else 0 }
   })
 }
 
@@ -35,8 +35,8 @@ test "each target gets a source of its own" (
 ) {
   (targets, sources) = if first.size <= second.size { (first, second) } else { (second, first) }
   choices = pair_copies(
-    targets.map(((sugar, number)) => Label { sequence: sugar.name, first_residue: Int(number) }),
-    sources.map(((sugar, number)) => Label { sequence: sugar.name, first_residue: Int(number) }),
+    targets.map(((sugar, number)) => Label { names: sugar.name, first_residue: Int(number) }),
+    sources.map(((sugar, number)) => Label { names: sugar.name, first_residue: Int(number) }),
   )
 
   expect choices.size == targets.size
