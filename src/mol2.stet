@@ -101,7 +101,7 @@ fn Reader.read_atom(edit self, columns: [Str]) {
   element = Element.from_symbol(atom_type.cut('.').0) else fail Problem.unknown_element
   var atom = Atom { name, element }
   if columns.get(6) is some(number) {
-    atom.residue_number = number.to_int() else fail Problem.bad_atom
+    atom.residue_number = parse_residue_number(number) else fail Problem.bad_atom
   }
 
   if columns.get(7) is some(residue_name) { atom.residue_name = residue_name }
@@ -110,6 +110,9 @@ fn Reader.read_atom(edit self, columns: [Str]) {
   @position_of_id[id] = @atoms.size
   @atoms.push(atom)
 }
+
+// The range leaves room to subtract one number from another.
+fn parse_residue_number(text: Str) -> i32? { i32.of(try text.to_int()) }
 
 fn Reader.read_bond(edit self, columns: [Str]) {
   [_, first_id, second_id, bond_type, ..] = columns else fail Problem.bad_bond

@@ -34,6 +34,7 @@ test "a mistake is reported with its line" {
   expect parse("ATOM 1 N") fails :bad_line(1, :no_molecule)
   expect parse_edited(" 4 4 2", "four") fails :bad_line(4, :bad_counts)
   expect parse_edited("0.9  0.0 0.0", "0.9 0.0") fails :bad_line(10, :bad_atom)
+  expect parse_edited("O.3   7", "O.3 -9223372036854775808") fails :bad_line(9, :bad_atom)
   expect parse_edited("O.3", "ow") fails :bad_line(9, :unknown_element)
   expect parse_edited("40 CL", "10 CL") fails :bad_line(12, :repeated_id)
   expect parse_edited("1 30 20 1", "1 30 20") fails :bad_line(14, :bad_bond)
