@@ -62,7 +62,26 @@ test "a molecule matches itself in any order" (seed: u64) {
   }
 }
 
-// Puts a chain of CH2 groups in front of a wheel, and bonds it to the hub.
+test "wheels match exactly when they have the same rings, with or without namesakes" (seed: u64) {
+  var rng = random.new(seed)
+  ways: List<List<Int>> = [
+    [12],
+    [3, 9],
+    [4, 8],
+    [6, 6],
+    [3, 3, 6],
+    [3, 4, 5],
+    [4, 4, 4],
+    [3, 3, 3, 3],
+  ]
+  (target_rings, source_rings) = (ways[rng.below(ways.size)], ways[rng.below(ways.size)])
+  var target = reordered(wheel(target_rings), random_order(edit rng, 13))
+  namesakes = rng.below(3)
+  for edit atom in target[namesakes..] { atom.name = "X" }
+  expect (find(target, wheel(source_rings)) is not none) == (target_rings == source_rings)
+}
+
+// Bonds a chain of CH2 groups to a wheel's hub, and lists the chain first.
 fn with_tail(body: [Atom], length: Size) -> List<Atom> {
   var made = copy body, last = 0
   for _ in 0..length {
