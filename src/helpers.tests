@@ -114,7 +114,8 @@ pub fn as_mol2(system: [Atom]) -> Text {
     }
   }
 
-  "@<TRIPOS>MOLECULE\ntest\n{system.size} {bonds}\n@<TRIPOS>ATOM\n{atom_lines}@<TRIPOS>BOND\n{bond_lines}"
+  opening = "@<TRIPOS>MOLECULE\ntest\n{system.size} {bonds}\n"
+  "{opening}@<TRIPOS>ATOM\n{atom_lines}@<TRIPOS>BOND\n{bond_lines}"
 }
 
 // A plain DCD writer, whose coordinates are arbitrary bits that depend on the frame, the axis and

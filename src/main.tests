@@ -51,13 +51,25 @@ test "atoms are omitted from a molecule only on request" with scenarios {
     write_file("heavy", as_mol2(sketch("O C: O-C", "LIG")))
     expect run_command("source heavy --table table") == refused(
       1,
-      "no source molecule has the elements and bonds of LIG (CO) at target atom 1, not even LIG (CHO)",
+      "no source molecule has the elements and bonds of LIG (CO) at target atom 1. "
+        + "The closest is LIG (CHO)",
     )
     expect read_file("table") is none
 
     option = each("--omit-element H", "--omit-atom X --omit-atom H")
     expect run_command("source heavy --table table {option}").exit_code == 0
     expect saved_pairs(2) == ["1<5", "2<4"]
+  })
+}
+
+test "a target that the source can't supply is refused" with scenarios {
+  with_tool(() => {
+    write_file("ion", as_mol2(sketch("K")))
+    expect run_command("source ion --table table")
+      == refused(1, "no source molecule has the elements and bonds of K at target atom 1")
+    write_file("ions", as_mol2(sketch("K K")))
+    expect run_command("ion ions --table table")
+      == refused(1, "the target has 2 copies of K, but the source has only 1")
   })
 }
 

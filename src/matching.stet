@@ -37,7 +37,7 @@ pub type Mismatch =
 pub fn Mismatch.message(self) -> Text {
   match self {
     :unknown_molecule(atom, title, lookalike) => {
-      hint = if lookalike is some(other) { ", not even {other}" } else { "" }
+      hint = if lookalike is some(other) { ". The closest is {other}" } else { "" }
       "no source molecule has the elements and bonds of {title} at target atom {atom + 1}{hint}"
     }
     :too_few_copies(title, wanted, found) =>

@@ -11,7 +11,7 @@ pub table Problem | message: Str {
   no_molecule     | "expected @<TRIPOS>MOLECULE"
   second_molecule | "a second MOLECULE record, but the whole system has to be in one"
   bad_counts      | "expected the numbers of atoms and bonds"
-  bad_atom        | "expected an atom: id, name, x, y, z, type, and then a residue's number and name"
+  bad_atom        | "expected an atom: id, name, x, y, z, type, residue number and residue name"
   unknown_element | "the atom's type doesn't begin with an element, as C.3 and Cl do"
   repeated_id     | "an earlier atom has this id"
   bad_bond        | "expected a bond: id, two atom ids and a type"
