@@ -21,3 +21,20 @@
    tells me about every such choice and every omitted atom.
 6. A damaged input or a failed run never leaves a recording that looks complete, or a table beside
    a recording that it doesn't describe. My inputs are never overwritten.
+
+## Other rules
+- Among interchangeable atoms, one of the same name is preferred, then one at the same place in the
+  molecule's residue numbering, and then the first listed. The descriptions' coordinates aren't
+  used, so a prochiral pair follows its names and not its geometry.
+- Residue numbers pair up a kind's copies only if they do so for all the target's copies, each with
+  one source copy. Otherwise copies go in order, so a target with fewer keeps the first ones.
+- An atom with no bonds is a molecule of its own, and its own name counts among its residue names.
+- The `--omit` options apply only to the source, and before matching. One that names no atom is
+  harmless.
+- An element's case matters, so a force field's type such as `ca` or `CA` is refused, and never read
+  as calcium. A bond that's listed twice counts once, and one of type `nc` doesn't count.
+- A description that lists other numbers of atoms or bonds than it declares is refused.
+- A recording with a partial frame or fewer frames than it declares is refused, and so is one that
+  changes while it's read. If it declares too few, all are converted and the count is corrected.
+- The converted recording keeps the byte order, title, settings and unit cells of the original.
+- Existing outputs are replaced. A run that fails just as it replaces them can leave the table empty.

@@ -19,9 +19,15 @@ expect_text() {
 }
 
 example=$(dirname "$0")/../example
-expect_exit 0 "$PROGRAM" "$example/source.mol2" "$example/target.mol2" --table match.tsv
+expect_exit 0 "$PROGRAM" "$example/source.mol2" "$example/target.mol2" --table match.tsv \
+  --in "$example/source.dcd" --out target.dcd
 expect_text out 'Kept 8 of 14 atoms.'
 [ "$(sed -n 2,9p match.tsv | cut -f 4 | tr '\n' ' ')" = '8 9 4 5 6 7 14 13 ' ]
+
+# Converting to the same order changes nothing.
+expect_exit 0 "$PROGRAM" "$example/target.mol2" "$example/target.mol2" --table same.tsv \
+  --in target.dcd --out same.dcd
+cmp target.dcd same.dcd
 
 expect_exit 1 "$PROGRAM" "$example/target.mol2" "$example/source.mol2" --table match.tsv
 expect_text err 'HOH (H2O) at target atom 1'
