@@ -68,8 +68,6 @@ fn invert(source_of: [Size], source_size: Size) -> List<Size?>? {
 
   var target_of = List<Size?>.filled(source_size, none)
   for atom, origin in source_of {
-    invariant target_of.size == source_size and is_inverse(target_of, source_of[..atom])
-
     if origin >= source_size or target_of[origin] is not none { return none }
     target_of[origin] = atom
   }
