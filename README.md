@@ -46,7 +46,7 @@ kind of molecule, and then says why they were paired:
 ## Speed
 On a 2.1 GHz Xeon with the input in the page cache, a 4.9 GB recording of 100,000 atoms takes 0.6 s
 without its water, which isn't even read, and 3.3 s with it, which is as fast as that disk writes.
-Matching a million atoms takes about 2 s and 450 MB. Frames are streamed, so length costs no memory.
+Matching a million atoms takes 2 to 3 s and 450 MB. Frames are streamed, so length costs no memory.
 
 With AVX2 the shuffles take 0.2 to 0.4 ns a coordinate, where a plain indexed copy takes 0.5 to 0.6.
 If a large molecule's atoms are in wholly unrelated orders, they take about 2 ns. Matching is a
