@@ -1,5 +1,6 @@
 import random
 import ./atoms { Atom, Element }
+import ./topology { Builder, Naming, Topology }
 
 // Builds atoms from a line such as "O H1 H2: O-H1 O-H2". A name is its element and then digits, and
 // "C1-C2-C3" is a chain of bonds.
@@ -100,6 +101,24 @@ pub fn joined(parts: [List<Atom>]) -> List<Atom> {
   }
 
   system
+}
+
+pub fn topology_of(system: [Atom]) -> Topology {
+  var builder = Builder()
+  for atom in system {
+    naming = Naming { name: atom.name, element: atom.element, residue_name: atom.residue_name }
+    builder.add_atom(naming, i32(atom.residue_number))
+  }
+
+  for index, atom in system {
+    for other in atom.bonded.filter(other => other > index) { builder.add_bond(index, other) }
+  }
+
+  builder.finish()
+}
+
+pub fn atoms_of(system: Topology) -> List<Atom> {
+  List.filled_by(system.size(), atom => system.atom(atom))
 }
 
 pub fn as_mol2(system: [Atom]) -> Text {

@@ -119,5 +119,6 @@ fn refuse_overwriting(options: Options) {
 
 fn read_description(file: cli.File) -> List<Atom> {
   contents = io.read(file.path()) catch e { fail Failure.bad_input("{e}") }
-  mol2.parse(contents) catch e { fail Failure.bad_input("{file.text()}: {e.message()}") }
+  parsed = mol2.parse(contents) catch e { fail Failure.bad_input("{file.text()}: {e.message()}") }
+  List.filled_by(parsed.size(), atom => parsed.atom(atom))
 }

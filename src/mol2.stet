@@ -1,5 +1,6 @@
 // Reads a system's atoms and bonds from a Tripos MOL2 file.
-import ./atoms { Atom, Element }
+import ./atoms { Element }
+import ./topology { Builder, Naming, Topology }
 
 pub type Error =
   | bad_line(number: Int, Problem)
@@ -32,15 +33,32 @@ type Section = start | title | counts | atoms | bonds | ignored
 
 type Reader {
   section: Section = :start,
-  atoms: List<Atom> = [],
-  position_of_id: Map<Int, Size> = Map(),
+  atoms: Builder = Builder(),
+  ids: Ids = Ids {},
   bond_count: Int = 0,
   declared_atoms: Int = 0,
   declared_bonds: Int? = none,
 }
 
-// Returns the atoms in the order of their lines, which is their order in a recording.
-pub fn parse(contents: [u8]) -> List<Atom> {
+// Finds an atom by its id. Most files count up from their first atom, which takes no memory.
+type Ids { first: Int = 0, in_step: Size = 0, others: Map<Int, Size> = Map() }
+
+fn Ids.position(self, id: Int) -> Size? {
+  if id.checked_sub(@first) is some(position) and 0 <= position < @in_step { return position }
+  @others.get(id)
+}
+
+fn Ids.add(edit self, id: Int) {
+  if @in_step == 0 { @first = id }
+  if @others.is_empty() and id.checked_sub(@first) == @in_step {
+    @in_step += 1
+  } else {
+    @others[id] = @in_step + @others.size
+  }
+}
+
+// The atoms are in the order of their lines, which is their order in a recording.
+pub fn parse(contents: [u8]) -> Topology {
   var reader = Reader {}, number = 0
   for line in contents.split('\n') {
     number += 1
@@ -99,16 +117,10 @@ fn Reader.read_atom(edit self, columns: [Str]) {
   if [x, y, z].any(coordinate => coordinate.to_float() is none) { fail Problem.bad_atom }
 
   element = Element.from_symbol(atom_type.cut('.').0) else fail Problem.unknown_element
-  var atom = Atom { name, element }
-  if columns.get(6) is some(number) {
-    atom.residue_number = parse_residue_number(number) else fail Problem.bad_atom
-  }
-
-  if columns.get(7) is some(residue_name) { atom.residue_name = residue_name }
-
-  if @position_of_id.has(id) { fail Problem.repeated_id }
-  @position_of_id[id] = @atoms.size
-  @atoms.push(atom)
+  residue_number = parse_residue_number(columns.get(6) else "0") else fail Problem.bad_atom
+  if @ids.position(id) is not none { fail Problem.repeated_id }
+  @ids.add(id)
+  @atoms.add_atom(Naming { name, element, residue_name: columns.get(7) else "" }, residue_number)
 }
 
 // The range leaves room to subtract one number from another.
@@ -122,31 +134,24 @@ fn Reader.read_bond(edit self, columns: [Str]) {
 
   @bond_count += 1
   if bond_type == "nc" { return }  // MOL2's "not connected"
-  @atoms[first].bonded.push(second)
-  @atoms[second].bonded.push(first)
+  @atoms.add_bond(first, second)
 }
 
 fn Reader.position_of(self, id_text: Str) -> Size {
   id = id_text.to_int() else fail Problem.bad_bond
-  @position_of_id.get(id) else fail Problem.unknown_atom
+  @ids.position(id) else fail Problem.unknown_atom
 }
 
 // The declared counts are what shows that a file was cut short.
-fn Reader.finish(take self) -> List<Atom> {
-  if @atoms.size != @declared_atoms {
-    fail Error.wrong_count("atoms", @declared_atoms, @atoms.size)
+fn Reader.finish(take self) -> Topology {
+  if @atoms.size() != @declared_atoms {
+    fail Error.wrong_count("atoms", @declared_atoms, @atoms.size())
   }
 
-  if @atoms.is_empty() { fail Error.no_atoms }
+  if @atoms.size() == 0 { fail Error.no_atoms }
   if @declared_bonds is some(declared) and declared != @bond_count {
     fail Error.wrong_count("bonds", declared, @bond_count)
   }
 
-  var listed = take @atoms
-  for edit atom in listed {
-    atom.bonded.sort()
-    atom.bonded.dedup()
-  }
-
-  listed
+  (take @atoms).finish()
 }

@@ -1,3 +1,6 @@
+import ./helpers { atoms_of }
+import ./plain_mol2
+
 const sample = """
   # Ids needn't count from 1, and a bond may be listed twice.
   @<TRIPOS>MOLECULE
@@ -21,14 +24,14 @@ const sample = """
   """
 
 test "atoms are read in the order of their lines" {
-  parsed = parse(sample.replace("\n", each("\n", "\r\n")))
+  parsed = atoms_of(parse(sample.replace("\n", each("\n", "\r\n"))))
   expect parsed.map(
     atom => "{atom.name} {atom.element.symbol()} {atom.residue_name} {atom.residue_number}"
   ) == ["OW O HOH 7", "HW1 H HOH 7", "HW2 H HOH 7", "CL Cl  0"]
   expect parsed.map(atom => "{atom.bonded}") == ["[1, 2]", "[0]", "[0]", "[]"]
 }
 
-fn parse_edited(before: Str, after: Str) -> List<Atom> { parse(sample.replace(before, after)) }
+fn parse_edited(before: Str, after: Str) -> Topology { parse(sample.replace(before, after)) }
 
 test "a mistake is reported with its line" {
   expect parse("ATOM 1 N") fails :bad_line(1, :no_molecule)
@@ -47,4 +50,21 @@ test "a file that was cut short is refused" {
   expect parse("") fails :no_atoms
   expect parse(sample.cut_text(" 40 CL").0) fails :wrong_count("atoms", 4, 3)
   expect parse(sample.cut_text(" 4 40 30").0) fails :wrong_count("bonds", 4, 3)
+}
+
+// What was read, or why nothing was.
+fn outcome(contents: [u8]) -> Text {
+  "{atoms_of(parse(contents))}" catch e { e.message() }
+}
+
+fn plain_outcome(contents: [u8]) -> Text {
+  "{plain_mol2.parse(contents)}" catch e { e.message() }
+}
+
+test "ids are found whether or not they count up" {
+  ids = ["7", "8", "9", "10", "-9223372036854775808", "9223372036854775807"]
+  (a, b, c) = (ids[each(0..6)], ids[each(0..6)], ids[each(0..6)])
+  text = "@<TRIPOS>MOLECULE\n\n3\n@<TRIPOS>ATOM\n{a} A 0 0 0 C\n{b} B 0 0 0 C\n{c} C 0 0 0 C\n"
+    + "@<TRIPOS>BOND\n1 {c} 8 1"
+  expect outcome(text) == plain_outcome(text)
 }
