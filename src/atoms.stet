@@ -1,5 +1,4 @@
-// What a description says about each atom. A whole system and a single molecule are both a list of
-// these.
+// What a description says about each atom. A single molecule is a list of these.
 
 pub data Atom {
   name: Text,
@@ -12,8 +11,8 @@ pub data Atom {
 // The source atoms that the user asked to leave out, even of molecules that are kept.
 pub data Omissions { elements: List<Element> = [], names: List<Text> = [] }
 
-pub fn Omissions.cover(self, atom: Atom) -> Bool {
-  @elements.has(atom.element) or @names.has(atom.name)
+pub fn Omissions.cover(self, element: Element, name: Text) -> Bool {
+  @elements.has(element) or @names.has(name)
 }
 
 // A chemical element, or one of the massless sites that force fields add.

@@ -1,8 +1,8 @@
-import ./atoms { Element }
-import ./helpers { element_of, sketch }
+import ./helpers { element_of, sketch, topology_of }
 
-fn accepts(target: Str, source_of: [Size], omitted: [Element] = []) -> Bool {
-  check(sketch(target), sketch("C1 C2 O Na: C1-C2-O"), source_of, Omissions { elements: omitted })
+fn accepts(target: Str, source_of: [u32], omitted: [Element] = []) -> Bool {
+  source = topology_of(sketch("C1 C2 O Na: C1-C2-O"))
+  check(topology_of(sketch(target)), source, source_of, Omissions { elements: omitted })
 }
 
 test "a right match passes" {

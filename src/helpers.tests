@@ -1,5 +1,5 @@
 import random
-import ./atoms { Atom, Element }
+import ./atoms { Atom, Element, Omissions }
 import ./topology { Builder, Naming, Topology }
 
 // Builds atoms from a line such as "O H1 H2: O-H1 O-H2". A name is its element and then digits, and
@@ -101,6 +101,48 @@ pub fn joined(parts: [List<Atom>]) -> List<Atom> {
   }
 
   system
+}
+
+// Copies of a few small molecules, mostly numbered in order and with their atoms together.
+pub fn random_system(edit rng: random.Rng) -> List<Atom> {
+  var kinds = List<List<Atom>>(), parts = List<List<Atom>>(), residue = 0
+  for _ in 0..3 {
+    var kind = random_atoms(edit rng, 1 + rng.below(6), rng.below(8))
+    for edit atom in kind {
+      atom.residue_name = ["A", "A", "B"][rng.below(3)]
+      atom.residue_number = rng.below(2)
+    }
+
+    kinds.push(kind)
+  }
+
+  for _ in 0..1 + rng.below(6) {
+    kind = kinds[rng.below(kinds.size)]
+    for _ in 0..1 + rng.below(4) {
+      residue = if rng.below(8) == 0 { rng.below(9) - 4 } else { residue + 2 }
+      parts.push(kind.map(atom => Atom { ..atom, residue_number: residue + atom.residue_number }))
+    }
+  }
+
+  disturbed(edit rng, joined(parts))
+}
+
+// Exchanges a few atoms, or none.
+pub fn disturbed(edit rng: random.Rng, system: [Atom]) -> List<Atom> {
+  var order: List<Size> = List.filled_by(system.size, atom => atom)
+  for _ in 0..rng.below(3) * rng.below(4) {
+    order.swap(rng.below(system.size), rng.below(system.size))
+  }
+
+  reordered(system, order)
+}
+
+pub fn random_omissions(edit rng: random.Rng) -> Omissions {
+  match rng.below(4) {
+    0 => Omissions { elements: [element_of("N")] }
+    1 => Omissions { names: ["C2", "C3"] }
+    else => Omissions {}
+  }
 }
 
 pub fn topology_of(system: [Atom]) -> Topology {

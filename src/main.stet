@@ -5,12 +5,13 @@ import cli
 import file_changes
 import io
 import system
-import ./atoms { Atom, Element, Omissions }
+import ./atoms { Element, Omissions }
 import ./dcd
 import ./matching { Match }
 import ./mol2
 import ./recording { Recording, Unreadable }
 import ./report { Report }
+import ./topology { Topology }
 
 // Matches the atoms of two MOL2 descriptions, and converts a DCD recording from the source's atom
 // order to the target's.
@@ -66,7 +67,7 @@ fn run(options: Options) {
     io.save_with(options.table.path(), add => {
       explanation.write_table(add)
       if options.input is some(input) and options.out is some(out) {
-        convert(found, source.size, input, out, options.table)
+        convert(found, source.size(), input, out, options.table)
       }
     })
 
@@ -87,7 +88,11 @@ fn convert(found: Match, source_atoms: Size, input: cli.File, out: cli.File, tab
     }
 
     file_changes.save_by_writer(out.path(), (edit writer) => {
-      original.convert(found.source_of, found.molecule_of_target_atoms(), edit writer)
+      original.convert(
+        found.source_of.map(origin => Int(origin)),
+        found.molecule_of_target_atoms(),
+        edit writer,
+      )
 
       // Two files can't be replaced at once. If the run ends between them, an earlier run's table
       // mustn't be left to describe this run's recording.
@@ -117,8 +122,7 @@ fn refuse_overwriting(options: Options) {
   }
 }
 
-fn read_description(file: cli.File) -> List<Atom> {
+fn read_description(file: cli.File) -> Topology {
   contents = io.read(file.path()) catch e { fail Failure.bad_input("{e}") }
-  parsed = mol2.parse(contents) catch e { fail Failure.bad_input("{file.text()}: {e.message()}") }
-  List.filled_by(parsed.size(), atom => parsed.atom(atom))
+  mol2.parse(contents) catch e { fail Failure.bad_input("{file.text()}: {e.message()}") }
 }

@@ -1,32 +1,38 @@
 // Matches a whole target system to a source system.
-import ./atoms { Atom, Omissions }
+import parallel
+import ./atoms { Omissions }
 import ./faithful
 import ./isomorphism
-import ./molecules { Inventory, Template }
+import ./molecules { Inventory }
 import ./pairing { Choice, Label }
+import ./templates { Template }
+import ./topology { Topology }
 
 pub data Match {
-  source_of: List<Size>,  // The source atom of each target atom
+  source_of: List<u32>,  // The source atom of each target atom
   source: Inventory,
   target: Inventory,
-  kinds: List<Kind>,
+  kinds: Kinds,
   origins: List<Choice>,  // The source molecule of each target molecule
 }
 
 pub fn Match.molecule_of_target_atoms(self) -> List<Size> {
-  var molecule_of = List<Size>.filled(@source_of.size, 0)
-  for index, molecule in @target.molecules {
-    for atom in molecule.atoms { molecule_of[atom] = index }
-  }
-
+  var molecule_of = List<Size>()
+  @target.each_stretch(stretch => molecule_of.grow_by(stretch.size, stretch.molecule))
   molecule_of
+}
+
+pub data Kinds {
+  all: List<Kind>,  // In the order of their first copies in the source
+  of_source_template: List<Size>,
+  of_target_template: List<Size>,
 }
 
 // The molecules of both systems that have the same elements and bonds.
 pub data Kind {
   template: Size,  // That of the first copy in the source
-  sources: List<Size> = [],
-  targets: List<Size> = [],
+  source_copies: Size = 0,
+  target_copies: Size = 0,
 }
 
 // `atom` is the first atom of a target molecule that has no source.
@@ -46,34 +52,41 @@ pub fn Mismatch.message(self) -> Text {
 }
 
 // Source molecules that the target doesn't need are omitted whole.
-pub fn find(target: [Atom], source: [Atom], omissions: Omissions) -> Match {
-  claim if succeeds {
+pub fn find(target: Topology, source: Topology, omissions: Omissions) -> Match {
+  tested claim if succeeds {
     faithful.preserves_elements(target, source, result.source_of)
   }
 
-  claim if succeeds { faithful.uses_no_atom_twice(result.source_of) }
-  claim if succeeds { faithful.preserves_bonds(target, source, result.source_of) }
-  claim if succeeds {
+  tested claim if succeeds { faithful.uses_no_atom_twice(result.source_of) }
+  tested claim if succeeds { faithful.preserves_bonds(target, source, result.source_of) }
+  tested claim if succeeds {
     faithful.keeps_molecules_whole(source, result.source_of, omissions)
   }
 
-  var found = Match {
-    source_of: [],
-    source: molecules.take_inventory(source, omissions),
-    target: molecules.take_inventory(target),
-    kinds: [],
-    origins: [],
-  }
-
-  found.kinds = sort_into_kinds(found.target, found.source)
-  found.origins = choose_origins(found.target, found.source, found.kinds)
-  found.source_of = assign_atoms(found.target, found.source, found.origins)
+  found = search(target, source, omissions)
   if not faithful.check(target, source, found.source_of, omissions) {
     panic("the search returned a match that doesn't preserve elements and bonds")
   }
 
   found
 }
+
+fn search(target_atoms: Topology, source_atoms: Topology, omissions: Omissions) -> Match {
+  (source, target) = parallel.both_complete(
+    () => molecules.take_inventory(source_atoms, omissions),
+    () => molecules.take_inventory(target_atoms),
+  )
+
+  var orders = Orders()
+  kinds = sort_into_kinds(target, source, edit orders)
+  origins = choose_origins(target, source, kinds)
+  source_of = assign_atoms(target, source, origins, edit orders)
+  Match { source_of, source, target, kinds, origins }
+}
+
+// For a target template and a source template, the source atom of each target atom. Each pair is
+// matched once, so copies that are written alike get the same choices.
+type Orders = Map<(Size, Size), List<Size>>
 
 // The kinds that have been seen so far, in the order of their first copies in the source.
 type Catalog {
@@ -82,43 +95,56 @@ type Catalog {
   by_fingerprint: Map<u64, List<Size>> = Map(),
 }
 
-fn Catalog.look_up(self, template: Template) -> Size? {
-  (try @by_fingerprint.get(template.fingerprint())).first_where(kind => {
-    isomorphism.find(template.atoms, @templates[@kinds[kind].template].atoms) is not none
-  })
+// Returns the template's kind, and its match with that kind's template.
+fn Catalog.look_up(self, template: Template, fingerprint: u64) -> (Size, List<Size>)? {
+  for kind in try @by_fingerprint.get(fingerprint) {
+    if isomorphism.find(template.atoms, @templates[@kinds[kind].template].atoms) is some(order) {
+      return (kind, order)
+    }
+  }
+
+  none
 }
 
-fn Catalog.add(edit self, template: Size) -> Size {
-  if @look_up(@templates[template]) is some(kind) { return kind }
-  @by_fingerprint.get_or_insert(@templates[template].fingerprint(), []).push(@kinds.size)
+fn Catalog.add(edit self, template: Size, fingerprint: u64) -> Size {
+  if @look_up(@templates[template], fingerprint) is some((kind, _)) { return kind }
+  @by_fingerprint.get_or_insert(fingerprint, []).push(@kinds.size)
   @kinds.push(Kind { template })
   @kinds.size - 1
 }
 
-fn sort_into_kinds(target: Inventory, source: Inventory) -> List<Kind> {
-  var catalog = Catalog { templates: source.templates }, source_kinds = List<Size>()
-  for template in 0..source.templates.size { source_kinds.push(catalog.add(template)) }
-  target_kinds = target.templates.map(template => catalog.look_up(template))
-
-  var kinds = take catalog.kinds
-  for index, molecule in source.molecules {
-    kinds[source_kinds[molecule.template]].sources.push(index)
+fn sort_into_kinds(target: Inventory, source: Inventory, edit orders: Orders) -> Kinds {
+  var catalog = Catalog { templates: source.templates }, of_source_template = List<Size>()
+  for template, fingerprint in parallel.map(source.templates, template => template.fingerprint()) {
+    of_source_template.push(catalog.add(template, fingerprint))
   }
 
-  for index, molecule in target.molecules {
-    kind = target_kinds[molecule.template] else {
-      template = target.templates[molecule.template]
-      fail Mismatch.unknown_molecule(
-        molecule.atoms[0],
-        template.title(),
-        lookalike(template, source),
-      )
-    }
-
-    kinds[kind].targets.push(index)
+  looked_up =
+    parallel.map(target.templates, template => catalog.look_up(template, template.fingerprint()))
+  var all = take catalog.kinds, of_target_template = List<Size>()
+  for template, found in take looked_up {
+    (kind, order) = found else fail unknown_molecule(target, template, source)
+    orders[(template, all[kind].template)] = order
+    of_target_template.push(kind)
   }
 
-  kinds
+  for index in 0..source.molecules.size {
+    all[of_source_template[source.form(index).template]].source_copies += 1
+  }
+
+  for index in 0..target.molecules.size {
+    all[of_target_template[target.form(index).template]].target_copies += 1
+  }
+
+  Kinds { all, of_source_template, of_target_template }
+}
+
+fn unknown_molecule(target: Inventory, template: Size, source: Inventory) -> Mismatch {
+  first_copy = target.molecules.first_where(
+    molecule => target.forms[molecule.form].template == template
+  ) else panic("a template has a copy")
+  wanted = target.templates[template]
+  :unknown_molecule(first_copy.first_atom, wanted.title(), lookalike(wanted, source))
 }
 
 // The source molecule that was probably meant. Its formula shows the user what there is to omit.
@@ -129,29 +155,55 @@ fn lookalike(wanted: Template, source: Inventory) -> Text? {
     ?.title()
 }
 
-fn choose_origins(target: Inventory, source: Inventory, kinds: [Kind]) -> List<Choice> {
-  target_names = target.templates.map(template => label_names(template))
-  source_names = source.templates.map(template => label_names(template))
+fn choose_origins(target: Inventory, source: Inventory, kinds: Kinds) -> List<Choice> {
+  if kinds.all.first_where(kind => kind.target_copies > kind.source_copies) is some(kind) {
+    title = source.templates[kind.template].title()
+    fail Mismatch.too_few_copies(title, kind.target_copies, kind.source_copies)
+  }
 
-  var origins = List<Choice?>.filled(target.molecules.size, none)
-  for kind in kinds {
-    if kind.targets.is_empty() { continue }
-    if kind.targets.size > kind.sources.size {
-      title = source.templates[kind.template].title()
-      fail Mismatch.too_few_copies(title, kind.targets.size, kind.sources.size)
-    }
-
-    choices = pairing.pair_copies(
-      labels(target, target_names, kind.targets),
-      labels(source, source_names, kind.sources),
-    )
-
-    for position, choice in choices {
-      origins[kind.targets[position]] = Choice { ..choice, source: kind.sources[choice.source] }
+  var names = Map<Text, u32>()
+  targets = Copies(target, kinds.of_target_template, kinds.all, edit names)
+  sources = Copies(source, kinds.of_source_template, kinds.all, edit names)
+  var origins = List.filled(target.molecules.size, Choice { source: 0, reason: :order })
+  for kind, wanted in targets.of_kind {
+    if wanted.is_empty() { continue }
+    offered = sources.of_kind[kind]
+    for position, choice in pairing.pair_copies(targets.labels(wanted), sources.labels(offered)) {
+      origins[wanted[position]] = Choice { ..choice, source: offered[choice.source] }
     }
   }
 
-  origins.map(origin => origin else panic("every target molecule has a kind"))
+  origins
+}
+
+// One system's molecules of the kinds that the target has.
+type Copies { inventory: read Inventory, of_kind: List<List<u32>>, names_of_template: List<u32> }
+
+fn Copies.new(
+  inventory: Inventory,
+  kind_of_template: [Size],
+  kinds: [Kind],
+  edit names: Map<Text, u32>,
+) -> Copies {
+  var of_kind = List<List<u32>>.filled(kinds.size, [])
+  for index in 0..inventory.molecules.size {
+    kind = kind_of_template[inventory.form(index).template]
+    if kinds[kind].target_copies > 0 { of_kind[kind].push(u32(index)) }
+  }
+
+  var names_of_template = List<u32>()
+  for text in parallel.map(inventory.templates, template => label_names(template)) {
+    names_of_template.push(names.get_or_insert(text, u32(names.size)))
+  }
+
+  Copies { inventory, of_kind, names_of_template }
+}
+
+fn Copies.labels(self, molecules: [u32]) -> List<Label> {
+  molecules.map(molecule => Label {
+    names: @names_of_template[@inventory.form(molecule).template],
+    first_residue: @inventory.molecules[molecule].first_residue,
+  })
 }
 
 // A residue can have several sites with no bonds, such as lone pairs, and only their own names tell
@@ -160,27 +212,36 @@ fn label_names(template: Template) -> Text {
   if template.atoms is [only] { "{only.residue_name} {only.name}" } else { template.sequence() }
 }
 
-fn labels(inventory: Inventory, names: [Text], copies: [Size]) -> List<Label> {
-  copies.map(index => {
-    molecule = inventory.molecules[index]
-    Label { names: names[molecule.template], first_residue: molecule.first_residue }
-  })
-}
+fn assign_atoms(
+  target: Inventory,
+  source: Inventory,
+  origins: [Choice],
+  edit orders: Orders,
+) -> List<u32> {
+  atom_count = target.molecules.sum(molecule => target.forms[molecule.form].offsets.size)
+  var source_of = List.filled(atom_count, u32(0))
 
-// Each pair of templates is matched once, so copies that are written alike get the same choices.
-fn assign_atoms(target: Inventory, source: Inventory, origins: [Choice]) -> List<Size> {
-  var source_of = List<Size>.filled(target.molecules.sum(molecule => molecule.atoms.size), 0)
-  var known = Map<(Size, Size), List<Size>>()
+  // Neighbors nearly always have the same forms, and so the same offsets in the source.
+  var forms: (u32, u32)? = none, source_offsets = List<u32>()
   for index, molecule in target.molecules {
     origin = source.molecules[origins[index].source]
-    order = known.get_or_insert_by((molecule.template, origin.template), () => {
-      isomorphism.find(
-        target.templates[molecule.template].atoms,
-        source.templates[origin.template].atoms,
-      ) else panic("molecules of one kind match")
-    })
+    wanted = target.forms[molecule.form]
+    if forms != (molecule.form, origin.form) {
+      forms = (molecule.form, origin.form)
+      offered = source.forms[origin.form]
+      order = orders.get_or_insert_by((wanted.template, offered.template), () => {
+        isomorphism.find(
+          target.templates[wanted.template].atoms,
+          source.templates[offered.template].atoms,
+        ) else panic("molecules of one kind match")
+      })
 
-    for position, atom in molecule.atoms { source_of[atom] = origin.atoms[order[position]] }
+      source_offsets = order.map(position => offered.offsets[position])
+    }
+
+    for position, offset in wanted.offsets {
+      source_of[molecule.first_atom + offset] = origin.first_atom + source_offsets[position]
+    }
   }
 
   source_of

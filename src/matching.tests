@@ -1,8 +1,15 @@
 import random
+import ./atoms { Atom }
 import ./helpers {
   all_matches, element_of, joined, preserves_structure, random_atoms, random_order, reordered,
-  sketch,
+  sketch, topology_of,
 }
+
+fn find_in(target: [Atom], source: [Atom], omissions: Omissions) -> Match {
+  find(topology_of(target), topology_of(source), omissions)
+}
+
+fn Match.origins_of_atoms(self) -> List<Size> { @source_of.map(origin => Int(origin)) }
 
 fn water() -> List<Atom> { sketch("O H1 H2: H1-O-H2", "HOH") }
 fn methanol() -> List<Atom> { sketch("C O H1 H2 H3 H4: H1-C-H2 H3-C-O-H4", "MOH") }
@@ -10,37 +17,39 @@ fn methanol() -> List<Atom> { sketch("C O H1 H2 H3 H4: H1-C-H2 H3-C-O-H4", "MOH"
 test "molecules move, and those that the target lacks are omitted" {
   source = joined([water(), methanol(), water(), sketch("Na")])
   target = sketch("Na H9 O C H1 H2 H3: H9-O-C-H1 H2-C-H3")
-  found = find(target, source, Omissions {})
+  found = find_in(target, source, Omissions {})
   expect found.source_of == [12, 8, 4, 3, 5, 6, 7]
-  expect found.kinds.map(kind => (kind.sources.size, kind.targets.size)) == [(2, 0), (1, 1), (1, 1)]
+  expect found.kinds.all.map(kind => (kind.source_copies, kind.target_copies))
+    == [(2, 0), (1, 1), (1, 1)]
 }
 
 test "copies that are written differently are one kind" {
   source = joined([water(), sketch("H1 H2 O: H1-O-H2", "WAT")])
-  found = find(joined([water(), water()]), source, Omissions {})
+  found = find_in(joined([water(), water()]), source, Omissions {})
   expect found.source_of == [0, 1, 2, 5, 3, 4]
-  expect found.kinds.size == 1
+  expect found.kinds.all.size == 1
 }
 
 test "sites with no bonds keep their names" {
-  expect find(sketch("LP2 LP1", "LIG"), sketch("LP1 LP2", "LIG"), Omissions {}).source_of == [1, 0]
+  expect find_in(sketch("LP2 LP1", "LIG"), sketch("LP1 LP2", "LIG"), Omissions {}).source_of
+    == [1, 0]
 }
 
 test "part of a molecule is omitted only on request" {
   target = sketch("O C: C-O", "MOH")
-  expect find(target, methanol(), Omissions {}) fails :unknown_molecule(
+  expect find_in(target, methanol(), Omissions {}) fails :unknown_molecule(
     0,
     "MOH (CO)",
     some("MOH (CH4O)"),
   )
-  expect find(target, methanol(), Omissions { elements: [element_of("H")] }).source_of == [1, 0]
-  expect find(sketch("H4 O C: C-O-H4"), methanol(), Omissions {
+  expect find_in(target, methanol(), Omissions { elements: [element_of("H")] }).source_of == [1, 0]
+  expect find_in(sketch("H4 O C: C-O-H4"), methanol(), Omissions {
     names: ["H1", "H2", "H3"],
   }).source_of == [5, 1, 0]
 }
 
 test "a source molecule isn't used twice" {
-  expect find(joined([water(), water()]), water(), Omissions {}) fails :too_few_copies(
+  expect find_in(joined([water(), water()]), water(), Omissions {}) fails :too_few_copies(
     "HOH (H2O)",
     2,
     1,
@@ -58,12 +67,12 @@ test "a match is found exactly when trying every assignment finds one" (seed: u6
   target = random_atoms(edit rng, 1 + rng.below(4), rng.below(4))
   possible =
     all_matches(target, source).filter(source_of => keeps_molecules_whole(source, source_of))
-  found = find(target, source, Omissions {}) catch _ {
+  found = find_in(target, source, Omissions {}) catch _ {
     expect possible.is_empty()
     return
   }
 
-  expect possible.has(found.source_of)
+  expect possible.has(found.origins_of_atoms())
 }
 
 test "a system matches some of its own molecules, with their atoms in any order" (seed: u64) {
@@ -79,7 +88,7 @@ test "a system matches some of its own molecules, with their atoms in any order"
   (whole, part) = (joined(all), joined(kept))
   source = reordered(whole, random_order(edit rng, whole.size))
   target = reordered(part, random_order(edit rng, part.size))
-  source_of = find(target, source, Omissions {}).source_of
+  source_of = find_in(target, source, Omissions {}).origins_of_atoms()
   expect source_of.size == target.size
   expect preserves_structure(target, source, source_of) and keeps_molecules_whole(source, source_of)
 }

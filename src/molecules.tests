@@ -1,47 +1,61 @@
 import random
-import ./helpers { element_of, random_atoms, random_order, reordered, sketch }
+import ./helpers { element_of, random_omissions, random_system, sketch, topology_of }
+import ./plain_molecules
+
+fn Inventory.members(self, molecule: Size) -> List<Size> {
+  @form(molecule).offsets.map(offset => Int(@molecules[molecule].first_atom + offset))
+}
+
+fn Inventory.plainly(self) -> List<plain_molecules.Molecule> {
+  List.filled_by(@molecules.size, index => plain_molecules.Molecule {
+    atoms: @members(index),
+    template: @form(index).template,
+    first_residue: @molecules[index].first_residue,
+  })
+}
 
 test "a molecule's atoms needn't be next to each other" {
-  inventory = take_inventory(sketch("O1 Na O2 H1 H2: O1-H2 O2-H1"))
-  expect inventory.molecules.map(molecule => "{molecule.atoms}") == ["[0, 4]", "[1]", "[2, 3]"]
+  inventory = take_inventory(topology_of(sketch("O1 Na O2 H1 H2: O1-H2 O2-H1")))
+  expect inventory.plainly().map(molecule => "{molecule.atoms}") == ["[0, 4]", "[1]", "[2, 3]"]
   expect inventory.templates[0].atoms == sketch("O1 H2: O1-H2")
 }
 
 test "copies share a template, whatever their residue numbers" {
   var ions = sketch("Na Cl Na")
   ions[2].residue_number = 9
-  expect take_inventory(ions).molecules.map(ion => (ion.template, ion.first_residue))
+  expect take_inventory(topology_of(ions)).plainly().map(ion => (ion.template, ion.first_residue))
     == [(0, 0), (1, 0), (0, 9)]
 }
 
 test "omitted atoms and their bonds are in no molecule" {
-  inventory =
-    take_inventory(sketch("H1 C H2 O: H1-C-O-H2"), Omissions { elements: [element_of("H")] })
-  expect inventory.molecules == [Molecule { atoms: [1, 3], template: 0, first_residue: 0 }]
+  system = topology_of(sketch("H1 C H2 O: H1-C-O-H2"))
+  inventory = take_inventory(system, Omissions { elements: [element_of("H")] })
+  expect inventory.plainly()
+    == [plain_molecules.Molecule { atoms: [1, 3], template: 0, first_residue: 0 }]
   expect inventory.templates == [Template { atoms: sketch("C O: C-O") }]
 }
 
-test "a template is described by its formula and residues" {
-  expect Template { atoms: sketch("Br H1 Cl C H2") }.formula() == "CH2BrCl"
-  expect Template { atoms: sketch("H Br") }.formula() == "BrH"
-
-  var peptide = sketch("N C", "GLY") + sketch("N C", "ALA")
-  for edit atom in peptide[..2] { atom.residue_number = 1 }
-  expect Template { atoms: peptide }.sequence() == "ALA-GLY"
-  expect Template { atoms: peptide }.title() == "ALA-GLY (C2N2)"
-
-  for number, edit atom in peptide { atom.residue_number = number }
-  expect Template { atoms: peptide }.title() == "GLY-...-ALA (C2N2)"
+test "a molecule isn't taken for a copy of one whose last atom was omitted" {
+  var system = sketch("C1 H C2 O: C1-H C2-O")
+  system[2].name = "C1"
+  inventory = take_inventory(topology_of(system), Omissions { names: ["H"] })
+  expect inventory.plainly().map(molecule => "{molecule.atoms}") == ["[0]", "[2, 3]"]
 }
 
-test "a fingerprint doesn't depend on the order of the atoms" (seed: u64) {
+test "the inventory is the plain version's, and its stretches list its atoms in order" (seed: u64) {
   var rng = random.new(seed)
-  listed = random_atoms(edit rng, 12, 14)
-  expect Template { atoms: reordered(listed, random_order(edit rng, 12)) }.fingerprint()
-    == Template { atoms: listed }.fingerprint()
-}
+  (system, omissions) = (random_system(edit rng), random_omissions(edit rng))
+  inventory = take_inventory(topology_of(system), omissions)
+  plain = plain_molecules.take_inventory(system, omissions)
+  expect inventory.plainly() == plain.molecules and inventory.templates == plain.templates
 
-test "isomers have different fingerprints" {
-  expect Template { atoms: sketch("C1 C2 O: C1-C2-O") }.fingerprint()
-    != Template { atoms: sketch("C1 C2 O: C1-O-C2") }.fingerprint()
+  var visited = List<Size>()
+  inventory.each_stretch(stretch => {
+    for n in 0..stretch.size {
+      expect inventory.members(stretch.molecule)[stretch.position + n] == stretch.first_atom + n
+      visited.push(stretch.first_atom + n)
+    }
+  })
+
+  expect visited == plain.molecules.flat_map(molecule => molecule.atoms).sorted()
 }

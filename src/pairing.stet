@@ -1,10 +1,10 @@
 // Chooses among interchangeable molecules: which of a kind's copies in the source becomes each of
 // its copies in the target. Any choice preserves elements and bonds, so labels decide.
 
-// `names` is what a molecule is called, such as its residues' names.
-pub data Label { names: Str, first_residue: Int }
+// `names` stands for what a molecule is called, such as its residues' names.
+pub data Label { names: u32, first_residue: i32 }
 
-pub data Choice { source: Size, reason: Reason }
+pub data Choice { source: u32, reason: Reason }
 
 pub type Reason =
   | only_copy       // The source has no other.
@@ -26,9 +26,9 @@ pub fn pair_copies(targets: [Label], sources: [Label]) -> List<Choice> {
 // Numbers are used for all the copies or for none, because two programs' numbers may overlap by
 // chance.
 fn pair_by_number(targets: [Label], sources: [Label]) -> List<Choice>? {
-  var unclaimed = Map<Label, Size>(), repeated = Set<Label>()
+  var unclaimed = Map<Label, u32>(), repeated = Set<Label>()
   for source, label in sources {
-    if unclaimed.has(label) { repeated.add(label) } else { unclaimed[label] = source }
+    if unclaimed.has(label) { repeated.add(label) } else { unclaimed[label] = u32(source) }
   }
 
   var choices = List<Choice>()
@@ -41,18 +41,18 @@ fn pair_by_number(targets: [Label], sources: [Label]) -> List<Choice>? {
 }
 
 fn pair_in_order(targets: [Label], sources: [Label]) -> List<Choice> {
-  var waiting = Map<Text, Deque<Size>>()
+  var waiting = Map<u32, Deque<u32>>()
   for source, label in sources {
-    waiting.get_or_insert(label.names, Deque()).push_back(source)
+    waiting.get_or_insert(label.names, Deque()).push_back(u32(source))
   }
 
   // Every target takes its namesake before any takes what's left.
-  var namesakes = List<Size?>()
+  var namesakes = List<u32?>()
   for label in targets {
     namesakes.push(waiting.get_or_insert(label.names, Deque()).pop_front())
   }
 
-  var left = List<Size>()
+  var left = List<u32>()
   for _, queue in waiting {
     for source in queue { left.push(source) }
   }

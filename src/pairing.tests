@@ -2,7 +2,10 @@
 fn labels(line: Str) -> List<Label> {
   line.words().map(word => {
     (names, number) = word.cut(':')
-    Label { names, first_residue: number?.to_int() else 0 }
+    Label {
+      names: u32.wrap(names.bytes.load_le64_padded()),
+      first_residue: i32(number?.to_int() else 0),
+    }
   })
 }
 
@@ -35,8 +38,14 @@ test "each target gets a source of its own" (
 ) {
   (targets, sources) = if first.size <= second.size { (first, second) } else { (second, first) }
   choices = pair_copies(
-    targets.map(((sugar, number)) => Label { names: sugar.name, first_residue: Int(number) }),
-    sources.map(((sugar, number)) => Label { names: sugar.name, first_residue: Int(number) }),
+    targets.map(((sugar, number)) => Label {
+      names: u32(Int(sugar)),
+      first_residue: i32(Int(number)),
+    }),
+    sources.map(((sugar, number)) => Label {
+      names: u32(Int(sugar)),
+      first_residue: i32(Int(number)),
+    }),
   )
 
   expect choices.size == targets.size

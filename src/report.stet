@@ -1,21 +1,34 @@
 // Explains a match: in a table with a row for each atom, and in a summary with one for each kind of
 // molecule. Atoms and kinds are numbered from 1.
+import parallel
 import unicode
-import ./atoms { Atom }
 import ./isomorphism
 import ./matching { Match }
+import ./molecules { Stretch }
+import ./topology { Topology }
 
 pub type Report {
-  target: [Atom],
-  source: [Atom],
+  target: read Topology,
+  source: read Topology,
   found: read Match,
-  interchangeable: List<List<List<Size>>>,  // The sets of each target template
+  symmetries: List<Symmetry>,  // One for each target template
 }
 
-pub fn Report.new(target: [Atom], source: [Atom], found: Match) -> Report {
-  interchangeable =
-    found.target.templates.map(template => isomorphism.interchangeable_sets(template.atoms))
-  Report { target, source, found, interchangeable }
+// A set of interchangeable atoms is known by its first atom.
+type Symmetry { set_count: Size, set_of: List<Size?> }
+
+pub fn Report.new(target: Topology, source: Topology, found: Match) -> Report {
+  symmetries = parallel.map(found.target.templates, template => {
+    sets = isomorphism.interchangeable_sets(template.atoms)
+    var set_of = List<Size?>.filled(template.atoms.size, none)
+    for set in sets {
+      for member in set { set_of[member] = set[0] }
+    }
+
+    Symmetry { set_count: sets.size, set_of }
+  })
+
+  Report { target, source, found, symmetries }
 }
 
 const columns = [
@@ -23,86 +36,136 @@ const columns = [
   "element", "kind", "status", "interchangeable_set", "molecule_chosen_by",
 ]
 
-// Passes `add` each line of the table, whose cells are separated by tabs. The target's atoms come
-// first, and then the source's omitted ones.
-pub fn Report.write_table<E>(self, add: fn([u8]) fails E) fails E {
-  add("{columns.join("\t")}\n")
+// The table is passed on in pieces of about this size.
+const piece_bytes = 64 << 10
 
-  kind_of = @kind_of_source_atoms()
-  set_of = @set_of_target_atoms()
-  molecule_of = @found.molecule_of_target_atoms()
-  var is_retained = List.filled(@source.size, false)
-  for atom, origin in @found.source_of {
-    is_retained[origin] = true
-    status = match set_of[atom] {
-      none => "unique"
-      some(_) if @target[atom].name == @source[origin].name => "chosen_same_name"
-      some(_) => "chosen_other_name"
+// Passes `add` the table, whose cells are separated by tabs. The target's atoms come first, and
+// then the source's omitted ones.
+pub fn Report.write_table<E>(self, add: fn([u8]) fails E) fails E {
+  var rows = concat([columns.join("\t"), "\n"])
+  @found.target.each_stretch(stretch => @add_retained(stretch, edit rows, add))
+
+  var is_retained = List.filled(@found.source.molecules.size, false)
+  for origin in @found.origins { is_retained[origin.source] = true }
+
+  // The atoms between the source's stretches are those that were omitted on request.
+  var next = 0
+  @found.source.each_stretch(stretch => {
+    @add_omitted(next, stretch.first_atom, none, edit rows, add)
+    next = stretch.first_atom + stretch.size
+    if not is_retained[stretch.molecule] {
+      kind = @found.kinds.of_source_template[@found.source.form(stretch.molecule).template]
+      @add_omitted(stretch.first_atom, next, kind, edit rows, add)
+    }
+  })
+
+  @add_omitted(next, @source.size(), none, edit rows, add)
+  add(rows)
+}
+
+fn Report.add_retained<E>(self, stretch: Stretch, edit rows: List<u8>, add: fn([u8]) fails E)
+    fails E {
+  form = @found.target.form(stretch.molecule)
+  first_atom = @found.target.molecules[stretch.molecule].first_atom
+  kind = @found.kinds.of_target_template[form.template]
+  reason = @found.origins[stretch.molecule].reason
+  for n, set in @symmetries[form.template].set_of[stretch.position..][..stretch.size] {
+    atom = stretch.first_atom + n
+    origin = @found.source_of[atom]
+    add_atom_cells(edit rows, @target, atom)
+    add_atom_cells(edit rows, @source, origin)
+    add_cell(edit rows, @source.naming(origin).element.symbol())
+    add_number_cell(edit rows, kind)
+    if set is some(position) {
+      is_namesake = @target.naming(atom).name == @source.naming(origin).name
+      if is_namesake {
+        rows.extend("chosen_same_name\t")
+      } else {
+        rows.extend("chosen_other_name\t")
+      }
+
+      add_number_cell(edit rows, first_atom + form.offsets[position])
+    } else {
+      rows.extend("unique\t-\t")
     }
 
-    add("{atom_cells(@target, atom)}\t{atom_cells(@source, origin)}\t")
-    add("{@source[origin].element.symbol()}\t{number_cell(kind_of[origin])}\t{status}\t")
-    add("{number_cell(set_of[atom])}\t{@found.origins[molecule_of[atom]].reason.name}\n")
+    rows.extend(reason.name)
+    end_row(edit rows, add)
   }
-
-  for atom, listed in @source {
-    if is_retained[atom] { continue }
-    status = if kind_of[atom] is none { "omitted_on_request" } else { "omitted_molecule" }
-    add("-\t-\t-\t{atom_cells(@source, atom)}\t")
-    add("{listed.element.symbol()}\t{number_cell(kind_of[atom])}\t{status}\t-\t-\n")
-  }
-}
-
-fn atom_cells(system: [Atom], atom: Size) -> Text {
-  listed = system[atom]
-  "{atom + 1}\t{listed.residue_name}:{listed.residue_number}\t{listed.name}"
-}
-
-fn number_cell(position: Size?) -> Text {
-  if position is some(index) { "{index + 1}" } else { "-" }
 }
 
 // An atom that was omitted on request is of no kind.
-fn Report.kind_of_source_atoms(self) -> List<Size?> {
-  var kind_of = List<Size?>.filled(@source.size, none)
-  for index, kind in @found.kinds {
-    for molecule in kind.sources {
-      for atom in @found.source.molecules[molecule].atoms { kind_of[atom] = index }
+inline fn Report.add_omitted<E>(
+  self,
+  start: Size,
+  end: Size,
+  kind: Size?,
+  edit rows: List<u8>,
+  add: fn([u8]) fails E,
+) fails E {
+  for atom in start..end {
+    rows.extend("-\t-\t-\t")
+    add_atom_cells(edit rows, @source, atom)
+    add_cell(edit rows, @source.naming(atom).element.symbol())
+    if kind is some(index) {
+      add_number_cell(edit rows, index)
+      rows.extend("omitted_molecule\t-\t-")
+    } else {
+      rows.extend("-\tomitted_on_request\t-\t-")
     }
-  }
 
-  kind_of
+    end_row(edit rows, add)
+  }
 }
 
-// A set of interchangeable atoms is known by its first atom.
-fn Report.set_of_target_atoms(self) -> List<Size?> {
-  var set_of = List<Size?>.filled(@target.size, none)
-  for molecule in @found.target.molecules {
-    for set in @interchangeable[molecule.template] {
-      for member in set { set_of[molecule.atoms[member]] = molecule.atoms[set[0]] }
-    }
-  }
+inline fn add_atom_cells(edit rows: List<u8>, system: Topology, atom: Size) {
+  naming = system.naming(atom)
+  add_number_cell(edit rows, atom)
+  rows.extend(naming.residue_name)
+  rows.push(':')
+  rows.extend_number(system.residue_number(atom), 10)
+  rows.push('\t')
+  add_cell(edit rows, naming.name)
+}
 
-  set_of
+inline fn add_cell(edit rows: List<u8>, text: Str) {
+  rows.extend(text)
+  rows.push('\t')
+}
+
+inline fn add_number_cell(edit rows: List<u8>, position: Size) {
+  rows.extend_number(position + 1, 10)
+  rows.push('\t')
+}
+
+inline fn end_row<E>(edit rows: List<u8>, add: fn([u8]) fails E) fails E {
+  rows.push('\n')
+  if rows.size >= piece_bytes {
+    add(rows)
+    rows.clear()
+  }
 }
 
 pub fn Report.summary(self) -> Text {
   var rows: List<List<Text>> = [
     ["kind", "molecule", "copies", "kept", "omitted", "interchangeable sets in each"],
   ]
-  for index, kind in @found.kinds {
-    sets = kind.targets.first()
-      .map(molecule => @interchangeable[@found.target.molecules[molecule].template].size)
+  var set_counts = List<Size?>.filled(@found.kinds.all.size, none)
+  for template, kind in @found.kinds.of_target_template {
+    set_counts[kind] = @symmetries[template].set_count
+  }
+
+  for index, kind in @found.kinds.all {
     rows.push([
       "{index + 1}",
       @found.source.templates[kind.template].title(),
-      "{kind.sources.size}",
-      "{kind.targets.size}",
-      "{kind.sources.size - kind.targets.size}",
-      if sets is some(count) { "{count}" } else { "-" },
+      "{kind.source_copies}",
+      "{kind.target_copies}",
+      "{kind.source_copies - kind.target_copies}",
+      if set_counts[index] is some(count) { "{count}" } else { "-" },
     ])
   }
 
   kinds = unicode.format_table(rows, [:right, :left, :right, :right, :right, :right])
-  "{kinds}Kept {@target.size} of {@source.size.with_noun("atom", "atoms")}.\n"
+  "{kinds}Kept {@target.size()} of {@source.size().with_noun("atom", "atoms")}.\n"
 }

@@ -1,11 +1,17 @@
-import ./atoms { Omissions }
-import ./helpers { joined, sketch }
+import random
+import ./atoms { Atom, Omissions }
+import ./helpers {
+  disturbed, joined, random_omissions, random_system, reordered, sketch, topology_of,
+}
 import ./matching
+import ./plain_matching
+import ./plain_molecules
+import ./plain_report
 
 test "the table and the summary tell of every choice and every omitted atom" {
   water = sketch("O H1 H2 Du: H1-O-H2 O-Du", "HOH")
-  source = joined([water, sketch("Na", "NA"), water, sketch("Cl", "CL")])
-  target = joined([sketch("Cl", "CLA"), sketch("H3 H1 O: H1-O-H3", "HOH")])
+  source = topology_of(joined([water, sketch("Na", "NA"), water, sketch("Cl", "CL")]))
+  target = topology_of(joined([sketch("Cl", "CLA"), sketch("H3 H1 O: H1-O-H3", "HOH")]))
   found = matching.find(target, source, Omissions { names: ["Du"] })
   report = Report(target, source, found)
 
@@ -34,4 +40,42 @@ test "the table and the summary tell of every choice and every omitted atom" {
     Kept 4 of 10 atoms.
 
     """
+}
+
+// The table and the summary, or why there's no match.
+fn outcome(target_atoms: [Atom], source_atoms: [Atom], omissions: Omissions) -> Text {
+  (target, source) = (topology_of(target_atoms), topology_of(source_atoms))
+  found = matching.find(target, source, omissions) catch e { return e.message() }
+  report = Report(target, source, found)
+  var written = List<u8>()
+  report.write_table(piece => written.extend(piece))
+  written.utf8_lossy() + report.summary()
+}
+
+fn plain_outcome(target: [Atom], source: [Atom], omissions: Omissions) -> Text {
+  found = plain_matching.find(target, source, omissions) catch e { return e.message() }
+  report = plain_report.Report(target, source, found)
+  var written = List<u8>()
+  report.write_table(piece => written.extend(piece))
+  written.utf8_lossy() + report.summary()
+}
+
+test "every choice and every refusal is the plain version's" (seed: u64) {
+  var rng = random.new(seed)
+  (source, omissions) = (random_system(edit rng), random_omissions(edit rng))
+
+  var offered = plain_molecules.take_inventory(source, omissions).molecules
+  if rng.below(2) == 0 { rng.shuffle(edit offered) }
+  var parts =
+    offered[rng.below(offered.size + 1) / 2..].map(molecule => reordered(source, molecule.atoms))
+  if rng.below(6) == 0 and parts.first() is some(part) { parts.push(part) }
+  if rng.below(8) == 0 or parts.is_empty() { parts.push(random_system(edit rng)) }
+
+  var target = disturbed(edit rng, joined(parts))
+  for _ in 0..rng.below(3) {
+    edit atom = target[rng.below(target.size)]
+    if rng.below(2) == 0 { atom.name = "X" } else { atom.residue_number += 1 }
+  }
+
+  expect outcome(target, source, omissions) == plain_outcome(target, source, omissions)
 }

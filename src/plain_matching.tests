@@ -1,0 +1,157 @@
+// The plain version of matching.stet, which works on lists of atoms.
+import ./atoms { Atom, Omissions }
+import ./isomorphism
+import ./matching { Mismatch }
+import ./plain_molecules as molecules { Inventory }
+import ./plain_pairing as pairing { Choice, Label }
+import ./templates { Template }
+
+pub data Match {
+  source_of: List<Size>,  // The source atom of each target atom
+  source: Inventory,
+  target: Inventory,
+  kinds: List<Kind>,
+  origins: List<Choice>,  // The source molecule of each target molecule
+}
+
+pub fn Match.molecule_of_target_atoms(self) -> List<Size> {
+  var molecule_of = List<Size>.filled(@source_of.size, 0)
+  for index, molecule in @target.molecules {
+    for atom in molecule.atoms { molecule_of[atom] = index }
+  }
+
+  molecule_of
+}
+
+// The molecules of both systems that have the same elements and bonds.
+pub data Kind {
+  template: Size,  // That of the first copy in the source
+  sources: List<Size> = [],
+  targets: List<Size> = [],
+}
+
+pub fn find(target: [Atom], source: [Atom], omissions: Omissions) -> Match {
+  var found = Match {
+    source_of: [],
+    source: molecules.take_inventory(source, omissions),
+    target: molecules.take_inventory(target),
+    kinds: [],
+    origins: [],
+  }
+
+  found.kinds = sort_into_kinds(found.target, found.source)
+  found.origins = choose_origins(found.target, found.source, found.kinds)
+  found.source_of = assign_atoms(found.target, found.source, found.origins)
+  found
+}
+
+// The kinds that have been seen so far, in the order of their first copies in the source.
+type Catalog {
+  templates: [Template],
+  kinds: List<Kind> = [],
+  by_fingerprint: Map<u64, List<Size>> = Map(),
+}
+
+fn Catalog.look_up(self, template: Template) -> Size? {
+  (try @by_fingerprint.get(template.fingerprint())).first_where(kind => {
+    isomorphism.find(template.atoms, @templates[@kinds[kind].template].atoms) is not none
+  })
+}
+
+fn Catalog.add(edit self, template: Size) -> Size {
+  if @look_up(@templates[template]) is some(kind) { return kind }
+  @by_fingerprint.get_or_insert(@templates[template].fingerprint(), []).push(@kinds.size)
+  @kinds.push(Kind { template })
+  @kinds.size - 1
+}
+
+fn sort_into_kinds(target: Inventory, source: Inventory) -> List<Kind> {
+  var catalog = Catalog { templates: source.templates }, source_kinds = List<Size>()
+  for template in 0..source.templates.size { source_kinds.push(catalog.add(template)) }
+  target_kinds = target.templates.map(template => catalog.look_up(template))
+
+  var kinds = take catalog.kinds
+  for index, molecule in source.molecules {
+    kinds[source_kinds[molecule.template]].sources.push(index)
+  }
+
+  for index, molecule in target.molecules {
+    kind = target_kinds[molecule.template] else {
+      template = target.templates[molecule.template]
+      fail Mismatch.unknown_molecule(
+        molecule.atoms[0],
+        template.title(),
+        lookalike(template, source),
+      )
+    }
+
+    kinds[kind].targets.push(index)
+  }
+
+  kinds
+}
+
+// The source molecule that was probably meant. Its formula shows the user what there is to omit.
+fn lookalike(wanted: Template, source: Inventory) -> Text? {
+  (sequence, formula) = (wanted.sequence(), wanted.formula())
+  source.templates
+    .first_where(offered => offered.sequence() == sequence or offered.formula() == formula)
+    ?.title()
+}
+
+fn choose_origins(target: Inventory, source: Inventory, kinds: [Kind]) -> List<Choice> {
+  target_names = target.templates.map(template => label_names(template))
+  source_names = source.templates.map(template => label_names(template))
+
+  var origins = List<Choice?>.filled(target.molecules.size, none)
+  for kind in kinds {
+    if kind.targets.is_empty() { continue }
+    if kind.targets.size > kind.sources.size {
+      title = source.templates[kind.template].title()
+      fail Mismatch.too_few_copies(title, kind.targets.size, kind.sources.size)
+    }
+
+    choices = pairing.pair_copies(
+      labels(target, target_names, kind.targets),
+      labels(source, source_names, kind.sources),
+    )
+
+    for position, choice in choices {
+      origins[kind.targets[position]] = Choice { ..choice, source: kind.sources[choice.source] }
+    }
+  }
+
+  origins.map(origin => origin else panic("every target molecule has a kind"))
+}
+
+// A residue can have several sites with no bonds, such as lone pairs, and only their own names tell
+// them apart.
+fn label_names(template: Template) -> Text {
+  if template.atoms is [only] { "{only.residue_name} {only.name}" } else { template.sequence() }
+}
+
+fn labels(inventory: Inventory, names: [Text], copies: [Size]) -> List<Label> {
+  copies.map(index => {
+    molecule = inventory.molecules[index]
+    Label { names: names[molecule.template], first_residue: molecule.first_residue }
+  })
+}
+
+// Each pair of templates is matched once, so copies that are written alike get the same choices.
+fn assign_atoms(target: Inventory, source: Inventory, origins: [Choice]) -> List<Size> {
+  var source_of = List<Size>.filled(target.molecules.sum(molecule => molecule.atoms.size), 0)
+  var known = Map<(Size, Size), List<Size>>()
+  for index, molecule in target.molecules {
+    origin = source.molecules[origins[index].source]
+    order = known.get_or_insert_by((molecule.template, origin.template), () => {
+      isomorphism.find(
+        target.templates[molecule.template].atoms,
+        source.templates[origin.template].atoms,
+      ) else panic("molecules of one kind match")
+    })
+
+    for position, atom in molecule.atoms { source_of[atom] = origin.atoms[order[position]] }
+  }
+
+  source_of
+}

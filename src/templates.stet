@@ -1,0 +1,61 @@
+// What can be said of one molecule, wherever its copies are.
+import ./atoms { Atom }
+
+// A molecule on its own, with its atoms and residues counted from 0.
+pub data Template { atoms: List<Atom> }
+
+// The residues' names in the order of their numbers, such as "ALA-GLY".
+pub fn Template.sequence(self) -> Text {
+  var residues = @atoms.map(atom => (atom.residue_number, atom.residue_name[..]))
+  residues.sort()
+  residues.dedup()
+  residues.map(residue => residue.1).join("-")
+}
+
+// Names a molecule for a reader, as in "HOH (H2O)". A polymer is named by its two ends.
+pub fn Template.title(self) -> Text {
+  names = @sequence()
+  residues = names.split('-').list()
+  if names.is_empty() { return @formula() }
+  if residues.size <= 3 { return "{names} ({@formula()})" }
+  "{residues[0]}-...-{residues[residues.size - 1]} ({@formula()})"
+}
+
+// The formula in Hill order: carbon and then hydrogen if there's carbon, and the rest by alphabet.
+pub fn Template.formula(self) -> Text {
+  var counts = Map<Text, Int>()
+  for atom in @atoms { counts.increment(atom.element.symbol()) }
+
+  has_carbon = counts.has("C")
+  counts.entry_list()
+    .sorted_by(entry => (not (has_carbon and entry.key is "C" | "H"), entry.key[..]))
+    .map(entry => if entry.value == 1 { entry.key } else { "{entry.key}{entry.value}" })
+    .join("")
+}
+
+// A number that doesn't depend on the atoms' names or order. Templates that match have the same
+// one, and others seldom do, which saves trying each against all the rest.
+pub fn Template.fingerprint(self) -> u64 {
+  var colors = @atoms.map(atom => u64(atom.element.number))
+  for _ in 0..fingerprint_radius {
+    var next = List<u64>()
+    for position, atom in @atoms {
+      var color = colors[position]
+      for neighbor in atom.bonded { color = color +% scramble(colors[neighbor]) }
+      next.push(scramble(color))
+    }
+
+    colors = next
+  }
+
+  var total: u64 = 0
+  for color in colors { total = total +% color }
+  total
+}
+
+const fingerprint_radius = 6  // In bonds
+
+fn scramble(value: u64) -> u64 {
+  product = (value +% 1) *% 0x9e37_79b9_7f4a_7c15
+  product ^ (product >> 29)
+}
