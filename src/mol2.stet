@@ -1,5 +1,6 @@
 // Reads a system's atoms and bonds from a Tripos MOL2 file.
 import ./atoms { Element }
+import ./mol2_scan { Scan, Spelling }
 import ./topology { Builder, Naming, Topology }
 
 pub type Error =
@@ -31,10 +32,13 @@ pub fn Error.message(self) -> Text {
 // What the next line holds.
 type Section = start | title | counts | atoms | bonds | ignored
 
-type Reader {
+// Takes a file a piece at a time, in order.
+pub type Reader {
+  lines_read: Size = 0,
   section: Section = :start,
   atoms: Builder = Builder(),
   ids: Ids = Ids {},
+  drafts: Map<Spelling, u32> = Map(),  // Saves building a Naming again for each piece
   bond_count: Int = 0,
   declared_atoms: Int = 0,
   declared_bonds: Int? = none,
@@ -43,7 +47,7 @@ type Reader {
 // Finds an atom by its id. Most files count up from their first atom, which takes no memory.
 type Ids { first: Int = 0, in_step: Size = 0, others: Map<Int, Size> = Map() }
 
-fn Ids.position(self, id: Int) -> Size? {
+inline fn Ids.position(self, id: Int) -> Size? {
   if id.checked_sub(@first) is some(position) and 0 <= position < @in_step { return position }
   @others.get(id)
 }
@@ -57,15 +61,85 @@ fn Ids.add(edit self, id: Int) {
   }
 }
 
+// A piece and its scan stay in a core's cache.
+pub const usual_piece_bytes = 128 << 10
+
 // The atoms are in the order of their lines, which is their order in a recording.
-pub fn parse(contents: [u8]) -> Topology {
-  var reader = Reader {}, number = 0
-  for line in contents.split('\n') {
-    number += 1
-    reader.add_line(line.trim()) catch problem { fail Error.bad_line(number, problem) }
+pub fn parse(contents: [u8], piece_bytes: Size = usual_piece_bytes) -> Topology {
+  var reader = Reader(), rest = contents
+  while not rest.is_empty() {
+    size = min(piece_bytes, rest.size)
+    piece = rest.first_items(size + rest[size..].find_or_end('\n') + 1)
+    reader.add(piece, mol2_scan.scan(piece))
+    rest = rest[piece.size..]
   }
 
   reader.finish()
+}
+
+pub fn Reader.new() -> Reader { Reader {} }
+
+// `text` is whole lines. What the scan found is used only where that sort of line is expected.
+pub fn Reader.add(edit self, text: [u8], scan: Scan) {
+  drafts = @drafts_of(scan)
+  var atoms = scan.atoms[..], bonds = scan.bonds[..]
+  for batch in scan.batches {
+    match (batch.sort, @section) {
+      (:atoms, :atoms) if @ids.others.is_empty() => {
+        @atoms.add_atoms(drafts, atoms[..batch.lines], batch.last_residue)
+        @ids.in_step += batch.lines
+      }
+      (:bonds, :bonds) => @add_bonds(bonds[..batch.lines])
+      else => @add_lines(text[batch.start..batch.end])
+    }
+
+    @lines_read += batch.lines
+    match batch.sort {
+      :atoms => atoms = atoms[batch.lines..]
+      :bonds => bonds = bonds[batch.lines..]
+      :other => {}
+    }
+  }
+}
+
+// Far more than a system has, unless its atoms all have names of their own.
+const spellings_remembered = 1 << 14
+
+fn Reader.drafts_of(edit self, scan: Scan) -> List<u32> {
+  if @drafts.size > spellings_remembered { @drafts.clear() }
+
+  var drafts = List<u32>()
+  for (spelling, element) in scan.spellings {
+    drafts.push(@drafts.get(spelling) else {
+      draft = @atoms.unbonded_draft(spelling.naming(element), spelling.residue_step)
+      @drafts[spelling] = draft
+      draft
+    })
+  }
+
+  drafts
+}
+
+fn Reader.add_bonds(edit self, bonds: [(u32, u32)]) {
+  for index, (first_id, second_id) in bonds {
+    first = @ids.position(first_id) else fail @error_ahead(index, :unknown_atom)
+    second = @ids.position(second_id) else fail @error_ahead(index, :unknown_atom)
+    @atoms.add_bond(first, second)
+  }
+
+  @bond_count += bonds.size
+}
+
+fn Reader.add_lines(edit self, text: [u8]) {
+  var index = 0
+  for line in (text.strip_suffix("\n") else text).split('\n') {
+    @add_line(line.trim()) catch problem { fail @error_ahead(index, problem) }
+    index += 1
+  }
+}
+
+fn Reader.error_ahead(self, lines: Size, problem: Problem) -> Error {
+  :bad_line(@lines_read + lines + 1, problem)
 }
 
 fn Reader.add_line(edit self, line: [u8]) {
@@ -143,7 +217,7 @@ fn Reader.position_of(self, id_text: Str) -> Size {
 }
 
 // The declared counts are what shows that a file was cut short.
-fn Reader.finish(take self) -> Topology {
+pub fn Reader.finish(take self) -> Topology {
   if @atoms.size() != @declared_atoms {
     fail Error.wrong_count("atoms", @declared_atoms, @atoms.size())
   }

@@ -1,4 +1,5 @@
-import ./helpers { atoms_of }
+import random
+import ./helpers { atoms_of, random_mol2 }
 import ./plain_mol2
 
 const sample = """
@@ -53,8 +54,8 @@ test "a file that was cut short is refused" {
 }
 
 // What was read, or why nothing was.
-fn outcome(contents: [u8]) -> Text {
-  "{atoms_of(parse(contents))}" catch e { e.message() }
+fn outcome(contents: [u8], piece_bytes: Size = usual_piece_bytes) -> Text {
+  "{atoms_of(parse(contents, piece_bytes))}" catch e { e.message() }
 }
 
 fn plain_outcome(contents: [u8]) -> Text {
@@ -67,4 +68,50 @@ test "ids are found whether or not they count up" {
   text = "@<TRIPOS>MOLECULE\n\n3\n@<TRIPOS>ATOM\n{a} A 0 0 0 C\n{b} B 0 0 0 C\n{c} C 0 0 0 C\n"
     + "@<TRIPOS>BOND\n1 {c} 8 1"
   expect outcome(text) == plain_outcome(text)
+}
+
+test "a file is read or refused as the plain version does, wherever it's cut" (seed: u64) {
+  var rng = random.new(seed)
+  contents = random_mol2(edit rng)
+  expect outcome(contents) == plain_outcome(contents)
+  expect outcome(contents, rng.below(600)) == plain_outcome(contents)
+}
+
+// The comment keeps the lines away from the end of the file, where they wouldn't be scanned.
+fn around(atom: [u8], bond: [u8]) -> List<u8> {
+  concat([
+    "@<TRIPOS>MOLECULE\n\n3 2\n@<TRIPOS>ATOM\n11 O 0 0 0 O 7 A\n",
+    atom,
+    "\n13 N 0 0 0 N 9 B\n",
+    "@<TRIPOS>BOND\n",
+    bond,
+    "\n2 11 13 1\n",
+    "#".repeat(140),
+  ])
+}
+
+const atom_line = "12 C1 -1.25 10 3.5 C.3 8 ALA 0.1"
+const bond_line = "1 12 13 nd x"
+
+test "a line with any one byte changed is read or refused as the plain version does" {
+  odd_bytes = concat([" \t\r\n/019:.-+e#@cn", [0, 11, 12, 31, 127, 128, 255]])
+  for byte in odd_bytes {
+    for at in 0..atom_line.size + bond_line.size {
+      var line = concat([atom_line, bond_line])
+      line[at] = byte
+      contents = around(line[..atom_line.size], line[atom_line.size..])
+      expect outcome(contents) == plain_outcome(contents)
+    }
+  }
+}
+
+test "a line whose columns cross a window's edge is read as the plain version does" {
+  for blanks in 30..70 {
+    gap = " ".repeat(blanks)
+    for at in [0, 5, 18, 22, atom_line.size] {
+      atom = atom_line.bytes
+      contents = around(concat([atom[..at], gap, atom[at..]]), "1 12{gap}13 1")
+      expect outcome(contents) == plain_outcome(contents)
+    }
+  }
 }

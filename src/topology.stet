@@ -74,7 +74,14 @@ pub fn Builder.add_atom(edit self, take naming: Naming, residue_number: i32) {
   @residue_number = residue_number
 }
 
-fn Builder.unbonded_draft(edit self, take naming: Naming, residue_step: Int) -> u32 {
+// Adds an atom for each of `picks`, which are positions in a list of what `unbonded_draft`
+// returned.
+pub fn Builder.add_atoms(edit self, drafts: [u32], picks: [u16], last_residue_number: i32) {
+  for pick in picks { @draft_of.push(drafts[pick]) }
+  @residue_number = last_residue_number
+}
+
+pub fn Builder.unbonded_draft(edit self, take naming: Naming, residue_step: Int) -> u32 {
   next_naming = u32(@namings.size)
   @number_of(:unbonded(@namings.get_or_insert(naming, next_naming), residue_step))
 }
