@@ -7,6 +7,7 @@ import io
 import system
 import ./atoms { Element, Omissions }
 import ./dcd
+import ./description
 import ./matching { Match }
 import ./mol2
 import ./recording { Recording, Unreadable }
@@ -123,6 +124,10 @@ fn refuse_overwriting(options: Options) {
 }
 
 fn read_description(file: cli.File) -> Topology {
-  contents = io.read(file.path()) catch e { fail Failure.bad_input("{e}") }
-  mol2.parse(contents) catch e { fail Failure.bad_input("{file.text()}: {e.message()}") }
+  description.load(file.path()) catch e {
+    fail Failure.bad_input(match e {
+      io.Error(problem) => "{problem}"
+      mol2.Error(problem) => "{file.text()}: {problem.message()}"
+    })
+  }
 }

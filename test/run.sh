@@ -34,3 +34,9 @@ expect_text err 'HOH (H2O) at target atom 1'
 
 expect_exit 0 "$PROGRAM" --help
 expect_text out usage
+
+# A description may come through a pipe.
+mkfifo piped.mol2
+cat "$example/target.mol2" > piped.mol2 &
+expect_exit 0 "$PROGRAM" "$example/source.mol2" piped.mol2 --table piped.tsv
+cmp match.tsv piped.tsv

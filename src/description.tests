@@ -1,0 +1,45 @@
+import random
+import system { FakeDisk }
+import ./helpers { atoms_of, random_mol2 }
+import ./plain_mol2
+
+with Fs, Disk, FileInfo, FileControl = FakeDisk.new()
+
+// What was read, or why nothing was.
+fn outcome(contents: [u8], piece_bytes: Size) -> Text {
+  io.save("in", contents) catch e { panic("{e}") }
+  "{atoms_of(load("in", piece_bytes))}" catch e {
+    match e {
+      mol2.Error(problem) => problem.message()
+      io.Error(problem) => "{problem}"
+    }
+  }
+}
+
+fn plain_outcome(contents: [u8]) -> Text {
+  "{plain_mol2.parse(contents)}" catch e { e.message() }
+}
+
+test "a file that's read in pieces is read or refused as the plain version does" (seed: u64) {
+  var rng = random.new(seed)
+  contents = random_mol2(edit rng)
+  piece_bytes = if rng.below(4) == 0 { 5 + rng.below(40) } else { 200 + rng.below(400) }
+  expect outcome(contents, piece_bytes) == plain_outcome(contents)
+}
+
+test "a line may be longer than many pieces" {
+  name = "C".repeat(1000)
+  contents =
+    "@<TRIPOS>MOLECULE\n\n2\n@<TRIPOS>ATOM\n1 {name} 0 0 0 C\n2 {name} 0 0 0 C" + each("", "\n")
+  expect outcome(contents, each(1, 2, 18, 19, 300)) == plain_outcome(contents)
+}
+
+test "whichever reads fail, a description is read right or not at all" {
+  contents =
+    "@<TRIPOS>MOLECULE\n\n2\n@<TRIPOS>ATOM\n1 C 0 0 0 C\n2 O 0 0 0 O\n@<TRIPOS>BOND\n1 1 2 1"
+  io.save("in", contents)
+  simulate(() => {
+    loaded = load("in", 20) catch io.Error(_) { return }
+    expect atoms_of(loaded) == plain_mol2.parse(contents)
+  })
+}
