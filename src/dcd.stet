@@ -1,7 +1,7 @@
 // The DCD recording format. A file is a series of records, each with its size in bytes before and
 // after it. The header has three: the settings, the title and the number of atoms. Each frame then
 // has the unit cell if the settings say so, and a record for each axis with a coordinate per atom.
-import ./shuffle { Plan, coordinate_bytes }
+import ./shuffle { coordinate_bytes }
 
 pub type Error =
   | not_dcd
@@ -138,35 +138,43 @@ pub fn Header.with_atoms(self, atoms: AtomCount) -> Header {
   Header { bytes, layout: Layout { ..@layout, atoms }, frames: @frames }
 }
 
-// Calls `visit` with the offset and size of each part of a frame that checking and converting it
-// depend on, in order. `retained` is in rising order.
-pub fn Layout.visit_needed_parts(self, retained: [Size], visit: fn(Size, Size)) {
-  visit(0, @axis_at(0))
-  for axis in 0..3 {
-    start = @axis_at(axis) + marker_bytes
-    visit(start - marker_bytes, marker_bytes)
-    for atom in retained { visit(start + atom * coordinate_bytes, coordinate_bytes) }
-    visit(start + @axis_bytes(), marker_bytes)
+// A frame is four seams, with an axis's coordinates between each two. A seam holds the markers that
+// close one axis and open the next, and the first also holds the cell.
+pub type Seam = Int where 0 <= it <= 3
+
+pub inline fn Layout.seam_at(self, seam: Seam) -> Size {
+  if seam == 0 { 0 } else { @axis_at(seam) - marker_bytes }
+}
+
+// This doesn't depend on the number of atoms.
+pub inline fn Layout.seam_bytes(self, seam: Seam) -> Size {
+  match seam {
+    0 => @axis_at(0) + marker_bytes
+    3 => marker_bytes
+    else => 2 * marker_bytes
   }
 }
 
-pub fn Layout.is_intact(self, frame: [u8]) -> Bool {
-  if @has_cell and not @order.has_record(frame, 0, cell_bytes) { return false }
-  [0, 1, 2].all(axis => @order.has_record(frame, @axis_at(axis), @axis_bytes()))
+pub fn Layout.last_seam_up_to(self, offset: Size) -> Seam {
+  [1, 2, 3].count(seam => @seam_at(seam) <= offset)
 }
 
-// Both buffers start with a frame, and go on for at least the slack that the plan needs.
-pub fn Layout.convert_frame(self, plan: Plan, input: [u8], edit output: [u8]) {
-  require plan.source_atoms == @atoms
+pub inline fn Layout.coordinates_at(self, axis: Int) -> Size { @axis_at(axis) + marker_bytes }
 
-  converted = Layout { ..self, atoms: plan.target_atoms }
-  output[..@axis_at(0)].copy_from(input[..@axis_at(0)])
-  for axis in 0..3 {
-    start = converted.axis_at(axis) + marker_bytes
-    plan.apply(input[@axis_at(axis) + marker_bytes..], edit output[start..])
+// Changes a seam of this layout into one of `converted`. Returns false if it's damaged.
+pub inline fn Layout.convert_seam(self, seam: Seam, converted: Layout, edit bytes: [u8]) -> Bool {
+  require bytes.size == @seam_bytes(seam)
 
-    // The markers come last, since the shuffles write past the coordinates.
-    @order.store(edit output, start - marker_bytes, u32(converted.axis_bytes()))
-    @order.store(edit output, start + converted.axis_bytes(), u32(converted.axis_bytes()))
+  var at = 0
+  if seam == 0 and @has_cell {
+    if not @order.has_record(bytes, 0, cell_bytes) { return false }
+    at = @axis_at(0)
   }
+
+  for marker in at..bytes.size by marker_bytes {
+    if @order.load(bytes, marker) != @axis_bytes() { return false }
+    @order.store(edit bytes, marker, u32(converted.axis_bytes()))
+  }
+
+  true
 }

@@ -1,5 +1,4 @@
 import ./helpers { Dcd }
-import ./shuffle
 
 fn header_of(file: [u8]) -> Header {
   Header.parse(copy file[..header_size(file.first_items(opening_bytes), file.size)], file.size)
@@ -13,20 +12,34 @@ fn sample_with(at: Size, number: u32) -> List<u8> {
   file
 }
 
+// A frame's seams as they are in `converted`, or none if one is damaged.
+fn converted_seams(frame: [u8], layout: Layout, converted: Layout) -> List<List<u8>>? {
+  var seams = List<List<u8>>()
+  for seam in 0..4 {
+    var bytes = copy frame[layout.seam_at(seam)..][..layout.seam_bytes(seam)]
+    if not layout.convert_seam(seam, converted, edit bytes) { return none }
+    seams.push(bytes)
+  }
+
+  seams
+}
+
 test "a header and a frame are converted, in either byte order, with a cell or without" {
   dcd = Dcd { frames: 1, is_big_endian: each(false, true), has_cell: each(false, true) }
   file = dcd.of_atoms([0, 1, 2, 3, 4])
   header = header_of(file)
   converted = header.with_atoms(3)
 
-  var frame = copy file[header.bytes.size..]
-  frame.grow_by(shuffle.slack_bytes, 0)
-  expect header.layout.is_intact(frame)
+  frame = file[header.bytes.size..]
+  var output = copy converted.bytes
+  for seam, bytes in converted_seams(frame, header.layout, converted.layout) else [] {
+    output.extend(bytes)
+    if seam < 3 {
+      output.extend(frame[header.layout.coordinates_at(seam) + 4..][..12])
+    }
+  }
 
-  var output = List.filled(converted.layout.frame_bytes() + shuffle.slack_bytes, u8(0))
-  header.layout.convert_frame(Plan.compile([3, 4, 1], [0, 0, 0], 5), frame, edit output)
-  expect concat([converted.bytes, output[..converted.layout.frame_bytes()]])
-    == dcd.of_atoms([3, 4, 1])
+  expect output == dcd.of_atoms([1, 2, 3])
 }
 
 test "a count of frames that's too low is corrected" {
@@ -57,5 +70,6 @@ test "a header that can't be honored is refused" {
 
 test "each of a frame's markers is checked" {
   file = sample_with(196 + each(0, 52, 56, 72, 76, 92, 96, 112), 16)
-  expect not header_of(file).layout.is_intact(file[196..])
+  layout = header_of(file).layout
+  expect converted_seams(file[196..], layout, layout) is none
 }

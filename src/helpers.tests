@@ -216,6 +216,10 @@ pub fn random_mol2(edit rng: random.Rng) -> List<u8> {
   lines.map(words => words.join(gap)).join(ending).into_bytes()
 }
 
+pub fn piece_sizes(molecule_of: [Size]) -> List<u32> {
+  molecule_of.chunks_by(molecule => molecule).map(piece => u32(piece.size))
+}
+
 // A plain DCD writer, whose coordinates are arbitrary bits that depend on the frame, the axis and
 // the atom's id. So the right conversion of a recording is the recording of the retained ids.
 pub data Dcd { frames: Size, is_big_endian: Bool = false, has_cell: Bool = true }

@@ -6,6 +6,7 @@ import file_changes
 import io
 import system
 import ./atoms { Element, Omissions }
+import ./conversion { Conversion }
 import ./dcd
 import ./description
 import ./matching { Match }
@@ -88,12 +89,14 @@ fn convert(found: Match, source_atoms: Size, input: cli.File, out: cli.File, tab
       )
     }
 
+    job = Conversion(original, found.source_of, found.piece_sizes())
     file_changes.save_by_writer(out.path(), (edit writer) => {
-      original.convert(
-        found.source_of.map(origin => Int(origin)),
-        found.molecule_of_target_atoms(),
-        edit writer,
-      )
+      var buffers = job.new_buffers()
+      for part in 0..job.part_count() {
+        job.write_part(part, edit buffers, (_, bytes) => writer.add(bytes))
+      }
+
+      original.refuse_if_changed()
 
       // Two files can't be replaced at once. If the run ends between them, an earlier run's table
       // mustn't be left to describe this run's recording.

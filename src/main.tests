@@ -5,7 +5,7 @@ import server/scenarios {
 import ./helpers { Dcd, as_mol2, joined, sketch }
 
 const all_atoms: List<Size> = [0, 1, 2, 3, 4, 5, 6, 7, 8]
-const conversion = "source target --table table --in in --out out"
+const converting = "source target --table table --in in --out out"
 
 fn with_tool(scene: fn()) {
   water = sketch("O H1 H2: H1-O-H2", "HOH")
@@ -97,7 +97,7 @@ test "a recording is converted" with scenarios {
     }
 
     write_file("in", format.of_atoms(all_atoms))
-    expect run_command(conversion) == CommandResult { stdout: summary }
+    expect run_command(converting) == CommandResult { stdout: summary }
     expect read_file_bytes("out") == format.of_atoms([5, 4, 3])
     expect saved_pairs(3) == ["1<6", "2<5", "3<4"]
   })
@@ -110,13 +110,13 @@ test "a bad recording leaves the earlier outputs as they were" with scenarios {
     good = Dcd { frames: 3 }.of_atoms(all_atoms)
 
     write_file("in", good[..good.size - 1])
-    expect run_command(conversion) == refused(2, "in: it ends partway through frame 3")
+    expect run_command(converting) == refused(2, "in: it ends partway through frame 3")
     write_file("in", concat([good[..good.size - 1], "x"]))
-    expect run_command(conversion) == refused(2, "in: frame 3 is damaged")
+    expect run_command(converting) == refused(2, "in: frame 3 is damaged")
     write_file("in", Dcd { frames: 3 }.of_atoms([0, 1]))
-    expect run_command(conversion) == refused(2, "in: it has 2 atoms, but the source has 9")
+    expect run_command(converting) == refused(2, "in: it has 2 atoms, but the source has 9")
     write_file("in", "")
-    expect run_command(conversion) == refused(2, "in: it isn't a DCD recording")
+    expect run_command(converting) == refused(2, "in: it isn't a DCD recording")
 
     expect read_file("out") == "old recording" and read_file("table") == "old table"
   })
@@ -142,7 +142,7 @@ test "whatever fails, a recording is whole, and a table describes the one beside
     old_table = read_file("table")
 
     var exit_code = 0
-    simulate(() => { exit_code = run_command(conversion).exit_code })
+    simulate(() => { exit_code = run_command(converting).exit_code })
     power_loss()
 
     if read_file_bytes("out") == format.of_atoms([0, 1, 2]) {

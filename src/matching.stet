@@ -16,10 +16,11 @@ pub data Match {
   origins: List<Choice>,  // The source molecule of each target molecule
 }
 
-pub fn Match.molecule_of_target_atoms(self) -> List<Size> {
-  var molecule_of = List<Size>()
-  @target.each_stretch(stretch => molecule_of.grow_by(stretch.size, stretch.molecule))
-  molecule_of
+// The sizes of the target's molecules, or of their stretches where they're interleaved.
+pub fn Match.piece_sizes(self) -> List<u32> {
+  var sizes = List<u32>()
+  @target.each_stretch(stretch => sizes.push(stretch.size))
+  sizes
 }
 
 pub data Kinds {

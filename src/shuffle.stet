@@ -2,6 +2,8 @@
 //
 // A coordinate is four bytes that are moved and never read as a float, so NaNs, signed zeros and
 // either byte order come through unchanged.
+import parallel
+import ./sections { Cut, Span }
 
 pub const coordinate_bytes = 4
 const lanes = 8
@@ -11,13 +13,18 @@ const vector_bytes = lanes * coordinate_bytes
 // coordinates. Those of the output are overwritten.
 pub const slack_bytes = vector_bytes
 
+// All the sections share the shuffles.
+pub type Plan { pub readonly sections: List<Section>, shuffles: List<Shuffle> }
+
+// Part of the target's axis. Its input is its spans of the source's axis, one after another.
+//
 // The runs are in the order of their targets, and so are a shuffle's steps. That matters, because
 // a store's unused lanes land on atoms that have yet to be written.
-pub type Plan {
-  pub readonly source_atoms: Size,
-  pub readonly target_atoms: Size,
-  shuffles: List<Shuffle> = [],
-  runs: List<Run> = [],
+pub type Section {
+  pub readonly targets: Span,
+  pub readonly spans: List<Span>,
+  pub readonly input_atoms: Size,
+  runs: List<Run>,
 }
 
 // Reorders one molecule or a batch of copies, and closes the gaps where omitted atoms were.
@@ -30,7 +37,7 @@ type Step { source: u32, target: u32, picks: [i8; lanes] }
 const keep_lane: i8 = -1
 
 // Repeats of a shuffle that are evenly spaced in the source, and adjacent in the target. Offsets
-// are in atoms.
+// are in atoms from the start of the section's input and output.
 type Run { shuffle: Size, source: Size, stride: Int, target: Size, repeats: Size }
 
 // Starting a shuffle takes longer than moving a small molecule, so copies are moved in batches of
@@ -41,33 +48,61 @@ const batch_atoms = 256
 // number of its shuffle.
 type Patterns = Map<List<Int>, Size>
 
-// `source_of` and `molecule_of` have an entry for each target atom. Molecules whose atoms move
-// alike share a shuffle. One whose atoms aren't together in the target is shuffled in pieces.
-pub fn Plan.compile(source_of: [Size], molecule_of: [Size], source_atoms: Size) -> Plan {
-  require molecule_of.size == source_of.size
-
-  var patterns = Patterns(), runs = List<Run>(), target = 0
-  for piece in molecule_of.chunks_by(molecule => molecule) {
-    add_run(edit runs, single_run(edit patterns, source_of, target, piece.size))
-    target += piece.size
+// `source_of` has an entry for each target atom, and `piece_sizes` divides those into molecules.
+// Molecules whose atoms move alike share a shuffle. One whose atoms aren't together in the target
+// is shuffled in pieces.
+pub fn Plan.compile(source_of: [u32], piece_sizes: [u32], cuts: [Cut]) -> Plan {
+  var patterns = Patterns(), sections = List<Section>()
+  for cut in cuts {
+    origins = cut.positions_in_input(source_of)
+    sections.push(Section {
+      targets: cut.targets,
+      spans: cut.spans,
+      input_atoms: cut.input_atoms(),
+      runs: list_runs(edit patterns, origins, piece_sizes[cut.pieces.start..cut.pieces.end]),
+    })
   }
 
-  sizes = patterns.keys().map(pattern => pattern.size)
-  var plan = Plan { source_atoms, target_atoms: source_of.size }
-  for run in runs {
-    plan.add_in_batches(edit patterns, source_of, run, sizes[run.shuffle])
-  }
-
-  plan.shuffles = patterns.keys().map(pattern => Shuffle.compile(pattern))
-
+  shuffles = parallel.filled_by(patterns.size, index => Shuffle.compile(patterns.key_at(index)))
+  plan = Plan { sections, shuffles }
   if not plan.moves_exactly(source_of) { panic("the shuffles don't match a plain indexed copy") }
   plan
 }
 
+fn list_runs(edit patterns: Patterns, origins: [u32], piece_sizes: [u32]) -> List<Run> {
+  var runs = List<Run>(), target = 0
+  for size in piece_sizes {
+    if edit runs.last() is some(run)
+        and is_repeated(run, patterns.key_at(run.shuffle), origins[target..target + size]) {
+      run.repeats += 1
+    } else {
+      add_run(edit runs, single_run(edit patterns, origins, target, size))
+    }
+
+    target += size
+  }
+
+  var batched = List<Run>()
+  for run in runs { add_in_batches(edit batched, edit patterns, origins, run) }
+  batched
+}
+
+// Whether one more repeat of `run` would move these atoms. This saves looking up each water's
+// pattern.
+inline fn is_repeated(run: Run, pattern: [Int], origins: [u32]) -> Bool {
+  if pattern.size != origins.size { return false }
+  source = run.source + run.repeats * run.stride
+  for position, origin in origins {
+    if origin != source + pattern[position] { return false }
+  }
+
+  true
+}
+
 // The run that moves `size` atoms to `target`, once.
-fn single_run(edit patterns: Patterns, source_of: [Size], target: Size, size: Size) -> Run {
-  origins = source_of[target..target + size]
-  source = origins.min() else panic("a run has an atom")
+fn single_run(edit patterns: Patterns, all_origins: [u32], target: Size, size: Size) -> Run {
+  origins = all_origins[target..target + size]
+  source = Int(origins.min() else panic("a run has an atom"))
   next_shuffle = patterns.size
   shuffle = patterns.get_or_insert(origins.map(origin => origin - source), next_shuffle)
   Run { shuffle, source, stride: 0, target, repeats: 1 }
@@ -86,23 +121,18 @@ fn add_run(edit runs: List<Run>, single: Run) {
   runs.push(single)
 }
 
-// Adds a run of molecules of `size` atoms as whole batches, and then the copies that are left.
-fn Plan.add_in_batches(
-  edit self,
-  edit patterns: Patterns,
-  source_of: [Size],
-  run: Run,
-  size: Size,
-) {
+// Adds a run of molecules as whole batches, and then the copies that are left.
+fn add_in_batches(edit runs: List<Run>, edit patterns: Patterns, origins: [u32], run: Run) {
+  size = patterns.key_at(run.shuffle).size
   batch = batch_atoms.ceil_div(size)
   batched = run.repeats - run.repeats % batch
   if batched > 0 {
-    first = single_run(edit patterns, source_of, run.target, batch * size)
-    @runs.push(Run { ..first, stride: batch * run.stride, repeats: batched / batch })
+    first = single_run(edit patterns, origins, run.target, batch * size)
+    runs.push(Run { ..first, stride: batch * run.stride, repeats: batched / batch })
   }
 
   if batched < run.repeats {
-    @runs.push(Run {
+    runs.push(Run {
       ..run,
       source: run.source + batched * run.stride,
       target: run.target + batched * size,
@@ -115,7 +145,7 @@ fn Shuffle.compile(pattern: [Int]) -> Shuffle {
   var steps = List<Step>(), first = 0
   while first < pattern.size {
     wanted = best_vector(pattern[first..].first_items(lanes))
-    for start in loads_to_cover(wanted) {
+    each_load(wanted, start => {
       var picks = [keep_lane; lanes]
       for lane, origin in wanted {
         if start <= origin < start + lanes { picks[lane] = i8(origin - start) }
@@ -126,7 +156,7 @@ fn Shuffle.compile(pattern: [Int]) -> Shuffle {
         target: u32(first * coordinate_bytes),
         picks,
       })
-    }
+    })
 
     first += wanted.size
   }
@@ -139,45 +169,66 @@ fn Shuffle.compile(pattern: [Int]) -> Shuffle {
 fn best_vector(origins: [Int]) -> [Int] {
   var best_size = 1, best_loads = 1
   for size in 2..=origins.size {
-    loads = loads_to_cover(origins[..size]).size
+    var loads = 0
+    each_load(origins[..size], _ => { loads += 1 })
     if size * best_loads >= best_size * loads { (best_size, best_loads) = (size, loads) }
   }
 
   origins[..best_size]
 }
 
-// Where to start each of the fewest loads that cover `origins`.
-fn loads_to_cover(origins: [Int]) -> List<Int> {
-  var starts = List<Int>()
-  for origin in origins.sorted() {
-    if starts.last() is some(start) and origin < start + lanes { continue }
-    starts.push(origin)
-  }
+// Visits the start of each of the fewest loads that cover `origins`, in rising order.
+inline fn each_load(origins: [Int], visit: fn(Int)) {
+  var covered_to = 0
+  loop {
+    var start = Int.max_value()
+    for origin in origins {
+      start = if origin >= covered_to { min(start, origin) } else { start }
+    }
 
-  starts
+    if start == Int.max_value() { return }
+    visit(start)
+    covered_to = start + lanes
+  }
 }
 
 // Where a coordinate goes doesn't depend on its value. So if the plan is right for an axis whose
 // coordinates all differ, it's right for every axis of every frame.
-fn Plan.moves_exactly(self, source_of: [Size]) -> Bool {
-  var input = List<u8>()
-  for atom in 0..@source_atoms { input.put_le32(u32(atom + 1)) }
-  input.grow_by(slack_bytes, 0)
+fn Plan.moves_exactly(self, source_of: [u32]) -> Bool {
+  var next_target = 0
+  for section in @sections {
+    if section.targets.start != next_target { return false }
+    next_target = section.targets.end
+  }
 
-  var output = List.filled(@target_atoms * coordinate_bytes + slack_bytes, u8(0))
-  @apply(input, edit output)
-  for atom, origin in source_of {
+  next_target == source_of.size
+    and parallel.find_where(@sections, section => not @moves_section_exactly(section, source_of))
+      is none
+}
+
+fn Plan.moves_section_exactly(self, section: Section, source_of: [u32]) -> Bool {
+  var input = List.filled(section.input_atoms * coordinate_bytes + slack_bytes, u8(0)), at = 0
+  for span in section.spans {
+    for atom in span.start..span.end {
+      input.store_le32(at, u32(atom + 1))
+      at += coordinate_bytes
+    }
+  }
+
+  var output = List.filled(section.targets.size() * coordinate_bytes + slack_bytes, u8(0))
+  @apply(section, input, edit output)
+  for atom, origin in source_of[section.targets.start..section.targets.end] {
     if output.load_le32(atom * coordinate_bytes) != origin + 1 { return false }
   }
 
   true
 }
 
-pub simd fn Plan.apply(self, input: [u8], edit output: [u8]) {
-  require input.size >= @source_atoms * coordinate_bytes + slack_bytes
-  require output.size >= @target_atoms * coordinate_bytes + slack_bytes
+pub simd fn Plan.apply(self, section: Section, input: [u8], edit output: [u8]) {
+  require input.size >= section.input_atoms * coordinate_bytes + slack_bytes
+  require output.size >= section.targets.size() * coordinate_bytes + slack_bytes
 
-  for run in @runs {
+  for run in section.runs {
     shuffle = @shuffles[run.shuffle]
     var source: Int = run.source * coordinate_bytes, target: Int = run.target * coordinate_bytes
     for _ in 0..run.repeats {

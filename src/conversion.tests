@@ -1,0 +1,62 @@
+import io
+import random
+import system { FakeDisk }
+import ./helpers { Dcd, piece_sizes, random_order }
+import ./recording { Unreadable }
+
+with Fs, Disk, FileInfo, FileControl = FakeDisk.new()
+
+// Makes the parts from last to first, to show that none depends on another.
+fn converted(original: Recording, source_of: [Size], tuning: Tuning = Tuning {}) -> List<u8> {
+  origins = source_of.map(origin => u32(origin))
+  job = Conversion(original, origins, piece_sizes(source_of.map(origin => origin / 5)), tuning)
+  var output = List.filled(job.size(), u8(0xee)), buffers = job.new_buffers()
+  for part in reverse 0..job.part_count() {
+    job.write_part(part, edit buffers, (at, bytes) => {
+      expect at % tuning.tile_bytes == 0
+      output[at..at + bytes.size].copy_from(bytes)
+    })
+  }
+
+  original.refuse_if_changed()
+  output
+}
+
+test "however it's read, a recording comes out as from a plain indexed copy" (seed: u64) {
+  var rng = random.new(seed)
+  format = Dcd {
+    frames: rng.below(12),
+    is_big_endian: rng.below(2) == 0,
+    has_cell: rng.below(2) == 0,
+  }
+
+  atom_count = 1 + rng.below(40)
+  source_of = copy random_order(edit rng, atom_count)[rng.below(atom_count)..]
+  io.save("in", format.of_atoms(List.filled_by(atom_count, atom => atom)))
+
+  tuning = Tuning {
+    tile_bytes: 1 + rng.below(300),
+    part_tiles: 1 + rng.below(3),
+    section_atoms: rng.below(20),
+    skip_atoms: rng.below(if rng.below(2) == 0 { 10 } else { 60 }),
+    block_bytes: 1 + rng.below(2000),
+  }
+
+  expect converted(Recording.open("in"), source_of, tuning) == format.of_atoms(source_of)
+}
+
+test "each of a frame's markers is checked, however it's read" {
+  var file = Dcd { frames: 3 }.of_atoms([0, 1, 2])
+  file.store_le32(196 + 116 + each(0, 52, 56, 72, 76, 92, 96, 112), 16)
+  io.save("in", file)
+  expect converted(Recording.open("in"), [1], Tuning {
+    skip_atoms: each(0, 3),
+  }) fails dcd.Error.damaged_frame(1)
+}
+
+test "a recording that changes while it's read is refused" {
+  io.save("in", Dcd { frames: 2 }.of_atoms([0, 1]))
+  original = Recording.open("in")
+  io.open_to_write("in").resize(each(200, 1000))
+  expect converted(original, [1]) fails Unreadable { reason: io.Error { reason: :changed, .. } }
+}
