@@ -2,17 +2,18 @@
 //
 // Reads the command line and the files, and turns failures into messages and exit codes.
 import cli
-import file_changes
 import io
 import system
 import ./atoms { Element, Omissions }
 import ./conversion { Conversion }
 import ./dcd
 import ./description
+import ./drafts { Draft }
 import ./matching { Match }
 import ./mol2
 import ./recording { Recording, Unreadable }
 import ./report { Report }
+import ./saving
 import ./topology { Topology }
 
 // Matches the atoms of two MOL2 descriptions, and converts a DCD recording from the source's atom
@@ -64,22 +65,44 @@ fn run(options: Options) {
 
   explanation = Report(target, source, found)
   {
-    // The table is begun first, so that a bad path shows before a long conversion, and is put in
-    // place last, so that it's never there without its recording.
-    io.save_with(options.table.path(), add => {
-      explanation.write_table(add)
-      if options.input is some(input) and options.out is some(out) {
-        convert(found, source.size(), input, out, options.table)
-      }
-    })
-
+    save_outputs(options, explanation, found, source.size())
     io.write_stdout(explanation.summary())
   } catch io.Error(e) {
     fail Failure.write_failed("{e}")
   }
 }
 
-fn convert(found: Match, source_atoms: Size, input: cli.File, out: cli.File, table: cli.File) {
+// The table is begun first, so that a bad path shows before a long conversion, and is put in place
+// last, so that it's never there without its recording.
+fn save_outputs(options: Options, explanation: Report, found: Match, source_atoms: Size) {
+  is_saved = drafts.save(options.table.path(), draft => {
+    convert_if_asked(options, found, source_atoms, () => write_table(explanation, draft))
+  })
+
+  if is_saved { return }
+  io.save_with(options.table.path(), add => {
+    explanation.write_table(add)
+    convert_if_asked(options, found, source_atoms, () => {})
+  })
+}
+
+fn write_table(explanation: Report, draft: Draft) {
+  var written = 0
+  explanation.write_table(rows => {
+    draft.write_at(written, rows)
+    written += rows.size
+  })
+
+  draft.sync()
+}
+
+fn convert_if_asked(
+  options: Options,
+  found: Match,
+  source_atoms: Size,
+  meanwhile: concurrent fn() fails io.Error,
+) {
+  (some(input), some(out)) = (options.input, options.out) else return meanwhile()
   {
     original = Recording.open(input.path())
     atoms = original.header.layout.atoms
@@ -90,18 +113,10 @@ fn convert(found: Match, source_atoms: Size, input: cli.File, out: cli.File, tab
     }
 
     job = Conversion(original, found.source_of, found.piece_sizes())
-    file_changes.save_by_writer(out.path(), (edit writer) => {
-      var buffers = job.new_buffers()
-      for part in 0..job.part_count() {
-        job.write_part(part, edit buffers, (_, bytes) => writer.add(bytes))
-      }
-
-      original.refuse_if_changed()
-
+    saving.save(job, out.path(), meanwhile, () => {
       // Two files can't be replaced at once. If the run ends between them, an earlier run's table
       // mustn't be left to describe this run's recording.
-      writer.sync()
-      if io.exists(table.path()) { io.save(table.path(), "") }
+      if io.exists(options.table.path()) { io.save(options.table.path(), "") }
     })
   } catch e {
     match e {

@@ -40,3 +40,16 @@ mkfifo piped.mol2
 cat "$example/target.mol2" > piped.mol2 &
 expect_exit 0 "$PROGRAM" "$example/source.mol2" piped.mol2 --table piped.tsv
 cmp match.tsv piped.tsv
+
+# An output that's a link is followed, a replaced file keeps its mode, and a table can be dropped.
+ln -s linked.dcd link.dcd
+ln -s linked.tsv link.tsv
+chmod 640 same.dcd
+for outputs in 'link.tsv link.dcd' '/dev/null same.dcd'; do
+  expect_exit 0 "$PROGRAM" "$example/source.mol2" "$example/target.mol2" --table "${outputs% *}" \
+    --in "$example/source.dcd" --out "${outputs#* }"
+done
+[ -L link.dcd ] && [ -L link.tsv ] && [ -n "$(find same.dcd -perm 640)" ] || exit 1
+cmp target.dcd linked.dcd
+cmp target.dcd same.dcd
+cmp match.tsv linked.tsv

@@ -1,0 +1,123 @@
+// Saves a converted recording, with all the cores at work.
+import cores
+import file_changes
+import io
+import tasks
+import ./conversion { Conversion }
+import ./dcd
+import ./drafts { Draft }
+import ./recording { Unreadable }
+
+// `meanwhile` is other work, which one core does first. `before_replacing` is called once that has
+// succeeded, and the whole recording is on the disk.
+pub fn save(
+  job: Conversion,
+  path: Path,
+  meanwhile: concurrent fn() fails io.Error,
+  before_replacing: fn() fails io.Error,
+) {
+  is_saved = drafts.save(path, draft => {
+    if job.part_count() > 1 {
+      write_on_cores(job, draft, meanwhile)
+    } else {
+      meanwhile()
+      write_in_order(job, (at, bytes) => draft.write_at(at, bytes))
+    }
+
+    job.original.refuse_if_changed()
+    draft.sync()
+    before_replacing()
+  })
+
+  if is_saved { return }
+  file_changes.save_by_writer(path, (edit writer) => {
+    meanwhile()
+    write_in_order(job, (_, bytes) => writer.add(bytes))
+    job.original.refuse_if_changed()
+    writer.sync()
+    before_replacing()
+  })
+}
+
+fn write_in_order(job: Conversion, write: fn(Size, [u8]) fails io.Error) {
+  var buffers = job.new_buffers()
+  for part in 0..job.part_count() { job.write_part(part, edit buffers, write) }
+}
+
+// The system takes one write to a file at a time, so more cores than this would only wait.
+const max_writers = 4
+
+fn write_on_cores(job: Conversion, draft: Draft, meanwhile: concurrent fn() fails io.Error) {
+  draft.reserve(job.size())
+  writers = min(cores.count(), max_writers)
+  with Parts = Progress { count: job.part_count() } {
+    cores.each(writers + 1, core => {
+      if core == writers { return keep_syncing(draft) }
+      if core == 0 {
+        meanwhile() catch e { Parts.stop(0, :unwritable(e)) }
+      }
+
+      write_parts(job, draft)
+    })
+
+    match Parts.first_failure() {
+      some(:damaged(e)) => fail e
+      some(:unreadable(e)) => fail e
+      some(:unwritable(e)) => fail e
+      none => {}
+    }
+  }
+}
+
+type Failure = damaged(dcd.Error) | unreadable(Unreadable) | unwritable(io.Error)
+
+// Parts are handed out in order, and one that's begun is finished even if another fails. So the
+// failure that's kept is the one that a single core would have met.
+type Progress { count: Size, begun: Size = 0, failure: (Size, Failure)? = none }
+
+locked port Parts = Progress { begin_next, begun_unless_over, stop, first_failure }
+
+fn Progress.begun_unless_over(self) -> Size? {
+  if @begun < @count and @failure is none { @begun } else { none }
+}
+
+fn Progress.begin_next(edit self) -> Size? {
+  part = try @begun_unless_over()
+  @begun += 1
+  part
+}
+
+fn Progress.stop(edit self, part: Size, take failure: Failure) {
+  if @failure is some((earlier, _)) and earlier <= part { return }
+  @failure = (part, failure)
+}
+
+fn Progress.first_failure(self) -> Failure? { (try @failure).1 }
+
+fn write_parts(job: Conversion, draft: Draft) {
+  var buffers = job.new_buffers()
+  while Parts.begin_next() is some(part) {
+    job.write_part(part, edit buffers, (at, bytes) => draft.write_at(at, bytes)) catch e {
+      Parts.stop(part, match e {
+        dcd.Error(problem) => :damaged(problem)
+        Unreadable(problem) => :unreadable(problem)
+        io.Error(problem) => :unwritable(problem)
+      })
+    }
+  }
+}
+
+const parts_between_syncs = 4
+
+// Keeps the disk busy from the start, so that the last sync has little left to wait for.
+fn keep_syncing(draft: Draft) {
+  var synced = 0
+  while Parts.begun_unless_over() is some(begun) {
+    if begun - synced >= parts_between_syncs {
+      draft.sync() catch e { Parts.stop(begun, :unwritable(e)) }
+      synced = begun
+    } else if tasks.sleep(250us) is not :woke {
+      return
+    }
+  }
+}

@@ -1,0 +1,67 @@
+import sim
+import system { FakeDisk }
+import ./conversion { Tuning }
+import ./helpers { Dcd }
+import ./recording { Recording }
+
+with Fs, Disk, FileInfo, FileControl = FakeDisk.new()
+
+const format = Dcd { frames: 60 }
+
+// Saves the atoms in reverse, in about ten parts.
+fn save_reversed(original: Recording, meanwhile: concurrent fn() fails io.Error) {
+  tuning = Tuning { tile_bytes: 250, part_tiles: 2, skip_atoms: 0 }
+  job = Conversion(original, [2, 1, 0], [3], tuning)
+  expect job.part_count() > 2 * parts_between_syncs
+  save(job, "out", meanwhile, () => io.save("done", ""))
+}
+
+test "whatever fails, and however the cores take turns, the recording is the old one or the new" {
+  io.save("in", format.of_atoms([0, 1, 2]))
+  io.save("out", "old")
+  var is_saved = false
+  simulate(() => {
+    save_reversed(Recording.open("in"), () => {}) catch _ { return }
+    is_saved = true
+  })
+
+  Disk.restart(Sim.below(9))
+  if io.read("out") == "old" {
+    expect not is_saved
+  } else {
+    expect io.read("out") == format.of_atoms([2, 1, 0]) and io.exists("done")
+  }
+}
+
+test "the first damaged frame is the one that's reported, whichever core finds it" {
+  var file = format.of_atoms([0, 1, 2])
+  for frame in 7..60 { file.store_le32(196 + 116 * frame + 112, 0) }
+  io.save("in", file)
+  original = Recording.open("in")
+  simulate(only: [], () => {
+    expect save_reversed(original, () => {}) fails dcd.Error.damaged_frame(7)
+  })
+
+  expect io.list_names(".") == ["in"]
+}
+
+test "nothing is saved if the other work fails" {
+  io.save("in", format.of_atoms([0, 1, 2]))
+  expect save_reversed(Recording.open("in"), () => fail io.error("table", :full)) fails io.Error {
+    reason: :full,
+    ..,
+  }
+
+  expect io.list_names(".") == ["in"]
+}
+
+test "nothing is saved if the recording changes while it's read" {
+  io.save("in", format.of_atoms([0, 1, 2]))
+  original = Recording.open("in")
+  io.open_to_write("in").resize(each(2000, 9000))
+  expect save_reversed(original, () => {}) fails Unreadable {
+    reason: io.Error { reason: :changed, .. },
+  }
+
+  expect io.list_names(".") == ["in"]
+}
