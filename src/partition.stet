@@ -11,19 +11,30 @@ pub type Partition {
   pub readonly source: [Atom],
   sides: [Side; 2],
   cells: List<Cell>,
+  marks: List<Mark> = [],  // Scratch space for `refine`
 }
 
 const target_side = 0
 const source_side = 1
 
-// `order` lists one molecule's atoms cell by cell, and `position` is its inverse.
-type Side { order: List<Size>, position: List<Size>, cell_of: List<Size> }
+// `order` lists one molecule's atoms cell by cell, and `position` is its inverse. While a splitter
+// is applied, `touched` lists the atoms that are bonded to it, and `bonds_in` counts those bonds.
+type Side {
+  order: List<Size>,
+  position: List<Size>,
+  cell_of: List<Size>,
+  bonds_in: List<u32>,
+  touched: List<Size> = [],
+}
 
 // A range of both sides' `order`. It was split off one end of `parent`.
 type Cell { start: Size, end: Size, parent: Size }
 
 // An atom that's to be separated from those in its cell that have no mark, or another key.
-type Mark { cell: Size, key: Int, side: Int, atom: Size }
+type Mark { cell: u32, key: u32, side: u32, atom: u32 }
+
+// Marks with the same rank stay together.
+inline fn Mark.rank(self) -> Int { ((Int(@cell) - (1 << 31)) << 32) + @key }
 
 // Returns none if refining shows that the molecules differ.
 pub fn Partition.of(target: [Atom], source: [Atom]) -> Partition? {
@@ -39,7 +50,12 @@ pub fn Partition.of(target: [Atom], source: [Atom]) -> Partition? {
   var marks = List<Mark>()
   for side in 0..2 {
     for atom, listed in partition.molecule(side) {
-      marks.push(Mark { cell: 0, key: listed.element.number, side, atom })
+      marks.push(Mark {
+        cell: 0,
+        key: u32(listed.element.number),
+        side: u32(side),
+        atom: u32(atom),
+      })
     }
   }
 
@@ -51,6 +67,7 @@ fn Side.new(size: Size) -> Side {
     order: List.filled_by(size, atom => atom),
     position: List.filled_by(size, atom => atom),
     cell_of: List.filled(size, 0),
+    bonds_in: List.filled(size, 0),
   }
 }
 
@@ -69,10 +86,10 @@ pub fn Partition.is_settled(self, target_atom: Size) -> Bool { @candidates(targe
 // Returns false on a contradiction, after which the partition is only fit for `undo`.
 pub fn Partition.pair(edit self, target_atom: Size, source_atom: Size) -> Bool {
   first_new = @cells.size
-  cell = @cell_of(target_atom)
+  cell = u32(@cell_of(target_atom))
   @split_off([
-    Mark { cell, key: 0, side: target_side, atom: target_atom },
-    Mark { cell, key: 0, side: source_side, atom: source_atom },
+    Mark { cell, key: 0, side: target_side, atom: u32(target_atom) },
+    Mark { cell, key: 0, side: source_side, atom: u32(source_atom) },
   ])
   @refine(first_new)
 }
@@ -100,29 +117,57 @@ fn Partition.members(self, side: Int, cell: Size) -> [Size] {
 // Splits cells by their atoms' numbers of bonds into `first_cell` and each later cell, including
 // those that this makes. Returns false if the two molecules split differently.
 fn Partition.refine(edit self, first_cell: Size) -> Bool {
-  var splitter = first_cell, neighbors = List<Size>(), marks = List<Mark>()
+  var splitter = first_cell, marks = replace(edit @marks, [])
   while splitter < @cells.size {
     marks.clear()
-    for side in 0..2 {
-      neighbors.clear()
-      for atom in @members(side, splitter) { neighbors.extend(@molecule(side)[atom].bonded) }
-      neighbors.sort()
-      for bonds in neighbors.chunks_by(atom => atom) {
-        atom = bonds[0]
-        marks.push(Mark { cell: @sides[side].cell_of[atom], key: bonds.size, side, atom })
-      }
-    }
-
-    if not @split_by(edit marks) { return false }
+    if not @mark_neighbors(splitter, edit marks) or not @split_by(edit marks) { return false }
     splitter += 1
   }
 
+  @marks = marks
   true
 }
 
+// Marks the unsettled atoms that are bonded to the splitter. Most are settled already, so those are
+// only compared with their partners. Returns false if one differs.
+fn Partition.mark_neighbors(edit self, splitter: Size, edit marks: List<Mark>) -> Bool {
+  Cell { start, end, .. } = @cells[splitter]
+  @sides[target_side].count_bonds(@target, start, end)
+  @sides[source_side].count_bonds(@source, start, end)
+
+  var agree = true
+  for side in 0..2 {
+    other = 1 - side
+    for atom in @sides[side].touched {
+      (cell, key) = (@sides[side].cell_of[atom], @sides[side].bonds_in[atom])
+      if @cells[cell].end - @cells[cell].start > 1 {
+        marks.push(Mark { cell: u32(cell), key, side: u32(side), atom: u32(atom) })
+      } else if @sides[other].bonds_in[@sides[other].order[@cells[cell].start]] != key {
+        agree = false
+      }
+    }
+  }
+
+  for edit side in @sides {
+    for atom in side.touched { side.bonds_in[atom] = 0 }
+    side.touched.clear()
+  }
+
+  agree
+}
+
+inline fn Side.count_bonds(edit self, molecule: [Atom], start: Size, end: Size) {
+  for atom in @order[start..end] {
+    for neighbor in molecule[atom].bonded {
+      if @bonds_in[neighbor] == 0 { @touched.push(neighbor) }
+      @bonds_in[neighbor] += 1
+    }
+  }
+}
+
 fn Partition.split_by(edit self, edit marks: [Mark]) -> Bool {
-  marks.sort_by(mark => (mark.cell, mark.key))
-  for group in marks.chunks_by(mark => (mark.cell, mark.key)) {
+  marks.sort_by_int(mark => mark.rank())
+  for group in marks.chunks_by(mark => mark.rank()) {
     if 2 * group.count(mark => mark.side == target_side) != group.size { return false }
     @split_off(group)
   }

@@ -1,4 +1,6 @@
-import ./helpers { sketch }
+import random
+import ./helpers { random_atoms, random_order, reordered, sketch }
+import ./plain_partition
 
 fn Partition.summary(self) -> Text {
   List
@@ -36,4 +38,34 @@ test "a pair can expose a difference that refining alone misses" {
   triangles = sketch("C1 C2 C3 C4 C5 C6: C1-C2-C3-C1 C4-C5-C6-C4")
   var partition = Partition.of(hexagon, triangles) else panic("each atom has two bonds")
   expect not partition.pair(0, 0)
+}
+
+test "the cells are the plain version's, through any pairs and undos" (seed: u64) {
+  var rng = random.new(seed)
+  (size, bonds) = (1 + rng.below(12), rng.below(16))
+  source = random_atoms(edit rng, size, bonds)
+  for _ in 0..10 {
+    like = if rng.below(3) == 0 { random_atoms(edit rng, size, bonds) } else { source }
+    target = reordered(like, random_order(edit rng, size))
+    var plain = plain_partition.Partition.of(target, source) else {
+      expect Partition.of(target, source) is none
+      continue
+    }
+
+    var fast = Partition.of(target, source) else panic("the plain version found no difference")
+    for atom in 0..size {
+      candidates = plain.candidates(atom).sorted()
+      expect fast.candidates(atom).sorted() == candidates
+      if candidates.size == 1 { continue }
+
+      (fast_before, plain_before) = (fast.checkpoint(), plain.checkpoint())
+      candidate = candidates[rng.below(candidates.size)]
+      fits = plain.pair(atom, candidate)
+      expect fast.pair(atom, candidate) == fits
+      if not fits or rng.below(3) == 0 {
+        fast.undo(fast_before)
+        plain.undo(plain_before)
+      }
+    }
+  }
 }

@@ -1,0 +1,166 @@
+// The plain version of partition.stet, which sorts every atom that a splitter is bonded to.
+import ./atoms { Atom }
+
+pub type Partition {
+  pub readonly target: [Atom],
+  pub readonly source: [Atom],
+  sides: [Side; 2],
+  cells: List<Cell>,
+}
+
+const target_side = 0
+const source_side = 1
+
+// `order` lists one molecule's atoms cell by cell, and `position` is its inverse.
+type Side { order: List<Size>, position: List<Size>, cell_of: List<Size> }
+
+// A range of both sides' `order`. It was split off one end of `parent`.
+type Cell { start: Size, end: Size, parent: Size }
+
+// An atom that's to be separated from those in its cell that have no mark, or another key.
+type Mark { cell: Size, key: Int, side: Int, atom: Size }
+
+// Returns none if refining shows that the molecules differ.
+pub fn Partition.of(target: [Atom], source: [Atom]) -> Partition? {
+  if target.size != source.size { return none }
+
+  var partition = Partition {
+    target,
+    source,
+    sides: [Side.new(target.size), Side.new(source.size)],
+    cells: [Cell { start: 0, end: target.size, parent: 0 }],
+  }
+
+  var marks = List<Mark>()
+  for side in 0..2 {
+    for atom, listed in partition.molecule(side) {
+      marks.push(Mark { cell: 0, key: listed.element.number, side, atom })
+    }
+  }
+
+  if partition.split_by(edit marks) and partition.refine(0) { partition } else { none }
+}
+
+fn Side.new(size: Size) -> Side {
+  Side {
+    order: List.filled_by(size, atom => atom),
+    position: List.filled_by(size, atom => atom),
+    cell_of: List.filled(size, 0),
+  }
+}
+
+pub fn Partition.cell_of(self, target_atom: Size) -> Size {
+  @sides[target_side].cell_of[target_atom]
+}
+
+// The source atoms that a target atom could still correspond to, in no particular order.
+pub fn Partition.candidates(self, target_atom: Size) -> [Size] {
+  @members(source_side, @cell_of(target_atom))
+}
+
+pub fn Partition.is_settled(self, target_atom: Size) -> Bool { @candidates(target_atom).size == 1 }
+
+// Assumes that an unsettled atom corresponds to one of its candidates, and works out what follows.
+// Returns false on a contradiction, after which the partition is only fit for `undo`.
+pub fn Partition.pair(edit self, target_atom: Size, source_atom: Size) -> Bool {
+  first_new = @cells.size
+  cell = @cell_of(target_atom)
+  @split_off([
+    Mark { cell, key: 0, side: target_side, atom: target_atom },
+    Mark { cell, key: 0, side: source_side, atom: source_atom },
+  ])
+  @refine(first_new)
+}
+
+pub fn Partition.checkpoint(self) -> Size { @cells.size }
+
+// Takes back every `pair` since the checkpoint.
+pub fn Partition.undo(edit self, checkpoint: Size) {
+  while @cells.size > checkpoint and @cells.pop() is some(cell) {
+    edit parent = @cells[cell.parent]
+    parent.start = min(parent.start, cell.start)
+    parent.end = max(parent.end, cell.end)
+    @relabel(cell, cell.parent)
+  }
+}
+
+fn Partition.molecule(self, side: Int) -> [Atom] {
+  if side == target_side { @target } else { @source }
+}
+
+fn Partition.members(self, side: Int, cell: Size) -> [Size] {
+  @sides[side].order[@cells[cell].start..@cells[cell].end]
+}
+
+// Splits cells by their atoms' numbers of bonds into `first_cell` and each later cell, including
+// those that this makes. Returns false if the two molecules split differently.
+fn Partition.refine(edit self, first_cell: Size) -> Bool {
+  var splitter = first_cell, neighbors = List<Size>(), marks = List<Mark>()
+  while splitter < @cells.size {
+    marks.clear()
+    for side in 0..2 {
+      neighbors.clear()
+      for atom in @members(side, splitter) { neighbors.extend(@molecule(side)[atom].bonded) }
+      neighbors.sort()
+      for bonds in neighbors.chunks_by(atom => atom) {
+        atom = bonds[0]
+        marks.push(Mark { cell: @sides[side].cell_of[atom], key: bonds.size, side, atom })
+      }
+    }
+
+    if not @split_by(edit marks) { return false }
+    splitter += 1
+  }
+
+  true
+}
+
+fn Partition.split_by(edit self, edit marks: [Mark]) -> Bool {
+  marks.sort_by(mark => (mark.cell, mark.key))
+  for group in marks.chunks_by(mark => (mark.cell, mark.key)) {
+    if 2 * group.count(mark => mark.side == target_side) != group.size { return false }
+    @split_off(group)
+  }
+
+  true
+}
+
+// Separates some atoms, as many from each side, from the rest of their cell.
+fn Partition.split_off(edit self, group: [Mark]) {
+  // An earlier group may have split the cell since these were marked.
+  parent = @sides[group[0].side].cell_of[group[0].atom]
+  Cell { start, end, .. } = @cells[parent]
+  middle = start + group.size / 2
+  if middle == end { return }
+
+  var next = [start, start]
+  for mark in group {
+    @sides[mark.side].move_to(next[mark.side], mark.atom)
+    next[mark.side] += 1
+  }
+
+  // `refine` only visits new cells, so making the smaller part the new one means that an atom is
+  // visited at most log n times. The other way, a long chain would take quadratic time.
+  is_front_smaller = middle - start <= end - middle
+  if is_front_smaller { @cells[parent].start = middle } else { @cells[parent].end = middle }
+  cell = if is_front_smaller {
+    Cell { start, end: middle, parent }
+  } else {
+    Cell { start: middle, end, parent }
+  }
+
+  @relabel(cell, @cells.size)
+  @cells.push(cell)
+}
+
+fn Side.move_to(edit self, position: Size, atom: Size) {
+  displaced = @order[position]
+  @order.swap(position, @position[atom])
+  @position.swap(atom, displaced)
+}
+
+fn Partition.relabel(edit self, range: Cell, label: Size) {
+  for edit side in @sides {
+    for atom in side.order[range.start..range.end] { side.cell_of[atom] = label }
+  }
+}
