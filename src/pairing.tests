@@ -1,3 +1,5 @@
+import ./plain_pairing
+
 // Reads labels such as "HOH:4 HOH:5".
 fn labels(line: Str) -> List<Label> {
   line.words().map(word => {
@@ -51,4 +53,36 @@ test "each target gets a source of its own" (
   expect choices.size == targets.size
   expect Set.of(choices.map(choice => choice.source)).size == targets.size
   expect choices.all(choice => choice.source < sources.size)
+}
+
+type Number = Int where -3 <= it <= 8
+
+test "the choices are the plain version's" (
+  first: List<(Sugar, Number)>,
+  second: List<(Sugar, Number)>,
+  is_part: Bool,
+) {
+  var (targets, sources) = if first.size <= second.size { (first, second) } else { (second, first) }
+  if is_part {
+    targets = sources.filter(copy_of => targets.has(copy_of)).reversed()
+  }
+
+  choices = pair_copies(
+    targets.map(((sugar, number)) => Label { names: u32(Int(sugar)), first_residue: i32(number) }),
+    sources.map(((sugar, number)) => Label { names: u32(Int(sugar)), first_residue: i32(number) }),
+  )
+
+  plain = plain_pairing.pair_copies(
+    targets.map(((sugar, number)) => plain_pairing.Label {
+      names: sugar.name,
+      first_residue: number,
+    }),
+    sources.map(((sugar, number)) => plain_pairing.Label {
+      names: sugar.name,
+      first_residue: number,
+    }),
+  )
+
+  expect choices.map(choice => "{choice.source} {choice.reason.name}")
+    == plain.map(choice => "{choice.source} {choice.reason.name}")
 }
