@@ -117,9 +117,9 @@ pub fn random_system(edit rng: random.Rng) -> List<Atom> {
   }
 
   for _ in 0..1 + rng.below(6) {
-    kind = kinds[rng.below(kinds.size)]
+    (kind, step) = (kinds[rng.below(kinds.size)], [1, 1, 2][rng.below(3)])
     for _ in 0..1 + rng.below(4) {
-      residue = if rng.below(8) == 0 { rng.below(9) - 4 } else { residue + 2 }
+      residue = if rng.below(8) == 0 { rng.below(9) - 4 } else { residue + step }
       parts.push(kind.map(atom => Atom { ..atom, residue_number: residue + atom.residue_number }))
     }
   }

@@ -4,7 +4,7 @@ import ./atoms { Omissions }
 import ./faithful
 import ./isomorphism
 import ./molecules { Inventory }
-import ./pairing { Choice, Label }
+import ./pairing { Choice, Group, Range }
 import ./templates { Template }
 import ./topology { Topology }
 
@@ -13,7 +13,11 @@ pub data Match {
   source: Inventory,
   target: Inventory,
   kinds: Kinds,
-  origins: List<Choice>,  // The source molecule of each target molecule
+  origins: List<Choice>,  // The source of each target molecule, in order
+}
+
+pub fn Match.origin_of(self, target_molecule: Size) -> Choice {
+  @origins[@origins.partition_point(choice => choice.targets.first <= target_molecule) - 1]
 }
 
 // The sizes of the target's molecules, or of their stretches where they're interleaved.
@@ -129,21 +133,20 @@ fn sort_into_kinds(target: Inventory, source: Inventory, edit orders: Orders) ->
     of_target_template.push(kind)
   }
 
-  for index in 0..source.molecules.size {
-    all[of_source_template[source.form(index).template]].source_copies += 1
+  for run in source.runs {
+    all[of_source_template[source.forms[run.form].template]].source_copies += run.copies
   }
 
-  for index in 0..target.molecules.size {
-    all[of_target_template[target.form(index).template]].target_copies += 1
+  for run in target.runs {
+    all[of_target_template[target.forms[run.form].template]].target_copies += run.copies
   }
 
   Kinds { all, of_source_template, of_target_template }
 }
 
 fn unknown_molecule(target: Inventory, template: Size, source: Inventory) -> Mismatch {
-  first_copy = target.molecules.first_where(
-    molecule => target.forms[molecule.form].template == template
-  ) else panic("a template has a copy")
+  first_copy = target.runs.first_where(run => target.forms[run.form].template == template)
+    else panic("a template has a copy")
   wanted = target.templates[template]
   :unknown_molecule(first_copy.first_atom, wanted.title(), lookalike(wanted, source))
 }
@@ -163,48 +166,39 @@ fn choose_origins(target: Inventory, source: Inventory, kinds: Kinds) -> List<Ch
   }
 
   var names = Map<Text, u32>()
-  targets = Copies(target, kinds.of_target_template, kinds.all, edit names)
-  sources = Copies(source, kinds.of_source_template, kinds.all, edit names)
-  var origins = List.filled(target.molecules.size, Choice { source: 0, reason: :order })
-  for kind, wanted in targets.of_kind {
-    if wanted.is_empty() { continue }
-    offered = sources.of_kind[kind]
-    for position, choice in pairing.pair_copies(targets.labels(wanted), sources.labels(offered)) {
-      origins[wanted[position]] = Choice { ..choice, source: offered[choice.source] }
-    }
+  targets = group_by_kind(target, kinds.of_target_template, kinds.all.size, edit names)
+  sources = group_by_kind(source, kinds.of_source_template, kinds.all.size, edit names)
+  var origins = List<Choice>()
+  for kind, wanted in targets {
+    if not wanted.is_empty() { origins.append(pairing.pair_copies(wanted, sources[kind])) }
   }
 
+  origins.sort_by_int(choice => choice.targets.first)
   origins
 }
 
-// One system's molecules of the kinds that the target has.
-type Copies { inventory: read Inventory, of_kind: List<List<u32>>, names_of_template: List<u32> }
-
-fn Copies.new(
+fn group_by_kind(
   inventory: Inventory,
   kind_of_template: [Size],
-  kinds: [Kind],
+  kind_count: Size,
   edit names: Map<Text, u32>,
-) -> Copies {
-  var of_kind = List<List<u32>>.filled(kinds.size, [])
-  for index in 0..inventory.molecules.size {
-    kind = kind_of_template[inventory.form(index).template]
-    if kinds[kind].target_copies > 0 { of_kind[kind].push(u32(index)) }
-  }
-
+) -> List<List<Group>> {
   var names_of_template = List<u32>()
   for text in parallel.map(inventory.templates, template => label_names(template)) {
     names_of_template.push(names.get_or_insert(text, u32(names.size)))
   }
 
-  Copies { inventory, of_kind, names_of_template }
-}
+  var groups = List<List<Group>>.filled(kind_count, [])
+  for run in inventory.runs {
+    template = inventory.forms[run.form].template
+    groups[kind_of_template[template]].push(Group {
+      molecules: Range { first: run.first_molecule, count: run.copies },
+      names: names_of_template[template],
+      first_residue: run.first_residue,
+    })
+  }
 
-fn Copies.labels(self, molecules: [u32]) -> List<Label> {
-  molecules.map(molecule => Label {
-    names: @names_of_template[@inventory.form(molecule).template],
-    first_residue: @inventory.molecules[molecule].first_residue,
-  })
+  groups
 }
 
 // A residue can have several sites with no bonds, such as lone pairs, and only their own names tell
@@ -219,29 +213,25 @@ fn assign_atoms(
   origins: [Choice],
   edit orders: Orders,
 ) -> List<u32> {
-  atom_count = target.molecules.sum(molecule => target.forms[molecule.form].offsets.size)
+  atom_count = target.runs.sum(run => target.forms[run.form].offsets.size * run.copies)
   var source_of = List.filled(atom_count, u32(0))
+  for choice in origins {
+    (to, from) = (target.run_of(choice.targets.first), source.run_of(choice.first_source))
+    wanted = target.forms[to.form]
+    offered = source.forms[from.form]
+    order = orders.get_or_insert_by((wanted.template, offered.template), () => {
+      isomorphism.find(
+        target.templates[wanted.template].atoms,
+        source.templates[offered.template].atoms,
+      ) else panic("molecules of one kind match")
+    })
 
-  // Neighbors nearly always have the same forms, and so the same offsets in the source.
-  var forms: (u32, u32)? = none, source_offsets = List<u32>()
-  for index, molecule in target.molecules {
-    origin = source.molecules[origins[index].source]
-    wanted = target.forms[molecule.form]
-    if forms != (molecule.form, origin.form) {
-      forms = (molecule.form, origin.form)
-      offered = source.forms[origin.form]
-      order = orders.get_or_insert_by((wanted.template, offered.template), () => {
-        isomorphism.find(
-          target.templates[wanted.template].atoms,
-          source.templates[offered.template].atoms,
-        ) else panic("molecules of one kind match")
-      })
-
-      source_offsets = order.map(position => offered.offsets[position])
-    }
-
-    for position, offset in wanted.offsets {
-      source_of[molecule.first_atom + offset] = origin.first_atom + source_offsets[position]
+    for n in 0..choice.targets.count {
+      first_target = to.first_atom_of(choice.targets.first + n)
+      first_source = from.first_atom_of(choice.first_source + n)
+      for position, offset in wanted.offsets {
+        source_of[first_target + offset] = u32(first_source + offered.offsets[order[position]])
+      }
     }
   }
 

@@ -5,14 +5,26 @@ import ./templates { Template }
 import ./topology { Topology }
 
 pub type Inventory {
-  pub readonly molecules: List<Molecule>,  // In the order of their first atoms
+  pub readonly runs: List<Run>,  // Molecules are numbered in the order of their first atoms.
   pub readonly forms: List<Form>,
   pub readonly templates: List<Template>,
   later_stretches: List<Stretch>,  // All but each molecule's first, in the order of their atoms
 }
 
-// Atoms that bonds connect. They needn't be next to each other in the system.
-pub data Molecule { first_atom: u32, form: u32, first_residue: i32 }
+// Copies of a molecule that are evenly spaced, and whose residue numbers count up by one. A
+// molecule is atoms that bonds connect, which needn't be next to each other in the system.
+pub data Run {
+  first_molecule: u32,
+  copies: u32,
+  form: u32,
+  first_atom: u32,
+  stride: u32,  // In atoms
+  first_residue: i32,
+}
+
+pub inline fn Run.first_atom_of(self, molecule: Size) -> Size {
+  @first_atom + (molecule - @first_molecule) * @stride
+}
 
 // How a template is laid out in the system.
 pub data Form {
@@ -22,50 +34,80 @@ pub data Form {
 }
 
 // Atoms of one molecule that are next to each other. `position` is the first one's in the template.
-pub data Stretch { first_atom: u32, size: u32, molecule: u32, position: u32 }
+pub data Stretch { first_atom: u32, size: u32, molecule: u32, form: u32, position: u32 }
 
-pub inline fn Inventory.form(self, molecule: Size) -> read Form {
-  @forms[@molecules[molecule].form]
+pub fn Inventory.molecule_count(self) -> Size { @runs.sum(run => Int(run.copies)) }
+
+pub fn Inventory.run_of(self, molecule: Size) -> Run {
+  @runs[@runs.partition_point(run => run.first_molecule <= molecule) - 1]
 }
 
 // Visits all the molecules' atoms, in the system's order.
 pub inline fn Inventory.each_stretch<E>(self, visit: fn(Stretch) fails E) fails E {
-  var molecule = 0, later = 0
-  while molecule < @molecules.size or later < @later_stretches.size {
-    is_later = later < @later_stretches.size
-      and (molecule == @molecules.size
-        or @later_stretches[later].first_atom < @molecules[molecule].first_atom)
-    visit(if is_later { @later_stretches[later] } else { @first_stretch(molecule) })
-    if is_later { later += 1 } else { molecule += 1 }
-  }
-}
+  var later = @later_stretches[..]
+  for run in @runs {
+    size = @forms[run.form].stretch_sizes[0]
+    for molecule in run.first_molecule..run.first_molecule + run.copies {
+      first_atom = u32(run.first_atom_of(molecule))
+      while later.first() is some(stretch) and stretch.first_atom < first_atom {
+        visit(stretch)
+        later = later[1..]
+      }
 
-inline fn Inventory.first_stretch(self, molecule: Size) -> Stretch {
-  Stretch {
-    first_atom: @molecules[molecule].first_atom,
-    size: @form(molecule).stretch_sizes[0],
-    molecule: u32(molecule),
-    position: 0,
+      visit(Stretch { first_atom, size, molecule: u32(molecule), form: run.form, position: 0 })
+    }
   }
+
+  for stretch in later { visit(stretch) }
 }
 
 // Lists the molecules as if the omitted atoms weren't there.
 pub fn take_inventory(system: Topology, omissions: Omissions = Omissions {}) -> Inventory {
-  var survey = Survey.new(system, omissions), molecules = List<Molecule>(), residue_number = 0
-  for atom, role in system.role_of {
-    residue_number += system.roles[role].residue_step
-    if survey.is_taken[atom] { continue }
-    (form, residues_before) = survey.take_copy(atom) else survey.take_new(atom)
-    molecules.push(Molecule {
-      first_atom: u32(atom),
-      form,
-      first_residue: i32(residue_number - residues_before),
-    })
+  var survey = Survey.new(system, omissions), runs = List<Run>(), atom = 0
+  while atom < system.size() {
+    if survey.is_taken[atom] {
+      atom += 1
+      continue
+    }
+
+    known = survey.find_precedent(atom) else survey.follow_bonds(atom)
+    add_molecule(edit runs, known.form, atom, system.residue_number(atom) - known.residues_before)
+
+    // Atoms that are passed over needn't be marked, so most of `is_taken` is never touched.
+    form = survey.forms.key_at(known.form)
+    if form.stretch_sizes.size > 1 {
+      for offset in form.offsets { survey.is_taken[atom + offset] = true }
+    }
+
+    atom += form.stretch_sizes[0]
   }
 
   forms = survey.forms.keys()
-  later_stretches = list_later_stretches(molecules, forms)
-  Inventory { molecules, forms, templates: survey.templates.keys(), later_stretches }
+  later_stretches = list_later_stretches(runs, forms)
+  Inventory { runs, forms, templates: survey.templates.keys(), later_stretches }
+}
+
+inline fn add_molecule(edit runs: List<Run>, form: u32, first_atom: Size, first_residue: Int) {
+  var molecule: u32 = 0
+  if edit runs.last() is some(run) {
+    molecule = run.first_molecule + run.copies
+    if run.copies == 1 { run.stride = u32(first_atom - run.first_atom) }
+    if run.form == form
+        and run.first_atom_of(molecule) == first_atom
+        and Int(run.first_residue) + run.copies == first_residue {
+      run.copies += 1
+      return
+    }
+  }
+
+  runs.push(Run {
+    first_molecule: molecule,
+    copies: 1,
+    form,
+    first_atom: u32(first_atom),
+    stride: 0,
+    first_residue: i32(first_residue),
+  })
 }
 
 type Survey {
@@ -107,22 +149,21 @@ fn Survey.new(system: Topology, omissions: Omissions) -> Survey {
   }
 }
 
-// Takes the molecule that begins at `first`, if it's a copy of a recent one.
-inline fn Survey.take_copy(edit self, first: Size) -> (u32, Int)? {
+// Looks for a recent molecule that the one beginning at `first` is a copy of.
+inline fn Survey.find_precedent(self, first: Size) -> Precedent? {
   role_of = @system.role_of[..]
   for known in reverse @precedents[role_of[first]].last_items(precedents_tried) {
     shift = first - known.first_atom
     if known.end + shift <= role_of.size
         and role_of[known.start + shift..known.end + shift] == role_of[known.start..known.end] {
-      for offset in @forms.key_at(known.form).offsets { @is_taken[first + offset] = true }
-      return (known.form, known.residues_before)
+      return known
     }
   }
 
   none
 }
 
-fn Survey.take_new(edit self, first: Size) -> (u32, Int) {
+fn Survey.follow_bonds(edit self, first: Size) -> Precedent {
   members = take_connected(@system, first, edit @is_taken)
   var atoms = members.map(member => @system.atom(member))
   first_residue = atoms.map(atom => atom.residue_number).min() else panic("it has an atom")
@@ -140,17 +181,9 @@ fn Survey.take_new(edit self, first: Size) -> (u32, Int) {
   residues_before = atoms[0].residue_number
   template = @templates.get_or_insert(Template { atoms }, @templates.size)
   form = @forms.get_or_insert(Form.of(template, members), u32(@forms.size))
-  if end - start <= max_spread * members.size {
-    @precedents[@system.role_of[first]].push(Precedent {
-      first_atom: first,
-      start,
-      end,
-      form,
-      residues_before,
-    })
-  }
-
-  (form, residues_before)
+  known = Precedent { first_atom: first, start, end, form, residues_before }
+  if end - start <= max_spread * members.size { @precedents[@system.role_of[first]].push(known) }
+  known
 }
 
 fn take_connected(system: Topology, first: Size, edit is_taken: [Bool]) -> List<Size> {
@@ -185,14 +218,23 @@ fn Form.of(template: Size, members: [Size]) -> Form {
   Form { template, offsets: members.map(member => u32(member - members[0])), stretch_sizes }
 }
 
-fn list_later_stretches(molecules: [Molecule], forms: [Form]) -> List<Stretch> {
+fn list_later_stretches(runs: [Run], forms: [Form]) -> List<Stretch> {
   var stretches = List<Stretch>()
-  for index, molecule in molecules {
-    form = forms[molecule.form]
-    var position = form.stretch_sizes[0]
-    for size in form.stretch_sizes[1..] {
-      first_atom = molecule.first_atom + form.offsets[position]
-      stretches.push(Stretch { first_atom, size, molecule: u32(index), position })
+  for run in runs {
+    Form { offsets, stretch_sizes, .. } = forms[run.form]
+    var position = stretch_sizes[0]
+    for size in stretch_sizes[1..] {
+      for molecule in run.first_molecule..run.first_molecule + run.copies {
+        first_atom = u32(run.first_atom_of(molecule) + offsets[position])
+        stretches.push(Stretch {
+          first_atom,
+          size,
+          molecule: u32(molecule),
+          form: run.form,
+          position,
+        })
+      }
+
       position += size
     }
   }

@@ -3,15 +3,25 @@ import ./helpers { element_of, random_omissions, random_system, sketch, topology
 import ./plain_molecules
 
 fn Inventory.members(self, molecule: Size) -> List<Size> {
-  @form(molecule).offsets.map(offset => Int(@molecules[molecule].first_atom + offset))
+  run = @run_of(molecule)
+  @forms[run.form].offsets.map(offset => run.first_atom_of(molecule) + offset)
 }
 
 fn Inventory.plainly(self) -> List<plain_molecules.Molecule> {
-  List.filled_by(@molecules.size, index => plain_molecules.Molecule {
-    atoms: @members(index),
-    template: @form(index).template,
-    first_residue: @molecules[index].first_residue,
+  List.filled_by(@molecule_count(), molecule => {
+    run = @run_of(molecule)
+    plain_molecules.Molecule {
+      atoms: @members(molecule),
+      template: @forms[run.form].template,
+      first_residue: run.first_residue + (molecule - run.first_molecule),
+    }
   })
+}
+
+test "copies that are numbered in order make one run" {
+  var ions = sketch("Na Na Na Na Na Cl")
+  for position, number in [4, 5, 6, 8, 9, 10] { ions[position].residue_number = number }
+  expect take_inventory(topology_of(ions)).runs.map(run => run.copies) == [3, 2, 1]
 }
 
 test "a molecule's atoms needn't be next to each other" {

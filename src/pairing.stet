@@ -1,10 +1,14 @@
 // Chooses among interchangeable molecules: which of a kind's copies in the source becomes each of
 // its copies in the target. Any choice preserves elements and bonds, so labels decide.
 
-// `names` stands for what a molecule is called, such as its residues' names.
-pub data Label { names: u32, first_residue: i32 }
+// Molecules that are next to each other, and whose residue numbers count up by one. `names` stands
+// for what each is called, such as its residues' names.
+pub data Group { molecules: Range, names: u32, first_residue: i32 }
 
-pub data Choice { source: u32, reason: Reason }
+pub data Range { first: u32, count: u32 }
+
+// Some targets of one group, and as many sources of one group, which are paired in order.
+pub data Choice { targets: Range, first_source: u32, reason: Reason }
 
 pub type Reason =
   | only_copy       // The source has no other.
@@ -12,86 +16,110 @@ pub type Reason =
   | name_and_order  // It's the next one with the same names.
   | order           // It's the next one that was left.
 
-// Returns a choice for each target, and never the same source twice.
-pub fn pair_copies(targets: [Label], sources: [Label]) -> List<Choice> {
-  require targets.size <= sources.size
+pub fn count_copies(groups: [Group]) -> Size { groups.sum(group => Int(group.molecules.count)) }
 
-  if sources.size == 1 {
-    return targets.map(_ => Choice { source: 0, reason: :only_copy })
+// Returns choices that cover each target once, and never use the same source twice.
+pub fn pair_copies(targets: [Group], sources: [Group]) -> List<Choice> {
+  require count_copies(targets) <= count_copies(sources)
+
+  if count_copies(sources) == 1 {
+    first_source = sources[0].molecules.first
+    return targets.map(group => Choice {
+      targets: group.molecules,
+      first_source,
+      reason: :only_copy,
+    })
   }
 
   pair_by_number(targets, sources) else pair_in_order(targets, sources)
 }
 
-// Numbers are used for all the copies or for none, because two programs' numbers may overlap by
-// chance.
-fn pair_by_number(targets: [Label], sources: [Label]) -> List<Choice>? {
-  sorted = positions_sorted_by(sources, label => label.rank())
-  var is_claimed = List.filled(sources.size, false), choices = List<Choice>(), next = 0
-  for label in targets {
-    // Both systems usually count upward, so the source to try is the one after the last.
-    at = if next < sorted.size and sources[sorted[next]] == label {
-      next
-    } else {
-      sorted.partition_point(source => sources[source].rank() < label.rank())
-    }
+fn Group.residue_end(self) -> Int { Int(@first_residue) + @molecules.count }
 
-    source = try sorted.get(at)
-    next = at + 1
-    is_repeated = next < sorted.size and sources[sorted[next]] == label
-    if sources[source] != label or is_repeated or is_claimed[source] { return none }
-    is_claimed[source] = true
-    choices.push(Choice { source, reason: :residue_number })
+fn Group.molecule_numbered(self, residue: Int) -> u32 {
+  u32(@molecules.first + (residue - @first_residue))
+}
+
+// Whether all its labels come before all the other's, by names and then by number.
+fn Group.precedes(self, other: Group) -> Bool {
+  (@names, @residue_end()) <= (other.names, Int(other.first_residue))
+}
+
+// Numbers are used for all the copies or for none, because two programs' numbers may overlap by
+// chance. So every target needs a label of its own, which exactly one source has.
+fn pair_by_number(targets: [Group], sources: [Group]) -> List<Choice>? {
+  sorted = targets.sorted_by(group => (group.names, group.first_residue))
+  for n in 1..sorted.size {
+    if not sorted[n - 1].precedes(sorted[n]) { return none }
+  }
+
+  var choices = List<Choice>(), unpaired: Int = count_copies(targets)
+  for source in sources {
+    for target in sorted[sorted.partition_point(group => group.precedes(source))..] {
+      if source.precedes(target) { break }
+      start = Int(max(target.first_residue, source.first_residue))
+      count = min(target.residue_end(), source.residue_end()) - start
+      unpaired -= count
+      if unpaired < 0 { return none }
+      choices.push(Choice {
+        targets: Range { first: target.molecule_numbered(start), count: u32(count) },
+        first_source: source.molecule_numbered(start),
+        reason: :residue_number,
+      })
+    }
+  }
+
+  if unpaired > 0 { return none }
+  choices.sort_by_int(choice => choice.targets.first)
+  for n in 1..choices.size {
+    Range { first, count } = choices[n - 1].targets
+    if first + count > choices[n].targets.first { return none }
   }
 
   choices
 }
 
-// A number that differs for every label.
-inline fn Label.rank(self) -> Int { (Int(@first_residue) << 32) + @names }
-
-// Labels with the same key stay in order.
-fn positions_sorted_by(labels: [Label], key: fn(Label) -> Int) -> List<u32> {
-  var positions = List.filled_by(labels.size, position => u32(position))
-  if not labels.is_sorted_by(label => key(label)) {
-    positions.sort_by_int(position => key(labels[position]))
-  }
-
-  positions
-}
-
-fn pair_in_order(targets: [Label], sources: [Label]) -> List<Choice> {
-  // For each name, the range of `sorted` that's still waiting.
-  sorted = positions_sorted_by(sources, label => label.names)
-  var waiting = Map<u32, (Size, Size)>(), start = 0
-  for namesakes in sorted.chunks_by(source => sources[source].names) {
-    waiting[sources[namesakes[0]].names] = (start, start + namesakes.size)
-    start += namesakes.size
+fn pair_in_order(targets: [Group], sources: [Group]) -> List<Choice> {
+  var waiting = Map<u32, Deque<Range>>()
+  for group in sources {
+    waiting.get_or_insert(group.names, Deque()).push_back(group.molecules)
   }
 
   // Every target takes its namesake before any takes what's left.
-  var choices = List.filled(targets.size, Choice { source: 0, reason: :order })
-  var is_claimed = List.filled(sources.size, false), target = 0
-  for alike in targets.chunks_by(label => label.names) {
-    if edit waiting.get(alike[0].names) is some(range) {
-      for n, source in sorted[range.0..range.1].first_items(alike.size) {
-        choices[target + n] = Choice { source, reason: :name_and_order }
-        is_claimed[source] = true
-      }
-
-      range.0 = min(range.0 + alike.size, range.1)
-    }
-
-    target += alike.size
+  var choices = List<Choice>(), unpaired = List<Range>()
+  for group in targets {
+    edit namesakes = waiting.get_or_insert(group.names, Deque())
+    rest = pair_with_next(group.molecules, edit namesakes, :name_and_order, edit choices)
+    if rest.count > 0 { unpaired.push(rest) }
   }
 
-  var next = 0
-  for edit choice in choices {
-    if choice.reason is not :order { continue }
-    while is_claimed[next] { next += 1 }
-    choice.source = u32(next)
-    next += 1
+  var unclaimed = List<Range>(), left = Deque<Range>()
+  for _, queue in waiting {
+    for range in queue { unclaimed.push(range) }
   }
 
+  unclaimed.sort_by_int(range => range.first)
+  for range in unclaimed { left.push_back(range) }
+  for range in unpaired { _ = pair_with_next(range, edit left, :order, edit choices) }
   choices
 }
+
+// Pairs the targets with the first sources in the queue. Returns those that there were none for.
+fn pair_with_next(
+  targets: Range,
+  edit queue: Deque<Range>,
+  reason: Reason,
+  edit choices: List<Choice>,
+) -> Range {
+  var rest = targets
+  while rest.count > 0 and queue.pop_front() is some(sources) {
+    count = min(rest.count, sources.count)
+    choices.push(Choice { targets: Range { ..rest, count }, first_source: sources.first, reason })
+    rest = rest.after(count)
+    if count < sources.count { queue.push_front(sources.after(count)) }
+  }
+
+  rest
+}
+
+fn Range.after(self, count: u32) -> Range { Range { first: @first + count, count: @count - count } }

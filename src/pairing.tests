@@ -1,19 +1,47 @@
-import ./plain_pairing
+import random
+import ./plain_pairing { Label }
 
 // Reads labels such as "HOH:4 HOH:5".
 fn labels(line: Str) -> List<Label> {
   line.words().map(word => {
     (names, number) = word.cut(':')
-    Label {
-      names: u32.wrap(names.bytes.load_le64_padded()),
-      first_residue: i32(number?.to_int() else 0),
-    }
+    Label { names, first_residue: number?.to_int() else 0 }
   })
 }
 
+fn grouped(listed: [Label]) -> List<Group> {
+  var groups = List<Group>()
+  for index, label in listed {
+    names = u32.wrap(label.names.bytes.load_le64_padded())
+    if edit groups.last() is some(last)
+        and (last.names, last.residue_end()) == (names, label.first_residue) {
+      last.molecules.count += 1
+    } else {
+      molecules = Range { first: u32(index), count: 1 }
+      groups.push(Group { molecules, names, first_residue: i32(label.first_residue) })
+    }
+  }
+
+  groups
+}
+
+// Each target's source, and the reason for it.
+fn pair_labels(targets: [Label], sources: [Label]) -> List<(Size, Text)> {
+  var pairs = List<(Size, Text)>()
+  for choice in pair_copies(grouped(targets), grouped(sources))
+      .sorted_by(one => one.targets.first) {
+    expect choice.targets.first == pairs.size
+    for n in 0..choice.targets.count {
+      pairs.push((choice.first_source + n, copy choice.reason.name))
+    }
+  }
+
+  pairs
+}
+
 fn chosen(targets: Str, sources: Str) -> Text {
-  pair_copies(labels(targets), labels(sources))
-    .map(choice => "{choice.source} {choice.reason.name}")
+  pair_labels(labels(targets), labels(sources))
+    .map(((source, reason)) => "{source} {reason}")
     .join(", ")
 }
 
@@ -39,50 +67,39 @@ test "each target gets a source of its own" (
   second: List<(Sugar, Bool)>,
 ) {
   (targets, sources) = if first.size <= second.size { (first, second) } else { (second, first) }
-  choices = pair_copies(
-    targets.map(((sugar, number)) => Label {
-      names: u32(Int(sugar)),
-      first_residue: i32(Int(number)),
-    }),
-    sources.map(((sugar, number)) => Label {
-      names: u32(Int(sugar)),
-      first_residue: i32(Int(number)),
-    }),
+  choices = pair_labels(
+    targets.map(((sugar, number)) => Label { names: sugar.name, first_residue: Int(number) }),
+    sources.map(((sugar, number)) => Label { names: sugar.name, first_residue: Int(number) }),
   )
 
   expect choices.size == targets.size
-  expect Set.of(choices.map(choice => choice.source)).size == targets.size
-  expect choices.all(choice => choice.source < sources.size)
+  expect Set.of(choices.map(choice => choice.0)).size == targets.size
+  expect choices.all(choice => choice.0 < sources.size)
 }
 
-type Number = Int where -3 <= it <= 8
-
-test "the choices are the plain version's" (
-  first: List<(Sugar, Number)>,
-  second: List<(Sugar, Number)>,
-  is_part: Bool,
-) {
-  var (targets, sources) = if first.size <= second.size { (first, second) } else { (second, first) }
-  if is_part {
-    targets = sources.filter(copy_of => targets.has(copy_of)).reversed()
+// Runs of labels that count up, which often overlap.
+fn random_labels(edit rng: random.Rng) -> List<Label> {
+  var made = List<Label>()
+  for _ in 0..1 + rng.below(4) {
+    (sugar, start) = (Sugar.all[rng.below(3)], rng.below(16) - 3)
+    for first_residue in start..=start + rng.below(6) {
+      made.push(Label { names: sugar.name, first_residue })
+    }
   }
 
-  choices = pair_copies(
-    targets.map(((sugar, number)) => Label { names: u32(Int(sugar)), first_residue: i32(number) }),
-    sources.map(((sugar, number)) => Label { names: u32(Int(sugar)), first_residue: i32(number) }),
-  )
+  made
+}
 
-  plain = plain_pairing.pair_copies(
-    targets.map(((sugar, number)) => plain_pairing.Label {
-      names: sugar.name,
-      first_residue: number,
-    }),
-    sources.map(((sugar, number)) => plain_pairing.Label {
-      names: sugar.name,
-      first_residue: number,
-    }),
-  )
+test "the choices are the plain version's" (seed: u64) {
+  var rng = random.new(seed)
+  sources = random_labels(edit rng)
+  var targets = if rng.below(3) == 0 { random_labels(edit rng) } else { copy sources }
+  for _ in 0..rng.below(sources.size) {
+    if targets.size > 1 { _ = targets.remove(rng.below(targets.size)) }
+  }
 
-  expect choices.map(choice => "{choice.source} {choice.reason.name}")
-    == plain.map(choice => "{choice.source} {choice.reason.name}")
+  targets.rotate_left(rng.below(targets.size))
+  targets.truncate(sources.size)
+  expect pair_labels(targets, sources) == plain_pairing.pair_copies(targets, sources)
+    .map(choice => (choice.source, copy choice.reason.name))
 }

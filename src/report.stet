@@ -45,8 +45,10 @@ pub fn Report.write_table<E>(self, add: fn([u8]) fails E) fails E {
   var rows = concat([columns.join("\t"), "\n"])
   @found.target.each_stretch(stretch => @add_retained(stretch, edit rows, add))
 
-  var is_retained = List.filled(@found.source.molecules.size, false)
-  for origin in @found.origins { is_retained[origin.source] = true }
+  var is_retained = List.filled(@found.source.molecule_count(), false)
+  for choice in @found.origins {
+    is_retained[choice.first_source..][..choice.targets.count].fill(true)
+  }
 
   // The atoms between the source's stretches are those that were omitted on request.
   var next = 0
@@ -54,7 +56,7 @@ pub fn Report.write_table<E>(self, add: fn([u8]) fails E) fails E {
     @add_omitted(next, stretch.first_atom, none, edit rows, add)
     next = stretch.first_atom + stretch.size
     if not is_retained[stretch.molecule] {
-      kind = @found.kinds.of_source_template[@found.source.form(stretch.molecule).template]
+      kind = @found.kinds.of_source_template[@found.source.forms[stretch.form].template]
       @add_omitted(stretch.first_atom, next, kind, edit rows, add)
     }
   })
@@ -65,10 +67,10 @@ pub fn Report.write_table<E>(self, add: fn([u8]) fails E) fails E {
 
 fn Report.add_retained<E>(self, stretch: Stretch, edit rows: List<u8>, add: fn([u8]) fails E)
     fails E {
-  form = @found.target.form(stretch.molecule)
-  first_atom = @found.target.molecules[stretch.molecule].first_atom
+  form = @found.target.forms[stretch.form]
+  first_atom = stretch.first_atom - form.offsets[stretch.position]
   kind = @found.kinds.of_target_template[form.template]
-  reason = @found.origins[stretch.molecule].reason
+  reason = @found.origin_of(stretch.molecule).reason
   for n, set in @symmetries[form.template].set_of[stretch.position..][..stretch.size] {
     atom = stretch.first_atom + n
     origin = @found.source_of[atom]

@@ -45,7 +45,7 @@ fn write_in_order(job: Conversion, write: fn(Size, [u8]) fails io.Error) {
 }
 
 // The system takes one write to a file at a time, so more cores than this would only wait.
-const max_writers = 4
+const max_writers = 3
 
 fn write_on_cores(job: Conversion, draft: Draft, meanwhile: concurrent fn() fails io.Error) {
   draft.reserve(job.size())
