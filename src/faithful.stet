@@ -9,12 +9,12 @@ fn is_omitted(system: Topology, atom: Size, omissions: Omissions) -> Bool {
 }
 
 spec fn has_bond(system: Topology, a: Int, b: Int) -> Bool {
-  0 <= a < system.size() and system.role(a).bond_offsets.has(b - a)
+  0 <= a < system.size and system.role(a).bond_offsets.has(b - a)
 }
 
 pub spec fn preserves_elements(target: Topology, source: Topology, source_of: [u32]) -> Bool {
-  source_of.size == target.size() and every atom in 0..target.size() {
-    source_of[atom] < source.size() and element(source, source_of[atom]) == element(target, atom)
+  source_of.size == target.size and every atom in 0..target.size {
+    source_of[atom] < source.size and element(source, source_of[atom]) == element(target, atom)
   }
 }
 
@@ -41,9 +41,9 @@ pub spec fn keeps_molecules_whole(
   omissions: Omissions,
 ) -> Bool {
   every atom in source_of {
-    atom < source.size() and every offset in source.role(atom).bond_offsets {
+    atom < source.size and every offset in source.role(atom).bond_offsets {
       is_retained(source_of, atom + offset)
-        or (0 <= atom + offset < source.size() and is_omitted(source, atom + offset, omissions))
+        or (0 <= atom + offset < source.size and is_omitted(source, atom + offset, omissions))
     }
   }
 }
@@ -54,8 +54,8 @@ pub fn check(target: Topology, source: Topology, source_of: [u32], omissions: Om
   tested claim if result { preserves_bonds(target, source, source_of) }
   tested claim if result { keeps_molecules_whole(source, source_of, omissions) }
 
-  if source_of.size != target.size() { return false }
-  is_used = mark_used(source_of, source.size()) else return false
+  if source_of.size != target.size { return false }
+  is_used = mark_used(source_of, source.size) else return false
 
   for atom, origin in source_of {
     if element(source, origin) != element(target, atom) { return false }

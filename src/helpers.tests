@@ -160,7 +160,7 @@ pub fn topology_of(system: [Atom]) -> Topology {
 }
 
 pub fn atoms_of(system: Topology) -> List<Atom> {
-  List.filled_by(system.size(), atom => system.atom(atom))
+  List.filled_by(system.size, atom => system.atom(atom))
 }
 
 pub fn as_mol2(system: [Atom]) -> Text {

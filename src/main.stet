@@ -65,7 +65,7 @@ fn run(options: Options) {
 
   explanation = Report(target, source, found)
   {
-    save_outputs(options, explanation, found, source.size())
+    save_outputs(options, explanation, found, source.size)
     io.write_stdout(explanation.summary())
   } catch io.Error(e) {
     fail Failure.write_failed("{e}")

@@ -2,7 +2,7 @@
 // work of matching is done once for all of them.
 import ./atoms { Atom, Omissions }
 import ./templates { Template }
-import ./topology { Topology }
+import ./topology { Topology, intern }
 
 pub type Inventory {
   pub readonly runs: List<Run>,  // Molecules are numbered in the order of their first atoms.
@@ -64,7 +64,7 @@ pub inline fn Inventory.each_stretch<E>(self, visit: fn(Stretch) fails E) fails 
 // Lists the molecules as if the omitted atoms weren't there.
 pub fn take_inventory(system: Topology, omissions: Omissions = Omissions {}) -> Inventory {
   var survey = Survey.new(system, omissions), runs = List<Run>(), atom = 0
-  while atom < system.size() {
+  while atom < system.size {
     if survey.is_taken[atom] {
       atom += 1
       continue
@@ -82,9 +82,9 @@ pub fn take_inventory(system: Topology, omissions: Omissions = Omissions {}) -> 
     atom += form.stretch_sizes[0]
   }
 
-  forms = survey.forms.keys()
+  forms = (take survey.forms).into_list()
   later_stretches = list_later_stretches(runs, forms)
-  Inventory { runs, forms, templates: survey.templates.keys(), later_stretches }
+  Inventory { runs, forms, templates: (take survey.templates).into_list(), later_stretches }
 }
 
 inline fn add_molecule(edit runs: List<Run>, form: u32, first_atom: Size, first_residue: Int) {
@@ -113,8 +113,8 @@ inline fn add_molecule(edit runs: List<Run>, form: u32, first_atom: Size, first_
 type Survey {
   system: read Topology,
   is_taken: List<Bool>,
-  templates: Map<Template, Size> = Map(),
-  forms: Map<Form, u32> = Map(),
+  templates: Set<Template> = Set(),
+  forms: Set<Form> = Set(),
   precedents: List<List<Precedent>>,  // By the role of the first atom
 }
 
@@ -141,9 +141,9 @@ fn Survey.new(system: Topology, omissions: Omissions) -> Survey {
   Survey {
     system,
     is_taken: if is_omitted.has(true) {
-      system.role_of.map(role => is_omitted[role])
+      List.filled_by(system.size, atom => is_omitted[system.role_of(atom)])
     } else {
-      List.filled(system.size(), false)
+      List.filled(system.size, false)
     },
     precedents: List.filled(system.roles.size, []),
   }
@@ -151,16 +151,20 @@ fn Survey.new(system: Topology, omissions: Omissions) -> Survey {
 
 // Looks for a recent molecule that the one beginning at `first` is a copy of.
 inline fn Survey.find_precedent(self, first: Size) -> Precedent? {
-  role_of = @system.role_of[..]
-  for known in reverse @precedents[role_of[first]].last_items(precedents_tried) {
-    shift = first - known.first_atom
-    if known.end + shift <= role_of.size
-        and role_of[known.start + shift..known.end + shift] == role_of[known.start..known.end] {
-      return known
-    }
+  for known in reverse @precedents[@system.role_of(first)].last_items(precedents_tried) {
+    if is_repeated(@system, known, first - known.first_atom) { return known }
   }
 
   none
+}
+
+inline fn is_repeated(system: Topology, known: Precedent, shift: Size) -> Bool {
+  if known.end + shift > system.size { return false }
+  for atom in known.start..known.end {
+    if system.role_of(atom + shift) != system.role_of(atom) { return false }
+  }
+
+  true
 }
 
 fn Survey.follow_bonds(edit self, first: Size) -> Precedent {
@@ -179,10 +183,10 @@ fn Survey.follow_bonds(edit self, first: Size) -> Precedent {
   }
 
   residues_before = atoms[0].residue_number
-  template = @templates.get_or_insert(Template { atoms }, @templates.size)
-  form = @forms.get_or_insert(Form.of(template, members), u32(@forms.size))
+  template = intern(edit @templates, Template { atoms })
+  form = intern(edit @forms, Form.of(template, members))
   known = Precedent { first_atom: first, start, end, form, residues_before }
-  if end - start <= max_spread * members.size { @precedents[@system.role_of[first]].push(known) }
+  if end - start <= max_spread * members.size { @precedents[@system.role_of(first)].push(known) }
   known
 }
 

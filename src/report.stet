@@ -61,7 +61,7 @@ pub fn Report.write_table<E>(self, add: fn([u8]) fails E) fails E {
     }
   })
 
-  @add_omitted(next, @source.size(), none, edit rows, add)
+  @add_omitted(next, @source.size, none, edit rows, add)
   add(rows)
 }
 
@@ -169,5 +169,5 @@ pub fn Report.summary(self) -> Text {
   }
 
   kinds = unicode.format_table(rows, [:right, :left, :right, :right, :right, :right])
-  "{kinds}Kept {@target.size()} of {@source.size().with_noun("atom", "atoms")}.\n"
+  "{kinds}Kept {@target.size} of {@source.size.with_noun("atom", "atoms")}.\n"
 }

@@ -1,7 +1,8 @@
-// A whole system's atoms and bonds, in four bytes an atom.
+// A whole system's atoms and bonds, in little more space than one copy of each kind of molecule.
 //
 // An atom is described by its role, which says nothing about where in the system it is. So every
-// water's oxygen has the same role, and a million atoms may need only a few thousand.
+// water's oxygen has the same role, and a million atoms may need only a few thousand. The
+// atoms are then taken in blocks, and blocks with the same roles are stored once.
 import ./atoms { Atom, Element }
 
 pub data Naming { name: Text, element: Element, residue_name: Text }
@@ -15,25 +16,32 @@ pub data Role {
 pub type Topology {
   pub readonly namings: List<Naming>,
   pub readonly roles: List<Role>,
-  pub readonly role_of: List<u32>,
-  milestones: List<i32>,  // The residue number of every `milestone_atoms`th atom
+  pub readonly size: Size,
+  blocks: List<Block>,
+  places: List<Place>,  // One for every `block_atoms` atoms
 }
 
-const milestone_atoms = 16
+const block_atoms = 64
 
-pub fn Topology.size(self) -> Size { @role_of.size }
+// `residues_ahead` has each atom's residue number, less that of the atom before the block.
+type Block { roles: [u32; block_atoms], residues_ahead: [Int; block_atoms] }
 
-pub inline fn Topology.role(self, atom: Size) -> read Role { @roles[@role_of[atom]] }
+type Place { block: u32, residue_before: i32 }
+
+// A position in `roles`.
+pub inline fn Topology.role_of(self, atom: Size) -> u32 {
+  require atom < @size
+
+  @blocks[@places[atom / block_atoms].block].roles[atom % block_atoms]
+}
+
+pub inline fn Topology.role(self, atom: Size) -> read Role { @roles[@role_of(atom)] }
 
 pub inline fn Topology.naming(self, atom: Size) -> read Naming { @namings[@role(atom).naming] }
 
-pub fn Topology.residue_number(self, atom: Size) -> Int {
-  var number: Int = @milestones[atom / milestone_atoms]
-  for role in @role_of[atom - atom % milestone_atoms + 1..atom + 1] {
-    number += @roles[role].residue_step
-  }
-
-  number
+pub inline fn Topology.residue_number(self, atom: Size) -> Int {
+  Place { block, residue_before } = @places[atom / block_atoms]
+  residue_before + @blocks[block].residues_ahead[atom % block_atoms]
 }
 
 pub fn Topology.atom(self, atom: Size) -> Atom {
@@ -51,9 +59,8 @@ pub fn Topology.atom(self, atom: Size) -> Atom {
 // role, and each bond moves it on to a longer draft. Atoms that are written alike share their
 // drafts.
 pub type Builder {
-  namings: Map<Naming, u32> = Map(),
-  drafts: List<Draft> = [],
-  numbers: Map<Draft, u32> = Map(),
+  namings: Set<Naming> = Set(),
+  drafts: Set<Draft> = Set(),
   shortcuts: List<Shortcut> = [],  // One for each draft
   draft_of: List<u32> = [],
   residue_number: Int = 0,  // That of the last atom
@@ -82,8 +89,7 @@ pub fn Builder.add_atoms(edit self, drafts: [u32], picks: [u16], last_residue_nu
 }
 
 pub fn Builder.unbonded_draft(edit self, take naming: Naming, residue_step: Int) -> u32 {
-  next_naming = u32(@namings.size)
-  @number_of(:unbonded(@namings.get_or_insert(naming, next_naming), residue_step))
+  @number_of(:unbonded(intern(edit @namings, naming), residue_step))
 }
 
 // A bond that's added twice counts once.
@@ -106,39 +112,55 @@ fn Builder.aim_shortcut(edit self, earlier: u32, offset: Int) {
 }
 
 fn Builder.number_of(edit self, draft: Draft) -> u32 {
-  number = @numbers.get_or_insert(draft, u32(@drafts.size))
-  if number == @drafts.size {
-    @drafts.push(draft)
-    @shortcuts.push(Shortcut {})
-  }
-
+  number = intern(edit @drafts, draft)
+  if number == @shortcuts.size { @shortcuts.push(Shortcut {}) }
   number
 }
 
 pub fn Builder.finish(take self) -> Topology {
-  drafts = take @drafts
-  var roles = Map<Role, u32>(), finished = List<(u32, Int)?>.filled(drafts.size, none)
-  var role_of = take @draft_of, milestones = List<i32>(), residue_number = 0
-  for atom, edit number in role_of {
-    (role, residue_step) = finished[number] else {
-      completed = complete(drafts, number)
-      entry = (roles.get_or_insert(completed, u32(roles.size)), completed.residue_step)
-      finished[number] = entry
-      entry
-    }
-
-    number = role
-    residue_number += residue_step
-    if atom % milestone_atoms == 0 { milestones.push(i32(residue_number)) }
+  var roles = Roles { drafts: @drafts, of_draft: List.filled(@drafts.size, none) }
+  var blocks = List<Block>(), block_of = Map<List<u32>, u32>(), places = List<Place>()
+  var residue_number = 0
+  for drafts in @draft_of.chunks(block_atoms) {
+    block = block_of.get_or_insert(drafts, u32(blocks.size))
+    if block == blocks.size { blocks.push(roles.make_block(drafts)) }
+    places.push(Place { block, residue_before: i32(residue_number) })
+    residue_number += blocks[block].residues_ahead[drafts.size - 1]
   }
 
-  Topology { namings: @namings.keys(), roles: roles.keys(), role_of, milestones }
+  Topology {
+    namings: (take @namings).into_list(),
+    roles: (take roles.distinct).into_list(),
+    size: @draft_of.size,
+    blocks,
+    places,
+  }
 }
 
-fn complete(drafts: [Draft], last: u32) -> Role {
+// Only the drafts that atoms ended with become roles.
+type Roles { drafts: read Set<Draft>, of_draft: List<u32?>, distinct: Set<Role> = Set() }
+
+fn Roles.make_block(edit self, drafts: [u32]) -> Block {
+  var block = Block { roles: [0; block_atoms], residues_ahead: [0; block_atoms] }, ahead = 0
+  for position, draft in drafts {
+    role = @of_draft[draft] else @add(draft)
+    ahead += @distinct.key_at(role).residue_step
+    (block.roles[position], block.residues_ahead[position]) = (role, ahead)
+  }
+
+  block
+}
+
+fn Roles.add(edit self, draft: u32) -> u32 {
+  number = intern(edit @distinct, complete(@drafts, draft))
+  @of_draft[draft] = number
+  number
+}
+
+fn complete(drafts: Set<Draft>, last: u32) -> Role {
   var bond_offsets = List<Int>(), number = last
   loop {
-    match drafts[number] {
+    match drafts.key_at(number) {
       :bonded(earlier, offset) => {
         bond_offsets.push(offset)
         number = earlier
@@ -150,4 +172,11 @@ fn complete(drafts: [Draft], last: u32) -> Role {
       }
     }
   }
+}
+
+// Returns the item's position in the set, after adding it if it's new.
+pub fn intern<T: Key>(edit set: Set<T>, take item: T) -> u32 {
+  if set.position(item) is some(position) { return u32(position) }
+  set.put(item)
+  u32(set.size - 1)
 }
