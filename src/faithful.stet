@@ -1,4 +1,5 @@
 // What makes a match right, and a check of it that shares nothing with the search.
+import parallel
 import ./atoms { Element, Omissions }
 import ./topology { Topology }
 
@@ -56,26 +57,55 @@ pub fn check(target: Topology, source: Topology, source_of: [u32], omissions: Om
 
   if source_of.size != target.size { return false }
   is_used = mark_used(source_of, source.size) else return false
+  check_atoms(target, source, source_of, omissions, is_used, 0, target.size)
+}
 
-  for atom, origin in source_of {
-    if element(source, origin) != element(target, atom) { return false }
+const atoms_for_one_core = 1 << 14
 
-    in_target = target.role(atom).bond_offsets[..]
-    in_source = source.role(origin).bond_offsets[..]
-    if not in_target.all(offset => in_source.has(Int(source_of[atom + offset]) - origin)) {
-      return false
-    }
+fn check_atoms(
+  target: Topology,
+  source: Topology,
+  source_of: [u32],
+  omissions: Omissions,
+  is_used: [Bool],
+  start: Size,
+  end: Size,
+) -> Bool {
+  if end - start > atoms_for_one_core {
+    middle = (start + end) / 2
+    (front, back) = parallel.both_complete(
+      () => check_atoms(target, source, source_of, omissions, is_used, start, middle),
+      () => check_atoms(target, source, source_of, omissions, is_used, middle, end),
+    )
 
-    if not in_source.all(offset => if is_used[origin + offset] {
-      in_target.any(other => source_of[atom + other] == origin + offset)
-    } else {
-      is_omitted(source, origin + offset, omissions)
-    }) {
-      return false
-    }
+    return front and back
+  }
+
+  for atom in start..end {
+    if not check_atom(target, source, source_of, omissions, is_used, atom) { return false }
   }
 
   true
+}
+
+inline fn check_atom(
+  target: Topology,
+  source: Topology,
+  source_of: [u32],
+  omissions: Omissions,
+  is_used: [Bool],
+  atom: Size,
+) -> Bool {
+  origin = Int(source_of[atom])
+  in_target = target.role(atom).bond_offsets[..]
+  in_source = source.role(origin).bond_offsets[..]
+  element(source, origin) == element(target, atom)
+    and in_target.all(offset => in_source.has(source_of[atom + offset] - origin))
+    and in_source.all(offset => if is_used[origin + offset] {
+      in_target.any(other => source_of[atom + other] == origin + offset)
+    } else {
+      is_omitted(source, origin + offset, omissions)
+    })
 }
 
 // Returns whether each source atom is used, or none if one is out of range or used twice.

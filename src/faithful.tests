@@ -19,3 +19,13 @@ test "each way to be wrong is caught" {
   expect not accepts("C1 C2 O: C1-C2", [0, 1, 2])
   expect not accepts("C1 C2: C1-C2", [0, 1])
 }
+
+test "a wrong atom is caught wherever it is in a large system" {
+  size = 2 * atoms_for_one_core + 2
+  var listed = List.filled(size, sketch("Na")[0])
+  wrong = each(0, atoms_for_one_core, atoms_for_one_core + 1, size - 1)
+  source = topology_of(listed)
+  listed[wrong].element = element_of("K")
+  same_order = List.filled_by(size, atom => u32(atom))
+  expect not check(topology_of(listed), source, same_order, Omissions {})
+}
