@@ -79,3 +79,9 @@ test "every choice and every refusal is the plain version's" (seed: u64) {
 
   expect outcome(target, source, omissions) == plain_outcome(target, source, omissions)
 }
+
+test "a table of several pieces is the plain version's" {
+  var ions = sketch("Na Na Na Na")
+  for edit ion in ions { ion.name = "N".repeat(piece_bytes / 3) }
+  expect outcome(ions[..3], ions, Omissions {}) == plain_outcome(ions[..3], ions, Omissions {})
+}
