@@ -36,6 +36,7 @@ pub fn save<E>(path: Path, fill: fn(Draft) fails E | io.Error) -> Bool fails E |
 
 fn open_place(path: Path) -> (io.Folder, Text)? {
   shown = path.display()
+  if is_system_path(shown) { return none }
   name = try (try path.name()).bytes.utf8()
   folder_name = try shown.strip_suffix(name)
   {
@@ -49,3 +50,10 @@ fn open_place(path: Path) -> (io.Folder, Text)? {
     none
   }
 }
+
+// `io.save` never creates a file in these.
+fn is_system_path(path: Str) -> Bool {
+  path.starts_with("/sys/") or (path.starts_with("/dev/") and not path.starts_with("/dev/shm/"))
+}
+
+expect is_system_path("/dev/new") and not is_system_path("/dev/shm/new")

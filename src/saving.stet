@@ -54,7 +54,7 @@ fn write_on_cores(job: Conversion, draft: Draft, meanwhile: concurrent fn() fail
     cores.each(writers + 1, core => {
       if core == writers { return keep_syncing(draft) }
       if core == 0 {
-        meanwhile() catch e { Parts.stop(0, :unwritable(e)) }
+        meanwhile() catch e { Parts.stop(before_all_parts, :unwritable(e)) }
       }
 
       write_parts(job, draft)
@@ -73,7 +73,9 @@ type Failure = damaged(dcd.Error) | unreadable(Unreadable) | unwritable(io.Error
 
 // Parts are handed out in order, and one that's begun is finished even if another fails. So the
 // failure that's kept is the one that a single core would have met.
-type Progress { count: Size, begun: Size = 0, failure: (Size, Failure)? = none }
+type Progress { count: Size, begun: Size = 0, failure: (Int, Failure)? = none }
+
+const before_all_parts = -1
 
 locked port Parts = Progress { begin_next, begun_unless_over, stop, first_failure }
 
@@ -87,7 +89,7 @@ fn Progress.begin_next(edit self) -> Size? {
   part
 }
 
-fn Progress.stop(edit self, part: Size, take failure: Failure) {
+fn Progress.stop(edit self, part: Int, take failure: Failure) {
   if @failure is some((earlier, _)) and earlier <= part { return }
   @failure = (part, failure)
 }

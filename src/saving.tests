@@ -45,8 +45,10 @@ test "the first damaged frame is the one that's reported, whichever core finds i
   expect io.list_names(".") == ["in"]
 }
 
-test "nothing is saved if the other work fails" {
-  io.save("in", format.of_atoms([0, 1, 2]))
+test "nothing is saved if the other work fails, which is reported before any damage" {
+  var file = format.of_atoms([0, 1, 2])
+  if each(false, true) { file.store_le32(196, 0) }
+  io.save("in", file)
   expect save_reversed(Recording.open("in"), () => fail io.error("table", :full)) fails io.Error {
     reason: :full,
     ..,
