@@ -1,7 +1,7 @@
 // Produces the converted recording in parts, each of which can be made without the others.
 import ./dcd { Header, Seam }
 import ./recording { Recording }
-import ./sections { Span }
+import ./sections { Cut, Span }
 import ./shuffle { Plan, Section, coordinate_bytes, slack_bytes }
 
 // These affect only the speed.
@@ -19,6 +19,7 @@ pub type Conversion {
   converted: Header,
   plan: Plan,
   block_frames: Size?,  // None if frames are read a section at a time
+  skip_atoms: Size,
   tile_bytes: Size,
   part_bytes: Size,
   input_bytes: Size,  // The most that one step reads
@@ -34,22 +35,21 @@ pub fn Conversion.new(
 ) -> Conversion {
   layout = original.header.layout
   converted = original.header.with_atoms(source_of.size)
-  var block_frames: Size? = none
-  var input_bytes = 0
-  var step_bytes = layout.seam_bytes(0) + layout.seam_bytes(1)
-  cuts = if layout.atoms <= tuning.skip_atoms {
+  var block_frames: Size? = none, input_bytes = 0, step_bytes = 0
+  var cuts: List<Cut> = [sections.whole(piece_sizes, layout.atoms)]
+  if layout.atoms <= tuning.skip_atoms {
     frames = max(min(tuning.block_bytes / layout.frame_bytes(), original.header.frames), 1)
     block_frames = frames
     input_bytes = frames * layout.frame_bytes()
     step_bytes = frames * converted.layout.frame_bytes()
-    [sections.whole(piece_sizes, layout.atoms)].list()
   } else {
-    sections.cut(source_of, piece_sizes, tuning.section_atoms, tuning.skip_atoms)
-  }
-
-  for cut in cuts {
-    input_bytes = max(input_bytes, cut.input_atoms() * coordinate_bytes)
-    step_bytes = max(step_bytes, cut.targets.size() * coordinate_bytes)
+    cuts = sections.cut(source_of, piece_sizes, tuning.section_atoms, tuning.skip_atoms)
+    seam_bytes = max(layout.seam_bytes(0), layout.seam_bytes(1))
+    for cut in cuts {
+      atoms_read = tuning.skip_atoms + cut.input_atoms()
+      input_bytes = max(input_bytes, seam_bytes + atoms_read * coordinate_bytes)
+      step_bytes = max(step_bytes, seam_bytes + cut.targets.size() * coordinate_bytes)
+    }
   }
 
   // A step that crosses from one part into the next is taken for both, so a part has several.
@@ -59,6 +59,7 @@ pub fn Conversion.new(
     converted,
     plan: Plan.compile(source_of, piece_sizes, cuts),
     block_frames,
+    skip_atoms: tuning.skip_atoms,
     tile_bytes: tuning.tile_bytes,
     part_bytes: part_tiles * tuning.tile_bytes,
     input_bytes,
@@ -110,8 +111,9 @@ pub fn Conversion.write_part<E>(
   }
 }
 
-// Produces some of the header, a block of frames, a seam or a section: whichever has the byte at
-// offset `at`. Returns which of the converted recording's bytes are now at the start of `output`.
+// Produces some of the header, a block of frames, a section or a frame's last seam: whichever has
+// the byte at offset `at`. An axis's first section comes with the seam before it. Returns which of
+// the converted recording's bytes are now at the start of `output`.
 fn Conversion.take_step(self, at: Size, edit input: [u8], edit output: [u8]) -> Span {
   if at < @converted.bytes.size {
     bytes = @converted.bytes[at..].first_items(@step_bytes)
@@ -130,18 +132,25 @@ fn Conversion.take_step(self, at: Size, edit input: [u8], edit output: [u8]) -> 
 
   seam = layout.last_seam_up_to(at - frame_at)
   coordinates_at = frame_at + layout.seam_at(seam) + layout.seam_bytes(seam)
-  if at < coordinates_at {
+  if seam == 3 {
     edit bytes = output[..layout.seam_bytes(seam)]
     @original.read_at(@frame_at(frame) + @original.header.layout.seam_at(seam), edit bytes)
     @convert_seam(frame, seam, edit bytes)
     return Span { start: coordinates_at - bytes.size, end: coordinates_at }
   }
 
-  atom = (at - coordinates_at) / coordinate_bytes
+  atom = max(at - coordinates_at, 0) / coordinate_bytes
   section = @plan.sections[@plan.sections.partition_point(other => other.targets.end <= atom)]
-  @convert_section(frame, seam, section, edit input, edit output)
+  seam_bytes = if section.targets.start == 0 { layout.seam_bytes(seam) } else { 0 }
+  spans_at = @read_section(frame, seam, seam_bytes, section, edit input)
+  if seam_bytes > 0 {
+    output[..seam_bytes].copy_from(input[..seam_bytes])
+    @convert_seam(frame, seam, edit output[..seam_bytes])
+  }
+
+  @plan.apply(section, input[spans_at..], edit output[seam_bytes..])
   Span {
-    start: coordinates_at + section.targets.start * coordinate_bytes,
+    start: coordinates_at + section.targets.start * coordinate_bytes - seam_bytes,
     end: coordinates_at + section.targets.end * coordinate_bytes,
   }
 }
@@ -157,23 +166,37 @@ inline fn Conversion.convert_seam(self, frame: Size, seam: Seam, edit bytes: [u8
   }
 }
 
-fn Conversion.convert_section(
+// Reads the `seam_bytes` before the axis, and then the section's spans. Returns where those begin.
+//
+// A span that's near the seam is read along with it. Two reads in a row would make the system read
+// ahead from the disk, through the omitted water.
+fn Conversion.read_section(
   self,
   frame: Size,
   axis: Int,
+  seam_bytes: Size,
   section: Section,
   edit input: [u8],
-  edit output: [u8],
-) {
+) -> Size {
   axis_at = @frame_at(frame) + @original.header.layout.coordinates_at(axis)
-  var filled = 0
-  for span in section.spans {
+  var spans = section.spans[..], spans_at = seam_bytes, filled = seam_bytes
+  if seam_bytes > 0 and spans[0].start <= @skip_atoms {
+    spans_at += spans[0].start * coordinate_bytes
+    filled += spans[0].end * coordinate_bytes
+    spans = spans[1..]
+  }
+
+  if filled > 0 {
+    @original.read_at(axis_at - seam_bytes, edit input[..filled])
+  }
+
+  for span in spans {
     size = span.size() * coordinate_bytes
     @original.read_at(axis_at + span.start * coordinate_bytes, edit input[filled..filled + size])
     filled += size
   }
 
-  @plan.apply(section, input, edit output)
+  spans_at
 }
 
 fn Conversion.convert_block(self, first: Size, frames: Size, edit input: [u8], edit output: [u8]) {

@@ -24,9 +24,13 @@ fn read_start(file: io.File, size: Size) -> List<u8> {
   file.read_exact(0, size) else fail file.error(:changed)
 }
 
+// This blocks its core, which has nothing else to do. `File.read_at` would hand the wait to
+// another.
 pub fn Recording.read_at(self, at: Size, edit into: [u8]) {
-  size = @file.read_at(at, edit into) catch reason { fail Unreadable { reason } }
-  if size < into.size { fail Unreadable { reason: @file.error(:changed) } }
+  match Disk.read_at(@file.handle, at, edit into) {
+    :ok(size) => if size < into.size { fail Unreadable { reason: @file.error(:changed) } }
+    :failed(reason) => fail Unreadable { reason: @file.error(reason) }
+  }
 }
 
 // A simulation that's started again overwrites its recording, which would mix two runs' frames.
