@@ -50,10 +50,10 @@ pub spec fn keeps_molecules_whole(
 }
 
 pub fn check(target: Topology, source: Topology, source_of: [u32], omissions: Omissions) -> Bool {
-  tested claim if result { preserves_elements(target, source, source_of) }
-  tested claim if result { uses_no_atom_twice(source_of) }
-  tested claim if result { preserves_bonds(target, source, source_of) }
-  tested claim if result { keeps_molecules_whole(source, source_of, omissions) }
+  claim if result { preserves_elements(target, source, source_of) }
+  claim if result { uses_no_atom_twice(source_of) }
+  claim if result { preserves_bonds(target, source, source_of) }
+  claim if result { keeps_molecules_whole(source, source_of, omissions) }
 
   if source_of.size != target.size { return false }
   is_used = mark_used(source_of, source.size) else return false
@@ -71,6 +71,13 @@ fn check_atoms(
   start: Size,
   end: Size,
 ) -> Bool {
+  require is_used.size == source.size
+  claim if result {
+    every atom in start..end {
+      is_right(target, source, source_of, omissions, is_used, atom)
+    }
+  }
+
   if end - start > atoms_for_one_core {
     middle = (start + end) / 2
     (front, back) = parallel.both_complete(
@@ -82,10 +89,47 @@ fn check_atoms(
   }
 
   for atom in start..end {
+    invariant every done in start..atom {
+      is_right(target, source, source_of, omissions, is_used, done)
+    }
+
     if not check_atom(target, source, source_of, omissions, is_used, atom) { return false }
   }
 
   true
+}
+
+// The atom has its origin's element, and each bond of either is one of the other's, or leads to an
+// unused atom that the user asked to omit.
+spec fn is_right(
+  target: Topology,
+  source: Topology,
+  source_of: [u32],
+  omissions: Omissions,
+  is_used: [Bool],
+  atom: Int,
+) -> Bool {
+  require is_used.size == source.size
+
+  if not (0 <= atom < min(source_of.size, target.size) and source_of[atom] < source.size) {
+    return false
+  }
+
+  origin = Int(source_of[atom])
+  element(source, origin) == element(target, atom)
+    and (every offset in target.role(atom).bond_offsets {
+      0 <= atom + offset < source_of.size and has_bond(source, origin, source_of[atom + offset])
+    })
+    and every offset in source.role(origin).bond_offsets {
+      0 <= origin + offset < source.size
+        and if is_used[origin + offset] {
+          target.role(atom).bond_offsets.any(other => {
+            0 <= atom + other < source_of.size and source_of[atom + other] == origin + offset
+          })
+        } else {
+          is_omitted(source, origin + offset, omissions)
+        }
+    }
 }
 
 inline fn check_atom(
@@ -96,6 +140,11 @@ inline fn check_atom(
   is_used: [Bool],
   atom: Size,
 ) -> Bool {
+  require is_used.size == source.size
+  claim if result {
+    is_right(target, source, source_of, omissions, is_used, atom)
+  }
+
   origin = Int(source_of[atom])
   in_target = target.role(atom).bond_offsets[..]
   in_source = source.role(origin).bond_offsets[..]
@@ -110,6 +159,12 @@ inline fn check_atom(
 
 // Returns whether each source atom is used, or none if one is out of range or used twice.
 fn mark_used(source_of: [u32], source_size: Size) -> List<Bool>? {
+  claim if result is some(is_used) {
+    is_used.size == source_size
+      and uses_no_atom_twice(source_of)
+      and every origin in source_of { origin < source_size and is_used[origin] }
+  }
+
   var is_used = List.filled(source_size, false)
   for origin in source_of {
     if origin >= source_size or is_used[origin] { return none }

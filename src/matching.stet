@@ -58,13 +58,13 @@ pub fn Mismatch.message(self) -> Text {
 
 // Source molecules that the target doesn't need are omitted whole.
 pub fn find(target: Topology, source: Topology, omissions: Omissions) -> Match {
-  tested claim if succeeds {
+  claim if succeeds {
     faithful.preserves_elements(target, source, result.source_of)
   }
 
-  tested claim if succeeds { faithful.uses_no_atom_twice(result.source_of) }
-  tested claim if succeeds { faithful.preserves_bonds(target, source, result.source_of) }
-  tested claim if succeeds {
+  claim if succeeds { faithful.uses_no_atom_twice(result.source_of) }
+  claim if succeeds { faithful.preserves_bonds(target, source, result.source_of) }
+  claim if succeeds {
     faithful.keeps_molecules_whole(source, result.source_of, omissions)
   }
 

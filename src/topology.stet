@@ -20,6 +20,10 @@ pub type Topology {
   blocks: List<Block>,
   places: List<Place>,  // One for every `block_atoms` atoms
 }
+  where size <= places.size * block_atoms
+    and places.all(place => place.block < blocks.size)
+    and blocks.all(block => block.roles.all(role => role < roles.size))
+    and roles.all(role => role.naming < namings.size)
 
 const block_atoms = 64
 
