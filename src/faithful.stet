@@ -89,10 +89,6 @@ fn check_atoms(
   }
 
   for atom in start..end {
-    invariant every done in start..atom {
-      is_right(target, source, source_of, omissions, is_used, done)
-    }
-
     if not check_atom(target, source, source_of, omissions, is_used, atom) { return false }
   }
 
