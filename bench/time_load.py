@@ -27,19 +27,20 @@ def run(program, folder, target, written):
     """Adds the outputs' checksums to `written`, unless that's None."""
     outputs = [f"{folder}/match.tsv", f"{folder}/out.dcd"]
     start = time.time()
-    child = subprocess.Popen(
-        [program, f"{folder}/source.mol2", f"{folder}/{target}.mol2", "--table", outputs[0],
-         "--in", f"{folder}/source.dcd", "--out", outputs[1]], stdout=subprocess.PIPE)
-    summary = child.stdout.read()
-    _, status, usage = os.wait4(child.pid, 0)
+
+    # GNU time is asked, since a child of Python's would start with Python's peak memory.
+    child = subprocess.run(
+        ["time", "-f", "%U %S %M", program, f"{folder}/source.mol2", f"{folder}/{target}.mol2",
+         "--table", outputs[0], "--in", f"{folder}/source.dcd", "--out", outputs[1]],
+        capture_output=True, check=True)
     seconds = time.time() - start
-    assert status == 0
+    user, system, kilobytes = map(float, child.stderr.split())
     if written is not None:
-        written.add((summary, *map(checksum, outputs)))
+        written.add((child.stdout, *map(checksum, outputs)))
     for output in outputs:
         os.remove(output)
     os.sync()
-    return seconds, usage.ru_utime + usage.ru_stime, usage.ru_maxrss / 1024
+    return seconds, user + system, kilobytes / 1024
 
 
 for folder in folders:

@@ -115,3 +115,12 @@ test "a line whose columns cross a window's edge is read as the plain version do
     }
   }
 }
+
+const example_source: [u8] = embed "../example/source.mol2"
+const example_target: [u8] = embed "../example/target.mol2"
+
+test "the examples are read as the plain version does" {
+  for contents in [example_source, example_target] {
+    expect atoms_of(parse(contents)) == plain_mol2.parse(contents)
+  }
+}

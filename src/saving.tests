@@ -1,3 +1,4 @@
+import file_details
 import sim
 import system { FakeDisk }
 import ./conversion { Tuning }
@@ -18,6 +19,7 @@ fn save_reversed(original: Recording, meanwhile: concurrent fn() fails io.Error)
 
 test "whatever fails, and however the cores take turns, the recording is the old one or the new" {
   io.save("in", format.of_atoms([0, 1, 2]))
+  if each(false, true) { file_details.make_symlink("linked", "out") }
   io.save("out", "old")
   var is_saved = false
   simulate(() => {
