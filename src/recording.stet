@@ -24,8 +24,7 @@ fn read_start(file: io.File, size: Size) -> List<u8> {
   file.read_exact(0, size) else fail file.error(:changed)
 }
 
-// This blocks its core, which has nothing else to do. `File.read_at` would hand the wait to
-// another.
+// This blocks its core, which has nothing else to do. That's quicker than `File.read_at`'s wait.
 pub fn Recording.read_at(self, at: Size, edit into: [u8]) {
   match Disk.read_at(@file.handle, at, edit into) {
     :ok(size) => if size < into.size { fail Unreadable { reason: @file.error(:changed) } }

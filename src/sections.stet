@@ -47,12 +47,12 @@ pub fn cut(
   // If the two orders are unrelated, every section would read most of the axis again.
   spans = merge(cuts.flat_map(section => section.spans), skip_atoms)
   single = Cut { pieces: Span { ..pieces, start: 0 }, targets: Span { ..targets, start: 0 }, spans }
-  if cuts.sum(section => section.input_atoms()) > 2 * single.input_atoms() {
-    [single]
-  } else {
-    cuts
-  }
+  cost = cuts.sum(section => section.cost(skip_atoms))
+  if cost > 2 * single.cost(skip_atoms) { [single] } else { cuts }
 }
+
+// Starting a read takes about as long as reading `skip_atoms` atoms.
+fn Cut.cost(self, skip_atoms: Size) -> Size { @input_atoms() + @spans.size * skip_atoms }
 
 fn cover(origins: [u32], skip_atoms: Size) -> List<Span> {
   var spans = List<Span>(), start: Int = origins[0], end: Int = start + 1

@@ -11,6 +11,8 @@ test spans_of {
   [500, 501, 0, 1, 2], 2, 25          => "500..502, 0..2, 2..3"
   // Sections that would each read nearly everything are made into one.
   [0, 20, 1, 21, 2, 22, 3, 23], 2, 25 => "0..24"
+  // So are sections that would each take many short reads.
+  [0, 90, 1, 91, 2, 92, 3, 93], 2, 25 => "0..4 90..94"
 }
 
 test "a piece is never cut" {

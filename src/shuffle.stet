@@ -87,8 +87,7 @@ fn list_runs(edit patterns: Patterns, origins: [u32], piece_sizes: [u32]) -> Lis
   batched
 }
 
-// Whether one more repeat of `run` would move these atoms. This saves looking up each water's
-// pattern.
+// Whether one more repeat of `run` would move these atoms, which saves looking up their pattern.
 inline fn is_repeated(run: Run, pattern: [Int], origins: [u32]) -> Bool {
   if pattern.size != origins.size { return false }
   source = run.source + run.repeats * run.stride
