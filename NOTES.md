@@ -36,5 +36,6 @@
 - A description that lists other numbers of atoms or bonds than it declares is refused.
 - A recording with a partial frame or fewer frames than it declares is refused, and so is one that
   changes while it's read. If it declares too few, all are converted and the count is corrected.
+- If several frames are damaged, the first is the one that's reported.
 - The converted recording keeps the byte order, title, settings and unit cells of the original.
 - Existing outputs are replaced. A run that fails just as it replaces them can leave the table empty.

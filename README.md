@@ -44,19 +44,32 @@ kind of molecule, and then says why they were paired:
 | | `order` | It's the next one that was left |
 
 ## Speed
-On a 2.1 GHz Xeon with the input in the page cache, a 4.9 GB recording of 100,000 atoms takes 0.6 s
-without its water, which isn't even read, and 3.3 s with it, which is as fast as that disk writes.
-Matching a million atoms takes 2 to 3 s and 450 MB. Frames are streamed, so length costs no memory.
+These are for a membrane simulation with a 4.8 GB recording in the page cache, on four cores of an
+AMD EPYC. They include writing the table and syncing both files. bench/ has the scripts.
 
-With AVX2 the shuffles take 0.2 to 0.4 ns a coordinate, where a plain indexed copy takes 0.5 to 0.6.
-If a large molecule's atoms are in wholly unrelated orders, they take about 2 ns. Matching is a
-search, and bond graphs that are far more symmetric than any molecule's can take it minutes.
+| Kept | 100,000 atoms, 4,000 frames | 1,000,000 atoms, 400 frames |
+|-|-|-|
+| Protein and drug | 0.07 s, 11 MB | 0.09 s, 17 MB |
+| All but the water | 0.20 s, 12 MB | 0.26 s, 18 MB |
+| Everything | 0.7 to 2 s, 12 MB | 0.7 to 2 s, 20 MB |
+
+Most of that time is the system's writing of the output, and the last row varies with the disk.
+Omitted water isn't even read. Frames are streamed, so length costs no memory.
+
+It runs on several threads, and `STET_CORES=1` makes it compute on one. An `--out` that's a symbolic
+link is written by one core. Matching is quick because a system repeats itself: a million atoms that
+all have different names, or are listed in a random order, take 1 to 2 s and 300 to 850 MB.
+
+On a 2.1 GHz Xeon with AVX2, the shuffles take 0.2 to 0.4 ns a coordinate, where a plain indexed
+copy takes 0.5 to 0.6. If a large molecule's atoms are in wholly unrelated orders, they take about
+2 ns. Matching is a search, and bond graphs that are far more symmetric than any molecule's can take
+it minutes.
 
 ## What's proved, checked and tested
 **Checked on every run, by a check that's proved right** (src/faithful.stet): each target atom gets
 a source atom of the same element, none is used twice, two atoms are bonded in the target exactly
 when they are in the source, and a kept molecule loses only atoms that you asked to omit. This is
-about the atoms and bonds as they were read. Reading them is only tested.
+about the atoms and bonds as they were read and stored. Reading and storing them is only tested.
 
 **Checked on every conversion:** before any frame is read, the shuffles are run on coordinates that
 all differ, and have to agree with a plain indexed copy. Each frame's record markers are checked
@@ -65,7 +78,10 @@ too, but DCD has no checksum, so a damaged coordinate is copied as it is.
 **Only tested:**
 - A match is found whenever there is one, and the table's interchangeable sets are exact. Both are
   compared with trying every assignment on small random molecules.
+- Descriptions are read, and tables and refusals come out, exactly as from the plain versions in
+  src/plain_*.tests, on generated and damaged inputs.
 - Whole recordings equal a plain indexed copy, bit for bit, on random layouts and on a million atoms
   (test/large.py). The tests write their own MOL2 and DCD files, and none came from a simulator.
 - Under simulated kills, power cuts and disk faults, the recording is the old one or the new one,
   and the table either describes it or is empty. No output may overwrite an input.
+- However the cores take turns, the recording is the same, and so is the damaged frame that's named.

@@ -124,8 +124,9 @@ def write_mol2(path, parts):
             bonds += [(len(lines) + a + 1, len(lines) + b + 1) for a, b in molecule.bonds]
             for name, atom_type, residue_name, residue in molecule.atoms:
                 place = "".join(f"{rng.uniform(-99, 99):10.4f}" for _ in range(3))
-                lines.append(f"{len(lines) + 1:7} {name:<8}{place} {atom_type:<5} "
-                             f"{residues + residue:6} {residue_name:<8}{rng.uniform(-1, 1):10.4f}\n")
+                lines.append(
+                    f"{len(lines) + 1:7} {name:<8}{place} {atom_type:<5} "
+                    f"{residues + residue:6} {residue_name:<8}{rng.uniform(-1, 1):10.4f}\n")
             residues += molecule.atoms[-1][3] + 1
     with open(path, "w") as file:
         file.write(f"@<TRIPOS>MOLECULE\nmembrane\n{len(lines)} {len(bonds)} {residues - 1}\n")
