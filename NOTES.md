@@ -39,3 +39,6 @@
 - If several frames are damaged, the first is the one that's reported.
 - The converted recording keeps the byte order, title, settings and unit cells of the original.
 - Existing outputs are replaced. A run that fails just as it replaces them can leave the table empty.
+- The two outputs may not lead to one file, even through links and even if it doesn't exist yet. If
+  that only shows once the recording is saved, as with `OUT` and `out` on a disk that ignores case,
+  the recording stays, and the run fails without a table.

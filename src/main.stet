@@ -2,6 +2,7 @@
 //
 // Reads the command line and the files, and turns failures into messages and exit codes.
 import cli
+import file_details
 import io
 import system
 import ./atoms { Element, Omissions }
@@ -125,20 +126,35 @@ fn convert_if_asked(
       else => fail e
     }
   }
+
+  // On a disk that ignores case, two new names are only seen to be one file once it exists.
+  if io.is_same_file(options.table.path(), out.path()) { fail overwriting(options.table, out) }
 }
 
 fn refuse_overwriting(options: Options) {
-  var in_use = [options.source, options.target] + [options.input].filter_map(file => file)
+  inputs = [options.source, options.target] + [options.input].filter_map(file => file)
   for output in [options.table] + [options.out].filter_map(file => file) {
-    for other in in_use {
-      // The first test sees hard links, and the second sees files that don't exist yet.
-      if io.is_same_file(output.path(), other.path()) or io.is_within(output.path(), other.path()) {
-        fail Failure.bad_input("writing {output.text()} would overwrite {other.text()}")
-      }
+    for input in inputs {
+      if is_one_file(output.path(), input.path()) { fail overwriting(output, input) }
     }
-
-    in_use.push(output)
   }
+
+  if options.out is some(out) and is_one_file(destination(out), destination(options.table)) {
+    fail overwriting(out, options.table)
+  }
+}
+
+// The first test sees hard links, and the second sees files that don't exist yet.
+fn is_one_file(a: Path, b: Path) -> Bool { io.is_same_file(a, b) or io.is_within(a, b) }
+
+fn overwriting(output: cli.File, other: cli.File) -> Failure {
+  :bad_input("writing {output.text()} would overwrite {other.text()}")
+}
+
+// A save follows a link even if its file is missing, which `io.is_within` doesn't. One that a save
+// wouldn't follow is left for the save to refuse.
+fn destination(output: cli.File) -> Path {
+  file_details.resolve_link(output.path()) catch io.Error { reason: :denied, .. } { output.path() }
 }
 
 fn read_description(file: cli.File) -> Topology {

@@ -1,6 +1,7 @@
 // These tests run the real main on a simulated machine.
+import file_details
 import server/scenarios {
-  CommandResult, power_loss, read_file, read_file_bytes, run_command, write_file,
+  CommandResult, main_host, power_loss, read_file, read_file_bytes, run_command, write_file,
 }
 import ./helpers { Dcd, as_mol2, joined, sketch }
 
@@ -130,6 +131,45 @@ test "no output may be an input or the other output" with scenarios {
     expect run_command("source target --table in --in in --out out")
       == refused(2, "writing in would overwrite in")
     expect run_command("source target --table table --in in").stderr.contains("go together")
+  })
+}
+
+fn make_link(at: Path, target: Path) {
+  main_host().run_function(() => file_details.make_symlink(target, at) catch e { panic("{e}") })
+}
+
+test "the outputs may not meet through links, even at a file that doesn't exist yet"
+    with scenarios {
+  with_tool(() => {
+    make_link("link", "new")
+    make_link("twin", "./new")
+    make_link("chain", "link")
+    (table, out) = each(("new", "link"), ("link", "new"), ("link", "twin"), ("chain", "new"))
+    expect run_command("source target --table {table} --in in --out {out}")
+      == refused(2, "writing {out} would overwrite {table}")
+    expect read_file("new") is none
+  })
+}
+
+test "no input is overwritten through a link" with scenarios {
+  with_tool(() => {
+    inputs: List<Path> = ["source", "target", "in"]
+    input = inputs[each(0..3)]
+    contents = read_file_bytes("{input}")
+    make_link("link", input)
+    outputs = each("--table link --out out", "--table table --out link")
+    expect run_command("source target --in in {outputs}")
+      == refused(2, "writing link would overwrite {input}")
+    expect read_file_bytes("{input}") == contents
+  })
+}
+
+test "the table doesn't replace the recording on a disk that ignores case" with scenarios {
+  with_tool(() => {
+    main_host().edit_disk((edit disk) => { disk.ignores_case = true })
+    expect run_command("source target --table OUT --in in --out out")
+      == refused(2, "writing OUT would overwrite out")
+    expect read_file_bytes("out") == Dcd { frames: 3 }.of_atoms([5, 4, 3])
   })
 }
 

@@ -53,3 +53,21 @@ done
 cmp target.dcd linked.dcd
 cmp target.dcd same.dcd
 cmp match.tsv linked.tsv
+
+# The outputs may not meet through links, even if the file that they lead to doesn't exist yet.
+mkdir folder
+ln -s new.tsv new.dcd
+ln -s ../new.dcd folder/chain.dcd
+ln -s "$PWD/folder/../new.tsv" absolute.dcd
+for outputs in 'new.tsv new.dcd' 'new.dcd new.tsv' 'new.tsv folder/chain.dcd' \
+  'absolute.dcd new.dcd'; do
+  expect_exit 2 "$PROGRAM" "$example/source.mol2" "$example/target.mol2" --table "${outputs% *}" \
+    --in "$example/source.dcd" --out "${outputs#* }"
+  expect_text err 'would overwrite'
+  [ ! -e new.tsv ] || exit 1
+done
+
+# An input may be a link.
+ln -s "$example/source.mol2" source.mol2
+expect_exit 0 "$PROGRAM" source.mol2 "$example/target.mol2" --table new.tsv
+[ ! -s err ] || { cat err; exit 1; }
