@@ -42,3 +42,5 @@
 - The two outputs may not lead to one file, even through links and even if it doesn't exist yet. If
   that only shows once the recording is saved, as with `OUT` and `out` on a disk that ignores case,
   the recording stays, and the run fails without a table.
+- A run that's killed can leave a hidden draft beside each output, which the next run removes. The
+  recording's draft has no DCD signature until all of its frames are on the disk.

@@ -75,6 +75,11 @@ pub type Header {
   pub readonly frames: Size,
 }
 
+// A reader knows a DCD by its first marker and the word CORD. Converting doesn't change them.
+pub const signature_bytes = marker_bytes + 4
+
+pub fn Header.signature(self) -> [u8] { @bytes[..signature_bytes] }
+
 fn byte_order(opening: [u8]) -> ByteOrder {
   if opening.size < opening_bytes or not opening[marker_bytes..].starts_with("CORD") {
     fail Error.not_dcd

@@ -120,6 +120,7 @@ test "a bad recording leaves the earlier outputs as they were" with scenarios {
     expect run_command(converting) == refused(2, "in: it isn't a DCD recording")
 
     expect read_file("out") == "old recording" and read_file("table") == "old table"
+    expect main_host().edit_disk((edit disk) => disk.files.size) == 5  // No draft is left.
   })
 }
 

@@ -1,9 +1,12 @@
 // Saves a converted recording, with all the cores at work.
+//
+// A run that's killed leaves its hidden file behind, perhaps at full size. So that file has zeros
+// in place of its signature, and is no DCD to any reader, until all the rest is on the disk.
 import cores
 import file_changes
 import io
 import tasks
-import ./conversion { Conversion }
+import ./conversion { Buffers, Conversion }
 import ./dcd
 import ./drafts { Draft }
 import ./recording { Unreadable }
@@ -26,6 +29,8 @@ pub fn save(
 
     job.original.refuse_if_changed()
     draft.sync()
+    draft.write_at(0, job.original.header.signature())
+    draft.sync()
     before_replacing()
   })
 
@@ -35,13 +40,30 @@ pub fn save(
     write_in_order(job, (_, bytes) => writer.add(bytes))
     job.original.refuse_if_changed()
     writer.sync()
+    writer.rewrite(0, job.original.header.signature())
+    writer.sync()
     before_replacing()
   })
 }
 
 fn write_in_order(job: Conversion, write: fn(Size, [u8]) fails io.Error) {
   var buffers = job.new_buffers()
-  for part in 0..job.part_count() { job.write_part(part, edit buffers, write) }
+  for part in 0..job.part_count() { write_unsigned(job, part, edit buffers, write) }
+}
+
+const no_signature = [u8(0); dcd.signature_bytes]
+
+fn write_unsigned(
+  job: Conversion,
+  part: Size,
+  edit buffers: Buffers,
+  write: fn(Size, [u8]) fails io.Error,
+) {
+  job.write_part(part, edit buffers, (at, bytes) => {
+    withheld = (dcd.signature_bytes - at).clamp(0, bytes.size)
+    if withheld > 0 { write(at, no_signature[..withheld]) }
+    write(at + withheld, bytes[withheld..])
+  })
 }
 
 // The system takes one write to a file at a time, so more cores than this would only wait.
@@ -99,7 +121,7 @@ fn Progress.first_failure(self) -> Failure? { (try @failure).1 }
 fn write_parts(job: Conversion, draft: Draft) {
   var buffers = job.new_buffers()
   while Parts.begin_next() is some(part) {
-    job.write_part(part, edit buffers, (at, bytes) => draft.write_at(at, bytes)) catch e {
+    write_unsigned(job, part, edit buffers, (at, bytes) => draft.write_at(at, bytes)) catch e {
       Parts.stop(part, match e {
         dcd.Error(problem) => :damaged(problem)
         Unreadable(problem) => :unreadable(problem)

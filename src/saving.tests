@@ -35,6 +35,58 @@ test "whatever fails, and however the cores take turns, the recording is the old
   }
 }
 
+// Whether every file that a reader would take for a recording, hidden or not, is one of these.
+fn only_whole_recordings(whole: [List<u8>]) -> Bool {
+  Fs.files.all((_, bytes) => not bytes.first_items(8).ends_with("CORD") or whole.has(bytes))
+}
+
+test "wherever a save stops, nothing in the folder passes for a recording unless it's whole" {
+  short = Dcd { frames: 4 }
+  whole = [short.of_atoms([0, 1, 2]), short.of_atoms([2, 1, 0])]
+  io.save("in", whole[0])
+  if each(false, true) { file_details.make_symlink("linked", "out") }
+
+  // That's several parts, or only one.
+  tuning = Tuning { tile_bytes: each(250, 1000), part_tiles: 1, block_bytes: 1, skip_atoms: 0 }
+  original = Recording.open("in")
+  job = Conversion(original, [2, 1, 0], [3], tuning)
+  always(
+    () => only_whole_recordings(whole),
+    () => simulate(() => {
+      save(job, "out", () => {}, () => {}) catch _ {}
+    }),
+  )
+}
+
+test "nor does anything after a power cut, whichever writes it loses" {
+  whole = [format.of_atoms([0, 1, 2]), format.of_atoms([2, 1, 0])]
+  io.save("in", whole[0])
+  if each(false, true) { file_details.make_symlink("linked", "out") }
+  original = Recording.open("in")
+  job = Conversion(original, [2, 1, 0], [3], Tuning {
+    tile_bytes: 2048,
+    part_tiles: 1,
+    skip_atoms: 0,
+  })
+
+  // The last choice lets the save finish, so every change before that has had its turn.
+  changes = each(0..=20)
+  Disk.power_loss_after = changes
+  save(job, "out", () => {}, () => {}) catch _ { expect changes < 20 }
+  Disk.restart(each(0..10))
+  expect only_whole_recordings(whole)
+}
+
+test "the signature is saved whole, even if it's split between writes" {
+  single = Dcd { frames: 1, is_big_endian: each(false, true) }
+  io.save("in", single.of_atoms([0, 1, 2]))
+  if each(false, true) { file_details.make_symlink("linked", "out") }
+  original = Recording.open("in")
+  tuning = Tuning { tile_bytes: each(3, 8, 9), part_tiles: 1, skip_atoms: 0 }
+  save(Conversion(original, [1], [1], tuning), "out", () => {}, () => {})
+  expect io.read("out") == single.of_atoms([1])
+}
+
 test "the first damaged frame is the one that's reported, whichever core finds it" {
   var file = format.of_atoms([0, 1, 2])
   for frame in 7..60 { file.store_le32(196 + 116 * frame + 112, 0) }
