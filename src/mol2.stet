@@ -43,6 +43,8 @@ pub type Reader {
   declared_atoms: Int = 0,
   declared_bonds: Int? = none,
 }
+  claim every _, draft in @drafts { @atoms.is_unbonded(draft) }
+  claim every method { topology.keeps_drafts(old @atoms, @atoms) }
 
 // Finds an atom by its id. Most files count up from their first atom, which takes no memory.
 type Ids { first: Int = 0, in_step: Size = 0, others: Map<Int, Size> = Map() }
@@ -84,6 +86,8 @@ pub fn Reader.add(edit self, text: [u8], scan: Scan) {
   drafts = @drafts_of(scan)
   var atoms = scan.atoms[..], bonds = scan.bonds[..]
   for batch in scan.batches {
+    invariant every draft in drafts { @atoms.is_unbonded(draft) }
+
     match (batch.sort, @section) {
       (:atoms, :atoms) if @ids.others.is_empty() => {
         @atoms.add_atoms(drafts, atoms[..batch.lines], batch.last_residue)
@@ -106,6 +110,8 @@ pub fn Reader.add(edit self, text: [u8], scan: Scan) {
 const spellings_remembered = 1 << 14
 
 fn Reader.drafts_of(edit self, scan: Scan) -> List<u32> {
+  claim every draft in result { @atoms.is_unbonded(draft) }
+
   if @drafts.size > spellings_remembered { @drafts.clear() }
 
   var drafts = List<u32>()

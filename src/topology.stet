@@ -59,16 +59,129 @@ pub fn Topology.atom(self, atom: Size) -> Atom {
   }
 }
 
+// What a builder was told about an atom.
+pub spec data Added { naming: Naming, residue_step: Int }
+
+pub spec fn lists_bond(bonds: [(Size, Size)], a: Int, b: Int) -> Bool {
+  bonds.any(((first, second)) => (first == a and second == b) or (first == b and second == a))
+}
+
 // Collects atoms and then their bonds, in any order. Until it finishes, an atom has a draft of its
 // role, and each bond moves it on to a longer draft. Atoms that are written alike share their
 // drafts.
 pub type Builder {
   namings: Set<Naming> = Set(),
-  drafts: Set<Draft> = Set(),
-  shortcuts: List<Shortcut> = [],  // One for each draft
+  drafts: Drafts = Drafts {},
   draft_of: List<u32> = [],
-  residue_number: Int = 0,  // That of the last atom
+  pub readonly residue_number: Int = 0,  // That of the last atom
+  pub readonly atoms: ProofOnly<List<Added>> = proof_only([]),
+  pub readonly bonds: ProofOnly<List<(Size, Size)>> = proof_only([]),
 }
+  claim every meaning in @drafts.meanings { meaning.naming < @namings.size }
+  claim @atoms.size == @draft_of.size
+  claim every draft in @draft_of { draft < @drafts.meanings.size }
+  claim every (first, second) in @bonds { first < @atoms.size and second < @atoms.size }
+  // Each atom's draft means what was added: that atom, all of its bonds, and no others.
+  claim every atom, draft in @draft_of { @atoms[atom] == @drafts.meanings[draft].added(@namings) }
+  claim every atom, draft in @draft_of {
+    every offset: Int {
+      @drafts.meanings[draft].bond_offsets.has(offset) == lists_bond(@bonds, atom, atom + offset)
+    }
+  }
+  // A draft that was handed out stays good.
+  claim every method { keeps_drafts(old self, self) }
+
+pub spec fn keeps_drafts(earlier: Builder, later: Builder) -> Bool {
+  every draft: u32 {
+    if earlier.is_unbonded(draft) { later.is_unbonded(draft) }
+  }
+}
+
+pub fn Builder.new() -> Builder {
+  claim result.atoms.is_empty() and result.bonds.is_empty() and result.residue_number == 0
+
+  Builder {}
+}
+
+pub fn Builder.size(self) -> Size { @draft_of.size }
+
+pub spec fn Builder.is_unbonded(self, draft: u32) -> Bool {
+  draft < @drafts.meanings.size and @drafts.meanings[draft].bond_offsets.is_empty()
+}
+
+// The atom that a draft describes.
+pub spec fn Builder.drafted(self, draft: u32) -> Added? {
+  (try @drafts.meanings.get(draft)).added(@namings)
+}
+
+pub fn Builder.add_atom(edit self, take naming: Naming, residue_number: i32) {
+  claim @atoms
+    == old @atoms + [Added { naming, residue_step: residue_number - old @residue_number }]
+  claim @bonds == old @bonds and @residue_number == residue_number
+
+  residue_step = residue_number - @residue_number
+  spec added = Added { naming, residue_step }
+  draft = @unbonded_draft(naming, residue_step)
+  @draft_of.push(draft)
+  @atoms = proof_only(@atoms + [added])
+  @residue_number = residue_number
+}
+
+// Adds an atom for each of `picks`, which are positions in a list of what `unbonded_draft`
+// returned.
+pub fn Builder.add_atoms(edit self, drafts: [u32], picks: [u16], last_residue_number: i32) {
+  proved require every draft in drafts { @is_unbonded(draft) }
+  claim @atoms.size == old @atoms.size + picks.size and (old @atoms).is_prefix_of(@atoms)
+  claim every n, pick in picks {
+    pick < drafts.size and @drafted(drafts[pick]) == @atoms[old @atoms.size + n]
+  }
+
+  claim @bonds == old @bonds and @residue_number == last_residue_number
+
+  for n, pick in picks {
+    invariant @draft_of.size == old @draft_of.size + n and (old @draft_of).is_prefix_of(@draft_of)
+    invariant every i in 0..n {
+      picks[i] < drafts.size and @draft_of[old @draft_of.size + i] == drafts[picks[i]]
+    }
+
+    @draft_of.push(drafts[pick])
+  }
+
+  @atoms = proof_only(@draft_of.map(draft => @drafts.meanings[draft].added(@namings)))
+  @residue_number = last_residue_number
+}
+
+pub fn Builder.unbonded_draft(edit self, take naming: Naming, residue_step: Int) -> u32 {
+  claim @is_unbonded(result) and @drafted(result) == Added { naming, residue_step }
+  claim @atoms == old @atoms and @bonds == old @bonds and @residue_number == old @residue_number
+
+  @drafts.unbonded(intern(edit @namings, naming), residue_step)
+}
+
+// A bond that's added twice counts once.
+pub inline fn Builder.add_bond(edit self, first: Size, second: Size) {
+  require first != second
+  claim @bonds == old @bonds + [(first, second)]
+  claim @atoms == old @atoms and @residue_number == old @residue_number
+
+  @draft_of[first] = @drafts.bonded(@draft_of[first], second - first)
+  @draft_of[second] = @drafts.bonded(@draft_of[second], first - second)
+  @bonds = proof_only(@bonds + [(first, second)])
+}
+
+// Drafts are known by their numbers, and each of these lists has an item for each.
+type Drafts {
+  all: Set<Draft> = Set(),
+  shortcuts: List<Shortcut> = [],
+  meanings: ProofOnly<List<Meaning>> = proof_only([]),
+}
+  claim @shortcuts.size == @all.size and @meanings.size == @all.size
+  claim every number in 0..@all.size { means(@meanings, number, @all.key_at(number)) }
+  claim every number, shortcut in @shortcuts {
+    shortcut.offset == 0
+      or (shortcut.next < @meanings.size
+        and @meanings[shortcut.next] == @meanings[number].with_bond(shortcut.offset))
+  }
 
 type Draft = unbonded(naming: u32, residue_step: Int) | bonded(earlier: u32, offset: Int)
 
@@ -76,53 +189,68 @@ type Draft = unbonded(naming: u32, residue_step: Int) | bonded(earlier: u32, off
 // has an offset of 0.
 type Shortcut { offset: Int = 0, next: u32 = 0 }
 
-pub fn Builder.new() -> Builder { Builder {} }
+// A role whose bonds are in the order that they were added.
+spec data Meaning { naming: u32, residue_step: Int, bond_offsets: List<Int> = [] }
 
-pub fn Builder.size(self) -> Size { @draft_of.size }
-
-pub fn Builder.add_atom(edit self, take naming: Naming, residue_number: i32) {
-  @draft_of.push(@unbonded_draft(naming, residue_number - @residue_number))
-  @residue_number = residue_number
+spec fn Meaning.with_bond(self, offset: Int) -> Meaning {
+  Meaning { ..self, bond_offsets: @bond_offsets + [offset] }
 }
 
-// Adds an atom for each of `picks`, which are positions in a list of what `unbonded_draft`
-// returned.
-pub fn Builder.add_atoms(edit self, drafts: [u32], picks: [u16], last_residue_number: i32) {
-  for pick in picks { @draft_of.push(drafts[pick]) }
-  @residue_number = last_residue_number
+spec fn Meaning.added(self, namings: Set<Naming>) -> Added {
+  require @naming < namings.size
+
+  Added { naming: namings.key_at(@naming), residue_step: @residue_step }
 }
 
-pub fn Builder.unbonded_draft(edit self, take naming: Naming, residue_step: Int) -> u32 {
-  @number_of(:unbonded(intern(edit @namings, naming), residue_step))
+spec fn means(meanings: [Meaning], number: Int, draft: Draft) -> Bool {
+  0 <= number < meanings.size and match draft {
+    :unbonded(naming, residue_step) => meanings[number] == Meaning { naming, residue_step }
+    :bonded(earlier, offset) =>
+      earlier < number and meanings[number] == meanings[earlier].with_bond(offset)
+  }
 }
 
-// A bond that's added twice counts once.
-pub inline fn Builder.add_bond(edit self, first: Size, second: Size) {
-  require first != second
+fn Drafts.unbonded(edit self, naming: u32, residue_step: Int) -> u32 {
+  spec meaning = Meaning { naming, residue_step }
+  claim @meanings == old @meanings or @meanings == old @meanings + [meaning]
+  claim @meanings.get(result) == meaning
 
-  @add_offset(first, second - first)
-  @add_offset(second, first - second)
-}
+  number = intern(edit @all, Draft.unbonded(naming, residue_step))
+  if number == @shortcuts.size {
+    @shortcuts.push(Shortcut {})
+    @meanings = proof_only(@meanings + [meaning])
+  }
 
-inline fn Builder.add_offset(edit self, atom: Size, offset: Int) {
-  earlier = @draft_of[atom]
-  if @shortcuts[earlier].offset != offset { @aim_shortcut(earlier, offset) }
-  @draft_of[atom] = @shortcuts[earlier].next
-}
-
-fn Builder.aim_shortcut(edit self, earlier: u32, offset: Int) {
-  next = @number_of(:bonded(earlier, offset))
-  @shortcuts[earlier] = Shortcut { offset, next }
-}
-
-fn Builder.number_of(edit self, draft: Draft) -> u32 {
-  number = intern(edit @drafts, draft)
-  if number == @shortcuts.size { @shortcuts.push(Shortcut {}) }
   number
 }
 
+inline fn Drafts.bonded(edit self, earlier: u32, offset: Int) -> u32 {
+  proved require offset != 0 and earlier < @meanings.size
+  spec meaning = (old @meanings)[earlier].with_bond(offset)
+  claim @meanings == old @meanings or @meanings == old @meanings + [meaning]
+  claim @meanings.get(result) == meaning
+
+  if @shortcuts[earlier].offset != offset { @aim_shortcut(earlier, offset) }
+  @shortcuts[earlier].next
+}
+
+fn Drafts.aim_shortcut(edit self, earlier: u32, offset: Int) {
+  proved require earlier < @meanings.size
+  spec meaning = (old @meanings)[earlier].with_bond(offset)
+  claim @meanings == old @meanings or @meanings == old @meanings + [meaning]
+  claim @shortcuts[earlier].offset == offset
+
+  next = intern(edit @all, Draft.bonded(earlier, offset))
+  if next == @shortcuts.size {
+    @shortcuts.push(Shortcut {})
+    @meanings = proof_only(@meanings + [meaning])
+  }
+
+  @shortcuts[earlier] = Shortcut { offset, next }
+}
+
 pub fn Builder.finish(take self) -> Topology {
-  var roles = Roles { drafts: @drafts, of_draft: List.filled(@drafts.size, none) }
+  var roles = Roles { drafts: @drafts, of_draft: List.filled(@drafts.all.size, none) }
   var blocks = List<Block>(), block_of = Map<List<u32>, u32>(), places = List<Place>()
   var residue_number = 0
   for drafts in @draft_of.chunks(block_atoms) {
@@ -142,7 +270,7 @@ pub fn Builder.finish(take self) -> Topology {
 }
 
 // Only the drafts that atoms ended with become roles.
-type Roles { drafts: read Set<Draft>, of_draft: List<u32?>, distinct: Set<Role> = Set() }
+type Roles { drafts: read Drafts, of_draft: List<u32?>, distinct: Set<Role> = Set() }
 
 fn Roles.make_block(edit self, drafts: [u32]) -> Block {
   var block = Block { roles: [0; block_atoms], residues_ahead: [0; block_atoms] }, ahead = 0
@@ -156,7 +284,7 @@ fn Roles.make_block(edit self, drafts: [u32]) -> Block {
 }
 
 fn Roles.add(edit self, draft: u32) -> u32 {
-  number = intern(edit @distinct, complete(@drafts, draft))
+  number = intern(edit @distinct, complete(@drafts.all, draft))
   @of_draft[draft] = number
   number
 }
@@ -180,6 +308,12 @@ fn complete(drafts: Set<Draft>, last: u32) -> Role {
 
 // Returns the item's position in the set, after adding it if it's new.
 pub fn intern<T: Key>(edit set: Set<T>, take item: T) -> u32 {
+  claim result < set.size and set.key_at(result) == item
+  claim set.size == max(old set.size, result + 1) and result <= old set.size
+  claim every position in 0..old set.size {
+    identical(set.key_at(position), (old set).key_at(position))
+  }
+
   if set.position(item) is some(position) { return u32(position) }
   set.put(item)
   u32(set.size - 1)
