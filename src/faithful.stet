@@ -9,10 +9,6 @@ fn is_omitted(system: Topology, atom: Size, omissions: Omissions) -> Bool {
   omissions.cover(system.naming(atom).element, system.naming(atom).name)
 }
 
-spec fn has_bond(system: Topology, a: Int, b: Int) -> Bool {
-  0 <= a < system.size and system.role(a).bond_offsets.has(b - a)
-}
-
 pub spec fn preserves_elements(target: Topology, source: Topology, source_of: [u32]) -> Bool {
   source_of.size == target.size and every atom in 0..target.size {
     source_of[atom] < source.size and element(source, source_of[atom]) == element(target, atom)
@@ -28,7 +24,7 @@ pub spec fn uses_no_atom_twice(source_of: [u32]) -> Bool {
 pub spec fn preserves_bonds(target: Topology, source: Topology, source_of: [u32]) -> Bool {
   every a in 0..source_of.size {
     every b in 0..source_of.size {
-      has_bond(target, a, b) == has_bond(source, source_of[a], source_of[b])
+      target.has_bond(a, b) == source.has_bond(source_of[a], source_of[b])
     }
   }
 }
@@ -114,7 +110,7 @@ spec fn is_right(
   origin = Int(source_of[atom])
   element(source, origin) == element(target, atom)
     and (every offset in target.role(atom).bond_offsets {
-      0 <= atom + offset < source_of.size and has_bond(source, origin, source_of[atom + offset])
+      0 <= atom + offset < source_of.size and source.has_bond(origin, source_of[atom + offset])
     })
     and every offset in source.role(origin).bond_offsets {
       0 <= origin + offset < source.size

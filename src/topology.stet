@@ -24,6 +24,18 @@ pub type Topology {
     and places.all(place => place.block < blocks.size)
     and blocks.all(block => block.roles.all(role => role < roles.size))
     and roles.all(role => role.naming < namings.size)
+  // No bond leads out of the system.
+  claim every atom in 0..@size {
+    every offset in @roles[role_at(@blocks, @places, atom)].bond_offsets {
+      0 <= atom + offset < @size
+    }
+  }
+
+spec fn role_at(blocks: [Block], places: [Place], atom: Int) -> u32 {
+  require 0 <= atom < places.size * block_atoms and places[atom / block_atoms].block < blocks.size
+
+  blocks[places[atom / block_atoms].block].roles[atom % block_atoms]
+}
 
 const block_atoms = 64
 
@@ -39,11 +51,23 @@ pub inline fn Topology.role_of(self, atom: Size) -> u32 {
   @blocks[@places[atom / block_atoms].block].roles[atom % block_atoms]
 }
 
-pub inline fn Topology.role(self, atom: Size) -> read Role { @roles[@role_of(atom)] }
+pub inline fn Topology.role(self, atom: Size) -> read Role {
+  require atom < @size
+  claim never panics
 
-pub inline fn Topology.naming(self, atom: Size) -> read Naming { @namings[@role(atom).naming] }
+  @roles[@role_of(atom)]
+}
+
+pub inline fn Topology.naming(self, atom: Size) -> read Naming {
+  require atom < @size
+  claim never panics
+
+  @namings[@role(atom).naming]
+}
 
 pub inline fn Topology.residue_number(self, atom: Size) -> Int {
+  require atom < @size
+
   Place { block, residue_before } = @places[atom / block_atoms]
   residue_before + @blocks[block].residues_ahead[atom % block_atoms]
 }
@@ -57,6 +81,10 @@ pub fn Topology.atom(self, atom: Size) -> Atom {
     residue_number: @residue_number(atom),
     bonded: @role(atom).bond_offsets.map(offset => atom + offset),
   }
+}
+
+pub spec fn Topology.has_bond(self, a: Int, b: Int) -> Bool {
+  0 <= a < @size and @role(a).bond_offsets.has(b - a)
 }
 
 // What a builder was told about an atom.
@@ -250,14 +278,51 @@ fn Drafts.aim_shortcut(edit self, earlier: u32, offset: Int) {
 }
 
 pub fn Builder.finish(take self) -> Topology {
+  // It has the atoms that were added, in order, and just the bonds that were added.
+  claim result.size == @atoms.size
+  claim every atom, added in @atoms { result.naming(atom) == added.naming }
+  claim every atom, added in @atoms {
+    result.residue_number(atom)
+      == added.residue_step + if atom == 0 { 0 } else { result.residue_number(atom - 1) }
+  }
+
+  claim every a in 0..result.size {
+    every b in 0..result.size { result.has_bond(a, b) == lists_bond(@bonds, a, b) }
+  }
+
   var roles = Roles { drafts: @drafts, of_draft: List.filled(@drafts.all.size, none) }
   var blocks = List<Block>(), block_of = Map<List<u32>, u32>(), places = List<Place>()
   var residue_number = 0
-  for drafts in @draft_of.chunks(block_atoms) {
+  for index in 0..@draft_of.size.ceil_div(block_atoms) {
+    invariant identical(roles.drafts, @drafts) and places.size == index
+    invariant every drafts, block in block_of {
+      block < blocks.size and roles.is_block_of(blocks[block], drafts)
+    }
+
+    invariant every n, place in places {
+      place.block < blocks.size and roles.is_block_of(blocks[place.block], chunk(@draft_of, n))
+    }
+
+    invariant every n, place in places { place.residue_before == last_residue(blocks, places, n) }
+    invariant index * block_atoms > @draft_of.size
+      or residue_number == last_residue(blocks, places, index)
+
+    drafts = @draft_of[index * block_atoms..].first_items(block_atoms)
+    prove drafts == chunk(@draft_of, index)
     block = block_of.get_or_insert(drafts, u32(blocks.size))
     if block == blocks.size { blocks.push(roles.make_block(drafts)) }
     places.push(Place { block, residue_before: i32(residue_number) })
     residue_number += blocks[block].residues_ahead[drafts.size - 1]
+  }
+
+  prove every atom, draft in @draft_of {
+    atom / block_atoms < places.size
+      and chunk(@draft_of, atom / block_atoms)[atom % block_atoms] == draft
+  }
+
+  prove every atom, draft in @draft_of { roles.of_draft[draft] == role_at(blocks, places, atom) }
+  prove every atom, draft in @draft_of {
+    @drafts.meanings[draft].is_role(roles.distinct.key_at(role_at(blocks, places, atom)))
   }
 
   Topology {
@@ -269,12 +334,59 @@ pub fn Builder.finish(take self) -> Topology {
   }
 }
 
+spec fn chunk(draft_of: [u32], index: Int) -> [u32] {
+  start = index * block_atoms
+  if 0 <= start <= draft_of.size {
+    draft_of[start..min(start + block_atoms, draft_of.size)]
+  } else {
+    []
+  }
+}
+
+spec fn last_residue(blocks: [Block], places: [Place], index: Int) -> Int {
+  place = places.get(index - 1) else return 0
+  block = blocks.get(place.block) else return 0
+  place.residue_before + block.residues_ahead[block_atoms - 1]
+}
+
 // Only the drafts that atoms ended with become roles.
 type Roles { drafts: read Drafts, of_draft: List<u32?>, distinct: Set<Role> = Set() }
+  claim @of_draft.size == @drafts.meanings.size
+  claim every draft, known in @of_draft {
+    if known is some(role) {
+      role < @distinct.size and @drafts.meanings[draft].is_role(@distinct.key_at(role))
+    }
+  }
+  claim every method {
+    identical(@drafts, old @drafts)
+      and every draft, known in old @of_draft { known is none or @of_draft[draft] == known }
+  }
+
+spec fn Meaning.is_role(self, role: Role) -> Bool {
+  role.naming == @naming
+    and role.residue_step == @residue_step
+    and (every offset in role.bond_offsets { @bond_offsets.has(offset) })
+    and every offset in @bond_offsets { role.bond_offsets.has(offset) }
+}
+
+spec fn Roles.is_block_of(self, block: Block, drafts: [u32]) -> Bool {
+  drafts.size <= block_atoms and every position, draft in drafts {
+    draft < @of_draft.size
+      and @of_draft[draft] == block.roles[position]
+      and block.residues_ahead[position]
+        == @drafts.meanings[draft].residue_step
+          + if position == 0 { 0 } else { block.residues_ahead[position - 1] }
+  }
+}
 
 fn Roles.make_block(edit self, drafts: [u32]) -> Block {
+  claim @is_block_of(result, drafts)
+
   var block = Block { roles: [0; block_atoms], residues_ahead: [0; block_atoms] }, ahead = 0
   for position, draft in drafts {
+    invariant @is_block_of(block, drafts[..position])
+    invariant ahead == if position == 0 { 0 } else { block.residues_ahead[position - 1] }
+
     role = @of_draft[draft] else @add(draft)
     ahead += @distinct.key_at(role).residue_step
     (block.roles[position], block.residues_ahead[position]) = (role, ahead)
@@ -284,15 +396,29 @@ fn Roles.make_block(edit self, drafts: [u32]) -> Block {
 }
 
 fn Roles.add(edit self, draft: u32) -> u32 {
-  number = intern(edit @distinct, complete(@drafts.all, draft))
+  proved require @of_draft.get(draft) is some(none)
+  claim @of_draft[draft] == result
+
+  number = intern(edit @distinct, @drafts.complete(draft))
   @of_draft[draft] = number
   number
 }
 
-fn complete(drafts: Set<Draft>, last: u32) -> Role {
+fn Drafts.complete(self, last: u32) -> Role {
+  claim last < @meanings.size and @meanings[last].is_role(result)
+
   var bond_offsets = List<Int>(), number = last
   loop {
-    match drafts.key_at(number) {
+    invariant last < @meanings.size or number == last
+    invariant if last < @meanings.size {
+      number < @meanings.size
+        and @meanings[last] == Meaning {
+          ..@meanings[number],
+          bond_offsets: @meanings[number].bond_offsets + bond_offsets.reversed(),
+        }
+    }
+
+    match @all.key_at(number) {
       :bonded(earlier, offset) => {
         bond_offsets.push(offset)
         number = earlier
