@@ -3,9 +3,20 @@ import parallel
 import ./atoms { Element, Omissions }
 import ./topology { Topology }
 
-inline fn element(system: Topology, atom: Size) -> Element { system.naming(atom).element }
+inline fn element(system: Topology, atom: Size) -> Element {
+  require atom < system.size
+  claim never panics
+  claim result == system.naming(atom).element
+
+  system.naming(atom).element
+}
 
 fn is_omitted(system: Topology, atom: Size, omissions: Omissions) -> Bool {
+  require atom < system.size
+  spec naming = system.naming(atom)
+  claim never panics
+  claim result == (omissions.elements.has(naming.element) or omissions.names.has(naming.name))
+
   omissions.cover(system.naming(atom).element, system.naming(atom).name)
 }
 
@@ -51,6 +62,17 @@ pub fn check(target: Topology, source: Topology, source_of: [u32], omissions: Om
   claim if result { preserves_bonds(target, source, source_of) }
   claim if result { keeps_molecules_whole(source, source_of, omissions) }
 
+  // It refuses nothing else.
+  claim if preserves_elements(target, source, source_of)
+      and uses_no_atom_twice(source_of)
+      and preserves_bonds(target, source, source_of)
+      and keeps_molecules_whole(source, source_of, omissions) {
+    result
+  }
+
+  claim never panics except ["deep recursion"]
+  claim terminates
+
   if source_of.size != target.size { return false }
   is_used = mark_used(source_of, source.size) else return false
   check_atoms(target, source, source_of, omissions, is_used, 0, target.size)
@@ -68,10 +90,11 @@ fn check_atoms(
   end: Size,
 ) -> Bool {
   require is_used.size == source.size
-  claim if result {
-    every atom in start..end {
-      is_right(target, source, source_of, omissions, is_used, atom)
-    }
+  decreases max(end - start, 0)
+  proved require end <= target.size and source_of.size == target.size
+  proved require every origin in source_of { origin < source.size }
+  claim result == every atom in start..end {
+    is_right(target, source, source_of, omissions, is_used, atom)
   }
 
   if end - start > atoms_for_one_core {
@@ -133,9 +156,7 @@ inline fn check_atom(
   atom: Size,
 ) -> Bool {
   require is_used.size == source.size
-  claim if result {
-    is_right(target, source, source_of, omissions, is_used, atom)
-  }
+  claim result == is_right(target, source, source_of, omissions, is_used, atom)
 
   origin = Int(source_of[atom])
   in_target = target.role(atom).bond_offsets[..]
@@ -151,10 +172,11 @@ inline fn check_atom(
 
 // Returns whether each source atom is used, or none if one is out of range or used twice.
 fn mark_used(source_of: [u32], source_size: Size) -> List<Bool>? {
+  claim (result is not none)
+    == (uses_no_atom_twice(source_of) and every origin in source_of { origin < source_size })
   claim if result is some(is_used) {
     is_used.size == source_size
-      and uses_no_atom_twice(source_of)
-      and every origin in source_of { origin < source_size and is_used[origin] }
+      and every atom, used in is_used { used == is_retained(source_of, atom) }
   }
 
   var is_used = List.filled(source_size, false)
