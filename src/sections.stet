@@ -6,6 +6,11 @@ pub data Span { start: Size, end: Size }
 
 pub fn Span.size(self) -> Size { @end - @start }
 
+// The spans' atoms, one span after another.
+pub spec fn atoms_in(spans: [Span]) -> [Int] {
+  spans.flat_map(span => range_list(span.start, span.end))
+}
+
 // Some whole pieces of the target, their atoms, and the spans of source atoms that cover their
 // origins. The spans are in rising order.
 pub data Cut { pieces: Span, targets: Span, spans: List<Span> }

@@ -3,7 +3,9 @@
 // A coordinate is four bytes that are moved and never read as a float, so NaNs, signed zeros and
 // either byte order come through unchanged.
 import parallel
-import ./sections { Cut, Span }
+import ./sections { Cut, Span, atoms_in }
+
+part shuffle_origins
 
 pub const coordinate_bytes = 4
 const lanes = 8
@@ -28,11 +30,12 @@ pub type Section {
 }
 
 // Reorders one molecule or a batch of copies, and closes the gaps where omitted atoms were.
-type Shuffle { target_bytes: Size, steps: List<Step> }
+type Shuffle { target_bytes: Size where it % coordinate_bytes == 0, steps: List<Step> }
 
 // Loads a vector, moves some of its lanes into the vector that's being built, and stores that.
 // Offsets are in bytes from the shuffle's start. `picks` has a source lane for each target lane.
 type Step { source: u32, target: u32, picks: [i8; lanes] }
+  where source % coordinate_bytes == 0 and target % coordinate_bytes == 0
 
 const keep_lane: i8 = -1
 
@@ -52,6 +55,10 @@ type Patterns = Map<List<Int>, Size>
 // Molecules whose atoms move alike share a shuffle. One whose atoms aren't together in the target
 // is shuffled in pieces.
 pub fn Plan.compile(source_of: [u32], piece_sizes: [u32], cuts: [Cut]) -> Plan {
+  claim result.is_exact(source_of)
+  claim result.sections.size == cuts.size
+  claim every n, cut in cuts { result.sections[n].spans == cut.spans }
+
   var patterns = Patterns(), sections = List<Section>()
   for cut in cuts {
     origins = cut.positions_in_input(source_of)
@@ -191,11 +198,33 @@ inline fn each_load(origins: [Int], visit: fn(Int)) {
   }
 }
 
+// The sections divide up the target's axis, and each moves its atoms from their source atoms.
+pub spec fn Plan.is_exact(self, source_of: [u32]) -> Bool {
+  start_of(@sections, @sections.size) == source_of.size and every n, section in @sections {
+    section.targets.start == start_of(@sections, n) and @is_exact_in(section, source_of)
+  }
+}
+
+pub spec fn start_of(all: [Section], n: Int) -> Int { all.get(n - 1)?.targets.end else 0 }
+
+pub spec fn Plan.is_exact_in(self, section: Section, source_of: [u32]) -> Bool {
+  section.targets.start <= section.targets.end <= source_of.size
+    and every atom, origin in source_of[section.targets.start..section.targets.end] {
+      @origin(section, atom) is :input_atom(position)
+        and atoms_in(section.spans).get(position) == Int(origin)
+    }
+}
+
 // Where a coordinate goes doesn't depend on its value. So if the plan is right for an axis whose
 // coordinates all differ, it's right for every axis of every frame.
 fn Plan.moves_exactly(self, source_of: [u32]) -> Bool {
+  claim if result { @is_exact(source_of) }
+
   var next_target = 0
-  for section in @sections {
+  for done, section in @sections {
+    invariant next_target == start_of(@sections, done)
+    invariant every n in 0..done { @sections[n].targets.start == start_of(@sections, n) }
+
     if section.targets.start != next_target { return false }
     next_target = section.targets.end
   }
@@ -206,31 +235,81 @@ fn Plan.moves_exactly(self, source_of: [u32]) -> Bool {
 }
 
 fn Plan.moves_section_exactly(self, section: Section, source_of: [u32]) -> Bool {
-  var input = List.filled(section.input_atoms * coordinate_bytes + slack_bytes, u8(0)), at = 0
-  for span in section.spans {
-    for atom in span.start..span.end {
-      input.store_le32(at, u32(atom + 1))
-      at += coordinate_bytes
-    }
-  }
+  claim if result { @is_exact_in(section, source_of) }
 
+  input = numbered_input(section)
   var output = List.filled(section.targets.size() * coordinate_bytes + slack_bytes, u8(0))
   @apply(section, input, edit output)
-  for atom, origin in source_of[section.targets.start..section.targets.end] {
+  wanted = source_of[section.targets.start..section.targets.end]
+  for atom, origin in wanted {
+    invariant every done in 0..atom {
+      @origin(section, done) is :input_atom(position)
+        and atoms_in(section.spans).get(position) == Int(wanted[done])
+    }
+
+    prove coordinate_at(output, atom * coordinate_bytes) == @origin(section, atom).coordinate(input)
     if output.load_le32(atom * coordinate_bytes) != origin + 1 { return false }
   }
 
   true
 }
 
+// Each coordinate is the number of its source atom, from 1. The slack has zeros.
+fn numbered_input(section: Section) -> List<u8> {
+  claim is_numbered(result, atoms_in(section.spans))
+
+  var input = List.filled(section.input_atoms * coordinate_bytes + slack_bytes, u8(0)), at = 0
+  for done, span in section.spans {
+    spec before = atoms_in(section.spans[..done])
+
+    invariant at == before.size * coordinate_bytes and is_numbered(input, before)
+
+    for atom in span.start..span.end {
+      spec atoms = atoms_in(section.spans[..done]) + range_list(span.start, atom)
+
+      invariant at == atoms.size * coordinate_bytes and is_numbered(input, atoms)
+
+      input.store_le32(at, u32(atom + 1))
+      at += coordinate_bytes
+    }
+  }
+
+  input
+}
+
+spec fn is_numbered(input: [u8], atoms: [Int]) -> Bool {
+  every position: Int {
+    coordinate_at(input, position * coordinate_bytes) == (atoms.get(position) else -1) + 1
+  }
+}
+
 pub simd fn Plan.apply(self, section: Section, input: [u8], edit output: [u8]) {
   require input.size >= section.input_atoms * coordinate_bytes + slack_bytes
   require output.size >= section.targets.size() * coordinate_bytes + slack_bytes
 
-  for run in section.runs {
+  // Where a coordinate goes depends only on the plan, and never on its value.
+  claim every at, byte in output {
+    byte == @origin(section, at / coordinate_bytes).byte(input, at, (old output)[at])
+  }
+
+  for done, run in section.runs {
+    invariant every at, byte in output {
+      byte == after_runs(@shuffles, section.runs, done, at / coordinate_bytes)
+        .byte(input, at, (old output)[at])
+    }
+
+    spec before = output
     shuffle = @shuffles[run.shuffle]
     var source: Int = run.source * coordinate_bytes, target: Int = run.target * coordinate_bytes
-    for _ in 0..run.repeats {
+    for repeat in 0..run.repeats {
+      invariant source == (run.source + repeat * run.stride) * coordinate_bytes
+      invariant target
+        == (run.target + repeat * (shuffle.target_bytes / coordinate_bytes)) * coordinate_bytes
+      invariant every at, byte in output {
+        byte
+          == after_repeats(shuffle, run, repeat, at / coordinate_bytes).byte(input, at, before[at])
+      }
+
       run_steps(shuffle.steps, input[source..], edit output[target..])
       source += run.stride * coordinate_bytes
       target += shuffle.target_bytes
@@ -240,8 +319,17 @@ pub simd fn Plan.apply(self, section: Section, input: [u8], edit output: [u8]) {
 
 // Storing after every step is cheaper than a branch on whether the vector is complete.
 inline fn run_steps(steps: [Step], input: [u8], edit output: [u8]) {
+  claim every at, byte in output {
+    byte == after_steps(steps, steps.size, at / coordinate_bytes).byte(input, at, (old output)[at])
+  }
+
   var built = [u32(0); lanes]
-  for step in steps {
+  for done, step in steps {
+    invariant every lane in 0..lanes { built[lane] == in_lane(steps, done, lane).coordinate(input) }
+    invariant every at, byte in output {
+      byte == after_steps(steps, done, at / coordinate_bytes).byte(input, at, (old output)[at])
+    }
+
     picks = widen(step.picks)
     picked = load_permuted(input, step.source, picks)
     for lane in 0..lanes {
@@ -260,6 +348,12 @@ inline fn widen(picks: [i8; lanes]) -> [i32; lanes] {
 
 // With AVX2 this is one instruction, vpermd, which ignores a pick's high bits as the mask does.
 inline fn load_permuted(input: [u8], at: Size, picks: [i32; lanes]) -> [u32; lanes] {
+  claim every lane in 0..lanes {
+    if 0 <= picks[lane] {
+      result[lane] == coordinate_at(input, at + picks[lane] % lanes * coordinate_bytes)
+    }
+  }
+
   bytes = input[at..at + vector_bytes]
   var loaded = [u32(0); lanes], picked = [u32(0); lanes]
   for lane in 0..lanes { loaded[lane] = bytes.load_le32(lane * coordinate_bytes) }
@@ -268,6 +362,15 @@ inline fn load_permuted(input: [u8], at: Size, picks: [i32; lanes]) -> [u32; lan
 }
 
 inline fn store(edit output: [u8], at: Size, vector: [u32; lanes]) {
+  claim every i, byte in output {
+    byte
+      == if at <= i < at + vector_bytes {
+        byte_of(vector[(i - at) / coordinate_bytes], (i - at) % coordinate_bytes)
+      } else {
+        (old output)[i]
+      }
+  }
+
   edit bytes = output[at..at + vector_bytes]
   for lane in 0..lanes { bytes.store_le32(lane * coordinate_bytes, vector[lane]) }
 }
