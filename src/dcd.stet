@@ -1,6 +1,7 @@
 // The DCD recording format. A file is a series of records, each with its size in bytes before and
 // after it. The header has three: the settings, the title and the number of atoms. Each frame then
 // has the unit cell if the settings say so, and a record for each axis with a coordinate per atom.
+import ./plain_copy
 import ./shuffle { coordinate_bytes }
 
 pub type Error =
@@ -45,6 +46,14 @@ fn ByteOrder.load(self, bytes: [u8], at: Size) -> u32 {
 }
 
 fn ByteOrder.store(self, edit bytes: [u8], at: Size, number: u32) {
+  claim every i, byte in bytes {
+    if at <= i < at + 4 {
+      byte == plain_copy.number_byte(self, number, i - at)
+    } else {
+      byte == (old bytes)[i]
+    }
+  }
+
   if self is :little { bytes.store_le32(at, number) } else { bytes.store_be32(at, number) }
 }
 
@@ -98,6 +107,12 @@ pub fn header_size(opening: [u8], file_size: Size) -> Size {
 
 // `bytes` is the start of the file, as far as `header_size` said.
 pub fn Header.parse(take bytes: List<u8>, file_size: Size) -> Header {
+  // No frame is left out.
+  claim if succeeds {
+    result.bytes == bytes
+      and plain_copy.frame_at(result, result.layout.atoms, result.frames) == file_size
+  }
+
   order = byte_order(bytes)
   if header_size(bytes, file_size) != bytes.size { fail Error.damaged_header }
 
@@ -137,6 +152,10 @@ fn count_frames(body_bytes: Size, layout: Layout, declared: Int) -> Size {
 
 // The header of the converted recording. Only its counts of atoms and frames differ.
 pub fn Header.with_atoms(self, atoms: AtomCount) -> Header {
+  claim result.layout == Layout { ..@layout, atoms } and result.frames == @frames
+  claim result.bytes.size == @bytes.size
+  claim every at, byte in result.bytes { byte == plain_copy.header_byte(self, atoms, at) }
+
   var bytes = @bytes
   @layout.order.store(edit bytes, frame_count_at, u32(@frames))
   @layout.order.store(edit bytes, @bytes.size - 4 - marker_bytes, u32(atoms))
@@ -169,6 +188,16 @@ pub inline fn Layout.coordinates_at(self, axis: Int) -> Size { @axis_at(axis) + 
 // Changes a seam of this layout into one of `converted`. Returns false if it's damaged.
 pub inline fn Layout.convert_seam(self, seam: Seam, converted: Layout, edit bytes: [u8]) -> Bool {
   require bytes.size == @seam_bytes(seam)
+  spec cell = if seam == 0 { plain_copy.record_at(self, @atoms, 0) } else { 0 }
+  claim if result {
+    every i, byte in bytes {
+      if i < cell {
+        byte == (old bytes)[i]
+      } else {
+        byte == plain_copy.number_byte(@order, 4 * converted.atoms, i % 4)
+      }
+    }
+  }
 
   var at = 0
   if seam == 0 and @has_cell {
@@ -177,6 +206,14 @@ pub inline fn Layout.convert_seam(self, seam: Seam, converted: Layout, edit byte
   }
 
   for marker in at..bytes.size by marker_bytes {
+    invariant every i, byte in bytes {
+      if at <= i < marker {
+        byte == plain_copy.number_byte(@order, 4 * converted.atoms, i % 4)
+      } else {
+        byte == (old bytes)[i]
+      }
+    }
+
     if @order.load(bytes, marker) != @axis_bytes() { return false }
     @order.store(edit bytes, marker, u32(converted.axis_bytes()))
   }

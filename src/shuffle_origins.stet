@@ -71,7 +71,7 @@ spec fn coordinate_at(bytes: [u8], at: Int) -> Int {
     + (Int(bytes.get(at + 3) else 0) << 24)
 }
 
-pub spec fn byte_of(number: Int, place: Int) -> Int {
+spec fn byte_of(number: Int, place: Int) -> Int {
   match place {
     0 => number % 256
     1 => number / 256 % 256
