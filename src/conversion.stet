@@ -1,8 +1,11 @@
 // Produces the converted recording in parts, each of which can be made without the others.
 import ./dcd { Header, Seam }
-import ./recording { Recording }
-import ./sections { Cut, Span }
+import ./plain_copy
+import ./recording { Recording, reads_agree }
+import ./sections { Cut, Span, atoms_in }
 import ./shuffle { Plan, Section, coordinate_bytes, slack_bytes }
+
+part conversion_proofs
 
 // These affect only the speed.
 pub data Tuning {
@@ -16,6 +19,7 @@ pub data Tuning {
 
 pub type Conversion {
   pub readonly original: read Recording,
+  pub readonly source_of: ProofOnly<List<u32>>,
   converted: Header,
   plan: Plan,
   block_frames: Size?,  // None if frames are read a section at a time
@@ -25,6 +29,25 @@ pub type Conversion {
   input_bytes: Size,  // The most that one step reads
   step_bytes: Size,   // The most that one step produces
 }
+  claim @plan.is_exact(@source_of)
+  claim @block_frames is none
+    or (@plan.sections is [only]
+      and only.spans == [Span { start: 0, end: @original.header.layout.atoms }])
+  claim @converted.layout.atoms == @source_of.size
+    and @converted.layout.order == @original.header.layout.order
+    and @converted.layout.has_cell == @original.header.layout.has_cell
+  claim @converted.frames == @original.header.frames
+    and @converted.bytes.size == @original.header.bytes.size
+  claim every at, byte in @converted.bytes {
+    byte == plain_copy.header_byte(@original.header, @source_of.size, at)
+  }
+
+// If the original holds `contents`, then a plain indexed copy has `bytes` at offset `at`.
+pub spec fn Conversion.is_right(self, contents: [u8], at: Int, bytes: [u8]) -> Bool {
+  every i, byte in bytes {
+    byte == plain_copy.file_byte(@original.header, contents, @source_of, at + i)
+  }
+}
 
 // `source_of` has an entry for each target atom, and `piece_sizes` divides those into molecules.
 pub fn Conversion.new(
@@ -33,6 +56,8 @@ pub fn Conversion.new(
   piece_sizes: [u32],
   tuning: Tuning = Tuning {},
 ) -> Conversion {
+  claim result.source_of == source_of and identical(result.original.header, original.header)
+
   layout = original.header.layout
   converted = original.header.with_atoms(source_of.size)
   var block_frames: Size? = none, input_bytes = 0, step_bytes = 0
@@ -56,6 +81,7 @@ pub fn Conversion.new(
   part_tiles = max(tuning.part_tiles, (steps_in_a_part * step_bytes).ceil_div(tuning.tile_bytes))
   Conversion {
     original,
+    source_of: proof_only(source_of),
     converted,
     plan: Plan.compile(source_of, piece_sizes, cuts),
     block_frames,
@@ -70,10 +96,23 @@ pub fn Conversion.new(
 const steps_in_a_part = 8
 
 pub fn Conversion.size(self) -> Size {
+  claim result == @file_size()
+
   @converted.bytes.size + @converted.frames * @converted.layout.frame_bytes()
 }
 
-pub fn Conversion.part_count(self) -> Size { @size().ceil_div(@part_bytes) }
+pub spec fn Conversion.file_size(self) -> Int {
+  plain_copy.frame_at(@original.header, @source_of.size, @original.header.frames)
+}
+
+// Each part ends where the next begins.
+pub spec fn Conversion.part_at(self, part: Int) -> Int { min(part * @part_bytes, @file_size()) }
+
+pub fn Conversion.part_count(self) -> Size {
+  claim @part_at(0) == 0 and @part_at(result) == @file_size()
+
+  @size().ceil_div(@part_bytes)
+}
 
 pub type Buffers { input: List<u8>, output: List<u8> }
 
@@ -91,10 +130,37 @@ pub fn Conversion.write_part<E>(
   edit buffers: Buffers,
   write: fn(Size, [u8]) fails E,
 ) {
+  // All that it writes is right.
+  claim before pass_on(offset, bytes, _) {
+    every contents: List<u8> {
+      if reads_agree(contents) { @is_right(contents, offset, bytes) }
+    }
+  }
+
+  // It writes all of the part, and nothing outside it.
+  claim before pass_on(offset, bytes, _) {
+    @part_at(part) <= offset and offset + bytes.size <= @part_at(part + 1)
+  }
+
+  claim if succeeds {
+    every offset in @part_at(part)..@part_at(part + 1) { is_written(offset) }
+  }
+
   end = min((part + 1) * @part_bytes, @size())
   var at = part * @part_bytes, filled = 0
   while at < end {
+    invariant @part_at(part) <= at and 0 <= filled <= buffers.output.size
+    invariant every offset in @part_at(part)..min(at, end) { is_written(offset) }
+    invariant every contents: List<u8> {
+      if reads_agree(contents) { @is_right(contents, at, buffers.output[..filled]) }
+    }
+
     while filled < min(@tile_bytes, end - at) {
+      invariant 0 <= filled <= buffers.output.size
+      invariant every contents: List<u8> {
+        if reads_agree(contents) { @is_right(contents, at, buffers.output[..filled]) }
+      }
+
       made = @take_step(at + filled, edit buffers.input, edit buffers.output[filled..])
       early = at + filled - made.start
       if early > 0 {
@@ -105,16 +171,33 @@ pub fn Conversion.write_part<E>(
     }
 
     size = if filled >= end - at { end - at } else { filled - filled % @tile_bytes }
-    write(at, buffers.output[..size])
+    pass_on(at, buffers.output[..size], write)
     buffers.output.copy_items(size, 0, filled - size)
     (at, filled) = (at + size, filled - size)
   }
+}
+
+// A claim can't name a callback, so each write goes through here.
+fn pass_on<E>(at: Size, bytes: [u8], write: fn(Size, [u8]) fails E) { write(at, bytes) }
+
+pub spec fn is_written(offset: Int) -> Bool {
+  any pass_on(at, bytes, _) returned _ { at <= offset < at + bytes.size }
 }
 
 // Produces some of the header, a block of frames, a section or a frame's last seam: whichever has
 // the byte at offset `at`. An axis's first section comes with the seam before it. Returns which of
 // the converted recording's bytes are now at the start of `output`.
 fn Conversion.take_step(self, at: Size, edit input: [u8], edit output: [u8]) -> Span {
+  claim if succeeds {
+    result.start <= at and result.end - result.start <= output.size
+  }
+
+  claim every contents: List<u8> {
+    if succeeds and reads_agree(contents) {
+      @is_right(contents, result.start, output[..result.end - result.start])
+    }
+  }
+
   if at < @converted.bytes.size {
     bytes = @converted.bytes[at..].first_items(@step_bytes)
     output[..bytes.size].copy_from(bytes)
@@ -133,25 +216,82 @@ fn Conversion.take_step(self, at: Size, edit input: [u8], edit output: [u8]) -> 
   seam = layout.last_seam_up_to(at - frame_at)
   coordinates_at = frame_at + layout.seam_at(seam) + layout.seam_bytes(seam)
   if seam == 3 {
-    edit bytes = output[..layout.seam_bytes(seam)]
-    @original.read_at(@frame_at(frame) + @original.header.layout.seam_at(seam), edit bytes)
-    @convert_seam(frame, seam, edit bytes)
-    return Span { start: coordinates_at - bytes.size, end: coordinates_at }
+    @convert_last_seam(frame, edit output[..layout.seam_bytes(seam)])
+    return Span { start: coordinates_at - layout.seam_bytes(seam), end: coordinates_at }
   }
 
   atom = max(at - coordinates_at, 0) / coordinate_bytes
-  section = @plan.sections[@plan.sections.partition_point(other => other.targets.end <= atom)]
-  seam_bytes = if section.targets.start == 0 { layout.seam_bytes(seam) } else { 0 }
-  spans_at = @read_section(frame, seam, seam_bytes, section, edit input)
-  if seam_bytes > 0 {
-    output[..seam_bytes].copy_from(input[..seam_bytes])
-    @convert_seam(frame, seam, edit output[..seam_bytes])
+  index = @plan.sections.partition_point(other => other.targets.end <= atom)
+  targets = @plan.sections[index].targets
+  seam_bytes = if targets.start == 0 { layout.seam_bytes(seam) } else { 0 }
+  @convert_section(frame, seam, seam_bytes, index, edit input, edit output)
+  Span {
+    start: coordinates_at + targets.start * coordinate_bytes - seam_bytes,
+    end: coordinates_at + targets.end * coordinate_bytes,
+  }
+}
+
+inline fn Conversion.convert_last_seam(self, frame: Size, edit bytes: [u8]) {
+  require bytes.size == 4
+  claim every contents: List<u8> {
+    if succeeds {
+      @is_right(contents, @converted_at(frame) + @frame_size() - 4, bytes)
+    }
   }
 
+  @original.read_at(@frame_at(frame) + @original.header.layout.seam_at(3), edit bytes)
+  @convert_seam(frame, 3, edit bytes)
+  prove every contents: List<u8> {
+    @is_right(contents, @converted_at(frame) + @frame_size() - 4, bytes)
+  } by {
+    in_frame(self, contents, frame, @frame_size() - 4, bytes)
+  }
+}
+
+// Produces the `seam_bytes` before the axis, and then the section.
+inline fn Conversion.convert_section(
+  self,
+  frame: Size,
+  axis: Int,
+  seam_bytes: Size,
+  index: Size,
+  edit input: [u8],
+  edit output: [u8],
+) {
+  proved require 0 <= axis < 3 and index < @plan.sections.size
+  spec targets = @plan.sections[index].targets
+  proved require seam_bytes
+    == if targets.start == 0 { @converted.layout.seam_bytes(axis) } else { 0 }
+  spec start = @converted_at(frame) + @record_at(axis) + 4 + 4 * targets.start - seam_bytes
+  spec size = seam_bytes + 4 * (targets.end - targets.start)
+  claim if succeeds { size <= output.size }
+  claim every contents: List<u8> {
+    if succeeds and reads_agree(contents) { @is_right(contents, start, output[..size]) }
+  }
+
+  section = @plan.sections[index]
+  spans_at = @read_section(frame, axis, seam_bytes, section, edit input)
+  if seam_bytes > 0 {
+    output[..seam_bytes].copy_from(input[..seam_bytes])
+    @convert_seam(frame, axis, edit output[..seam_bytes])
+  }
+
+  spec before = output[seam_bytes..]
   @plan.apply(section, input[spans_at..], edit output[seam_bytes..])
-  Span {
-    start: coordinates_at + section.targets.start * coordinate_bytes - seam_bytes,
-    end: coordinates_at + section.targets.end * coordinate_bytes,
+  prove every contents: List<u8> {
+    if reads_agree(contents) { @is_right(contents, start, output[..size]) }
+  } by {
+    moves_atoms(
+      self,
+      index,
+      input[spans_at..],
+      before,
+      output[seam_bytes..],
+      contents,
+      @original_axis_at(frame, axis),
+    )
+    cases axis
+    in_frame(self, contents, frame, start - @converted_at(frame), output[..size])
   }
 }
 
@@ -178,6 +318,16 @@ fn Conversion.read_section(
   section: Section,
   edit input: [u8],
 ) -> Size {
+  proved require 0 <= axis < 3
+  spec start = @original_axis_at(frame, axis)
+  claim if succeeds { seam_bytes <= result <= input.size }
+  claim every contents: List<u8> {
+    if succeeds and reads_agree(contents) {
+      has_bytes(input, seam_bytes, contents, start - seam_bytes)
+        and has_atoms(input, result, atoms_in(section.spans), contents, start)
+    }
+  }
+
   axis_at = @frame_at(frame) + @original.header.layout.coordinates_at(axis)
   var spans = section.spans[..], spans_at = seam_bytes, filled = seam_bytes
   if seam_bytes > 0 and spans[0].start <= @skip_atoms {
@@ -190,7 +340,21 @@ fn Conversion.read_section(
     @original.read_at(axis_at - seam_bytes, edit input[..filled])
   }
 
-  for span in spans {
+  spec merged = section.spans.size - spans.size
+  prove atoms_in(section.spans[..merged])
+    == if merged == 0 { [] } else { range_list(section.spans[0].start, section.spans[0].end) }
+  for done, span in spans {
+    spec atoms = atoms_in(section.spans[..merged + done])
+
+    invariant filled == spans_at + atoms.size * coordinate_bytes and filled <= input.size
+    invariant every contents: List<u8> {
+      if reads_agree(contents) {
+        has_bytes(input, seam_bytes, contents, axis_at - seam_bytes)
+          and has_atoms(input, spans_at, atoms, contents, axis_at)
+      }
+    }
+
+    prove atoms_in(section.spans[..merged + done + 1]) == atoms + range_list(span.start, span.end)
     size = span.size() * coordinate_bytes
     @original.read_at(axis_at + span.start * coordinate_bytes, edit input[filled..filled + size])
     filled += size
@@ -200,24 +364,98 @@ fn Conversion.read_section(
 }
 
 fn Conversion.convert_block(self, first: Size, frames: Size, edit input: [u8], edit output: [u8]) {
+  proved require @block_frames is not none
+  spec start = @converted_at(first)
+  spec size = frames * @frame_size()
+  claim if succeeds { size <= output.size }
+  claim every contents: List<u8> {
+    if succeeds and reads_agree(contents) { @is_right(contents, start, output[..size]) }
+  }
+
   (from, to) = (@original.header.layout, @converted.layout)
   @original.read_at(@frame_at(first), edit input[..frames * from.frame_bytes()])
   for frame in 0..frames {
-    original = input[frame * from.frame_bytes()..]
-    edit converted = output[frame * to.frame_bytes()..]
-    for axis in 0..3 {
-      @plan.apply(
-        @plan.sections[0],
-        original[from.coordinates_at(axis)..],
-        edit converted[to.coordinates_at(axis)..],
-      )
+    spec done = frame * @frame_size()
+
+    invariant done <= output.size
+    invariant every contents: List<u8> {
+      if reads_agree(contents) { @is_right(contents, start, output[..done]) }
     }
 
-    // The seams come last, since the shuffles write past the coordinates.
-    for seam in 0..4 {
-      edit bytes = converted[to.seam_at(seam)..][..to.seam_bytes(seam)]
-      bytes.copy_from(original[from.seam_at(seam)..][..bytes.size])
-      @convert_seam(first + frame, seam, edit bytes)
+    original = input[frame * from.frame_bytes()..]
+    prove (frame + 1) * from.frame_bytes() <= frames * from.frame_bytes()
+    prove @original_at(first + frame) == @original_at(first) + frame * from.frame_bytes()
+    prove @converted_at(first + frame) == start + done
+    prove every contents: List<u8> {
+      if reads_agree(contents) {
+        has_bytes(original, from.frame_bytes(), contents, @original_at(first + frame))
+      }
     }
+
+    @convert_frame(first + frame, original, edit output[frame * to.frame_bytes()..])
+    prove every contents: List<u8> {
+      if reads_agree(contents) {
+        @is_right(contents, start + done, output[done..done + @frame_size()])
+      }
+    }
+  }
+}
+
+inline fn Conversion.convert_frame(self, frame: Size, original: [u8], edit converted: [u8]) {
+  require original.size >= @original.header.layout.frame_bytes()
+  proved require @block_frames is not none
+  spec original_size = plain_copy.frame_size(@original.header.layout, @original.header.layout.atoms)
+  claim if succeeds { @frame_size() <= converted.size }
+  claim every contents: List<u8> {
+    if succeeds and has_bytes(original, original_size, contents, @original_at(frame)) {
+      @is_right(contents, @converted_at(frame), converted[..@frame_size()])
+    }
+  }
+
+  (from, to) = (@original.header.layout, @converted.layout)
+  for axis in 0..3 {
+    invariant axis < 1 or @has_axis(converted, original, 0)
+    invariant axis < 2 or @has_axis(converted, original, 1)
+    invariant axis < 3 or @has_axis(converted, original, 2)
+
+    spec before = converted
+    @plan.apply(
+      @plan.sections[0],
+      original[from.coordinates_at(axis)..],
+      edit converted[to.coordinates_at(axis)..],
+    )
+    proof moves_atoms(
+      self,
+      0,
+      original[from.coordinates_at(axis)..],
+      before[to.coordinates_at(axis)..],
+      converted[to.coordinates_at(axis)..],
+      original,
+      from.coordinates_at(axis),
+    )
+    prove @has_axis(converted, original, axis)
+  }
+
+  // The seams come last, since the shuffles write past the coordinates.
+  for seam in 0..4 {
+    invariant @has_axis(converted, original, 0)
+      and @has_axis(converted, original, 1)
+      and @has_axis(converted, original, 2)
+    invariant seam < 1 or @has_seam(converted, original, 0)
+    invariant seam < 2 or @has_seam(converted, original, 1)
+    invariant seam < 3 or @has_seam(converted, original, 2)
+    invariant seam < 4 or @has_seam(converted, original, 3)
+
+    edit bytes = converted[to.seam_at(seam)..][..to.seam_bytes(seam)]
+    bytes.copy_from(original[from.seam_at(seam)..][..bytes.size])
+    @convert_seam(frame, seam, edit bytes)
+  }
+
+  prove every contents: List<u8> {
+    if has_bytes(original, original_size, contents, @original_at(frame)) {
+      @is_right(contents, @converted_at(frame), converted[..@frame_size()])
+    }
+  } by {
+    whole_frame(self, contents, frame, original, converted)
   }
 }

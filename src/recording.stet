@@ -24,8 +24,22 @@ fn read_start(file: io.File, size: Size) -> List<u8> {
   file.read_exact(0, size) else fail file.error(:changed)
 }
 
+// Every read so far has given what `contents` has at that offset. A proof can't know that a file
+// stays as it is, so this is the condition of each claim about what's read.
+pub spec fn reads_agree(contents: [u8]) -> Bool {
+  every Disk.read_at(_, at, into) returned answer {
+    if answer is :ok(size) {
+      0 <= size <= into.size and appears_at(contents, into[..size], at)
+    }
+  }
+}
+
 // This blocks its core, which has nothing else to do. That's quicker than `File.read_at`'s wait.
 pub fn Recording.read_at(self, at: Size, edit into: [u8]) {
+  claim every contents: List<u8> {
+    if succeeds and reads_agree(contents) { appears_at(contents, into, at) }
+  }
+
   match Disk.read_at(@file.handle, at, edit into) {
     :ok(size) => if size < into.size { fail Unreadable { reason: @file.error(:changed) } }
     :failed(reason) => fail Unreadable { reason: @file.error(reason) }

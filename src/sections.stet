@@ -2,7 +2,7 @@
 // source's axis that each needs. Omitted water is most of a typical frame, and is never read.
 import parallel
 
-pub data Span { start: Size, end: Size }
+pub data Span { start: Size, end: Size } where start <= end
 
 pub fn Span.size(self) -> Size { @end - @start }
 
