@@ -7,6 +7,7 @@ import ./matching
 import ./plain_matching
 import ./plain_molecules
 import ./plain_report
+import ./rows { piece_bytes }
 
 test "the table and the summary tell of every choice and every omitted atom" {
   water = sketch("O H1 H2 Du: H1-O-H2 O-Du", "HOH")

@@ -67,9 +67,17 @@ pub inline fn Topology.naming(self, atom: Size) -> read Naming {
 
 pub inline fn Topology.residue_number(self, atom: Size) -> Int {
   require atom < @size
+  claim result == @residue_of(atom)
 
   Place { block, residue_before } = @places[atom / block_atoms]
   residue_before + @blocks[block].residues_ahead[atom % block_atoms]
+}
+
+pub spec fn Topology.residue_of(self, atom: Int) -> Int {
+  require 0 <= atom < @size
+
+  place = @places[atom / block_atoms]
+  place.residue_before + @blocks[place.block].residues_ahead[atom % block_atoms]
 }
 
 pub fn Topology.atom(self, atom: Size) -> Atom {
@@ -282,8 +290,8 @@ pub fn Builder.finish(take self) -> Topology {
   claim result.size == @atoms.size
   claim every atom, added in @atoms { result.naming(atom) == added.naming }
   claim every atom, added in @atoms {
-    result.residue_number(atom)
-      == added.residue_step + if atom == 0 { 0 } else { result.residue_number(atom - 1) }
+    result.residue_of(atom)
+      == added.residue_step + if atom == 0 { 0 } else { result.residue_of(atom - 1) }
   }
 
   claim every a in 0..result.size {
