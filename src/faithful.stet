@@ -40,7 +40,9 @@ pub spec fn preserves_bonds(target: Topology, source: Topology, source_of: [u32]
   }
 }
 
-spec fn is_retained(source_of: [u32], atom: Int) -> Bool { source_of.any(origin => origin == atom) }
+pub spec fn is_retained(source_of: [u32], atom: Int) -> Bool {
+  source_of.any(origin => origin == atom)
+}
 
 // Whatever a retained atom is bonded to is retained too, unless the user asked to omit it.
 pub spec fn keeps_molecules_whole(
@@ -171,7 +173,7 @@ inline fn check_atom(
 }
 
 // Returns whether each source atom is used, or none if one is out of range or used twice.
-fn mark_used(source_of: [u32], source_size: Size) -> List<Bool>? {
+pub fn mark_used(source_of: [u32], source_size: Size) -> List<Bool>? {
   claim (result is not none)
     == (uses_no_atom_twice(source_of) and every origin in source_of { origin < source_size })
   claim if result is some(is_used) {

@@ -1,7 +1,7 @@
 import random
 import ./atoms { Atom, Omissions }
 import ./helpers {
-  disturbed, joined, random_omissions, random_system, reordered, sketch, topology_of,
+  all_matches, disturbed, joined, random_omissions, random_system, reordered, sketch, topology_of,
 }
 import ./matching
 import ./plain_matching
@@ -85,4 +85,44 @@ test "a table of several pieces is the plain version's" {
   var ions = sketch("Na Na Na Na")
   for edit ion in ions { ion.name = "N".repeat(piece_bytes / 3) }
   expect outcome(ions[..3], ions, Omissions {}) == plain_outcome(ions[..3], ions, Omissions {})
+}
+
+// This shares neither the search for interchangeable atoms nor the table's code with the program.
+test "the table's reasons are true, by trying every assignment" (seed: u64) {
+  var rng = random.new(seed)
+  (source, omissions) = (random_system(edit rng), random_omissions(edit rng))
+  var offered = plain_molecules.take_inventory(source, omissions).molecules
+    .map(molecule => reordered(source, molecule.atoms))
+  if offered.is_empty() { return }
+  rng.shuffle(edit offered)
+  target = disturbed(edit rng, joined(offered[rng.below(offered.size)..]))
+  cells = outcome(target, source, omissions)
+    .lines()[1..=source.size]
+    .map(line => line.split('\t').map(cell => copy cell))
+
+  for molecule in plain_molecules.take_inventory(target, Omissions {}).molecules {
+    alone = reordered(target, molecule.atoms)
+    symmetries = all_matches(alone, alone)
+    copies = offered.count(other => other.size == alone.size and all_matches(alone, other).size > 0)
+    for position, atom in molecule.atoms {
+      [_, _, name, _, _, source_name, _, _, status, set, chosen_by] =
+        cells[atom] else panic("11 cells")
+      others = symmetries.map(order => molecule.atoms[order[position]])
+      if others.all(other => other == atom) {
+        expect status == "unique" and set == "-"
+      } else {
+        expect status == if name == source_name { "chosen_same_name" } else { "chosen_other_name" }
+        expect set == "{(others.min() else atom) + 1}"
+      }
+
+      expect (chosen_by == "only_copy") == (copies == 1)
+    }
+  }
+
+  for n, row in cells {
+    origin = source[(row[3].to_int() else panic("a source atom")) - 1]
+    is_named = omissions.elements.has(origin.element) or omissions.names.has(origin.name)
+    expect (row[8] == "omitted_on_request") == is_named
+    expect (row[8] == "omitted_molecule") == (n >= target.size and not is_named)
+  }
 }
