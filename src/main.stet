@@ -17,6 +17,30 @@ import ./report { Report }
 import ./saving
 import ./topology { Topology }
 
+// Atoms are matched once, and that one match is both explained and applied.
+claim before matching.find(_, _, _) { matching.find never called }
+
+claim before Report.new(explained_target, explained_source, explained) {
+  any matching.find(target, source, _) returned found {
+    identical(explained, found)
+      and identical(explained_target, target)
+      and identical(explained_source, source)
+  }
+}
+
+claim before Conversion.new(original, source_of, _, _) {
+  any matching.find(_, source, _) returned found {
+    source_of == found.source_of and original.header.layout.atoms == source.size
+  }
+}
+
+// No file is changed until the outputs have been compared with the inputs and with each other.
+claim before save_outputs(saved, _, _, _) {
+  any refuse_overwriting(checked) returned _ { identical(checked, saved) }
+}
+
+claim never uses files except [files.read, save_outputs]
+
 // Matches the atoms of two MOL2 descriptions, and converts a DCD recording from the source's atom
 // order to the target's.
 data Options {

@@ -10,9 +10,9 @@ import ./rows { Row, Table, table_text }
 import ./topology { Topology }
 
 pub type Report {
-  target: read Topology,
-  source: read Topology,
-  found: read Match,
+  pub readonly target: read Topology,
+  pub readonly source: read Topology,
+  pub readonly found: read Match,
   symmetries: List<Symmetry>,  // One for each target template
 }
 
@@ -20,6 +20,9 @@ pub type Report {
 type Symmetry { set_count: Size, set_of: List<Size?> }
 
 pub fn Report.new(target: Topology, source: Topology, found: Match) -> Report {
+  claim identical(result.target, target) and identical(result.source, source)
+  claim identical(result.found, found)
+
   symmetries = parallel.map(found.target.templates, template => {
     sets = isomorphism.interchangeable_sets(template.atoms)
     var set_of = List<Size?>.filled(template.atoms.size, none)
