@@ -1,5 +1,6 @@
 import random
 import system { FakeDisk }
+import tasks
 import ./helpers { atoms_of, random_mol2 }
 import ./plain_mol2
 
@@ -41,5 +42,23 @@ test "whichever reads fail, a description is read right or not at all" {
   simulate(() => {
     loaded = load("in", 20) catch io.Error(_) { return }
     expect atoms_of(loaded) == plain_mol2.parse(contents)
+  })
+}
+
+test "a description that's rewritten while it's read is never a mix of the two" {
+  before = "@<TRIPOS>MOLECULE\n\n3\n@<TRIPOS>ATOM\n1 A 0 0 0 C\n2 B 0 0 0 C\n3 D 0 0 0 C\n"
+
+  // A mix of the second and the first would repeat an id.
+  after = before.replace("0 C", "0 N").replace("1 A", each("1 A", "3 A")).replace("3 D", "4 D")
+  io.save("in", before)
+  _ = tasks.sleep(1s)  // A change is seen by the file's size and time, so the clock has to tick.
+  simulate(only: [], () => {
+    loaded = tasks.map([false, true], is_reader => {
+      if is_reader { return atoms_of(load("in", 20)) }
+      io.open_to_write("in").write_at(0, after)
+      []
+    })[1]
+
+    expect loaded == plain_mol2.parse(before) or loaded == plain_mol2.parse(after)
   })
 }

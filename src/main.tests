@@ -177,13 +177,22 @@ test "the table doesn't replace the recording on a disk that ignores case" with 
 test "whatever fails, a recording is whole, and a table describes the one beside it"
     with scenarios {
   with_tool(() => {
+    // An output that's a link is saved by other code.
+    make_link("table_link", "table")
+    make_link("out_link", "out")
+    outputs = "--table {each("table", "table_link")} --out {each("out", "out_link")}"
+    command = "source target --in in {outputs}"
+    expect run_command(command).exit_code == 0
+    expect saved_pairs(3) == ["1<6", "2<5", "3<4"]
+    new_table = read_file("table")
+
     format = Dcd { frames: 3 }
     write_file("water", as_mol2(sketch("O H1 H2: H1-O-H2", "HOH")))
     expect run_command("source water --table table --in in --out out").exit_code == 0
     old_table = read_file("table")
 
     var exit_code = 0
-    simulate(() => { exit_code = run_command(converting).exit_code })
+    simulate(() => { exit_code = run_command(command).exit_code })
     power_loss()
 
     if read_file_bytes("out") == format.of_atoms([0, 1, 2]) {
@@ -191,8 +200,13 @@ test "whatever fails, a recording is whole, and a table describes the one beside
       expect read_file("table") == old_table or read_file("table") == ""
     } else {
       expect read_file_bytes("out") == format.of_atoms([5, 4, 3])
-      expect (exit_code != 0 and read_file("table") == "")
-        or saved_pairs(3) == ["1<6", "2<5", "3<4"]
+      expect (exit_code != 0 and read_file("table") == "") or read_file("table") == new_table
+    }
+
+    // Nor does a draft that's left behind pass for a recording, unless it's whole.
+    for file in main_host().edit_disk((edit disk) => disk.files.values()) {
+      expect not file.contains("CORD")
+        or [all_atoms, [0, 1, 2], [5, 4, 3]].any(atoms => file == format.of_atoms(atoms))
     }
   })
 }

@@ -124,3 +124,11 @@ test "the examples are read as the plain version does" {
     expect atoms_of(parse(contents)) == plain_mol2.parse(contents)
   }
 }
+
+test "atoms are still read right once there are too many spellings to remember" {
+  set_time_limit(120s)
+  size = spellings_remembered + 3000
+  var contents = "@<TRIPOS>MOLECULE\n\n{size}\n@<TRIPOS>ATOM\n"
+  for n in 0..size { contents.add("{n + 1} C{n % (size - 500)} 0 0 0 C 1 LIG\n") }
+  expect atoms_of(parse(contents, 20_000)) == plain_mol2.parse(contents)
+}

@@ -121,3 +121,18 @@ test "nothing is saved if the recording changes while it's read" {
 
   expect io.list_names(".") == ["in"]
 }
+
+// The simulated writers finish too soon for the tests above to meet this.
+test "a sync that fails while parts are being written stops the save" {
+  expect drafts.save("out", draft => {
+    draft.write_at(0, "frames")
+    Disk.failing_syncs = 1
+    with Parts = Progress { count: 2 * parts_between_syncs, begun: parts_between_syncs } {
+      keep_syncing(draft)
+      expect Parts.first_failure() is some(:unwritable(_))
+      expect Parts.begin_next() is none
+    }
+  }) fails io.Error { .. }
+
+  expect io.list_names(".").is_empty()
+}
