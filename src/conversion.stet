@@ -149,14 +149,12 @@ pub fn Conversion.write_part<E>(
   end = min((part + 1) * @part_bytes, @size())
   var at = part * @part_bytes, filled = 0
   while at < end {
-    invariant @part_at(part) <= at and 0 <= filled <= buffers.output.size
     invariant every offset in @part_at(part)..min(at, end) { is_written(offset) }
     invariant every contents: List<u8> {
       if reads_agree(contents) { @is_right(contents, at, buffers.output[..filled]) }
     }
 
     while filled < min(@tile_bytes, end - at) {
-      invariant 0 <= filled <= buffers.output.size
       invariant every contents: List<u8> {
         if reads_agree(contents) { @is_right(contents, at, buffers.output[..filled]) }
       }
@@ -232,7 +230,7 @@ fn Conversion.take_step(self, at: Size, edit input: [u8], edit output: [u8]) -> 
 }
 
 inline fn Conversion.convert_last_seam(self, frame: Size, edit bytes: [u8]) {
-  require bytes.size == 4
+  require bytes.size == @converted.layout.seam_bytes(3)
   claim every contents: List<u8> {
     if succeeds {
       @is_right(contents, @converted_at(frame) + @frame_size() - 4, bytes)
@@ -290,7 +288,6 @@ inline fn Conversion.convert_section(
       contents,
       @original_axis_at(frame, axis),
     )
-    cases axis
     in_frame(self, contents, frame, start - @converted_at(frame), output[..size])
   }
 }
@@ -341,8 +338,6 @@ fn Conversion.read_section(
   }
 
   spec merged = section.spans.size - spans.size
-  prove atoms_in(section.spans[..merged])
-    == if merged == 0 { [] } else { range_list(section.spans[0].start, section.spans[0].end) }
   for done, span in spans {
     spec atoms = atoms_in(section.spans[..merged + done])
 
@@ -354,7 +349,6 @@ fn Conversion.read_section(
       }
     }
 
-    prove atoms_in(section.spans[..merged + done + 1]) == atoms + range_list(span.start, span.end)
     size = span.size() * coordinate_bytes
     @original.read_at(axis_at + span.start * coordinate_bytes, edit input[filled..filled + size])
     filled += size
@@ -375,29 +369,13 @@ fn Conversion.convert_block(self, first: Size, frames: Size, edit input: [u8], e
   (from, to) = (@original.header.layout, @converted.layout)
   @original.read_at(@frame_at(first), edit input[..frames * from.frame_bytes()])
   for frame in 0..frames {
-    spec done = frame * @frame_size()
-
-    invariant done <= output.size
-    invariant every contents: List<u8> {
-      if reads_agree(contents) { @is_right(contents, start, output[..done]) }
+    // The frames so far are right, and what's written past one is overwritten by the next.
+    invariant frame * @frame_size() <= output.size and every contents: List<u8> {
+      if reads_agree(contents) { @is_right(contents, start, output[..frame * @frame_size()]) }
     }
 
     original = input[frame * from.frame_bytes()..]
-    prove (frame + 1) * from.frame_bytes() <= frames * from.frame_bytes()
-    prove @original_at(first + frame) == @original_at(first) + frame * from.frame_bytes()
-    prove @converted_at(first + frame) == start + done
-    prove every contents: List<u8> {
-      if reads_agree(contents) {
-        has_bytes(original, from.frame_bytes(), contents, @original_at(first + frame))
-      }
-    }
-
     @convert_frame(first + frame, original, edit output[frame * to.frame_bytes()..])
-    prove every contents: List<u8> {
-      if reads_agree(contents) {
-        @is_right(contents, start + done, output[done..done + @frame_size()])
-      }
-    }
   }
 }
 
@@ -418,29 +396,15 @@ inline fn Conversion.convert_frame(self, frame: Size, original: [u8], edit conve
     invariant axis < 2 or @has_axis(converted, original, 1)
     invariant axis < 3 or @has_axis(converted, original, 2)
 
-    spec before = converted
     @plan.apply(
       @plan.sections[0],
       original[from.coordinates_at(axis)..],
       edit converted[to.coordinates_at(axis)..],
     )
-    proof moves_atoms(
-      self,
-      0,
-      original[from.coordinates_at(axis)..],
-      before[to.coordinates_at(axis)..],
-      converted[to.coordinates_at(axis)..],
-      original,
-      from.coordinates_at(axis),
-    )
-    prove @has_axis(converted, original, axis)
   }
 
   // The seams come last, since the shuffles write past the coordinates.
   for seam in 0..4 {
-    invariant @has_axis(converted, original, 0)
-      and @has_axis(converted, original, 1)
-      and @has_axis(converted, original, 2)
     invariant seam < 1 or @has_seam(converted, original, 0)
     invariant seam < 2 or @has_seam(converted, original, 1)
     invariant seam < 3 or @has_seam(converted, original, 2)

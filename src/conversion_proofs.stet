@@ -69,8 +69,6 @@ proof fn moves_atoms(
     contents,
     axis_at,
   )
-
-  prove job.plan.is_exact_in(section, job.source_of)
 }
 
 // A converted frame has this axis's coordinates from the original frame.

@@ -86,8 +86,6 @@ pub fn Reader.add(edit self, text: [u8], scan: Scan) {
   drafts = @drafts_of(scan)
   var atoms = scan.atoms[..], bonds = scan.bonds[..]
   for batch in scan.batches {
-    invariant every draft in drafts { @atoms.is_unbonded(draft) }
-
     match (batch.sort, @section) {
       (:atoms, :atoms) if @ids.others.is_empty() => {
         @atoms.add_atoms(drafts, atoms[..batch.lines], batch.last_residue)

@@ -96,9 +96,6 @@ pub proof fn in_frame(header: Header, contents: [u8], source_of: [u32], frame: I
     frame_at(header, header.layout.atoms, frame),
     at - start,
   )
-
-  prove (at - header.bytes.size) / frame_size(header.layout, source_of.size) == frame
-  unfold file_byte(header, contents, source_of, at)
 }
 
 spec fn coordinate_at(header: Header, atoms: Int, frame: Int, axis: Int, atom: Int) -> Int {
@@ -121,6 +118,5 @@ pub proof fn keeps_coordinates(
   spec from = coordinate_at(header, header.layout.atoms, frame, axis, source_of[atom])
   claim file_byte(header, contents, source_of, to + place) == contents.get(from + place)
 
-  cases axis
   in_frame(header, contents, source_of, frame, to + place)
 }

@@ -140,9 +140,6 @@ fn Report.add_omitted<E>(self, edit table: Table, add: fn([u8]) fails E) fails E
   add_unused(is_used, next, @source.size, none, edit table, add)
   proof unused_in_two(is_used, next, @source.size)
   prove omitted_atoms(table.rows[before.size..]) == omitted_atoms(table.rows)[before.size..]
-  prove omitted_atoms(table.rows[before.size..]) == unused(is_used, 0, @source.size)
-  prove unused(is_used, 0, @source.size) == range_list(0, @source.size)
-    .filter(origin => not faithful.is_retained(@found.source_of, origin))
 }
 
 spec fn omitted_atoms(listed: [Row]) -> [Int] {

@@ -223,7 +223,6 @@ fn Plan.moves_exactly(self, source_of: [u32]) -> Bool {
   var next_target = 0
   for done, section in @sections {
     invariant next_target == start_of(@sections, done)
-    invariant every n in 0..done { @sections[n].targets.start == start_of(@sections, n) }
 
     if section.targets.start != next_target { return false }
     next_target = section.targets.end
@@ -242,11 +241,6 @@ fn Plan.moves_section_exactly(self, section: Section, source_of: [u32]) -> Bool 
   @apply(section, input, edit output)
   wanted = source_of[section.targets.start..section.targets.end]
   for atom, origin in wanted {
-    invariant every done in 0..atom {
-      @origin(section, done) is :input_atom(position)
-        and atoms_in(section.spans).get(position) == Int(wanted[done])
-    }
-
     prove coordinate_at(output, atom * coordinate_bytes) == @origin(section, atom).coordinate(input)
     if output.load_le32(atom * coordinate_bytes) != origin + 1 { return false }
   }

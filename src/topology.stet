@@ -174,14 +174,7 @@ pub fn Builder.add_atoms(edit self, drafts: [u32], picks: [u16], last_residue_nu
 
   claim @bonds == old @bonds and @residue_number == last_residue_number
 
-  for n, pick in picks {
-    invariant @draft_of.size == old @draft_of.size + n and (old @draft_of).is_prefix_of(@draft_of)
-    invariant every i in 0..n {
-      picks[i] < drafts.size and @draft_of[old @draft_of.size + i] == drafts[picks[i]]
-    }
-
-    @draft_of.push(drafts[pick])
-  }
+  for pick in picks { @draft_of.push(drafts[pick]) }
 
   @atoms = proof_only(@draft_of.map(draft => @drafts.meanings[draft].added(@namings)))
   @residue_number = last_residue_number
@@ -392,7 +385,6 @@ fn Roles.make_block(edit self, drafts: [u32]) -> Block {
 
   var block = Block { roles: [0; block_atoms], residues_ahead: [0; block_atoms] }, ahead = 0
   for position, draft in drafts {
-    invariant @is_block_of(block, drafts[..position])
     invariant ahead == if position == 0 { 0 } else { block.residues_ahead[position - 1] }
 
     role = @of_draft[draft] else @add(draft)
