@@ -42,6 +42,9 @@ pub const opening_bytes = title_at + marker_bytes
 pub type ByteOrder = little | big
 
 fn ByteOrder.load(self, bytes: [u8], at: Size) -> u32 {
+  claim at + 4 <= bytes.size
+  claim every i in at..at + 4 { bytes[i] == plain_copy.number_byte(self, result, i - at) }
+
   if self is :little { bytes.load_le32(at) } else { bytes.load_be32(at) }
 }
 
@@ -189,6 +192,16 @@ pub inline fn Layout.coordinates_at(self, axis: Int) -> Size { @axis_at(axis) + 
 pub inline fn Layout.convert_seam(self, seam: Seam, converted: Layout, edit bytes: [u8]) -> Bool {
   require bytes.size == @seam_bytes(seam)
   spec cell = if seam == 0 { plain_copy.record_at(self, @atoms, 0) } else { 0 }
+
+  // It's damaged exactly when one of its markers is wrong.
+  claim result == every i, byte in old bytes {
+    if i >= cell {
+      byte == plain_copy.number_byte(@order, 4 * @atoms, i % 4)
+    } else {
+      4 <= i < 4 + 48 or byte == plain_copy.number_byte(@order, 48, i % 4)
+    }
+  }
+
   claim if result {
     every i, byte in bytes {
       if i < cell {
@@ -206,6 +219,10 @@ pub inline fn Layout.convert_seam(self, seam: Seam, converted: Layout, edit byte
   }
 
   for marker in at..bytes.size by marker_bytes {
+    invariant every i in at..min(marker, bytes.size) {
+      (old bytes)[i] == plain_copy.number_byte(@order, 4 * @atoms, i % 4)
+    }
+
     invariant every i, byte in bytes {
       if at <= i < marker {
         byte == plain_copy.number_byte(@order, 4 * converted.atoms, i % 4)
