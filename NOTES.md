@@ -9,6 +9,8 @@
   are one kind. Give them different residue names, and each is paired with its namesake.
 - **May part of a molecule be omitted without being asked for?** Taken as no, or methanol could be
   cut out of ethanol. Only whole molecules are omitted unasked.
+- **May two runs write the same outputs at once?** Taken as no. Nothing stops them, and each file is
+  then whole, but the table could be one run's and the recording the other's.
 
 ## Rules that must always hold
 1. Every retained atom has exactly its own coordinates, bit for bit, in every frame, as a plain
@@ -35,7 +37,8 @@
   as calcium. A bond that's listed twice counts once, and one of type `nc` doesn't count.
 - A description that lists other numbers of atoms or bonds than it declares is refused.
 - A recording with a partial frame or fewer frames than it declares is refused, and so is one that
-  changes while it's read. If it declares too few, all are converted and the count is corrected.
+  changes while it's read, as told by its size and time. If it declares too few, all are converted
+  and the count is corrected.
 - If several frames are damaged, the first is the one that's reported.
 - The converted recording keeps the byte order, title, settings and unit cells of the original.
 - Existing outputs are replaced. A run that fails just as it replaces them can leave the table empty.
@@ -43,4 +46,5 @@
   that only shows once the recording is saved, as with `OUT` and `out` on a disk that ignores case,
   the recording stays, and the run fails without a table.
 - A run that's killed can leave a hidden draft beside each output, which the next run removes. The
-  recording's draft has no DCD signature until all of its frames are on the disk.
+  recording's draft has no DCD signature until all of its frames are on the disk. The table's draft
+  has no such mark.

@@ -66,22 +66,47 @@ copy takes 0.5 to 0.6. If a large molecule's atoms are in wholly unrelated order
 it minutes.
 
 ## What's proved, checked and tested
-**Checked on every run, by a check that's proved right** (src/faithful.stet): each target atom gets
-a source atom of the same element, none is used twice, two atoms are bonded in the target exactly
-when they are in the source, and a kept molecule loses only atoms that you asked to omit. This is
-about the atoms and bonds as they were read and stored. Reading and storing them is only tested.
+The proofs are about calls that return. Only that of the match's check also rules out a panic.
 
-**Checked on every conversion:** before any frame is read, the shuffles are run on coordinates that
-all differ, and have to agree with a plain indexed copy. Each frame's record markers are checked
-too, but DCD has no checksum, so a damaged coordinate is copied as it is.
+**Checked on every run, by checks that are proved right.** The search and the shuffles' compiler
+aren't proved. If either went wrong, the run would stop before it replaced anything.
+- The match (src/faithful.stet): each target atom gets a source atom of the same element, none is
+  used twice, two atoms are bonded in the target exactly when they are in the source, and a kept
+  molecule loses only atoms that you asked to omit. The check passes every such match, and no other.
+- The shuffles (src/shuffle.stet): before any frame is read, they're run on coordinates that all
+  differ, and have to agree with a plain indexed copy. It's proved that they then agree with it on
+  any coordinates.
+- The table's rows for the target have to come in order, with no atom skipped or repeated.
+
+**Proved:**
+- Each byte that a conversion produces is the one that a plain indexed copy has at that offset
+  (src/plain_copy.stet). That covers every frame's coordinates, cell and markers, and the header's
+  two counts. A part that succeeds has produced all of its bytes, and the parts make up the whole
+  file. This assumes that the original stays the same while it's read, and takes its byte order,
+  number of atoms and whether it has a cell as they were read from its header. The proof stops where
+  the bytes are handed to src/saving.stet.
+- A frame's markers are accepted exactly when they're right. DCD has no checksum, so a damaged
+  coordinate is copied as it is.
+- The table's text has a row for each target atom, with the source atom that the match gave it, and
+  then a row for each other source atom, once and in order. Each row has its atoms' own numbers,
+  names, residues and element. The proof stops where the text is handed over to be saved, and
+  doesn't say that the last four columns are true.
+- Atoms are matched once in a run, and the table and the recording are both made from that match.
+- A stored description has just the atoms and bonds that the reader added to it (src/topology.stet),
+  with their names, elements and residue names, and each residue number's step from the one before.
+- No file is changed until the check against overwriting has passed. That check is only tested.
 
 **Only tested:**
-- A match is found whenever there is one, and the table's interchangeable sets are exact. Both are
-  compared with trying every assignment on small random molecules.
-- Descriptions are read, and tables and refusals come out, exactly as from the plain versions in
-  src/plain_*.tests, on generated and damaged inputs.
-- Whole recordings equal a plain indexed copy, bit for bit, on random layouts and on a million atoms
-  (test/large.py). The tests write their own MOL2 and DCD files, and none came from a simulator.
+- A match is found whenever there is one, and the table's interchangeable sets and statuses are
+  exact. These are compared with trying every assignment on small random molecules.
+- Descriptions are read, and tables, summaries and refusals come out, exactly as from the plain
+  versions in src/plain_*.tests, on generated and damaged inputs.
+- A recording's header is read or refused, and one that changes while it's read is refused.
+- Every part is written to its place in the file. However the cores take turns, the recording is the
+  same, and so is the damaged frame that's named. Whole recordings are compared with a plain indexed
+  copy on random layouts and on a million atoms (test/large.py). The tests write their own MOL2 and
+  DCD files, and none came from a simulator.
 - Under simulated kills, power cuts and disk faults, the recording is the old one or the new one,
-  and the table either describes it or is empty. No output may overwrite an input.
-- However the cores take turns, the recording is the same, and so is the damaged frame that's named.
+  and the table either describes it or is empty. No other file in the folder begins as a DCD does
+  unless it's whole, which test/killed.py also tries with a real kill.
+- No output may overwrite an input or the other output, even through links.
