@@ -149,6 +149,7 @@ pub fn Conversion.write_part<E>(
   end = min((part + 1) * @part_bytes, @size())
   var at = part * @part_bytes, filled = 0
   while at < end {
+    // The part has been written as far as `at`, and the buffer holds what comes next.
     invariant every offset in @part_at(part)..min(at, end) { is_written(offset) }
     invariant every contents: List<u8> {
       if reads_agree(contents) { @is_right(contents, at, buffers.output[..filled]) }

@@ -219,10 +219,6 @@ pub inline fn Layout.convert_seam(self, seam: Seam, converted: Layout, edit byte
   }
 
   for marker in at..bytes.size by marker_bytes {
-    invariant every i in at..min(marker, bytes.size) {
-      (old bytes)[i] == plain_copy.number_byte(@order, 4 * @atoms, i % 4)
-    }
-
     invariant every i, byte in bytes {
       if at <= i < marker {
         byte == plain_copy.number_byte(@order, 4 * converted.atoms, i % 4)

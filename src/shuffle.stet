@@ -221,9 +221,7 @@ fn Plan.moves_exactly(self, source_of: [u32]) -> Bool {
   claim if result { @is_exact(source_of) }
 
   var next_target = 0
-  for done, section in @sections {
-    invariant next_target == start_of(@sections, done)
-
+  for section in @sections {
     if section.targets.start != next_target { return false }
     next_target = section.targets.end
   }
