@@ -63,6 +63,25 @@ test "atoms are omitted from a molecule only on request" with scenarios {
   })
 }
 
+test "omitting an atom doesn't drop the part of its molecule that lies beyond it" with scenarios {
+  with_tool(() => {
+    write_file("carbon", as_mol2(sketch("C", "LIG")))
+    expect run_command("source carbon --table table --omit-atom O") == refused(
+      1,
+      "the --omit options cut a molecule into pieces, and the match would keep one but lose "
+        + "source atom 6 (LIG:0 H), which they don't name",
+    )
+    expect read_file("table") is none
+
+    expect run_command("source carbon --table table --omit-atom O --omit-atom H").exit_code == 0
+    expect saved_pairs(1) == ["1<4"]
+
+    write_file("pieces", as_mol2(sketch("C H", "LIG")))
+    expect run_command("source pieces --table table --omit-atom O").exit_code == 0
+    expect saved_pairs(2) == ["1<4", "2<6"]
+  })
+}
+
 test "a target that the source can't supply is refused" with scenarios {
   with_tool(() => {
     write_file("ion", as_mol2(sketch("K")))
