@@ -45,11 +45,7 @@ pub spec fn is_retained(source_of: [u32], atom: Int) -> Bool {
 }
 
 // Whatever a retained atom is bonded to is retained too, unless the user asked to omit it.
-pub spec fn keeps_molecules_whole(
-  source: Topology,
-  source_of: [u32],
-  omissions: Omissions,
-) -> Bool {
+spec fn cuts_only_as_asked(source: Topology, source_of: [u32], omissions: Omissions) -> Bool {
   every atom in source_of {
     atom < source.size and every offset in source.role(atom).bond_offsets {
       is_retained(source_of, atom + offset)
@@ -58,17 +54,43 @@ pub spec fn keeps_molecules_whole(
   }
 }
 
+// The retained atoms are some whole molecules, less only atoms that the user asked to omit.
+pub spec fn keeps_molecules_whole(
+  source: Topology,
+  source_of: [u32],
+  omissions: Omissions,
+) -> Bool {
+  any is_kept: List<Bool> {
+    encloses(source, is_kept, source_of) and every atom in 0..source.size {
+      if is_kept[atom] {
+        is_retained(source_of, atom) or is_omitted(source, atom, omissions)
+      }
+    }
+  }
+}
+
+// The marked atoms include the retained ones, and no bond leads away from them.
+spec fn encloses(source: Topology, is_marked: [Bool], source_of: [u32]) -> Bool {
+  is_marked.size == source.size
+    and (every origin in source_of { is_marked.get(origin) == true })
+    and every atom in 0..source.size {
+      if is_marked[atom] {
+        every offset in source.role(atom).bond_offsets { is_marked.get(atom + offset) == true }
+      }
+    }
+}
+
 pub fn check(target: Topology, source: Topology, source_of: [u32], omissions: Omissions) -> Bool {
   claim if result { preserves_elements(target, source, source_of) }
   claim if result { uses_no_atom_twice(source_of) }
   claim if result { preserves_bonds(target, source, source_of) }
-  claim if result { keeps_molecules_whole(source, source_of, omissions) }
+  claim if result { cuts_only_as_asked(source, source_of, omissions) }
 
   // It refuses nothing else.
   claim if preserves_elements(target, source, source_of)
       and uses_no_atom_twice(source_of)
       and preserves_bonds(target, source, source_of)
-      and keeps_molecules_whole(source, source_of, omissions) {
+      and cuts_only_as_asked(source, source_of, omissions) {
     result
   }
 

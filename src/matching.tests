@@ -1,9 +1,10 @@
 import random
 import ./atoms { Atom }
 import ./helpers {
-  all_matches, element_of, joined, preserves_structure, random_atoms, random_order, reordered,
-  sketch, topology_of,
+  all_matches, element_of, joined, preserves_structure, random_atoms, random_omissions,
+  random_order, reordered, sketch, topology_of,
 }
+import ./plain_molecules
 
 fn find_in(target: [Atom], source: [Atom], omissions: Omissions) -> Match {
   find(topology_of(target), topology_of(source), omissions)
@@ -73,6 +74,26 @@ test "a match is found exactly when trying every assignment finds one" (seed: u6
   }
 
   expect possible.has(found.origins_of_atoms())
+}
+
+test "whatever is omitted, a molecule that's kept loses nothing else" (seed: u64) {
+  var rng = random.new(seed)
+  for _ in 0..10 {
+    (source, omissions) = (random_atoms(edit rng, 7, rng.below(9)), random_omissions(edit rng))
+    pieces = plain_molecules.take_inventory(source, omissions).molecules
+    kept = pieces.filter(_ => rng.below(3) > 0).flat_map(piece => piece.atoms)
+    found = find_in(reordered(source, kept), source, omissions) catch _ {
+      expect kept.size < pieces.sum(piece => piece.atoms.size)
+      continue
+    }
+
+    retained = found.origins_of_atoms()
+    for molecule in plain_molecules.take_inventory(source).molecules {
+      needed =
+        molecule.atoms.filter(atom => not omissions.cover(source[atom].element, source[atom].name))
+      expect needed.count(atom => retained.has(atom)) is 0 or needed.all(atom => retained.has(atom))
+    }
+  }
 }
 
 test "a system matches some of its own molecules, with their atoms in any order" (seed: u64) {
