@@ -8,7 +8,8 @@
 - **Do mirror images count as different molecules?** Names and bonds can't tell them apart, so they
   are one kind. Give them different residue names, and each is paired with its namesake.
 - **May part of a molecule be omitted without being asked for?** Taken as no, or methanol could be
-  cut out of ethanol. Only whole molecules are omitted unasked.
+  cut out of ethanol. Only whole molecules are omitted unasked. So if an `--omit` option cuts a
+  molecule into pieces, as omitting a bonded zinc can, they're all kept or all omitted.
 - **May two runs write the same outputs at once?** Taken as no. Nothing stops them, and each file is
   then whole, but the table could be one run's and the recording the other's.
 
@@ -18,7 +19,8 @@
 2. Each target atom gets one source atom of the same element, and no source atom is used twice.
 3. Two target atoms are bonded exactly when their source atoms are. No molecule loses an atom that
    I didn't ask to omit.
-4. If the descriptions can be matched, they are, whatever their atoms' names and order.
+4. If the descriptions can be matched, they are, whatever their atoms' names and order. The one
+   exception is for molecules that an `--omit` option cuts into pieces, below.
 5. Interchangeable atoms and molecules are assigned once for the whole recording, and the table
    tells me about every such choice and every omitted atom.
 6. A damaged input or a failed run never leaves a recording that looks complete, or a table beside
@@ -33,6 +35,8 @@
 - An atom with no bonds is a molecule of its own, and its own name counts among its residue names.
 - The `--omit` options apply only to the source, and before matching. One that names no atom is
   harmless.
+- The pieces that the `--omit` options cut a molecule into are matched, and listed, as molecules. If
+  that keeps only some of a molecule's pieces, the run is refused, and no other copies are tried.
 - An element's case matters, so a force field's type such as `ca` or `CA` is refused, and never read
   as calcium. A bond that's listed twice counts once, and one of type `nc` doesn't count.
 - A description that lists other numbers of atoms or bonds than it declares is refused.

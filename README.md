@@ -19,7 +19,8 @@ That prints:
 
 - Leave out `--in` and `--out` to get just the table.
 - Molecules that the target lacks, such as water, are omitted. To omit atoms from molecules that are
-  kept, name them: `--omit-element H`, or `--omit-atom MW`. Both can be repeated.
+  kept, name them: `--omit-element H`, or `--omit-atom MW`. Both can be repeated. Name every atom
+  that's to go, since omitting one doesn't omit those that hang from it.
 - A description has the whole system in one MOLECULE record, with atom types that begin with an
   element (`C.3`, `Cl`, or `LP` and `Du` for massless sites).
 - A recording is a file, not a pipe, in either byte order, with or without a unit cell. One with
@@ -66,13 +67,14 @@ copy takes 0.5 to 0.6. If a large molecule's atoms are in wholly unrelated order
 it minutes.
 
 ## What's proved, checked and tested
-The proofs are about calls that return. Only that of the match's check also rules out a panic.
+The proofs are about calls that return. Only that of `faithful.check` also rules out a panic.
 
 **Checked on every run, by checks that are proved right.** The search and the shuffles' compiler
 aren't proved. If either went wrong, the run would stop before it replaced anything.
 - The match (src/faithful.stet): each target atom gets a source atom of the same element, none is
   used twice, two atoms are bonded in the target exactly when they are in the source, and a kept
-  molecule loses only atoms that you asked to omit. The check passes every such match, and no other.
+  molecule loses only atoms that you asked to omit, even if those cut it into pieces. The checks
+  pass every such match, and no other.
 - The shuffles (src/shuffle.stet): before any frame is read, they're run on coordinates that all
   differ, and have to agree with a plain indexed copy. It's proved that they then agree with it on
   any coordinates.
@@ -97,8 +99,9 @@ aren't proved. If either went wrong, the run would stop before it replaced anyth
 - No file is changed until the check against overwriting has passed. That check is only tested.
 
 **Only tested:**
-- A match is found whenever there is one, and the table's interchangeable sets and statuses are
-  exact. These are compared with trying every assignment on small random molecules.
+- A match is found whenever there is one, unless an `--omit` option cuts a molecule into pieces and
+  the target has only some of them. The table's interchangeable sets and statuses are exact. These
+  are compared with trying every assignment on small random molecules.
 - Descriptions are read, and tables, summaries and refusals come out, exactly as from the plain
   versions in src/plain_*.tests, on generated and damaged inputs.
 - A recording's header is read or refused, and one that changes while it's read is refused.

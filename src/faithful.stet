@@ -73,11 +73,98 @@ pub spec fn keeps_molecules_whole(
 spec fn encloses(source: Topology, is_marked: [Bool], source_of: [u32]) -> Bool {
   is_marked.size == source.size
     and (every origin in source_of { is_marked.get(origin) == true })
-    and every atom in 0..source.size {
-      if is_marked[atom] {
-        every offset in source.role(atom).bond_offsets { is_marked.get(atom + offset) == true }
-      }
+    and every atom, marked in is_marked {
+      if marked { is_surrounded(source, is_marked, atom) }
     }
+}
+
+// Returns the first atom that a kept molecule loses though the user didn't ask to omit it.
+pub fn first_lost(source: Topology, source_of: [u32], omissions: Omissions) -> Size? {
+  claim (result is none) == keeps_molecules_whole(source, source_of, omissions)
+
+  is_used = mark_used(source_of, source.size) else panic("the match was checked")
+  is_kept = mark_molecules(source, source_of)
+  for atom, kept in is_kept {
+    if kept and not is_used[atom] and not is_omitted(source, atom, omissions) { return atom }
+  }
+
+  none
+}
+
+// Returns whether each source atom is in a molecule that has a retained atom.
+fn mark_molecules(source: Topology, source_of: [u32]) -> List<Bool> {
+  claim encloses(source, result, source_of)
+  claim every other: List<Bool> {
+    if encloses(source, other, source_of) { is_within(result, other) }
+  }
+
+  var is_marked = List.filled(source.size, false), waiting = List<Size>()
+  for done, origin in source_of {
+    invariant is_marked.size == source.size and waiting.is_empty()
+    invariant every earlier in source_of[..done] { is_marked.get(earlier) == true }
+    invariant every atom, marked in is_marked {
+      if marked { is_surrounded(source, is_marked, atom) }
+    }
+
+    invariant every other: List<Bool> {
+      if encloses(source, other, source_of) { is_within(is_marked, other) }
+    }
+
+    if is_marked[origin] { continue }
+    is_marked[origin] = true
+    waiting.push(origin)
+    while not waiting.is_empty() {
+      invariant is_marked.size == source.size
+      invariant every earlier in source_of[..done + 1] { is_marked.get(earlier) == true }
+      invariant every atom in waiting { is_marked.get(atom) == true }
+      invariant every atom, marked in is_marked {
+        if marked { waiting.has(atom) or is_surrounded(source, is_marked, atom) }
+      }
+
+      invariant every other: List<Bool> {
+        if encloses(source, other, source_of) { is_within(is_marked, other) }
+      }
+
+      next = waiting.pop() else panic("it isn't empty")
+      mark_neighbors(source, next, edit is_marked, edit waiting)
+    }
+  }
+
+  is_marked
+}
+
+// Marks the atoms that are bonded to `atom`, and adds those that weren't marked to `waiting`.
+inline fn mark_neighbors(
+  source: Topology,
+  atom: Size,
+  edit is_marked: [Bool],
+  edit waiting: List<Size>,
+) {
+  require atom < source.size and is_marked.size == source.size
+  claim every other, marked in is_marked {
+    marked == ((old is_marked)[other] or source.has_bond(atom, other))
+  }
+
+  claim every other: Size {
+    waiting.has(other)
+      == ((old waiting).has(other)
+        or (source.has_bond(atom, other) and (old is_marked).get(other) == false))
+  }
+
+  for offset in source.role(atom).bond_offsets {
+    if not replace(edit is_marked[atom + offset], true) { waiting.push(atom + offset) }
+  }
+}
+
+spec fn is_surrounded(source: Topology, is_marked: [Bool], atom: Int) -> Bool {
+  0 <= atom < source.size
+    and every offset in source.role(atom).bond_offsets { is_marked.get(atom + offset) == true }
+}
+
+spec fn is_within(inner: [Bool], outer: [Bool]) -> Bool {
+  every atom, marked in inner {
+    if marked { outer.get(atom) == true }
+  }
 }
 
 pub fn check(target: Topology, source: Topology, source_of: [u32], omissions: Omissions) -> Bool {

@@ -40,10 +40,11 @@ pub data Kind {
   target_copies: Size = 0,
 }
 
-// `atom` is the first atom of a target molecule that has no source.
+// `atom` is the first atom of a target molecule that has no source. `origin` is a source atom.
 pub type Mismatch =
   | unknown_molecule(atom: Size, title: Text, lookalike: Text?)
   | too_few_copies(title: Text, wanted: Size, found: Size)
+  | lost_piece(origin: Size, label: Text)
 
 pub fn Mismatch.message(self) -> Text {
   match self {
@@ -53,6 +54,9 @@ pub fn Mismatch.message(self) -> Text {
     }
     :too_few_copies(title, wanted, found) =>
       "the target has {wanted} copies of {title}, but the source has only {found}"
+    :lost_piece(origin, label) =>
+      "the --omit options cut a molecule into pieces, and the match would keep one but lose "
+        + "source atom {origin + 1} ({label}), which they don't name"
   }
 }
 
@@ -71,6 +75,12 @@ pub fn find(target: Topology, source: Topology, omissions: Omissions) -> Match {
   found = search(target, source, omissions)
   if not faithful.check(target, source, found.source_of, omissions) {
     panic("the search returned a match that doesn't preserve elements and bonds")
+  }
+
+  // The search takes each piece that the omissions leave for a molecule of its own.
+  if faithful.first_lost(source, found.source_of, omissions) is some(origin) {
+    lost = source.atom(origin)
+    fail Mismatch.lost_piece(origin, "{lost.residue_name}:{lost.residue_number} {lost.name}")
   }
 
   found

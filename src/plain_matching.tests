@@ -42,7 +42,21 @@ pub fn find(target: [Atom], source: [Atom], omissions: Omissions) -> Match {
   found.kinds = sort_into_kinds(found.target, found.source)
   found.origins = choose_origins(found.target, found.source, found.kinds)
   found.source_of = assign_atoms(found.target, found.source, found.origins)
+  if lost_atoms(source, found.source_of, omissions).min() is some(origin) {
+    lost = source[origin]
+    fail Mismatch.lost_piece(origin, "{lost.residue_name}:{lost.residue_number} {lost.name}")
+  }
+
   found
+}
+
+// The atoms that kept molecules lose, though they weren't to be omitted.
+fn lost_atoms(source: [Atom], source_of: [Size], omissions: Omissions) -> List<Size> {
+  molecules.take_inventory(source).molecules
+    .filter(molecule => molecule.atoms.any(atom => source_of.has(atom)))
+    .flat_map(molecule => molecule.atoms)
+    .filter(atom => not source_of.has(atom))
+    .filter(atom => not omissions.cover(source[atom].element, source[atom].name))
 }
 
 // The kinds that have been seen so far, in the order of their first copies in the source.

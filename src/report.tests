@@ -95,7 +95,14 @@ test "the table's reasons are true, by trying every assignment" (seed: u64) {
     .map(molecule => reordered(source, molecule.atoms))
   if offered.is_empty() { return }
   rng.shuffle(edit offered)
-  target = disturbed(edit rng, joined(offered[rng.below(offered.size)..]))
+  var target = disturbed(edit rng, joined(offered[rng.below(offered.size)..]))
+
+  // A target that would lose a piece of a molecule gets no table, so that one is given every piece.
+  _ = plain_matching.find(target, source, omissions) catch :lost_piece(_, _) {
+    expect outcome(target, source, omissions) == plain_outcome(target, source, omissions)
+    target = disturbed(edit rng, joined(offered))
+  }
+
   cells = outcome(target, source, omissions)
     .lines()[1..=source.size]
     .map(line => line.split('\t').map(cell => copy cell))
