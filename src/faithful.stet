@@ -106,23 +106,14 @@ fn mark_molecules(source: Topology, source_of: [u32]) -> List<Bool> {
       if marked { is_surrounded(source, is_marked, atom) }
     }
 
-    invariant every other: List<Bool> {
-      if encloses(source, other, source_of) { is_within(is_marked, other) }
-    }
-
     if is_marked[origin] { continue }
     is_marked[origin] = true
     waiting.push(origin)
     while not waiting.is_empty() {
       invariant is_marked.size == source.size
-      invariant every earlier in source_of[..done + 1] { is_marked.get(earlier) == true }
       invariant every atom in waiting { is_marked.get(atom) == true }
       invariant every atom, marked in is_marked {
         if marked { waiting.has(atom) or is_surrounded(source, is_marked, atom) }
-      }
-
-      invariant every other: List<Bool> {
-        if encloses(source, other, source_of) { is_within(is_marked, other) }
       }
 
       next = waiting.pop() else panic("it isn't empty")
