@@ -1,5 +1,7 @@
 import random
-import ./helpers { random_atoms, random_order, reordered, sketch }
+import ./atoms { Atom }
+import ./helpers { add_bond, random_atoms, random_order, reordered, sketch }
+import ./isomorphism
 
 test "a template is described by its formula and residues" {
   expect Template { atoms: sketch("Br H1 Cl C H2") }.formula() == "CH2BrCl"
@@ -24,4 +26,28 @@ test "a fingerprint doesn't depend on the order of the atoms" (seed: u64) {
 test "isomers have different fingerprints" {
   expect Template { atoms: sketch("C1 C2 O: C1-C2-O") }.fingerprint()
     != Template { atoms: sketch("C1 C2 O: C1-O-C2") }.fingerprint()
+}
+
+// Mostly long chains, with a few branches and other elements.
+fn random_tree(edit rng: random.Rng, size: Size) -> List<Atom> {
+  var made = List.filled(size, sketch("C")[0])
+  for _ in 0..rng.below(3) { made[rng.below(size)] = sketch("O")[0] }
+  for atom in 1..size {
+    add_bond(edit made, atom, if rng.below(size) == 0 { rng.below(atom) } else { atom - 1 })
+  }
+
+  made
+}
+
+// Kinds that share a fingerprint are all tried against each other.
+test "molecules with no rings share a fingerprint exactly when they match" (seed: u64) {
+  var rng = random.new(seed)
+  size = 1 + rng.below(60)
+  trees = List.filled_by(8, _ => Template { atoms: random_tree(edit rng, size) })
+  for n, first in trees {
+    for second in trees[..n] {
+      expect (first.fingerprint() == second.fingerprint())
+        == (isomorphism.find(first.atoms, second.atoms) is not none)
+    }
+  }
 }
