@@ -71,6 +71,7 @@ fn Side.new(size: Size) -> Side {
   }
 }
 
+// Cells are numbered alike whatever order the atoms are listed in, which fingerprints rely on.
 pub fn Partition.cell_of(self, target_atom: Size) -> Size {
   @sides[target_side].cell_of[target_atom]
 }

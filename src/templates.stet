@@ -1,5 +1,6 @@
 // What can be said of one molecule, wherever its copies are.
 import ./atoms { Atom }
+import ./partition { Partition }
 
 // A molecule on its own, with its atoms and residues counted from 0.
 pub data Template { atoms: List<Atom> }
@@ -35,25 +36,19 @@ pub fn Template.formula(self) -> Text {
 
 // A number that doesn't depend on the atoms' names or order. Templates that match have the same
 // one, and others seldom do, which saves trying each against all the rest.
+//
+// It's made from the refined cells, which show a difference however many bonds away it is.
 pub fn Template.fingerprint(self) -> u64 {
-  var colors = @atoms.map(atom => u64(atom.element.number))
-  for _ in 0..fingerprint_radius {
-    var next = List<u64>()
-    for position, atom in @atoms {
-      var color = colors[position]
-      for neighbor in atom.bonded { color = color +% scramble(colors[neighbor]) }
-      next.push(scramble(color))
-    }
-
-    colors = next
+  cells = Partition.of(@atoms, @atoms) else panic("a molecule matches itself")
+  var total: u64 = 0
+  for position, atom in @atoms {
+    var color = scramble(scramble(u64(atom.element.number)) +% u64(cells.cell_of(position)))
+    for neighbor in atom.bonded { color = color +% scramble(u64(cells.cell_of(neighbor))) }
+    total = total +% scramble(color)
   }
 
-  var total: u64 = 0
-  for color in colors { total = total +% color }
   total
 }
-
-const fingerprint_radius = 6  // In bonds
 
 fn scramble(value: u64) -> u64 {
   product = (value +% 1) *% 0x9e37_79b9_7f4a_7c15

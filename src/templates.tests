@@ -18,9 +18,14 @@ test "a template is described by its formula and residues" {
 
 test "a fingerprint doesn't depend on the order of the atoms" (seed: u64) {
   var rng = random.new(seed)
-  listed = random_atoms(edit rng, 12, 14)
-  expect Template { atoms: reordered(listed, random_order(edit rng, 12)) }.fingerprint()
-    == Template { atoms: listed }.fingerprint()
+  for listed in [
+    random_atoms(edit rng, 12, 14),
+    random_atoms(edit rng, 60, rng.below(120)),
+    random_tree(edit rng, 60),
+  ] {
+    expect Template { atoms: reordered(listed, random_order(edit rng, listed.size)) }.fingerprint()
+      == Template { atoms: listed }.fingerprint()
+  }
 }
 
 test "isomers have different fingerprints" {

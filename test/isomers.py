@@ -29,7 +29,7 @@ chains = random.Random(1).sample(list(places), CHAINS)
 write_mol2("source.mol2", chains)
 write_mol2("target.mol2", reversed(chains))
 
-# This takes about a second. Trying each chain against all the others takes minutes.
+# This takes under a second. Trying each chain against all the others takes minutes.
 subprocess.run([os.environ["PROGRAM"], "source.mol2", "target.mol2", "--table", "match.tsv"],
                stdout=subprocess.DEVNULL, check=True, timeout=20)
 
