@@ -11,7 +11,21 @@
   cut out of ethanol. Only whole molecules are omitted unasked. So if an `--omit` option cuts a
   molecule into pieces, as omitting a bonded zinc can, they're all kept or all omitted.
 - **May two runs write the same outputs at once?** Taken as no. Nothing stops them, and each file is
-  then whole, but the table could be one run's and the recording the other's.
+  then whole, but the table can be one run's and the recording the other's, and both exit with 0.
+  The alternative is to lock the outputs' folder, which the limits would have to allow.
+- **Should residue numbers pair up copies whose names differ?** Taken as no, since two programs'
+  numbers may agree by chance. So a target that keeps only water 3, and calls it `WAT` where the
+  source has `HOH`, gets the source's first water, marked `order`. So does one that calls its oxygen
+  `O` and not `OW`, under `--omit-element H`.
+- **Is a number at the end of a residue's name part of the name?** Taken as yes. So if the source
+  has `GLC1` and `GAL2`, and the target `GAL1` and `GLC2`, they're paired in order, not by sugar.
+- **Should a recording that's rewritten in place be refused, if its size and time are put back?**
+  Taken as no, so the output can mix old and new frames. The file's status time would show it, but
+  that also changes on a harmless `chmod` or rename.
+- **Should more than an atom's own name choose among interchangeable atoms?** Taken as no, apart
+  from its place in the residue numbering. So two branches of a molecule can be exchanged although
+  their residue names or their other atoms' names tell them apart. And a prochiral pair follows its
+  names, which is the wrong hand if two programs use `HB2` for different hydrogens.
 
 ## Rules that must always hold
 1. Every retained atom has exactly its own coordinates, bit for bit, in every frame, as a plain
@@ -29,7 +43,7 @@
 ## Other rules
 - Among interchangeable atoms, one of the same name is preferred, then one at the same place in the
   molecule's residue numbering, and then the first listed. The descriptions' coordinates aren't
-  used, so a prochiral pair follows its names and not its geometry.
+  used.
 - Residue numbers pair up a kind's copies only if they do so for all the target's copies, each with
   one source copy. Otherwise copies go in order, so a target with fewer keeps the first ones.
 - An atom with no bonds is a molecule of its own, and its own name counts among its residue names.
@@ -39,7 +53,8 @@
   that keeps only some of a molecule's pieces, the run is refused, and no other copies are tried.
 - An element's case matters, so a force field's type such as `ca` or `CA` is refused, and never read
   as calcium. A bond that's listed twice counts once, and one of type `nc` doesn't count.
-- A description that lists other numbers of atoms or bonds than it declares is refused.
+- A description that lists other numbers of atoms or bonds than it declares is refused. One that
+  declares no number of bonds is taken to list them all, even if it was cut short.
 - A recording with a partial frame or fewer frames than it declares is refused, and so is one that
   changes while it's read, as told by its size and time. If it declares too few, all are converted
   and the count is corrected.

@@ -25,6 +25,7 @@ That prints:
   element (`C.3`, `Cl`, or `LP` and `Du` for massless sites).
 - A recording is a file, not a pipe, in either byte order, with or without a unit cell. One with
   fixed atoms, a fourth axis or charges is refused.
+- Give runs that overlap their own `--table` and `--out`, since nothing keeps them apart.
 - The exit code is 1 if there's no match, 2 for a bad option or input, and 3 if a write failed.
 
 ## The table
@@ -63,14 +64,15 @@ all have different names, or are listed in a random order, take 1 to 2 s and 300
 
 On a 2.1 GHz Xeon with AVX2, the shuffles take 0.2 to 0.4 ns a coordinate, where a plain indexed
 copy takes 0.5 to 0.6. If a large molecule's atoms are in wholly unrelated orders, they take about
-2 ns. Matching is a search, and bond graphs that are far more symmetric than any molecule's can take
-it minutes.
+2 ns. Matching is a search, and can take minutes if a large molecule's atoms all look alike but
+aren't. A periodic graphene sheet of 20,000 atoms with one turned bond takes 40 s.
 
 ## What's proved, checked and tested
-The proofs are about calls that return. Only that of `faithful.check` also rules out a panic.
+The proofs are about calls that return. Only that of `faithful.check` also rules out a panic. That a
+good input is converted, and not refused, is only tested.
 
 **Checked on every run, by checks that are proved right.** The search and the shuffles' compiler
-aren't proved. If either went wrong, the run would stop before it replaced anything.
+aren't proved. If either broke one of these rules, the run would stop before it replaced anything.
 - The match (src/faithful.stet): each target atom gets a source atom of the same element, none is
   used twice, two atoms are bonded in the target exactly when they are in the source, and a kept
   molecule loses only atoms that you asked to omit, even if those cut it into pieces. The checks
@@ -87,8 +89,8 @@ aren't proved. If either went wrong, the run would stop before it replaced anyth
   file. This assumes that the original stays the same while it's read, and takes its byte order,
   number of atoms and whether it has a cell as they were read from its header. The proof stops where
   the bytes are handed to src/saving.stet.
-- A frame's markers are accepted exactly when they're right. DCD has no checksum, so a damaged
-  coordinate is copied as it is.
+- The check of a frame's markers passes exactly when they're right. That a conversion checks them
+  all is only tested. DCD has no checksum, so a damaged coordinate is copied as it is.
 - The table's text has a row for each target atom, with the source atom that the match gave it, and
   then a row for each other source atom, once and in order. Each row has its atoms' own numbers,
   names, residues and element. The proof stops where the text is handed over to be saved, and
@@ -104,12 +106,13 @@ aren't proved. If either went wrong, the run would stop before it replaced anyth
   are compared with trying every assignment on small random molecules.
 - Descriptions are read, and tables, summaries and refusals come out, exactly as from the plain
   versions in src/plain_*.tests, on generated and damaged inputs.
-- A recording's header is read or refused, and one that changes while it's read is refused.
+- A recording's header is read or refused, and a recording whose size or modification time changes
+  while it's read is refused.
 - Every part is written to its place in the file. However the cores take turns, the recording is the
   same, and so is the damaged frame that's named. Whole recordings are compared with a plain indexed
   copy on random layouts and on a million atoms (test/large.py). The tests write their own MOL2 and
   DCD files, and none came from a simulator.
 - Under simulated kills, power cuts and disk faults, the recording is the old one or the new one,
   and the table either describes it or is empty. No other file in the folder begins as a DCD does
-  unless it's whole, which test/killed.py also tries with a real kill.
+  unless it's whole, which test/killed.py also tries with a real kill. That's for one run at a time.
 - No output may overwrite an input or the other output, even through links.
