@@ -16,6 +16,15 @@ pub fn sketch(line: Str, residue_name: Str = "") -> List<Atom> {
   made
 }
 
+// A copy of the molecule for each label in a line such as "HOH:1 HOH:2", as a system.
+pub fn copies_of(molecule: [Atom], labels: Str) -> List<Atom> {
+  joined(labels.words().map(label => {
+    (residue_name, number) = label.cut(':')
+    residue_number = number?.to_int() else panic("no number in {label}")
+    molecule.map(atom => Atom { ..atom, residue_name, residue_number })
+  }))
+}
+
 pub fn element_of(name: Str) -> Element {
   Element.from_symbol(name.trim_chars(ascii_set("0123456789"))) else panic("no element in {name}")
 }

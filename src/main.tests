@@ -3,7 +3,8 @@ import file_details
 import server/scenarios {
   CommandResult, main_host, power_loss, read_file, read_file_bytes, run_command, write_file,
 }
-import ./helpers { Dcd, as_mol2, joined, sketch }
+import ./atoms { Atom }
+import ./helpers { Dcd, as_mol2, copies_of, joined, sketch }
 
 const all_atoms: List<Size> = [0, 1, 2, 3, 4, 5, 6, 7, 8]
 const converting = "source target --table table --in in --out out"
@@ -79,6 +80,59 @@ test "omitting an atom doesn't drop the part of its molecule that lies beyond it
     write_file("pieces", as_mol2(sketch("C H", "LIG")))
     expect run_command("source pieces --table table --omit-atom O").exit_code == 0
     expect saved_pairs(2) == ["1<4", "2<6"]
+  })
+}
+
+fn run_match(target: [Atom], source: [Atom], options: Str = "") -> CommandResult {
+  write_file("source", as_mol2(source))
+  write_file("target", as_mol2(target))
+  run_command("source target --table table {options}".trim())
+}
+
+// Each target residue in the table, with its source residue and how its molecule was chosen.
+fn saved_residues() -> Text {
+  var pairs = (read_file("table") else "").lines()[1..]
+    .map(row => row.split('\t').map(cell => copy cell))
+    .filter(cells => cells[0] != "-")
+    .map(cells => "{cells[1]}<{cells[4]} {cells[10]}")
+  pairs.dedup()
+  pairs.join(", ")
+}
+
+fn waters(labels: Str, names: Str = "OW HW1 HW2") -> List<Atom> {
+  var water = sketch("O H1 H2: H1-O-H2")
+  for position, name in names.words().list() { water[position].name = name }
+  copies_of(water, labels)
+}
+
+test "copies that are called something else are paired by number, if all of them can be"
+    with scenarios {
+  with_tool(() => {
+    source = waters("HOH:1 HOH:2 HOH:3 HOH:4")
+    expect run_match(waters("WAT:3", "O H1 H2"), source) == CommandResult {
+      stdout: """
+        kind  molecule   copies  kept  omitted  interchangeable sets in each
+           1  HOH (H2O)       4     1        3                             1
+        Kept 3 of 12 atoms.
+
+        """,
+    }
+
+    expect saved_residues() == "WAT:3<HOH:3 number_only"
+
+    expect run_match(copies_of(sketch("O"), "HOH:3"), source, "--omit-element H").exit_code == 0
+    expect saved_residues() == "HOH:3<HOH:3 number_only"
+
+    expect run_match(waters("WAT:3 WAT:9", "O H1 H2"), source) == CommandResult {
+      stdout: """
+        kind  molecule   copies  kept  omitted  interchangeable sets in each
+           1  HOH (H2O)       4     2        2                             1
+        Kept 6 of 12 atoms.
+
+        """,
+    }
+
+    expect saved_residues() == "WAT:3<HOH:1 order, WAT:9<HOH:2 order"
   })
 }
 
