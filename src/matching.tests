@@ -113,3 +113,23 @@ test "a system matches some of its own molecules, with their atoms in any order"
   expect source_of.size == target.size
   expect preserves_structure(target, source, source_of) and keeps_molecules_whole(source, source_of)
 }
+
+test "copies that keep their numbers are found, whatever the target calls them" (seed: u64) {
+  var rng = random.new(seed)
+  molecule = [water(), methanol(), sketch("Na")][rng.below(3)]
+  source = joined(random_order(edit rng, 12).first_items(2 + rng.below(10)).map(number => {
+    molecule.map(atom => Atom { ..atom, residue_name: "ONE", residue_number: number })
+  }))
+
+  count = source.size / molecule.size
+  kept = random_order(edit rng, count)
+    .first_items(1 + rng.below(count))
+    .flat_map(one => List.filled_by(molecule.size, atom => Size(one * molecule.size + atom)))
+  var target = reordered(source, kept)
+  (residue_name, prefix) = (["ONE", "OTHER"][rng.below(2)], ["", "X"][rng.below(2)])
+  for edit atom in target {
+    (atom.residue_name, atom.name) = (residue_name, prefix + atom.name)
+  }
+
+  expect find_in(target, source, Omissions {}).origins_of_atoms() == kept
+}

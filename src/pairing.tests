@@ -57,7 +57,13 @@ test chosen {
   // Glucose and galactose have the same bonds.
   "GAL:1 GLC:2", "GLC:1 GAL:2"       => "1 name_and_order, 0 name_and_order"
   "UNK:1 GLC:2", "GLC:1 GAL:2"       => "1 order, 0 name_and_order"
-  "SOL:1 SOL:2", "HOH:1 WAT:2 HOH:3" => "0 order, 1 order"
+  // Numbers alone pair up the copies that are left, if they do so for all of them.
+  "WAT:3 WAT:2", "HOH:1 HOH:2 HOH:3" => "2 number_only, 1 number_only"
+  "UNK:3 GLC:7", "GLC:3 GAL:2 GAL:3" => "2 number_only, 0 name_and_order"
+  "WAT:2 SOL:2", "HOH:1 HOH:2"       => "0 order, 1 order"
+  "WAT:2", "HOH:1 HOH:2 SOL:2"       => "0 order"
+  "SOL:1 SOL:2", "HOH:1 WAT:2 HOH:3" => "0 number_only, 1 number_only"
+  "SOL:8 SOL:9", "HOH:1 WAT:2 HOH:3" => "0 order, 1 order"
 }
 
 type Sugar = glucose | galactose | mannose
@@ -93,9 +99,14 @@ fn random_labels(edit rng: random.Rng) -> List<Label> {
 test "the choices are the plain version's" (seed: u64) {
   var rng = random.new(seed)
   sources = random_labels(edit rng)
+  renamed = ["", "glucose", "galactose"][rng.below(3)]
   var targets = if rng.below(3) == 0 { random_labels(edit rng) } else { copy sources }
   for _ in 0..rng.below(sources.size) {
     if targets.size > 1 { _ = targets.remove(rng.below(targets.size)) }
+  }
+
+  for edit target in targets {
+    if target.names == renamed { target.names = "unknown" }
   }
 
   targets.rotate_left(rng.below(targets.size))

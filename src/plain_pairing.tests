@@ -9,6 +9,7 @@ pub type Reason =
   | only_copy       // The source has no other.
   | residue_number  // No other has the same names and residue number.
   | name_and_order  // It's the next one with the same names.
+  | number_only     // No other that was left has the same residue number.
   | order           // It's the next one that was left.
 
 // Returns a choice for each target, and never the same source twice.
@@ -57,10 +58,21 @@ fn pair_in_order(targets: [Label], sources: [Label]) -> List<Choice> {
   }
 
   left.sort()
+  numbers = List
+    .filled_by(targets.size, target => target)
+    .filter(target => namesakes[target] is none)
+    .map(target => targets[target].first_residue)
+  is_by_number = Set.of(numbers).size == numbers.size
+    and numbers.all(number => left.count(source => sources[source].first_residue == number) == 1)
+
   var choices = List<Choice>(), next = 0
-  for namesake in namesakes {
+  for target, namesake in namesakes {
     if namesake is some(source) {
       choices.push(Choice { source, reason: :name_and_order })
+    } else if is_by_number {
+      source = left.first_where(one => sources[one].first_residue == targets[target].first_residue)
+        else panic("it was counted")
+      choices.push(Choice { source, reason: :number_only })
     } else {
       choices.push(Choice { source: left[next], reason: :order })
       next += 1
