@@ -13,10 +13,6 @@
 - **May two runs write the same outputs at once?** Taken as no. Nothing stops them, and each file is
   then whole, but the table can be one run's and the recording the other's, and both exit with 0.
   The alternative is to lock the outputs' folder, which the limits would have to allow.
-- **Should residue numbers pair up copies whose names differ?** Taken as no, since two programs'
-  numbers may agree by chance. So a target that keeps only water 3, and calls it `WAT` where the
-  source has `HOH`, gets the source's first water, marked `order`. So does one that calls its oxygen
-  `O` and not `OW`, under `--omit-element H`.
 - **Is a number at the end of a residue's name part of the name?** Taken as yes. So if the source
   has `GLC1` and `GAL2`, and the target `GAL1` and `GLC2`, they're paired in order, not by sugar.
 - **Should a recording that's rewritten in place be refused, if its size and time are put back?**
@@ -45,7 +41,10 @@
   molecule's residue numbering, and then the first listed. The descriptions' coordinates aren't
   used.
 - Residue numbers pair up a kind's copies only if they do so for all the target's copies, each with
-  one source copy. Otherwise copies go in order, so a target with fewer keeps the first ones.
+  one source copy of the same names. Otherwise each takes the next copy of the same names.
+- The target's copies that are still unpaired go by number alone, if each one's number is that of
+  exactly one source copy that's left, and a different one for each. Otherwise they go in order, so
+  a target with fewer keeps the first ones. A molecule's number is that of its lowest residue.
 - An atom with no bonds is a molecule of its own, and its own name counts among its residue names.
 - The `--omit` options apply only to the source, and before matching. One that names no atom is
   harmless.

@@ -43,7 +43,12 @@ kind of molecule, and then says why they were paired:
 | `molecule_chosen_by` | `only_copy` | The source has one molecule of this kind |
 | | `residue_number` | It's the one with the same residue names and number |
 | | `name_and_order` | It's the next one with the same residue names |
+| | `number_only` | Of those that were left, it's the one with the same residue number |
 | | `order` | It's the next one that was left |
+
+Two programs' residue numbers can agree by chance. So a target that was renumbered, and has fewer
+copies of a molecule than the source, can get the wrong ones, marked `residue_number` or
+`number_only`.
 
 ## Speed
 These are for a membrane simulation with a 4.8 GB recording in the page cache, on four cores of an

@@ -14,6 +14,7 @@ pub type Reason =
   | only_copy       // The source has no other.
   | residue_number  // No other has the same names and residue number.
   | name_and_order  // It's the next one with the same names.
+  | number_only     // No other that was left has the same residue number.
   | order           // It's the next one that was left.
 
 pub fn count_copies(groups: [Group]) -> Size { groups.sum(group => Int(group.molecules.count)) }
@@ -31,7 +32,7 @@ pub fn pair_copies(targets: [Group], sources: [Group]) -> List<Choice> {
     })
   }
 
-  pair_by_number(targets, sources) else pair_in_order(targets, sources)
+  pair_by_number(targets, sources, :residue_number) else pair_by_name(targets, sources)
 }
 
 fn Group.residue_end(self) -> Int { Int(@first_residue) + @molecules.count }
@@ -47,7 +48,7 @@ fn Group.precedes(self, other: Group) -> Bool {
 
 // Numbers are used for all the copies or for none, because two programs' numbers may overlap by
 // chance. So every target needs a label of its own, which exactly one source has.
-fn pair_by_number(targets: [Group], sources: [Group]) -> List<Choice>? {
+fn pair_by_number(targets: [Group], sources: [Group], reason: Reason) -> List<Choice>? {
   sorted = targets.sorted_by(group => (group.names, group.first_residue))
   for n in 1..sorted.size {
     if not sorted[n - 1].precedes(sorted[n]) { return none }
@@ -64,7 +65,7 @@ fn pair_by_number(targets: [Group], sources: [Group]) -> List<Choice>? {
       choices.push(Choice {
         targets: Range { first: target.molecule_numbered(start), count: u32(count) },
         first_source: source.molecule_numbered(start),
-        reason: :residue_number,
+        reason,
       })
     }
   }
@@ -79,47 +80,63 @@ fn pair_by_number(targets: [Group], sources: [Group]) -> List<Choice>? {
   choices
 }
 
-fn pair_in_order(targets: [Group], sources: [Group]) -> List<Choice> {
-  var waiting = Map<u32, Deque<Range>>()
-  for group in sources {
-    waiting.get_or_insert(group.names, Deque()).push_back(group.molecules)
-  }
+// Every target takes its namesake before any takes what's left.
+fn pair_by_name(targets: [Group], sources: [Group]) -> List<Choice> {
+  var waiting = Map<u32, Deque<Group>>()
+  for group in sources { waiting.get_or_insert(group.names, Deque()).push_back(group) }
 
-  // Every target takes its namesake before any takes what's left.
-  var choices = List<Choice>(), unpaired = List<Range>()
+  var choices = List<Choice>(), unpaired = List<Group>()
   for group in targets {
     edit namesakes = waiting.get_or_insert(group.names, Deque())
-    rest = pair_with_next(group.molecules, edit namesakes, :name_and_order, edit choices)
-    if rest.count > 0 { unpaired.push(rest) }
+    rest = pair_with_next(group, edit namesakes, :name_and_order, edit choices) else continue
+    unpaired.push(rest.without_names())
   }
 
-  var unclaimed = List<Range>(), left = Deque<Range>()
+  if unpaired.is_empty() { return choices }
+  var left = List<Group>()
   for _, queue in waiting {
-    for range in queue { unclaimed.push(range) }
+    for group in queue { left.push(group.without_names()) }
   }
 
-  unclaimed.sort_by_int(range => range.first)
-  for range in unclaimed { left.push_back(range) }
-  for range in unpaired { _ = pair_with_next(range, edit left, :order, edit choices) }
+  left.sort_by_int(group => group.molecules.first)
+  choices.append(pair_by_number(unpaired, left, :number_only) else pair_in_order(unpaired, left))
+  choices
+}
+
+fn pair_in_order(targets: [Group], sources: [Group]) -> List<Choice> {
+  var choices = List<Choice>(), queue = Deque<Group>()
+  for group in sources { queue.push_back(group) }
+  for group in targets { _ = pair_with_next(group, edit queue, :order, edit choices) }
   choices
 }
 
 // Pairs the targets with the first sources in the queue. Returns those that there were none for.
 fn pair_with_next(
-  targets: Range,
-  edit queue: Deque<Range>,
+  targets: Group,
+  edit queue: Deque<Group>,
   reason: Reason,
   edit choices: List<Choice>,
-) -> Range {
+) -> Group? {
   var rest = targets
-  while rest.count > 0 and queue.pop_front() is some(sources) {
-    count = min(rest.count, sources.count)
-    choices.push(Choice { targets: Range { ..rest, count }, first_source: sources.first, reason })
-    rest = rest.after(count)
-    if count < sources.count { queue.push_front(sources.after(count)) }
+  while queue.pop_front() is some(sources) {
+    count = min(rest.molecules.count, sources.molecules.count)
+    first_source = sources.molecules.first
+    choices.push(Choice { targets: Range { ..rest.molecules, count }, first_source, reason })
+    if sources.after(count) is some(others) { queue.push_front(others) }
+    rest = try rest.after(count)
   }
 
   rest
 }
 
-fn Range.after(self, count: u32) -> Range { Range { first: @first + count, count: @count - count } }
+fn Group.without_names(self) -> Group { Group { ..self, names: 0 } }
+
+// All but its first molecules, or none if that leaves nothing.
+fn Group.after(self, count: u32) -> Group? {
+  if count == @molecules.count { return none }
+  Group {
+    ..self,
+    molecules: Range { first: @molecules.first + count, count: @molecules.count - count },
+    first_residue: i32(Int(@first_residue) + count),
+  }
+}
