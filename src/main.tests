@@ -4,7 +4,7 @@ import server/scenarios {
   CommandResult, main_host, power_loss, read_file, read_file_bytes, run_command, write_file,
 }
 import ./atoms { Atom }
-import ./helpers { Dcd, as_mol2, copies_of, joined, sketch }
+import ./helpers { Dcd, add_bond, as_mol2, copies_of, joined, sketch }
 
 const all_atoms: List<Size> = [0, 1, 2, 3, 4, 5, 6, 7, 8]
 const converting = "source target --table table --in in --out out"
@@ -133,6 +133,58 @@ test "copies that are called something else are paired by number, if all of them
     }
 
     expect saved_residues() == "WAT:3<HOH:1 order, WAT:9<HOH:2 order"
+  })
+}
+
+// Glucose or galactose, less its hydrogens and the oxygen on C1.
+fn sugar_ring() -> List<Atom> {
+  sketch("C1 C2 O2 C3 O3 C4 O4 C5 O5 C6 O6: C1-C2-C3-C4-C5-O5-C1 C2-O2 C3-O3 C4-O4 C5-C6-O6")
+}
+
+test "a sugar gets its namesake, though their names end in different numbers" with scenarios {
+  with_tool(() => {
+    var sugar = sugar_ring() + sketch("O1")
+    add_bond(edit sugar, 0, 11)
+    result = run_match(copies_of(sugar, "GAL1:1 GLC2:2"), copies_of(sugar, "GLC1:1 GAL2:2"))
+    expect result == CommandResult {
+      stdout: """
+        kind  molecule     copies  kept  omitted  interchangeable sets in each
+           1  GLC1 (C6O6)       2     2        0                             0
+        Kept 24 of 24 atoms.
+
+        """,
+    }
+
+    expect saved_residues() == "GAL1:1<GAL2:2 name_and_order, GLC2:2<GLC1:1 name_and_order"
+  })
+}
+
+test "a number stays part of a name only if every copy has a namesake with it" with scenarios {
+  with_tool(() => {
+    ligand = sketch("C1 O1: C1-O1")
+    expect run_match(copies_of(ligand, "LIG2:2 LIG3:3"), copies_of(ligand, "LIG1:1 LIG2:2"))
+      == CommandResult {
+        stdout: """
+          kind  molecule   copies  kept  omitted  interchangeable sets in each
+             1  LIG1 (CO)       2     2        0                             0
+          Kept 4 of 4 atoms.
+
+          """,
+      }
+
+    expect saved_residues() == "LIG2:2<LIG1:1 name_and_order, LIG3:3<LIG2:2 name_and_order"
+
+    expect run_match(copies_of(ligand, "LG2:1 LG1:2"), copies_of(ligand, "LG1:1 LG2:2"))
+      == CommandResult {
+        stdout: """
+          kind  molecule  copies  kept  omitted  interchangeable sets in each
+             1  LG1 (CO)       2     2        0                             0
+          Kept 4 of 4 atoms.
+
+          """,
+      }
+
+    expect saved_residues() == "LG2:1<LG2:2 name_and_order, LG1:2<LG1:1 name_and_order"
   })
 }
 
