@@ -146,6 +146,11 @@ pub fn disturbed(edit rng: random.Rng, system: [Atom]) -> List<Atom> {
   reordered(system, order)
 }
 
+// Ends each residue's name with its number, as many MOL2 writers do.
+pub fn numbered(system: [Atom]) -> List<Atom> {
+  system.map(atom => Atom { ..atom, residue_name: "{atom.residue_name}{atom.residue_number}" })
+}
+
 pub fn random_omissions(edit rng: random.Rng) -> Omissions {
   match rng.below(4) {
     0 => Omissions { elements: [element_of("N")] }

@@ -1,8 +1,8 @@
 import random
 import ./atoms { Atom }
 import ./helpers {
-  all_matches, element_of, joined, preserves_structure, random_atoms, random_omissions,
-  random_order, reordered, sketch, topology_of,
+  all_matches, copies_of, element_of, joined, numbered, preserves_structure, random_atoms,
+  random_omissions, random_order, reordered, sketch, topology_of,
 }
 import ./plain_molecules
 
@@ -132,4 +132,70 @@ test "copies that keep their numbers are found, whatever the target calls them" 
   }
 
   expect find_in(target, source, Omissions {}).origins_of_atoms() == kept
+}
+
+test "numbers on the ends of residue names don't change which copy is chosen" (seed: u64) {
+  var rng = random.new(seed)
+  var molecule = sketch(["C O: C-O", "Na"][rng.below(2)])
+  if molecule.size == 2 { molecule[1].residue_number = rng.below(2) }
+  var copies = List.filled_by(2 + rng.below(5), _ => {
+    molecule.map(atom => Atom { ..atom, residue_name: ["GLC", "GAL"][rng.below(2)] })
+  })
+
+  source = numbered_from(rng.below(14) - 4, copies)
+  rng.shuffle(edit copies)
+  target = numbered_from(rng.below(14) - 4, copies[rng.below(copies.size)..])
+  (written_target, written_source) = each(
+    (numbered(target), copy source),
+    (copy target, numbered(source)),
+    (numbered(target), numbered(source)),
+  )
+
+  origins = find_in(written_target, written_source, Omissions {}).origins_of_atoms()
+  names = written_target.map(atom => atom.residue_name)
+  namesakes = written_source.chunks(molecule.size).map(one => one.map(atom => atom.residue_name))
+  if names.chunks(molecule.size).all(one => namesakes.has(copy one)) {
+    expect origins.map(origin => written_source[origin].residue_name) == names
+  } else {
+    expect origins == find_in(target, source, Omissions {}).origins_of_atoms()
+  }
+}
+
+// Lists the molecules as a system, whose residue numbers count up.
+fn numbered_from(first: Int, parts: [List<Atom>]) -> List<Atom> {
+  var renumbered = List<List<Atom>>(), next = first
+  for part in parts {
+    renumbered.push(part.map(atom => Atom { ..atom, residue_number: next + atom.residue_number }))
+    next += 1 + part[part.size - 1].residue_number
+  }
+
+  joined(renumbered)
+}
+
+// The source copy of each target copy, and why.
+fn copies_chosen(target: Str, source: Str) -> Text {
+  ligand = sketch("C O: C-O")
+  found = find_in(copies_of(ligand, target), copies_of(ligand, source), Omissions {}) catch e {
+    return e.message()
+  }
+
+  List
+    .filled_by(found.target.molecule_count(), n => {
+      "{found.source_of[2 * n] / 2} {found.origin_of(n).reason.name}"
+    })
+    .join(", ")
+}
+
+test copies_chosen {
+  "B:2", "A1:1 B2:2"            => "1 residue_number"
+  "B-7:-7", "A1:1 B2:2"         => "1 name_and_order"
+  // Only the residue's own number comes off, and only once.
+  "B22:2", "B:1 B2:5"           => "1 name_and_order"
+  "B11:1 B11:11", "B:5 B1:6"    => "1 name_and_order, 0 name_and_order"
+  // One name without its number, or with nothing before it, leaves all the others as written.
+  "B:7", "A1:1 B2:2 C4:3"       => "0 order"
+  "B:7", "A1:1 B2:2 3:3"        => "0 order"
+  "B:7", "A1:1 A1:2 B3:3"       => "0 order"
+  // A namesake counts even if another copy takes it.
+  "B3:3 B3:3", "A1:1 B2:2 B3:3" => "2 name_and_order, 0 order"
 }

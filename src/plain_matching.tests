@@ -114,9 +114,6 @@ fn lookalike(wanted: Template, source: Inventory) -> Text? {
 }
 
 fn choose_origins(target: Inventory, source: Inventory, kinds: [Kind]) -> List<Choice> {
-  target_names = target.templates.map(template => label_names(template))
-  source_names = source.templates.map(template => label_names(template))
-
   var origins = List<Choice?>.filled(target.molecules.size, none)
   for kind in kinds {
     if kind.targets.is_empty() { continue }
@@ -125,6 +122,8 @@ fn choose_origins(target: Inventory, source: Inventory, kinds: [Kind]) -> List<C
       fail Mismatch.too_few_copies(title, kind.targets.size, kind.sources.size)
     }
 
+    (wanted, offered) = as_compared(target, source, kind)
+    (target_names, source_names) = (wanted.map(label_names), offered.map(label_names))
     choices = pairing.pair_copies(
       labels(target, target_names, kind.targets),
       labels(source, source_names, kind.sources),
@@ -145,10 +144,45 @@ fn label_names(template: Template) -> Text {
 }
 
 fn labels(inventory: Inventory, names: [Text], copies: [Size]) -> List<Label> {
-  copies.map(index => {
-    molecule = inventory.molecules[index]
-    Label { names: names[molecule.template], first_residue: molecule.first_residue }
+  List.filled_by(copies.size, n => Label {
+    names: names[n],
+    first_residue: inventory.molecules[copies[n]].first_residue,
   })
+}
+
+// A kind's target copies and its source copies, with the residue names that they're compared by.
+fn as_compared(
+  target: Inventory,
+  source: Inventory,
+  kind: Kind,
+) -> (List<Template>, List<Template>) {
+  wanted = kind.targets.map(index => target.templates[target.molecules[index].template])
+  offered = kind.sources.map(index => source.templates[source.molecules[index].template])
+  if wanted.all(one => offered.any(other => label_names(one) == label_names(other))) {
+    return (wanted, offered)
+  }
+
+  (
+    without_numbers(target, kind.targets) else wanted,
+    without_numbers(source, kind.sources) else offered,
+  )
+}
+
+fn without_numbers(inventory: Inventory, copies: [Size]) -> List<Template>? {
+  var shortened = List<Template>()
+  for index in copies {
+    molecule = inventory.molecules[index]
+    var template = inventory.templates[molecule.template]
+    for edit atom in template.atoms {
+      number = "{molecule.first_residue + atom.residue_number}"
+      if atom.residue_name == number or not atom.residue_name.ends_with(number) { return none }
+      atom.residue_name.truncate(atom.residue_name.size - number.size)
+    }
+
+    shortened.push(template)
+  }
+
+  shortened
 }
 
 // Each pair of templates is matched once, so copies that are written alike get the same choices.

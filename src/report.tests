@@ -1,7 +1,8 @@
 import random
 import ./atoms { Atom, Omissions }
 import ./helpers {
-  all_matches, disturbed, joined, random_omissions, random_system, reordered, sketch, topology_of,
+  all_matches, disturbed, joined, numbered, random_omissions, random_system, reordered, sketch,
+  topology_of,
 }
 import ./matching
 import ./plain_matching
@@ -63,7 +64,8 @@ fn plain_outcome(target: [Atom], source: [Atom], omissions: Omissions) -> Text {
 
 test "every choice and every refusal is the plain version's" (seed: u64) {
   var rng = random.new(seed)
-  (source, omissions) = (random_system(edit rng), random_omissions(edit rng))
+  var source = random_system(edit rng)
+  omissions = random_omissions(edit rng)
 
   var offered = plain_molecules.take_inventory(source, omissions).molecules
   if rng.below(2) == 0 { rng.shuffle(edit offered) }
@@ -73,6 +75,8 @@ test "every choice and every refusal is the plain version's" (seed: u64) {
   if rng.below(8) == 0 or parts.is_empty() { parts.push(random_system(edit rng)) }
 
   var target = disturbed(edit rng, joined(parts))
+  if rng.below(3) == 0 { source = numbered(source) }
+  if rng.below(3) == 0 { target = numbered(target) }
   for _ in 0..rng.below(3) {
     edit atom = target[rng.below(target.size)]
     if rng.below(2) == 0 { atom.name = "X" } else { atom.residue_number += 1 }
