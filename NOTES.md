@@ -1,6 +1,9 @@
 # Notes
 
 ## Open questions
+- **Does a copy have a namesake if another copy takes it?** Taken as yes. So a target with `GLC1`
+  twice, where the source has it once, keeps the numbers in its names, and its second `GLC1` gets
+  whichever copy is left.
 - **Which file formats?** SPEC.md names none. Descriptions are Tripos MOL2, which states elements
   and bonds outright, and recordings are DCD.
 - **Is a bond's order part of the bond?** Taken as no, since programs disagree about aromatic and
@@ -13,8 +16,6 @@
 - **May two runs write the same outputs at once?** Taken as no. Nothing stops them, and each file is
   then whole, but the table can be one run's and the recording the other's, and both exit with 0.
   The alternative is to lock the outputs' folder, which the limits would have to allow.
-- **Is a number at the end of a residue's name part of the name?** Taken as yes. So if the source
-  has `GLC1` and `GAL2`, and the target `GAL1` and `GLC2`, they're paired in order, not by sugar.
 - **Should a recording that's rewritten in place be refused, if its size and time are put back?**
   Taken as no, so the output can mix old and new frames. The file's status time would show it, but
   that also changes on a harmless `chmod` or rename.
@@ -40,6 +41,10 @@
 - Among interchangeable atoms, one of the same name is preferred, then one at the same place in the
   molecule's residue numbering, and then the first listed. The descriptions' coordinates aren't
   used.
+- If every target copy of a kind has a namesake in the source, its residue names are compared as
+  written. Otherwise they're compared without their numbers, in each description where all of that
+  kind's names end in their own residue number and have something before it. That's so even if it
+  parts two namesakes, as when only one description's names lose their numbers.
 - Residue numbers pair up a kind's copies only if they do so for all the target's copies, each with
   one source copy of the same names. Otherwise each takes the next copy of the same names.
 - The target's copies that are still unpaired go by number alone, if each one's number is that of

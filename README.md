@@ -46,6 +46,10 @@ kind of molecule, and then says why they were paired:
 | | `number_only` | Of those that were left, it's the one with the same residue number |
 | | `order` | It's the next one that was left |
 
+Many programs end a residue's name with its number, as in `GLC1`. Unless every target copy of a
+molecule has a namesake as written, such names are compared without the number. They're always shown
+as written.
+
 Two programs' residue numbers can agree by chance. So a target that was renumbered, and has fewer
 copies of a molecule than the source, can get the wrong ones, marked `residue_number` or
 `number_only`.

@@ -3,8 +3,9 @@ import parallel
 import ./atoms { Omissions }
 import ./faithful
 import ./isomorphism
+import ./labels
 import ./molecules { Inventory }
-import ./pairing { Choice, Group, Range }
+import ./pairing { Choice }
 import ./templates { Template }
 import ./topology { Topology }
 
@@ -175,46 +176,16 @@ fn choose_origins(target: Inventory, source: Inventory, kinds: Kinds) -> List<Ch
     fail Mismatch.too_few_copies(title, kind.target_copies, kind.source_copies)
   }
 
-  var names = Map<Text, u32>()
-  targets = group_by_kind(target, kinds.of_target_template, kinds.all.size, edit names)
-  sources = group_by_kind(source, kinds.of_source_template, kinds.all.size, edit names)
+  (targets, sources) = labels.compare(target, source, kinds)
   var origins = List<Choice>()
-  for kind, wanted in targets {
-    if not wanted.is_empty() { origins.append(pairing.pair_copies(wanted, sources[kind])) }
+  for kind, wanted in targets.groups {
+    if not wanted.is_empty() {
+      origins.append(pairing.pair_copies(wanted, sources.groups[kind]))
+    }
   }
 
   origins.sort_by_int(choice => choice.targets.first)
   origins
-}
-
-fn group_by_kind(
-  inventory: Inventory,
-  kind_of_template: [Size],
-  kind_count: Size,
-  edit names: Map<Text, u32>,
-) -> List<List<Group>> {
-  var names_of_template = List<u32>()
-  for text in parallel.map(inventory.templates, template => label_names(template)) {
-    names_of_template.push(names.get_or_insert(text, u32(names.size)))
-  }
-
-  var groups = List<List<Group>>.filled(kind_count, [])
-  for run in inventory.runs {
-    template = inventory.forms[run.form].template
-    groups[kind_of_template[template]].push(Group {
-      molecules: Range { first: run.first_molecule, count: run.copies },
-      names: names_of_template[template],
-      first_residue: run.first_residue,
-    })
-  }
-
-  groups
-}
-
-// A residue can have several sites with no bonds, such as lone pairs, and only their own names tell
-// them apart.
-fn label_names(template: Template) -> Text {
-  if template.atoms is [only] { "{only.residue_name} {only.name}" } else { template.sequence() }
 }
 
 fn assign_atoms(

@@ -13,6 +13,19 @@ pub fn Template.sequence(self) -> Text {
   residues.map(residue => residue.1).join("-")
 }
 
+// Takes each residue's number off the end of its name, for a copy whose lowest is `first_residue`.
+// Returns none unless every name ends in its number, and has something before it.
+pub fn Template.without_numbers(self, first_residue: Int) -> Template? {
+  var atoms = List<Atom>()
+  for atom in @atoms {
+    residue_name = try atom.residue_name.strip_suffix("{first_residue + atom.residue_number}")
+    if residue_name.is_empty() { return none }
+    atoms.push(Atom { ..atom, residue_name })
+  }
+
+  Template { atoms }
+}
+
 // Names a molecule for a reader, as in "HOH (H2O)". A polymer is named by its two ends.
 pub fn Template.title(self) -> Text {
   names = @sequence()
