@@ -188,6 +188,39 @@ test "a number stays part of a name only if every copy has a namesake with it" w
   })
 }
 
+// A glycerol with a sugar on O1, and another on O3.
+fn glycoside(glycerol: Str, sugars: Str) -> List<Atom> {
+  var made = joined([
+    copies_of(sketch("C1 O1 C2 O2 C3 O3: O1-C1-C2-C3-O3 C2-O2"), glycerol),
+    copies_of(sugar_ring(), sugars),
+  ])
+  add_bond(edit made, 1, 6)
+  add_bond(edit made, 5, 17)
+  made
+}
+
+test "two like branches of a molecule get their namesakes" with scenarios {
+  with_tool(() => {
+    result = run_match(glycoside("MGL:1", "GAL:2 GLC:3"), glycoside("GOL:1", "GLC:2 GAL:3"))
+    expect result == CommandResult {
+      stdout: """
+        kind  molecule              copies  kept  omitted  interchangeable sets in each
+           1  GOL-GLC-GAL (C15O13)       1     1        0                            13
+        Kept 28 of 28 atoms.
+
+        """,
+    }
+
+    expect saved_residues() == "MGL:1<GOL:1 only_copy, GAL:2<GAL:3 only_copy, GLC:3<GLC:2 only_copy"
+    expect saved_pairs(6) == ["1<5", "2<6", "3<3", "4<4", "5<1", "6<2"]
+
+    source = glycoside("GOL1:1", "GLC2:2 GAL3:3")
+    expect run_match(glycoside("MGL4:4", "GAL5:5 GLC6:6"), source).exit_code == 0
+    expect saved_residues()
+      == "MGL4:4<GOL1:1 only_copy, GAL5:5<GAL3:3 only_copy, GLC6:6<GLC2:2 only_copy"
+  })
+}
+
 test "a target that the source can't supply is refused" with scenarios {
   with_tool(() => {
     write_file("ion", as_mol2(sketch("K")))
