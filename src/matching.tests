@@ -1,9 +1,10 @@
 import random
 import ./atoms { Atom }
 import ./helpers {
-  all_matches, copies_of, element_of, joined, numbered, preserves_structure, random_atoms,
+  add_bond, all_matches, copies_of, element_of, joined, numbered, preserves_structure, random_atoms,
   random_omissions, random_order, reordered, sketch, topology_of,
 }
+import ./isomorphism
 import ./plain_molecules
 
 fn find_in(target: [Atom], source: [Atom], omissions: Omissions) -> Match {
@@ -198,4 +199,56 @@ test copies_chosen {
   "B:7", "A1:1 A1:2 B3:3"       => "0 order"
   // A namesake counts even if another copy takes it.
   "B3:3 B3:3", "A1:1 B2:2 B3:3" => "2 name_and_order, 0 order"
+}
+
+// Atoms around a hub, each in a residue of its own.
+fn random_branches(edit rng: random.Rng) -> List<Atom> {
+  var made = random_atoms(edit rng, 3 + rng.below(4), rng.below(4))
+  for atom in 1..made.size { add_bond(edit made, 0, atom) }
+  for number, edit atom in made {
+    (atom.residue_name, atom.residue_number) = (["A", "B", "C"][rng.below(3)], number)
+  }
+
+  made
+}
+
+test "atoms keep their residue names if any match lets them, by trying every one" (seed: u64) {
+  var rng = random.new(seed)
+  for _ in 0..10 {
+    source = random_branches(edit rng)
+    symmetries = all_matches(source, source)
+    turned = symmetries[rng.below(symmetries.size)]
+    renamed = ["", "A"][rng.below(2)]
+    var relabeled = copy source
+    for position, edit atom in relabeled {
+      name = source[turned[position]].residue_name
+      atom.residue_name = if name == renamed or rng.below(12) == 0 { "X" } else { name }
+    }
+
+    target = reordered(relabeled, random_order(edit rng, source.size))
+    shared_name = name_if_shared(_, target, source)
+    best = all_matches(target, source).filter(order => {
+      order.map(origin => shared_name(source[origin])) == target.map(atom => shared_name(atom))
+    })
+
+    written_target = if rng.below(2) == 0 { numbered(target) } else { copy target }
+    found = find_in(written_target, source, Omissions {}).origins_of_atoms()
+    usual = isomorphism.find(target, source) else panic("they match")
+    expect if best.is_empty() or best.has(usual) { found == usual } else { best.has(found) }
+  }
+}
+
+fn name_if_shared(atom: Atom, target: [Atom], source: [Atom]) -> Text? {
+  name = atom.residue_name
+  is_shared =
+    target.any(one => one.residue_name == name) and source.any(one => one.residue_name == name)
+  if is_shared { name } else { none }
+}
+
+test "atoms' own names choose among the matches that keep residue names" {
+  var source = sketch("O C1 H1 H2 C2 H3 H4: H1-C1-H2 H3-C2-H4 C1-O-C2", "A")
+  var target = sketch("O C1 H4 H3 C2 H8 H1: H4-C1-H3 H8-C2-H1 C1-O-C2", "A")
+  for edit atom in source[4..] { atom.residue_name = "B" }
+  for edit atom in target[1..4] { atom.residue_name = "B" }
+  expect find_in(target, source, Omissions {}).source_of == [0, 4, 6, 5, 1, 3, 2]
 }

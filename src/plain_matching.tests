@@ -1,10 +1,12 @@
 // The plain version of matching.stet, which works on lists of atoms.
-import ./atoms { Atom, Omissions }
+import ./atoms { Atom, Element, Omissions }
+import ./helpers { element_of, preserves_structure }
 import ./isomorphism
 import ./matching { Mismatch }
 import ./plain_molecules as molecules { Inventory }
 import ./plain_pairing as pairing { Choice, Label }
 import ./templates { Template }
+import ./topology { intern }
 
 pub data Match {
   source_of: List<Size>,  // The source atom of each target atom
@@ -41,7 +43,7 @@ pub fn find(target: [Atom], source: [Atom], omissions: Omissions) -> Match {
 
   found.kinds = sort_into_kinds(found.target, found.source)
   found.origins = choose_origins(found.target, found.source, found.kinds)
-  found.source_of = assign_atoms(found.target, found.source, found.origins)
+  found.source_of = assign_atoms(found.target, found.source, found.kinds, found.origins)
   if lost_atoms(source, found.source_of, omissions).min() is some(origin) {
     lost = source[origin]
     fail Mismatch.lost_piece(origin, "{lost.residue_name}:{lost.residue_number} {lost.name}")
@@ -185,21 +187,44 @@ fn without_numbers(inventory: Inventory, copies: [Size]) -> List<Template>? {
   shortened
 }
 
-// Each pair of templates is matched once, so copies that are written alike get the same choices.
-fn assign_atoms(target: Inventory, source: Inventory, origins: [Choice]) -> List<Size> {
+fn assign_atoms(
+  target: Inventory,
+  source: Inventory,
+  kinds: [Kind],
+  origins: [Choice],
+) -> List<Size> {
   var source_of = List<Size>.filled(target.molecules.sum(molecule => molecule.atoms.size), 0)
-  var known = Map<(Size, Size), List<Size>>()
-  for index, molecule in target.molecules {
-    origin = source.molecules[origins[index].source]
-    order = known.get_or_insert_by((molecule.template, origin.template), () => {
-      isomorphism.find(
-        target.templates[molecule.template].atoms,
-        source.templates[origin.template].atoms,
-      ) else panic("molecules of one kind match")
-    })
-
-    for position, atom in molecule.atoms { source_of[atom] = origin.atoms[order[position]] }
+  for kind in kinds {
+    (wanted, offered) = as_compared(target, source, kind)
+    for n, index in kind.targets {
+      origin = origins[index].source
+      chosen = kind.sources.find(origin) else panic("it's of this kind")
+      order = match_atoms(wanted[n].atoms, offered[chosen].atoms)
+      for position, atom in target.molecules[index].atoms {
+        source_of[atom] = source.molecules[origin].atoms[order[position]]
+      }
+    }
   }
 
   source_of
+}
+
+// To keep residue names, it pretends that atoms with different ones are of different elements.
+fn match_atoms(target: [Atom], source: [Atom]) -> List<Size> {
+  usual = isomorphism.find(target, source) else panic("molecules of one kind match")
+  in_both = Set.of(target.map(atom => atom.residue_name))
+    .intersection(Set.of(source.map(atom => atom.residue_name)))
+  var sorts = Set<(Element, Int?)>()
+  wanted = disguised(target, in_both, edit sorts)
+  offered = disguised(source, in_both, edit sorts)
+  if preserves_structure(wanted, offered, usual) { return usual }
+  isomorphism.find(wanted, offered) else usual
+}
+
+fn disguised(molecule: [Atom], in_both: Set<Text>, edit sorts: Set<(Element, Int?)>) -> List<Atom> {
+  symbols = "H He Li Be B C N O F Ne Na Mg Al Si P S Cl Ar K Ca".words().list()
+  molecule.map(atom => {
+    sort = intern(edit sorts, (atom.element, in_both.position(atom.residue_name)))
+    Atom { ..atom, element: element_of(symbols[sort]) }
+  })
 }

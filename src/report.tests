@@ -79,7 +79,11 @@ test "every choice and every refusal is the plain version's" (seed: u64) {
   if rng.below(3) == 0 { target = numbered(target) }
   for _ in 0..rng.below(3) {
     edit atom = target[rng.below(target.size)]
-    if rng.below(2) == 0 { atom.name = "X" } else { atom.residue_number += 1 }
+    match rng.below(3) {
+      0 => atom.name = "X"
+      1 => atom.residue_number += 1
+      else => atom.residue_name = ["A", "B", "X"][rng.below(3)]
+    }
   }
 
   expect outcome(target, source, omissions) == plain_outcome(target, source, omissions)
