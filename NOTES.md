@@ -19,10 +19,6 @@
 - **Should a recording that's rewritten in place be refused, if its size and time are put back?**
   Taken as no, so the output can mix old and new frames. The file's status time would show it, but
   that also changes on a harmless `chmod` or rename.
-- **Should more than an atom's own name choose among interchangeable atoms?** Taken as no, apart
-  from its place in the residue numbering. So two branches of a molecule can be exchanged although
-  their residue names or their other atoms' names tell them apart. And a prochiral pair follows its
-  names, which is the wrong hand if two programs use `HB2` for different hydrogens.
 
 ## Rules that must always hold
 1. Every retained atom has exactly its own coordinates, bit for bit, in every frame, as a plain
@@ -38,9 +34,13 @@
    a recording that it doesn't describe. My inputs are never overwritten.
 
 ## Other rules
-- Among interchangeable atoms, one of the same name is preferred, then one at the same place in the
-  molecule's residue numbering, and then the first listed. The descriptions' coordinates aren't
-  used.
+- If some match of two paired molecules gives every atom a source atom of the same residue name,
+  such a match is used. Names are read as for pairing copies, below, and all those that only one of
+  the two molecules has count as one name. If no match keeps them all, residue names play no part.
+- Among the interchangeable atoms that this leaves, one of the same name is preferred, then one at
+  the same place in the molecule's residue numbering, and then the first listed. Other atoms' names
+  and the descriptions' coordinates aren't used. So a prochiral pair follows its names, which is the
+  wrong hand if two programs use `HB2` for different hydrogens.
 - If every target copy of a kind has a namesake in the source, its residue names are compared as
   written. Otherwise they're compared without their numbers, in each description where all of that
   kind's names end in their own residue number and have something before it. That's so even if it

@@ -48,7 +48,8 @@ kind of molecule, and then says why they were paired:
 
 Many programs end a residue's name with its number, as in `GLC1`. Unless every target copy of a
 molecule has a namesake as written, such names are compared without the number. They're always shown
-as written.
+as written. Within a molecule, every atom keeps its residue name if some match allows that. Atoms
+that only residue names tell apart are still listed as interchangeable.
 
 Two programs' residue numbers can agree by chance. So a target that was renumbered, and has fewer
 copies of a molecule than the source, can get the wrong ones, marked `residue_number` or

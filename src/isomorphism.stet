@@ -7,8 +7,51 @@ import ./partition { Partition }
 // Returns the source atom for each target atom, or none if no match preserves elements and bonds.
 // Names never decide whether there's a match. They only choose among interchangeable atoms.
 pub fn find(target: [Atom], source: [Atom]) -> List<Size>? {
-  var cells = try Partition.of(target, source)
-  everything: List<Size> = List.filled_by(target.size, atom => atom)
+  complete(try Partition.of(target, source))
+}
+
+// Returns a match in which every atom keeps its residue name, if there is one. That's `usual`, the
+// one that `find` gave, if it does so or none does. Names that only one molecule has count as one.
+pub fn keep_residue_names(target: [Atom], source: [Atom], take usual: List<Size>) -> List<Size> {
+  if all_agree(target, source, usual, (one, other) => one.residue_name == other.residue_name) {
+    return usual
+  }
+
+  shared = residue_names(target).intersection(residue_names(source))
+  if all_agree(
+    target,
+    source,
+    usual,
+    (one, other) => name_key(one, shared) == name_key(other, shared),
+  ) {
+    return usual
+  }
+
+  var cells = Partition.of(target, source) else panic("`usual` is a match")
+  if not cells.separate(atom => name_key(atom, shared)) { return usual }
+  complete(cells) else usual
+}
+
+fn all_agree(target: [Atom], source: [Atom], order: [Size], agree: fn(Atom, Atom) -> Bool) -> Bool {
+  for atom, origin in order {
+    if not agree(target[atom], source[origin]) { return false }
+  }
+
+  true
+}
+
+fn residue_names(molecule: [Atom]) -> Set<Text> {
+  var names = Set<Text>()
+  for atom in molecule { names.add(atom.residue_name) }
+  names
+}
+
+fn name_key(atom: Atom, shared: Set<Text>) -> u32 {
+  u32(shared.position(atom.residue_name) else shared.size)
+}
+
+fn complete(take cells: Partition) -> List<Size>? {
+  everything: List<Size> = List.filled_by(cells.target.size, atom => atom)
   if not settle(edit cells, everything) { return none }
   everything.map(atom => cells.candidates(atom)[0])
 }

@@ -4,14 +4,27 @@
 // and LG2 may be real names, so the numbers come off only if a target copy has no namesake.
 import parallel
 import ./matching { Kinds }
-import ./molecules { Inventory }
+import ./molecules { Inventory, Run }
 import ./pairing { Group, Range }
 import ./templates { Template }
 import ./topology { intern }
 
 pub type Labels {
-  inventory: read Inventory,
+  pub readonly inventory: read Inventory,
   pub readonly groups: List<List<Group>>,  // By kind
+  shortened: Set<Template> = Set(),        // Templates whose names have lost their numbers
+  shortened_of: Map<u32, u32> = Map(),     // By a run's first molecule
+}
+
+// The template that a run is compared by. The shortened ones are numbered after the inventory's.
+pub fn Labels.template_of(self, run: Run) -> Size {
+  position = @shortened_of.get(run.first_molecule) else return @inventory.forms[run.form].template
+  @inventory.templates.size + position
+}
+
+pub fn Labels.template(self, number: Size) -> read Template {
+  written = @inventory.templates.size
+  if number < written { @inventory.templates[number] } else { @shortened.key_at(number - written) }
 }
 
 // Returns the target's labels and the source's.
@@ -66,15 +79,18 @@ fn have_namesakes(targets: [Group], sources: [Group]) -> Bool {
 
 // Takes the numbers off a kind's residue names, if all of them end in their own.
 fn Labels.drop_numbers(edit self, kind: Size, edit names: Set<Text>) {
-  var shortened = List<u32>()
+  var positions = List<u32>()
   for group in @groups[kind] {
     // A group's copies have the same names, which can't end in two numbers in a row.
     if group.molecules.count > 1 { return }
     run = @inventory.run_of(group.molecules.first)
     written = @inventory.templates[@inventory.forms[run.form].template]
     template = written.without_numbers(run.first_residue) else return
-    shortened.push(intern(edit names, label_names(template)))
+    positions.push(intern(edit @shortened, template))
   }
 
-  for n, edit group in @groups[kind] { group.names = shortened[n] }
+  for n, edit group in @groups[kind] {
+    @shortened_of[group.molecules.first] = positions[n]
+    group.names = intern(edit names, label_names(@shortened.key_at(positions[n])))
+  }
 }

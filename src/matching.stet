@@ -3,7 +3,7 @@ import parallel
 import ./atoms { Omissions }
 import ./faithful
 import ./isomorphism
-import ./labels
+import ./labels { Labels }
 import ./molecules { Inventory }
 import ./pairing { Choice }
 import ./templates { Template }
@@ -32,6 +32,12 @@ pub data Kinds {
   all: List<Kind>,  // In the order of their first copies in the source
   of_source_template: List<Size>,
   of_target_template: List<Size>,
+  orders: List<List<Size>>,  // Each target template's match with its kind's template
+}
+
+fn Kinds.known_order(self, target_template: Size, source_template: Size) -> List<Size>? {
+  if @all[@of_target_template[target_template]].template != source_template { return none }
+  @orders[target_template]
 }
 
 // The molecules of both systems that have the same elements and bonds.
@@ -93,16 +99,17 @@ fn search(target_atoms: Topology, source_atoms: Topology, omissions: Omissions) 
     () => molecules.take_inventory(target_atoms),
   )
 
-  var orders = Orders()
-  kinds = sort_into_kinds(target, source, edit orders)
-  origins = choose_origins(target, source, kinds)
-  source_of = assign_atoms(target, source, origins, edit orders)
+  kinds = sort_into_kinds(target, source)
+  if kinds.all.first_where(kind => kind.target_copies > kind.source_copies) is some(kind) {
+    title = source.templates[kind.template].title()
+    fail Mismatch.too_few_copies(title, kind.target_copies, kind.source_copies)
+  }
+
+  (targets, sources) = labels.compare(target, source, kinds)
+  origins = choose_origins(targets, sources)
+  source_of = assign_atoms(targets, sources, kinds, origins)
   Match { source_of, source, target, kinds, origins }
 }
-
-// For a target template and a source template, the source atom of each target atom. Each pair is
-// matched once, so copies that are written alike get the same choices.
-type Orders = Map<(Size, Size), List<Size>>
 
 // The kinds that have been seen so far, in the order of their first copies in the source.
 type Catalog {
@@ -129,7 +136,7 @@ fn Catalog.add(edit self, template: Size, fingerprint: u64) -> Size {
   @kinds.size - 1
 }
 
-fn sort_into_kinds(target: Inventory, source: Inventory, edit orders: Orders) -> Kinds {
+fn sort_into_kinds(target: Inventory, source: Inventory) -> Kinds {
   var catalog = Catalog { templates: source.templates }, of_source_template = List<Size>()
   for template, fingerprint in parallel.map(source.templates, template => template.fingerprint()) {
     of_source_template.push(catalog.add(template, fingerprint))
@@ -137,10 +144,10 @@ fn sort_into_kinds(target: Inventory, source: Inventory, edit orders: Orders) ->
 
   looked_up =
     parallel.map(target.templates, template => catalog.look_up(template, template.fingerprint()))
-  var all = take catalog.kinds, of_target_template = List<Size>()
+  var all = take catalog.kinds, of_target_template = List<Size>(), orders = List<List<Size>>()
   for template, found in take looked_up {
     (kind, order) = found else fail unknown_molecule(target, template, source)
-    orders[(template, all[kind].template)] = order
+    orders.push(order)
     of_target_template.push(kind)
   }
 
@@ -152,7 +159,7 @@ fn sort_into_kinds(target: Inventory, source: Inventory, edit orders: Orders) ->
     all[of_target_template[target.forms[run.form].template]].target_copies += run.copies
   }
 
-  Kinds { all, of_source_template, of_target_template }
+  Kinds { all, of_source_template, of_target_template, orders }
 }
 
 fn unknown_molecule(target: Inventory, template: Size, source: Inventory) -> Mismatch {
@@ -170,13 +177,7 @@ fn lookalike(wanted: Template, source: Inventory) -> Text? {
     ?.title()
 }
 
-fn choose_origins(target: Inventory, source: Inventory, kinds: Kinds) -> List<Choice> {
-  if kinds.all.first_where(kind => kind.target_copies > kind.source_copies) is some(kind) {
-    title = source.templates[kind.template].title()
-    fail Mismatch.too_few_copies(title, kind.target_copies, kind.source_copies)
-  }
-
-  (targets, sources) = labels.compare(target, source, kinds)
+fn choose_origins(targets: Labels, sources: Labels) -> List<Choice> {
   var origins = List<Choice>()
   for kind, wanted in targets.groups {
     if not wanted.is_empty() {
@@ -188,23 +189,25 @@ fn choose_origins(target: Inventory, source: Inventory, kinds: Kinds) -> List<Ch
   origins
 }
 
-fn assign_atoms(
-  target: Inventory,
-  source: Inventory,
-  origins: [Choice],
-  edit orders: Orders,
-) -> List<u32> {
+fn assign_atoms(targets: Labels, sources: Labels, kinds: Kinds, origins: [Choice]) -> List<u32> {
+  (target, source) = (targets.inventory, sources.inventory)
   atom_count = target.runs.sum(run => target.forms[run.form].offsets.size * run.copies)
   var source_of = List.filled(atom_count, u32(0))
+
+  // Each pair of templates is matched once, so copies that are written alike get the same choices.
+  var orders = Map<(Size, Size), List<Size>>()
   for choice in origins {
     (to, from) = (target.run_of(choice.targets.first), source.run_of(choice.first_source))
     wanted = target.forms[to.form]
     offered = source.forms[from.form]
-    order = orders.get_or_insert_by((wanted.template, offered.template), () => {
-      isomorphism.find(
-        target.templates[wanted.template].atoms,
-        source.templates[offered.template].atoms,
-      ) else panic("molecules of one kind match")
+    compared = (targets.template_of(to), sources.template_of(from))
+    order = orders.get_or_insert_by(compared, () => {
+      target_atoms = targets.template(compared.0).atoms[..]
+      source_atoms = sources.template(compared.1).atoms[..]
+      usual = kinds.known_order(wanted.template, offered.template)
+        else isomorphism.find(target_atoms, source_atoms)
+        else panic("molecules of one kind match")
+      isomorphism.keep_residue_names(target_atoms, source_atoms, usual)
     })
 
     for n in 0..choice.targets.count {

@@ -47,19 +47,11 @@ pub fn Partition.of(target: [Atom], source: [Atom]) -> Partition? {
     cells: [Cell { start: 0, end: target.size, parent: 0 }],
   }
 
-  var marks = List<Mark>()
-  for side in 0..2 {
-    for atom, listed in partition.molecule(side) {
-      marks.push(Mark {
-        cell: 0,
-        key: u32(listed.element.number),
-        side: u32(side),
-        atom: u32(atom),
-      })
-    }
+  if partition.split_by_key(atom => u32(atom.element.number)) and partition.refine(0) {
+    partition
+  } else {
+    none
   }
-
-  if partition.split_by(edit marks) and partition.refine(0) { partition } else { none }
 }
 
 fn Side.new(size: Size) -> Side {
@@ -93,6 +85,13 @@ pub fn Partition.pair(edit self, target_atom: Size, source_atom: Size) -> Bool {
     Mark { cell, key: 0, side: source_side, atom: u32(source_atom) },
   ])
   @refine(first_new)
+}
+
+// Assumes that atoms correspond only if they have the same key, and works out what follows. Returns
+// false on a contradiction, as `pair` does.
+pub fn Partition.separate(edit self, key_of: fn(Atom) -> u32) -> Bool {
+  first_new = @cells.size
+  @split_by_key(key_of) and @refine(first_new)
 }
 
 pub fn Partition.checkpoint(self) -> Size { @cells.size }
@@ -164,6 +163,18 @@ inline fn Side.count_bonds(edit self, molecule: [Atom], start: Size, end: Size) 
       @bonds_in[neighbor] += 1
     }
   }
+}
+
+inline fn Partition.split_by_key(edit self, key_of: fn(Atom) -> u32) -> Bool {
+  var marks = List<Mark>()
+  for side in 0..2 {
+    for atom, listed in @molecule(side) {
+      cell = u32(@sides[side].cell_of[atom])
+      marks.push(Mark { cell, key: key_of(listed), side: u32(side), atom: u32(atom) })
+    }
+  }
+
+  @split_by(edit marks)
 }
 
 fn Partition.split_by(edit self, edit marks: [Mark]) -> Bool {
