@@ -221,6 +221,38 @@ test "two like branches of a molecule get their namesakes" with scenarios {
   })
 }
 
+test "a free water is kept in place of one that would lose its chloride" with scenarios {
+  with_tool(() => {
+    var source = joined([
+      copies_of(sketch("Zn"), "ZN:1"),
+      waters("HOH:2"),
+      copies_of(sketch("Cl"), "CL:3"),
+      waters("HOH:4"),
+    ])
+    (source[0].name, source[4].name) = ("ZN", "CL")
+    add_bond(edit source, 0, 1)
+    add_bond(edit source, 0, 4)
+
+    expect run_match(waters("WAT:1", "O H1 H2"), source, "--omit-element Zn") == CommandResult {
+      stdout: """
+        kind  molecule   copies  kept  omitted  interchangeable sets in each
+           1  HOH (H2O)       2     1        1                             1
+           2  CL (Cl)         1     0        1                             -
+        Kept 3 of 8 atoms.
+
+        """,
+    }
+
+    expect saved_residues() == "WAT:1<HOH:4 order"
+
+    expect run_match(waters("WAT:1 WAT:2", "O H1 H2"), source, "--omit-element Zn") == refused(
+      1,
+      "the --omit options cut a molecule into pieces, and the match would keep one but lose "
+        + "source atom 5 (CL:3 CL), which they don't name",
+    )
+  })
+}
+
 test "a target that the source can't supply is refused" with scenarios {
   with_tool(() => {
     write_file("ion", as_mol2(sketch("K")))
