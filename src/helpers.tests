@@ -136,6 +136,41 @@ pub fn random_system(edit rng: random.Rng) -> List<Atom> {
   disturbed(edit rng, joined(parts))
 }
 
+// A zinc that's bonded to the first atom of each ligand. Omitting it cuts them apart.
+pub fn around_zinc(ligands: [List<Atom>]) -> List<Atom> {
+  var made = joined([sketch("Zn")] + ligands), first = 1
+  for ligand in ligands {
+    add_bond(edit made, 0, first)
+    first += ligand.size
+  }
+
+  made
+}
+
+pub fn without_zinc() -> Omissions { Omissions { elements: [element_of("Zn")] } }
+
+// A few sorts of ligand, under few names and numbers.
+pub fn random_ligands(edit rng: random.Rng, count: Size) -> List<List<Atom>> {
+  List.filled_by(count, _ => {
+    ligand = sketch(["O H: O-H", "O H: O-H", "Cl", "Cl", "N"][rng.below(5)])
+    copies_of(ligand, "{["A", "A", "B"][rng.below(3)]}:{rng.below(8)}")
+  })
+}
+
+// Copies of a few complexes, among free ligands.
+pub fn random_complexes(edit rng: random.Rng) -> List<Atom> {
+  var parts = random_ligands(edit rng, rng.below(4))
+  for _ in 0..1 + rng.below(3) {
+    complex = around_zinc(random_ligands(edit rng, 1 + rng.below(3)))
+    for n in 0..1 + rng.below(2) {
+      parts.push(complex.map(atom => Atom { ..atom, residue_number: atom.residue_number + n }))
+    }
+  }
+
+  rng.shuffle(edit parts)
+  disturbed(edit rng, joined(parts))
+}
+
 // Exchanges a few atoms, or none.
 pub fn disturbed(edit rng: random.Rng, system: [Atom]) -> List<Atom> {
   var order: List<Size> = List.filled_by(system.size, atom => atom)

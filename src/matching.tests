@@ -2,7 +2,8 @@ import random
 import ./atoms { Atom }
 import ./helpers {
   add_bond, all_matches, copies_of, element_of, joined, numbered, preserves_structure, random_atoms,
-  random_omissions, random_order, reordered, sketch, topology_of,
+  random_complexes, random_ligands, random_omissions, without_zinc, random_order, reordered, sketch,
+  topology_of,
 }
 import ./isomorphism
 import ./plain_molecules
@@ -94,6 +95,41 @@ test "whatever is omitted, a molecule that's kept loses nothing else" (seed: u64
         molecule.atoms.filter(atom => not omissions.cover(source[atom].element, source[atom].name))
       expect needed.count(atom => retained.has(atom)) is 0 or needed.all(atom => retained.has(atom))
     }
+  }
+}
+
+// What the atoms are, for ligands that their elements tell apart.
+fn elements_of(system: [Atom]) -> List<Int> { system.map(atom => atom.element.number).sorted() }
+
+test "a match is found exactly when some choice of whole molecules gives the target" (seed: u64) {
+  var rng = random.new(seed)
+  source = random_complexes(edit rng)
+  var possible = Set<List<Int>>.of([[]])
+  for molecule in plain_molecules.take_inventory(source).molecules {
+    pieces = reordered(source, molecule.atoms.filter(atom => source[atom].name != "Zn"))
+    possible.extend(possible.map(others => (others + elements_of(pieces)).sorted()))
+  }
+
+  for _ in 0..10 {
+    target = joined(random_ligands(edit rng, 1 + rng.below(5)))
+    if possible.has(elements_of(target)) {
+      expect find_in(target, source, without_zinc()) succeeds
+    } else {
+      expect find_in(target, source, without_zinc()) fails _
+    }
+  }
+}
+
+test "a system matches any of its own whole molecules, however they're cut" (seed: u64) {
+  var rng = random.new(seed)
+  for _ in 0..10 {
+    (source, omissions) = (random_atoms(edit rng, 16, rng.below(14)), random_omissions(edit rng))
+    var kept = plain_molecules.take_inventory(source).molecules
+      .filter(_ => rng.below(2) == 0)
+      .flat_map(molecule => molecule.atoms)
+      .filter(atom => not omissions.cover(source[atom].element, source[atom].name))
+    rng.shuffle(edit kept)
+    expect find_in(reordered(source, kept), source, omissions) succeeds
   }
 }
 

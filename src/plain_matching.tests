@@ -32,7 +32,10 @@ pub data Kind {
   targets: List<Size> = [],
 }
 
-pub fn find(target: [Atom], source: [Atom], omissions: Omissions) -> Match {
+// If the usual pairing loses an atom, any choice of molecules that loses none will do. So this is
+// told which source atoms the program kept, and only works out whether it had to find such a
+// choice, and how those molecules are paired.
+pub fn find(target: [Atom], source: [Atom], omissions: Omissions, kept: [u32]) -> Match {
   var found = Match {
     source_of: [],
     source: molecules.take_inventory(source, omissions),
@@ -42,14 +45,48 @@ pub fn find(target: [Atom], source: [Atom], omissions: Omissions) -> Match {
   }
 
   found.kinds = sort_into_kinds(found.target, found.source)
-  found.origins = choose_origins(found.target, found.source, found.kinds)
-  found.source_of = assign_atoms(found.target, found.source, found.kinds, found.origins)
-  if lost_atoms(source, found.source_of, omissions).min() is some(origin) {
+  found.pair_up([])
+  origin = lost_atoms(source, found.source_of, omissions).min() else return found
+  if not has_whole_choice(source, found) {
     lost = source[origin]
     fail Mismatch.lost_piece(origin, "{lost.residue_name}:{lost.residue_number} {lost.name}")
   }
 
+  expect kept.size == target.size
+  found.pair_up(
+    found.source.molecules.map(piece => piece.atoms[0]).filter(atom => not kept.has(u32(atom)))
+  )
+  expect lost_atoms(source, found.source_of, omissions).is_empty()
   found
+}
+
+// `passed_over` has the first atoms of the source molecules that mayn't be chosen.
+fn Match.pair_up(edit self, passed_over: [Size]) {
+  @origins = choose_origins(@target, @source, @kinds, passed_over)
+  @source_of = assign_atoms(@target, @source, @kinds, @origins)
+}
+
+// Whether some whole source molecules have just the pieces that the target wants. It tries every
+// choice of those that are cut, and sees if the others can make up the rest.
+fn has_whole_choice(source: [Atom], found: Match) -> Bool {
+  var still_wanted = Set.of([found.kinds.map(kind => Int(kind.targets.size))])
+  var uncut = List.filled(found.kinds.size, 0)
+  for whole in molecules.take_inventory(source).molecules {
+    counts = found.kinds.map(kind => {
+      kind.sources.count(piece => whole.atoms.has(found.source.molecules[piece].atoms[0]))
+    })
+
+    if counts.sum() == 1 {
+      for kind, count in counts { uncut[kind] += count }
+    } else {
+      less = still_wanted.map(wanted => List.filled_by(counts.size, n => wanted[n] - counts[n]))
+      still_wanted.extend(less.filter(wanted => wanted.all(count => count >= 0)))
+    }
+  }
+
+  still_wanted.any(
+    wanted => List.filled_by(uncut.size, n => wanted[n] <= uncut[n]).all(is_met => is_met)
+  )
 }
 
 // The atoms that kept molecules lose, though they weren't to be omitted.
@@ -115,7 +152,12 @@ fn lookalike(wanted: Template, source: Inventory) -> Text? {
     ?.title()
 }
 
-fn choose_origins(target: Inventory, source: Inventory, kinds: [Kind]) -> List<Choice> {
+fn choose_origins(
+  target: Inventory,
+  source: Inventory,
+  kinds: [Kind],
+  passed_over: [Size],
+) -> List<Choice> {
   var origins = List<Choice?>.filled(target.molecules.size, none)
   for kind in kinds {
     if kind.targets.is_empty() { continue }
@@ -127,8 +169,8 @@ fn choose_origins(target: Inventory, source: Inventory, kinds: [Kind]) -> List<C
     (wanted, offered) = as_compared(target, source, kind)
     (target_names, source_names) = (wanted.map(label_names), offered.map(label_names))
     choices = pairing.pair_copies(
-      labels(target, target_names, kind.targets),
-      labels(source, source_names, kind.sources),
+      labels(target, target_names, kind.targets, []),
+      labels(source, source_names, kind.sources, passed_over),
     )
 
     for position, choice in choices {
@@ -145,10 +187,11 @@ fn label_names(template: Template) -> Text {
   if template.atoms is [only] { "{only.residue_name} {only.name}" } else { template.sequence() }
 }
 
-fn labels(inventory: Inventory, names: [Text], copies: [Size]) -> List<Label> {
+fn labels(inventory: Inventory, names: [Text], copies: [Size], passed_over: [Size]) -> List<Label> {
   List.filled_by(copies.size, n => Label {
     names: names[n],
     first_residue: inventory.molecules[copies[n]].first_residue,
+    is_passed_over: passed_over.has(inventory.molecules[copies[n]].atoms[0]),
   })
 }
 

@@ -1,7 +1,8 @@
 // The plain version of pairing.stet, which looks labels up in maps.
 
-// `names` is what a molecule is called, such as its residues' names.
-pub data Label { names: Str, first_residue: Int }
+// `names` is what a molecule is called, such as its residues' names. A source that's passed over is
+// never chosen, but it still counts wherever a reason says that there's no other.
+pub data Label { names: Str, first_residue: Int, is_passed_over: Bool = false }
 
 pub data Choice { source: Size, reason: Reason }
 
@@ -14,7 +15,7 @@ pub type Reason =
 
 // Returns a choice for each target, and never the same source twice.
 pub fn pair_copies(targets: [Label], sources: [Label]) -> List<Choice> {
-  require targets.size <= sources.size
+  require targets.size <= sources.count(label => not label.is_passed_over)
 
   if sources.size == 1 {
     return targets.map(_ => Choice { source: 0, reason: :only_copy })
@@ -27,14 +28,17 @@ pub fn pair_copies(targets: [Label], sources: [Label]) -> List<Choice> {
 // chance.
 fn pair_by_number(targets: [Label], sources: [Label]) -> List<Choice>? {
   var unclaimed = Map<Label, Size>(), repeated = Set<Label>()
-  for source, label in sources {
+  for source, listed in sources {
+    label = Label { ..listed, is_passed_over: false }
     if unclaimed.has(label) { repeated.add(label) } else { unclaimed[label] = source }
   }
 
   var choices = List<Choice>()
   for label in targets {
     if repeated.has(label) { return none }
-    choices.push(Choice { source: try unclaimed.swap_remove(label), reason: :residue_number })
+    source = try unclaimed.swap_remove(label)
+    if sources[source].is_passed_over { return none }
+    choices.push(Choice { source, reason: :residue_number })
   }
 
   choices
@@ -43,6 +47,7 @@ fn pair_by_number(targets: [Label], sources: [Label]) -> List<Choice>? {
 fn pair_in_order(targets: [Label], sources: [Label]) -> List<Choice> {
   var waiting = Map<Text, Deque<Size>>()
   for source, label in sources {
+    if label.is_passed_over { continue }
     waiting.get_or_insert(label.names, Deque()).push_back(source)
   }
 
@@ -64,6 +69,7 @@ fn pair_in_order(targets: [Label], sources: [Label]) -> List<Choice> {
     .map(target => targets[target].first_residue)
   is_by_number = Set.of(numbers).size == numbers.size
     and numbers.all(number => left.count(source => sources[source].first_residue == number) == 1)
+    and not sources.any(label => label.is_passed_over and numbers.has(label.first_residue))
 
   var choices = List<Choice>(), next = 0
   for target, namesake in namesakes {

@@ -1,8 +1,8 @@
 import random
 import ./atoms { Atom, Omissions }
 import ./helpers {
-  all_matches, disturbed, joined, numbered, random_omissions, random_system, reordered, sketch,
-  topology_of,
+  all_matches, disturbed, joined, numbered, random_complexes, random_ligands, random_omissions,
+  without_zinc, random_system, reordered, sketch, topology_of,
 }
 import ./matching
 import ./plain_matching
@@ -54,8 +54,13 @@ fn outcome(target_atoms: [Atom], source_atoms: [Atom], omissions: Omissions) -> 
   written.utf8_lossy() + report.summary()
 }
 
+fn plain_match(target: [Atom], source: [Atom], omissions: Omissions) -> plain_matching.Match {
+  kept = matching.find(topology_of(target), topology_of(source), omissions).source_of catch _ { [] }
+  plain_matching.find(target, source, omissions, kept)
+}
+
 fn plain_outcome(target: [Atom], source: [Atom], omissions: Omissions) -> Text {
-  found = plain_matching.find(target, source, omissions) catch e { return e.message() }
+  found = plain_match(target, source, omissions) catch e { return e.message() }
   report = plain_report.Report(target, source, found)
   var written = List<u8>()
   report.write_table(piece => written.extend(piece))
@@ -89,6 +94,15 @@ test "every choice and every refusal is the plain version's" (seed: u64) {
   expect outcome(target, source, omissions) == plain_outcome(target, source, omissions)
 }
 
+test "choices among the pieces of cut molecules have the plain version's reasons" (seed: u64) {
+  var rng = random.new(seed)
+  source = random_complexes(edit rng)
+  for _ in 0..5 {
+    target = joined(random_ligands(edit rng, 1 + rng.below(4)))
+    expect outcome(target, source, without_zinc()) == plain_outcome(target, source, without_zinc())
+  }
+}
+
 test "a table of several pieces is the plain version's" {
   var ions = sketch("Na Na Na Na")
   for edit ion in ions { ion.name = "N".repeat(piece_bytes / 3) }
@@ -106,7 +120,7 @@ test "the table's reasons are true, by trying every assignment" (seed: u64) {
   var target = disturbed(edit rng, joined(offered[rng.below(offered.size)..]))
 
   // A target that would lose a piece of a molecule gets no table, so that one is given every piece.
-  _ = plain_matching.find(target, source, omissions) catch :lost_piece(_, _) {
+  _ = plain_match(target, source, omissions) catch :lost_piece(_, _) {
     expect outcome(target, source, omissions) == plain_outcome(target, source, omissions)
     target = disturbed(edit rng, joined(offered))
   }
