@@ -1,0 +1,98 @@
+// Finds how many copies to take of each sort of molecule, so that their pieces are exactly those
+// that are wanted. That's hard in general, but here the number of copies hardly matters.
+//
+// A sort's copies are tied in bundles of 1, 2, 4 and so on, and each bundle is taken or left, the
+// smallest first. Once those below some size are decided, what's still wanted has to be a multiple
+// of that size. That leaves few possibilities for each size, and none of them is tried twice.
+
+// Copies of a molecule. Each has the same pieces, which `pieces` counts by their kinds.
+pub data Stock { pieces: Map<Size, Int>, copies: Int }
+
+// How many of the copies there's room for. `wanted` has an entry for each of their kinds.
+pub fn Stock.usable_copies(self, wanted: Map<Size, Int>) -> Int {
+  var most = @copies
+  for kind, count in @pieces { most = min(most, wanted[kind] / count) }
+  most
+}
+
+// Returns how many to take from each stock, or none if no numbers give the pieces that are wanted.
+// `wanted` has an entry for each kind of piece that a stock has.
+pub fn solve(stocks: [Stock], wanted: Map<Size, Int>) -> List<Int>? {
+  var bundles = tie_bundles(stocks, wanted), supply = List.filled(wanted.size, Supply {})
+  for edit bundle in reverse bundles {
+    for kind, each_has in stocks[bundle.stock].pieces {
+      slot = wanted.position(kind) else panic("every kind has an entry")
+      count = each_has * bundle.copies
+      bundle.shares.push(Share { slot, count, later: supply[slot] })
+      supply[slot] = Supply {
+        total: supply[slot].total + count,
+        step: supply[slot].step.gcd(count),
+      }
+    }
+  }
+
+  counts = wanted.values()
+  for slot, count in counts {
+    if not supply[slot].may_give(count) { return none }
+  }
+
+  var taken = List<Int>.filled(stocks.size, 0)
+  for n, is_taken in try decide(bundles, counts) {
+    if is_taken { taken[bundles[n].stock] += bundles[n].copies }
+  }
+
+  taken
+}
+
+type Bundle { stock: Size, copies: Int, shares: List<Share> = [] }
+
+// A bundle's pieces of one kind, and those of all the bundles after it. `slot` is the kind's place
+// among those that are wanted.
+type Share { slot: Size, count: Int, later: Supply }
+
+// The pieces of one kind in some bundles, each of which has a multiple of `step`.
+type Supply { total: Int = 0, step: Int = 0 }
+
+fn Supply.may_give(self, count: Int) -> Bool {
+  count == 0 or (0 < count <= @total and count % @step == 0)
+}
+
+// Each stock gets one or two bundles of each size, so that any number of its copies can be taken.
+fn tie_bundles(stocks: [Stock], wanted: Map<Size, Int>) -> List<Bundle> {
+  var bundles = List<Bundle>()
+  for index, stock in stocks {
+    var untied = stock.usable_copies(wanted), size = 1
+    while untied > 0 {
+      bundles.push(Bundle { stock: index, copies: size })
+      untied -= size
+      if untied % (2 * size) == 0 { size *= 2 }
+    }
+  }
+
+  bundles.sort_by_int(bundle => bundle.copies)
+  bundles
+}
+
+// Returns whether each bundle is taken. It takes each if it can, and goes back when that leads
+// nowhere. That's a loop, since there may be more bundles than a stack has room for.
+fn decide(bundles: [Bundle], take wanted: List<Int>) -> List<Bool>? {
+  var decided = List<Bool>()
+  var dead_ends = List.filled(bundles.size + 1, Set<List<Int>>())  // By the number decided
+  while decided.size < bundles.size {
+    for share in bundles[decided.size].shares { wanted[share.slot] -= share.count }
+    decided.push(true)
+    while not bundles[decided.size - 1].may_leave(wanted) or dead_ends[decided.size].has(wanted) {
+      // Leave the last one that was taken. Those after it have been tried both ways.
+      while not (try decided.pop()) { dead_ends[decided.size].add(wanted) }
+      for share in bundles[decided.size].shares { wanted[share.slot] += share.count }
+      decided.push(false)
+    }
+  }
+
+  decided
+}
+
+// Whether the later bundles might give what's still wanted of this one's kinds.
+fn Bundle.may_leave(self, wanted: [Int]) -> Bool {
+  @shares.all(share => share.later.may_give(wanted[share.slot]))
+}

@@ -1,0 +1,69 @@
+import random
+
+fn by_kind(counts: [Int]) -> Map<Size, Int> {
+  var made = Map<Size, Int>()
+  for kind, count in counts { made[kind] = count }
+  made
+}
+
+fn stock_of(counts: [Int], copies: Int) -> Stock {
+  Stock { pieces: by_kind(counts).filter((_, count) => count > 0), copies }
+}
+
+fn random_stocks(edit rng: random.Rng, most_copies: Int) -> List<Stock> {
+  List.filled_by(rng.below(5), _ => {
+    stock_of(List.filled_by(3, _ => rng.below(4)), rng.below(most_copies + 1))
+  })
+}
+
+// The pieces of each of three kinds in these numbers of copies.
+fn pieces_in(stocks: [Stock], taken: [Int]) -> List<Int> {
+  var counts = List<Int>.filled(3, 0)
+  for n, stock in stocks {
+    expect 0 <= taken[n] <= stock.copies
+    for kind, count in stock.pieces { counts[kind] += taken[n] * count }
+  }
+
+  counts
+}
+
+test "numbers are found exactly when trying them all finds some" (seed: u64) {
+  var rng = random.new(seed)
+  stocks = random_stocks(edit rng, 5)
+  var ways: List<List<Int>> = [[]]
+  for stock in stocks {
+    ways = ways.flat_map(way => List.filled_by(stock.copies + 1, count => way + [count]))
+  }
+
+  possible = Set.of(ways.map(way => pieces_in(stocks, way)))
+  for _ in 0..20 {
+    var wanted = copy possible.key_at(rng.below(possible.size))
+    wanted[rng.below(3)] += rng.below(3)
+    expect if solve(stocks, by_kind(wanted)) is some(taken) {
+      pieces_in(stocks, taken) == wanted
+    } else {
+      not possible.has(wanted)
+    }
+  }
+}
+
+test "the pieces of any numbers of a million copies are found" (seed: u64) {
+  var rng = random.new(seed)
+  stocks = random_stocks(edit rng, 1_000_000)
+  wanted = pieces_in(stocks, stocks.map(stock => rng.below(stock.copies + 1)))
+  expect solve(stocks, by_kind(wanted)) is some(taken) and pieces_in(stocks, taken) == wanted
+}
+
+test "a million copies aren't tried one by one, even if no numbers will do" {
+  // Every molecule has three pieces, so they can't make up 3,000,001.
+  molecules: List<List<Int>> = [[2, 1, 0], [0, 2, 1], [1, 0, 2], [1, 1, 1], [1, 2, 0]]
+  stocks = molecules.map(counts => stock_of(counts, 1_000_000))
+  expect solve(stocks, by_kind([1_000_000, 1_000_000, 1_000_001])) is none
+}
+
+test "a molecule with a kind of piece to itself leaves nothing to try" {
+  stocks =
+    List.filled_by(200, n => Stock { pieces: Map.of_pairs([(Size(0), 1), (n + 1, 1)]), copies: 4 })
+  expect solve(stocks, by_kind([400] + List.filled(200, 2))) == List.filled(200, 2)
+  expect solve(stocks, by_kind([399] + List.filled(200, 2))) is none
+}
