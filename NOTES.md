@@ -26,12 +26,14 @@
 2. Each target atom gets one source atom of the same element, and no source atom is used twice.
 3. Two target atoms are bonded exactly when their source atoms are. No molecule loses an atom that
    I didn't ask to omit.
-4. If the descriptions can be matched, they are, whatever their atoms' names and order. The one
-   exception is for molecules that an `--omit` option cuts into pieces, below.
+4. If the descriptions can be matched, they are, whatever their atoms' names and order. That's so
+   whenever some whole source molecules, less the atoms that I named, give just the target's.
 5. Interchangeable atoms and molecules are assigned once for the whole recording, and the table
    tells me about every such choice and every omitted atom.
 6. A damaged input or a failed run never leaves a recording that looks complete, or a table beside
    a recording that it doesn't describe. My inputs are never overwritten.
+7. Names and numbers only choose among matches that preserve elements and bonds, and the table
+   truthfully says how each copy was chosen.
 
 ## Other rules
 - If some match of two paired molecules gives every atom a source atom of the same residue name,
@@ -54,7 +56,14 @@
 - The `--omit` options apply only to the source, and before matching. One that names no atom is
   harmless.
 - The pieces that the `--omit` options cut a molecule into are matched, and listed, as molecules. If
-  that keeps only some of a molecule's pieces, the run is refused, and no other copies are tried.
+  the usual pairing loses no atom, it stands. Otherwise whole molecules are chosen, the same on every
+  run, and the target's are paired with their pieces by the usual rules. Those that the usual pairing
+  kept whole stay, if others can make up the rest. If no choice will do, the refusal names the first
+  atom that the usual pairing would lose.
+- A copy that's passed over for that reason still counts against `only_copy`, `residue_number` and
+  `number_only`, which each say that there's no other.
+- A molecule is omitted unasked only if it's omitted whole, so a bonded zinc's ligands are all kept
+  or all omitted.
 - An element's case matters, so a force field's type such as `ca` or `CA` is refused, and never read
   as calcium. A bond that's listed twice counts once, and one of type `nc` doesn't count.
 - A description that lists other numbers of atoms or bonds than it declares is refused. One that

@@ -21,6 +21,9 @@ That prints:
 - Molecules that the target lacks, such as water, are omitted. To omit atoms from molecules that are
   kept, name them: `--omit-element H`, or `--omit-atom MW`. Both can be repeated. Name every atom
   that's to go, since omitting one doesn't omit those that hang from it.
+- If that cuts a molecule into pieces, as omitting a bonded zinc can, they're all kept or all
+  omitted. Where the usual pairing would keep only some, other whole molecules are chosen if any
+  will do. Those needn't be the ones that the target names, and the table says how each was paired.
 - A description has the whole system in one MOLECULE record, with atom types that begin with an
   element (`C.3`, `Cl`, or `LP` and `Du` for massless sites).
 - A recording is a file, not a pipe, in either byte order, with or without a unit cell. One with
@@ -45,6 +48,8 @@ kind of molecule, and then says why they were paired:
 | | `name_and_order` | It's the next one with the same residue names |
 | | `number_only` | Of those that were left, it's the one with the same residue number |
 | | `order` | It's the next one that was left |
+
+If copies are passed over to keep cut molecules whole, "next" counts only those that are kept.
 
 Many programs end a residue's name with its number, as in `GLC1`. Unless every target copy of a
 molecule has a namesake as written, such names are compared without the number. They're always shown
@@ -111,11 +116,14 @@ aren't proved. If either broke one of these rules, the run would stop before it 
 - No file is changed until the check against overwriting has passed. That check is only tested.
 
 **Only tested:**
-- A match is found whenever there is one, unless an `--omit` option cuts a molecule into pieces and
-  the target has only some of them. The table's interchangeable sets and statuses are exact. These
-  are compared with trying every assignment on small random molecules.
+- A match is found whenever there is one, even if an `--omit` option cuts molecules into pieces. Atoms
+  keep their residue names if a match allows it. The table's interchangeable sets and statuses are
+  exact. These are compared with trying every assignment, or every choice of whole molecules, on
+  small random systems.
 - Descriptions are read, and tables, summaries and refusals come out, exactly as from the plain
-  versions in src/plain_*.tests, on generated and damaged inputs.
+  versions in src/plain_*.tests, on generated and damaged inputs. That covers which copy is chosen,
+  and the reason that's given. Where any whole molecules will do, the plain version is told which
+  were kept.
 - A recording's header is read or refused, and a recording whose size or modification time changes
   while it's read is refused.
 - Every part is written to its place in the file. However the cores take turns, the recording is the

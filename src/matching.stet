@@ -8,6 +8,7 @@ import ./molecules { Inventory }
 import ./pairing { Choice }
 import ./templates { Template }
 import ./topology { Topology }
+import ./wholes
 
 pub data Match {
   source_of: List<u32>,  // The source atom of each target atom
@@ -79,18 +80,29 @@ pub fn find(target: Topology, source: Topology, omissions: Omissions) -> Match {
     faithful.keeps_molecules_whole(source, result.source_of, omissions)
   }
 
-  found = search(target, source, omissions)
-  if not faithful.check(target, source, found.source_of, omissions) {
-    panic("the search returned a match that doesn't preserve elements and bonds")
-  }
-
   // The search takes each piece that the omissions leave for a molecule of its own.
-  if faithful.first_lost(source, found.source_of, omissions) is some(origin) {
+  usual = search(target, source, omissions)
+  check(target, source, usual.source_of, omissions)
+  origin = faithful.first_lost(source, usual.source_of, omissions) else return usual
+
+  is_passed_over = wholes.choose(source, usual) else {
     lost = source.atom(origin)
     fail Mismatch.lost_piece(origin, "{lost.residue_name}:{lost.residue_number} {lost.name}")
   }
 
+  found = pair_up(take usual.target, take usual.source, take usual.kinds, is_passed_over)
+  check(target, source, found.source_of, omissions)
+  if faithful.first_lost(source, found.source_of, omissions) is not none {
+    panic("the molecules that were chosen aren't whole")
+  }
+
   found
+}
+
+fn check(target: Topology, source: Topology, source_of: [u32], omissions: Omissions) {
+  if not faithful.check(target, source, source_of, omissions) {
+    panic("the search returned a match that doesn't preserve elements and bonds")
+  }
 }
 
 fn search(target_atoms: Topology, source_atoms: Topology, omissions: Omissions) -> Match {
@@ -105,8 +117,17 @@ fn search(target_atoms: Topology, source_atoms: Topology, omissions: Omissions) 
     fail Mismatch.too_few_copies(title, kind.target_copies, kind.source_copies)
   }
 
+  pair_up(target, source, kinds, none)
+}
+
+fn pair_up(
+  take target: Inventory,
+  take source: Inventory,
+  take kinds: Kinds,
+  is_passed_over: [Bool]?,
+) -> Match {
   (targets, sources) = labels.compare(target, source, kinds)
-  origins = choose_origins(targets, sources)
+  origins = choose_origins(targets, sources, is_passed_over)
   source_of = assign_atoms(targets, sources, kinds, origins)
   Match { source_of, source, target, kinds, origins }
 }
@@ -177,12 +198,14 @@ fn lookalike(wanted: Template, source: Inventory) -> Text? {
     ?.title()
 }
 
-fn choose_origins(targets: Labels, sources: Labels) -> List<Choice> {
+fn choose_origins(targets: Labels, sources: Labels, is_passed_over: [Bool]?) -> List<Choice> {
   var origins = List<Choice>()
   for kind, wanted in targets.groups {
-    if not wanted.is_empty() {
-      origins.append(pairing.pair_copies(wanted, sources.groups[kind]))
-    }
+    if wanted.is_empty() { continue }
+    origins.append(match is_passed_over {
+      none => pairing.pair_copies(wanted, sources.groups[kind])
+      some(marks) => pairing.pair_copies(wanted, pairing.pass_over(sources.groups[kind], marks))
+    })
   }
 
   origins.sort_by_int(choice => choice.targets.first)

@@ -1,9 +1,9 @@
 import random
 import ./atoms { Atom }
 import ./helpers {
-  add_bond, all_matches, copies_of, element_of, joined, numbered, preserves_structure, random_atoms,
-  random_complexes, random_ligands, random_omissions, without_zinc, random_order, reordered, sketch,
-  topology_of,
+  add_bond, all_matches, around_zinc, copies_of, element_of, joined, numbered, preserves_structure,
+  random_atoms, random_complexes, random_ligands, random_omissions, without_zinc, random_order,
+  reordered, sketch, topology_of,
 }
 import ./isomorphism
 import ./plain_molecules
@@ -96,6 +96,49 @@ test "whatever is omitted, a molecule that's kept loses nothing else" (seed: u64
       expect needed.count(atom => retained.has(atom)) is 0 or needed.all(atom => retained.has(atom))
     }
   }
+}
+
+// Reads molecules such as "O:A:1 O:A:2+Cl:B:3", each a free ligand or several around a zinc.
+fn complexes(line: Str) -> List<Atom> {
+  joined(line.words().map(word => {
+    ligands = word.split('+').map(ligand => {
+      (name, label) = ligand.cut(':')
+      copies_of(sketch(name), label else panic("no label in {ligand}"))
+    })
+
+    if ligands is [free] { free } else { around_zinc(ligands) }
+  }))
+}
+
+// The residue number of each target ligand's source, and why it was chosen.
+fn ligands_chosen(target: Str, source: Str) -> Text {
+  offered = complexes(source)
+  found = find_in(complexes(target), offered, without_zinc()) catch e { return e.message() }
+  List
+    .filled_by(found.source_of.size, n => {
+      "{offered[found.source_of[n]].residue_number} {found.origin_of(n).reason.name}"
+    })
+    .join(", ")
+}
+
+test "names still choose among the free ligands" {
+  expect ligands_chosen("O:A:9", "O:A:1+Cl:C:2 O:B:3 O:A:4") == "4 name_and_order"
+}
+
+test "a number that a bound ligand has too doesn't single out the free one" {
+  expect ligands_chosen("O:A:1", "O:A:1+Cl:C:2 O:A:1") == "1 name_and_order"
+  expect ligands_chosen("O:B:1", "O:A:1+Cl:C:2 O:A:1") == "1 order"
+}
+
+test "a molecule that the usual pairing kept whole stays, if others can make up the rest" {
+  expect ligands_chosen("O:A:3 Cl:C:4 O:A:5", "O:A:1+Cl:C:2 O:A:3+Cl:C:4 O:A:5+N:D:6 O:A:7")
+    == "3 name_and_order, 4 residue_number, 7 name_and_order"
+  expect ligands_chosen("O:A:1 Cl:C:3", "O:A:1 O:A:2+Cl:C:3") == "2 name_and_order, 3 only_copy"
+}
+
+test "kinds that lose nothing keep the usual pairing, whatever others have to do" {
+  expect ligands_chosen("O:A:1 Cl:C:3 N:D:6 S:E:7", "O:A:1 O:A:2+Cl:C:3 N:D:4+S:E:5 N:D:6 S:E:7")
+    == "2 name_and_order, 3 only_copy, 6 residue_number, 7 residue_number"
 }
 
 // What the atoms are, for ligands that their elements tell apart.

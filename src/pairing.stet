@@ -2,8 +2,9 @@
 // its copies in the target. Any choice preserves elements and bonds, so labels decide.
 
 // Molecules that are next to each other, and whose residue numbers count up by one. `names` stands
-// for what each is called, such as its residues' names.
-pub data Group { molecules: Range, names: u32, first_residue: i32 }
+// for what each is called, such as its residues' names. Sources that are passed over are never
+// chosen, but they still count wherever a reason says that there's no other.
+pub data Group { molecules: Range, names: u32, first_residue: i32, is_passed_over: Bool = false }
 
 pub data Range { first: u32, count: u32 }
 
@@ -19,9 +20,24 @@ pub type Reason =
 
 pub fn count_copies(groups: [Group]) -> Size { groups.sum(group => Int(group.molecules.count)) }
 
+// Divides the groups, so that just these molecules are passed over.
+pub fn pass_over(groups: [Group], is_passed_over: [Bool]) -> List<Group> {
+  var divided = List<Group>()
+  for group in groups {
+    Range { first, count } = group.molecules
+    var done: u32 = 0
+    for alike in is_passed_over[first..][..count].chunks_by(is_passed => is_passed) {
+      divided.push(Group { ..group.part(done, u32(alike.size)), is_passed_over: alike[0] })
+      done += u32(alike.size)
+    }
+  }
+
+  divided
+}
+
 // Returns choices that cover each target once, and never use the same source twice.
 pub fn pair_copies(targets: [Group], sources: [Group]) -> List<Choice> {
-  require count_copies(targets) <= count_copies(sources)
+  require count_copies(targets) <= count_copies(sources.filter(group => not group.is_passed_over))
 
   if count_copies(sources) == 1 {
     first_source = sources[0].molecules.first
@@ -58,6 +74,7 @@ fn pair_by_number(targets: [Group], sources: [Group], reason: Reason) -> List<Ch
   for source in sources {
     for target in sorted[sorted.partition_point(group => group.precedes(source))..] {
       if source.precedes(target) { break }
+      if source.is_passed_over { return none }
       start = Int(max(target.first_residue, source.first_residue))
       count = min(target.residue_end(), source.residue_end()) - start
       unpaired -= count
@@ -83,7 +100,9 @@ fn pair_by_number(targets: [Group], sources: [Group], reason: Reason) -> List<Ch
 // Every target takes its namesake before any takes what's left.
 fn pair_by_name(targets: [Group], sources: [Group]) -> List<Choice> {
   var waiting = Map<u32, Deque<Group>>()
-  for group in sources { waiting.get_or_insert(group.names, Deque()).push_back(group) }
+  for group in sources {
+    if not group.is_passed_over { waiting.get_or_insert(group.names, Deque()).push_back(group) }
+  }
 
   var choices = List<Choice>(), unpaired = List<Group>()
   for group in targets {
@@ -93,7 +112,7 @@ fn pair_by_name(targets: [Group], sources: [Group]) -> List<Choice> {
   }
 
   if unpaired.is_empty() { return choices }
-  var left = List<Group>()
+  var left = sources.filter(group => group.is_passed_over).map(group => group.without_names())
   for _, queue in waiting {
     for group in queue { left.push(group.without_names()) }
   }
@@ -105,7 +124,10 @@ fn pair_by_name(targets: [Group], sources: [Group]) -> List<Choice> {
 
 fn pair_in_order(targets: [Group], sources: [Group]) -> List<Choice> {
   var choices = List<Choice>(), queue = Deque<Group>()
-  for group in sources { queue.push_back(group) }
+  for group in sources {
+    if not group.is_passed_over { queue.push_back(group) }
+  }
+
   for group in targets { _ = pair_with_next(group, edit queue, :order, edit choices) }
   choices
 }
@@ -133,10 +155,13 @@ fn Group.without_names(self) -> Group { Group { ..self, names: 0 } }
 
 // All but its first molecules, or none if that leaves nothing.
 fn Group.after(self, count: u32) -> Group? {
-  if count == @molecules.count { return none }
+  if count == @molecules.count { none } else { @part(count, @molecules.count - count) }
+}
+
+fn Group.part(self, skipped: u32, count: u32) -> Group {
   Group {
     ..self,
-    molecules: Range { first: @molecules.first + count, count: @molecules.count - count },
-    first_residue: i32(Int(@first_residue) + count),
+    molecules: Range { first: @molecules.first + skipped, count },
+    first_residue: i32(Int(@first_residue) + skipped),
   }
 }
