@@ -82,6 +82,13 @@ copy takes 0.5 to 0.6. If a large molecule's atoms are in wholly unrelated order
 2 ns. Matching is a search, and can take minutes if a large molecule's atoms all look alike but
 aren't. A periodic graphene sheet of 20,000 atoms with one turned bond takes 40 s.
 
+Choosing other whole molecules, when the usual pairing would lose a piece of one, is a search too.
+Many copies of a few molecules are quick: 100,000 complexes of ten sorts, each cut into six ligands
+of four kinds, take under a second. It can be slow, and take gigabytes, when many unlike molecules
+are cut into like pieces, above all if no choice will do. Forty such sorts with eight kinds of
+ligand took 9 s and 1.7 GB to refuse, and 10,000 copies each of twelve sorts with six kinds took
+over 20 s. The more pieces each is cut into, the fewer sorts it takes.
+
 ## What's proved, checked and tested
 The proofs are about calls that return. Only that of `faithful.check` also rules out a panic. That a
 good input is converted, and not refused, is only tested.
@@ -119,7 +126,7 @@ aren't proved. If either broke one of these rules, the run would stop before it 
 - A match is found whenever there is one, even if an `--omit` option cuts molecules into pieces. Atoms
   keep their residue names if a match allows it. The table's interchangeable sets and statuses are
   exact. These are compared with trying every assignment, or every choice of whole molecules, on
-  small random systems.
+  small random systems. test/complexes.py chooses among 200,000 cut molecules.
 - Descriptions are read, and tables, summaries and refusals come out, exactly as from the plain
   versions in src/plain_*.tests, on generated and damaged inputs. That covers which copy is chosen,
   and the reason that's given. Where any whole molecules will do, the plain version is told which
