@@ -4,21 +4,6 @@
 - **Does a copy have a namesake if another copy takes it?** Taken as yes. So a target with `GLC1`
   twice, where the source has it once, keeps the numbers in its names, and its second `GLC1` gets
   whichever copy is left.
-- **Which file formats?** SPEC.md names none. Descriptions are Tripos MOL2, which states elements
-  and bonds outright, and recordings are DCD.
-- **Is a bond's order part of the bond?** Taken as no, since programs disagree about aromatic and
-  double bonds. Two atoms are bonded or they aren't.
-- **Do mirror images count as different molecules?** Names and bonds can't tell them apart, so they
-  are one kind. Give them different residue names, and each is paired with its namesake.
-- **May part of a molecule be omitted without being asked for?** Taken as no, or methanol could be
-  cut out of ethanol. Only whole molecules are omitted unasked. So if an `--omit` option cuts a
-  molecule into pieces, as omitting a bonded zinc can, they're all kept or all omitted.
-- **May two runs write the same outputs at once?** Taken as no. Nothing stops them, and each file is
-  then whole, but the table can be one run's and the recording the other's, and both exit with 0.
-  The alternative is to lock the outputs' folder, which the limits would have to allow.
-- **Should a recording that's rewritten in place be refused, if its size and time are put back?**
-  Taken as no, so the output can mix old and new frames. The file's status time would show it, but
-  that also changes on a harmless `chmod` or rename.
 
 ## Rules that must always hold
 1. Every retained atom has exactly its own coordinates, bit for bit, in every frame, as a plain
@@ -36,6 +21,10 @@
    truthfully says how each copy was chosen.
 
 ## Other rules
+- A bond's order is no part of it, since programs disagree about aromatic and double bonds. Two
+  atoms are bonded or they aren't.
+- Mirror images are one kind, since elements and bonds can't tell them apart. If they have different
+  residue names, each is paired with its namesake.
 - If some match of two paired molecules gives every atom a source atom of the same residue name,
   such a match is used. Names are read as for pairing copies, below, and all those that only one of
   the two molecules has count as one name. If no match keeps them all, residue names play no part.
@@ -56,14 +45,12 @@
 - The `--omit` options apply only to the source, and before matching. One that names no atom is
   harmless.
 - The pieces that the `--omit` options cut a molecule into are matched, and listed, as molecules. If
-  the usual pairing loses no atom, it stands. Otherwise whole molecules are chosen, the same on every
-  run, and the target's are paired with their pieces by the usual rules. Those that the usual pairing
-  kept whole stay, if others can make up the rest. If no choice will do, the refusal names the first
-  atom that the usual pairing would lose.
+  the usual pairing loses no atom, it stands. Otherwise whole molecules are chosen, the same on
+  every run, and the target's are paired with their pieces by the usual rules. Those that the usual
+  pairing kept whole stay, if others can make up the rest. If no choice will do, the refusal names
+  the first atom that the usual pairing would lose.
 - A copy that's passed over for that reason still counts against `only_copy`, `residue_number` and
   `number_only`, which each say that there's no other.
-- A molecule is omitted unasked only if it's omitted whole, so a bonded zinc's ligands are all kept
-  or all omitted.
 - An element's case matters, so a force field's type such as `ca` or `CA` is refused, and never read
   as calcium. A bond that's listed twice counts once, and one of type `nc` doesn't count.
 - A description that lists other numbers of atoms or bonds than it declares is refused. One that
@@ -71,9 +58,14 @@
 - A recording with a partial frame or fewer frames than it declares is refused, and so is one that
   changes while it's read, as told by its size and time. If it declares too few, all are converted
   and the count is corrected.
+- A recording that's rewritten in place, with its size and time put back, isn't refused, so the
+  output can mix old and new frames.
 - If several frames are damaged, the first is the one that's reported.
 - The converted recording keeps the byte order, title, settings and unit cells of the original.
-- Existing outputs are replaced. A run that fails just as it replaces them can leave the table empty.
+- Existing outputs are replaced. A run that fails just as it replaces them can leave the table
+  empty.
+- Two runs may not write the same outputs at once, but nothing stops them. Each file is then whole,
+  though the table can be one run's and the recording the other's, and both exit with 0.
 - The two outputs may not lead to one file, even through links and even if it doesn't exist yet. If
   that only shows once the recording is saved, as with `OUT` and `out` on a disk that ignores case,
   the recording stays, and the run fails without a table.

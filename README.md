@@ -123,9 +123,9 @@ aren't proved. If either broke one of these rules, the run would stop before it 
 - No file is changed until the check against overwriting has passed. That check is only tested.
 
 **Only tested:**
-- A match is found whenever there is one, even if an `--omit` option cuts molecules into pieces. Atoms
-  keep their residue names if a match allows it. The table's interchangeable sets and statuses are
-  exact. These are compared with trying every assignment, or every choice of whole molecules, on
+- A match is found whenever there is one, even if an `--omit` option cuts molecules into pieces.
+  Atoms keep their residue names if a match allows it. The table's interchangeable sets and statuses
+  are exact. These are compared with trying every assignment, or every choice of whole molecules, on
   small random systems. test/complexes.py chooses among 200,000 cut molecules.
 - Descriptions are read, and tables, summaries and refusals come out, exactly as from the plain
   versions in src/plain_*.tests, on generated and damaged inputs. That covers which copy is chosen,

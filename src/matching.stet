@@ -68,7 +68,8 @@ pub fn Mismatch.message(self) -> Text {
   }
 }
 
-// Source molecules that the target doesn't need are omitted whole.
+// Source molecules that the target doesn't need are omitted whole. If the usual pairing would keep
+// only some pieces of one, the pairing is done again among molecules that can be kept whole.
 pub fn find(target: Topology, source: Topology, omissions: Omissions) -> Match {
   claim if succeeds {
     faithful.preserves_elements(target, source, result.source_of)

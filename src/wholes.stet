@@ -10,11 +10,11 @@ import ./topology { Topology }
 // A molecule before it's cut. Its pieces are molecules of the match's source.
 type Whole { pieces: List<u32> = [], kinds: List<Size> = [], unpaired: Size = 0 }
 
-// Molecules that are cut into the same kinds of piece. Those that the usual pairing left the fewest
-// pieces of come first.
+// Molecules that are cut into the same kinds of piece. Those with the fewest pieces that the usual
+// pairing left out come first.
 type Family { stock: Stock, members: List<Whole> }
 
-// Kinds that no molecule ties to any others, so that they can be chosen for on their own.
+// Kinds that share no molecule with any others, so they can be worked out on their own.
 type Cluster { wanted: Map<Size, Int> = Map(), families: List<Family> = [] }
 
 // Returns whether each of the source's pieces is to be passed over, or none if no choice will do.

@@ -12,7 +12,7 @@ SORTS = [["O", "O", "Cl"], ["Cl", "Cl", "N"], ["O", "N", "N"], ["O", "Cl", "N"],
 def write_mol2(path, atoms, bonds):
     with open(path, "w") as file:
         file.write(f"@<TRIPOS>MOLECULE\ncomplexes\n{len(atoms)} {len(bonds)}\n@<TRIPOS>ATOM\n")
-        file.writelines(f"{n + 1} {atom} 0 0 0 {atom} {n + 1} LIG\n" for n, atom in enumerate(atoms))
+        file.writelines(f"{n} {atom} 0 0 0 {atom} {n} LIG\n" for n, atom in enumerate(atoms, 1))
         file.write("@<TRIPOS>BOND\n")
         file.writelines(f"{n + 1} {a + 1} {b + 1} 1\n" for n, (a, b) in enumerate(bonds))
 
