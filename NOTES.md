@@ -1,9 +1,11 @@
 # Notes
 
 ## Open questions
-- **Does a copy have a namesake if another copy takes it?** Taken as yes. So a target with `GLC1`
-  twice, where the source has it once, keeps the numbers in its names, and its second `GLC1` gets
-  whichever copy is left.
+- **Which refusal comes first with `--stereo`, if coordinates are bad and there's no match either?**
+  Taken as today's: if elements and bonds allow no match, the run exits with 1, and no coordinates
+  are examined. Bad coordinates, with 2, come next, and then hands.
+- **Which atom is named if the target's is flat, and only the source's is a center?** Taken as that
+  flat target atom, since the target has no center there to name.
 
 ## Rules that must always hold
 1. Every retained atom has exactly its own coordinates, bit for bit, in every frame, as a plain
@@ -12,30 +14,45 @@
 3. Two target atoms are bonded exactly when their source atoms are. No molecule loses an atom that
    I didn't ask to omit.
 4. If the descriptions can be matched, they are, whatever their atoms' names and order. That's so
-   whenever some whole source molecules, less the atoms that I named, give just the target's.
+   whenever some whole source molecules, less the atoms that I named, give just the target's. With
+   `--stereo`, it's so whenever such a match also keeps hands.
 5. Interchangeable atoms and molecules are assigned once for the whole recording, and the table
    tells me about every such choice and every omitted atom.
 6. A damaged input or a failed run never leaves a recording that looks complete, or a table beside
    a recording that it doesn't describe. My inputs are never overwritten.
 7. Names and numbers only choose among matches that preserve elements and bonds, and the table
    truthfully says how each copy was chosen.
+8. With `--stereo`, a run that succeeds never gives a center its mirror image. Names and numbers
+   only choose among matches that keep hands, and the table truthfully says which atoms hands chose.
 
 ## Other rules
 - A bond's order is no part of it, since programs disagree about aromatic and double bonds. Two
   atoms are bonded or they aren't.
-- Mirror images are one kind, since elements and bonds can't tell them apart. If they have different
-  residue names, each is paired with its namesake.
+- Without `--stereo`, mirror images are one kind, since elements and bonds can't tell them apart. If
+  they have different residue names, each is paired with its namesake.
+- With `--stereo`, a match in the rules below is one that keeps hands, and molecules are one kind
+  only if they have such a match. Each copy's own coordinates count.
+- A center is a C, N, P or S with just four bonds, or a C, P or S with just three, none to hydrogen,
+  that isn't flat. Bonds are counted after the `--omit` options, and those to `LP` and `Du` count.
+- Every target molecule is examined for centers, and so is every source molecule whose elements and
+  bonds the target has, even a copy that's omitted. A flat center with four bonds is refused, and so
+  is a bond whose length isn't from 0.1 to 3, on an atom whose volume is needed. The source's first
+  such atom is named, or else the target's.
+- If the source has a molecule only with other hands, the refusal names a center that differs. If
+  mirroring just one would give a match, it's such a one.
 - If some match of two paired molecules gives every atom a source atom of the same residue name,
   such a match is used. Names are read as for pairing copies, below, and all those that only one of
   the two molecules has count as one name. If no match keeps them all, residue names play no part.
 - Among the interchangeable atoms that this leaves, one of the same name is preferred, then one at
   the same place in the molecule's residue numbering, and then the first listed. Other atoms' names
-  and the descriptions' coordinates aren't used. So a prochiral pair follows its names, which is the
-  wrong hand if two programs use `HB2` for different hydrogens.
+  aren't used. So without `--stereo` a prochiral pair follows its names, which is the wrong hand if
+  two programs use `HB2` for different hydrogens.
 - If every target copy of a kind has a namesake in the source, its residue names are compared as
   written. Otherwise they're compared without their numbers, in each description where all of that
   kind's names end in their own residue number and have something before it. That's so even if it
   parts two namesakes, as when only one description's names lose their numbers.
+- A copy has a namesake even if another copy takes it. So a target with `GLC1` twice, where the
+  source has it once, keeps the numbers in its names, and its second `GLC1` gets a copy that's left.
 - Residue numbers pair up a kind's copies only if they do so for all the target's copies, each with
   one source copy of the same names. Otherwise each takes the next copy of the same names.
 - The target's copies that are still unpaired go by number alone, if each one's number is that of
