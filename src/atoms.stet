@@ -1,4 +1,5 @@
 // What a description says about each atom. A single molecule is a list of these.
+import vectors { Vec3 }
 
 pub data Atom {
   name: Text,
@@ -7,6 +8,9 @@ pub data Atom {
   residue_number: Int = 0,
   bonded: List<Size> = [],  // Positions in the same list, in rising order. Both ends list a bond.
 }
+
+// Where a description puts an atom, in angstroms.
+pub type Point = Vec3<F64>
 
 // The source atoms that the user asked to leave out, even of molecules that are kept.
 pub data Omissions { elements: List<Element> = [], names: List<Text> = [] }

@@ -1,18 +1,21 @@
 // Reads a description from its file. A large one is scanned on all cores, and never held whole.
 import cores
 import io
-import ./mol2 { Reader }
+import ./mol2 { Description, Reader }
 import ./mol2_scan { Scan }
-import ./topology { Topology }
 
-pub fn load(path: Path, piece_bytes: Size = mol2.usual_piece_bytes) -> Topology {
+pub fn load(
+  path: Path,
+  piece_bytes: Size = mol2.usual_piece_bytes,
+  with_points: Bool = false,
+) -> Description {
   // `io.read` copes with a pipe or a file that's being rewritten, and words every other failure.
-  in_pieces = load_large(path, piece_bytes) catch io.Error(_) { none }
-  in_pieces else mol2.parse(io.read(path))
+  in_pieces = load_large(path, piece_bytes, with_points) catch io.Error(_) { none }
+  in_pieces else mol2.parse(io.read(path), with_points: with_points)
 }
 
 // Returns none unless it's a file of several pieces, which stays the same while it's read.
-fn load_large(path: Path, piece_bytes: Size) -> Topology? {
+fn load_large(path: Path, piece_bytes: Size, with_points: Bool) -> Description? {
   before = try io.stat(path)
   if before.kind is not :file or before.size < 2 * piece_bytes { return none }
 
@@ -22,7 +25,7 @@ fn load_large(path: Path, piece_bytes: Size) -> Topology? {
       .fold(
         starts,
         :in_order,
-        Reader(),
+        Reader(with_points),
         start => read_piece(file, start, piece_bytes),
         (edit reader, take piece) => reader.add(piece.bytes[piece.start..], piece.scan),
       )

@@ -9,7 +9,7 @@ with Fs, Disk, FileInfo, FileControl = FakeDisk.new()
 // What was read, or why nothing was.
 fn outcome(contents: [u8], piece_bytes: Size) -> Text {
   io.save("in", contents) catch e { panic("{e}") }
-  "{atoms_of(load("in", piece_bytes))}" catch e {
+  "{atoms_of(load("in", piece_bytes).topology)}" catch e {
     match e {
       mol2.Error(problem) => problem.message()
       io.Error(problem) => "{problem}"
@@ -28,6 +28,14 @@ test "a file that's read in pieces is read or refused as the plain version does"
   expect outcome(contents, piece_bytes) == plain_outcome(contents)
 }
 
+test "coordinates are read as the plain version does, in pieces or whole" (seed: u64) {
+  var rng = random.new(seed)
+  contents = random_mol2(edit rng)
+  (_, points) = plain_mol2.parse_with_points(contents) catch _ { return }
+  io.save("in", contents)
+  expect load("in", each(200 + rng.below(400), contents.size), with_points: true).points == points
+}
+
 test "a line may be longer than many pieces" {
   name = "C".repeat(1000)
   contents =
@@ -41,7 +49,7 @@ test "whichever reads fail, a description is read right or not at all" {
   io.save("in", contents)
   simulate(() => {
     loaded = load("in", 20) catch io.Error(_) { return }
-    expect atoms_of(loaded) == plain_mol2.parse(contents)
+    expect atoms_of(loaded.topology) == plain_mol2.parse(contents)
   })
 }
 
@@ -54,7 +62,7 @@ test "a description that's rewritten while it's read is never a mix of the two" 
   _ = tasks.sleep(1s)  // A change is seen by the file's size and time, so the clock has to tick.
   simulate(only: [], () => {
     loaded = tasks.map([false, true], is_reader => {
-      if is_reader { return atoms_of(load("in", 20)) }
+      if is_reader { return atoms_of(load("in", 20).topology) }
       io.open_to_write("in").write_at(0, after)
       []
     })[1]

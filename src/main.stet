@@ -182,7 +182,7 @@ fn destination(output: cli.File) -> Path {
 }
 
 fn read_description(file: cli.File) -> Topology {
-  description.load(file.path()) catch e {
+  description.load(file.path()).topology catch e {
     fail Failure.bad_input(match e {
       io.Error(problem) => "{problem}"
       mol2.Error(problem) => "{file.text()}: {problem.message()}"

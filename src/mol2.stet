@@ -1,7 +1,10 @@
 // Reads a system's atoms and bonds from a Tripos MOL2 file.
-import ./atoms { Element }
+import ./atoms { Element, Point }
 import ./mol2_scan { Scan, Spelling }
 import ./topology { Builder, Naming, Topology }
+
+// `points` has one for each atom if they were asked for, and is otherwise empty.
+pub data Description { topology: Topology, points: List<Point> }
 
 pub type Error =
   | bad_line(number: Int, Problem)
@@ -34,6 +37,8 @@ type Section = start | title | counts | atoms | bonds | ignored
 
 // Takes a file a piece at a time, in order.
 pub type Reader {
+  with_points: Bool,
+  points: List<Point> = [],
   lines_read: Size = 0,
   section: Section = :start,
   atoms: Builder = Builder(),
@@ -67,8 +72,12 @@ fn Ids.add(edit self, id: Int) {
 pub const usual_piece_bytes = 128 << 10
 
 // The atoms are in the order of their lines, which is their order in a recording.
-pub fn parse(contents: [u8], piece_bytes: Size = usual_piece_bytes) -> Topology {
-  var reader = Reader(), rest = contents
+pub fn parse(
+  contents: [u8],
+  piece_bytes: Size = usual_piece_bytes,
+  with_points: Bool = false,
+) -> Description {
+  var reader = Reader(with_points), rest = contents
   while not rest.is_empty() {
     size = min(piece_bytes, rest.size)
     piece = rest.first_items(size + rest[size..].find_or_end('\n') + 1)
@@ -79,7 +88,7 @@ pub fn parse(contents: [u8], piece_bytes: Size = usual_piece_bytes) -> Topology 
   reader.finish()
 }
 
-pub fn Reader.new() -> Reader { Reader {} }
+pub fn Reader.new(with_points: Bool) -> Reader { Reader { with_points } }
 
 // `text` is whole lines. What the scan found is used only where that sort of line is expected.
 pub fn Reader.add(edit self, text: [u8], scan: Scan) {
@@ -90,6 +99,9 @@ pub fn Reader.add(edit self, text: [u8], scan: Scan) {
       (:atoms, :atoms) if @ids.others.is_empty() => {
         @atoms.add_atoms(drafts, atoms[..batch.lines], batch.last_residue)
         @ids.in_step += batch.lines
+        if @with_points {
+          add_scanned_points(edit @points, text[batch.start..batch.end])
+        }
       }
       (:bonds, :bonds) => @add_bonds(bonds[..batch.lines])
       else => @add_lines(text[batch.start..batch.end])
@@ -102,6 +114,21 @@ pub fn Reader.add(edit self, text: [u8], scan: Scan) {
       :other => {}
     }
   }
+}
+
+// The scan only sees that coordinates are decimals, since most runs have no use for them.
+fn add_scanned_points(edit points: List<Point>, lines: [u8]) {
+  for line in lines.trim_end().split('\n') {
+    var words = line.words()
+    for _ in 0..2 { _ = words.next() }
+    (some(x), some(y), some(z)) =
+      (words.next(), words.next(), words.next()) else panic("the line was scanned")
+    points.push(parse_point(x, y, z) else panic("the line was scanned"))
+  }
+}
+
+fn parse_point(x: [u8], y: [u8], z: [u8]) -> Point? {
+  Point { x: try x.to_float(), y: try y.to_float(), z: try z.to_float() }
 }
 
 // Far more than a system has, unless its atoms all have names of their own.
@@ -191,13 +218,14 @@ fn Reader.read_atom(edit self, columns: [Str]) {
   [id_text, name, x, y, z, atom_type, ..] = columns else fail Problem.bad_atom
   id = id_text.to_int() else fail Problem.bad_atom
 
-  // The coordinates aren't used, but a missing one would shift the other columns.
-  if [x, y, z].any(coordinate => coordinate.to_float() is none) { fail Problem.bad_atom }
+  // Even if the coordinates aren't used, a missing one would shift the other columns.
+  point = parse_point(x, y, z) else fail Problem.bad_atom
 
   element = Element.from_symbol(atom_type.cut('.').0) else fail Problem.unknown_element
   residue_number = parse_residue_number(columns.get(6) else "0") else fail Problem.bad_atom
   if @ids.position(id) is not none { fail Problem.repeated_id }
   @ids.add(id)
+  if @with_points { @points.push(point) }
   @atoms.add_atom(Naming { name, element, residue_name: columns.get(7) else "" }, residue_number)
 }
 
@@ -221,7 +249,7 @@ fn Reader.position_of(self, id_text: Str) -> Size {
 }
 
 // The declared counts are what shows that a file was cut short.
-pub fn Reader.finish(take self) -> Topology {
+pub fn Reader.finish(take self) -> Description {
   if @atoms.size() != @declared_atoms {
     fail Error.wrong_count("atoms", @declared_atoms, @atoms.size())
   }
@@ -231,5 +259,5 @@ pub fn Reader.finish(take self) -> Topology {
     fail Error.wrong_count("bonds", declared, @bond_count)
   }
 
-  (take @atoms).finish()
+  Description { topology: (take @atoms).finish(), points: take @points }
 }

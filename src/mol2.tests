@@ -25,14 +25,14 @@ const sample = """
   """
 
 test "atoms are read in the order of their lines" {
-  parsed = atoms_of(parse(sample.replace("\n", each("\n", "\r\n"))))
+  parsed = atoms_of(parse(sample.replace("\n", each("\n", "\r\n"))).topology)
   expect parsed.map(
     atom => "{atom.name} {atom.element.symbol()} {atom.residue_name} {atom.residue_number}"
   ) == ["OW O HOH 7", "HW1 H HOH 7", "HW2 H HOH 7", "CL Cl  0"]
   expect parsed.map(atom => "{atom.bonded}") == ["[1, 2]", "[0]", "[0]", "[]"]
 }
 
-fn parse_edited(before: Str, after: Str) -> Topology { parse(sample.replace(before, after)) }
+fn parse_edited(before: Str, after: Str) -> Description { parse(sample.replace(before, after)) }
 
 test "a mistake is reported with its line" {
   expect parse("ATOM 1 N") fails :bad_line(1, :no_molecule)
@@ -53,13 +53,29 @@ test "a file that was cut short is refused" {
   expect parse(sample.cut_text(" 4 40 30").0) fails :wrong_count("bonds", 4, 3)
 }
 
-// What was read, or why nothing was.
+test "coordinates are kept only on request" {
+  expect parse(sample).points.is_empty()
+  expect parse(sample, with_points: true).points.map(point => "{point.x} {point.y} {point.z}")
+    == ["0 0 0", "0.9 0 0", "-0.3 0.9 0", "5 5 5"]
+}
+
+// What was read, or why nothing was. Keeping the coordinates mustn't change the rest.
 fn outcome(contents: [u8], piece_bytes: Size = usual_piece_bytes) -> Text {
-  "{atoms_of(parse(contents, piece_bytes))}" catch e { e.message() }
+  {
+    atoms = atoms_of(parse(contents, piece_bytes).topology)
+    Description { topology, points } = parse(contents, piece_bytes, with_points: true) catch e {
+      panic("{e}")
+    }
+
+    if atoms_of(topology) != atoms { panic("the atoms differ") }
+    "{(atoms, points)}"
+  } catch e {
+    e.message()
+  }
 }
 
 fn plain_outcome(contents: [u8]) -> Text {
-  "{plain_mol2.parse(contents)}" catch e { e.message() }
+  "{plain_mol2.parse_with_points(contents)}" catch e { e.message() }
 }
 
 test "ids are found whether or not they count up" {
@@ -121,7 +137,7 @@ const example_target: [u8] = embed "../example/target.mol2"
 
 test "the examples are read as the plain version does" {
   for contents in [example_source, example_target] {
-    expect atoms_of(parse(contents)) == plain_mol2.parse(contents)
+    expect atoms_of(parse(contents).topology) == plain_mol2.parse(contents)
   }
 }
 
@@ -130,5 +146,5 @@ test "atoms are still read right once there are too many spellings to remember" 
   size = spellings_remembered + 3000
   var contents = "@<TRIPOS>MOLECULE\n\n{size}\n@<TRIPOS>ATOM\n"
   for n in 0..size { contents.add("{n + 1} C{n % (size - 500)} 0 0 0 C 1 LIG\n") }
-  expect atoms_of(parse(contents, 20_000)) == plain_mol2.parse(contents)
+  expect atoms_of(parse(contents, 20_000).topology) == plain_mol2.parse(contents)
 }

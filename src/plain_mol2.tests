@@ -1,5 +1,5 @@
 // The plain version of mol2.stet, which reads a line at a time into a list of atoms.
-import ./atoms { Atom, Element }
+import ./atoms { Atom, Element, Point }
 import ./mol2 { Error, Problem }
 
 // What the next line holds.
@@ -8,6 +8,7 @@ type Section = start | title | counts | atoms | bonds | ignored
 type Reader {
   section: Section = :start,
   atoms: List<Atom> = [],
+  points: List<Point> = [],
   position_of_id: Map<Int, Size> = Map(),
   bond_count: Int = 0,
   declared_atoms: Int = 0,
@@ -15,14 +16,17 @@ type Reader {
 }
 
 // Returns the atoms in the order of their lines, which is their order in a recording.
-pub fn parse(contents: [u8]) -> List<Atom> {
+pub fn parse(contents: [u8]) -> List<Atom> { parse_with_points(contents).0 }
+
+pub fn parse_with_points(contents: [u8]) -> (List<Atom>, List<Point>) {
   var reader = Reader {}, number = 0
   for line in contents.split('\n') {
     number += 1
     reader.add_line(line.trim()) catch problem { fail Error.bad_line(number, problem) }
   }
 
-  reader.finish()
+  points = copy reader.points
+  (reader.finish(), points)
 }
 
 fn Reader.add_line(edit self, line: [u8]) {
@@ -70,8 +74,9 @@ fn Reader.read_atom(edit self, columns: [Str]) {
   [id_text, name, x, y, z, atom_type, ..] = columns else fail Problem.bad_atom
   id = id_text.to_int() else fail Problem.bad_atom
 
-  // The coordinates aren't used, but a missing one would shift the other columns.
-  if [x, y, z].any(coordinate => coordinate.to_float() is none) { fail Problem.bad_atom }
+  coordinates = [x, y, z].filter_map(coordinate => coordinate.to_float())
+  if coordinates.size < 3 { fail Problem.bad_atom }
+  @points.push(Point { x: coordinates[0], y: coordinates[1], z: coordinates[2] })
 
   element = Element.from_symbol(atom_type.cut('.').0) else fail Problem.unknown_element
   var atom = Atom { name, element }
