@@ -9,6 +9,17 @@ pub data Atom {
   bonded: List<Size> = [],  // Positions in the same list, in rising order. Both ends list a bond.
 }
 
+// Names an atom for a reader, as in "ALA:12 CA".
+pub fn Atom.label(self) -> Text { "{@residue_name}:{@residue_number} {@name}" }
+
+// The sign of a center's volume, with its neighbors taken in the order that they're listed. So it
+// isn't R or S, and listing two of them the other way round mirrors it.
+pub type Hand = left | right
+
+pub fn Hand.mirrored(self) -> Hand {
+  if self is :left { :right } else { :left }
+}
+
 // Where a description puts an atom, in angstroms.
 pub type Point = Vec3<F64>
 

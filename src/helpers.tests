@@ -1,5 +1,6 @@
 import random
-import ./atoms { Atom, Element, Omissions }
+import ./atoms { Atom, Element, Omissions, Point }
+import ./plain_geometry
 import ./topology { Builder, Naming, Topology }
 
 // Builds atoms from a line such as "O H1 H2: O-H1 O-H2". A name is its element and then digits, and
@@ -64,6 +65,34 @@ pub fn random_atoms(edit rng: random.Rng, size: Size, bonds: Size) -> List<Atom>
   }
 
   made
+}
+
+// Reads points such as "0 0 0, 1.5 0 0".
+pub fn points_of(line: Str) -> List<Point> {
+  line.split(',').map(point => {
+    [x, y, z] =
+      point.words().filter_map(word => word.to_float()) else panic("{point} isn't a point")
+    Point { x, y, z }
+  })
+}
+
+// Crowds the atoms into a box, so that no bond is too long. Hands are random, many atoms with three
+// bonds are flat, and none with four is.
+pub fn random_points(edit rng: random.Rng, system: [Atom]) -> List<Point> {
+  var points = List.filled_by(system.size, _ => random_point(edit rng))
+  loop {
+    {
+      for atom in 0..system.size { _ = plain_geometry.hand(system, points, atom) }
+      return points
+    } catch e {
+      bonded = system[e.atom].bonded
+      for atom in [e.atom, bonded[rng.below(bonded.size)]] { points[atom] = random_point(edit rng) }
+    }
+  }
+}
+
+fn random_point(edit rng: random.Rng) -> Point {
+  Point { x: 1.7 * rng.float(), y: 1.7 * rng.float(), z: 1.7 * rng.float() }
 }
 
 // The spec's rule for a match, put plainly. `source_of` may cover just the first target atoms.

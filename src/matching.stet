@@ -86,10 +86,8 @@ pub fn find(target: Topology, source: Topology, omissions: Omissions) -> Match {
   check(target, source, usual.source_of, omissions)
   origin = faithful.first_lost(source, usual.source_of, omissions) else return usual
 
-  is_passed_over = wholes.choose(source, usual) else {
-    lost = source.atom(origin)
-    fail Mismatch.lost_piece(origin, "{lost.residue_name}:{lost.residue_number} {lost.name}")
-  }
+  is_passed_over =
+    wholes.choose(source, usual) else fail Mismatch.lost_piece(origin, source.atom(origin).label())
 
   found = pair_up(take usual.target, take usual.source, take usual.kinds, is_passed_over)
   check(target, source, found.source_of, omissions)
