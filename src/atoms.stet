@@ -7,6 +7,7 @@ pub data Atom {
   residue_name: Text = "",
   residue_number: Int = 0,
   bonded: List<Size> = [],  // Positions in the same list, in rising order. Both ends list a bond.
+  hand: Hand? = none,       // Only a center has one, and only once its molecule has been examined.
 }
 
 // Names an atom for a reader, as in "ALA:12 CA".
@@ -15,6 +16,8 @@ pub fn Atom.label(self) -> Text { "{@residue_name}:{@residue_number} {@name}" }
 // The sign of a center's volume, with its neighbors taken in the order that they're listed. So it
 // isn't R or S, and listing two of them the other way round mirrors it.
 pub type Hand = left | right
+
+pub fn has_centers(molecule: [Atom]) -> Bool { molecule.any(atom => atom.hand is not none) }
 
 pub fn Hand.mirrored(self) -> Hand {
   if self is :left { :right } else { :left }

@@ -1,5 +1,5 @@
 import random
-import ./atoms { Atom, Element, Omissions, Point }
+import ./atoms { Atom, Element, Hand, Omissions, Point }
 import ./plain_geometry
 import ./topology { Builder, Naming, Topology }
 
@@ -38,14 +38,108 @@ pub fn add_bond(edit system: [Atom], first: Size, second: Size) {
 }
 
 // Lists the same atoms in another order: the result's atom i is `system[order[i]]`. Atoms that
-// `order` leaves out are dropped, with their bonds.
+// `order` leaves out are dropped, with their bonds. A center stays the same shape.
 pub fn reordered(system: [Atom], order: [Size]) -> List<Atom> {
   var new_position = Map<Size, Size>()
   for position, atom in order { new_position[atom] = position }
-  order.map(atom => Atom {
-    ..system[atom],
-    bonded: system[atom].bonded.filter_map(other => new_position.get(other)).sorted(),
+  order.map(atom => {
+    bonded = system[atom].bonded.filter_map(other => new_position.get(other))
+    Atom { ..system[atom], bonded: bonded.sorted(), hand: once_sorted(system[atom].hand, bonded) }
   })
+}
+
+// Sorts a center's neighbors by exchanging two at a time, each of which mirrors its hand.
+fn once_sorted(hand: Hand?, neighbors: [Size]) -> Hand? {
+  var sorted = copy neighbors, turned = try hand
+  for n in 0..sorted.size {
+    least = n + (sorted[n..].find_min_by(atom => atom) else 0)
+    if least == n { continue }
+    sorted.swap(n, least)
+    turned = turned.mirrored()
+  }
+
+  turned
+}
+
+// Every carbon with four bonds becomes a center, and so do most with three and no hydrogen.
+pub fn with_random_hands(edit rng: random.Rng, system: [Atom]) -> List<Atom> {
+  system.map(atom => {
+    is_center = atom.element == element_of("C") and match atom.bonded.size {
+      3 => rng.below(8) > 0 and atom.bonded.all(other => system[other].element != element_of("H"))
+      else => atom.bonded.size == 4
+    }
+
+    Atom { ..atom, hand: if is_center { Hand.all[rng.below(2)] } else { none } }
+  })
+}
+
+// Makes right-handed centers of the atoms that are named in a line such as "C1 -C2", or left-handed
+// ones of those with a minus sign.
+pub fn handed(molecule: [Atom], line: Str) -> List<Atom> {
+  words = line.words().list()
+  molecule.map(atom => Atom {
+    ..atom,
+    hand: if words.has(atom.name) {
+      :right
+    } else if words.has("-{atom.name}") {
+      :left
+    } else {
+      none
+    },
+  })
+}
+
+// The ticket's rule for hands, for a match that preserves elements and bonds.
+pub fn keeps_hands(target: [Atom], source: [Atom], source_of: [Size]) -> Bool {
+  mirrored_atoms(target, source, source_of).is_empty()
+}
+
+// The target atoms whose hands a match doesn't keep. `source_of` may cover just the first of them.
+pub fn mirrored_atoms(target: [Atom], source: [Atom], source_of: [Size]) -> List<Size> {
+  List.filled_by(source_of.size, atom => Size(atom)).filter(atom => {
+    if target[atom].bonded.any(other => other >= source_of.size) { return false }
+    paired = target[atom].bonded.map(other => source_of[other])
+    once_sorted(target[atom].hand, paired) != source[source_of[atom]].hand
+  })
+}
+
+// A small molecule with many centers and much symmetry: a ring, a cage or a tree of carbons, whose
+// spare bonds go to hydrogens, fluorines or nothing.
+pub fn random_molecule(edit rng: random.Rng, most_carbons: Size = 5) -> List<Atom> {
+  carbons = 1 + rng.below(most_carbons)
+  var made = List.filled(carbons, sketch("C")[0])
+  is_chain = rng.below(2) == 0
+  for atom in 1..carbons {
+    parent = rng.below(atom)
+    add_bond(
+      edit made,
+      atom,
+      if is_chain or made[parent].bonded.size == 4 { atom - 1 } else { parent },
+    )
+  }
+
+  for n in 0..rng.below(3) * rng.below(carbons) {
+    (first, second) = if n == 0 {
+      (0, carbons - 1)
+    } else {
+      (rng.below(carbons), rng.below(carbons))
+    }
+
+    if first != second and made[first].bonded.size < 4 and made[second].bonded.size < 4 {
+      add_bond(edit made, first, second)
+    }
+  }
+
+  ends = ["H H H H", "H H F H", "H H H F", "F F F", "F F F", "F F"][rng.below(6)].words().list()
+  for atom in 0..carbons {
+    for end in ends[min(made[atom].bonded.size, ends.size)..] {
+      made.append(sketch(if rng.below(12) == 0 { "Cl" } else { end }))
+      add_bond(edit made, atom, made.size - 1)
+    }
+  }
+
+  for edit atom in made { atom.name += "{rng.below(6)}" }
+  made
 }
 
 pub fn random_order(edit rng: random.Rng, size: Size) -> List<Size> {
@@ -118,6 +212,32 @@ pub fn all_matches(target: [Atom], source: [Atom]) -> List<List<Size>> {
         var extended = copy start
         extended.push(next)
         if preserves_structure(target, source, extended) { longer.push(extended) }
+      }
+    }
+
+    matches = longer
+  }
+
+  matches
+}
+
+// Every match of two whole molecules that keeps hands. This gets to larger ones than `all_matches`
+// does, by giving up early on an atom with the wrong number of bonds, or a center that's mirrored.
+pub fn all_matches_with_hands(target: [Atom], source: [Atom]) -> List<List<Size>> {
+  if target.size != source.size { return [] }
+  var matches: List<List<Size>> = [[]]
+  for atom in target {
+    var longer = List<List<Size>>()
+    for start in matches {
+      for next, origin in source {
+        if origin.element != atom.element or origin.bonded.size != atom.bonded.size { continue }
+        if start.has(next) { continue }
+        if atom.bonded.any(other => other < start.size and not origin.bonded.has(start[other])) {
+          continue
+        }
+
+        extended = start + [next]
+        if keeps_hands(target, source, extended) { longer.push(extended) }
       }
     }
 

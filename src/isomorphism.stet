@@ -4,8 +4,9 @@ import graph
 import ./atoms { Atom }
 import ./partition { Partition }
 
-// Returns the source atom for each target atom, or none if no match preserves elements and bonds.
-// Names never decide whether there's a match. They only choose among interchangeable atoms.
+// Returns the source atom for each target atom, or none if no match preserves elements, bonds and
+// the hands that the atoms have. Names never decide whether there's a match. They only choose among
+// interchangeable atoms.
 pub fn find(target: [Atom], source: [Atom]) -> List<Size>? {
   complete(try Partition.of(target, source))
 }
@@ -92,7 +93,7 @@ pub fn interchangeable_sets(molecule: [Atom]) -> List<List<Size>> {
 
 // Leaves each of these target atoms with one candidate, or returns false if that can't be done.
 //
-// It never goes back into a region that it has finished. Regions have no bonds between them, so if
+// It never goes back into a region that it has finished. Regions share no bonds or centers, so if
 // one fits in two places, those places are alike, and what's left is the same either way. Without
 // that, a mismatch would be found again for every way to turn a protein's methyl groups.
 fn settle(edit cells: Partition, target_atoms: [Size]) -> Bool {
@@ -125,12 +126,19 @@ fn settle_region(edit cells: Partition, atom: Size) -> Bool {
   false
 }
 
-// The unsettled target atoms that bonds lead to from `start` without passing a settled one.
+// The unsettled target atoms that bonds lead to from `start` without passing a settled one. A
+// settled center may be passed, since its hand ties its neighbors' choices together.
 fn region_around(cells: Partition, start: Size) -> List<Size> {
   var region: List<Size> = [start], seen = Set.of([start]), next = 0
   while next < region.size {
     for neighbor in cells.target[region[next]].bonded {
-      if not cells.is_settled(neighbor) and seen.add(neighbor) { region.push(neighbor) }
+      if not cells.is_settled(neighbor) {
+        if seen.add(neighbor) { region.push(neighbor) }
+      } else if cells.target[neighbor].hand is not none {
+        for other in cells.target[neighbor].bonded {
+          if not cells.is_settled(other) and seen.add(other) { region.push(other) }
+        }
+      }
     }
 
     next += 1

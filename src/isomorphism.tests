@@ -1,6 +1,7 @@
 import random
 import ./helpers {
-  add_bond, all_matches, preserves_structure, random_atoms, random_order, reordered, sketch,
+  add_bond, all_matches, all_matches_with_hands, handed, joined, keeps_hands, random_molecule,
+  with_random_hands, preserves_structure, random_atoms, random_order, reordered, sketch,
 }
 
 // The name of each target atom's source atom.
@@ -127,4 +128,86 @@ test "atoms are interchangeable exactly when some match exchanges them" (seed: u
 
 test "atoms that only look alike aren't interchangeable" {
   expect interchangeable_sets(wheel([3, 4, 3])) == [[1, 2, 3, 8, 9, 10], [4, 5, 6, 7]]
+}
+
+// The name of each target atom's source atom, where both molecules have the same sketch.
+fn names_by_hands(line: Str, target_hands: Str, source_hands: Str) -> Text? {
+  molecule = sketch(line)
+  order = try find(handed(molecule, target_hands), handed(molecule, source_hands))
+  order.map(atom => molecule[atom].name).join(" ")
+}
+
+test names_by_hands {
+  "C H F Cl Br: H-C-F Cl-C-Br", "C", "C"                           => "C H F Cl Br"
+  "C H F Cl Br: H-C-F Cl-C-Br", "C", "-C"                          => none
+  // Hands overrule names, which still choose among the ways to turn a methyl group.
+  "C H1 H2 F Cl: H1-C-H2 F-C-Cl", "C", "-C"                        => "C H2 H1 F Cl"
+  "C H1 H2 H3 F: H1-C-H2 H3-C-F", "C", "-C"                        => "C H1 H3 H2 F"
+  // A center isn't paired with a flat atom.
+  "C F1 F2 F3: F1-C-F2 C-F3", "C", ""                              => none
+  "C F1 F2 F3: F1-C-F2 C-F3", "", "C"                              => none
+  // One side of this ring is the other's mirror image, so only cis and trans differ.
+  "C1 C2 O1 O2 F1 F2: F1-C1-O1-C2-O2-C1 C2-F2", "C1 C2", "-C1 -C2" => "C1 C2 O2 O1 F1 F2"
+  "C1 C2 O1 O2 F1 F2: F1-C1-O1-C2-O2-C1 C2-F2", "C1 C2", "C1 -C2"  => none
+}
+
+test "with hands, a match is found exactly when trying every order finds one" (seed: u64) {
+  var rng = random.new(seed)
+  for _ in 0..5 {
+    molecule = random_molecule(edit rng)
+    target = with_random_hands(edit rng, molecule)
+    source = reordered(with_random_hands(edit rng, molecule), random_order(edit rng, molecule.size))
+    possible = all_matches_with_hands(target, source)
+    expect if find(target, source) is some(found) {
+      possible.has(found)
+    } else {
+      possible.is_empty()
+    }
+  }
+}
+
+test "a molecule with hands matches itself in any order" (seed: u64) {
+  var rng = random.new(seed)
+  for _ in 0..5 {
+    source = with_random_hands(edit rng, random_molecule(edit rng, 24))
+    target = reordered(source, random_order(edit rng, source.size))
+    expect find(target, source) is some(found)
+      and preserves_structure(target, source, found)
+      and keeps_hands(target, source, found)
+  }
+}
+
+test "the match that ignores hands stands if it keeps them" (seed: u64) {
+  var rng = random.new(seed)
+  for _ in 0..10 {
+    molecule = random_molecule(edit rng, 8)
+    var target = reordered(molecule, random_order(edit rng, molecule.size))
+    for edit atom in target { atom.name = "{atom.element}{rng.below(6)}" }
+    usual = find(target, molecule) else panic("they match")
+    source = with_random_hands(edit rng, molecule)
+    for atom, moved in reordered(source, usual) { target[atom].hand = moved.hand }
+    expect find(target, source) == usual
+  }
+}
+
+// The carbon's hand ties its two pairs of branches together. Refining can't tell one wheel from the
+// other, so the hydrogens' names suggest a choice that fails only later, among the wheels.
+test "a choice on one side of a center is taken back if the other side then has no match" {
+  var molecule = joined([sketch("C9 H1 H2: H1-C9-H2"), wheel([6]), wheel([3, 3])])
+  for hub in [3, 10] { add_bond(edit molecule, 0, hub) }
+  found = find(handed(molecule, "C9"), handed(molecule, "-C9"))
+  expect found?.first_items(4) == [0, 2, 1, 3]
+}
+
+test "with hands, atoms are interchangeable exactly when some match exchanges them" (seed: u64) {
+  var rng = random.new(seed)
+  for _ in 0..3 {
+    molecule = with_random_hands(edit rng, random_molecule(edit rng))
+    sets = interchangeable_sets(molecule)
+    matches = all_matches_with_hands(molecule, molecule)
+    for atom in 0..molecule.size {
+      others = Set.of(matches.map(found => found[atom])).keys().sorted()
+      expect if others.size > 1 { sets.has(others) } else { not sets.any(set => set.has(atom)) }
+    }
+  }
 }

@@ -2,13 +2,18 @@
 // correspond. This is color refinement, run on both molecules at once: atoms share a cell only
 // while they have the same element, and the same number of bonds into every other cell.
 //
+// Where atoms have hands, those split cells too. Centers whose neighbors are all in different cells
+// are told apart by their hands, and a center with just two neighbors in one cell tells those
+// apart.
+//
 // A cell always has as many target atoms as source atoms. Once each has one of both, the cells are
-// a match that preserves elements and bonds.
-import ./atoms { Atom }
+// a match that preserves elements, bonds and hands.
+import ./atoms { Atom, has_centers }
 
 pub type Partition {
   pub readonly target: [Atom],
   pub readonly source: [Atom],
+  has_centers: Bool,
   sides: [Side; 2],
   cells: List<Cell>,
   marks: List<Mark> = [],  // Scratch space for `refine`
@@ -18,12 +23,12 @@ const target_side = 0
 const source_side = 1
 
 // `order` lists one molecule's atoms cell by cell, and `position` is its inverse. While a splitter
-// is applied, `touched` lists the atoms that are bonded to it, and `bonds_in` counts those bonds.
+// is applied, `touched` lists the atoms that it gives a score, such as their number of bonds to it.
 type Side {
   order: List<Size>,
   position: List<Size>,
   cell_of: List<Size>,
-  bonds_in: List<u32>,
+  scores: List<u32>,
   touched: List<Size> = [],
 }
 
@@ -43,11 +48,13 @@ pub fn Partition.of(target: [Atom], source: [Atom]) -> Partition? {
   var partition = Partition {
     target,
     source,
+    has_centers: has_centers(target),
     sides: [Side.new(target.size), Side.new(source.size)],
     cells: [Cell { start: 0, end: target.size, parent: 0 }],
   }
 
-  if partition.split_by_key(atom => u32(atom.element.number)) and partition.refine(0) {
+  if partition.split_by_key(atom => u32(2 * atom.element.number + Int(atom.hand is not none)))
+      and partition.refine(0) {
     partition
   } else {
     none
@@ -59,7 +66,7 @@ fn Side.new(size: Size) -> Side {
     order: List.filled_by(size, atom => atom),
     position: List.filled_by(size, atom => atom),
     cell_of: List.filled(size, 0),
-    bonds_in: List.filled(size, 0),
+    scores: List.filled(size, 0),
   }
 }
 
@@ -74,6 +81,12 @@ pub fn Partition.candidates(self, target_atom: Size) -> [Size] {
 }
 
 pub fn Partition.is_settled(self, target_atom: Size) -> Bool { @candidates(target_atom).size == 1 }
+
+// Whether it's a center whose neighbors are all in different cells, and right-handed in their
+// order.
+pub fn Partition.is_right_handed(self, target_atom: Size) -> Bool {
+  @sides[target_side].singled_out(@target, target_atom) == target_atom
+}
 
 // Assumes that an unsettled atom corresponds to one of its candidates, and works out what follows.
 // Returns false on a contradiction, after which the partition is only fit for `undo`.
@@ -116,11 +129,19 @@ fn Partition.members(self, side: Int, cell: Size) -> [Size] {
 
 // Splits cells by their atoms' numbers of bonds into `first_cell` and each later cell, including
 // those that this makes. Returns false if the two molecules split differently.
+//
+// A center's hand is looked at whenever a neighbor's cell is the splitter. The last time, they all
+// have the cells that they end in, so no wrong hand is missed.
 fn Partition.refine(edit self, first_cell: Size) -> Bool {
   var splitter = first_cell, marks = replace(edit @marks, [])
   while splitter < @cells.size {
-    marks.clear()
-    if not @mark_neighbors(splitter, edit marks) or not @split_by(edit marks) { return false }
+    @score_bonds(splitter)
+    if not @split_by_scores(edit marks) { return false }
+    if @has_centers {
+      @score_hands(splitter)
+      if not @split_by_scores(edit marks) { return false }
+    }
+
     splitter += 1
   }
 
@@ -128,40 +149,86 @@ fn Partition.refine(edit self, first_cell: Size) -> Bool {
   true
 }
 
-// Marks the unsettled atoms that are bonded to the splitter. Most are settled already, so those are
-// only compared with their partners. Returns false if one differs.
-fn Partition.mark_neighbors(edit self, splitter: Size, edit marks: List<Mark>) -> Bool {
+fn Partition.score_bonds(edit self, splitter: Size) {
   Cell { start, end, .. } = @cells[splitter]
   @sides[target_side].count_bonds(@target, start, end)
   @sides[source_side].count_bonds(@source, start, end)
+}
 
+fn Partition.score_hands(edit self, splitter: Size) {
+  Cell { start, end, .. } = @cells[splitter]
+  @sides[target_side].count_hands(@target, start, end)
+  @sides[source_side].count_hands(@source, start, end)
+}
+
+// Splits the unsettled atoms by their scores, and clears those. Most atoms are settled already, so
+// they're only compared with their partners. Returns false if the two molecules differ.
+fn Partition.split_by_scores(edit self, edit marks: List<Mark>) -> Bool {
+  marks.clear()
   var agree = true
   for side in 0..2 {
     other = 1 - side
     for atom in @sides[side].touched {
-      (cell, key) = (@sides[side].cell_of[atom], @sides[side].bonds_in[atom])
+      (cell, key) = (@sides[side].cell_of[atom], @sides[side].scores[atom])
       if @cells[cell].end - @cells[cell].start > 1 {
         marks.push(Mark { cell: u32(cell), key, side: u32(side), atom: u32(atom) })
-      } else if @sides[other].bonds_in[@sides[other].order[@cells[cell].start]] != key {
+      } else if @sides[other].scores[@sides[other].order[@cells[cell].start]] != key {
         agree = false
       }
     }
   }
 
   for edit side in @sides {
-    for atom in side.touched { side.bonds_in[atom] = 0 }
+    for atom in side.touched { side.scores[atom] = 0 }
     side.touched.clear()
   }
 
-  agree
+  agree and @split_by(edit marks)
 }
 
 inline fn Side.count_bonds(edit self, molecule: [Atom], start: Size, end: Size) {
   for atom in @order[start..end] {
     for neighbor in molecule[atom].bonded {
-      if @bonds_in[neighbor] == 0 { @touched.push(neighbor) }
-      @bonds_in[neighbor] += 1
+      if @scores[neighbor] == 0 { @touched.push(neighbor) }
+      @scores[neighbor] += 1
     }
+  }
+}
+
+// A center scores 1 for each of its bonds to the splitter, so this is more than its own hand gives.
+const neighbor_score = 5
+
+// Scores the atoms that are singled out by the centers that are bonded to the splitter.
+fn Side.count_hands(edit self, molecule: [Atom], start: Size, end: Size) {
+  for position in start..end {
+    for center in molecule[@order[position]].bonded {
+      atom = @singled_out(molecule, center) else continue
+      if @scores[atom] == 0 { @touched.push(atom) }
+      @scores[atom] += if atom == center { 1 } else { neighbor_score }
+    }
+  }
+}
+
+// Takes a center's neighbors in the order of their cells. If no two share one, it returns the
+// center if that's right-handed. If just two do, it returns the one that has to come first for
+// that.
+fn Side.singled_out(self, molecule: [Atom], center: Size) -> Size? {
+  var hand = try molecule[center].hand, alike: (Size, Size)? = none
+  neighbors = molecule[center].bonded[..]
+  for n, later in neighbors {
+    for earlier in neighbors[..n] {
+      if @cell_of[earlier] > @cell_of[later] { hand = hand.mirrored() }
+      if @cell_of[earlier] != @cell_of[later] { continue }
+      if alike is not none { return none }
+      alike = (earlier, later)
+    }
+  }
+
+  match (alike, hand) {
+    (none, :right) => center
+    (none, :left) => none
+    (some((earlier, _)), :right) => earlier
+    (some((_, later)), :left) => later
   }
 }
 

@@ -57,7 +57,7 @@ pub fn Template.fingerprint(self) -> u64 {
   for position, atom in @atoms {
     var color = scramble(scramble(u64(atom.element.number)) +% u64(cells.cell_of(position)))
     for neighbor in atom.bonded { color = color +% scramble(u64(cells.cell_of(neighbor))) }
-    total = total +% scramble(color)
+    total = total +% scramble(color +% u64(Int(cells.is_right_handed(position))))
   }
 
   total

@@ -1,6 +1,8 @@
 import random
 import ./atoms { Atom }
-import ./helpers { add_bond, random_atoms, random_order, reordered, sketch }
+import ./helpers {
+  add_bond, random_atoms, random_molecule, random_order, reordered, sketch, with_random_hands,
+}
 import ./isomorphism
 
 test "a template is described by its formula and residues" {
@@ -22,6 +24,8 @@ test "a fingerprint doesn't depend on the order of the atoms" (seed: u64) {
     random_atoms(edit rng, 12, 14),
     random_atoms(edit rng, 60, rng.below(120)),
     random_tree(edit rng, 60),
+    with_random_hands(edit rng, random_molecule(edit rng, 6)),
+    with_random_hands(edit rng, random_molecule(edit rng, 20)),
   ] {
     expect Template { atoms: reordered(listed, random_order(edit rng, listed.size)) }.fingerprint()
       == Template { atoms: listed }.fingerprint()
@@ -55,4 +59,22 @@ test "molecules with no rings share a fingerprint exactly when they match" (seed
         == (isomorphism.find(first.atoms, second.atoms) is not none)
     }
   }
+}
+
+test "chains whose side groups have other hands have other fingerprints" {
+  var chain = sketch("O"), fingerprints = Set<u64>()
+  for unit in 0..8 {
+    chain.append(sketch("C F"))
+    for other in [max(2 * unit - 1, 0), 2 * unit + 2] { add_bond(edit chain, 2 * unit + 1, other) }
+  }
+
+  for pattern in 0..128 {
+    for unit in 0..7 {
+      chain[2 * unit + 1].hand = if (pattern >> unit) % 2 == 0 { :left } else { :right }
+    }
+
+    fingerprints.add(Template { atoms: chain }.fingerprint())
+  }
+
+  expect fingerprints.size == 128
 }
