@@ -17,10 +17,14 @@ pub fn Atom.label(self) -> Text { "{@residue_name}:{@residue_number} {@name}" }
 // isn't R or S, and listing two of them the other way round mirrors it.
 pub type Hand = left | right
 
-pub fn has_centers(molecule: [Atom]) -> Bool { molecule.any(atom => atom.hand is not none) }
-
 pub fn Hand.mirrored(self) -> Hand {
   if self is :left { :right } else { :left }
+}
+
+pub fn has_centers(molecule: [Atom]) -> Bool { molecule.any(atom => atom.hand is not none) }
+
+pub fn without_hands(molecule: [Atom]) -> List<Atom> {
+  molecule.map(atom => Atom { ..atom, hand: none })
 }
 
 // Where a description puts an atom, in angstroms.
