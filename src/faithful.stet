@@ -1,6 +1,7 @@
 // What makes a match right, and a check of it that shares nothing with the search.
 import parallel
 import ./atoms { Element, Omissions }
+import ./geometry { Shape }
 import ./topology { Topology }
 
 inline fn element(system: Topology, atom: Size) -> Element {
@@ -288,4 +289,47 @@ pub fn mark_used(source_of: [u32], source_size: Size) -> List<Bool>? {
   }
 
   is_used
+}
+
+// Centers are paired only with centers, and each pair has the same hand when paired neighbors are
+// taken in the same order.
+pub spec fn keeps_hands(target: Shape, source: Shape, source_of: [u32]) -> Bool {
+  every atom, origin in source_of {
+    is_center(target, atom) == is_center(source, origin)
+      and if is_center(target, atom) {
+        target.corners(atom) is some(neighbors)
+          and is_right_handed(target, atom, neighbors)
+            == is_right_handed(source, origin, paired_with(neighbors, source_of))
+      }
+  }
+}
+
+fn is_center(shape: Shape, atom: Size) -> Bool {
+  shape.corners(atom) is some(neighbors) and not geometry.is_flat(shape.volume(atom, neighbors))
+}
+
+fn is_right_handed(shape: Shape, atom: Size, neighbors: [Size]) -> Bool {
+  shape.volume(atom, neighbors) > 0.0
+}
+
+fn paired_with(atoms: [Size], source_of: [u32]) -> List<Size> {
+  atoms.map(atom => Size(source_of[atom]))
+}
+
+// It goes back to the coordinates, and not by the hands that the search was given.
+pub fn check_hands(target: Shape, source: Shape, source_of: [u32]) -> Bool {
+  claim result == keeps_hands(target, source, source_of)
+
+  for atom, origin in source_of {
+    is_needed = is_center(target, atom)
+    if is_needed != is_center(source, origin) { return false }
+    if not is_needed { continue }
+    neighbors = target.corners(atom) else panic("a center has them")
+    paired = paired_with(neighbors, source_of)
+    if is_right_handed(target, atom, neighbors) != is_right_handed(source, origin, paired) {
+      return false
+    }
+  }
+
+  true
 }

@@ -1,4 +1,4 @@
-import ./helpers { element_of, sketch, topology_of }
+import ./helpers { element_of, points_of, sketch, topology_of }
 
 fn accepts(target: Str, source_of: [u32], omitted: [Element] = []) -> Bool {
   source = topology_of(sketch("C1 C2 O Na: C1-C2-O"))
@@ -28,4 +28,21 @@ test "a wrong atom is caught wherever it is in a large system" {
   listed[wrong].element = element_of("K")
   same_order = List.filled_by(size, atom => u32(atom))
   expect not check(topology_of(listed), source, same_order, Omissions {})
+}
+
+// Both molecules are a carbon with three like neighbors, and the target's is a pyramid.
+fn accepts_hands(source_points: Str, source_of: [u32]) -> Bool {
+  system = topology_of(sketch("C F1 F2 F3: F1-C-F2 C-F3"))
+  (wanted, offered) = (points_of("0 0 0, 1 0 0, 0 1 0, 0 0 1"), points_of(source_points))
+  check_hands(Shape { system, points: wanted }, Shape { system, points: offered }, source_of)
+}
+
+test accepts_hands {
+  "5 0 0, 6 0 0, 5 2 0, 5 0 1", [0, 1, 2, 3]    => true
+  "5 0 0, 6 0 0, 5 2 0, 5 0 1", [0, 2, 3, 1]    => true
+  "5 0 0, 6 0 0, 5 2 0, 5 0 1", [0, 2, 1, 3]    => false
+  "5 0 0, 6 0 0, 5 2 0, 5 0 -1", [0, 1, 2, 3]   => false
+  "5 0 0, 6 0 0, 5 2 0, 5 0 -1", [0, 2, 1, 3]   => true
+  // This one leans the right way, but it's flat.
+  "5 0 0, 6 0 0, 5 2 0, 4 -1 0.1", [0, 1, 2, 3] => false
 }

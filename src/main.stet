@@ -1,4 +1,4 @@
-// reorder SOURCE TARGET --table TABLE [--in RECORDING --out CONVERTED]
+// reorder SOURCE TARGET --table TABLE [--in RECORDING --out CONVERTED] [--stereo]
 //
 // Reads the command line and the files, and turns failures into messages and exit codes.
 import cli
@@ -10,18 +10,17 @@ import ./conversion { Conversion }
 import ./dcd
 import ./description
 import ./drafts { Draft }
-import ./matching { Match }
-import ./mol2
+import ./matching { BadCoordinates, Coordinates, Match, Mismatch }
+import ./mol2 { Description }
 import ./recording { Recording, Unreadable }
 import ./report { Report }
 import ./saving
-import ./topology { Topology }
 
 // Atoms are matched once, and that one match is both explained and applied.
-claim before matching.find(_, _, _) { matching.find never called }
+claim before matching.find(_, _, _, _) { matching.find never called }
 
 claim before Report.new(explained_target, explained_source, explained) {
-  any matching.find(target, source, _) returned found {
+  any matching.find(target, source, _, _) returned found {
     identical(explained, found)
       and identical(explained_target, target)
       and identical(explained_source, source)
@@ -29,7 +28,7 @@ claim before Report.new(explained_target, explained_source, explained) {
 }
 
 claim before Conversion.new(original, source_of, _, _) {
-  any matching.find(_, source, _) returned found {
+  any matching.find(_, source, _, _) returned found {
     source_of == found.source_of and original.header.layout.atoms == source.size
   }
 }
@@ -51,6 +50,7 @@ data Options {
   out: cli.File?,               // where to write the converted recording
   omit_element: List<Element>,  // leave out the source's atoms of this element
   omit_atom: List<Text>,        // leave out the source's atoms of this name
+  stereo: Bool,                 // keep each center's hand, as the descriptions' coordinates show it
 } where (input is none) == (out is none), "--in and --out go together"
 
 Options is cli.Cli {
@@ -83,14 +83,26 @@ fn report_error(exit_code: u8, message: Str) -> u8 {
 
 fn run(options: Options) {
   refuse_overwriting(options) catch io.Error(e) { fail Failure.bad_input("{e}") }
-  source = read_description(options.source)
-  target = read_description(options.target)
+  source = read_description(options.source, options.stereo)
+  target = read_description(options.target, options.stereo)
   omissions = Omissions { elements: options.omit_element, names: options.omit_atom }
-  found = matching.find(target, source, omissions) catch e { fail Failure.no_match(e.message()) }
+  coordinates: Coordinates? = if options.stereo {
+    Coordinates { target: target.points, source: source.points }
+  } else {
+    none
+  }
 
-  explanation = Report(target, source, found)
+  found = matching.find(target.topology, source.topology, omissions, coordinates) catch e {
+    fail match e {
+      Mismatch(mismatch) => Failure.no_match(mismatch.message())
+      BadCoordinates(:in_source(flaw)) => Failure.bad_input("{options.source.text()}: {flaw}")
+      BadCoordinates(:in_target(flaw)) => Failure.bad_input("{options.target.text()}: {flaw}")
+    }
+  }
+
+  explanation = Report(target.topology, source.topology, found)
   {
-    save_outputs(options, explanation, found, source.size)
+    save_outputs(options, explanation, found, source.topology.size)
     io.write_stdout(explanation.summary())
   } catch io.Error(e) {
     fail Failure.write_failed("{e}")
@@ -181,8 +193,8 @@ fn destination(output: cli.File) -> Path {
   file_details.resolve_link(output.path()) catch io.Error { reason: :denied, .. } { output.path() }
 }
 
-fn read_description(file: cli.File) -> Topology {
-  description.load(file.path()).topology catch e {
+fn read_description(file: cli.File, with_points: Bool) -> Description {
+  description.load(file.path(), with_points: with_points) catch e {
     fail Failure.bad_input(match e {
       io.Error(problem) => "{problem}"
       mol2.Error(problem) => "{file.text()}: {problem.message()}"

@@ -5,6 +5,7 @@ import server/scenarios {
 }
 import ./atoms { Atom }
 import ./helpers { Dcd, add_bond, as_mol2, copies_of, joined, sketch }
+import ./samples { Sample }
 
 const all_atoms: List<Size> = [0, 1, 2, 3, 4, 5, 6, 7, 8]
 const converting = "source target --table table --in in --out out"
@@ -250,6 +251,122 @@ test "a free water is kept in place of one that would lose its chloride" with sc
       "the --omit options cut a molecule into pieces, and the match would keep one but lose "
         + "source atom 5 (CL:3 CL), which they don't name",
     )
+  })
+}
+
+fn run_sample(sample: Sample, options: Str = "--stereo") -> CommandResult {
+  write_file("source", sample.source)
+  write_file("target", sample.target)
+  run_command("source target --table table {options}".trim())
+}
+
+// The target's names in the table that differ from their source atoms'.
+fn saved_renamings() -> Text {
+  (read_file("table") else "").lines()[1..]
+    .map(row => row.split('\t').map(cell => copy cell))
+    .filter(cells => cells[0] != "-" and cells[2] != cells[5])
+    .map(cells => "{cells[2]}<{cells[5]}")
+    .join(" ")
+}
+
+test "with --stereo, prochiral hydrogens follow their hands, in the recording too" with scenarios {
+  with_tool(() => {
+    expect run_sample(samples.ethanol, "").exit_code == 0
+    expect saved_renamings() == "HB3<HB1"
+
+    expect run_sample(samples.ethanol, "--stereo --in in --out out").exit_code == 0
+    expect saved_renamings() == "HB2<HB1 HB3<HB2"
+    expect read_file_bytes("out") == Dcd { frames: 3 }.of_atoms([0, 1, 3, 2, 4, 5, 6, 7, 8])
+  })
+}
+
+test "an atom that's left with three bonds is still a center" with scenarios {
+  with_tool(() => {
+    expect run_sample(samples.valine, "--omit-element H --stereo").exit_code == 0
+    expect saved_renamings() == "CG2<CG1 CG1<CG2"
+  })
+}
+
+test "mirror images are different kinds" with scenarios {
+  with_tool(() => {
+    expect run_sample(samples.enantiomers).exit_code == 0
+    expect saved_residues() == "LIG:1<LIG:2 only_copy, LIG:2<LIG:1 name_and_order"
+  })
+}
+
+test "a molecule is turned end for end if only that keeps its hands" with scenarios {
+  with_tool(() => {
+    expect run_sample(samples.dichlorobutanes).exit_code == 0
+    expect saved_residues() == "DCB:1<DCB:2 only_copy, DCB:2<DCB:1 only_copy"
+    expect saved_renamings() == "C2<C3 C3<C2 C4<C1 CL3<CL2 CL2<CL3 C1<C4"
+  })
+}
+
+test "a refusal for hands or coordinates leaves the earlier outputs as they were" with scenarios {
+  with_tool(() => {
+    write_file("out", "old recording")
+    write_file("table", "old table")
+    options = "--stereo --in in --out out"
+    expect run_sample(samples.alanines, options) == refused(
+      1,
+      "only hands prevent a match. When they count, the source has ALA (C3H7NO2) only with other "
+        + "hands, and it differs at target atom 1 (ALA:1 CA)",
+    )
+
+    // With bromine and chlorine exchanged in one copy, the target has the source's LIG:2 twice.
+    twice =
+      samples.enantiomers.target.replace("-8.173 Cl", "-8.173 Br").replace("-6.849 Br", "-6.849 Cl")
+    expect run_sample(Sample { ..samples.enantiomers, target: twice }, options) == refused(
+      1,
+      "only hands prevent a match. When they count, the target has 2 copies of LIG (CHBrClF), but "
+        + "the source has only 1",
+    )
+
+    zeros = "atom 1 (EOH:1 CB) has a bond of length 0.0000 to atom 2 (EOH:1 OG), "
+      + "but its hand needs lengths from 0.1 to 3"
+    Sample { source: good, target: bad } = samples.ethanol_at_zero
+    expect run_sample(Sample { source: good, target: bad }, options)
+      == refused(2, "target: {zeros}")
+    expect run_sample(Sample { source: bad, target: good }, options)
+      == refused(2, "source: {zeros}")
+
+    expect read_file("out") == "old recording" and read_file("table") == "old table"
+  })
+}
+
+test "without --stereo, hands and coordinates play no part" with scenarios {
+  with_tool(() => {
+    expect run_sample(samples.ethanol_at_zero, "").exit_code == 0
+    expect run_sample(samples.alanines, "") == CommandResult {
+      stdout: """
+        kind  molecule       copies  kept  omitted  interchangeable sets in each
+           1  ALA (C3H7NO2)       1     1        0                             3
+        Kept 13 of 13 atoms.
+
+        """,
+    }
+  })
+}
+
+test "a source molecule is examined only if the target has its elements and bonds" with scenarios {
+  with_tool(() => {
+    expect run_sample(samples.broken_methanol).exit_code == 0
+
+    // This copy would be omitted, but its kind depends on its hand.
+    broken = samples.enantiomers.source.replace("3.38 -8.212", "43.38 -8.212")
+    expect run_sample(Sample { ..samples.enantiomers, source: broken }) == refused(
+      2,
+      "source: atom 11 (LIG:3 C1) has a bond of length 41.0246 to atom 12 (LIG:3 H1), but its hand "
+        + "needs lengths from 0.1 to 3",
+    )
+  })
+}
+
+test "hands aren't blamed if elements and bonds allow no match" with scenarios {
+  with_tool(() => {
+    sample = Sample { source: samples.enantiomers.target, target: samples.enantiomers.source }
+    expect run_sample(sample)
+      == refused(1, "the target has 3 copies of LIG (CHBrClF), but the source has only 2")
   })
 }
 

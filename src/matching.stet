@@ -1,7 +1,9 @@
 // Matches a whole target system to a source system.
 import parallel
-import ./atoms { Omissions }
+import ./atoms { Hand, Omissions, Point }
+import ./culprits
 import ./faithful
+import ./geometry { Shape }
 import ./isomorphism
 import ./labels { Labels }
 import ./molecules { Inventory }
@@ -41,18 +43,21 @@ fn Kinds.known_order(self, target_template: Size, source_template: Size) -> List
   @orders[target_template]
 }
 
-// The molecules of both systems that have the same elements and bonds.
+// The molecules of both systems that have the same elements and bonds, and hands if they count.
 pub data Kind {
   template: Size,  // That of the first copy in the source
   source_copies: Size = 0,
   target_copies: Size = 0,
 }
 
-// `atom` is the first atom of a target molecule that has no source. `origin` is a source atom.
+// `atom` is the first atom of a target molecule that has no source, and `center` is a target atom
+// too. `origin` is a source atom. `only_hands` holds what went wrong once hands counted.
 pub type Mismatch =
   | unknown_molecule(atom: Size, title: Text, lookalike: Text?)
   | too_few_copies(title: Text, wanted: Size, found: Size)
   | lost_piece(origin: Size, label: Text)
+  | other_hands(center: Size, label: Text, title: Text)
+  | only_hands(Mismatch)
 
 pub fn Mismatch.message(self) -> Text {
   match self {
@@ -65,12 +70,25 @@ pub fn Mismatch.message(self) -> Text {
     :lost_piece(origin, label) =>
       "the --omit options cut a molecule into pieces, and the match would keep one but lose "
         + "source atom {origin + 1} ({label}), which they don't name"
+    :other_hands(center, label, title) => "the source has {title} only with other hands, and it differs at target atom {center + 1} ({label})"
+    :only_hands(cause) => "only hands prevent a match. When they count, {cause.message()}"
   }
 }
 
-// Source molecules that the target doesn't need are omitted whole. If the usual pairing would keep
-// only some pieces of one, the pairing is done again among molecules that can be kept whole.
-pub fn find(target: Topology, source: Topology, omissions: Omissions) -> Match {
+// A point for each atom of both systems.
+pub data Coordinates { target: [Point], source: [Point] }
+
+// An atom's hand can't be told. Each case holds the message for the user.
+pub type BadCoordinates = in_target(Text) | in_source(Text)
+
+// Source molecules that the target doesn't need are omitted whole. With coordinates, only matches
+// that keep hands count.
+pub fn find(
+  target: Topology,
+  source: Topology,
+  omissions: Omissions,
+  coordinates: Coordinates? = none,
+) -> Match {
   claim if succeeds {
     faithful.preserves_elements(target, source, result.source_of)
   }
@@ -81,8 +99,82 @@ pub fn find(target: Topology, source: Topology, omissions: Omissions) -> Match {
     faithful.keeps_molecules_whole(source, result.source_of, omissions)
   }
 
-  // The search takes each piece that the omissions leave for a molecule of its own.
-  usual = search(target, source, omissions)
+  claim if succeeds and coordinates is some(points) {
+    faithful.keeps_hands(
+      Shape { system: target, points: points.target },
+      Shape { system: source, points: points.source, omissions },
+      result.source_of,
+    )
+  }
+
+  // Each piece that the omissions leave is taken for a molecule of its own.
+  (offered, wanted) = parallel.both_complete(
+    () => molecules.take_inventory(source, omissions),
+    () => molecules.take_inventory(target),
+  )
+
+  // This also says which source molecules to examine, and that only hands can fail from here on.
+  by_bonds = match_whole(target, source, omissions, wanted, offered)
+  points = coordinates else return by_bonds
+
+  target_shape = Shape { system: target, points: points.target }
+  source_shape = Shape { system: source, points: points.source, omissions }
+  (target_molecules, source_molecules) = examine(target_shape, source_shape, by_bonds)
+  found = match_whole(target, source, omissions, target_molecules, source_molecules) catch cause {
+    fail Mismatch.only_hands(cause)
+  }
+
+  if not faithful.check_hands(target_shape, source_shape, found.source_of) {
+    panic("the search returned a match that doesn't keep hands")
+  }
+
+  found
+}
+
+// Returns the target's molecules and the source's, with hands for the kinds that the target has.
+fn examine(target: Shape, source: Shape, by_bonds: Match) -> (Inventory, Inventory) {
+  kinds = by_bonds.kinds
+  is_wanted = kinds.of_source_template.map(kind => kinds.all[kind].target_copies > 0)
+  source_hands = list_hands(source, by_bonds.source, template => is_wanted[template]) catch flaw {
+    fail BadCoordinates.in_source(flaw.message(source.system))
+  }
+
+  target_hands = list_hands(target, by_bonds.target, _ => true) catch flaw {
+    fail BadCoordinates.in_target(flaw.message(target.system))
+  }
+
+  (by_bonds.target.with_hands(target_hands), by_bonds.source.with_hands(source_hands))
+}
+
+fn list_hands(shape: Shape, inventory: Inventory, is_examined: fn(Size) -> Bool) -> List<Hand?> {
+  var hands = List<Hand?>.filled(shape.system.size, none)
+  inventory.each_stretch(stretch => {
+    if not is_examined(inventory.forms[stretch.form].template) { return }
+    for atom in stretch.first_atom..stretch.first_atom + stretch.size {
+      hands[atom] = shape.hand(atom)
+    }
+  })
+
+  hands
+}
+
+// If the usual pairing would keep only some pieces of a molecule, the pairing is done again among
+// molecules that can be kept whole.
+fn match_whole(
+  target: Topology,
+  source: Topology,
+  omissions: Omissions,
+  take wanted: Inventory,
+  take offered: Inventory,
+) -> Match {
+  claim if succeeds {
+    faithful.preserves_elements(target, source, result.source_of)
+      and faithful.uses_no_atom_twice(result.source_of)
+      and faithful.preserves_bonds(target, source, result.source_of)
+      and faithful.keeps_molecules_whole(source, result.source_of, omissions)
+  }
+
+  usual = search(wanted, offered)
   check(target, source, usual.source_of, omissions)
   origin = faithful.first_lost(source, usual.source_of, omissions) else return usual
 
@@ -104,12 +196,7 @@ fn check(target: Topology, source: Topology, source_of: [u32], omissions: Omissi
   }
 }
 
-fn search(target_atoms: Topology, source_atoms: Topology, omissions: Omissions) -> Match {
-  (source, target) = parallel.both_complete(
-    () => molecules.take_inventory(source_atoms, omissions),
-    () => molecules.take_inventory(target_atoms),
-  )
-
+fn search(take target: Inventory, take source: Inventory) -> Match {
   kinds = sort_into_kinds(target, source)
   if kinds.all.first_where(kind => kind.target_copies > kind.source_copies) is some(kind) {
     title = source.templates[kind.template].title()
@@ -166,7 +253,7 @@ fn sort_into_kinds(target: Inventory, source: Inventory) -> Kinds {
     parallel.map(target.templates, template => catalog.look_up(template, template.fingerprint()))
   var all = take catalog.kinds, of_target_template = List<Size>(), orders = List<List<Size>>()
   for template, found in take looked_up {
-    (kind, order) = found else fail unknown_molecule(target, template, source)
+    (kind, order) = found else fail unknown_molecule(target, template, source, all)
     orders.push(order)
     of_target_template.push(kind)
   }
@@ -182,10 +269,23 @@ fn sort_into_kinds(target: Inventory, source: Inventory) -> Kinds {
   Kinds { all, of_source_template, of_target_template, orders }
 }
 
-fn unknown_molecule(target: Inventory, template: Size, source: Inventory) -> Mismatch {
+fn unknown_molecule(
+  target: Inventory,
+  template: Size,
+  source: Inventory,
+  kinds: [Kind],
+) -> Mismatch {
   first_copy = target.runs.first_where(run => target.forms[run.form].template == template)
     else panic("a template has a copy")
   wanted = target.templates[template]
+  offered = kinds.map(kind => source.templates[kind.template].atoms[..])
+  if culprits.find(wanted.atoms, offered) is some(position) {
+    var center = copy wanted.atoms[position]
+    center.residue_number += first_copy.first_residue
+    atom = first_copy.first_atom + target.forms[first_copy.form].offsets[position]
+    return :other_hands(atom, center.label(), wanted.title())
+  }
+
   :unknown_molecule(first_copy.first_atom, wanted.title(), lookalike(wanted, source))
 }
 

@@ -113,7 +113,10 @@ fn complexes(line: Str) -> List<Atom> {
 // The residue number of each target ligand's source, and why it was chosen.
 fn ligands_chosen(target: Str, source: Str) -> Text {
   offered = complexes(source)
-  found = find_in(complexes(target), offered, without_zinc()) catch e { return e.message() }
+  found = find_in(complexes(target), offered, without_zinc()) catch Mismatch(e) {
+    return e.message()
+  }
+
   List
     .filled_by(found.source_of.size, n => {
       "{offered[found.source_of[n]].residue_number} {found.origin_of(n).reason.name}"
@@ -255,7 +258,11 @@ fn numbered_from(first: Int, parts: [List<Atom>]) -> List<Atom> {
 // The source copy of each target copy, and why.
 fn copies_chosen(target: Str, source: Str) -> Text {
   ligand = sketch("C O: C-O")
-  found = find_in(copies_of(ligand, target), copies_of(ligand, source), Omissions {}) catch e {
+  found = find_in(
+    copies_of(ligand, target),
+    copies_of(ligand, source),
+    Omissions {},
+  ) catch Mismatch(e) {
     return e.message()
   }
 

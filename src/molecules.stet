@@ -1,6 +1,7 @@
 // Divides a system into molecules. Copies that are written alike share a template, so that the
 // work of matching is done once for all of them.
-import ./atoms { Atom, Omissions }
+import parallel
+import ./atoms { Atom, Hand, Omissions }
 import ./templates { Template }
 import ./topology { Topology, intern }
 
@@ -85,6 +86,27 @@ pub fn take_inventory(system: Topology, omissions: Omissions = Omissions {}) -> 
   forms = (take survey.forms).into_list()
   later_stretches = list_later_stretches(runs, forms)
   Inventory { runs, forms, templates: (take survey.templates).into_list(), later_stretches }
+}
+
+// Gives the templates hands, from a list with one for each of the system's atoms. Copies then share
+// a template only if they have the same hands too. Molecules keep their numbers.
+pub fn Inventory.with_hands(self, hands: [Hand?]) -> Inventory {
+  var variants = Set<(Size, List<Hand?>)>(), forms = Set<Form>(), runs = List<Run>()
+  for run in @runs {
+    form = @forms[run.form]
+    for n in 0..run.copies {
+      first_atom = run.first_atom_of(run.first_molecule + n)
+      variant = (form.template, form.offsets.map(offset => hands[first_atom + offset]))
+      laid_out = intern(edit forms, Form { ..form, template: intern(edit variants, variant) })
+      add_molecule(edit runs, laid_out, first_atom, Int(run.first_residue) + n)
+    }
+  }
+
+  templates =
+    parallel.map(variants.into_list(), ((template, own)) => @templates[template].with_hands(own))
+  listed = forms.into_list()
+  later_stretches = list_later_stretches(runs, listed)
+  Inventory { runs, forms: listed, templates, later_stretches }
 }
 
 inline fn add_molecule(edit runs: List<Run>, form: u32, first_atom: Size, first_residue: Int) {

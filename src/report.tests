@@ -47,7 +47,7 @@ test "the table and the summary tell of every choice and every omitted atom" {
 // The table and the summary, or why there's no match.
 fn outcome(target_atoms: [Atom], source_atoms: [Atom], omissions: Omissions) -> Text {
   (target, source) = (topology_of(target_atoms), topology_of(source_atoms))
-  found = matching.find(target, source, omissions) catch e { return e.message() }
+  found = matching.find(target, source, omissions) catch matching.Mismatch(e) { return e.message() }
   report = Report(target, source, found)
   var written = List<u8>()
   report.write_table(piece => written.extend(piece))

@@ -1,5 +1,5 @@
 // What can be said of one molecule, wherever its copies are.
-import ./atoms { Atom }
+import ./atoms { Atom, Hand }
 import ./partition { Partition }
 
 // A molecule on its own, with its atoms and residues counted from 0.
@@ -24,6 +24,10 @@ pub fn Template.without_numbers(self, first_residue: Int) -> Template? {
   }
 
   Template { atoms }
+}
+
+pub fn Template.with_hands(self, hands: [Hand?]) -> Template {
+  Template { atoms: List.filled_by(@atoms.size, n => Atom { ..@atoms[n], hand: hands[n] }) }
 }
 
 // Names a molecule for a reader, as in "HOH (H2O)". A polymer is named by its two ends.
