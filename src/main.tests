@@ -269,12 +269,31 @@ fn saved_renamings() -> Text {
     .join(" ")
 }
 
+// The target atoms in the table whose status is `chosen_by_stereo`, each with its set.
+fn saved_by_stereo() -> Text {
+  (read_file("table") else "").lines()
+    .map(row => row.split('\t').map(cell => copy cell))
+    .filter(cells => cells[8] == "chosen_by_stereo")
+    .map(cells => "{cells[0]}:{cells[9]}")
+    .join(" ")
+}
+
 test "with --stereo, prochiral hydrogens follow their hands, in the recording too" with scenarios {
   with_tool(() => {
     expect run_sample(samples.ethanol, "").exit_code == 0
     expect saved_renamings() == "HB3<HB1"
 
-    expect run_sample(samples.ethanol, "--stereo --in in --out out").exit_code == 0
+    expect run_sample(samples.ethanol, "--stereo --in in --out out") == CommandResult {
+      stdout: """
+        kind  molecule     copies  kept  omitted  interchangeable sets in each
+           1  EOH (C2H6O)       1     1        0                             2
+        Kept 9 of 9 atoms.
+        Centers kept: 2. Atoms chosen by stereo: 2.
+
+        """,
+    }
+
+    expect saved_by_stereo() == "8:8 9:8"
     expect saved_renamings() == "HB2<HB1 HB3<HB2"
     expect read_file_bytes("out") == Dcd { frames: 3 }.of_atoms([0, 1, 3, 2, 4, 5, 6, 7, 8])
   })
@@ -282,21 +301,52 @@ test "with --stereo, prochiral hydrogens follow their hands, in the recording to
 
 test "an atom that's left with three bonds is still a center" with scenarios {
   with_tool(() => {
-    expect run_sample(samples.valine, "--omit-element H --stereo").exit_code == 0
+    expect run_sample(samples.valine, "--omit-element H --stereo") == CommandResult {
+      stdout: """
+        kind  molecule     copies  kept  omitted  interchangeable sets in each
+           1  VAL (C5NO2)       1     1        0                             2
+        Kept 8 of 19 atoms.
+        Centers kept: 2. Atoms chosen by stereo: 2.
+
+        """,
+    }
+
+    expect saved_by_stereo() == "7:7 8:7"
     expect saved_renamings() == "CG2<CG1 CG1<CG2"
   })
 }
 
 test "mirror images are different kinds" with scenarios {
   with_tool(() => {
-    expect run_sample(samples.enantiomers).exit_code == 0
+    expect run_sample(samples.enantiomers) == CommandResult {
+      stdout: """
+        kind  molecule       copies  kept  omitted  interchangeable sets in each
+           1  LIG (CHBrClF)       2     1        1                             0
+           2  LIG (CHBrClF)       1     1        0                             0
+        Kept 10 of 15 atoms.
+        Centers kept: 2. Atoms chosen by stereo: 0.
+
+        """,
+    }
+
     expect saved_residues() == "LIG:1<LIG:2 only_copy, LIG:2<LIG:1 name_and_order"
   })
 }
 
 test "a molecule is turned end for end if only that keeps its hands" with scenarios {
   with_tool(() => {
-    expect run_sample(samples.dichlorobutanes).exit_code == 0
+    expect run_sample(samples.dichlorobutanes) == CommandResult {
+      stdout: """
+        kind  molecule     copies  kept  omitted  interchangeable sets in each
+           1  DCB (C4Cl2)       1     1        0                             3
+           2  DCB (C4Cl2)       1     1        0                             3
+        Kept 12 of 12 atoms.
+        Centers kept: 4. Atoms chosen by stereo: 6.
+
+        """,
+    }
+
+    expect saved_by_stereo() == "1:1 2:1 3:3 4:4 5:4 6:3"
     expect saved_residues() == "DCB:1<DCB:2 only_copy, DCB:2<DCB:1 only_copy"
     expect saved_renamings() == "C2<C3 C3<C2 C4<C1 CL3<CL2 CL2<CL3 C1<C4"
   })
@@ -350,7 +400,16 @@ test "without --stereo, hands and coordinates play no part" with scenarios {
 
 test "a source molecule is examined only if the target has its elements and bonds" with scenarios {
   with_tool(() => {
-    expect run_sample(samples.broken_methanol).exit_code == 0
+    expect run_sample(samples.broken_methanol) == CommandResult {
+      stdout: """
+        kind  molecule     copies  kept  omitted  interchangeable sets in each
+           1  MOH (CH4O)        1     0        1                             -
+           2  EOH (C2H6O)       1     1        0                             2
+        Kept 9 of 15 atoms.
+        Centers kept: 2. Atoms chosen by stereo: 2.
+
+        """,
+    }
 
     // This copy would be omitted, but its kind depends on its hand.
     broken = samples.enantiomers.source.replace("3.38 -8.212", "43.38 -8.212")
@@ -359,6 +418,13 @@ test "a source molecule is examined only if the target has its elements and bond
       "source: atom 11 (LIG:3 C1) has a bond of length 41.0246 to atom 12 (LIG:3 H1), but its hand "
         + "needs lengths from 0.1 to 3",
     )
+  })
+}
+
+test "the summary counts centers even if there are none" with scenarios {
+  with_tool(() => {
+    expect run_command("source target --table table --stereo")
+      == CommandResult { stdout: summary + "Centers kept: 0. Atoms chosen by stereo: 0.\n" }
   })
 }
 

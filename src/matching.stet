@@ -17,7 +17,8 @@ pub data Match {
   source: Inventory,
   target: Inventory,
   kinds: Kinds,
-  origins: List<Choice>,  // The source of each target molecule, in order
+  origins: List<Choice>,   // The source of each target molecule, in order
+  by_hands: Bool = false,  // Whether hands counted
 }
 
 pub fn Match.origin_of(self, target_molecule: Size) -> Choice {
@@ -128,7 +129,7 @@ pub fn find(
     panic("the search returned a match that doesn't keep hands")
   }
 
-  found
+  Match { ..found, by_hands: true }
 }
 
 // Returns the target's molecules and the source's, with hands for the kinds that the target has.

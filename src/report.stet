@@ -2,6 +2,7 @@
 // molecule. Atoms and kinds are numbered from 1.
 import parallel
 import unicode
+import ./atoms { Atom, has_centers, without_hands }
 import ./faithful
 import ./isomorphism
 import ./matching { Match }
@@ -16,23 +17,37 @@ pub type Report {
   symmetries: List<Symmetry>,  // One for each target template
 }
 
-// A set of interchangeable atoms is known by its first atom.
-type Symmetry { set_count: Size, set_of: List<Size?> }
+// A set of interchangeable atoms goes by elements and bonds alone, and is known by its first atom.
+// `by_stereo` marks the atoms in sets that no match that keeps hands can exchange.
+type Symmetry { set_count: Size, set_of: List<Size?>, by_stereo: List<Bool> }
+
+fn Symmetry.of(molecule: [Atom]) -> Symmetry {
+  if not has_centers(molecule) { return Symmetry.by_bonds(molecule) }
+
+  var symmetry = Symmetry.by_bonds(without_hands(molecule))
+  symmetry.by_stereo = symmetry.set_of.map(set => set is not none)
+  for set in isomorphism.interchangeable_sets(molecule) {
+    for member in set { symmetry.by_stereo[member] = false }
+  }
+
+  symmetry
+}
+
+fn Symmetry.by_bonds(molecule: [Atom]) -> Symmetry {
+  sets = isomorphism.interchangeable_sets(molecule)
+  var set_of = List<Size?>.filled(molecule.size, none)
+  for set in sets {
+    for member in set { set_of[member] = set[0] }
+  }
+
+  Symmetry { set_count: sets.size, set_of, by_stereo: List.filled(molecule.size, false) }
+}
 
 pub fn Report.new(target: Topology, source: Topology, found: Match) -> Report {
   claim identical(result.target, target) and identical(result.source, source)
   claim identical(result.found, found)
 
-  symmetries = parallel.map(found.target.templates, template => {
-    sets = isomorphism.interchangeable_sets(template.atoms)
-    var set_of = List<Size?>.filled(template.atoms.size, none)
-    for set in sets {
-      for member in set { set_of[member] = set[0] }
-    }
-
-    Symmetry { set_count: sets.size, set_of }
-  })
-
+  symmetries = parallel.map(found.target.templates, template => Symmetry.of(template.atoms))
   Report { target, source, found, symmetries }
 }
 
@@ -46,7 +61,7 @@ pub spec fn lists_match(listed: [Row], source_of: [u32], source_size: Int) -> Bo
 
 spec fn lists_retained(listed: [Row], source_of: [u32]) -> Bool {
   listed.size <= source_of.size and every n, row in listed {
-    row is :retained(atom, origin, _, _, _) and atom == n and origin == source_of[n]
+    row is :retained(atom, origin, _, _, _, _) and atom == n and origin == source_of[n]
   }
 }
 
@@ -102,13 +117,15 @@ fn Report.add_stretch<E>(self, stretch: Stretch, edit table: Table, add: fn([u8]
   first_atom = stretch.first_atom - form.offsets[stretch.position]
   kind = @found.kinds.of_target_template[form.template]
   reason = @found.origin_of(stretch.molecule).reason
-  for n, position in @symmetries[form.template].set_of[stretch.position..][..stretch.size] {
+  symmetry = @symmetries[form.template]
+  for n, position in symmetry.set_of[stretch.position..][..stretch.size] {
     invariant table.rows.size == stretch.first_atom + n
       and lists_retained(table.rows, @found.source_of)
 
     atom = stretch.first_atom + n
     set = position.map(first => Size(first_atom + form.offsets[first]))
-    table.add(:retained(atom, @found.source_of[atom], kind, set, reason), add)
+    by_stereo = symmetry.by_stereo[stretch.position + n]
+    table.add(:retained(atom, @found.source_of[atom], kind, set, by_stereo, reason), add)
   }
 }
 
@@ -200,5 +217,18 @@ pub fn Report.summary(self) -> Text {
   }
 
   kinds = unicode.format_table(lines, [:right, :left, :right, :right, :right, :right])
-  "{kinds}Kept {@target.size} of {@source.size.with_noun("atom", "atoms")}.\n"
+  stereo = if @found.by_hands { @stereo_line() } else { "" }
+  "{kinds}Kept {@target.size} of {@source.size.with_noun("atom", "atoms")}.\n{stereo}"
+}
+
+fn Report.stereo_line(self) -> Text {
+  var centers = 0, chosen = 0
+  for run in @found.target.runs {
+    template = @found.target.forms[run.form].template
+    centers += run.copies
+      * @found.target.templates[template].atoms.count(atom => atom.hand is not none)
+    chosen += run.copies * @symmetries[template].by_stereo.count(is_chosen => is_chosen)
+  }
+
+  "Centers kept: {centers}. Atoms chosen by stereo: {chosen}.\n"
 }

@@ -3,10 +3,10 @@
 import ./pairing { Reason }
 import ./topology { Topology }
 
-// `set` is the first target atom of those that `atom` is interchangeable with. An atom that was
-// omitted on request is of no kind.
+// `set` is the first target atom of those that `atom` is interchangeable with, and `by_stereo` says
+// that hands left it no choice among them. An atom that was omitted on request is of no kind.
 pub type Row =
-  | retained(atom: Size, origin: Size, kind: Size, set: Size?, reason: Reason)
+  | retained(atom: Size, origin: Size, kind: Size, set: Size?, by_stereo: Bool, reason: Reason)
   | omitted(origin: Size, kind: Size?)
 
 const columns = [
@@ -22,10 +22,17 @@ pub spec fn table_text(target: Topology, source: Topology, rows: [Row]) -> [u8] 
 
 spec fn row_text(target: Topology, source: Topology, row: Row) -> [u8] {
   match row {
-    :retained(atom, origin, kind, set, reason) => {
+    :retained(atom, origin, kind, set, by_stereo, reason) => {
       if atom >= target.size or origin >= source.size { return [] }
       is_namesake = target.naming(atom).name == source.naming(origin).name
-      status = if is_namesake { "chosen_same_name\t" } else { "chosen_other_name\t" }
+      status = if by_stereo {
+        "chosen_by_stereo\t"
+      } else if is_namesake {
+        "chosen_same_name\t"
+      } else {
+        "chosen_other_name\t"
+      }
+
       choice = if set is some(first) {
         status.bytes + number_text(first)
       } else {
@@ -117,12 +124,14 @@ inline fn add_row(edit text: List<u8>, target: Topology, source: Topology, row: 
   claim text == old text + row_text(target, source, row)
 
   match row {
-    :retained(atom, origin, kind, set, reason) => {
+    :retained(atom, origin, kind, set, by_stereo, reason) => {
       add_atom_cells(edit text, target, atom)
       add_origin_cells(edit text, source, origin)
       add_number_cell(edit text, kind)
       if set is some(first) {
-        if target.naming(atom).name == source.naming(origin).name {
+        if by_stereo {
+          text.extend("chosen_by_stereo\t")
+        } else if target.naming(atom).name == source.naming(origin).name {
           text.extend("chosen_same_name\t")
         } else {
           text.extend("chosen_other_name\t")
