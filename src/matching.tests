@@ -1,11 +1,12 @@
 import random
-import ./atoms { Atom }
+import ./atoms { Atom, Point }
 import ./helpers {
   add_bond, all_matches, around_zinc, copies_of, element_of, joined, numbered, preserves_structure,
-  random_atoms, random_complexes, random_ligands, random_omissions, without_zinc, random_order,
-  reordered, sketch, topology_of,
+  random_atoms, random_complexes, random_ligands, random_molecule, random_points, points_of,
+  random_omissions, without_zinc, random_order, reordered, sketch, topology_of,
 }
 import ./isomorphism
+import ./plain_geometry
 import ./plain_molecules
 
 fn find_in(target: [Atom], source: [Atom], omissions: Omissions) -> Match {
@@ -337,4 +338,47 @@ test "atoms' own names choose among the matches that keep residue names" {
   for edit atom in source[4..] { atom.residue_name = "B" }
   for edit atom in target[1..4] { atom.residue_name = "B" }
   expect find_in(target, source, Omissions {}).source_of == [0, 4, 6, 5, 1, 3, 2]
+}
+
+// This goes by the coordinates alone, and knows nothing of how the program writes a hand down.
+test "a system matches its own molecules in any order, and no center is mirrored" (seed: u64) {
+  var rng = random.new(seed)
+  molecule = random_molecule(edit rng, 5)
+  source = joined(List.filled(4, molecule))
+  source_points = List.filled_by(4, _ => random_points(edit rng, molecule)).join([])
+  var kept: List<Size> = random_order(edit rng, 4)
+    .first_items(1 + rng.below(4))
+    .flat_map(one => List.filled_by(molecule.size, atom => Size(one * molecule.size + atom)))
+  rng.shuffle(edit kept)
+  var target = reordered(source, kept)
+  for edit atom in target { atom.name = "{atom.element}{rng.below(6)}" }
+  target_points = kept.map(atom => source_points[atom])
+
+  points = Coordinates { target: target_points, source: source_points }
+  source_of =
+    find(topology_of(target), topology_of(source), Omissions {}, points).origins_of_atoms()
+  for atom, origin in source_of {
+    if plain_geometry.hand(target, target_points, atom) is none {
+      expect plain_geometry.hand(source, source_points, origin) is none
+    } else {
+      neighbors = target[atom].bonded
+      expect plain_geometry.volume(target_points, atom, neighbors)
+          * plain_geometry.volume(source_points, origin, neighbors.map(other => source_of[other]))
+        > 0.0
+    }
+  }
+}
+
+test "a center that differs is named by its place in the system, and its own residue's number" {
+  ligand = sketch("F C Cl Br: F-C-Cl C-Br")
+  source = topology_of(copies_of(ligand, "LIG:1 LIG:2"))
+  target = topology_of(reordered(copies_of(ligand, "LIG:7 LIG:8"), [0, 4, 1, 5, 2, 6, 3, 7]))
+  source_points = points_of("1 0 0, 0 0 0, 0 1 0, 0 0 1, 1 0 0, 0 0 0, 0 1 0, 0 0 1")
+  target_points = points_of("1 0 0, 1 0 0, 0 0 0, 0 0 0, 0 1 0, 0 1 0, 0 0 1, 0 0 -1")
+  expect find(
+    target,
+    source,
+    Omissions {},
+    Coordinates { target: target_points, source: source_points },
+  ) fails Mismatch.only_hands(:other_hands(3, "LIG:8 C", "LIG (CBrClF)"))
 }

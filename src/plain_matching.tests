@@ -1,8 +1,9 @@
 // The plain version of matching.stet, which works on lists of atoms.
-import ./atoms { Atom, Element, Omissions }
-import ./helpers { element_of, preserves_structure }
+import ./atoms { Atom, Element, Omissions, Point }
+import ./helpers { element_of, preserves_structure, reordered }
 import ./isomorphism
 import ./matching { Mismatch }
+import ./plain_geometry
 import ./plain_molecules as molecules { Inventory }
 import ./plain_pairing as pairing { Choice, Label }
 import ./templates { Template }
@@ -58,6 +59,28 @@ pub fn find(target: [Atom], source: [Atom], omissions: Omissions, kept: [u32]) -
   )
   expect lost_atoms(source, found.source_of, omissions).is_empty()
   found
+}
+
+// Gives hands to the atoms of the molecules that have the elements and bonds of a target molecule.
+// `find` then goes by those.
+pub fn examined(
+  system: [Atom],
+  points: [Point],
+  omissions: Omissions,
+  target: [Atom],
+) -> List<Atom> {
+  wanted = molecules.take_inventory(target).templates
+  var made = copy system
+  for molecule in molecules.take_inventory(system, omissions).molecules {
+    alone = reordered(system, molecule.atoms)
+    if wanted.all(template => isomorphism.find(alone, template.atoms) is none) { continue }
+    for position, atom in molecule.atoms {
+      made[atom].hand =
+        plain_geometry.hand(alone, molecule.atoms.map(member => points[member]), position)
+    }
+  }
+
+  made
 }
 
 // `passed_over` has the first atoms of the source molecules that mayn't be chosen.

@@ -1,6 +1,7 @@
 // The plain version of report.stet, which makes a list for each column of the table.
 import unicode
-import ./atoms { Atom }
+import ./atoms { Atom, without_hands }
+import ./helpers { all_matches_with_hands }
 import ./isomorphism
 import ./plain_matching { Match }
 
@@ -12,8 +13,9 @@ pub type Report {
 }
 
 pub fn Report.new(target: [Atom], source: [Atom], found: Match) -> Report {
-  interchangeable =
-    found.target.templates.map(template => isomorphism.interchangeable_sets(template.atoms))
+  interchangeable = found.target.templates.map(
+    template => isomorphism.interchangeable_sets(without_hands(template.atoms))
+  )
   Report { target, source, found, interchangeable }
 }
 
@@ -29,12 +31,14 @@ pub fn Report.write_table<E>(self, add: fn([u8]) fails E) fails E {
 
   kind_of = @kind_of_source_atoms()
   set_of = @set_of_target_atoms()
+  by_stereo = @chosen_by_stereo()
   molecule_of = @found.molecule_of_target_atoms()
   var is_retained = List.filled(@source.size, false)
   for atom, origin in @found.source_of {
     is_retained[origin] = true
     status = match set_of[atom] {
       none => "unique"
+      some(_) if by_stereo.has(atom) => "chosen_by_stereo"
       some(_) if @target[atom].name == @source[origin].name => "chosen_same_name"
       some(_) => "chosen_other_name"
     }
@@ -83,6 +87,33 @@ fn Report.set_of_target_atoms(self) -> List<Size?> {
   }
 
   set_of
+}
+
+// The atoms in sets that get the same source atom from every match of the two molecules.
+fn Report.chosen_by_stereo(self) -> Set<Size> {
+  set_of = @set_of_target_atoms()
+  var chosen = Set<Size>()
+  for index, molecule in @found.target.molecules {
+    if molecule.atoms.all(atom => @target[atom].hand is none) { continue }
+    origin = @found.source.molecules[@found.origins[index].source]
+    matches = all_matches_with_hands(
+      @found.target.templates[molecule.template].atoms,
+      @found.source.templates[origin.template].atoms,
+    )
+    for position, atom in molecule.atoms {
+      if set_of[atom] is not none
+          and matches.all(order => order[position] == matches[0][position]) {
+        chosen.add(atom)
+      }
+    }
+  }
+
+  chosen
+}
+
+pub fn Report.stereo_line(self) -> Text {
+  centers = @target.count(atom => atom.hand is not none)
+  "Centers kept: {centers}. Atoms chosen by stereo: {@chosen_by_stereo().size}.\n"
 }
 
 pub fn Report.summary(self) -> Text {

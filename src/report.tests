@@ -1,10 +1,11 @@
 import random
-import ./atoms { Atom, Omissions }
+import ./atoms { Atom, Omissions, Point }
 import ./helpers {
-  all_matches, disturbed, joined, numbered, random_complexes, random_ligands, random_omissions,
-  without_zinc, random_system, reordered, sketch, topology_of,
+  all_matches, around_zinc, copies_of, disturbed, element_of, random_molecule, random_order,
+  random_points, joined, numbered, random_complexes, random_ligands, random_omissions, without_zinc,
+  random_system, reordered, sketch, topology_of,
 }
-import ./matching
+import ./matching { Coordinates, Mismatch }
 import ./plain_matching
 import ./plain_molecules
 import ./plain_report
@@ -45,9 +46,17 @@ test "the table and the summary tell of every choice and every omitted atom" {
 }
 
 // The table and the summary, or why there's no match.
-fn outcome(target_atoms: [Atom], source_atoms: [Atom], omissions: Omissions) -> Text {
+fn outcome(
+  target_atoms: [Atom],
+  source_atoms: [Atom],
+  omissions: Omissions,
+  coordinates: Coordinates? = none,
+) -> Text {
   (target, source) = (topology_of(target_atoms), topology_of(source_atoms))
-  found = matching.find(target, source, omissions) catch matching.Mismatch(e) { return e.message() }
+  found = matching.find(target, source, omissions, coordinates) catch Mismatch(e) {
+    return e.message()
+  }
+
   report = Report(target, source, found)
   var written = List<u8>()
   report.write_table(piece => written.extend(piece))
@@ -101,6 +110,82 @@ test "choices among the pieces of cut molecules have the plain version's reasons
     target = joined(random_ligands(edit rng, 1 + rng.below(4)))
     expect outcome(target, source, without_zinc()) == plain_outcome(target, source, without_zinc())
   }
+}
+
+// As `outcome`. The plain version doesn't say which center differs, so that's left off a refusal.
+fn plain_outcome_by_hands(
+  target: [Atom],
+  source: [Atom],
+  omissions: Omissions,
+  points: Coordinates,
+) -> Text {
+  _ = plain_match(target, source, omissions) catch e { return e.message() }
+  wanted = plain_matching.examined(target, points.target, Omissions {}, target)
+  offered = plain_matching.examined(source, points.source, omissions, target)
+  kept = matching.find(
+    topology_of(target),
+    topology_of(source),
+    omissions,
+    points,
+  ).source_of catch _ {
+    []
+  }
+
+  found = plain_matching.find(wanted, offered, omissions, kept) catch e {
+    :unknown_molecule(_, title, _) = e else return Mismatch.only_hands(e).message()
+    return "only hands prevent a match. When they count, the source has {title} only with other hands"
+  }
+
+  report = plain_report.Report(wanted, offered, found)
+  var written = List<u8>()
+  report.write_table(piece => written.extend(piece))
+  written.utf8_lossy() + report.summary() + report.stereo_line()
+}
+
+// Copies of two small molecules, some of them bound to zincs.
+fn random_mixture(edit rng: random.Rng) -> List<Atom> {
+  kinds = List.filled_by(2, _ => random_molecule(edit rng, 3))
+  joined(List.filled_by(2 + rng.below(4), _ => {
+    ligands = List.filled_by([1, 1, 2][rng.below(3)], _ => {
+      copies_of(kinds[rng.below(2)], "{["A", "A", "B"][rng.below(3)]}:{rng.below(8)}")
+    })
+
+    if ligands is [free] { free } else { around_zinc(ligands) }
+  }))
+}
+
+test "with hands, every choice and every refusal is the plain version's" (seed: u64) {
+  var rng = random.new(seed)
+  source = random_mixture(edit rng)
+  omissions = Omissions { elements: ["Zn", "H"][..1 + rng.below(2)].map(element_of) }
+  var pieces = plain_molecules.take_inventory(source, omissions).molecules.map(piece => piece.atoms)
+  var source_points = List.filled(source.size, Point.zero())
+  for piece in pieces {
+    for n, point in random_points(edit rng, reordered(source, piece)) {
+      source_points[piece[n]] = point
+    }
+  }
+
+  // The target has some of the pieces. A few are mirrored, and a few are listed in another order.
+  rng.shuffle(edit pieces)
+  var kept = List<Size>(), target_points = List<Point>()
+  for piece in pieces[rng.below(pieces.size)..] {
+    atoms = if rng.below(2) == 0 {
+      copy piece
+    } else {
+      random_order(edit rng, piece.size).map(n => piece[n])
+    }
+
+    side = if rng.below(4) == 0 { -1.0 } else { 1.0 }
+    kept.extend(atoms)
+    target_points.append(atoms.map(atom => source_points[atom].scale(side)))
+  }
+
+  var target = reordered(source, kept)
+  if rng.below(3) == 0 { target = numbered(target) }
+  points = Coordinates { target: target_points, source: source_points }
+  expect outcome(target, source, omissions, points).cut_text(", and it differs").0
+    == plain_outcome_by_hands(target, source, omissions, points)
 }
 
 test "a table of several pieces is the plain version's" {
