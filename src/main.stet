@@ -33,6 +33,13 @@ claim before Conversion.new(original, source_of, _, _) {
   }
 }
 
+// With --stereo, nothing is saved unless the match was made with coordinates, and so keeps hands.
+claim before save_outputs(options, _, saved, _) {
+  any matching.find(_, _, _, coordinates) returned found {
+    identical(saved, found) and (coordinates is not none) == options.stereo
+  }
+}
+
 // No file is changed until the outputs have been compared with the inputs and with each other.
 claim before save_outputs(saved, _, _, _) {
   any refuse_overwriting(checked) returned _ { identical(checked, saved) }
