@@ -55,19 +55,13 @@ type Group { targets: List<Size>, sources: List<Size> }
 fn list_groups(target: [Atom], source: [Atom]) -> List<Group>? {
   (bare_target, bare_source) = (without_hands(target), without_hands(source))
   cells = try Partition.of(bare_target, bare_source)
-  var groups = Map<Size, Group>()
-  for atom in List
-      .filled_by(target.size, atom => Size(atom))
-      .sorted_by(atom => target[atom].hand is none) {
-    groups
-      .get_or_insert_by(cells.cell_of(atom), () => Group {
-        targets: [],
-        sources: cells.candidates(atom),
-      }).targets
-      .push(atom)
+  atoms: List<Size> = List.filled_by(target.size, atom => atom)
+  var by_cell = Map<Size, List<Size>>()
+  for atom in atoms.sorted_by(atom => target[atom].hand is none) {
+    by_cell.get_or_insert(cells.cell_of(atom), []).push(atom)
   }
 
-  groups.values()
+  by_cell.values().map(targets => Group { targets, sources: cells.candidates(targets[0]) })
 }
 
 // Returns a match that keeps the hands in these groups.

@@ -316,14 +316,15 @@ fn paired_with(atoms: [Size], source_of: [u32]) -> List<Size> {
   atoms.map(atom => Size(source_of[atom]))
 }
 
-// It goes back to the coordinates, and not by the hands that the search was given.
+// This goes back to the coordinates. It shares only geometry.stet's centers and volumes with the
+// search, and not the hands that were worked out from them.
 pub fn check_hands(target: Shape, source: Shape, source_of: [u32]) -> Bool {
   claim result == keeps_hands(target, source, source_of)
 
   for atom, origin in source_of {
-    is_needed = is_center(target, atom)
-    if is_needed != is_center(source, origin) { return false }
-    if not is_needed { continue }
+    has_hand = is_center(target, atom)
+    if has_hand != is_center(source, origin) { return false }
+    if not has_hand { continue }
     neighbors = target.corners(atom) else panic("a center has them")
     paired = paired_with(neighbors, source_of)
     if is_right_handed(target, atom, neighbors) != is_right_handed(source, origin, paired) {

@@ -71,7 +71,9 @@ pub fn Mismatch.message(self) -> Text {
     :lost_piece(origin, label) =>
       "the --omit options cut a molecule into pieces, and the match would keep one but lose "
         + "source atom {origin + 1} ({label}), which they don't name"
-    :other_hands(center, label, title) => "the source has {title} only with other hands, and it differs at target atom {center + 1} ({label})"
+    :other_hands(center, label, title) =>
+      "the source has {title} only with other hands, and it differs at "
+        + "target atom {center + 1} ({label})"
     :only_hands(cause) => "only hands prevent a match. When they count, {cause.message()}"
   }
 }
