@@ -39,7 +39,7 @@
   is a bond whose length isn't from 0.1 to 3, on an atom whose volume is needed. The source's first
   such atom is named, or else the target's.
 - If the source has a molecule only with other hands, the refusal names a center that differs. If
-  mirroring just one would give a match, it's such a one.
+  changing just one atom's hand would give a match with some source molecule, it names such an atom.
 - If some match of two paired molecules gives every atom a source atom of the same residue name,
   such a match is used. Names are read as for pairing copies, below, and all those that only one of
   the two molecules has count as one name. If no match keeps them all, residue names play no part.

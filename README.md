@@ -24,12 +24,33 @@ That prints:
 - If that cuts a molecule into pieces, as omitting a bonded zinc can, they're all kept or all
   omitted. Where the usual pairing would keep only some, other whole molecules are chosen if any
   will do. Those needn't be the ones that the target names, and the table says how each was paired.
+- Add `--stereo` to keep left and right apart, as described below. Without it, mirror images are one
+  kind, and prochiral atoms such as `HB2` and `HB3` follow their names.
 - A description has the whole system in one MOLECULE record, with atom types that begin with an
   element (`C.3`, `Cl`, or `LP` and `Du` for massless sites).
 - A recording is a file, not a pipe, in either byte order, with or without a unit cell. One with
   fixed atoms, a fourth axis or charges is refused.
 - Give runs that overlap their own `--table` and `--out`, since nothing keeps them apart.
 - The exit code is 1 if there's no match, 2 for a bad option or input, and 3 if a write failed.
+
+## Left and right
+With `--stereo`, a match has to keep hands too. They're read from the descriptions' coordinates, and
+the two may differ in position and conformation. **The source's hands are taken to be the
+recording's,** whose frames aren't examined. **Double bonds' cis and trans aren't compared.**
+
+- Bonds are counted after the `--omit` options. A C, N, P or S with just four is a center. So is a
+  C, P or S with just three, none to hydrogen, unless it's flat.
+- The points one unit along each bond, and with three bonds the atom itself, make a tetrahedron. The
+  atom is flat if its volume is under 0.06, and otherwise that volume's sign is its hand.
+- Centers are paired only with centers of the same hand. Names choose among the matches that are
+  left. Stereoisomers are different kinds, and each copy's own coordinates count.
+- The summary gains a last line, such as `Centers kept: 2. Atoms chosen by stereo: 2.`
+- If only hands prevent a match, the run says so and exits with 1. If the source has a molecule only
+  with other hands, it names a target atom that differs.
+- It exits with 2, naming the file and the atom, if a center with four bonds is flat, or an atom
+  whose volume is needed has a bond whose length isn't from 0.1 to 3. So molecules can't be at zero,
+  or broken across the periodic box. Source molecules whose elements and bonds the target lacks
+  aren't examined.
 
 ## The table
 It's tab-separated, with a row for each target atom and then for each omitted source atom. Atoms
@@ -40,9 +61,10 @@ kind of molecule, and then says why they were paired:
 |-|-|-|
 | `status` | `unique` | Elements and bonds leave no choice within the molecule |
 | | `chosen_same_name`, `chosen_other_name` | The atom is interchangeable with others, and this is the choice for every frame |
+| | `chosen_by_stereo` | It's interchangeable by elements and bonds, but every match of the two molecules that keeps hands gives it this source atom |
 | | `omitted_molecule` | The target has no place for its molecule |
 | | `omitted_on_request` | An `--omit` option names it |
-| `interchangeable_set` | a number | The first target atom of those that it's interchangeable with |
+| `interchangeable_set` | a number | The first target atom of those that it's interchangeable with, by elements and bonds alone |
 | `molecule_chosen_by` | `only_copy` | The source has one molecule of this kind |
 | | `residue_number` | It's the one with the same residue names and number |
 | | `name_and_order` | It's the next one with the same residue names |
@@ -77,6 +99,10 @@ It runs on several threads, and `STET_CORES=1` makes it compute on one. An `--ou
 link is written by one core. Matching is quick because a system repeats itself: a million atoms that
 all have different names, or are listed in a random order, take 1 to 2 s and 300 to 850 MB.
 
+With `--stereo`, each copy that names its hydrogens in its own way is matched on its own, and gets
+its own shuffle. On four cores, a membrane of a million atoms with 3,000 such lipids matches in
+about 1.5 s and 250 MB, and its frames convert about as fast as without it. test/hands.py builds it.
+
 On a 2.1 GHz Xeon with AVX2, the shuffles take 0.2 to 0.4 ns a coordinate, where a plain indexed
 copy takes 0.5 to 0.6. If a large molecule's atoms are in wholly unrelated orders, they take about
 2 ns. Matching is a search, and can take minutes if a large molecule's atoms all look alike but
@@ -99,6 +125,9 @@ aren't proved. If either broke one of these rules, the run would stop before it 
   used twice, two atoms are bonded in the target exactly when they are in the source, and a kept
   molecule loses only atoms that you asked to omit, even if those cut it into pieces. The checks
   pass every such match, and no other.
+- With `--stereo`, centers are paired only with centers, and each pair's volumes have the same sign
+  when paired neighbors are taken in the same order. This check goes back to the coordinates.
+  Reading those, which atoms are centers, and the volumes (src/geometry.stet) are only tested.
 - The shuffles (src/shuffle.stet): before any frame is read, they're run on coordinates that all
   differ, and have to agree with a plain indexed copy. It's proved that they then agree with it on
   any coordinates.
@@ -127,6 +156,10 @@ aren't proved. If either broke one of these rules, the run would stop before it 
   Atoms keep their residue names if a match allows it. The table's interchangeable sets and statuses
   are exact. These are compared with trying every assignment, or every choice of whole molecules, on
   small random systems. test/complexes.py chooses among 200,000 cut molecules.
+- With `--stereo`, a match that keeps hands is found whenever there is one, `chosen_by_stereo` is
+  exact, and a refusal names a center that differs. These are compared with trying every assignment
+  on small random molecules. test/hands.py checks every center of a large membrane. Bad coordinates
+  are refused in chosen examples.
 - Descriptions are read, and tables, summaries and refusals come out, exactly as from the plain
   versions in src/plain_*.tests, on generated and damaged inputs. That covers which copy is chosen,
   and the reason that's given. Where any whole molecules will do, the plain version is told which

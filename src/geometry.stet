@@ -20,7 +20,8 @@ pub fn Flaw.message(self, system: Topology) -> Text {
     :flat(atom) => "{name_atom(system, atom)} has four bonds but is flat, so it has no hand"
     :bad_bond(atom, other, length) =>
       "{name_atom(system, atom)} has a bond of length {length.to_fixed(4)} to "
-        + "{name_atom(system, other)}, but its hand needs lengths from {shortest_bond} to {longest_bond}"
+        + "{name_atom(system, other)}, "
+        + "but its hand needs lengths from {shortest_bond} to {longest_bond}"
   }
 }
 

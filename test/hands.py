@@ -1,6 +1,6 @@
 #!/usr/bin/env python3
-"""Runs the built program, $PROGRAM, with --stereo on a membrane of a million atoms, and on thousands
-of stereoisomers. It runs in an empty folder. An argument sets the number of frames."""
+"""Runs the built program, $PROGRAM, with --stereo on a membrane of a million atoms, and on
+thousands of stereoisomers. It runs in an empty folder. An argument sets the number of frames."""
 import os
 import random
 import struct
