@@ -1,11 +1,7 @@
 # Notes
 
 ## Open questions
-- **Which refusal comes first with `--stereo`, if coordinates are bad and there's no match either?**
-  Taken as today's: if elements and bonds allow no match, the run exits with 1, and no coordinates
-  are examined. Bad coordinates, with 2, come next, and then hands.
-- **Which atom is named if the target's is flat, and only the source's is a center?** Taken as that
-  flat target atom, since the target has no center there to name.
+None.
 
 ## Rules that must always hold
 1. Every retained atom has exactly its own coordinates, bit for bit, in every frame, as a plain
@@ -40,6 +36,9 @@
   such atom is named, or else the target's.
 - If the source has a molecule only with other hands, the refusal names a center that differs. If
   changing just one atom's hand would give a match with some source molecule, it names such an atom.
+  If the target's atom is flat, and only the source's is a center, that flat atom is named.
+- With `--stereo`, if elements and bonds allow no match, the run exits with 1, and no coordinates
+  are examined. Bad coordinates, with 2, come next, and then hands.
 - If some match of two paired molecules gives every atom a source atom of the same residue name,
   such a match is used. Names are read as for pairing copies, below, and all those that only one of
   the two molecules has count as one name. If no match keeps them all, residue names play no part.

@@ -47,6 +47,8 @@ recording's,** whose frames aren't examined. **Double bonds' cis and trans aren'
 - The summary gains a last line, such as `Centers kept: 2. Atoms chosen by stereo: 2.`
 - If only hands prevent a match, the run says so and exits with 1. If the source has a molecule only
   with other hands, it names a target atom that differs.
+- A match is refused if an atom with three bonds is flat in one description and a center in the
+  other, as a strained snapshot can make it.
 - It exits with 2, naming the file and the atom, if a center with four bonds is flat, or an atom
   whose volume is needed has a bond whose length isn't from 0.1 to 3. So molecules can't be at zero,
   or broken across the periodic box. Source molecules whose elements and bonds the target lacks
