@@ -1,7 +1,13 @@
 # Notes
 
 ## Open questions
-None.
+- **May `--append` add a part whose atoms are matched differently from the earlier frames'?** Taken
+  as no, since rule 5 assigns them once for the whole recording. Adding `--stereo` one night could
+  otherwise exchange two hydrogens partway through. The only record of the earlier match is the file
+  at `--table`, so the part is refused if that shows another match, and added if it shows none.
+- **Does a failed write exit with 2 under `--append`, since the frames can't be added?** Taken as 3,
+  as for any failed write. A 2 promises that both outputs are as they were, and a write can fail
+  after the frames are in.
 
 ## Rules that must always hold
 1. Every retained atom has exactly its own coordinates, bit for bit, in every frame, as a plain
@@ -20,6 +26,9 @@ None.
    truthfully says how each copy was chosen.
 8. With `--stereo`, a run that succeeds never gives a center its mirror image. Names and numbers
    only choose among matches that keep hands, and the table truthfully says which atoms hands chose.
+9. With `--append`, the frames that were there stay bit for bit, and those that are added are
+   exactly what a run without it would write.
+10. A part is added whole or not at all.
 
 ## Other rules
 - A bond's order is no part of it, since programs disagree about aromatic and double bonds. Two
@@ -77,11 +86,22 @@ None.
 - A recording that's rewritten in place, with its size and time put back, isn't refused, so the
   output can mix old and new frames.
 - If several frames are damaged, the first is the one that's reported.
-- The converted recording keeps the byte order, title, settings and unit cells of the original.
-- Existing outputs are replaced. A run that fails just as it replaces them can leave the table
-  empty.
+- The converted recording keeps the byte order, title, settings and unit cells of the original. With
+  `--append`, an existing one keeps its whole header but for the count of frames, so its number of
+  steps isn't updated, and the part's time step isn't compared with it.
+- With `--append`, an existing `--out` is held to the rules for `--in`, in every frame, even if the
+  part has none. So an empty file is refused, and frames that it doesn't declare are kept. It's also
+  refused if another file takes its place during the run, or if the total is more frames than a
+  header can count. A link that leads to nothing is an `--out` that doesn't exist yet.
+- With `--append`, the file at `--table` shows the earlier match if `--out` has frames, and the file
+  is a table with a row for each of its atoms, in order. Two matches are the same if they give each
+  target atom the source atom of the same number.
+- Existing outputs are replaced, and with `--append` the recording is replaced by a longer copy. A
+  run that fails just as it replaces them can leave the table empty, unless `--append` found that it
+  shows the same match.
 - Two runs may not write the same outputs at once, but nothing stops them. Each file is then whole,
-  though the table can be one run's and the recording the other's, and both exit with 0.
+  though the table can be one run's and the recording the other's, and both exit with 0. With
+  `--append`, one's part can be lost if they finish together, or if both found no `--out`.
 - The two outputs may not lead to one file, even through links and even if it doesn't exist yet. If
   that only shows once the recording is saved, as with `OUT` and `out` on a disk that ignores case,
   the recording stays, and the run fails without a table.
