@@ -165,6 +165,32 @@ pub fn Header.with_atoms(self, atoms: AtomCount) -> Header {
   Header { bytes, layout: Layout { ..@layout, atoms }, frames: @frames }
 }
 
+// Why one recording's frames can't follow another's. Each case says what the first one has.
+pub type Clash = atoms(Size) | order(ByteOrder) | has_cell(Bool) | too_many_frames
+
+pub fn Clash.message(self) -> Text {
+  match self {
+    :atoms(atoms) => "it has {atoms.with_noun("atom", "atoms")}, unlike the new frames"
+    :order(order) => "it's {order.name}-endian, unlike the new frames"
+    :has_cell(true) => "it has a unit cell, unlike the new frames"
+    :has_cell(false) => "it has no unit cell, unlike the new frames"
+    :too_many_frames => "with the new frames, it would have more than a header can count"
+  }
+}
+
+// This recording's header, once it has the frames of `added` too. Only its count of frames differs.
+pub fn Header.followed_by(self, added: Header) -> Header {
+  if @layout.atoms != added.layout.atoms { fail Clash.atoms(@layout.atoms) }
+  if @layout.order != added.layout.order { fail Clash.order(@layout.order) }
+  if @layout.has_cell != added.layout.has_cell { fail Clash.has_cell(@layout.has_cell) }
+  frames = @frames + added.frames
+  if frames > i32.max_value() { fail Clash.too_many_frames }
+
+  var bytes = @bytes
+  @layout.order.store(edit bytes, frame_count_at, u32(frames))
+  Header { bytes, layout: @layout, frames }
+}
+
 // A frame is four seams, with an axis's coordinates between each two. A seam holds the markers that
 // close one axis and open the next, and the first also holds the cell.
 pub type Seam = Int where 0 <= it <= 3

@@ -73,3 +73,31 @@ test "each of a frame's markers is checked" {
   layout = header_of(file).layout
   expect converted_seams(file[196..], layout, layout) is none
 }
+
+test "a header that's followed by more frames counts them all, and keeps the rest" {
+  format = Dcd { frames: 2, is_big_endian: each(false, true), has_cell: each(false, true) }
+  var added = Dcd { ..format, frames: 3 }.of_atoms([0, 1])
+  (added[13], added[100]) = (1, 'B')  // Its first step and its title are its own.
+
+  joined = header_of(format.of_atoms([0, 1])).followed_by(header_of(added))
+  expect joined == header_of(Dcd { ..format, frames: 5 }.of_atoms([0, 1]))
+}
+
+test "frames can only follow others of the same shape" {
+  format = Dcd { frames: each(0, 2) }
+  added = header_of(format.of_atoms([0, 1]))
+  expect header_of(format.of_atoms([0])).followed_by(added) fails :atoms(1)
+
+  big = header_of(Dcd { ..format, is_big_endian: true }.of_atoms([0, 1]))
+  expect big.followed_by(added) fails :order(:big)
+
+  unboxed = header_of(Dcd { ..format, has_cell: false }.of_atoms([0, 1]))
+  expect unboxed.followed_by(added) fails :has_cell(false)
+  expect added.followed_by(unboxed) fails :has_cell(true)
+}
+
+test "the total has to fit in a header" {
+  two = header_of(sample())
+  expect Header { ..two, frames: 0x7fff_fffd }.followed_by(two).frames == 0x7fff_ffff
+  expect Header { ..two, frames: 0x7fff_fffe }.followed_by(two) fails :too_many_frames
+}
