@@ -20,7 +20,7 @@ pub data Tuning {
 pub type Conversion {
   pub readonly original: read Recording,
   pub readonly source_of: ProofOnly<List<u32>>,
-  converted: Header,
+  pub readonly converted: Header,
   plan: Plan,
   block_frames: Size?,  // None if frames are read a section at a time
   skip_atoms: Size,

@@ -1,7 +1,7 @@
 import io
 import random
 import system { FakeDisk }
-import ./helpers { Dcd, piece_sizes, random_order }
+import ./helpers { Dcd, piece_sizes, random_order, random_tuning }
 import ./recording { Unreadable }
 
 with Fs, Disk, FileInfo, FileControl = FakeDisk.new()
@@ -34,14 +34,7 @@ test "however it's read, a recording comes out as from a plain indexed copy" (se
   source_of = copy random_order(edit rng, atom_count)[rng.below(atom_count)..]
   io.save("in", format.of_atoms(List.filled_by(atom_count, atom => atom)))
 
-  tuning = Tuning {
-    tile_bytes: 1 + rng.below(300),
-    part_tiles: 1 + rng.below(3),
-    section_atoms: rng.below(20),
-    skip_atoms: rng.below(if rng.below(2) == 0 { 10 } else { 60 }),
-    block_bytes: 1 + rng.below(2000),
-  }
-
+  tuning = random_tuning(edit rng)
   expect converted(Recording.open("in"), source_of, tuning) == format.of_atoms(source_of)
 }
 

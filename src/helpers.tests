@@ -1,5 +1,6 @@
 import random
 import ./atoms { Atom, Element, Hand, Omissions, Point }
+import ./conversion { Tuning }
 import ./plain_geometry
 import ./topology { Builder, Naming, Topology }
 
@@ -418,9 +419,25 @@ pub fn piece_sizes(molecule_of: [Size]) -> List<u32> {
   molecule_of.chunks_by(molecule => molecule).map(piece => u32(piece.size))
 }
 
+pub fn random_tuning(edit rng: random.Rng) -> Tuning {
+  Tuning {
+    tile_bytes: 1 + rng.below(300),
+    part_tiles: 1 + rng.below(3),
+    section_atoms: rng.below(20),
+    skip_atoms: rng.below(if rng.below(2) == 0 { 10 } else { 60 }),
+    block_bytes: 1 + rng.below(2000),
+  }
+}
+
 // A plain DCD writer, whose coordinates are arbitrary bits that depend on the frame, the axis and
 // the atom's id. So the right conversion of a recording is the recording of the retained ids.
-pub data Dcd { frames: Size, is_big_endian: Bool = false, has_cell: Bool = true }
+pub data Dcd {
+  frames: Size,
+  is_big_endian: Bool = false,
+  has_cell: Bool = true,
+  first_frame: Size = 0,  // A later part of a simulation goes on from an earlier one.
+  title: Text = "A test".pad_end(80),
+}
 
 pub fn Dcd.of_atoms(self, ids: [Size]) -> List<u8> {
   var settings = [u32(0); 20]
@@ -428,9 +445,9 @@ pub fn Dcd.of_atoms(self, ids: [Size]) -> List<u8> {
     (u32(@frames), 500, u32(Int(@has_cell)), 24)
 
   var file = @record(concat(["CORD", @words(settings)]))
-  file.append(@record(concat([@words([1]), "A test".pad_end(80)])))
+  file.append(@record(concat([@words([1]), @title])))
   file.append(@record(@words([u32(ids.size)])))
-  for frame in 0..@frames {
+  for frame in @first_frame..@first_frame + @frames {
     if @has_cell { file.append(@record(@words([u32(frame + 7); 12]))) }
     for axis in 0..3 {
       file.append(@record(@words(ids.map(id => coordinate(frame, axis, id)))))
