@@ -12,6 +12,7 @@ import ./description
 import ./drafts { Draft }
 import ./matching { BadCoordinates, Coordinates, Match, Mismatch }
 import ./mol2 { Description }
+import ./output { DamagedEarlier, Output }
 import ./recording { Recording, Unreadable }
 import ./report { Report }
 import ./saving
@@ -157,7 +158,7 @@ fn convert_if_asked(
     }
 
     job = Conversion(original, found.source_of, found.piece_sizes())
-    saving.save(job, out.path(), meanwhile, () => {
+    saving.save(Output(job), out.path(), meanwhile, () => {
       // Two files can't be replaced at once. If the run ends between them, an earlier run's table
       // mustn't be left to describe this run's recording.
       if io.exists(options.table.path()) { io.save(options.table.path(), "") }
@@ -165,6 +166,7 @@ fn convert_if_asked(
   } catch e {
     match e {
       dcd.Error(problem) => fail Failure.bad_input("{input.text()}: {problem.message()}")
+      DamagedEarlier(damage) => fail Failure.bad_input("{out.text()}: {damage.problem.message()}")
       Unreadable(problem) => fail Failure.bad_input("{problem.reason}")
       else => fail e
     }

@@ -6,15 +6,15 @@ import cores
 import file_changes
 import io
 import tasks
-import ./conversion { Buffers, Conversion }
 import ./dcd
 import ./drafts { Draft }
+import ./output { Buffers, DamagedEarlier, Output }
 import ./recording { Unreadable }
 
 // `meanwhile` is other work, which one core does first. `before_replacing` is called once that has
 // succeeded, and the whole recording is on the disk.
 pub fn save(
-  job: Conversion,
+  job: Output,
   path: Path,
   meanwhile: concurrent fn() fails io.Error,
   before_replacing: fn() fails io.Error,
@@ -27,9 +27,9 @@ pub fn save(
       write_in_order(job, (at, bytes) => draft.write_at(at, bytes))
     }
 
-    job.original.refuse_if_changed()
+    job.refuse_if_changed()
     draft.sync()
-    draft.write_at(0, job.original.header.signature())
+    draft.write_at(0, job.header.signature())
     draft.sync()
     before_replacing()
   })
@@ -38,15 +38,15 @@ pub fn save(
   file_changes.save_by_writer(path, (edit writer) => {
     meanwhile()
     write_in_order(job, (_, bytes) => writer.add(bytes))
-    job.original.refuse_if_changed()
+    job.refuse_if_changed()
     writer.sync()
-    writer.rewrite(0, job.original.header.signature())
+    writer.rewrite(0, job.header.signature())
     writer.sync()
     before_replacing()
   })
 }
 
-fn write_in_order(job: Conversion, write: fn(Size, [u8]) fails io.Error) {
+fn write_in_order(job: Output, write: fn(Size, [u8]) fails io.Error) {
   var buffers = job.new_buffers()
   for part in 0..job.part_count() { write_unsigned(job, part, edit buffers, write) }
 }
@@ -54,7 +54,7 @@ fn write_in_order(job: Conversion, write: fn(Size, [u8]) fails io.Error) {
 const no_signature = [u8(0); dcd.signature_bytes]
 
 fn write_unsigned(
-  job: Conversion,
+  job: Output,
   part: Size,
   edit buffers: Buffers,
   write: fn(Size, [u8]) fails io.Error,
@@ -69,7 +69,7 @@ fn write_unsigned(
 // The system takes one write to a file at a time, so more cores than this would only wait.
 const max_writers = 3
 
-fn write_on_cores(job: Conversion, draft: Draft, meanwhile: concurrent fn() fails io.Error) {
+fn write_on_cores(job: Output, draft: Draft, meanwhile: concurrent fn() fails io.Error) {
   draft.reserve(job.size())
   writers = min(cores.count(), max_writers)
   with Parts = Progress { count: job.part_count() } {
@@ -84,6 +84,7 @@ fn write_on_cores(job: Conversion, draft: Draft, meanwhile: concurrent fn() fail
 
     match Parts.first_failure() {
       some(:damaged(e)) => fail e
+      some(:damaged_earlier(e)) => fail e
       some(:unreadable(e)) => fail e
       some(:unwritable(e)) => fail e
       none => {}
@@ -91,7 +92,11 @@ fn write_on_cores(job: Conversion, draft: Draft, meanwhile: concurrent fn() fail
   }
 }
 
-type Failure = damaged(dcd.Error) | unreadable(Unreadable) | unwritable(io.Error)
+type Failure =
+  | damaged(dcd.Error)
+  | damaged_earlier(DamagedEarlier)
+  | unreadable(Unreadable)
+  | unwritable(io.Error)
 
 // Parts are handed out in order, and one that's begun is finished even if another fails. So the
 // failure that's kept is the one that a single core would have met.
@@ -118,12 +123,13 @@ fn Progress.stop(edit self, part: Int, take failure: Failure) {
 
 fn Progress.first_failure(self) -> Failure? { (try @failure).1 }
 
-fn write_parts(job: Conversion, draft: Draft) {
+fn write_parts(job: Output, draft: Draft) {
   var buffers = job.new_buffers()
   while Parts.begin_next() is some(part) {
     write_unsigned(job, part, edit buffers, (at, bytes) => draft.write_at(at, bytes)) catch e {
       Parts.stop(part, match e {
         dcd.Error(problem) => :damaged(problem)
+        DamagedEarlier(problem) => :damaged_earlier(problem)
         Unreadable(problem) => :unreadable(problem)
         io.Error(problem) => :unwritable(problem)
       })

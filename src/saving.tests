@@ -1,7 +1,7 @@
 import file_details
 import sim
 import system { FakeDisk }
-import ./conversion { Tuning }
+import ./conversion { Conversion, Tuning }
 import ./helpers { Dcd }
 import ./recording { Recording }
 
@@ -12,7 +12,7 @@ const format = Dcd { frames: 60 }
 // Saves the atoms in reverse, in about ten parts.
 fn save_reversed(original: Recording, meanwhile: concurrent fn() fails io.Error) {
   tuning = Tuning { tile_bytes: 250, part_tiles: 2, skip_atoms: 0 }
-  job = Conversion(original, [2, 1, 0], [3], tuning)
+  job = Output(Conversion(original, [2, 1, 0], [3], tuning))
   expect job.part_count() > 2 * parts_between_syncs
   save(job, "out", meanwhile, () => io.save("done", ""))
 }
@@ -49,7 +49,7 @@ test "wherever a save stops, nothing in the folder passes for a recording unless
   // That's several parts, or only one.
   tuning = Tuning { tile_bytes: each(250, 1000), part_tiles: 1, block_bytes: 1, skip_atoms: 0 }
   original = Recording.open("in")
-  job = Conversion(original, [2, 1, 0], [3], tuning)
+  job = Output(Conversion(original, [2, 1, 0], [3], tuning))
   always(
     () => only_whole_recordings(whole),
     () => simulate(() => {
@@ -63,11 +63,8 @@ test "nor does anything after a power cut, whichever writes it loses" {
   io.save("in", whole[0])
   if each(false, true) { file_details.make_symlink("linked", "out") }
   original = Recording.open("in")
-  job = Conversion(original, [2, 1, 0], [3], Tuning {
-    tile_bytes: 2048,
-    part_tiles: 1,
-    skip_atoms: 0,
-  })
+  tuning = Tuning { tile_bytes: 2048, part_tiles: 1, skip_atoms: 0 }
+  job = Output(Conversion(original, [2, 1, 0], [3], tuning))
 
   // The last choice lets the save finish, so every change before that has had its turn.
   changes = each(0..=20)
@@ -83,7 +80,7 @@ test "the signature is saved whole, even if it's split between writes" {
   if each(false, true) { file_details.make_symlink("linked", "out") }
   original = Recording.open("in")
   tuning = Tuning { tile_bytes: each(3, 8, 9), part_tiles: 1, skip_atoms: 0 }
-  save(Conversion(original, [1], [1], tuning), "out", () => {}, () => {})
+  save(Output(Conversion(original, [1], [1], tuning)), "out", () => {}, () => {})
   expect io.read("out") == single.of_atoms([1])
 }
 
@@ -135,4 +132,45 @@ test "a sync that fails while parts are being written stops the save" {
   }) fails io.Error { .. }
 
   expect io.list_names(".").is_empty()
+}
+
+// Adds the atoms of `in` to `out` in reverse, in a few parts for each.
+fn add_reversed() {
+  (earlier, original) = (Recording.open("out"), Recording.open("in"))
+  tuning = Tuning { tile_bytes: 250, part_tiles: 1, skip_atoms: 0 }
+  job = Output.after(earlier, Conversion(original, [2, 1, 0], [3], tuning), tuning)
+  expect job.part_count() >= 4
+  save(job, "out", () => {}, () => {})
+}
+
+test "whatever fails, and however the cores take turns, frames are all added or none is" {
+  part = Dcd { frames: 5, first_frame: 6 }.of_atoms([0, 1, 2])
+  (before, after) = (Dcd { frames: 6 }.of_atoms([2, 1, 0]), Dcd { frames: 11 }.of_atoms([2, 1, 0]))
+  io.save("in", part)
+  if each(false, true) { file_details.make_symlink("linked", "out") }
+  io.save("out", before)
+  var is_saved = false
+  always(
+    () => only_whole_recordings([part, before, after]),
+    () => simulate(() => {
+      add_reversed() catch _ { return }
+      is_saved = true
+    }),
+  )
+
+  Disk.restart(Sim.below(9))
+  expect io.read("out") == after or (io.read("out") == before and not is_saved)
+}
+
+test "damage in the earlier frames is reported before any in the new, whichever core finds it" {
+  var earlier = Dcd { frames: 6 }.of_atoms([2, 1, 0]), part = Dcd { frames: 5 }.of_atoms([0, 1, 2])
+  earlier.store_le32(earlier.size - 4, 0)
+  part.store_le32(196, 0)
+  io.save("out", earlier)
+  io.save("in", part)
+  simulate(only: [], () => {
+    expect add_reversed() fails DamagedEarlier { problem: :damaged_frame(5) }
+  })
+
+  expect io.list_names(".") == ["in", "out"] and io.read("out") == earlier
 }
