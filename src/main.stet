@@ -1,4 +1,4 @@
-// reorder SOURCE TARGET --table TABLE [--in RECORDING --out CONVERTED] [--stereo]
+// reorder SOURCE TARGET --table TABLE [--in RECORDING --out CONVERTED [--append]] [--stereo]
 //
 // Reads the command line and the files, and turns failures into messages and exit codes.
 import cli
@@ -35,14 +35,14 @@ claim before Conversion.new(original, source_of, _, _) {
 }
 
 // With --stereo, nothing is saved unless the match was made with coordinates, and so keeps hands.
-claim before save_outputs(options, _, saved, _) {
+claim before save_outputs(options, _, saved, _, _) {
   any matching.find(_, _, _, coordinates) returned found {
     identical(saved, found) and (coordinates is not none) == options.stereo
   }
 }
 
 // No file is changed until the outputs have been compared with the inputs and with each other.
-claim before save_outputs(saved, _, _, _) {
+claim before save_outputs(saved, _, _, _, _) {
   any refuse_overwriting(checked) returned _ { identical(checked, saved) }
 }
 
@@ -56,10 +56,13 @@ data Options {
   table: cli.File,              // where to write the table that explains the match
   input: cli.File?,             // the recording to convert
   out: cli.File?,               // where to write the converted recording
+  append: Bool,                 // add the frames to the end of --out, if that exists
   omit_element: List<Element>,  // leave out the source's atoms of this element
   omit_atom: List<Text>,        // leave out the source's atoms of this name
   stereo: Bool,                 // keep each center's hand, as the descriptions' coordinates show it
-} where (input is none) == (out is none), "--in and --out go together"
+}
+  where (input is none) == (out is none), "--in and --out go together",
+    not append or out is not none, "--append needs --in and --out"
 
 Options is cli.Cli {
   source as "SOURCE",
@@ -109,25 +112,43 @@ fn run(options: Options) {
   }
 
   explanation = Report(target.topology, source.topology, found)
+  var appended: Appended? = none
   {
-    save_outputs(options, explanation, found, source.topology.size)
-    io.write_stdout(explanation.summary())
+    save_outputs(options, explanation, found, source.topology.size, edit appended)
+    io.write_stdout(explanation.summary() + (appended?.summary() else ""))
   } catch io.Error(e) {
     fail Failure.write_failed("{e}")
   }
 }
 
+// The counts of frames in a run with --append.
+type Appended { added: Size, in_all: Size }
+
+fn Appended.summary(self) -> Text { "Frames added: {@added}. Frames in all: {@in_all}.\n" }
+
 // The table is begun first, so that a bad path shows before a long conversion, and is put in place
 // last, so that it's never there without its recording.
-fn save_outputs(options: Options, explanation: Report, found: Match, source_atoms: Size) {
+fn save_outputs(
+  options: Options,
+  explanation: Report,
+  found: Match,
+  source_atoms: Size,
+  edit appended: Appended?,
+) {
   is_saved = drafts.save(options.table.path(), draft => {
-    convert_if_asked(options, found, source_atoms, () => write_table(explanation, draft))
+    convert_if_asked(
+      options,
+      found,
+      source_atoms,
+      edit appended,
+      () => write_table(explanation, draft),
+    )
   })
 
   if is_saved { return }
   io.save_with(options.table.path(), add => {
     explanation.write_table(add)
-    convert_if_asked(options, found, source_atoms, () => {})
+    convert_if_asked(options, found, source_atoms, edit appended, () => {})
   })
 }
 
@@ -145,6 +166,7 @@ fn convert_if_asked(
   options: Options,
   found: Match,
   source_atoms: Size,
+  edit appended: Appended?,
   meanwhile: concurrent fn() fails io.Error,
 ) {
   (some(input), some(out)) = (options.input, options.out) else return meanwhile()
@@ -157,16 +179,22 @@ fn convert_if_asked(
       )
     }
 
-    job = Conversion(original, found.source_of, found.piece_sizes())
-    saving.save(Output(job), out.path(), meanwhile, () => {
+    added = Conversion(original, found.source_of, found.piece_sizes())
+    earlier = if options.append { open_earlier(out) } else { none }
+    job = if earlier is some(kept) { Output.after(kept, added) } else { Output(added) }
+    saving.save(job, out.path(), meanwhile, () => {
       // Two files can't be replaced at once. If the run ends between them, an earlier run's table
       // mustn't be left to describe this run's recording.
       if io.exists(options.table.path()) { io.save(options.table.path(), "") }
+      if options.append {
+        appended = Appended { added: original.header.frames, in_all: job.header.frames }
+      }
     })
   } catch e {
     match e {
       dcd.Error(problem) => fail Failure.bad_input("{input.text()}: {problem.message()}")
-      DamagedEarlier(damage) => fail Failure.bad_input("{out.text()}: {damage.problem.message()}")
+      DamagedEarlier(damage) => fail cannot_append(out, damage.problem.message())
+      dcd.Clash(clash) => fail cannot_append(out, clash.message())
       Unreadable(problem) => fail Failure.bad_input("{problem.reason}")
       else => fail e
     }
@@ -174,6 +202,23 @@ fn convert_if_asked(
 
   // On a disk that ignores case, two new names are only seen to be one file once it exists.
   if io.is_same_file(options.table.path(), out.path()) { fail overwriting(options.table, out) }
+}
+
+// Unlike `io.exists`, `io.stat` finds nothing at a link whose file is yet to be written.
+fn open_earlier(out: cli.File) -> Recording? {
+  {
+    if io.stat(out.path()) is none { none } else { Recording.open(out.path()) }
+  } catch e {
+    match e {
+      dcd.Error(problem) => fail cannot_append(out, problem.message())
+      io.Error(reason) => fail Unreadable { reason }
+      else => fail e
+    }
+  }
+}
+
+fn cannot_append(out: cli.File, why: Str) -> Failure {
+  :bad_input("can't add frames to {out.text()}: {why}")
 }
 
 fn refuse_overwriting(options: Options) {

@@ -583,3 +583,159 @@ test "whatever fails, a recording is whole, and a table describes the one beside
     }
   })
 }
+
+const appending = "{converting} --append"
+
+fn added(frames: Size, in_all: Size, first_lines: Str = summary) -> CommandResult {
+  CommandResult { stdout: "{first_lines}Frames added: {frames}. Frames in all: {in_all}.\n" }
+}
+
+// Has `command` refused, and checks that it changed no file and left no draft.
+fn expect_refusal(command: Str, message: Str) {
+  before = main_host().edit_disk((edit disk) => copy disk.files)
+  expect run_command(command) == refused(2, message)
+  expect main_host().edit_disk((edit disk) => copy disk.files) == before
+}
+
+fn declaring(frames: u32, take file: List<u8>) -> List<u8> {
+  var changed = file
+  changed.store_le32(8, frames)
+  changed
+}
+
+test "each night's frames are added to one recording" with scenarios {
+  with_tool(() => {
+    write_file("source", samples.wet_methanol.source)
+    write_file("target", samples.wet_methanol.target)
+    kept: List<Size> = [4, 8, 3, 5, 6, 7]
+    kinds = """
+      kind  molecule    copies  kept  omitted  interchangeable sets in each
+         1  HOH (H2O)        1     0        1                             -
+         2  MOH (CH4O)       1     1        0                             1
+      Kept 6 of 9 atoms.
+
+      """
+
+    first = Dcd { frames: 3, has_cell: false, title: "first night".pad_end(80) }
+    write_file("in", first.of_atoms(all_atoms))
+    expect run_command(appending) == added(3, 3, kinds)
+    expect read_file_bytes("out") == first.of_atoms(kept)
+
+    second = Dcd { ..first, frames: 2, first_frame: 3, title: "second night".pad_end(80) }
+    write_file("in", second.of_atoms(all_atoms))
+    expect run_command(appending) == added(2, 5, kinds)
+    expect read_file_bytes("out") == Dcd { ..first, frames: 5 }.of_atoms(kept)
+
+    write_file("in", Dcd { frames: 1 }.of_atoms(all_atoms))
+    expect_refusal(appending, "can't add frames to out: it has no unit cell, unlike the new frames")
+
+    whole = second.of_atoms(all_atoms)
+    write_file("in", whole[..whole.size - 20])
+    expect_refusal(appending, "in: it ends partway through frame 2")
+
+    write_file("in", declaring(0, Dcd { ..first, frames: 1, first_frame: 5 }.of_atoms(all_atoms)))
+    expect run_command(appending) == added(1, 6, kinds)
+    expect read_file_bytes("out") == Dcd { ..first, frames: 6 }.of_atoms(kept)
+
+    write_file("in", whole)
+    expect run_command(converting) == CommandResult { stdout: kinds }
+    once = second.of_atoms(kept)
+    expect read_file_bytes("out") == once
+
+    expect run_command(appending) == added(2, 4, kinds)
+    expect read_file_bytes("out") == concat([declaring(4, once), once[196..]])
+
+    write_file("out", "These are my notes, and not a recording.\n")
+    expect_refusal(appending, "can't add frames to out: it isn't a DCD recording")
+  })
+}
+
+test "frames are added in any format, through a link too, even if either side has none"
+    with scenarios {
+  with_tool(() => {
+    if each(false, true) { make_link("out", "linked") }
+    first = Dcd {
+      frames: each(0, 2),
+      is_big_endian: each(false, true),
+      has_cell: each(false, true),
+    }
+
+    write_file("in", first.of_atoms(all_atoms))
+    expect run_command(appending) == added(first.frames, first.frames)
+
+    second = Dcd { ..first, frames: each(0, 3), first_frame: first.frames, title: "" }
+    write_file("in", second.of_atoms(all_atoms))
+    in_all = first.frames + second.frames
+    expect run_command(appending) == added(second.frames, in_all)
+    expect run_command("target target --table same --in out --out copy").exit_code == 0
+    expect read_file_bytes("copy") == Dcd { ..first, frames: in_all }.of_atoms([5, 4, 3])
+  })
+}
+
+test "the frames that were there are counted, whatever their header declares" with scenarios {
+  with_tool(() => {
+    write_file("out", declaring(each(0, 1), Dcd { frames: 2 }.of_atoms([5, 4, 3])))
+    write_file("in", Dcd { frames: 1, first_frame: 2 }.of_atoms(all_atoms))
+    expect run_command(appending) == added(1, 3)
+    expect read_file_bytes("out") == Dcd { frames: 3 }.of_atoms([5, 4, 3])
+  })
+}
+
+test "no frames are added to a recording that's damaged, or of another shape" with scenarios {
+  with_tool(() => {
+    write_file("table", "old table")
+    write_file("in", Dcd { frames: each(0, 3) }.of_atoms(all_atoms))
+    good = Dcd { frames: 2 }.of_atoms([5, 4, 3])
+    var fixed = copy good
+    fixed[40] = 1
+    refusals: List<(List<u8>, Text)> = [
+      ([], "it isn't a DCD recording"),
+      (copy good[..190], "its header is damaged"),
+      (fixed, "recordings with fixed atoms aren't supported"),
+      (copy good[..good.size - 1], "it ends partway through frame 2"),
+      (declaring(3, good), "it declares 3 frames, but has only 2"),
+      (concat([good[..good.size - 1], "x"]), "frame 2 is damaged"),
+      (Dcd { frames: 2 }.of_atoms(all_atoms), "it has 9 atoms, unlike the new frames"),
+      (
+        Dcd { frames: 0, is_big_endian: true }.of_atoms([5, 4, 3]),
+        "it's big-endian, unlike the new frames",
+      ),
+    ]
+    for (file, why) in refusals {
+      write_file("out", file)
+      expect_refusal(appending, "can't add frames to out: {why}")
+    }
+  })
+}
+
+test "none of a part is added if its last frame is damaged" with scenarios {
+  with_tool(() => {
+    expect run_command(appending) == added(3, 3)
+    good = Dcd { frames: 3 }.of_atoms(all_atoms)
+    write_file("in", concat([good[..good.size - 1], "x"]))
+    expect_refusal(appending, "in: frame 3 is damaged")
+  })
+}
+
+test "--append needs a recording to add, and another to add it to" with scenarios {
+  with_tool(() => {
+    result = run_command("source target --table table --append")
+    expect result.exit_code == 2 and result.stderr.contains("--append needs --in and --out")
+    expect run_command(
+      "source target --table table --append {each("--in in", "--out in")}"
+    ).exit_code == 2
+    expect read_file("table") is none
+
+    expect_refusal(
+      "source source --table table --in in --out in --append",
+      "writing in would overwrite in",
+    )
+  })
+}
+
+test "the count of frames comes after that of centers" with scenarios {
+  with_tool(() => {
+    expect run_command("{appending} --stereo")
+      == added(3, 3, summary + "Centers kept: 0. Atoms chosen by stereo: 0.\n")
+  })
+}

@@ -245,3 +245,28 @@ pub const broken_methanol = Sample {
     1-2 2-4 1-3 3-5 3-6 3-7 1-8 1-9
     """),
 }
+
+// This one is from the ticket that added --append.
+pub const wet_methanol = Sample {
+  source: described("""
+    O 2.212 4.352 5.313 O 1 HOH
+    H1 3.186 3.984 5.449 H 1 HOH
+    H2 1.941 4.261 4.303 H 1 HOH
+    C1 1.331 -8.764 -5.099 C 2 MOH
+    O1 1.073 -7.388 -5.062 O 2 MOH
+    HO 0.057 -7.217 -5.264 H 2 MOH
+    H1 0.723 -9.253 -4.397 H 2 MOH
+    H2 2.34 -8.938 -4.868 H 2 MOH
+    H3 1.124 -9.134 -6.059 H 2 MOH
+    1-2 1-3 4-5 5-6 4-7 4-8 4-9
+    """),
+  target: described("""
+    O1 1.073 -7.388 -5.062 O 2 MOH
+    H3 1.124 -9.134 -6.059 H 2 MOH
+    C1 1.331 -8.764 -5.099 C 2 MOH
+    HO 0.057 -7.217 -5.264 H 2 MOH
+    H1 0.723 -9.253 -4.397 H 2 MOH
+    H2 2.34 -8.938 -4.868 H 2 MOH
+    3-1 1-4 3-5 3-6 3-2
+    """),
+}
