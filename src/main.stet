@@ -15,6 +15,7 @@ import ./mol2 { Description }
 import ./output { DamagedEarlier, Output }
 import ./recording { Recording, Unreadable }
 import ./report { Report }
+import ./saved_match
 import ./saving
 
 // Atoms are matched once, and that one match is both explained and applied.
@@ -182,10 +183,13 @@ fn convert_if_asked(
     added = Conversion(original, found.source_of, found.piece_sizes())
     earlier = if options.append { open_earlier(out) } else { none }
     job = if earlier is some(kept) { Output.after(kept, added) } else { Output(added) }
+    is_described = earlier is some(kept)
+      and kept.header.frames > 0
+      and confirm_match(options.table, out, found.source_of)
     saving.save(job, out.path(), meanwhile, () => {
       // Two files can't be replaced at once. If the run ends between them, an earlier run's table
       // mustn't be left to describe this run's recording.
-      if io.exists(options.table.path()) { io.save(options.table.path(), "") }
+      if not is_described and io.exists(options.table.path()) { io.save(options.table.path(), "") }
       if options.append {
         appended = Appended { added: original.header.frames, in_all: job.header.frames }
       }
@@ -215,6 +219,23 @@ fn open_earlier(out: cli.File) -> Recording? {
       else => fail e
     }
   }
+}
+
+// Atoms are assigned once for a whole recording, and only its table says how. Returns true if that
+// shows this match, and false if it shows none for so many atoms. Fails if it shows another.
+fn confirm_match(table: cli.File, out: cli.File, source_of: [u32]) -> Bool {
+  saved = saved_match.read_from(table.path()) catch e { fail cannot_append(out, "{e}") }
+  if saved.size != source_of.size { return false }
+  for atom, origin in source_of {
+    if saved[atom] == origin { continue }
+    fail cannot_append(
+      out,
+      "{table.text()} shows another match, in which target atom {atom + 1} is source atom "
+        + "{saved[atom] + 1} and not {origin + 1}. Use the same descriptions and options as before",
+    )
+  }
+
+  true
 }
 
 fn cannot_append(out: cli.File, why: Str) -> Failure {

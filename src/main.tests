@@ -739,3 +739,38 @@ test "the count of frames comes after that of centers" with scenarios {
       == added(3, 3, summary + "Centers kept: 0. Atoms chosen by stereo: 0.\n")
   })
 }
+
+test "a part isn't added if the table shows that the earlier frames had another match"
+    with scenarios {
+  with_tool(() => {
+    expect run_sample(samples.ethanol, "--in in --out out").exit_code == 0
+    write_file("in", Dcd { frames: each(0, 3) }.of_atoms(all_atoms))
+    expect_refusal(
+      "{appending} --stereo",
+      "can't add frames to out: table shows another match, in which target atom 8 is source atom 9 "
+        + "and not 8. Use the same descriptions and options as before",
+    )
+    expect run_command(appending).exit_code == 0
+  })
+}
+
+test "the table doesn't stop a part if it shows the same match, or none of the earlier frames"
+    with scenarios {
+  with_tool(() => {
+    expect run_command("{converting} --stereo").exit_code == 0
+    table = read_file("table")
+    expect run_command(appending) == added(3, 6)
+
+    write_file("table", each("", "old table"))
+    expect run_command(appending) == added(3, 9)
+
+    expect run_command("source source --table table").exit_code == 0
+    expect run_command(appending) == added(3, 12)
+
+    // This match has as many atoms, but no frame was converted with it.
+    expect run_command("target target --table table").exit_code == 0
+    write_file("out", Dcd { frames: 0 }.of_atoms([0, 1, 2]))
+    expect run_command(appending) == added(3, 3)
+    expect read_file("table") == table
+  })
+}

@@ -14,7 +14,7 @@ const columns = [
   "element", "kind", "status", "interchangeable_set", "molecule_chosen_by",
 ]
 
-const heading: List<u8> = concat([columns.join("\t"), "\n"])
+pub const heading: List<u8> = concat([columns.join("\t"), "\n"])
 
 pub spec fn table_text(target: Topology, source: Topology, rows: [Row]) -> [u8] {
   heading + rows.flat_map(row => row_text(target, source, row))
