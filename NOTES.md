@@ -101,7 +101,8 @@
   shows the same match.
 - Two runs may not write the same outputs at once, but nothing stops them. Each file is then whole,
   though the table can be one run's and the recording the other's, and both exit with 0. With
-  `--append`, one's part can be lost if they finish together, or if both found no `--out`.
+  `--append`, one's part can be lost if they finish together. Otherwise the later to finish is
+  refused.
 - The two outputs may not lead to one file, even through links and even if it doesn't exist yet. If
   that only shows once the recording is saved, as with `OUT` and `out` on a disk that ignores case,
   the recording stays, and the run fails without a table.

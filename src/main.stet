@@ -187,6 +187,11 @@ fn convert_if_asked(
       and kept.header.frames > 0
       and confirm_match(options.table, out, found.source_of)
     saving.save(job, out.path(), meanwhile, () => {
+      // Another run may have saved frames there meanwhile, which this one would drop.
+      if options.append and io.stat(out.path()) != earlier?.opened_as {
+        fail cannot_append(out, "it changed during this run")
+      }
+
       // Two files can't be replaced at once. If the run ends between them, an earlier run's table
       // mustn't be left to describe this run's recording.
       if not is_described and io.exists(options.table.path()) { io.save(options.table.path(), "") }

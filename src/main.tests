@@ -1,5 +1,6 @@
 // These tests run the real main on a simulated machine.
 import file_details
+import sim
 import server/scenarios {
   CommandResult, main_host, power_loss, read_file, read_file_bytes, run_command, write_file,
 }
@@ -773,4 +774,36 @@ test "the table doesn't stop a part if it shows the same match, or none of the e
     expect run_command(appending) == added(3, 3)
     expect read_file("table") == table
   })
+}
+
+test "a run doesn't drop the frames that another added while it was converting" with scenarios {
+  with_tool(() => {
+    earlier = each(0, 3)
+    if earlier > 0 { expect run_command(converting).exit_code == 0 }
+    write_file("other", Dcd { frames: 1, first_frame: earlier }.of_atoms(all_atoms))
+    operation = each(1..=last_operation)
+    (slow, quick) = sim.pause_at_file_operation(
+      operation,
+      1m,
+      () => run_command(appending),
+      _ => {
+        if not is_converting() { return none }
+        run_command("source target --table own --in other --out out --append")
+      },
+    )
+
+    if operation == last_operation { expect quick is none }
+    some(some(result)) = quick else return
+    expect result == added(1, earlier + 1)
+    expect slow == refused(2, "can't add frames to out: it changed during this run")
+    expect read_file_bytes("out") == Dcd { frames: earlier + 1 }.of_atoms([5, 4, 3])
+  })
+}
+
+const last_operation = 150
+
+// Whether a draft has been begun, and doesn't have its signature yet.
+fn is_converting() -> Bool {
+  files = main_host().edit_disk((edit disk) => disk.files.values())
+  files.any(file => file.starts_with([u8(0); 8]))
 }

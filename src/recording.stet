@@ -2,7 +2,7 @@
 import io
 import ./dcd { Header }
 
-pub type Recording { file: io.File, opened_as: io.Stat, pub readonly header: Header }
+pub type Recording { file: io.File, pub readonly opened_as: io.Stat, pub readonly header: Header }
 
 // The recording couldn't be read, as opposed to the output that couldn't be written.
 pub data Unreadable { reason: io.Error }

@@ -13,11 +13,11 @@ import ./recording { Unreadable }
 
 // `meanwhile` is other work, which one core does first. `before_replacing` is called once that has
 // succeeded, and the whole recording is on the disk.
-pub fn save(
+pub fn save<E>(
   job: Output,
   path: Path,
   meanwhile: concurrent fn() fails io.Error,
-  before_replacing: fn() fails io.Error,
+  before_replacing: fn() fails E | io.Error,
 ) {
   is_saved = drafts.save(path, draft => {
     if job.part_count() > 1 {
