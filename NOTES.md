@@ -99,6 +99,8 @@
 - Existing outputs are replaced, and with `--append` the recording is replaced by a longer copy. A
   run that fails just as it replaces them can leave the table empty, unless `--append` found that it
   shows the same match.
+- With `--append`, a write that fails once the part may be in says so, and gives the count of frames
+  that would show it.
 - Two runs may not write the same outputs at once, but nothing stops them. Each file is then whole,
   though the table can be one run's and the recording the other's, and both exit with 0. With
   `--append`, one's part can be lost if they finish together. Otherwise the later to finish is

@@ -118,14 +118,19 @@ fn run(options: Options) {
     save_outputs(options, explanation, found, source.topology.size, edit appended)
     io.write_stdout(explanation.summary() + (appended?.summary() else ""))
   } catch io.Error(e) {
-    fail Failure.write_failed("{e}")
+    fail Failure.write_failed("{e}{appended?.warning() else ""}")
   }
 }
 
-// The counts of frames in a run with --append.
+// The counts of frames in a run with --append, from the moment that it may have added them.
 type Appended { added: Size, in_all: Size }
 
 fn Appended.summary(self) -> Text { "Frames added: {@added}. Frames in all: {@in_all}.\n" }
+
+// A part that's given again is added again, so a failure mustn't seem to mean that it wasn't added.
+fn Appended.warning(self) -> Text {
+  ". The part may have been added. If it was, the recording has {@in_all.with_noun("frame", "frames")}"
+}
 
 // The table is begun first, so that a bad path shows before a long conversion, and is put in place
 // last, so that it's never there without its recording.

@@ -807,3 +807,33 @@ fn is_converting() -> Bool {
   files = main_host().edit_disk((edit disk) => disk.files.values())
   files.any(file => file.starts_with([u8(0); 8]))
 }
+
+test "whatever fails, a part is added whole or not at all, and a run that ends says which"
+    with scenarios {
+  with_tool(() => {
+    make_link("table_link", "table")
+    make_link("out_link", "out")
+    expect run_command(converting).exit_code == 0
+    table = read_file("table")
+    write_file("in", Dcd { frames: 2, first_frame: 3 }.of_atoms(all_atoms))
+
+    outputs = each("--table table --out out", "--table table_link --out out_link")
+    var result = CommandResult {}
+    simulate(() => {
+      result = run_command("source target --in in {outputs} --append")
+    })
+
+    power_loss()
+
+    expect read_file("table") == table
+    if read_file_bytes("out") == Dcd { frames: 3 }.of_atoms([5, 4, 3]) {
+      expect result.exit_code != 0
+    } else {
+      expect read_file_bytes("out") == Dcd { frames: 5 }.of_atoms([5, 4, 3])
+      expect result.exit_code != 2
+      if result.exit_code == 3 {
+        expect result.stderr.ends_with("If it was, the recording has 5 frames\n")
+      }
+    }
+  })
+}

@@ -67,6 +67,27 @@ for outputs in 'new.tsv new.dcd' 'new.dcd new.tsv' 'new.tsv folder/chain.dcd' \
   [ ! -e new.tsv ] || exit 1
 done
 
+# A part that's added again is there twice, even if the summary is lost, and the run says so.
+add_part() {
+  "$PROGRAM" "$example/source.mol2" "$example/target.mol2" --table match.tsv \
+    --in "$example/source.dcd" --append --out "$1"
+}
+add_part_unheard() { add_part "$1" > /dev/full; }
+expect_exit 0 add_part same.dcd
+expect_text out 'Frames added: 3. Frames in all: 6.'
+expect_exit 3 add_part_unheard same.dcd
+expect_text err 'If it was, the recording has 9 frames'
+expect_exit 0 add_part same.dcd
+expect_text out 'Frames in all: 12.'
+[ -n "$(find same.dcd -perm 640)" ] || exit 1
+
+# Frames can only be added to a file.
+mkfifo piped.dcd
+for name in piped.dcd folder /dev/null; do
+  expect_exit 2 add_part $name
+  expect_text err $name
+done
+
 # An input may be a link.
 ln -s "$example/source.mol2" source.mol2
 expect_exit 0 "$PROGRAM" source.mol2 "$example/target.mol2" --table new.tsv
