@@ -180,6 +180,16 @@ pub fn Clash.message(self) -> Text {
 
 // This recording's header, once it has the frames of `added` too. Only its count of frames differs.
 pub fn Header.followed_by(self, added: Header) -> Header {
+  claim succeeds == (@layout == added.layout and @frames + added.frames < 1 << 31)
+  claim if succeeds {
+    result.layout == @layout
+      and result.frames == @frames + added.frames
+      and result.bytes.size == @bytes.size
+      and every at, byte in result.bytes {
+        byte == plain_copy.recounted_byte(self, @frames + added.frames, at)
+      }
+  }
+
   if @layout.atoms != added.layout.atoms { fail Clash.atoms(@layout.atoms) }
   if @layout.order != added.layout.order { fail Clash.order(@layout.order) }
   if @layout.has_cell != added.layout.has_cell { fail Clash.has_cell(@layout.has_cell) }

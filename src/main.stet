@@ -29,9 +29,9 @@ claim before Report.new(explained_target, explained_source, explained) {
   }
 }
 
-claim before Conversion.new(original, source_of, _, _) {
+claim before saving.save(job, _, _, _) {
   any matching.find(_, source, _, _) returned found {
-    source_of == found.source_of and original.header.layout.atoms == source.size
+    job.added.source_of == found.source_of and job.added.original.header.layout.atoms == source.size
   }
 }
 

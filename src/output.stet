@@ -2,7 +2,8 @@
 // earlier recording if there is one.
 import ./conversion { Conversion, Tuning }
 import ./dcd { Header }
-import ./recording { Recording }
+import ./plain_copy
+import ./recording { Recording, reads_agree }
 
 // The earlier recording is converted to its own order. That copies it, and refuses the same damage
 // as in any other.
@@ -10,6 +11,34 @@ pub type Output {
   pub readonly header: Header,
   pub readonly earlier: Conversion?,
   pub readonly added: Conversion,
+}
+  claim if @earlier is some(earlier) {
+    plain_copy.is_same_order(earlier.source_of, earlier.original.header.layout.atoms)
+      and earlier.original.header.layout == @added.converted.layout
+      and @header.bytes.size == earlier.original.header.bytes.size
+      and every at, byte in @header.bytes {
+        byte == plain_copy.recounted_byte(
+          earlier.original.header,
+          earlier.original.header.frames + @added.original.header.frames,
+          at,
+        )
+      }
+  }
+
+// If the earlier recording holds `kept` and the original holds `contents`, then the output should
+// have `bytes` at offset `at`.
+spec fn Output.is_right(self, kept: [u8], contents: [u8], at: Int, bytes: [u8]) -> Bool {
+  earlier = @earlier else return @added.is_right(contents, at, bytes)
+  every i, byte in bytes {
+    byte == plain_copy.appended_byte(
+      earlier.original.header,
+      kept,
+      @added.original.header,
+      contents,
+      @added.source_of,
+      at + i,
+    )
+  }
 }
 
 // The damage is in the earlier recording, and not in the one that's being added.
@@ -52,27 +81,35 @@ pub fn Output.write_part<E>(
   edit buffers: Buffers,
   write: fn(Size, [u8]) fails E,
 ) {
-  earlier = @earlier else return @added.write_part(part, edit buffers.added, write)
+  // All that it writes is right. Each part reads just one of the two recordings.
+  spec is_earlier = @earlier is some(job) and part < job.part_count()
+  claim before pass_on(offset, bytes, _) {
+    every kept: List<u8>, contents: List<u8> {
+      if reads_agree(if is_earlier { kept } else { contents }) {
+        @is_right(kept, contents, offset, bytes)
+      }
+    }
+  }
+
+  earlier = @earlier else return @added.write_part(
+    part,
+    edit buffers.added,
+    (at, bytes) => pass_on(at, bytes, write),
+  )
+
   if part >= earlier.part_count() {
     own_part = part - earlier.part_count()
     return write_frames(@added, own_part, @added_at(), edit buffers.added, write)
   }
 
-  if part == 0 { write(0, @header.bytes) }
-  edit own_buffers = buffers.earlier else panic("the buffers are another output's")
-  write_frames(
-    earlier,
-    part,
-    @header.bytes.size,
-    edit own_buffers,
-    write,
-  ) catch dcd.Error(problem) {
+  if part == 0 { pass_on(0, @header.bytes, write) }
+  edit own = buffers.earlier else panic("the buffers are another output's")
+  write_frames(earlier, part, @header.bytes.size, edit own, write) catch dcd.Error(problem) {
     fail DamagedEarlier { problem }
   }
 }
 
-// Writes a part without the job's own header, and moves it so that the first frame is at
-// `first_at`.
+// Writes a part without the job's own header, moved so that the first frame is at `first_at`.
 fn write_frames<E>(
   job: Conversion,
   part: Size,
@@ -80,14 +117,26 @@ fn write_frames<E>(
   edit buffers: conversion.Buffers,
   write: fn(Size, [u8]) fails E,
 ) {
+  spec shift = first_at - job.converted.bytes.size
+  claim before pass_on(offset, bytes, _) {
+    first_at <= offset
+      and offset + bytes.size <= job.file_size() + shift
+      and every contents: List<u8> {
+        if reads_agree(contents) { job.is_right(contents, offset - shift, bytes) }
+      }
+  }
+
   header_bytes = job.converted.bytes.size
   job.write_part(part, edit buffers, (at, bytes) => {
     skipped = max(header_bytes - at, 0)
     if skipped < bytes.size {
-      write(first_at + at + skipped - header_bytes, bytes[skipped..])
+      pass_on(first_at + at + skipped - header_bytes, bytes[skipped..], write)
     }
   })
 }
+
+// A claim can't name a callback, so each write goes through here.
+fn pass_on<E>(at: Size, bytes: [u8], write: fn(Size, [u8]) fails E) { write(at, bytes) }
 
 pub fn Output.refuse_if_changed(self) {
   if @earlier is some(earlier) { earlier.original.refuse_if_changed() }

@@ -41,6 +41,11 @@ pub spec fn header_byte(header: Header, atoms: Int, at: Int) -> u8? {
   header.bytes.get(at)
 }
 
+// Only the count of frames changes.
+pub spec fn recounted_byte(header: Header, frames: Int, at: Int) -> u8? {
+  if 8 <= at < 12 { number_byte(header.layout.order, frames, at - 8) } else { header.bytes.get(at) }
+}
+
 // The byte at offset `at` of the frame whose original starts at `original_at`.
 pub spec fn frame_byte(
   layout: Layout,
@@ -119,4 +124,37 @@ pub proof fn keeps_coordinates(
   claim file_byte(header, contents, source_of, to + place) == contents.get(from + place)
 
   in_frame(header, contents, source_of, frame, to + place)
+}
+
+// A recording that held `kept` and had the header `earlier`, once it has gained the converted
+// frames of `contents`.
+pub spec fn appended_byte(
+  earlier: Header,
+  kept: [u8],
+  header: Header,
+  contents: [u8],
+  source_of: [u32],
+  at: Int,
+) -> u8? {
+  if at < earlier.bytes.size {
+    return recounted_byte(earlier, earlier.frames + header.frames, at)
+  }
+
+  end = frame_at(earlier, earlier.layout.atoms, earlier.frames)
+  if at < end { return kept_byte(earlier, kept, at) }
+  file_byte(header, contents, source_of, at - end + header.bytes.size)
+}
+
+// An earlier frame's byte stays as it was. A marker is written afresh, which changes nothing if it
+// was right.
+pub spec fn kept_byte(header: Header, kept: [u8], at: Int) -> u8? {
+  (layout, atoms) = (header.layout, header.layout.atoms)
+  in_axes = (at - header.bytes.size) % frame_size(layout, atoms) - cell_size(layout)
+  in_record = in_axes % record_size(atoms)
+  if in_axes < 0 or 4 <= in_record < 4 + 4 * atoms { return kept.get(at) }
+  number_byte(layout.order, 4 * atoms, in_record % 4)
+}
+
+pub spec fn is_same_order(source_of: [u32], atoms: Int) -> Bool {
+  source_of.size == atoms and every atom, origin in source_of { origin == atom }
 }
