@@ -1,6 +1,7 @@
 #!/usr/bin/env python3
 """Converts a system of a million atoms with the built program, $PROGRAM, and checks its table and
-every coordinate. It runs in an empty folder. An argument sets the number of frames."""
+every coordinate. Then it adds the same frames again, with --append. It runs in an empty folder. An
+argument sets the number of frames."""
 import os
 import random
 import struct
@@ -107,23 +108,34 @@ def record(body):
     return struct.pack("<i", len(body)) + body + struct.pack("<i", len(body))
 
 
-def dcd_pieces(axes):
+def dcd_pieces(axes, times=1):
     """Yields a recording whose frames take their three axes from `axes` in turn."""
-    yield record(b"CORD" + struct.pack("<20i", FRAMES, *[0] * 9, 1, *[0] * 8, 24))
+    yield record(b"CORD" + struct.pack("<20i", times * FRAMES, *[0] * 9, 1, *[0] * 8, 24))
     yield record(struct.pack("<i", 0)) + record(struct.pack("<i", len(axes[0])))
     records = [record(axis.tobytes()) for axis in axes]
-    for frame in range(FRAMES):
+    for frame in times * list(range(FRAMES)):
         yield record(struct.pack("<6d", *[frame] * 6))
         for axis in range(3):
             yield records[(3 * frame + axis) % len(records)]
 
 
-def check(name, parts):
-    elements, bonds = write_mol2(f"{name}.mol2", parts)
+def convert(name, *options):
     start = time.time()
     subprocess.run([os.environ["PROGRAM"], "source.mol2", f"{name}.mol2", "--table", "match.tsv",
-                    "--in", "source.dcd", "--out", "out.dcd"], check=True)
-    print(f"{name}: {time.time() - start:.1f} s")
+                    "--in", "source.dcd", "--out", "out.dcd", *options], check=True)
+    print(name, *options, f"took {time.time() - start:.1f} s")
+
+
+def check_output(pieces):
+    with open("out.dcd", "rb") as converted:
+        for piece in pieces:
+            assert converted.read(len(piece)) == piece
+        assert converted.read() == b""
+
+
+def check(name, parts):
+    elements, bonds = write_mol2(f"{name}.mol2", parts)
+    convert(name)
 
     with open("match.tsv") as table:
         listed = [int(row.split("\t")[3]) - 1 for row in list(table)[1:]]
@@ -134,10 +146,10 @@ def check(name, parts):
     assert {frozenset((source_of[a], source_of[b])) for a, b in bonds} == {
         frozenset(bond) for bond in source_bonds if not retained.isdisjoint(bond)}
 
-    with open("out.dcd", "rb") as converted:
-        for piece in dcd_pieces([array("I", [axis[atom] for atom in source_of]) for axis in axes]):
-            assert converted.read(len(piece)) == piece
-        assert converted.read() == b""
+    converted_axes = [array("I", [axis[atom] for atom in source_of]) for axis in axes]
+    check_output(dcd_pieces(converted_axes))
+    convert(name, "--append")
+    check_output(dcd_pieces(converted_axes, times=2))
 
 
 solutes = [(protein(3000), 1), (periodic_sheet(220), 1), (chain("LIP", "O", 1, 40), 500)]
