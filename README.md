@@ -26,12 +26,30 @@ That prints:
   will do. Those needn't be the ones that the target names, and the table says how each was paired.
 - Add `--stereo` to keep left and right apart, as described below. Without it, mirror images are one
   kind, and prochiral atoms such as `HB2` and `HB3` follow their names.
+- Add `--append` to convert a recording onto the end of `--out`, as described below.
 - A description has the whole system in one MOLECULE record, with atom types that begin with an
   element (`C.3`, `Cl`, or `LP` and `Du` for massless sites).
 - A recording is a file, not a pipe, in either byte order, with or without a unit cell. One with
   fixed atoms, a fourth axis or charges is refused.
 - Give runs that overlap their own `--table` and `--out`, since nothing keeps them apart.
 - The exit code is 1 if there's no match, 2 for a bad option or input, and 3 if a write failed.
+
+## A simulation in parts
+With `--append`, the converted frames follow those that `--out` already has. It keeps its own title
+and settings, and its count of frames covers them all. If it doesn't exist yet, it's written as
+usual. The summary gains a last line, such as `Frames added: 2. Frames in all: 5.`
+
+- It exits with 2, and leaves both outputs as they were, if `--out` would be refused as an `--in`,
+  or differs from the new frames in its number of atoms, byte order or whether it has a unit cell.
+- **Use the same descriptions, options and `--table` for every part.** Atoms are assigned once for a
+  whole recording, and only its table says how. So a part is refused, with 2, if the file at
+  `--table` gives the recording's atoms other source atoms than this run does, as adding `--stereo`
+  can. If that file is missing, empty or for another number of atoms, the match isn't compared. Give
+  each recording its own table, or another's may be taken for it.
+- A part that's given twice is added twice. A run that's killed has added all of its part or none,
+  so look at the count of frames before you repeat it. One that exits with 3 says if it may have.
+- The recording is copied, and the copy takes its place. That takes about as long as `cp` and a
+  sync, and needs room for both.
 
 ## Left and right
 With `--stereo`, a match has to keep hands too. They're read from the descriptions' coordinates, and
@@ -141,7 +159,12 @@ aren't proved. If either broke one of these rules, the run would stop before it 
   two counts. A part that succeeds has produced all of its bytes, and the parts make up the whole
   file. This assumes that the original stays the same while it's read, and takes its byte order,
   number of atoms and whether it has a cell as they were read from its header. The proof stops where
-  the bytes are handed to src/saving.stet.
+  the bytes are handed to src/saving.stet. That src/output.stet hands on all of them is only tested.
+- With `--append`, each byte that's produced is right in the same way. The earlier header changes
+  only in its count of frames, which is the sum. The earlier frames' coordinates and cells stay bit
+  for bit, and their markers are written as they should be, which changes no good one. The added
+  frames follow, with the bytes that a run without `--append` produces. This assumes that neither
+  file changes while it's read. That no byte is left out is only tested.
 - The check of a frame's markers passes exactly when they're right. That a conversion checks them
   all is only tested. DCD has no checksum, so a damaged coordinate is copied as it is.
 - The table's text has a row for each target atom, with the source atom that the match gave it, and
@@ -175,4 +198,7 @@ aren't proved. If either broke one of these rules, the run would stop before it 
 - Under simulated kills, power cuts and disk faults, the recording is the old one or the new one,
   and the table either describes it or is empty. No other file in the folder begins as a DCD does
   unless it's whole, which test/killed.py also tries with a real kill. That's for one run at a time.
+- With `--append`, an `--out` that's damaged, of another shape or replaced during the run is
+  refused, and so is a part whose table shows another match. Under the same simulated faults, a part
+  is added whole or not at all. test/large.py adds frames of a million atoms.
 - No output may overwrite an input or the other output, even through links.
