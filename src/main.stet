@@ -129,7 +129,8 @@ fn Appended.summary(self) -> Text { "Frames added: {@added}. Frames in all: {@in
 
 // A part that's given again is added again, so a failure mustn't seem to mean that it wasn't added.
 fn Appended.warning(self) -> Text {
-  ". The part may have been added. If it was, the recording has {@in_all.with_noun("frame", "frames")}"
+  frames = @in_all.with_noun("frame", "frames")
+  ". The part may have been added. If it was, the recording has {frames}"
 }
 
 // The table is begun first, so that a bad path shows before a long conversion, and is put in place
