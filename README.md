@@ -136,44 +136,41 @@ ligand took 9 s and 1.7 GB to refuse, and 10,000 copies each of twelve sorts wit
 over 20 s. The more pieces each is cut into, the fewer sorts it takes.
 
 ## What's proved, checked and tested
-The proofs are about calls that return. Only that of `faithful.check` also rules out a panic. That a
-good input is converted, and not refused, is only tested.
+The proofs cover the middle of a run. **Reading the options, the descriptions and a recording's
+header is only tested, and so is saving the outputs.** The proofs assume that no recording changes
+while it's read. They don't rule out a crash, or the refusal of a good input.
 
-**Checked on every run, by checks that are proved right.** The search and the shuffles' compiler
-aren't proved. If either broke one of these rules, the run would stop before it replaced anything.
-- The match (src/faithful.stet): each target atom gets a source atom of the same element, none is
-  used twice, two atoms are bonded in the target exactly when they are in the source, and a kept
-  molecule loses only atoms that you asked to omit, even if those cut it into pieces. The checks
-  pass every such match, and no other.
-- With `--stereo`, centers are paired only with centers, and each pair's volumes have the same sign
-  when paired neighbors are taken in the same order. This check goes back to the coordinates.
-  Reading those, which atoms are centers, and the volumes (src/geometry.stet) are only tested.
-- The shuffles (src/shuffle.stet): before any frame is read, they're run on coordinates that all
-  differ, and have to agree with a plain indexed copy. It's proved that they then agree with it on
-  any coordinates.
-- The table's rows for the target have to come in order, with no atom skipped or repeated.
+**Checked on every run, by checks that are proved right.** The search for a match and the shuffles'
+compiler aren't proved. If either broke one of these rules, the run would stop before it replaced
+anything.
+- Each target atom gets a source atom of the same element, and none is used twice. Two atoms are
+  bonded in the target exactly when they are in the source (src/faithful.stet).
+- A kept molecule loses only atoms that you asked to omit, even if those cut it into pieces. That
+  every atom you named is left out is only tested.
+- With `--stereo`, centers are paired only with centers of the same hand. Working out the centers
+  and their hands from each description's coordinates (src/geometry.stet) is only tested.
+- The shuffles move every coordinate as a plain indexed copy would (src/shuffle.stet). They're tried
+  once before any frame is read, and it's proved that they're then right for every frame.
+- The table's rows for the target come in order, with no atom skipped or repeated.
 
 **Proved:**
-- Each byte that a conversion produces is the one that a plain indexed copy has at that offset
-  (src/plain_copy.stet). That covers every frame's coordinates, cell and markers, and the header's
-  two counts. A part that succeeds has produced all of its bytes, and the parts make up the whole
-  file. This assumes that the original stays the same while it's read, and takes its byte order,
-  number of atoms and whether it has a cell as they were read from its header. The proof stops where
-  the bytes are handed to src/saving.stet. That src/output.stet hands on all of them is only tested.
-- With `--append`, each byte that's produced is right in the same way. The earlier header changes
-  only in its count of frames, which is the sum. The earlier frames' coordinates and cells stay bit
-  for bit, and their markers are written as they should be, which changes no good one. The added
-  frames follow, with the bytes that a run without `--append` produces. This assumes that neither
-  file changes while it's read. That no byte is left out is only tested.
-- The check of a frame's markers passes exactly when they're right. That a conversion checks them
-  all is only tested. DCD has no checksum, so a damaged coordinate is copied as it is.
-- The table's text has a row for each target atom, with the source atom that the match gave it, and
-  then a row for each other source atom, once and in order. Each row has its atoms' own numbers,
-  names, residues and element. The proof stops where the text is handed over to be saved, and
-  doesn't say that the last four columns are true.
-- Atoms are matched once in a run, and the table and the recording are both made from that match.
-- A stored description has just the atoms and bonds that the reader added to it (src/topology.stet),
-  with their names, elements and residue names, and each residue number's step from the one before.
+- Every converted frame has each kept atom's coordinates and the unit cell, bit for bit, as a plain
+  indexed copy would (src/plain_copy.stet). The header changes only in its counts of atoms and
+  frames. The conversion produces every byte of the file, but that all of them go on to be saved is
+  only tested.
+- With `--append`, the earlier frames' coordinates and cells are copied bit for bit, and the added
+  frames follow with the bytes that a run without it produces. The earlier header changes only in
+  its count of frames, which is the sum. That covers just the bytes that are copied or added.
+  **That the run starts from the existing `--out` at all, and leaves no frame out, is only tested.**
+- The check of a frame's markers, which give the sizes of its records, passes exactly when they're
+  right. That every marker is checked is only tested. DCD has no checksum, so a damaged coordinate
+  is copied as it is.
+- The table has a row for each target atom with its source atom, and then a row for each other
+  source atom, once and in order. Each row has its atoms' own numbers, names, residues and element.
+  Its `kind`, `status`, `interchangeable_set` and `molecule_chosen_by` are only tested.
+- Atoms are matched once in a run, and the table and the converted frames both come from that match.
+  That doesn't cover frames from earlier runs, which `--append` can only compare through the table.
+- Storing a description loses or changes no bond, element or name that was read (src/topology.stet).
 - No file is changed until the check against overwriting has passed. That check is only tested.
 
 **Only tested:**
@@ -191,14 +188,16 @@ aren't proved. If either broke one of these rules, the run would stop before it 
   were kept.
 - A recording's header is read or refused, and a recording whose size or modification time changes
   while it's read is refused.
-- Every part is written to its place in the file. However the cores take turns, the recording is the
+- Every byte is saved at its place in the file. However the cores take turns, the recording is the
   same, and so is the damaged frame that's named. Whole recordings are compared with a plain indexed
   copy on random layouts and on a million atoms (test/large.py). The tests write their own MOL2 and
   DCD files, and none came from a simulator.
 - Under simulated kills, power cuts and disk faults, the recording is the old one or the new one,
   and the table either describes it or is empty. No other file in the folder begins as a DCD does
   unless it's whole, which test/killed.py also tries with a real kill. That's for one run at a time.
-- With `--append`, an `--out` that's damaged, of another shape or replaced during the run is
-  refused, and so is a part whose table shows another match. Under the same simulated faults, a part
-  is added whole or not at all. test/large.py adds frames of a million atoms.
+- With `--append`, an `--out` that's damaged or of another shape is refused, and so is a part whose
+  table shows another match. Under the same simulated faults, a part is added whole or not at all.
+  test/large.py adds frames of a million atoms.
+- With `--append`, a run is refused if `--out` was replaced while it was converting. But if two runs
+  finish together, as those that start together often do, both can succeed and one's part is lost.
 - No output may overwrite an input or the other output, even through links.
