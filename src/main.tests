@@ -255,6 +255,34 @@ test "a free water is kept in place of one that would lose its chloride" with sc
   })
 }
 
+test "a water gets the one with its number, though numbers repeat" with scenarios {
+  with_tool(() => {
+    source = waters("HOH:1 HOH:2 HOH:3 HOH:4 HOH:1 HOH:2")
+    expect run_match(waters("HOH:2 HOH:4"), source).exit_code == 0
+    expect saved_residues() == "HOH:2<HOH:2 number_and_order, HOH:4<HOH:4 residue_number"
+    expect saved_pairs(6) == ["1<4", "2<5", "3<6", "4<10", "5<11", "6<12"]
+
+    expect run_match(waters("WAT:4 WAT:2 WAT:2"), source).exit_code == 0
+    expect saved_residues() == "WAT:4<HOH:4 number_only, WAT:2<HOH:2 number_and_order"
+    expect saved_pairs(9) == ["1<10", "2<11", "3<12", "4<4", "5<5", "6<6", "7<16", "8<17", "9<18"]
+  })
+}
+
+test "a water that's passed over doesn't shift the others" with scenarios {
+  with_tool(() => {
+    var source = joined([
+      waters("HOH:1 HOH:2 HOH:3 HOH:4 HOH:5"),
+      copies_of(sketch("Cl"), "CL:6"),
+      copies_of(sketch("Zn"), "ZN:7"),
+    ])
+    add_bond(edit source, 0, 16)
+    add_bond(edit source, 15, 16)
+    expect run_match(waters("HOH:1 HOH:2 HOH:3"), source, "--omit-element Zn").exit_code == 0
+    expect saved_residues()
+      == "HOH:1<HOH:4 name_and_order, HOH:2<HOH:2 residue_number, HOH:3<HOH:3 residue_number"
+  })
+}
+
 fn run_sample(sample: Sample, options: Str = "--stereo") -> CommandResult {
   write_file("source", sample.source)
   write_file("target", sample.target)
