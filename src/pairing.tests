@@ -14,11 +14,17 @@ fn grouped(listed: [Label]) -> List<Group> {
   for index, label in listed {
     names = u32.wrap(label.names.bytes.load_le64_padded())
     if edit groups.last() is some(last)
-        and (last.names, last.residue_end()) == (names, label.first_residue) {
+        and (last.names, last.residue_end()) == (names, label.first_residue)
+        and last.is_passed_over == label.is_passed_over {
       last.molecules.count += 1
     } else {
       molecules = Range { first: u32(index), count: 1 }
-      groups.push(Group { molecules, names, first_residue: i32(label.first_residue) })
+      groups.push(Group {
+        molecules,
+        names,
+        first_residue: i32(label.first_residue),
+        is_passed_over: label.is_passed_over,
+      })
     }
   }
 
@@ -113,4 +119,75 @@ test "the choices are the plain version's" (seed: u64) {
   targets.truncate(sources.size)
   expect pair_labels(targets, sources) == plain_pairing.pair_copies(targets, sources)
     .map(choice => (choice.source, copy choice.reason.name))
+}
+
+// Returns some of the sources as targets, perhaps under another name, and the sources. Their
+// numbers often repeat, and some are passed over.
+fn random_selection(edit rng: random.Rng) -> (List<Label>, List<Label>) {
+  var sources = random_labels(edit rng) + random_labels(edit rng)
+  var targets = sources.filter(_ => rng.below(2) == 0)
+  if rng.below(2) == 0 { rng.shuffle(edit targets) }
+  if rng.below(3) == 0 {
+    targets = targets.map(label => Label { ..label, names: "unknown" })
+  }
+
+  for _ in 0..rng.below(sources.size - targets.size + 1) {
+    sources[rng.below(sources.size)].is_passed_over = true
+  }
+
+  (targets, sources)
+}
+
+// Whether the source is the one that the target names, or as good as it.
+fn is_own(target: Label, source: Label) -> Bool {
+  target.first_residue == source.first_residue
+    and (target.names == source.names or target.names == "unknown")
+}
+
+test "no target gets a stranger while a source of its own is to be had" (seed: u64) {
+  var rng = random.new(seed)
+  (targets, sources) = random_selection(edit rng)
+  origins = pair_labels(targets, sources).map(((origin, _)) => origin)
+  expect Set.of(origins).size == targets.size
+  for n, target in targets {
+    expect not sources[origins[n]].is_passed_over
+    if is_own(target, sources[origins[n]]) { continue }
+    for origin, source in sources {
+      if source.is_passed_over or not is_own(target, source) { continue }
+      expect origins.find(origin) is some(taker) and is_own(targets[taker], source)
+    }
+  }
+}
+
+test "each reason is true of the copy that was chosen" (seed: u64) {
+  var rng = random.new(seed)
+  var (targets, sources) = random_selection(edit rng)
+  for edit target in targets {
+    if rng.below(12) == 0 { target.names = "unknown" }
+    if rng.below(20) == 0 { target.first_residue += 1 }
+  }
+
+  pairs = pair_labels(targets, sources)
+  var unused = copy sources
+  for (origin, _) in pairs {
+    unused[origin] = Label { names: "", first_residue: -99, is_passed_over: true }
+  }
+
+  for n, (origin, reason) in pairs {
+    (target, source) = (targets[n], sources[origin])
+    skipped = unused[..origin].filter(label => not label.is_passed_over)
+    (names, number) = (source.names, source.first_residue)
+    expect match reason {
+      "residue_number" => target == source
+        and sources.count(label => (label.names, label.first_residue) == (names, number)) == 1
+      "number_and_order" => target.first_residue == number
+        and sources.count(label => label.first_residue == number) > 1
+        and not skipped.has(source)
+      "name_and_order" => target.names == names and skipped.all(label => label.names != names)
+      "number_only" =>
+        target.first_residue == number and unused.all(label => label.first_residue != number)
+      "order" => skipped.is_empty()
+      else => false
+    }
+  }
 }
