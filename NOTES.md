@@ -61,11 +61,12 @@
   parts two namesakes, as when only one description's names lose their numbers.
 - A copy has a namesake even if another copy takes it. So a target with `GLC1` twice, where the
   source has it once, keeps the numbers in its names, and its second `GLC1` gets a copy that's left.
-- Residue numbers pair up a kind's copies only if they do so for all the target's copies, each with
-  one source copy of the same names. Otherwise each takes the next copy of the same names.
-- The target's copies that are still unpaired go by number alone, if each one's number is that of
-  exactly one source copy that's left, and a different one for each. Otherwise they go in order, so
-  a target with fewer keeps the first ones. A molecule's number is that of its lowest residue.
+- A kind's copies are paired by names and number if each target copy could have a different source
+  copy with both, counting those that are passed over. Each then takes the next such copy that's
+  free, if there is one. The target's copies that are still unpaired take the next of the same names.
+- Those that are left go by number alone in the same way, among the source copies that are left.
+  The rest go in order, so a target with fewer keeps the first ones. A molecule's number is that of
+  its lowest residue.
 - An atom with no bonds is a molecule of its own, and its own name counts among its residue names.
 - The `--omit` options apply only to the source, and before matching. One that names no atom is
   harmless.

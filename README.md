@@ -87,11 +87,16 @@ kind of molecule, and then says why they were paired:
 | `interchangeable_set` | a number | The first target atom of those that it's interchangeable with, by elements and bonds alone |
 | `molecule_chosen_by` | `only_copy` | The source has one molecule of this kind |
 | | `residue_number` | It's the one with the same residue names and number |
-| | `name_and_order` | It's the next one with the same residue names |
+| | `name_and_order` | It's the next one that was left with the same residue names |
 | | `number_only` | Of those that were left, it's the one with the same residue number |
+| | `number_and_order` | Several have the same names and number, or the same number when pairing by that alone, and it's the next that was free |
 | | `order` | It's the next one that was left |
 
-If copies are passed over to keep cut molecules whole, "next" counts only those that are kept.
+**A repeated number makes the choice a guess.** If the source's numbers wrap after 9999, a target's
+HOH:500 gets the first HOH:500, marked `number_and_order`, though you may have meant another.
+
+If copies are passed over to keep cut molecules whole, "next" counts only those that are kept. A
+target copy whose own is passed over gets one that's left, and the others keep their own.
 
 Many programs end a residue's name with its number, as in `GLC1`. Unless every target copy of a
 molecule has a namesake as written, such names are compared without the number. They're always shown
@@ -99,8 +104,8 @@ as written. Within a molecule, every atom keeps its residue name if some match a
 that only residue names tell apart are still listed as interchangeable.
 
 Two programs' residue numbers can agree by chance. So a target that was renumbered, and has fewer
-copies of a molecule than the source, can get the wrong ones, marked `residue_number` or
-`number_only`.
+copies of a molecule than the source, can get the wrong ones, marked `residue_number`,
+`number_only` or `number_and_order`.
 
 ## Speed
 These are for a membrane simulation with a 4.8 GB recording in the page cache, on four cores of an
@@ -186,6 +191,8 @@ anything.
   versions in src/plain_*.tests, on generated and damaged inputs. That covers which copy is chosen,
   and the reason that's given. Where any whole molecules will do, the plain version is told which
   were kept.
+- A target that lists some of the source's copies by number gets its own wherever they're free, and
+  each reason is true of the copy that was chosen. These are tried on random labels that repeat.
 - A recording's header is read or refused, and a recording whose size or modification time changes
   while it's read is refused.
 - Every byte is saved at its place in the file. However the cores take turns, the recording is the

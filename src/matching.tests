@@ -130,13 +130,13 @@ test "names still choose among the free ligands" {
 }
 
 test "a number that a bound ligand has too doesn't single out the free one" {
-  expect ligands_chosen("O:A:1", "O:A:1+Cl:C:2 O:A:1") == "1 name_and_order"
-  expect ligands_chosen("O:B:1", "O:A:1+Cl:C:2 O:A:1") == "1 order"
+  expect ligands_chosen("O:A:1", "O:A:1+Cl:C:2 O:A:1") == "1 number_and_order"
+  expect ligands_chosen("O:B:1", "O:A:1+Cl:C:2 O:A:1") == "1 number_and_order"
 }
 
 test "a molecule that the usual pairing kept whole stays, if others can make up the rest" {
   expect ligands_chosen("O:A:3 Cl:C:4 O:A:5", "O:A:1+Cl:C:2 O:A:3+Cl:C:4 O:A:5+N:D:6 O:A:7")
-    == "3 name_and_order, 4 residue_number, 7 name_and_order"
+    == "3 residue_number, 4 residue_number, 7 name_and_order"
   expect ligands_chosen("O:A:1 Cl:C:3", "O:A:1 O:A:2+Cl:C:3") == "2 name_and_order, 3 only_copy"
 }
 
@@ -216,6 +216,13 @@ test "copies that keep their numbers are found, whatever the target calls them" 
   }
 
   expect find_in(target, source, Omissions {}).origins_of_atoms() == kept
+}
+
+test "two of 12,000 waters are found, though their numbers wrap after 9999" {
+  source = copies_of(water(), List.filled_by(12_000, n => "HOH:{(n + 1) % 10_000}").join(" "))
+  found = find_in(copies_of(water(), "HOH:500 HOH:7000"), source, Omissions {})
+  expect found.source_of == [1497, 1498, 1499, 20_997, 20_998, 20_999]
+  expect found.origins.map(choice => choice.reason) == [:number_and_order, :residue_number]
 }
 
 test "numbers on the ends of residue names don't change which copy is chosen" (seed: u64) {

@@ -12,11 +12,12 @@ pub data Range { first: u32, count: u32 }
 pub data Choice { targets: Range, first_source: u32, reason: Reason }
 
 pub type Reason =
-  | only_copy       // The source has no other.
-  | residue_number  // No other has the same names and residue number.
-  | name_and_order  // It's the next one with the same names.
-  | number_only     // No other that was left has the same residue number.
-  | order           // It's the next one that was left.
+  | only_copy         // The source has no other.
+  | residue_number    // No other has the same names and residue number.
+  | name_and_order    // It's the next one that was left with the same names.
+  | number_only       // No other that was left has the same residue number.
+  | number_and_order  // It's the next of several that `residue_number` or `number_only` would fit.
+  | order             // It's the next one that was left.
 
 pub fn count_copies(groups: [Group]) -> Size { groups.sum(group => Int(group.molecules.count)) }
 
@@ -48,88 +49,131 @@ pub fn pair_copies(targets: [Group], sources: [Group]) -> List<Choice> {
     })
   }
 
-  pair_by_number(targets, sources, :residue_number) else pair_by_name(targets, sources)
+  var pairing = Pairing { targets, sources }
+  pairing.by_number(:residue_number)
+  pairing.by_name()
+  pairing.forget_names()
+  pairing.by_number(:number_only)
+  pairing.in_order()
+  take pairing.choices
 }
 
-fn Group.residue_end(self) -> Int { Int(@first_residue) + @molecules.count }
+// The choices so far, and the groups that they leave for the next rule, in the systems' orders.
+type Pairing { targets: List<Group>, sources: List<Group>, choices: List<Choice> = [] }
 
-fn Group.molecule_numbered(self, residue: Int) -> u32 {
-  u32(@molecules.first + (residue - @first_residue))
-}
-
-// Whether all its labels come before all the other's, by names and then by number.
-fn Group.precedes(self, other: Group) -> Bool {
-  (@names, @residue_end()) <= (other.names, Int(other.first_residue))
-}
-
-// Numbers are used for all the copies or for none, because two programs' numbers may overlap by
-// chance. So every target needs a label of its own, which exactly one source has.
-fn pair_by_number(targets: [Group], sources: [Group], reason: Reason) -> List<Choice>? {
-  sorted = targets.sorted_by(group => (group.names, group.first_residue))
-  for n in 1..sorted.size {
-    if not sorted[n - 1].precedes(sorted[n]) { return none }
+// Two programs' numbers may overlap by chance. So this does nothing unless each target could have a
+// different source with its label. `if_only` is the reason where just one source has that label.
+fn Pairing.by_number(edit self, if_only: Reason) {
+  if @targets.is_empty() { return }
+  cuts = list_cuts(@targets, @sources)
+  (targets, sources) = (cut_and_sort(@targets, cuts), cut_and_sort(@sources, cuts))
+  var next = Pairing { targets: [], sources: [] }, later = targets[..]
+  for offered in sources.chunks_by(group => group.label()) {
+    count = later.find_where(group => group.label() != offered[0].label()) else later.size
+    if count > offered.size { return }
+    next.add_alike(
+      later[..count],
+      offered,
+      if offered.size == 1 { if_only } else { :number_and_order },
+    )
+    later = later[count..]
   }
 
-  var choices = List<Choice>(), unpaired: Int = count_copies(targets)
+  if not later.is_empty() { return }
+  @choices.append(take next.choices)
+  (@targets, @sources) = (in_system_order(take next.targets), in_system_order(take next.sources))
+}
+
+// Takes in groups that all have the same labels, and gives each target the next source that's free.
+fn Pairing.add_alike(edit self, targets: [Group], sources: [Group], reason: Reason) {
+  var unpaired = targets
   for source in sources {
-    for target in sorted[sorted.partition_point(group => group.precedes(source))..] {
-      if source.precedes(target) { break }
-      if source.is_passed_over { return none }
-      start = Int(max(target.first_residue, source.first_residue))
-      count = min(target.residue_end(), source.residue_end()) - start
-      unpaired -= count
-      if unpaired < 0 { return none }
-      choices.push(Choice {
-        targets: Range { first: target.molecule_numbered(start), count: u32(count) },
-        first_source: source.molecule_numbered(start),
-        reason,
-      })
+    if unpaired.first() is some(target) and not source.is_passed_over {
+      first_source = source.molecules.first
+      @choices.push(Choice { targets: target.molecules, first_source, reason })
+      unpaired = unpaired[1..]
+    } else {
+      @sources.push(source)
     }
   }
 
-  if unpaired > 0 { return none }
-  choices.sort_by_int(choice => choice.targets.first)
-  for n in 1..choices.size {
-    Range { first, count } = choices[n - 1].targets
-    if first + count > choices[n].targets.first { return none }
+  @targets.extend(unpaired)
+}
+
+// The first molecule's names and residue number, as one number. The others' count up from it.
+fn Group.label(self) -> Int { (Int(@names) << 32) + @first_residue }
+
+// The labels where a group begins or ends, in order.
+fn list_cuts(targets: [Group], sources: [Group]) -> List<Int> {
+  var cuts = List<Int>()
+  for groups in [targets, sources] {
+    for group in groups {
+      cuts.extend([group.label(), group.label() + group.molecules.count])
+    }
   }
 
-  choices
+  cuts.sort_by_int(label => label)
+  cuts.dedup()
+  cuts
+}
+
+// Divides the groups at the cuts, so that any two parts have the same labels or none in common.
+fn cut_and_sort(groups: [Group], cuts: [Int]) -> List<Group> {
+  var parts = List<Group>()
+  for group in groups {
+    var done: u32 = 0
+    for cut in cuts[cuts.partition_point(label => label <= group.label())..] {
+      end = u32(cut - group.label())
+      parts.push(group.part(done, end - done))
+      if end == group.molecules.count { break }
+      done = end
+    }
+  }
+
+  parts.sort_by_int(part => part.label())
+  parts
+}
+
+fn in_system_order(take groups: List<Group>) -> List<Group> {
+  var sorted = groups
+  sorted.sort_by_int(group => group.molecules.first)
+  sorted
 }
 
 // Every target takes its namesake before any takes what's left.
-fn pair_by_name(targets: [Group], sources: [Group]) -> List<Choice> {
+fn Pairing.by_name(edit self) {
+  if @targets.is_empty() { return }
   var waiting = Map<u32, Deque<Group>>()
-  for group in sources {
+  for group in @sources {
     if not group.is_passed_over { waiting.get_or_insert(group.names, Deque()).push_back(group) }
   }
 
-  var choices = List<Choice>(), unpaired = List<Group>()
-  for group in targets {
+  for group in replace(edit @targets, []) {
     edit namesakes = waiting.get_or_insert(group.names, Deque())
-    rest = pair_with_next(group, edit namesakes, :name_and_order, edit choices) else continue
-    unpaired.push(rest.without_names())
+    rest = pair_with_next(group, edit namesakes, :name_and_order, edit @choices) else continue
+    @targets.push(rest)
   }
 
-  if unpaired.is_empty() { return choices }
-  var left = sources.filter(group => group.is_passed_over).map(group => group.without_names())
+  var left = @sources.filter(group => group.is_passed_over)
   for _, queue in waiting {
-    for group in queue { left.push(group.without_names()) }
+    for group in queue { left.push(group) }
   }
 
-  left.sort_by_int(group => group.molecules.first)
-  choices.append(pair_by_number(unpaired, left, :number_only) else pair_in_order(unpaired, left))
-  choices
+  @sources = in_system_order(left)
 }
 
-fn pair_in_order(targets: [Group], sources: [Group]) -> List<Choice> {
-  var choices = List<Choice>(), queue = Deque<Group>()
-  for group in sources {
+fn Pairing.forget_names(edit self) {
+  for edit group in @targets { group.names = 0 }
+  for edit group in @sources { group.names = 0 }
+}
+
+fn Pairing.in_order(edit self) {
+  var queue = Deque<Group>()
+  for group in @sources {
     if not group.is_passed_over { queue.push_back(group) }
   }
 
-  for group in targets { _ = pair_with_next(group, edit queue, :order, edit choices) }
-  choices
+  for group in @targets { _ = pair_with_next(group, edit queue, :order, edit @choices) }
 }
 
 // Pairs the targets with the first sources in the queue. Returns those that there were none for.
@@ -150,8 +194,6 @@ fn pair_with_next(
 
   rest
 }
-
-fn Group.without_names(self) -> Group { Group { ..self, names: 0 } }
 
 // All but its first molecules, or none if that leaves nothing.
 fn Group.after(self, count: u32) -> Group? {

@@ -14,7 +14,8 @@ fn grouped(listed: [Label]) -> List<Group> {
   for index, label in listed {
     names = u32.wrap(label.names.bytes.load_le64_padded())
     if edit groups.last() is some(last)
-        and (last.names, last.residue_end()) == (names, label.first_residue)
+        and (last.names, Int(last.first_residue) + last.molecules.count)
+          == (names, label.first_residue)
         and last.is_passed_over == label.is_passed_over {
       last.molecules.count += 1
     } else {
@@ -52,24 +53,31 @@ fn chosen(targets: Str, sources: Str) -> Text {
 }
 
 test chosen {
-  "UNK:1", "LIG:7"                   => "0 only_copy"
-  "", "HOH:1 HOH:2"                  => ""
+  "UNK:1", "LIG:7"                     => "0 only_copy"
+  "", "HOH:1 HOH:2"                    => ""
   // A few waters are kept, under their own numbers.
-  "HOH:9 HOH:7", "HOH:7 HOH:8 HOH:9" => "2 residue_number, 0 residue_number"
-  // The numbers overlap by chance, or are repeated.
-  "HOH:2 HOH:3", "HOH:1 HOH:2"       => "0 name_and_order, 1 name_and_order"
-  "HOH:1", "HOH:1 HOH:1"             => "0 name_and_order"
-  "HOH:1 HOH:1", "HOH:1 HOH:2"       => "0 name_and_order, 1 name_and_order"
+  "HOH:9 HOH:7", "HOH:7 HOH:8 HOH:9"   => "2 residue_number, 0 residue_number"
+  // The numbers overlap by chance, or the target repeats one more often than the source.
+  "HOH:2 HOH:3", "HOH:1 HOH:2"         => "0 name_and_order, 1 name_and_order"
+  "HOH:1 HOH:1", "HOH:1 HOH:2"         => "0 name_and_order, 1 name_and_order"
+  // A number that the source repeats is a guess, and leaves the others their own.
+  "HOH:1", "HOH:1 HOH:1"               => "0 number_and_order"
+  "A:2 A:3 A:2", "A:1 A:2 A:3 A:1 A:2" => "1 number_and_order, 2 residue_number, 4 number_and_order"
   // Glucose and galactose have the same bonds.
-  "GAL:1 GLC:2", "GLC:1 GAL:2"       => "1 name_and_order, 0 name_and_order"
-  "UNK:1 GLC:2", "GLC:1 GAL:2"       => "1 order, 0 name_and_order"
-  // Numbers alone pair up the copies that are left, if they do so for all of them.
-  "WAT:3 WAT:2", "HOH:1 HOH:2 HOH:3" => "2 number_only, 1 number_only"
-  "UNK:3 GLC:7", "GLC:3 GAL:2 GAL:3" => "2 number_only, 0 name_and_order"
-  "WAT:2 SOL:2", "HOH:1 HOH:2"       => "0 order, 1 order"
-  "WAT:2", "HOH:1 HOH:2 SOL:2"       => "0 order"
-  "SOL:1 SOL:2", "HOH:1 WAT:2 HOH:3" => "0 number_only, 1 number_only"
-  "SOL:8 SOL:9", "HOH:1 WAT:2 HOH:3" => "0 order, 1 order"
+  "GAL:1 GLC:2", "GLC:1 GAL:2"         => "1 name_and_order, 0 name_and_order"
+  "UNK:1 GLC:2", "GLC:1 GAL:2"         => "1 order, 0 name_and_order"
+  // Numbers alone pair up the copies that are left, if each could have a different one.
+  "WAT:3 WAT:2", "HOH:1 HOH:2 HOH:3"   => "2 number_only, 1 number_only"
+  "UNK:3 GLC:7", "GLC:3 GAL:2 GAL:3"   => "2 number_only, 0 name_and_order"
+  "WAT:2 SOL:2", "HOH:1 HOH:2"         => "0 order, 1 order"
+  "WAT:2", "HOH:1 HOH:2 SOL:2"         => "1 number_and_order"
+  "SOL:1 SOL:2", "HOH:1 WAT:2 HOH:3"   => "0 number_only, 1 number_only"
+  "SOL:8 SOL:9", "HOH:1 WAT:2 HOH:3"   => "0 order, 1 order"
+}
+
+test "the greatest number of one name isn't the least of the next" {
+  expect chosen("B:-2147483648 A:2147483647", "A:2147483646 A:2147483647 B:-2147483648")
+    == "2 residue_number, 1 residue_number"
 }
 
 type Sugar = glucose | galactose | mannose
@@ -104,7 +112,7 @@ fn random_labels(edit rng: random.Rng) -> List<Label> {
 
 test "the choices are the plain version's" (seed: u64) {
   var rng = random.new(seed)
-  sources = random_labels(edit rng)
+  var sources = random_labels(edit rng)
   renamed = ["", "glucose", "galactose"][rng.below(3)]
   var targets = if rng.below(3) == 0 { random_labels(edit rng) } else { copy sources }
   for _ in 0..rng.below(sources.size) {
@@ -117,6 +125,10 @@ test "the choices are the plain version's" (seed: u64) {
 
   targets.rotate_left(rng.below(targets.size))
   targets.truncate(sources.size)
+  for _ in 0..rng.below(sources.size - targets.size + 1) {
+    sources[rng.below(sources.size)].is_passed_over = true
+  }
+
   expect pair_labels(targets, sources) == plain_pairing.pair_copies(targets, sources)
     .map(choice => (choice.source, copy choice.reason.name))
 }

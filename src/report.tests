@@ -23,9 +23,9 @@ test "the table and the summary tell of every choice and every omitted atom" {
   expect written.utf8_lossy().replace("\t", " ") == """
     target_atom target_residue target_name source_atom source_residue source_name element kind status interchangeable_set molecule_chosen_by
     1 CLA:0 Cl 10 CL:0 Cl Cl 3 unique - only_copy
-    2 HOH:0 H3 3 HOH:0 H2 H 1 chosen_other_name 2 name_and_order
-    3 HOH:0 H1 2 HOH:0 H1 H 1 chosen_same_name 2 name_and_order
-    4 HOH:0 O 1 HOH:0 O O 1 unique - name_and_order
+    2 HOH:0 H3 3 HOH:0 H2 H 1 chosen_other_name 2 number_and_order
+    3 HOH:0 H1 2 HOH:0 H1 H 1 chosen_same_name 2 number_and_order
+    4 HOH:0 O 1 HOH:0 O O 1 unique - number_and_order
     - - - 4 HOH:0 Du Du - omitted_on_request - -
     - - - 5 NA:0 Na Na 2 omitted_molecule - -
     - - - 6 HOH:0 O O 1 omitted_molecule - -
