@@ -5,7 +5,7 @@ import server/scenarios {
   CommandResult, main_host, power_loss, read_file, read_file_bytes, run_command, write_file,
 }
 import ./atoms { Atom }
-import ./helpers { Dcd, add_bond, as_mol2, copies_of, joined, sketch }
+import ./helpers { Dcd, add_bond, as_mol2, copies_of, joined, reordered, sketch }
 import ./samples { Sample }
 
 const all_atoms: List<Size> = [0, 1, 2, 3, 4, 5, 6, 7, 8]
@@ -803,6 +803,43 @@ test "the table doesn't stop a part if it shows the same match, or none of the e
     expect read_file("table") == table
   })
 }
+
+fn halomethane(halogen: Str) -> List<Atom> {
+  var made = copies_of(sketch("C H1 H2 {halogen} Cl: H1-C-H2 {halogen}-C-Cl"), "LIG:1")
+  made[3].name = "X"
+  made
+}
+
+// Adds `in` to `out`, as `system` in the order of `target`.
+fn run_night(system: [Atom], target: [Atom], table: Str = "table") -> CommandResult {
+  write_file("source", as_mol2(system))
+  write_file("target", as_mol2(target))
+  run_command("source target --table {table} --in in --out out --append")
+}
+
+test "no atom changes partway through a recording" with scenarios {
+  with_tool(() => {
+    (fluoride, bromide) = (halomethane("F"), halomethane("Br"))
+    write_file("in", Dcd { frames: 2 }.of_atoms([0, 1, 2, 3, 4]))
+    write_file("out", Dcd { frames: 0 }.of_atoms([0, 1, 2, 3, 4]))
+    expect run_night(fluoride, fluoride).stdout.ends_with("Frames added: 2. Frames in all: 2.\n")
+    (table, out) = (read_file("table"), read_file_bytes("out"))
+
+    expect run_night(fluoride, reordered(fluoride, [4, 3, 2, 1, 0]), "night2")
+      == refused(2, "can't add frames to out: night2 has no row for target atom 1. {table_advice}")
+    expect run_night(bromide, bromide) == refused(
+      2,
+      "can't add frames to out: table has \"4 LIG:1 X 4 LIG:1 X F\" where this run has "
+        + "\"4 LIG:1 X 4 LIG:1 X Br\". {table_advice}",
+    )
+
+    expect read_file("table") == table and read_file_bytes("out") == out
+    expect read_file("night2") is none
+  })
+}
+
+const table_advice =
+  "Use the recording's own table, and the same descriptions and options as before"
 
 test "a run doesn't drop the frames that another added while it was converting" with scenarios {
   with_tool(() => {
