@@ -1,5 +1,6 @@
 // These tests run the real main on a simulated machine.
 import file_details
+import random
 import sim
 import server/scenarios {
   CommandResult, main_host, power_loss, read_file, read_file_bytes, run_command, write_file,
@@ -840,6 +841,78 @@ test "no atom changes partway through a recording" with scenarios {
 
 const table_advice =
   "Use the recording's own table, and the same descriptions and options as before"
+
+// Changes one thing about an atom, or nothing.
+fn altered(edit rng: random.Rng, system: [Atom]) -> List<Atom> {
+  var made = copy system
+  edit atom = made[rng.below(made.size)]
+  match rng.below(12) {
+    0 => atom.name += "'"
+    1 => atom.residue_name += "'"
+    2 => atom.residue_number += 1
+    3 => return helpers.disturbed(edit rng, system)
+    else => {}
+  }
+
+  made
+}
+
+// What might become of a table between two nights. Some of it does no harm.
+fn handled(edit rng: random.Rng, table: Str) -> Text {
+  var lines = table.lines()
+  (first, second) = (rng.below(lines.size), rng.below(lines.size))
+  match rng.below(12) {
+    0 => lines.swap(first, second)
+    1 => lines.sort()
+    2 => lines.truncate(first)
+    3 => _ = lines.remove(first)
+    4 => lines.insert(first, lines[second])
+    5 => return table.replace("\n", "\r\n")
+    6 => return table.replace("number_and_order", "name_and_order")  // As earlier versions had it
+    else => {}
+  }
+
+  lines.join("\n") + "\n"
+}
+
+// The numbers, residues, names and element in each of a table's rows for the target.
+fn paired_atoms(table: Str) -> List<List<Text>> {
+  (read_file(table) else "").lines()
+    .map(row => row.split('\t').map(cell => copy cell))
+    .filter(cells => cells[0].to_int() is not none)
+    .map(cells => copy cells[..7])
+}
+
+test "a part is added exactly when the table shows that the recording has the same atoms" (
+  seed: u64,
+) with scenarios {
+  with_tool(() => {
+    var rng = random.new(seed)
+    water = waters("HOH:1")
+    write_file("in", Dcd { frames: 1 }.of_atoms(List.filled_by(14, atom => atom)))
+    source = joined([water, halomethane("F"), water, water])
+    order = helpers.random_order(edit rng, 11)
+    expect run_night(source, reordered(source, order)).exit_code == 0
+    write_file("table", handled(edit rng, read_file("table") else ""))
+
+    later = joined([water, halomethane(if rng.below(8) == 0 { "Br" } else { "F" }), water, water])
+    write_file("source", as_mol2(altered(edit rng, later)))
+    write_file("target", as_mol2(altered(edit rng, reordered(later, order))))
+    expect run_command("source target --table own").exit_code == 0
+    is_same = paired_atoms("table") == paired_atoms("own")
+
+    before = main_host().edit_disk((edit disk) => copy disk.files)
+    result = run_command(appending)
+    if is_same {
+      expect result.exit_code == 0 and result.stdout.ends_with("Frames in all: 2.\n")
+      expect read_file("table") == read_file("own")
+    } else {
+      expect result.exit_code == 2
+      expect result.stderr.starts_with("reorder: can't add frames to out: table ")
+      expect main_host().edit_disk((edit disk) => copy disk.files) == before
+    }
+  })
+}
 
 test "a run doesn't drop the frames that another added while it was converting" with scenarios {
   with_tool(() => {
