@@ -1,13 +1,7 @@
 # Notes
 
 ## Open questions
-- **May `--append` add a part whose atoms are matched differently from the earlier frames'?** Taken
-  as no, since rule 5 assigns them once for the whole recording. Adding `--stereo` one night could
-  otherwise exchange two hydrogens partway through. The only record of the earlier match is the file
-  at `--table`, so the part is refused if that shows another match, and added if it shows none.
-- **Does a failed write exit with 2 under `--append`, since the frames can't be added?** Taken as 3,
-  as for any failed write. A 2 promises that both outputs are as they were, and a write can fail
-  after the frames are in.
+None.
 
 ## Rules that must always hold
 1. Every retained atom has exactly its own coordinates, bit for bit, in every frame, as a plain
@@ -29,6 +23,8 @@
 9. With `--append`, the frames that were there stay bit for bit, and those that are added are
    exactly what a run without it would write.
 10. A part is added whole or not at all.
+11. A part is added to a recording that has frames only if its table shows the same two atoms for
+    each target atom as this run's.
 
 ## Other rules
 - A bond's order is no part of it, since programs disagree about aromatic and double bonds. Two
@@ -63,7 +59,8 @@
   source has it once, keeps the numbers in its names, and its second `GLC1` gets a copy that's left.
 - A kind's copies are paired by names and number if each target copy could have a different source
   copy with both, counting those that are passed over. Each then takes the next such copy that's
-  free, if there is one. The target's copies that are still unpaired take the next of the same names.
+  free, if there is one. The target's copies that are still unpaired take the next of the same
+  names.
 - Those that are left go by number alone in the same way, among the source copies that are left.
   The rest go in order, so a target with fewer keeps the first ones. A molecule's number is that of
   its lowest residue.
@@ -94,14 +91,14 @@
   part has none. So an empty file is refused, and frames that it doesn't declare are kept. It's also
   refused if another file takes its place during the run, or if the total is more frames than a
   header can count. A link that leads to nothing is an `--out` that doesn't exist yet.
-- With `--append`, the file at `--table` shows the earlier match if `--out` has frames, and the file
-  is a table with a row for each of its atoms, in order. Two matches are the same if they give each
-  target atom the source atom of the same number.
+- With `--append`, a table's rows for the target are its lines that begin with a number, and only
+  their first seven cells are compared. One with more such rows than the target has atoms is
+  refused. Other lines play no part, so the heading and the omitted atoms' rows may be missing.
 - Existing outputs are replaced, and with `--append` the recording is replaced by a longer copy. A
   run that fails just as it replaces them can leave the table empty, unless `--append` found that it
   shows the same match.
-- With `--append`, a write that fails once the part may be in says so, and gives the count of frames
-  that would show it.
+- With `--append` too, a failed write exits with 3. One that fails once the part may be in says so,
+  and gives the count of frames that would show it.
 - Two runs may not write the same outputs at once, but nothing stops them. Each file is then whole,
   though the table can be one run's and the recording the other's, and both exit with 0. With
   `--append`, one's part can be lost if they finish together. Otherwise the later to finish is

@@ -42,10 +42,13 @@ usual. The summary gains a last line, such as `Frames added: 2. Frames in all: 5
 - It exits with 2, and leaves both outputs as they were, if `--out` would be refused as an `--in`,
   or differs from the new frames in its number of atoms, byte order or whether it has a unit cell.
 - **Use the same descriptions, options and `--table` for every part.** Atoms are assigned once for a
-  whole recording, and only its table says how. So a part is refused, with 2, if the file at
-  `--table` gives the recording's atoms other source atoms than this run does, as adding `--stereo`
-  can. If that file is missing, empty or for another number of atoms, the match isn't compared. Give
-  each recording its own table, or another's may be taken for it.
+  whole recording, and only its table says how. So if `--out` has frames, the file at `--table` must
+  have each target atom's row, in order, with the same two atoms as this run's: their numbers,
+  names, residues and element. Otherwise the part is refused, with 2, as it can be after adding
+  `--stereo`. Tables from earlier versions count.
+- **A run for the table alone replaces this record, and is taken at its word.** That's how to make a
+  lost table again, but one made with other descriptions or options lets in a part that doesn't fit.
+  To look at another match, give it another `--table`. Give each recording its own, too.
 - A part that's given twice is added twice. A run that's killed has added all of its part or none,
   so look at the count of frames before you repeat it. One that exits with 3 says if it may have.
 - The recording is copied, and the copy takes its place. That takes about as long as `cp` and a
@@ -202,9 +205,10 @@ anything.
 - Under simulated kills, power cuts and disk faults, the recording is the old one or the new one,
   and the table either describes it or is empty. No other file in the folder begins as a DCD does
   unless it's whole, which test/killed.py also tries with a real kill. That's for one run at a time.
-- With `--append`, an `--out` that's damaged or of another shape is refused, and so is a part whose
-  table shows another match. Under the same simulated faults, a part is added whole or not at all.
-  test/large.py adds frames of a million atoms.
+- With `--append`, an `--out` that's damaged or of another shape is refused. A part is added
+  exactly when the table shows the same atoms, which is tried on random changes to the descriptions
+  and the table. Under the same simulated faults, a part is added whole or not at all. test/large.py
+  adds frames of a million atoms.
 - With `--append`, a run is refused if `--out` was replaced while it was converting. But if two runs
   finish together, as those that start together often do, both can succeed and one's part is lost.
 - No output may overwrite an input or the other output, even through links.

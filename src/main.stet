@@ -145,6 +145,7 @@ fn save_outputs(
   is_saved = drafts.save(options.table.path(), draft => {
     convert_if_asked(
       options,
+      explanation,
       found,
       source_atoms,
       edit appended,
@@ -155,7 +156,7 @@ fn save_outputs(
   if is_saved { return }
   io.save_with(options.table.path(), add => {
     explanation.write_table(add)
-    convert_if_asked(options, found, source_atoms, edit appended, () => {})
+    convert_if_asked(options, explanation, found, source_atoms, edit appended, () => {})
   })
 }
 
@@ -171,6 +172,7 @@ fn write_table(explanation: Report, draft: Draft) {
 
 fn convert_if_asked(
   options: Options,
+  explanation: Report,
   found: Match,
   source_atoms: Size,
   edit appended: Appended?,
@@ -188,10 +190,9 @@ fn convert_if_asked(
 
     added = Conversion(original, found.source_of, found.piece_sizes())
     earlier = if options.append { open_earlier(out) } else { none }
+    is_described = earlier is some(kept) and kept.header.frames > 0
+    if is_described { confirm_match(options.table, out, explanation) }
     job = if earlier is some(kept) { Output.after(kept, added) } else { Output(added) }
-    is_described = earlier is some(kept)
-      and kept.header.frames > 0
-      and confirm_match(options.table, out, found.source_of)
     saving.save(job, out.path(), meanwhile, () => {
       // Another run may have saved frames there meanwhile, which this one would drop.
       if options.append and io.stat(out.path()) != earlier?.opened_as {
@@ -232,21 +233,19 @@ fn open_earlier(out: cli.File) -> Recording? {
   }
 }
 
-// Atoms are assigned once for a whole recording, and only its table says how. Returns true if that
-// shows this match, and false if it shows none for so many atoms. Fails if it shows another.
-fn confirm_match(table: cli.File, out: cli.File, source_of: [u32]) -> Bool {
-  saved = saved_match.read_from(table.path()) catch e { fail cannot_append(out, "{e}") }
-  if saved.size != source_of.size { return false }
-  for atom, origin in source_of {
-    if saved[atom] == origin { continue }
-    fail cannot_append(
-      out,
-      "{table.text()} shows another match, in which target atom {atom + 1} is source atom "
-        + "{saved[atom] + 1} and not {origin + 1}. Use the same descriptions and options as before",
-    )
+// Atoms are assigned once for a whole recording, and only its table says how.
+fn confirm_match(table: cli.File, out: cli.File, explanation: Report) {
+  difference = saved_match.first_difference(table.path(), explanation) catch e {
+    fail cannot_append(out, "{e}")
   }
 
-  true
+  if difference is some(first) {
+    fail cannot_append(
+      out,
+      "{table.text()} {first.message()}. "
+        + "Use the recording's own table, and the same descriptions and options as before",
+    )
+  }
 }
 
 fn cannot_append(out: cli.File, why: Str) -> Failure {

@@ -704,6 +704,7 @@ test "frames are added in any format, through a link too, even if either side ha
 
 test "the frames that were there are counted, whatever their header declares" with scenarios {
   with_tool(() => {
+    expect run_command("source target --table table").exit_code == 0
     write_file("out", declaring(each(0, 1), Dcd { frames: 2 }.of_atoms([5, 4, 3])))
     write_file("in", Dcd { frames: 1, first_frame: 2 }.of_atoms(all_atoms))
     expect run_command(appending) == added(1, 3)
@@ -713,7 +714,8 @@ test "the frames that were there are counted, whatever their header declares" wi
 
 test "no frames are added to a recording that's damaged, or of another shape" with scenarios {
   with_tool(() => {
-    write_file("table", "old table")
+    expect run_command("source target --table table").exit_code == 0
+    write_file("table", concat([read_file("table") else "", "A remark, which a save would drop\n"]))
     write_file("in", Dcd { frames: each(0, 3) }.of_atoms(all_atoms))
     good = Dcd { frames: 2 }.of_atoms([5, 4, 3])
     var fixed = copy good
@@ -777,14 +779,14 @@ test "a part isn't added if the table shows that the earlier frames had another 
     write_file("in", Dcd { frames: each(0, 3) }.of_atoms(all_atoms))
     expect_refusal(
       "{appending} --stereo",
-      "can't add frames to out: table shows another match, in which target atom 8 is source atom 9 "
-        + "and not 8. Use the same descriptions and options as before",
+      "can't add frames to out: table has \"8 EOH:1 HB2 9 EOH:1 HB2 H\" where this run has "
+        + "\"8 EOH:1 HB2 8 EOH:1 HB1 H\". {table_advice}",
     )
     expect run_command(appending).exit_code == 0
   })
 }
 
-test "the table doesn't stop a part if it shows the same match, or none of the earlier frames"
+test "the table doesn't stop a part if it shows the same match, or there are no earlier frames"
     with scenarios {
   with_tool(() => {
     expect run_command("{converting} --stereo").exit_code == 0
@@ -792,10 +794,17 @@ test "the table doesn't stop a part if it shows the same match, or none of the e
     expect run_command(appending) == added(3, 6)
 
     write_file("table", each("", "old table"))
-    expect run_command(appending) == added(3, 9)
+    expect_refusal(
+      appending,
+      "can't add frames to out: table has no row for target atom 1. {table_advice}",
+    )
 
     expect run_command("source source --table table").exit_code == 0
-    expect run_command(appending) == added(3, 12)
+    expect run_command(appending).exit_code == 2
+
+    // A run for the table alone is taken at its word.
+    expect run_command("source target --table table").exit_code == 0
+    expect run_command(appending) == added(3, 9)
 
     // This match has as many atoms, but no frame was converted with it.
     expect run_command("target target --table table").exit_code == 0
@@ -918,6 +927,7 @@ test "a run doesn't drop the frames that another added while it was converting" 
   with_tool(() => {
     earlier = each(0, 3)
     if earlier > 0 { expect run_command(converting).exit_code == 0 }
+    expect run_command("source target --table own").exit_code == 0
     write_file("other", Dcd { frames: 1, first_frame: earlier }.of_atoms(all_atoms))
     operation = each(1..=last_operation)
     (slow, quick) = sim.pause_at_file_operation(

@@ -14,7 +14,7 @@ const columns = [
   "element", "kind", "status", "interchangeable_set", "molecule_chosen_by",
 ]
 
-pub const heading: List<u8> = concat([columns.join("\t"), "\n"])
+const heading: List<u8> = concat([columns.join("\t"), "\n"])
 
 pub spec fn table_text(target: Topology, source: Topology, rows: [Row]) -> [u8] {
   heading + rows.flat_map(row => row_text(target, source, row))
@@ -125,8 +125,7 @@ inline fn add_row(edit text: List<u8>, target: Topology, source: Topology, row: 
 
   match row {
     :retained(atom, origin, kind, set, by_stereo, reason) => {
-      add_atom_cells(edit text, target, atom)
-      add_origin_cells(edit text, source, origin)
+      add_pair_cells(edit text, target, source, atom, origin)
       add_number_cell(edit text, kind)
       if set is some(first) {
         if by_stereo {
@@ -157,6 +156,21 @@ inline fn add_row(edit text: List<u8>, target: Topology, source: Topology, row: 
   }
 
   text.push('\n')
+}
+
+pub const pair_cells = 7
+
+// The cells that begin a target atom's row: both atoms' numbers, residues and names, and the
+// element.
+pub inline fn add_pair_cells(
+  edit text: List<u8>,
+  target: Topology,
+  source: Topology,
+  atom: Size,
+  origin: Size,
+) {
+  add_atom_cells(edit text, target, atom)
+  add_origin_cells(edit text, source, origin)
 }
 
 inline fn add_origin_cells(edit text: List<u8>, source: Topology, origin: Size) {

@@ -1,25 +1,48 @@
-// Reads back the match in a table that an earlier run saved.
+// Compares this run's match with the one in a table that an earlier run saved.
 import io
+import ./report { Report }
 import ./rows
 
-// Returns each target atom's source atom, counted from 0, or nothing if the file isn't a table.
-pub fn read_from(path: Path) -> List<Int> {
-  if io.stat(path)?.kind != :file { return [] }
-  file = io.open(path)
-  titles = rows.heading.trim_end()
-  if file.read_exact(0, titles.size) != titles { return [] }
+// `saved` and `wanted` are the cells of a row that tell of its two atoms.
+pub type Difference =
+  | no_row(atom: Size)
+  | other_row(saved: Text, wanted: Text)
+  | extra_row(saved: Text)
 
-  var source_of = List<Int>()
-  file.each_line(line => {
-    if pair_in(line) is some((atom, origin)) and atom == source_of.size { source_of.push(origin) }
-  })
-
-  source_of
+// What the table has, to follow its name.
+pub fn Difference.message(self) -> Text {
+  match self {
+    :no_row(atom) => "has no row for target atom {atom + 1}"
+    :other_row(saved, wanted) => "has \"{saved}\" where this run has \"{wanted}\""
+    :extra_row(saved) => "has \"{saved}\" after this run's last target atom"
+  }
 }
 
-// A row's target atom and source atom. The heading and an omitted atom's row have no such pair.
-fn pair_in(row: [u8]) -> (Int, Int)? { (try position_in(row, 0), try position_in(row, 3)) }
+// Returns none if the file's rows for the target are this run's, in order. Only their atoms count,
+// since earlier versions gave other reasons for the same choices.
+pub fn first_difference(path: Path, current: Report) -> Difference? {
+  source_of = current.found.source_of[..]
+  var atom: Size = 0, wanted = List<u8>()
+  if io.stat(path)?.kind == :file {
+    io.open(path).each_line(line => {
+      // The heading and an omitted atom's row don't begin with a number.
+      if line.cut('\t').0.parse_digits(10) is none { return }
+      origin = source_of.get(atom) else fail Difference.extra_row(shown(line))
+      wanted.clear()
+      rows.add_pair_cells(edit wanted, current.target, current.source, atom, origin)
+      if not line.starts_with(wanted) and line != wanted[..wanted.size - 1] {
+        fail Difference.other_row(shown(line), shown(wanted))
+      }
 
-fn position_in(row: [u8], column: Size) -> Int? {
-  Int(try Size.of(try (try row.split('\t').get(column)).parse_digits(10))) - 1
+      atom += 1
+    }) catch Difference(first) {
+      return first
+    }
+  }
+
+  if atom < source_of.size { :no_row(atom) } else { none }
+}
+
+fn shown(row: [u8]) -> Text {
+  row.split('\t').map(cell => cell.utf8_lossy()).first_items(rows.pair_cells).join(" ")
 }
