@@ -3,7 +3,8 @@ import file_details
 import random
 import sim
 import server/scenarios {
-  CommandResult, main_host, power_loss, read_file, read_file_bytes, run_command, write_file,
+  CommandResult, check_concurrent, main_host, power_loss, read_file, read_file_bytes, run_command,
+  start_command, write_file,
 }
 import ./atoms { Atom }
 import ./helpers { Dcd, add_bond, as_mol2, copies_of, joined, reordered, sketch }
@@ -983,5 +984,71 @@ test "whatever fails, a part is added whole or not at all, and a run that ends s
         expect result.stderr.ends_with("If it was, the recording has 5 frames\n")
       }
     }
+  })
+}
+
+// Adds a second target and a second part, and a link to each output.
+fn with_rivals(scene: fn()) {
+  with_tool(() => {
+    write_file("water", as_mol2(sketch("O H1 H2: H1-O-H2", "HOH")))
+    write_file("other", Dcd { frames: 1, first_frame: 3 }.of_atoms(all_atoms))
+    make_link("table_link", "table")
+    make_link("out_link", "out")
+    scene()
+  })
+}
+
+test "runs that share an output end as if they ran one after another" with scenarios {
+  with_rivals(() => {
+    if each(false, true) { expect run_command(converting).exit_code == 0 }
+    check_concurrent(
+      each(converting, appending),
+      each(
+        "source target --table table --in other --out out --append",
+        "source target --table table_link --in other --out out_link --append",
+        "source water --table table --in other --out out",
+        "source water --table own --in other --out out_link",
+        "source water --table table_link --in other --out own",
+        "source water --table out --in other --out table",
+        "source water --table table",
+      ),
+    )
+  })
+}
+
+fn drafts_left() -> List<Text> {
+  main_host().edit_disk((edit disk) => disk.files.keys()).filter(name => name.starts_with("."))
+}
+
+test "wherever a run is, one with other outputs needn't wait for it" with scenarios {
+  with_rivals(() => {
+    operation = each(1..=last_operation)
+    (slow, quick) = sim.pause_at_file_operation(
+      operation,
+      1m,
+      () => run_command(appending),
+      _ => start_command("source water --table own --in in --out copy").wait_for_exit(1s),
+    )
+
+    expect slow == added(3, 3)
+    expect quick is none or (quick == some(some(0)) and operation < last_operation)
+  })
+}
+
+test "wherever a run is killed, the next one succeeds and removes its drafts" with scenarios {
+  with_rivals(() => {
+    if each(false, true) { expect run_command(converting).exit_code == 0 }
+    (killed, next) = each(
+      (appending, appending),
+      (converting, "source target --table table_link --in in --out out_link"),
+      (converting, "source target --table table"),
+    )
+    operation = each(1..=last_operation)
+    (_, reached) =
+      sim.pause_at_file_operation(operation, 1m, () => run_command(killed), _ => scenarios.kill())
+
+    if operation == last_operation { expect reached is none }
+    expect run_command(next).exit_code == 0
+    expect drafts_left().all(name => name.starts_with(".out") and not next.contains("--out"))
   })
 }
