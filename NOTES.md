@@ -25,6 +25,8 @@ None.
 10. A part is added whole or not at all.
 11. A part is added to a recording that has frames only if its table shows the same two atoms for
     each target atom as this run's.
+12. A run that succeeds loses no part, mine or another run's. On one machine, runs that share an
+    output end as if they ran one after another, and one that's killed blocks no later one.
 
 ## Other rules
 - A bond's order is no part of it, since programs disagree about aromatic and double bonds. Two
@@ -94,18 +96,19 @@ None.
 - With `--append`, a table's rows for the target are its lines that begin with a number, and only
   their first seven cells are compared. One with more such rows than the target has atoms is
   refused. Other lines play no part, so the heading and the omitted atoms' rows may be missing.
-- Existing outputs are replaced, and with `--append` the recording is replaced by a longer copy. A
-  run that fails just as it replaces them can leave the table empty, unless `--append` found that it
-  shows the same match.
+- Existing outputs are replaced, and with `--append` the recording is replaced by a longer copy.
+  With `--append`, or if `--out` is new, the table is saved first, so a run that fails can leave it
+  without its frames. Any other run that fails just as it replaces the outputs can leave no table.
+  Parts are then refused until it's run again, since nothing shows which match the recording has.
 - With `--append` too, a failed write exits with 3. One that fails once the part may be in says so,
   and gives the count of frames that would show it.
-- Two runs may not write the same outputs at once, but nothing stops them. Each file is then whole,
-  though the table can be one run's and the recording the other's, and both exit with 0. With
-  `--append`, one's part can be lost if they finish together. Otherwise the later to finish is
-  refused.
-- The two outputs may not lead to one file, even through links and even if it doesn't exist yet. If
-  that only shows once the recording is saved, as with `OUT` and `out` on a disk that ignores case,
-  the recording stays, and the run fails without a table.
-- A run that's killed can leave a hidden draft beside each output, which the next run removes. The
-  recording's draft has no DCD signature until all of its frames are on the disk. The table's draft
-  has no such mark.
+- A run waits for as long as another has one of its outputs, even one that's suspended, and says so
+  on standard error after 10 s. It matches the descriptions first, and reads the recordings and the
+  table only once it has its turn. Two hard links are separate outputs, since a save parts them.
+- If an output can't be written, and a recording or the table would be refused too, it exits with 2.
+- The two outputs may not lead to one file, even through links, even if it doesn't exist yet, and
+  even as `OUT` and `out` on a disk that ignores case. If that only shows once the table is saved,
+  the table stays, and the run fails without a recording.
+- A run that's killed can leave a hidden draft beside each output, which the next run to write that
+  output removes. The recording's draft has no DCD signature until all of its frames are on the
+  disk. The table's draft has no such mark.

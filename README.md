@@ -31,7 +31,10 @@ That prints:
   element (`C.3`, `Cl`, or `LP` and `Du` for massless sites).
 - A recording is a file, not a pipe, in either byte order, with or without a unit cell. One with
   fixed atoms, a fourth axis or charges is refused.
-- Give runs that overlap their own `--table` and `--out`, since nothing keeps them apart.
+- On one machine, runs that share an output take turns, even through links, in no set order. So
+  parts that are started together are all added, but perhaps out of order. Runs with separate
+  outputs don't wait. A run that's killed holds up no other, and the next run with its outputs
+  removes its hidden drafts.
 - The exit code is 1 if there's no match, 2 for a bad option or input, and 3 if a write failed.
 
 ## A simulation in parts
@@ -123,9 +126,9 @@ AMD EPYC. They include writing the table and syncing both files. bench/ has the 
 Most of that time is the system's writing of the output, and the last row varies with the disk.
 Omitted water isn't even read. Frames are streamed, so length costs no memory.
 
-It runs on several threads, and `STET_CORES=1` makes it compute on one. An `--out` that's a symbolic
-link is written by one core. Matching is quick because a system repeats itself: a million atoms that
-all have different names, or are listed in a random order, take 1 to 2 s and 300 to 850 MB.
+It runs on several threads, and `STET_CORES=1` makes it compute on one. Matching is quick because a
+system repeats itself: a million atoms that all have different names, or are listed in a random
+order, take 1 to 2 s and 300 to 850 MB.
 
 With `--stereo`, each copy that names its hydrogens in its own way is matched on its own, and gets
 its own shuffle. On four cores, a membrane of a million atoms with 3,000 such lipids matches in
@@ -203,12 +206,14 @@ anything.
   copy on random layouts and on a million atoms (test/large.py). The tests write their own MOL2 and
   DCD files, and none came from a simulator.
 - Under simulated kills, power cuts and disk faults, the recording is the old one or the new one,
-  and the table either describes it or is empty. No other file in the folder begins as a DCD does
-  unless it's whole, which test/killed.py also tries with a real kill. That's for one run at a time.
+  and the table either describes it or is gone. No other file in the folder begins as a DCD does
+  unless it's whole, which test/killed.py also tries with a real kill.
 - With `--append`, an `--out` that's damaged or of another shape is refused. A part is added
   exactly when the table shows the same atoms, which is tried on random changes to the descriptions
   and the table. Under the same simulated faults, a part is added whole or not at all. test/large.py
   adds frames of a million atoms.
-- With `--append`, a run is refused if `--out` was replaced while it was converting. But if two runs
-  finish together, as those that start together often do, both can succeed and one's part is lost.
+- Two runs that share an output end as if they ran one after another, wherever the first has got to
+  when the second starts. Wherever a run is killed, the next with the same outputs succeeds and
+  leaves no draft. test/overlapping.py starts and kills real runs together.
+- With `--append`, a run is refused if another program replaced `--out` while it was converting.
 - No output may overwrite an input or the other output, even through links.

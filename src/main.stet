@@ -133,8 +133,6 @@ fn Appended.warning(self) -> Text {
   ". The part may have been added. If it was, the recording has {frames}"
 }
 
-// The table is begun first, so that a bad path shows before a long conversion, and is put in place
-// last, so that it's never there without its recording.
 fn save_outputs(
   options: Options,
   explanation: Report,
@@ -142,43 +140,15 @@ fn save_outputs(
   source_atoms: Size,
   edit appended: Appended?,
 ) {
-  is_saved = drafts.save(options.table.path(), draft => {
-    convert_if_asked(
-      options,
-      explanation,
-      found,
-      source_atoms,
-      edit appended,
-      () => write_table(explanation, draft),
-    )
-  })
+  (some(input), some(out)) = (options.input, options.out) else {
+    table = drafts.when_free(() => begin_table(options.table)) else return
+    write_table(explanation, table)
+    return table.commit()
+  }
 
-  if is_saved { return }
-  io.save_with(options.table.path(), add => {
-    explanation.write_table(add)
-    convert_if_asked(options, explanation, found, source_atoms, edit appended, () => {})
-  })
-}
-
-fn write_table(explanation: Report, draft: Draft) {
-  var written = 0
-  explanation.write_table(rows => {
-    draft.write_at(written, rows)
-    written += rows.size
-  })
-
-  draft.sync()
-}
-
-fn convert_if_asked(
-  options: Options,
-  explanation: Report,
-  found: Match,
-  source_atoms: Size,
-  edit appended: Appended?,
-  meanwhile: concurrent fn() fails io.Error,
-) {
-  (some(input), some(out)) = (options.input, options.out) else return meanwhile()
+  // Other runs are kept out before any recording is read. If an output can't be written, that's
+  // reported only once the inputs are known to fit.
+  turn = drafts.when_free(() => begin_both(options.table, out)) catch io.Error(e) { :unwritable(e) }
   {
     original = Recording.open(input.path())
     atoms = original.header.layout.atoms
@@ -190,22 +160,16 @@ fn convert_if_asked(
 
     added = Conversion(original, found.source_of, found.piece_sizes())
     earlier = if options.append { open_earlier(out) } else { none }
-    is_described = earlier is some(kept) and kept.header.frames > 0
-    if is_described { confirm_match(options.table, out, explanation) }
-    job = if earlier is some(kept) { Output.after(kept, added) } else { Output(added) }
-    saving.save(job, out.path(), meanwhile, () => {
-      // Another run may have saved frames there meanwhile, which this one would drop.
-      if options.append and io.stat(out.path()) != earlier?.opened_as {
-        fail cannot_append(out, "it changed during this run")
-      }
+    if earlier is some(kept) and kept.header.frames > 0 {
+      confirm_match(options.table, out, explanation)
+    }
 
-      // Two files can't be replaced at once. If the run ends between them, an earlier run's table
-      // mustn't be left to describe this run's recording.
-      if not is_described and io.exists(options.table.path()) { io.save(options.table.path(), "") }
-      if options.append {
-        appended = Appended { added: original.header.frames, in_all: job.header.frames }
-      }
-    })
+    job = if earlier is some(kept) { Output.after(kept, added) } else { Output(added) }
+    match turn {
+      :begun(table, recording) =>
+        save_both(options, out, explanation, job, table, recording, edit appended)
+      :unwritable(e) => fail e
+    }
   } catch e {
     match e {
       dcd.Error(problem) => fail Failure.bad_input("{input.text()}: {problem.message()}")
@@ -215,9 +179,75 @@ fn convert_if_asked(
       else => fail e
     }
   }
+}
 
-  // On a disk that ignores case, two new names are only seen to be one file once it exists.
-  if io.is_same_file(options.table.path(), out.path()) { fail overwriting(options.table, out) }
+type Turn = begun(table: Draft?, recording: Draft) | unwritable(io.Error)
+
+// Returns none if the table is to be dropped.
+fn begin_table(table: cli.File) -> Draft? {
+  if table.text() == "/dev/null" { none } else { Draft.begin(table.path()) }
+}
+
+fn begin_both(table: cli.File, out: cli.File) -> Turn {
+  first = begin_table(table)
+  second = Draft.begin(out.path()) catch e {
+    // On a disk that ignores case, this run would be waiting for itself.
+    if e.reason is :busy and first is some(own) and own.is_spelled_like(out.path()) {
+      fail overwriting(table, out)
+    }
+
+    fail e
+  }
+
+  :begun(first, second)
+}
+
+// Two files can't be replaced at once, and a run may end between them. So the table goes first if
+// it also describes any frames that are at `out` now, since no part can be added without it.
+// Otherwise the old table is removed first, and the new one goes last.
+fn save_both(
+  options: Options,
+  out: cli.File,
+  explanation: Report,
+  job: Output,
+  table: Draft?,
+  recording: Draft,
+  edit appended: Appended?,
+) {
+  is_table_first = options.append or io.stat(out.path()) is none
+  saving.save(
+    job,
+    recording,
+    () => if table is some(draft) { write_table(explanation, draft) },
+    () => {
+      // Another program may have saved frames there meanwhile, which this run would drop.
+      if options.append and io.stat(out.path()) != job.earlier?.original.opened_as {
+        fail cannot_append(out, "it changed during this run")
+      }
+
+      if table is some(draft) {
+        if is_table_first { draft.commit() } else { draft.remove_old() }
+      }
+
+      // Some disks have other ways to spell a name, which only show once the file exists.
+      if io.is_same_file(options.table.path(), out.path()) { fail overwriting(options.table, out) }
+      if options.append {
+        appended = Appended { added: job.added.original.header.frames, in_all: job.header.frames }
+      }
+    },
+  )
+
+  if not is_table_first and table is some(draft) { draft.commit() }
+}
+
+fn write_table(explanation: Report, draft: Draft) {
+  var written = 0
+  explanation.write_table(rows => {
+    draft.write_at(written, rows)
+    written += rows.size
+  })
+
+  draft.sync()
 }
 
 // Unlike `io.exists`, `io.stat` finds nothing at a link whose file is yet to be written.

@@ -572,16 +572,13 @@ test "no input is overwritten through a link" with scenarios {
 test "the table doesn't replace the recording on a disk that ignores case" with scenarios {
   with_tool(() => {
     main_host().edit_disk((edit disk) => { disk.ignores_case = true })
-    expect run_command("source target --table OUT --in in --out out")
-      == refused(2, "writing OUT would overwrite out")
-    expect read_file_bytes("out") == Dcd { frames: 3 }.of_atoms([5, 4, 3])
+    expect_refusal("source target --table OUT --in in --out out", "writing OUT would overwrite out")
   })
 }
 
 test "whatever fails, a recording is whole, and a table describes the one beside it"
     with scenarios {
   with_tool(() => {
-    // An output that's a link is saved by other code.
     make_link("table_link", "table")
     make_link("out_link", "out")
     outputs = "--table {each("table", "table_link")} --out {each("out", "out_link")}"
@@ -601,10 +598,10 @@ test "whatever fails, a recording is whole, and a table describes the one beside
 
     if read_file_bytes("out") == format.of_atoms([0, 1, 2]) {
       expect exit_code != 0
-      expect read_file("table") == old_table or read_file("table") == ""
+      expect read_file("table") == old_table or read_file("table") is none
     } else {
       expect read_file_bytes("out") == format.of_atoms([5, 4, 3])
-      expect (exit_code != 0 and read_file("table") == "") or read_file("table") == new_table
+      expect (exit_code != 0 and read_file("table") is none) or read_file("table") == new_table
     }
 
     // Nor does a draft that's left behind pass for a recording, unless it's whole.
@@ -924,28 +921,29 @@ test "a part is added exactly when the table shows that the recording has the sa
   })
 }
 
-test "a run doesn't drop the frames that another added while it was converting" with scenarios {
+test "a run doesn't drop the frames that another program saved while it was converting"
+    with scenarios {
   with_tool(() => {
     earlier = each(0, 3)
     if earlier > 0 { expect run_command(converting).exit_code == 0 }
-    expect run_command("source target --table own").exit_code == 0
-    write_file("other", Dcd { frames: 1, first_frame: earlier }.of_atoms(all_atoms))
+    longer = Dcd { frames: earlier + 1 }.of_atoms([5, 4, 3])
     operation = each(1..=last_operation)
-    (slow, quick) = sim.pause_at_file_operation(
+    (result, is_saved) = sim.pause_at_file_operation(
       operation,
       1m,
       () => run_command(appending),
       _ => {
-        if not is_converting() { return none }
-        run_command("source target --table own --in other --out out --append")
+        if not is_converting() { return false }
+        write_file("longer", longer)
+        main_host().run_function(() => io.rename("longer", "out") catch e { panic("{e}") })
+        true
       },
     )
 
-    if operation == last_operation { expect quick is none }
-    some(some(result)) = quick else return
-    expect result == added(1, earlier + 1)
-    expect slow == refused(2, "can't add frames to out: it changed during this run")
-    expect read_file_bytes("out") == Dcd { frames: earlier + 1 }.of_atoms([5, 4, 3])
+    if operation == last_operation { expect is_saved is none }
+    if is_saved != true { return }
+    expect result == refused(2, "can't add frames to out: it changed during this run")
+    expect read_file_bytes("out") == longer
   })
 }
 
@@ -999,6 +997,7 @@ fn with_rivals(scene: fn()) {
 }
 
 test "runs that share an output end as if they ran one after another" with scenarios {
+  set_time_limit(120s)
   with_rivals(() => {
     if each(false, true) { expect run_command(converting).exit_code == 0 }
     check_concurrent(

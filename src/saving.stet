@@ -3,7 +3,6 @@
 // A run that's killed leaves its hidden file behind, perhaps at full size. So that file has zeros
 // in place of its signature, and is no DCD to any reader, until all the rest is on the disk.
 import cores
-import file_changes
 import io
 import tasks
 import ./dcd
@@ -15,54 +14,37 @@ import ./recording { Unreadable }
 // succeeded, and the whole recording is on the disk.
 pub fn save<E>(
   job: Output,
-  path: Path,
+  draft: Draft,
   meanwhile: concurrent fn() fails io.Error,
   before_replacing: fn() fails E | io.Error,
 ) {
-  is_saved = drafts.save(path, draft => {
-    if job.part_count() > 1 {
-      write_on_cores(job, draft, meanwhile)
-    } else {
-      meanwhile()
-      write_in_order(job, (at, bytes) => draft.write_at(at, bytes))
-    }
-
-    job.refuse_if_changed()
-    draft.sync()
-    draft.write_at(0, job.header.signature())
-    draft.sync()
-    before_replacing()
-  })
-
-  if is_saved { return }
-  file_changes.save_by_writer(path, (edit writer) => {
+  if job.part_count() > 1 {
+    write_on_cores(job, draft, meanwhile)
+  } else {
     meanwhile()
-    write_in_order(job, (_, bytes) => writer.add(bytes))
-    job.refuse_if_changed()
-    writer.sync()
-    writer.rewrite(0, job.header.signature())
-    writer.sync()
-    before_replacing()
-  })
+    write_in_order(job, draft)
+  }
+
+  job.refuse_if_changed()
+  draft.sync()
+  draft.write_at(0, job.header.signature())
+  draft.sync()
+  before_replacing()
+  draft.commit()
 }
 
-fn write_in_order(job: Output, write: fn(Size, [u8]) fails io.Error) {
+fn write_in_order(job: Output, draft: Draft) {
   var buffers = job.new_buffers()
-  for part in 0..job.part_count() { write_unsigned(job, part, edit buffers, write) }
+  for part in 0..job.part_count() { write_unsigned(job, part, edit buffers, draft) }
 }
 
 const no_signature = [u8(0); dcd.signature_bytes]
 
-fn write_unsigned(
-  job: Output,
-  part: Size,
-  edit buffers: Buffers,
-  write: fn(Size, [u8]) fails io.Error,
-) {
+fn write_unsigned(job: Output, part: Size, edit buffers: Buffers, draft: Draft) {
   job.write_part(part, edit buffers, (at, bytes) => {
     withheld = (dcd.signature_bytes - at).clamp(0, bytes.size)
-    if withheld > 0 { write(at, no_signature[..withheld]) }
-    write(at + withheld, bytes[withheld..])
+    if withheld > 0 { draft.write_at(at, no_signature[..withheld]) }
+    draft.write_at(at + withheld, bytes[withheld..])
   })
 }
 
@@ -126,7 +108,7 @@ fn Progress.first_failure(self) -> Failure? { (try @failure).1 }
 fn write_parts(job: Output, draft: Draft) {
   var buffers = job.new_buffers()
   while Parts.begin_next() is some(part) {
-    write_unsigned(job, part, edit buffers, (at, bytes) => draft.write_at(at, bytes)) catch e {
+    write_unsigned(job, part, edit buffers, draft) catch e {
       Parts.stop(part, match e {
         dcd.Error(problem) => :damaged(problem)
         DamagedEarlier(problem) => :damaged_earlier(problem)

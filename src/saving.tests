@@ -14,7 +14,7 @@ fn save_reversed(original: Recording, meanwhile: concurrent fn() fails io.Error)
   tuning = Tuning { tile_bytes: 250, part_tiles: 2, skip_atoms: 0 }
   job = Output(Conversion(original, [2, 1, 0], [3], tuning))
   expect job.part_count() > 2 * parts_between_syncs
-  save(job, "out", meanwhile, () => io.save("done", ""))
+  save(job, Draft.begin("out"), meanwhile, () => io.save("done", ""))
 }
 
 test "whatever fails, and however the cores take turns, the recording is the old one or the new" {
@@ -53,7 +53,7 @@ test "wherever a save stops, nothing in the folder passes for a recording unless
   always(
     () => only_whole_recordings(whole),
     () => simulate(() => {
-      save(job, "out", () => {}, () => {}) catch _ {}
+      save(job, Draft.begin("out"), () => {}, () => {}) catch _ {}
     }),
   )
 }
@@ -69,7 +69,7 @@ test "nor does anything after a power cut, whichever writes it loses" {
   // The last choice lets the save finish, so every change before that has had its turn.
   changes = each(0..=20)
   Disk.power_loss_after = changes
-  save(job, "out", () => {}, () => {}) catch _ { expect changes < 20 }
+  save(job, Draft.begin("out"), () => {}, () => {}) catch _ { expect changes < 20 }
   Disk.restart(each(0..10))
   expect only_whole_recordings(whole)
 }
@@ -80,7 +80,7 @@ test "the signature is saved whole, even if it's split between writes" {
   if each(false, true) { file_details.make_symlink("linked", "out") }
   original = Recording.open("in")
   tuning = Tuning { tile_bytes: each(3, 8, 9), part_tiles: 1, skip_atoms: 0 }
-  save(Output(Conversion(original, [1], [1], tuning)), "out", () => {}, () => {})
+  save(Output(Conversion(original, [1], [1], tuning)), Draft.begin("out"), () => {}, () => {})
   expect io.read("out") == single.of_atoms([1])
 }
 
@@ -121,16 +121,17 @@ test "nothing is saved if the recording changes while it's read" {
 
 // The simulated writers finish too soon for the tests above to meet this.
 test "a sync that fails while parts are being written stops the save" {
-  expect drafts.save("out", draft => {
-    draft.write_at(0, "frames")
-    Disk.failing_syncs = 1
-    with Parts = Progress { count: 2 * parts_between_syncs, begun: parts_between_syncs } {
-      keep_syncing(draft)
-      expect Parts.first_failure() is some(:unwritable(_))
-      expect Parts.begin_next() is none
-    }
-  }) fails io.Error { .. }
+  draft = Draft.begin("out")
+  draft.write_at(0, "frames")
+  Disk.failing_syncs = 1
+  with Parts = Progress { count: 2 * parts_between_syncs, begun: parts_between_syncs } {
+    keep_syncing(draft)
+    expect Parts.first_failure() is some(:unwritable(_))
+    expect Parts.begin_next() is none
+  }
 
+  expect draft.commit() fails io.Error { .. }
+  _ = take draft
   expect io.list_names(".").is_empty()
 }
 
@@ -140,7 +141,7 @@ fn add_reversed() {
   tuning = Tuning { tile_bytes: 250, part_tiles: 1, skip_atoms: 0 }
   job = Output.after(earlier, Conversion(original, [2, 1, 0], [3], tuning), tuning)
   expect job.part_count() >= 4
-  save(job, "out", () => {}, () => {})
+  save(job, Draft.begin("out"), () => {}, () => {})
 }
 
 test "whatever fails, and however the cores take turns, frames are all added or none is" {
