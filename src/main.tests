@@ -763,6 +763,24 @@ test "--append needs a recording to add, and another to add it to" with scenario
   })
 }
 
+test "a second --in, --out or --table is refused, and nothing is written" with scenarios {
+  with_tool(() => {
+    write_file("other", Dcd { frames: 2 }.of_atoms(all_atoms))
+    option = each("--in", "--out", "--table")
+    before = main_host().edit_disk((edit disk) => copy disk.files)
+    result = run_command("{each(converting, appending)} {option}{each(" ", "=")}other")
+    expect result.exit_code == 2 and result.stderr.contains("{option} was given twice")
+    expect main_host().edit_disk((edit disk) => copy disk.files) == before
+  })
+}
+
+test "a flag may be repeated, since that drops nothing" with scenarios {
+  with_tool(() => {
+    expect run_command("{appending} --append --stereo --stereo")
+      == added(3, 3, summary + "Centers kept: 0. Atoms chosen by stereo: 0.\n")
+  })
+}
+
 test "the count of frames comes after that of centers" with scenarios {
   with_tool(() => {
     expect run_command("{appending} --stereo")
