@@ -26,7 +26,8 @@ That prints:
   will do. Those needn't be the ones that the target names, and the table says how each was paired.
 - Add `--stereo` to keep left and right apart, as described below. Without it, mirror images are one
   kind, and prochiral atoms such as `HB2` and `HB3` follow their names.
-- Add `--append` to convert a recording onto the end of `--out`, as described below.
+- Add `--append` to convert a recording onto the end of `--out`, as described below. A run takes one
+  part, and a second `--in`, `--out` or `--table` is refused.
 - A description has the whole system in one MOLECULE record, with atom types that begin with an
   element (`C.3`, `Cl`, or `LP` and `Du` for massless sites).
 - A recording is a file, not a pipe, in either byte order, with or without a unit cell. One with

@@ -77,7 +77,7 @@ Options is cli.Cli {
 type Failure = no_match(Text) | bad_input(Text) | write_failed(Text)
 
 fn main() -> u8 {
-  options = cli.read<Options>("reorder") catch e { return cli.report(e) }
+  options = cli.read<Options>("reorder", reject_repeats: true) catch e { return cli.report(e) }
   run(options) catch failure {
     return match failure {
       :no_match(message) => report_error(1, message)
