@@ -16,9 +16,9 @@ fn random_stocks(edit rng: random.Rng, most_copies: Int) -> List<Stock> {
   })
 }
 
-// The pieces of each of three kinds in these numbers of copies.
-fn pieces_in(stocks: [Stock], taken: [Int]) -> List<Int> {
-  var counts = List<Int>.filled(3, 0)
+// The pieces of each kind in these numbers of copies.
+fn pieces_in(stocks: [Stock], taken: [Int], kinds: Size = 3) -> List<Int> {
+  var counts = List<Int>.filled(kinds, 0)
   for n, stock in stocks {
     expect 0 <= taken[n] <= stock.copies
     for kind, count in stock.pieces { counts[kind] += taken[n] * count }
@@ -66,4 +66,49 @@ test "a molecule with a kind of piece to itself leaves nothing to try" {
     List.filled_by(200, n => Stock { pieces: Map.of_pairs([(Size(0), 1), (n + 1, 1)]), copies: 4 })
   expect solve(stocks, by_kind([400] + List.filled(200, 2))) == List.filled(200, 2)
   expect solve(stocks, by_kind([399] + List.filled(200, 2))) is none
+}
+
+// Free lipids of five kinds, free waters, and ions that each bind five to seven molecules. The last
+// kind is water.
+fn random_membrane(edit rng: random.Rng, ions: Size) -> List<Stock> {
+  var sorts = Map<List<Int>, Int>()
+  for kind in 0..6 {
+    sorts[List.filled_by(6, n => Int(n == kind))] = 1 + rng.below(ions)
+  }
+
+  for _ in 0..ions {
+    var counts = List<Int>.filled(6, 0)
+    for _ in 0..rng.below(5) { counts[rng.below(5)] += 1 }
+    counts[5] = 5 + rng.below(3) - counts.sum()
+    sorts.increment(counts)
+  }
+
+  var stocks = sorts.map((counts, copies) => stock_of(counts, copies))
+  rng.shuffle(edit stocks)
+  stocks
+}
+
+// Few choices will do if the target has just the molecules that are richest in what it wants.
+test "any whole molecules of a membrane are found in time, however few choices will do" (
+  seed: u64,
+) {
+  var rng = random.new(seed)
+  stocks = random_membrane(edit rng, 400)
+  worth = List.filled_by(5, _ => 4 + rng.below(2)) + [-rng.below(12)]
+  wanted = pieces_in(
+    stocks,
+    stocks.map(stock => {
+      is_rich = stock.pieces.map((kind, count) => worth[kind] * count).sum() > 0
+      if rng.below(20) == 0 {
+        rng.below(stock.copies + 1)
+      } else if is_rich {
+        stock.copies
+      } else {
+        0
+      }
+    }),
+    6,
+  )
+
+  expect solve(stocks, by_kind(wanted)) is some(taken) and pieces_in(stocks, taken, 6) == wanted
 }
