@@ -142,10 +142,12 @@ aren't. A periodic graphene sheet of 20,000 atoms with one turned bond takes 40 
 
 Choosing other whole molecules, when the usual pairing would lose a piece of one, is a search too.
 Many copies of a few molecules are quick: 100,000 complexes of ten sorts, each cut into six ligands
-of four kinds, take under a second. It can be slow, and take gigabytes, when many unlike molecules
-are cut into like pieces, above all if no choice will do. Forty such sorts with eight kinds of
-ligand took 9 s and 1.7 GB to refuse, and 10,000 copies each of twelve sorts with six kinds took
-over 20 s. The more pieces each is cut into, the fewer sorts it takes.
+of four kinds, take under a second. So is a membrane whose bonded ions are omitted. With 2,000
+lipids of five kinds, 10,000 waters and 400 ions, a target of 1,500 lipids and 200 waters typically
+takes 0.3 s and 50 MB. **Harder inputs, and refusals, may still be slow and take gigabytes,** above
+all when many copies of unlike molecules are each cut into many like pieces. With 1,000 copies each
+of twelve sorts, cut into twelve ligands of eight kinds, most runs had no answer after 15 s and 2
+GB.
 
 ## What's proved, checked and tested
 The proofs cover the middle of a run. **Reading the options, the descriptions and a recording's
@@ -189,7 +191,9 @@ anything.
 - A match is found whenever there is one, even if an `--omit` option cuts molecules into pieces.
   Atoms keep their residue names if a match allows it. The table's interchangeable sets and statuses
   are exact. These are compared with trying every assignment, or every choice of whole molecules, on
-  small random systems. test/complexes.py chooses among 200,000 cut molecules.
+  small random systems. test/complexes.py chooses among 200,000 cut molecules, and test/membranes.py
+  holds three membranes to 10 s and 1 GB. The search's shortcuts are compared with doing without
+  them.
 - With `--stereo`, a match that keeps hands is found whenever there is one, `chosen_by_stereo` is
   exact, and a refusal names a center that differs. These are compared with trying every assignment
   on small random molecules. test/hands.py checks every center of a large membrane. Bad coordinates

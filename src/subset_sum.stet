@@ -4,6 +4,11 @@
 // A sort's copies are tied in bundles of 1, 2, 4 and so on, and each bundle is taken or left, the
 // smallest first. Once those below some size are decided, what's still wanted has to be a multiple
 // of that size. That leaves few possibilities for each size, and none of them is tried twice.
+//
+// With many sorts there are still too many, and a wrong choice may only show much later. So a
+// search that keeps going back reviews its earliest choices. That changes how soon it ends, but not
+// its answer.
+import ./shortfall
 
 // Copies of a molecule. Each has the same pieces, which `pieces` counts by their kinds.
 pub data Stock { pieces: Map<Size, Int>, copies: Int }
@@ -16,8 +21,9 @@ pub fn Stock.usable_copies(self, wanted: Map<Size, Int>) -> Int {
 }
 
 // Returns how many to take from each stock, or none if no numbers give the pieces that are wanted.
-// `wanted` has an entry for each kind of piece that a stock has.
-pub fn solve(stocks: [Stock], wanted: Map<Size, Int>) -> List<Int>? {
+// `wanted` has an entry for each kind of piece that a stock has. `patience` is how often to go back
+// before each review.
+pub fn solve(stocks: [Stock], wanted: Map<Size, Int>, patience: Int? = none) -> List<Int>? {
   var bundles = tie_bundles(stocks, wanted), supply = List.filled(wanted.size, Supply {})
   for edit bundle in reverse bundles {
     for kind, each_has in stocks[bundle.stock].pieces {
@@ -37,7 +43,9 @@ pub fn solve(stocks: [Stock], wanted: Map<Size, Int>) -> List<Int>? {
   }
 
   var taken = List<Int>.filled(stocks.size, 0)
-  for n, is_taken in try decide(bundles, counts) {
+
+  // The default grows with the cost of a review, so that fruitless ones can't slow a search much.
+  for n, is_taken in try decide(bundles, counts, patience else bundles.size * counts.size / 4) {
     if is_taken { taken[bundles[n].stock] += bundles[n].copies }
   }
 
@@ -75,21 +83,56 @@ fn tie_bundles(stocks: [Stock], wanted: Map<Size, Int>) -> List<Bundle> {
 
 // Returns whether each bundle is taken. It takes each if it can, and goes back when that leads
 // nowhere. That's a loop, since there may be more bundles than a stack has room for.
-fn decide(bundles: [Bundle], take wanted: List<Int>) -> List<Bool>? {
+fn decide(bundles: [Bundle], take wanted: List<Int>, patience: Int) -> List<Bool>? {
   var decided = List<Bool>()
   var dead_ends = List.filled(bundles.size + 1, Set<List<Int>>())  // By the number decided
+  var reviewed: Size = 0  // Fewer decisions than this weren't ruled out.
+  var setbacks = 0
   while decided.size < bundles.size {
     for share in bundles[decided.size].shares { wanted[share.slot] -= share.count }
     decided.push(true)
     while not bundles[decided.size - 1].may_leave(wanted) or dead_ends[decided.size].has(wanted) {
+      if setbacks >= patience and reviewed < decided.size {
+        setbacks = 0
+        earlier = undone(bundles[reviewed..], decided[reviewed..], wanted)
+        if shortfall.rules_out(bundles[reviewed..].map(one => one.counts(wanted.size)), earlier) {
+          wanted = earlier
+          decided.truncate(reviewed)
+          dead_ends[reviewed].add(wanted)
+        } else {
+          reviewed += 1
+        }
+      }
+
       // Leave the last one that was taken. Those after it have been tried both ways.
-      while not (try decided.pop()) { dead_ends[decided.size].add(wanted) }
+      while not (try decided.pop()) {
+        dead_ends[decided.size].add(wanted)
+        setbacks += 1
+      }
+
       for share in bundles[decided.size].shares { wanted[share.slot] += share.count }
       decided.push(false)
+      reviewed = min(reviewed, decided.size)
     }
   }
 
   decided
+}
+
+// What was wanted before these decisions.
+fn undone(bundles: [Bundle], decided: [Bool], take wanted: List<Int>) -> List<Int> {
+  for n, is_taken in decided {
+    if not is_taken { continue }
+    for share in bundles[n].shares { wanted[share.slot] += share.count }
+  }
+
+  wanted
+}
+
+fn Bundle.counts(self, kinds: Size) -> List<Int> {
+  var counts = List<Int>.filled(kinds, 0)
+  for share in @shares { counts[share.slot] = share.count }
+  counts
 }
 
 // Whether the later bundles might give what's still wanted of this one's kinds.

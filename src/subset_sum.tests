@@ -47,6 +47,16 @@ test "numbers are found exactly when trying them all finds some" (seed: u64) {
   }
 }
 
+// A recording can only gain parts for as long as the same molecules are chosen.
+test "reviews never change the answer" (seed: u64) {
+  var rng = random.new(seed)
+  stocks = random_stocks(edit rng, 5) + random_stocks(edit rng, 2) + random_stocks(edit rng, 2)
+  var wanted = pieces_in(stocks, stocks.map(stock => rng.below(stock.copies + 1)))
+  wanted[rng.below(3)] += rng.below(2)
+  expect solve(stocks, by_kind(wanted), patience: rng.below(4))
+    == solve(stocks, by_kind(wanted), patience: Int.max_value())
+}
+
 test "the pieces of any numbers of a million copies are found" (seed: u64) {
   var rng = random.new(seed)
   stocks = random_stocks(edit rng, 1_000_000)

@@ -1,0 +1,117 @@
+// Shows that no choice of bundles has exactly the pieces that are wanted, without trying any.
+//
+// Give each kind of piece a price, which may be negative. No choice is worth more than that of just
+// the bundles that are worth something, so what's wanted can't be either. A membrane's ions, say,
+// can't bring all of its lipids without too many waters. Any prices give a true answer, and better
+// ones only show more.
+import ./prices
+
+// Each bundle has a count for each kind. False only means that this found no reason.
+pub fn rules_out(take bundles: List<List<Int>>, take wanted: List<Int>) -> Bool {
+  loop {
+    price_of = prices.propose(bundles, wanted)
+    to_spare = bundles.sum(bundle => max(worth(bundle, price_of), 0)) - worth(wanted, price_of)
+    if to_spare < 0 { return true }
+
+    // A bundle is settled if to choose otherwise would lose more than there is to spare.
+    for bundle in bundles {
+      if worth(bundle, price_of) > to_spare { add(edit wanted, -1, bundle) }
+    }
+
+    before = bundles.size
+    bundles.retain(bundle => worth(bundle, price_of).abs() <= to_spare)
+    for trifle in [to_spare, to_spare / 64] {
+      if not may_afford(bundles, wanted, price_of, to_spare, trifle) { return true }
+    }
+
+    if bundles.size == before { return false }
+  }
+}
+
+fn worth(counts: [Int], price_of: [Int]) -> Int {
+  var total = 0
+  for kind, count in counts { total += count * price_of[kind] }
+  total
+}
+
+fn add(edit counts: [Int], times: Int, others: [Int]) {
+  for kind, edit count in counts { count += times * others[kind] }
+}
+
+// Beyond this many, it's quicker to leave the question to the search.
+const max_remainders = 100
+
+// Bundles of four lipids each can't give 450, and one that makes up the difference may lose too
+// much. This supposes that any multiples are to be had of those whose worth is within `trifle` of
+// 0, and tries the others both ways.
+fn may_afford(
+  bundles: [List<Int>],
+  wanted: [Int],
+  price_of: [Int],
+  to_spare: Int,
+  trifle: Int,
+) -> Bool {
+  var multiples = Multiples(wanted.size), missing = copy wanted
+  for bundle in bundles {
+    value = worth(bundle, price_of)
+    if value.abs() <= trifle { multiples.include(bundle) }
+    if value > trifle { add(edit missing, -1, bundle) }
+  }
+
+  var least_loss = Map.of_pairs([(multiples.remainder(missing), 0)])
+  for bundle in bundles {
+    value = worth(bundle, price_of)
+    if value.abs() <= trifle { continue }
+    for remainder, loss in least_loss.filter((_, loss) => loss + value.abs() <= to_spare) {
+      var changed = copy remainder
+      add(edit changed, value.sign(), bundle)
+      edit least = least_loss.get_or_insert(multiples.remainder(changed), to_spare)
+      least = min(least, loss + value.abs())
+    }
+
+    if least_loss.size > max_remainders { return true }
+  }
+
+  least_loss.has(List.filled(wanted.size, 0))
+}
+
+// Counts are kept small by this. Any would give a true answer, and every number to 16 divides it.
+const modulus = 720_720
+
+// The sums of whole multiples of some bundles, of any size or sign, modulo `modulus`. They're those
+// of `rows`, the nth of which has no kind before the nth.
+type Multiples { rows: List<List<Int>> }
+
+fn Multiples.new(kinds: Size) -> Multiples {
+  Multiples {
+    rows: List.filled_by(kinds, row => List.filled_by(kinds, n => if n == row {
+      modulus
+    } else {
+      0
+    })),
+  }
+}
+
+fn Multiples.include(edit self, bundle: [Int]) {
+  var rest = bundle.map(count => count.floor_mod(modulus))
+  for kind, edit row in @rows {
+    // This is Euclid's algorithm, on their counts of this kind.
+    while rest[kind] != 0 {
+      reduce(edit row, rest, kind)
+      swap(edit row, edit rest)
+    }
+  }
+}
+
+// Two lists of counts have the same remainder if they differ by one of the sums.
+fn Multiples.remainder(self, counts: [Int]) -> List<Int> {
+  var rest = counts.map(count => count.floor_mod(modulus))
+  for kind, row in @rows { reduce(edit rest, row, kind) }
+  rest
+}
+
+// Subtracts `step` as many times as this kind allows.
+fn reduce(edit counts: [Int], step: [Int], kind: Size) {
+  times = counts[kind] / step[kind]
+  for n in kind..counts.size { counts[n] = (counts[n] - times * step[n]).floor_mod(modulus) }
+}
