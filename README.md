@@ -184,6 +184,8 @@ anything.
   Its `kind`, `status`, `interchangeable_set` and `molecule_chosen_by` are only tested.
 - Atoms are matched once in a run, and the table and the converted frames both come from that match.
   That doesn't cover frames from earlier runs, which `--append` can only compare through the table.
+- No frames are saved after earlier ones unless a comparison with the table found no difference. The
+  comparison itself is only tested.
 - Storing a description loses or changes no bond, element or name that was read (src/topology.stet).
 - No file is changed until the check against overwriting has passed. That check is only tested.
 

@@ -35,6 +35,13 @@ claim before saving.save(job, _, _, _) {
   }
 }
 
+// No frames are saved after earlier ones until the table has been compared with this run's match.
+claim before saving.save(job, _, _, _) {
+  if job.earlier is some(earlier) and earlier.original.header.frames > 0 {
+    any saved_match.first_difference(_, _) returned difference { difference is none }
+  }
+}
+
 // With --stereo, nothing is saved unless the match was made with coordinates, and so keeps hands.
 claim before save_outputs(options, _, saved, _, _) {
   any matching.find(_, _, _, coordinates) returned found {
