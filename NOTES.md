@@ -112,3 +112,6 @@ None.
 - A run that's killed can leave a hidden draft beside each output, which the next run to write that
   output removes. The recording's draft has no DCD signature until all of its frames are on the
   disk. The table's draft has no such mark.
+- A killed run's draft has to be removed by hand on a disk that has no locks, where the next run
+  waits, or if the next run's user may not open it, where that run exits with 3. So does an earlier
+  version's second draft, such as `.out.dcd.*-2.saving~`, though it holds up nothing.

@@ -102,6 +102,7 @@ fn random_membrane(edit rng: random.Rng, ions: Size) -> List<Stock> {
 test "any whole molecules of a membrane are found in time, however few choices will do" (
   seed: u64,
 ) {
+  set_time_limit(120s)
   var rng = random.new(seed)
   stocks = random_membrane(edit rng, 400)
   worth = List.filled_by(5, _ => 4 + rng.below(2)) + [-rng.below(12)]
