@@ -97,9 +97,10 @@ None.
   their first seven cells are compared. One with more such rows than the target has atoms is
   refused. Other lines play no part, so the heading and the omitted atoms' rows may be missing.
 - Existing outputs are replaced, and with `--append` the recording is replaced by a longer copy.
-  With `--append`, or if `--out` is new, the table is saved first, so a run that fails can leave it
-  without its frames. Any other run that fails just as it replaces the outputs can leave no table.
-  Parts are then refused until it's run again, since nothing shows which match the recording has.
+  With `--append`, if `--out` is new, or if the old table has the same atoms, the table is saved
+  first, so a run that fails can leave it without its frames. A run that replaces another match can
+  leave no table if it fails or is killed just then. Parts are then refused until it's run again,
+  since nothing shows which match the recording has.
 - With `--append` too, a failed write exits with 3. One that fails once the part may be in says so,
   and gives the count of frames that would show it.
 - A run waits for as long as another has one of its outputs, even one that's suspended, and says so

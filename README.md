@@ -146,8 +146,8 @@ of four kinds, take under a second. So is a membrane whose bonded ions are omitt
 lipids of five kinds, 10,000 waters and 400 ions, a target of 1,500 lipids and 200 waters typically
 takes 0.3 s and 50 MB. **Harder inputs, and refusals, may still be slow and take gigabytes,** above
 all when many copies of unlike molecules are each cut into many like pieces. With 1,000 copies each
-of twelve sorts, cut into twelve ligands of eight kinds, most runs had no answer after 15 s and 2
-GB.
+of twelve sorts, cut into twelve ligands of eight kinds, most runs were stopped after 15 s, at up to
+2 GB.
 
 ## What's proved, checked and tested
 The proofs cover the middle of a run. **Reading the options, the descriptions and a recording's
@@ -220,7 +220,7 @@ anything.
   and the table. Under the same simulated faults, a part is added whole or not at all. test/large.py
   adds frames of a million atoms.
 - Two runs that share an output end as if they ran one after another, wherever the first has got to
-  when the second starts. Wherever a run is killed, the next with the same outputs succeeds and
-  leaves no draft. test/overlapping.py starts and kills real runs together.
+  when the second starts. Wherever a run is killed, the next with the same match and outputs
+  succeeds and leaves no draft. test/overlapping.py starts and kills real runs together.
 - With `--append`, a run is refused if another program replaced `--out` while it was converting.
 - No output may overwrite an input or the other output, even through links.

@@ -209,9 +209,9 @@ fn begin_both(table: cli.File, out: cli.File) -> Turn {
   :begun(first, second)
 }
 
-// Two files can't be replaced at once, and a run may end between them. So the table goes first if
-// it also describes any frames that are at `out` now, since no part can be added without it.
-// Otherwise the old table is removed first, and the new one goes last.
+// Two files can't be replaced at once, and a run may end between them. No part can be added without
+// a table, so the new one goes first unless it might misdescribe the frames that are at `out` now.
+// In that case the old one is removed first, and the new one goes last.
 fn save_both(
   options: Options,
   out: cli.File,
@@ -221,7 +221,8 @@ fn save_both(
   recording: Draft,
   edit appended: Appended?,
 ) {
-  is_table_first = options.append or io.stat(out.path()) is none
+  is_table_first =
+    options.append or io.stat(out.path()) is none or shows_match(options.table, explanation)
   saving.save(
     job,
     recording,
@@ -283,6 +284,11 @@ fn confirm_match(table: cli.File, out: cli.File, explanation: Report) {
         + "Use the recording's own table, and the same descriptions and options as before",
     )
   }
+}
+
+// A table that can't be read may still be replaced.
+fn shows_match(table: cli.File, explanation: Report) -> Bool {
+  (saved_match.first_difference(table.path(), explanation) is none) catch _ { false }
 }
 
 fn cannot_append(out: cli.File, why: Str) -> Failure {

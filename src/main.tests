@@ -1057,6 +1057,7 @@ test "wherever a run is killed, the next one succeeds and removes its drafts" wi
     if each(false, true) { expect run_command(converting).exit_code == 0 }
     (killed, next) = each(
       (appending, appending),
+      (converting, appending),
       (converting, "source target --table table_link --in in --out out_link"),
       (converting, "source target --table table"),
     )
