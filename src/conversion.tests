@@ -1,7 +1,9 @@
 import io
 import random
 import system { FakeDisk }
-import ./helpers { Dcd, piece_sizes, random_order, random_tuning }
+import ./helpers/dcd_files { Dcd }
+import ./helpers/generators { random_order, random_tuning }
+import ./helpers/sketches { piece_sizes }
 import ./recording { Unreadable }
 
 with Fs, Disk, FileInfo, FileControl = FakeDisk.new()

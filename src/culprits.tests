@@ -1,8 +1,7 @@
 import random
-import ./helpers {
-  add_bond, all_matches_with_hands, handed, mirrored_atoms, random_molecule, random_order,
-  reordered, sketch, with_random_hands,
-}
+import ./helpers/exhaustive { all_matches_with_hands, mirrored_atoms }
+import ./helpers/generators { random_molecule, random_order, with_random_hands }
+import ./helpers/sketches { add_bond, handed, reordered, sketch }
 
 fn named(line: Str, target_hands: Str, source_hands: [Str]) -> Text? {
   molecule = sketch(line)

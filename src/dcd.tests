@@ -1,4 +1,4 @@
-import ./helpers { Dcd }
+import ./helpers/dcd_files { Dcd }
 
 fn header_of(file: [u8]) -> Header {
   Header.parse(copy file[..header_size(file.first_items(opening_bytes), file.size)], file.size)

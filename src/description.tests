@@ -1,7 +1,8 @@
 import random
 import system { FakeDisk }
 import tasks
-import ./helpers { atoms_of, random_mol2 }
+import ./helpers/mol2_files { random_mol2 }
+import ./helpers/sketches { atoms_of }
 import ./plain_mol2
 
 with Fs, Disk, FileInfo, FileControl = FakeDisk.new()

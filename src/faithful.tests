@@ -1,4 +1,4 @@
-import ./helpers { element_of, points_of, sketch, topology_of }
+import ./helpers/sketches { element_of, points_of, sketch, topology_of }
 
 fn accepts(target: Str, source_of: [u32], omitted: [Element] = []) -> Bool {
   source = topology_of(sketch("C1 C2 O Na: C1-C2-O"))

@@ -1,6 +1,7 @@
 import random
 import ./atoms { Atom }
-import ./helpers { element_of, points_of, random_atoms, random_points, sketch, topology_of }
+import ./helpers/generators { random_atoms, random_points }
+import ./helpers/sketches { element_of, points_of, sketch, topology_of }
 import ./plain_geometry
 
 // The first atom's hand, or why it can't be told. It's bonded to all the others.

@@ -1,8 +1,9 @@
 import random
-import ./helpers {
-  add_bond, all_matches, all_matches_with_hands, handed, joined, keeps_hands, random_molecule,
-  with_random_hands, preserves_structure, random_atoms, random_order, reordered, sketch,
+import ./helpers/exhaustive {
+  all_matches, all_matches_with_hands, keeps_hands, preserves_structure,
 }
+import ./helpers/generators { random_atoms, random_molecule, random_order, with_random_hands }
+import ./helpers/sketches { add_bond, handed, joined, reordered, sketch }
 
 // The name of each target atom's source atom.
 fn matched_names(target: Str, source: Str) -> Text? {

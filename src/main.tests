@@ -7,8 +7,11 @@ import server/scenarios {
   start_command, write_file,
 }
 import ./atoms { Atom }
-import ./helpers { Dcd, add_bond, as_mol2, copies_of, joined, reordered, sketch }
-import ./samples { Sample }
+import ./helpers/dcd_files { Dcd }
+import ./helpers/generators { disturbed, random_order }
+import ./helpers/mol2_files { as_mol2 }
+import ./helpers/samples { Sample }
+import ./helpers/sketches { add_bond, copies_of, joined, reordered, sketch }
 
 const all_atoms: List<Size> = [0, 1, 2, 3, 4, 5, 6, 7, 8]
 const converting = "source target --table table --in in --out out"
@@ -875,7 +878,7 @@ fn altered(edit rng: random.Rng, system: [Atom]) -> List<Atom> {
     0 => atom.name += "'"
     1 => atom.residue_name += "'"
     2 => atom.residue_number += 1
-    3 => return helpers.disturbed(edit rng, system)
+    3 => return disturbed(edit rng, system)
     else => {}
   }
 
@@ -916,7 +919,7 @@ test "a part is added exactly when the table shows that the recording has the sa
     water = waters("HOH:1")
     write_file("in", Dcd { frames: 1 }.of_atoms(List.filled_by(14, atom => atom)))
     source = joined([water, halomethane("F"), water, water])
-    order = helpers.random_order(edit rng, 11)
+    order = random_order(edit rng, 11)
     expect run_night(source, reordered(source, order)).exit_code == 0
     write_file("table", handled(edit rng, read_file("table") else ""))
 

@@ -1,9 +1,13 @@
 import random
 import ./atoms { Atom, Point }
-import ./helpers {
-  add_bond, all_matches, around_zinc, copies_of, element_of, joined, numbered, preserves_structure,
-  random_atoms, random_complexes, random_ligands, random_molecule, random_points, points_of,
-  random_omissions, without_zinc, random_order, reordered, sketch, topology_of,
+import ./helpers/exhaustive { all_matches, preserves_structure }
+import ./helpers/generators {
+  random_atoms, random_complexes, random_ligands, random_molecule, random_omissions, random_order,
+  random_points,
+}
+import ./helpers/sketches {
+  add_bond, around_zinc, copies_of, element_of, joined, numbered, points_of, reordered, sketch,
+  topology_of, without_zinc,
 }
 import ./isomorphism
 import ./plain_geometry

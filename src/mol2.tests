@@ -1,5 +1,6 @@
 import random
-import ./helpers { atoms_of, random_mol2 }
+import ./helpers/mol2_files { random_mol2 }
+import ./helpers/sketches { atoms_of }
 import ./plain_mol2
 
 const sample = """

@@ -1,5 +1,6 @@
 import random
-import ./helpers { element_of, random_omissions, random_system, sketch, topology_of }
+import ./helpers/generators { random_omissions, random_system }
+import ./helpers/sketches { element_of, sketch, topology_of }
 import ./plain_molecules
 
 fn Inventory.members(self, molecule: Size) -> List<Size> {

@@ -1,7 +1,8 @@
 import io
 import random
 import system { FakeDisk }
-import ./helpers { Dcd, random_order, random_tuning }
+import ./helpers/dcd_files { Dcd }
+import ./helpers/generators { random_order, random_tuning }
 import ./recording { Unreadable }
 
 with Fs, Disk, FileInfo, FileControl = FakeDisk.new()

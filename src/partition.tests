@@ -1,5 +1,6 @@
 import random
-import ./helpers { random_atoms, random_order, reordered, sketch }
+import ./helpers/generators { random_atoms, random_order }
+import ./helpers/sketches { reordered, sketch }
 import ./plain_partition
 
 fn Partition.summary(self) -> Text {

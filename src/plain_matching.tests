@@ -1,6 +1,7 @@
 // The plain version of matching.stet, which works on lists of atoms.
 import ./atoms { Atom, Element, Omissions, Point }
-import ./helpers { element_of, preserves_structure, reordered }
+import ./helpers/exhaustive { preserves_structure }
+import ./helpers/sketches { element_of, reordered }
 import ./isomorphism
 import ./matching { Mismatch }
 import ./plain_geometry

@@ -1,7 +1,7 @@
 // The plain version of report.stet, which makes a list for each column of the table.
 import unicode
 import ./atoms { Atom, without_hands }
-import ./helpers { all_matches_with_hands }
+import ./helpers/exhaustive { all_matches_with_hands }
 import ./isomorphism
 import ./plain_matching { Match }
 

@@ -1,9 +1,13 @@
 import random
 import ./atoms { Atom, Omissions, Point }
-import ./helpers {
-  all_matches, around_zinc, copies_of, disturbed, element_of, random_molecule, random_order,
-  random_points, joined, numbered, random_complexes, random_ligands, random_omissions, without_zinc,
-  random_system, reordered, sketch, topology_of,
+import ./helpers/exhaustive { all_matches }
+import ./helpers/generators {
+  disturbed, random_complexes, random_ligands, random_molecule, random_omissions, random_order,
+  random_points, random_system,
+}
+import ./helpers/sketches {
+  around_zinc, copies_of, element_of, joined, numbered, reordered, sketch, topology_of,
+  without_zinc,
 }
 import ./matching { Coordinates, Mismatch }
 import ./plain_matching

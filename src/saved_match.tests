@@ -1,7 +1,8 @@
 import random
 import system { FakeDisk }
 import ./atoms { Omissions }
-import ./helpers { random_order, random_system, reordered, sketch, topology_of }
+import ./helpers/generators { random_order, random_system }
+import ./helpers/sketches { joined, reordered, sketch, topology_of }
 import ./matching
 
 with Fs, Disk, FileInfo, FileControl = FakeDisk.new()
@@ -9,7 +10,7 @@ with Fs, Disk, FileInfo, FileControl = FakeDisk.new()
 test "a table's match reads back" (seed: u64) {
   var rng = random.new(seed)
   system = random_system(edit rng)
-  source = topology_of(helpers.joined([system, random_system(edit rng)]))
+  source = topology_of(joined([system, random_system(edit rng)]))
   target = topology_of(reordered(system, random_order(edit rng, system.size)))
   found = matching.find(target, source, Omissions {}, none)
   current = Report(target, source, found)

@@ -2,7 +2,7 @@ import file_details
 import sim
 import system { FakeDisk }
 import ./conversion { Conversion, Tuning }
-import ./helpers { Dcd }
+import ./helpers/dcd_files { Dcd }
 import ./recording { Recording }
 
 with Fs, Disk, FileInfo, FileControl = FakeDisk.new()

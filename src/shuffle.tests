@@ -1,5 +1,6 @@
 import random
-import ./helpers { piece_sizes, random_order }
+import ./helpers/generators { random_order }
+import ./helpers/sketches { piece_sizes }
 import ./sections
 
 fn plain_copy(source_of: [Size], input: [u8]) -> List<u8> {

@@ -1,8 +1,7 @@
 import random
 import ./atoms { Atom }
-import ./helpers {
-  add_bond, random_atoms, random_molecule, random_order, reordered, sketch, with_random_hands,
-}
+import ./helpers/generators { random_atoms, random_molecule, random_order, with_random_hands }
+import ./helpers/sketches { add_bond, reordered, sketch }
 import ./isomorphism
 
 test "a template is described by its formula and residues" {

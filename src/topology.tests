@@ -1,5 +1,6 @@
 import random
-import ./helpers { atoms_of, joined, random_atoms, sketch, topology_of }
+import ./helpers/generators { random_atoms }
+import ./helpers/sketches { atoms_of, joined, sketch, topology_of }
 
 test "a topology gives back the atoms that it was built from" (seed: u64) {
   var rng = random.new(seed)

@@ -1,4 +1,4 @@
-// Descriptions with real coordinates, from the cases of the ticket that added --stereo.
+// Pairs of descriptions with realistic coordinates, which --stereo needs.
 
 // Makes a description from atoms' lines without their ids, and then bonds such as "1-2 2-3".
 fn described(listing: Str) -> Text {
@@ -246,7 +246,7 @@ pub const broken_methanol = Sample {
     """),
 }
 
-// This one is from the ticket that added --append.
+// The target lacks the source's water, and lists the methanol's atoms in another order.
 pub const wet_methanol = Sample {
   source: described("""
     O 2.212 4.352 5.313 O 1 HOH
