@@ -1,7 +1,7 @@
 import io
 import random
 import system { FakeDisk }
-import ./helpers/dcd_files { Dcd }
+import ./helpers/dcd_files { Dcd, marker_at }
 import ./helpers/generators { random_order, random_tuning }
 import ./helpers/sketches { piece_sizes }
 import ./recording { Unreadable }
@@ -42,7 +42,7 @@ test "however it's read, a recording comes out as from a plain indexed copy" (se
 
 test "each of a frame's markers is checked, however it's read" {
   var file = Dcd { frames: 3 }.of_atoms([0, 1, 2])
-  file.store_le32(196 + 116 + each(0, 52, 56, 72, 76, 92, 96, 112), 16)
+  file.store_le32(marker_at(1, each(0..8)), 16)
   io.save("in", file)
   expect converted(Recording.open("in"), [1], Tuning {
     skip_atoms: each(0, 3),

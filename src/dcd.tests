@@ -1,4 +1,4 @@
-import ./helpers/dcd_files { Dcd }
+import ./helpers/dcd_files { Dcd, header_bytes, marker_at }
 
 fn header_of(file: [u8]) -> Header {
   Header.parse(copy file[..header_size(file.first_items(opening_bytes), file.size)], file.size)
@@ -69,9 +69,9 @@ test "a header that can't be honored is refused" {
 }
 
 test "each of a frame's markers is checked" {
-  file = sample_with(196 + each(0, 52, 56, 72, 76, 92, 96, 112), 16)
+  file = sample_with(marker_at(0, each(0..8)), 16)
   layout = header_of(file).layout
-  expect converted_seams(file[196..], layout, layout) is none
+  expect converted_seams(file[header_bytes..], layout, layout) is none
 }
 
 test "a header that's followed by more frames counts them all, and keeps the rest" {

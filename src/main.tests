@@ -7,7 +7,7 @@ import server/scenarios {
   start_command, write_file,
 }
 import ./atoms { Atom }
-import ./helpers/dcd_files { Dcd }
+import ./helpers/dcd_files { Dcd, declaring, header_bytes }
 import ./helpers/generators { disturbed, random_order }
 import ./helpers/mol2_files { as_mol2 }
 import ./helpers/samples { Sample }
@@ -628,12 +628,6 @@ fn expect_refusal(command: Str, message: Str) {
   expect main_host().edit_disk((edit disk) => copy disk.files) == before
 }
 
-fn declaring(frames: u32, take file: List<u8>) -> List<u8> {
-  var changed = file
-  changed.store_le32(8, frames)
-  changed
-}
-
 test "each night's frames are added to one recording" with scenarios {
   with_tool(() => {
     write_file("source", samples.wet_methanol.source)
@@ -674,7 +668,7 @@ test "each night's frames are added to one recording" with scenarios {
     expect read_file_bytes("out") == once
 
     expect run_command(appending) == added(2, 4, kinds)
-    expect read_file_bytes("out") == concat([declaring(4, once), once[196..]])
+    expect read_file_bytes("out") == concat([declaring(4, once), once[header_bytes..]])
 
     write_file("out", "These are my notes, and not a recording.\n")
     expect_refusal(appending, "can't add frames to out: it isn't a DCD recording")

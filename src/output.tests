@@ -1,7 +1,7 @@
 import io
 import random
 import system { FakeDisk }
-import ./helpers/dcd_files { Dcd }
+import ./helpers/dcd_files { Dcd, declaring, marker_at }
 import ./helpers/generators { random_order, random_tuning }
 import ./recording { Unreadable }
 
@@ -43,7 +43,7 @@ test "however they're read, the earlier frames stay, and the converted ones foll
   atom_count = 1 + rng.below(40)
   source_of = copy random_order(edit rng, atom_count)[rng.below(atom_count)..]
   var earlier = first.of_atoms(source_of)
-  if rng.below(2) == 0 { earlier.store_le32(8, 0) }  // It declares no frames.
+  if rng.below(2) == 0 { earlier = declaring(0, earlier) }
   io.save("earlier", earlier)
   io.save("in", second.of_atoms(List.filled_by(atom_count, atom => atom)))
 
@@ -54,7 +54,7 @@ test "however they're read, the earlier frames stay, and the converted ones foll
 test "each of a frame's markers is checked, and damage is blamed on the right recording" {
   good = Dcd { frames: 3 }.of_atoms([0, 1, 2])
   var damaged = copy good
-  damaged.store_le32(196 + 116 + each(0, 52, 56, 72, 76, 92, 96, 112), 16)
+  damaged.store_le32(marker_at(1, each(0..8)), 16)
   tuning = Tuning { skip_atoms: each(0, 3) }
 
   io.save("earlier", damaged)

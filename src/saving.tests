@@ -2,7 +2,7 @@ import file_details
 import sim
 import system { FakeDisk }
 import ./conversion { Conversion, Tuning }
-import ./helpers/dcd_files { Dcd }
+import ./helpers/dcd_files { Dcd, marker_at }
 import ./recording { Recording }
 
 with Fs, Disk, FileInfo, FileControl = FakeDisk.new()
@@ -86,7 +86,7 @@ test "the signature is saved whole, even if it's split between writes" {
 
 test "the first damaged frame is the one that's reported, whichever core finds it" {
   var file = format.of_atoms([0, 1, 2])
-  for frame in 7..60 { file.store_le32(196 + 116 * frame + 112, 0) }
+  for frame in 7..60 { file.store_le32(marker_at(frame, 7), 0) }
   io.save("in", file)
   original = Recording.open("in")
   simulate(only: [], () => {
@@ -98,7 +98,7 @@ test "the first damaged frame is the one that's reported, whichever core finds i
 
 test "nothing is saved if the other work fails, which is reported before any damage" {
   var file = format.of_atoms([0, 1, 2])
-  if each(false, true) { file.store_le32(196, 0) }
+  if each(false, true) { file.store_le32(marker_at(0, 0), 0) }
   io.save("in", file)
   expect save_reversed(Recording.open("in"), () => fail io.error("table", :full)) fails io.Error {
     reason: :full,
@@ -166,7 +166,7 @@ test "whatever fails, and however the cores take turns, frames are all added or 
 test "damage in the earlier frames is reported before any in the new, whichever core finds it" {
   var earlier = Dcd { frames: 6 }.of_atoms([2, 1, 0]), part = Dcd { frames: 5 }.of_atoms([0, 1, 2])
   earlier.store_le32(earlier.size - 4, 0)
-  part.store_le32(196, 0)
+  part.store_le32(marker_at(0, 0), 0)
   io.save("out", earlier)
   io.save("in", part)
   simulate(only: [], () => {

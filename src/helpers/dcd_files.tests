@@ -47,3 +47,30 @@ fn Dcd.record(self, body: [u8]) -> List<u8> {
   marker = @words([u32(body.size)])
   concat([marker, body, marker])
 }
+
+// Where the first frame begins, if the title has 80 bytes: after the records of the settings, the
+// title and the count of atoms. A record has a marker of 4 bytes at each end.
+pub const header_bytes = (8 + 84) + (8 + 84) + (8 + 4)
+
+// A frame of three atoms has a record for the unit cell, and then one for each axis.
+const frame_bytes = (8 + 48) + 3 * (8 + 3 * 4)
+const marker_offsets: List<Size> = [0, 52, 56, 72, 76, 92, 96, 112]
+
+// Where one of a frame's eight markers is, in a recording of three atoms with a unit cell.
+pub fn marker_at(frame: Size, marker: Size) -> Size {
+  header_bytes + frame * frame_bytes + marker_offsets[marker]
+}
+
+// The same little-endian recording, with another count of frames in its header.
+pub fn declaring(frames: u32, take file: List<u8>) -> List<u8> {
+  var changed = file
+  changed.store_le32(8, frames)
+  changed
+}
+
+// The tests that damage a marker would prove little if they missed it.
+test "each marker is where `marker_at` says, and holds its record's size" {
+  (file, marker) = (Dcd { frames: 2 }.of_atoms([0, 1, 2]), each(0..8))
+  expect file.le32(marker_at(each(0, 1), marker)) == if marker < 2 { 48 } else { 12 }
+  expect file.size == marker_at(2, 0)
+}
