@@ -11,6 +11,9 @@ import ./helpers/dcd_files { Dcd, declaring, header_bytes }
 import ./helpers/generators { disturbed, random_order }
 import ./helpers/mol2_files { as_mol2 }
 import ./helpers/samples { Sample }
+import ./helpers/saved_tables {
+  paired_atoms, saved_by_stereo, saved_pairs, saved_renamings, saved_residues,
+}
 import ./helpers/sketches { add_bond, copies_of, joined, reordered, sketch }
 
 const all_atoms: List<Size> = [0, 1, 2, 3, 4, 5, 6, 7, 8]
@@ -40,13 +43,6 @@ const summary = """
   Kept 3 of 9 atoms.
 
   """
-
-// The target and source atom of each of the table's first rows.
-fn saved_pairs(count: Size) -> List<Text> {
-  rows = (read_file("table") else "").lines()[1..=count]
-    .map(row => row.split('\t').map(cell => copy cell))
-  rows.map(cells => "{cells[0]}<{cells[3]}")
-}
 
 test "a match is saved as a table, and summed up" with scenarios {
   with_tool(() => {
@@ -94,16 +90,6 @@ fn run_match(target: [Atom], source: [Atom], options: Str = "") -> CommandResult
   write_file("source", as_mol2(source))
   write_file("target", as_mol2(target))
   run_command("source target --table table {options}".trim())
-}
-
-// Each target residue in the table, with its source residue and how its molecule was chosen.
-fn saved_residues() -> Text {
-  var pairs = (read_file("table") else "").lines()[1..]
-    .map(row => row.split('\t').map(cell => copy cell))
-    .filter(cells => cells[0] != "-")
-    .map(cells => "{cells[1]}<{cells[4]} {cells[10]}")
-  pairs.dedup()
-  pairs.join(", ")
 }
 
 fn waters(labels: Str, names: Str = "OW HW1 HW2") -> List<Atom> {
@@ -292,24 +278,6 @@ fn run_sample(sample: Sample, options: Str = "--stereo") -> CommandResult {
   write_file("source", sample.source)
   write_file("target", sample.target)
   run_command("source target --table table {options}".trim())
-}
-
-// The target's names in the table that differ from their source atoms'.
-fn saved_renamings() -> Text {
-  (read_file("table") else "").lines()[1..]
-    .map(row => row.split('\t').map(cell => copy cell))
-    .filter(cells => cells[0] != "-" and cells[2] != cells[5])
-    .map(cells => "{cells[2]}<{cells[5]}")
-    .join(" ")
-}
-
-// The target atoms in the table whose status is `chosen_by_stereo`, each with its set.
-fn saved_by_stereo() -> Text {
-  (read_file("table") else "").lines()
-    .map(row => row.split('\t').map(cell => copy cell))
-    .filter(cells => cells[8] == "chosen_by_stereo")
-    .map(cells => "{cells[0]}:{cells[9]}")
-    .join(" ")
 }
 
 test "with --stereo, prochiral hydrogens follow their hands, in the recording too" with scenarios {
@@ -895,14 +863,6 @@ fn handled(edit rng: random.Rng, table: Str) -> Text {
   }
 
   lines.join("\n") + "\n"
-}
-
-// The numbers, residues, names and element in each of a table's rows for the target.
-fn paired_atoms(table: Str) -> List<List<Text>> {
-  (read_file(table) else "").lines()
-    .map(row => row.split('\t').map(cell => copy cell))
-    .filter(cells => cells[0].to_int() is not none)
-    .map(cells => copy cells[..7])
 }
 
 test "a part is added exactly when the table shows that the recording has the same atoms" (
