@@ -1,5 +1,4 @@
 // These tests run the real main on a simulated machine.
-import file_details
 import random
 import sim
 import server/scenarios {
@@ -7,6 +6,9 @@ import server/scenarios {
   start_command, write_file,
 }
 import ./atoms { Atom }
+import ./helpers/commands {
+  all_files, expect_refusal, make_link, refused, run_changing_nothing, run_match, run_sample,
+}
 import ./helpers/dcd_files { Dcd, declaring, header_bytes }
 import ./helpers/generators { disturbed, random_order }
 import ./helpers/mol2_files { as_mol2 }
@@ -30,10 +32,6 @@ fn with_tool(scene: fn()) {
     files: [("source", source), ("target", target), ("in", original)],
     scene,
   )
-}
-
-fn refused(exit_code: u8, message: Str) -> CommandResult {
-  CommandResult { exit_code, stderr: "reorder: {message}\n" }
 }
 
 const summary = """
@@ -84,12 +82,6 @@ test "omitting an atom doesn't drop the part of its molecule that lies beyond it
     expect run_command("source pieces --table table --omit-atom O").exit_code == 0
     expect saved_pairs(2) == ["1<4", "2<6"]
   })
-}
-
-fn run_match(target: [Atom], source: [Atom], options: Str = "") -> CommandResult {
-  write_file("source", as_mol2(source))
-  write_file("target", as_mol2(target))
-  run_command("source target --table table {options}".trim())
 }
 
 fn waters(labels: Str, names: Str = "OW HW1 HW2") -> List<Atom> {
@@ -274,15 +266,9 @@ test "a water that's passed over doesn't shift the others" with scenarios {
   })
 }
 
-fn run_sample(sample: Sample, options: Str = "--stereo") -> CommandResult {
-  write_file("source", sample.source)
-  write_file("target", sample.target)
-  run_command("source target --table table {options}".trim())
-}
-
 test "with --stereo, prochiral hydrogens follow their hands, in the recording too" with scenarios {
   with_tool(() => {
-    expect run_sample(samples.ethanol, "").exit_code == 0
+    expect run_sample(samples.ethanol).exit_code == 0
     expect saved_renamings() == "HB3<HB1"
 
     expect run_sample(samples.ethanol, "--stereo --in in --out out") == CommandResult {
@@ -320,7 +306,7 @@ test "an atom that's left with three bonds is still a center" with scenarios {
 
 test "mirror images are different kinds" with scenarios {
   with_tool(() => {
-    expect run_sample(samples.enantiomers) == CommandResult {
+    expect run_sample(samples.enantiomers, "--stereo") == CommandResult {
       stdout: """
         kind  molecule       copies  kept  omitted  interchangeable sets in each
            1  LIG (CHBrClF)       2     1        1                             0
@@ -337,7 +323,7 @@ test "mirror images are different kinds" with scenarios {
 
 test "a molecule is turned end for end if only that keeps its hands" with scenarios {
   with_tool(() => {
-    expect run_sample(samples.dichlorobutanes) == CommandResult {
+    expect run_sample(samples.dichlorobutanes, "--stereo") == CommandResult {
       stdout: """
         kind  molecule     copies  kept  omitted  interchangeable sets in each
            1  DCB (C4Cl2)       1     1        0                             3
@@ -388,8 +374,8 @@ test "a refusal for hands or coordinates leaves the earlier outputs as they were
 
 test "without --stereo, hands and coordinates play no part" with scenarios {
   with_tool(() => {
-    expect run_sample(samples.ethanol_at_zero, "").exit_code == 0
-    expect run_sample(samples.alanines, "") == CommandResult {
+    expect run_sample(samples.ethanol_at_zero).exit_code == 0
+    expect run_sample(samples.alanines) == CommandResult {
       stdout: """
         kind  molecule       copies  kept  omitted  interchangeable sets in each
            1  ALA (C3H7NO2)       1     1        0                             3
@@ -402,7 +388,7 @@ test "without --stereo, hands and coordinates play no part" with scenarios {
 
 test "a source molecule is examined only if the target has its elements and bonds" with scenarios {
   with_tool(() => {
-    expect run_sample(samples.broken_methanol) == CommandResult {
+    expect run_sample(samples.broken_methanol, "--stereo") == CommandResult {
       stdout: """
         kind  molecule     copies  kept  omitted  interchangeable sets in each
            1  MOH (CH4O)        1     0        1                             -
@@ -415,7 +401,7 @@ test "a source molecule is examined only if the target has its elements and bond
 
     // This copy would be omitted, but its kind depends on its hand.
     broken = samples.enantiomers.source.replace("3.38 -8.212", "43.38 -8.212")
-    expect run_sample(Sample { ..samples.enantiomers, source: broken }) == refused(
+    expect run_sample(Sample { ..samples.enantiomers, source: broken }, "--stereo") == refused(
       2,
       "source: atom 11 (LIG:3 C1) has a bond of length 41.0246 to atom 12 (LIG:3 H1), but its hand "
         + "needs lengths from 0.1 to 3",
@@ -433,7 +419,7 @@ test "the summary counts centers even if there are none" with scenarios {
 test "hands aren't blamed if elements and bonds allow no match" with scenarios {
   with_tool(() => {
     sample = Sample { source: samples.enantiomers.target, target: samples.enantiomers.source }
-    expect run_sample(sample)
+    expect run_sample(sample, "--stereo")
       == refused(1, "the target has 3 copies of LIG (CHBrClF), but the source has only 2")
   })
 }
@@ -495,7 +481,7 @@ test "a bad recording leaves the earlier outputs as they were" with scenarios {
     expect run_command(converting) == refused(2, "in: it isn't a DCD recording")
 
     expect read_file("out") == "old recording" and read_file("table") == "old table"
-    expect main_host().edit_disk((edit disk) => disk.files.size) == 5  // No draft is left.
+    expect all_files().size == 5  // No draft is left.
   })
 }
 
@@ -508,10 +494,6 @@ test "no output may be an input or the other output" with scenarios {
       == refused(2, "writing in would overwrite in")
     expect run_command("source target --table table --in in").stderr.contains("go together")
   })
-}
-
-fn make_link(at: Path, target: Path) {
-  main_host().run_function(() => file_details.make_symlink(target, at) catch e { panic("{e}") })
 }
 
 test "the outputs may not meet through links, even at a file that doesn't exist yet"
@@ -576,7 +558,7 @@ test "whatever fails, a recording is whole, and a table describes the one beside
     }
 
     // Nor does a draft that's left behind pass for a recording, unless it's whole.
-    for file in main_host().edit_disk((edit disk) => disk.files.values()) {
+    for file in all_files().values() {
       expect not file.contains("CORD")
         or [all_atoms, [0, 1, 2], [5, 4, 3]].any(atoms => file == format.of_atoms(atoms))
     }
@@ -584,16 +566,10 @@ test "whatever fails, a recording is whole, and a table describes the one beside
 }
 
 const appending = "{converting} --append"
+const adding = "--in in --out out --append"
 
 fn added(frames: Size, in_all: Size, first_lines: Str = summary) -> CommandResult {
   CommandResult { stdout: "{first_lines}Frames added: {frames}. Frames in all: {in_all}.\n" }
-}
-
-// Has `command` refused, and checks that it changed no file and left no draft.
-fn expect_refusal(command: Str, message: Str) {
-  before = main_host().edit_disk((edit disk) => copy disk.files)
-  expect run_command(command) == refused(2, message)
-  expect main_host().edit_disk((edit disk) => copy disk.files) == before
 }
 
 test "each night's frames are added to one recording" with scenarios {
@@ -732,10 +708,8 @@ test "a second --in, --out or --table is refused, and nothing is written" with s
   with_tool(() => {
     write_file("other", Dcd { frames: 2 }.of_atoms(all_atoms))
     option = each("--in", "--out", "--table")
-    before = main_host().edit_disk((edit disk) => copy disk.files)
-    result = run_command("{each(converting, appending)} {option}{each(" ", "=")}other")
+    result = run_changing_nothing("{each(converting, appending)} {option}{each(" ", "=")}other")
     expect result.exit_code == 2 and result.stderr.contains("{option} was given twice")
-    expect main_host().edit_disk((edit disk) => copy disk.files) == before
   })
 }
 
@@ -801,24 +775,18 @@ fn halomethane(halogen: Str) -> List<Atom> {
   made
 }
 
-// Adds `in` to `out`, as `system` in the order of `target`.
-fn run_night(system: [Atom], target: [Atom], table: Str = "table") -> CommandResult {
-  write_file("source", as_mol2(system))
-  write_file("target", as_mol2(target))
-  run_command("source target --table {table} --in in --out out --append")
-}
-
 test "no atom changes partway through a recording" with scenarios {
   with_tool(() => {
     (fluoride, bromide) = (halomethane("F"), halomethane("Br"))
     write_file("in", Dcd { frames: 2 }.of_atoms([0, 1, 2, 3, 4]))
     write_file("out", Dcd { frames: 0 }.of_atoms([0, 1, 2, 3, 4]))
-    expect run_night(fluoride, fluoride).stdout.ends_with("Frames added: 2. Frames in all: 2.\n")
+    expect run_match(fluoride, fluoride, adding).stdout
+      .ends_with("Frames added: 2. Frames in all: 2.\n")
     (table, out) = (read_file("table"), read_file_bytes("out"))
 
-    expect run_night(fluoride, reordered(fluoride, [4, 3, 2, 1, 0]), "night2")
+    expect run_match(reordered(fluoride, [4, 3, 2, 1, 0]), fluoride, adding, "night2")
       == refused(2, "can't add frames to out: night2 has no row for target atom 1. {table_advice}")
-    expect run_night(bromide, bromide) == refused(
+    expect run_match(bromide, bromide, adding) == refused(
       2,
       "can't add frames to out: table has \"4 LIG:1 X 4 LIG:1 X F\" where this run has "
         + "\"4 LIG:1 X 4 LIG:1 X Br\". {table_advice}",
@@ -874,24 +842,22 @@ test "a part is added exactly when the table shows that the recording has the sa
     write_file("in", Dcd { frames: 1 }.of_atoms(List.filled_by(14, atom => atom)))
     source = joined([water, halomethane("F"), water, water])
     order = random_order(edit rng, 11)
-    expect run_night(source, reordered(source, order)).exit_code == 0
+    expect run_match(reordered(source, order), source, adding).exit_code == 0
     write_file("table", handled(edit rng, read_file("table") else ""))
 
     later = joined([water, halomethane(if rng.below(8) == 0 { "Br" } else { "F" }), water, water])
     write_file("source", as_mol2(altered(edit rng, later)))
     write_file("target", as_mol2(altered(edit rng, reordered(later, order))))
     expect run_command("source target --table own").exit_code == 0
-    is_same = paired_atoms("table") == paired_atoms("own")
 
-    before = main_host().edit_disk((edit disk) => copy disk.files)
-    result = run_command(appending)
-    if is_same {
+    if paired_atoms("table") == paired_atoms("own") {
+      result = run_command(appending)
       expect result.exit_code == 0 and result.stdout.ends_with("Frames in all: 2.\n")
       expect read_file("table") == read_file("own")
     } else {
+      result = run_changing_nothing(appending)
       expect result.exit_code == 2
       expect result.stderr.starts_with("reorder: can't add frames to out: table ")
-      expect main_host().edit_disk((edit disk) => copy disk.files) == before
     }
   })
 }
@@ -926,8 +892,7 @@ const last_operation = 150
 
 // Whether a draft has been begun, and doesn't have its signature yet.
 fn is_converting() -> Bool {
-  files = main_host().edit_disk((edit disk) => disk.files.values())
-  files.any(file => file.starts_with([u8(0); 8]))
+  all_files().values().any(file => file.starts_with([u8(0); 8]))
 }
 
 test "whatever fails, a part is added whole or not at all, and a run that ends says which"
@@ -990,9 +955,7 @@ test "runs that share an output end as if they ran one after another" with scena
   })
 }
 
-fn drafts_left() -> List<Text> {
-  main_host().edit_disk((edit disk) => disk.files.keys()).filter(name => name.starts_with("."))
-}
+fn drafts_left() -> List<Text> { all_files().keys().filter(name => name.starts_with(".")) }
 
 test "wherever a run is, one with other outputs needn't wait for it" with scenarios {
   with_rivals(() => {
