@@ -139,3 +139,10 @@ pub fn atoms_of(system: Topology) -> List<Atom> {
 pub fn piece_sizes(molecule_of: [Size]) -> List<u32> {
   molecule_of.chunks_by(molecule => molecule).map(piece => u32(piece.size))
 }
+
+// A water for each label in a line such as "HOH:1 HOH:2".
+pub fn waters(labels: Str, names: Str = "OW HW1 HW2") -> List<Atom> {
+  var water = sketch("O H1 H2: H1-O-H2")
+  for position, name in names.words().list() { water[position].name = name }
+  copies_of(water, labels)
+}
