@@ -1,11 +1,12 @@
 // These tests run the real main on a simulated machine. This file has those of the options and the
 // messages, and the machine that the others in scenes/ share.
 import server/scenarios { CommandResult, read_file, read_file_bytes, run_command, write_file }
-import ./helpers/commands { expect_refusal, refused, run_changing_nothing }
+import ./helpers/commands { expect_refusal, refused, run_changing_nothing, run_match, run_sample }
 import ./helpers/dcd_files { Dcd }
 import ./helpers/mol2_files { as_mol2 }
+import ./helpers/samples
 import ./helpers/saved_tables { saved_pairs }
-import ./helpers/sketches { joined, sketch }
+import ./helpers/sketches { joined, sketch, waters }
 
 // Starts a machine with three files. `source` has a water, a ligand and another water, `target` has
 // just the ligand with its atoms in reverse, and `in` has three frames of the source.
@@ -49,6 +50,22 @@ test "a match is saved as a table, and summed up" with scenarios {
   })
 }
 
+test "line ends, ids and the ways to list a bond make no difference" with scenarios {
+  with_tool(() => {
+    expect run_sample(samples.formate) == CommandResult {
+      stdout: """
+        kind  molecule    copies  kept  omitted  interchangeable sets in each
+           1  FMT (CHO2)       1     1        0                             1
+           2  FMT (Na)         1     1        0                             0
+        Kept 5 of 5 atoms.
+
+        """,
+    }
+
+    expect saved_pairs(5) == ["1<5", "2<4", "3<2", "4<3", "5<1"]
+  })
+}
+
 test "a recording is converted" with scenarios {
   with_tool(() => {
     format = Dcd {
@@ -72,6 +89,8 @@ test "a target that the source can't supply is refused" with scenarios {
     write_file("ions", as_mol2(sketch("K K")))
     expect run_command("ion ions --table table")
       == refused(1, "the target has 2 copies of K, but the source has only 1")
+    expect run_match(waters("HOH:1 HOH:2 HOH:3"), waters("HOH:1 HOH:2"))
+      == refused(1, "the target has 3 copies of HOH (H2O), but the source has only 2")
   })
 }
 

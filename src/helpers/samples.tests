@@ -1,4 +1,4 @@
-// Pairs of descriptions with realistic coordinates, which --stereo needs.
+// Pairs of descriptions as real programs write them. Most have the coordinates that --stereo needs.
 
 // Makes a description from atoms' lines without their ids, and then bonds such as "1-2 2-3".
 fn described(listing: Str) -> Text {
@@ -244,6 +244,51 @@ pub const broken_methanol = Sample {
     HB1 6.685 3.054 7.916 H 1 EOH
     1-2 2-4 1-3 3-5 3-6 3-7 1-8 1-9
     """),
+}
+
+// The source's sodium formate has CR LF line ends, ids that count down, a bond that's listed twice
+// and one that's "not connected". The two programs disagree about the bonds' orders.
+pub const formate = Sample {
+  source: """
+    @<TRIPOS>MOLECULE
+    system
+    5 5
+    SMALL
+    NO_CHARGES
+
+    @<TRIPOS>ATOM
+    50 C1 0 0 0 C.2 1 FMT
+    40 O1 0 0 0 O.2 1 FMT
+    30 O2 0 0 0 O.3 1 FMT
+    20 H1 0 0 0 H 1 FMT
+    10 NA 0 0 0 Na 1 FMT
+    @<TRIPOS>BOND
+    1 50 40 2
+    2 50 30 1
+    3 30 50 1
+    4 50 20 1
+    5 30 10 nc
+
+    """.replace("\n", "\r\n"),
+  target: """
+    @<TRIPOS>MOLECULE
+    system
+    5 3
+    SMALL
+    NO_CHARGES
+
+    @<TRIPOS>ATOM
+    1 NA 0 0 0 Na 1 FMT
+    2 H 0 0 0 H 1 FMT
+    3 OA 0 0 0 O.co2 1 FMT
+    4 OB 0 0 0 O.co2 1 FMT
+    5 C 0 0 0 C.2 1 FMT
+    @<TRIPOS>BOND
+    1 5 2 1
+    2 5 3 ar
+    3 5 4 ar
+
+    """,
 }
 
 // The target lacks the source's water, and lists the methanol's atoms in another order.

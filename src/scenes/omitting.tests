@@ -1,10 +1,18 @@
 // Runs that leave out atoms on request, which may cut a molecule into pieces.
 import server/scenarios { CommandResult, read_file, run_command, write_file }
+import ../atoms { Atom }
 import ../helpers/commands { refused, run_match }
 import ../helpers/mol2_files { as_mol2 }
 import ../helpers/saved_tables { saved_pairs, saved_residues }
 import ../helpers/sketches { add_bond, copies_of, joined, sketch, waters }
 import ../main { with_tool }
+
+// Waters with a massless site, MW, that's bonded to the oxygen.
+fn four_site_waters(labels: Str) -> List<Atom> {
+  var water = sketch("O H1 H2 Du: H1-O-H2 O-Du")
+  for position, name in "OW HW1 HW2 MW".words().list() { water[position].name = name }
+  copies_of(water, labels)
+}
 
 test "atoms are omitted from a molecule only on request" with scenarios {
   with_tool(() => {
@@ -19,6 +27,30 @@ test "atoms are omitted from a molecule only on request" with scenarios {
     option = each("--omit-element H", "--omit-atom X --omit-atom H")
     expect run_command("source heavy --table table {option}").exit_code == 0
     expect saved_pairs(2) == ["1<5", "2<4"]
+  })
+}
+
+test "a water's massless site has to be named, and a name that no atom has is harmless"
+    with scenarios {
+  with_tool(() => {
+    expect run_match(waters("HOH:1"), four_site_waters("HOH:1 HOH:2")) == refused(
+      1,
+      "no source molecule has the elements and bonds of HOH (H2O) at target atom 1. "
+        + "The closest is HOH (DuH2O)",
+    )
+
+    source = four_site_waters("HOH:1 HOH:2 HOH:3")
+    expect run_match(waters("HOH:3 HOH:1"), source, "--omit-atom MW --omit-atom EPW")
+      == CommandResult {
+        stdout: """
+          kind  molecule   copies  kept  omitted  interchangeable sets in each
+             1  HOH (H2O)       3     2        1                             1
+          Kept 6 of 12 atoms.
+
+          """,
+      }
+
+    expect saved_pairs(6) == ["1<9", "2<10", "3<11", "4<1", "5<2", "6<3"]
   })
 }
 

@@ -1,13 +1,13 @@
 // Runs with --append, in which the table has to show that the earlier frames have the same match.
 import random
-import server/scenarios { read_file, read_file_bytes, run_command, write_file }
+import server/scenarios { CommandResult, read_file, read_file_bytes, run_command, write_file }
 import ../atoms { Atom }
 import ../helpers/commands { expect_refusal, refused, run_changing_nothing, run_match, run_sample }
-import ../helpers/dcd_files { Dcd }
+import ../helpers/dcd_files { Dcd, declaring, header_bytes }
 import ../helpers/generators { disturbed, random_order }
 import ../helpers/mol2_files { as_mol2 }
 import ../helpers/samples
-import ../helpers/saved_tables { paired_atoms }
+import ../helpers/saved_tables { paired_atoms, saved_pairs }
 import ../helpers/sketches { copies_of, joined, reordered, sketch, waters }
 import ../main { added, all_atoms, appending, converting, with_tool }
 
@@ -94,6 +94,47 @@ test "the table doesn't stop a part if it shows the same match, or there are no 
     write_file("out", Dcd { frames: 0 }.of_atoms([0, 1, 2]))
     expect run_command(appending) == added(3, 3)
     expect read_file("table") == table
+  })
+}
+
+test "a table's rows for the target are enough, and a conversion begins again with its own match"
+    with scenarios {
+  with_tool(() => {
+    cyanide = copies_of(sketch("H C N: H-C-N"), "HCN:2")
+    source = joined([waters("HOH:1"), cyanide])
+    first = Dcd { frames: 2, is_big_endian: true, title: "first night".pad_end(80) }
+    second = Dcd { ..first, frames: 1, first_frame: 2, title: "second night".pad_end(80) }
+    write_file("out", first.of_atoms([5, 4, 3]))
+    write_file("in", second.of_atoms([0, 1, 2, 3, 4, 5]))
+    write_file(
+      "table",
+      "1\tHCN:2\tN\t6\tHCN:2\tN\tN\n2\tHCN:2\tC\t5\tHCN:2\tC\tC\n3\tHCN:2\tH\t4\tHCN:2\tH\tH\n",
+    )
+
+    cyanide_kept = """
+      kind  molecule   copies  kept  omitted  interchangeable sets in each
+         1  HOH (H2O)       1     0        1                             -
+         2  HCN (CHN)       1     1        0                             0
+      Kept 3 of 6 atoms.
+
+      """
+    expect run_match(reordered(cyanide, [2, 1, 0]), source, adding) == added(1, 3, cyanide_kept)
+    expect read_file_bytes("out") == Dcd { ..first, frames: 3 }.of_atoms([5, 4, 3])
+
+    water_kept = """
+      kind  molecule   copies  kept  omitted  interchangeable sets in each
+         1  HOH (H2O)       1     1        0                             1
+         2  HCN (CHN)       1     0        1                             -
+      Kept 3 of 6 atoms.
+
+      """
+    expect run_match(waters("HOH:1"), source, "--in in --out out")
+      == CommandResult { stdout: water_kept }
+    once = second.of_atoms([0, 1, 2])
+    expect read_file_bytes("out") == once and saved_pairs(3) == ["1<1", "2<2", "3<3"]
+
+    expect run_command(appending) == added(1, 2, water_kept)
+    expect read_file_bytes("out") == concat([declaring(2, once), once[header_bytes..]])
   })
 }
 

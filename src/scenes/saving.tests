@@ -36,6 +36,7 @@ test "no output may be an input or the other output" with scenarios {
       == refused(2, "writing ./{other} would overwrite {other}")
     expect run_command("source target --table in --in in --out out")
       == refused(2, "writing in would overwrite in")
+    expect_refusal("source target --table ./source", "writing ./source would overwrite source")
     expect run_command("source target --table table --in in").stderr.contains("go together")
   })
 }
