@@ -1,9 +1,12 @@
 // Runs with --append, in which the table has to show that the earlier frames have the same match.
+import file_details
 import random
-import server/scenarios { CommandResult, read_file, read_file_bytes, run_command, write_file }
+import server/scenarios {
+  CommandResult, main_host, read_file, read_file_bytes, run_command, write_file,
+}
 import ../atoms { Atom }
 import ../helpers/commands { expect_refusal, refused, run_changing_nothing, run_match, run_sample }
-import ../helpers/dcd_files { Dcd, declaring, header_bytes }
+import ../helpers/dcd_files { Dcd, header_bytes }
 import ../helpers/generators { disturbed, random_order }
 import ../helpers/mol2_files { as_mol2 }
 import ../helpers/samples
@@ -134,7 +137,16 @@ test "a table's rows for the target are enough, and a conversion begins again wi
     expect read_file_bytes("out") == once and saved_pairs(3) == ["1<1", "2<2", "3<3"]
 
     expect run_command(appending) == added(1, 2, water_kept)
-    expect read_file_bytes("out") == concat([declaring(2, once), once[header_bytes..]])
+    header = Dcd { ..second, frames: 2 }.of_atoms([0, 1, 2])[..header_bytes]
+    expect read_file_bytes("out") == concat([header, once[header_bytes..], once[header_bytes..]])
+  })
+}
+
+test "a table that can't be read stops a part" with scenarios {
+  with_tool(() => {
+    expect run_command(converting).exit_code == 0
+    main_host().run_function(() => file_details.chmod("table", 0o200) catch e { panic("{e}") })
+    expect_refusal(appending, "can't add frames to out: \"table\": access is denied")
   })
 }
 

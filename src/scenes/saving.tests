@@ -1,13 +1,13 @@
 // Runs that are refused or fail, and what they leave of the inputs and the earlier outputs.
 import server/scenarios {
-  main_host, power_loss, read_file, read_file_bytes, run_command, write_file,
+  CommandResult, main_host, power_loss, read_file, read_file_bytes, run_command, write_file,
 }
-import ../helpers/commands { all_files, expect_refusal, make_link, refused }
+import ../helpers/commands { all_files, expect_refusal, make_link, refused, run_changing_nothing }
 import ../helpers/dcd_files { Dcd }
 import ../helpers/mol2_files { as_mol2 }
 import ../helpers/saved_tables { saved_pairs }
 import ../helpers/sketches { sketch }
-import ../main { all_atoms, converting, with_tool }
+import ../main { all_atoms, converting, summary, with_tool }
 
 test "a bad recording leaves the earlier outputs as they were" with scenarios {
   with_tool(() => {
@@ -26,6 +26,45 @@ test "a bad recording leaves the earlier outputs as they were" with scenarios {
 
     expect read_file("out") == "old recording" and read_file("table") == "old table"
     expect all_files().size == 5  // No draft is left.
+  })
+}
+
+test "a bad input is reported before an output that can't be written" with scenarios {
+  with_tool(() => {
+    expect run_command(converting).exit_code == 0
+    command =
+      "source target --in in {each("--table no/table --out out", "--table table --out no/out")}"
+    expect run_changing_nothing(command).exit_code == 3
+
+    write_file("in", Dcd { frames: 3 }.of_atoms([0, 1]))
+    expect_refusal(command, "in: it has 2 atoms, but the source has 9")
+  })
+}
+
+test "so is a part that doesn't fit" with scenarios {
+  with_tool(() => {
+    command = "source target --table no/table --in in --out out --append"
+    write_file("out", Dcd { frames: 1 }.of_atoms([5, 4, 3]))
+    expect run_changing_nothing(command).stderr.contains("no/table has no row for target atom 1")
+
+    write_file("out", Dcd { frames: 0 }.of_atoms([0, 1]))
+    expect_refusal(command, "can't add frames to out: it has 2 atoms, unlike the new frames")
+  })
+}
+
+test "with --table /dev/null no table is saved, so no part can be added later" with scenarios {
+  with_tool(() => {
+    expect run_changing_nothing("source target --table /dev/null")
+      == CommandResult { stdout: summary }
+
+    if each(false, true) { write_file("out", "old recording") }
+    command = "source target --table /dev/null --in in --out out"
+    expect run_command(command) == CommandResult { stdout: summary }
+    expect read_file_bytes("out") == Dcd { frames: 3 }.of_atoms([5, 4, 3])
+    expect all_files().size == 4
+
+    result = run_changing_nothing("{command} --append")
+    expect result.exit_code == 2 and result.stderr.contains("/dev/null has no row")
   })
 }
 
