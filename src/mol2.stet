@@ -43,13 +43,13 @@ pub type Reader {
   section: Section = :start,
   atoms: Builder = Builder(),
   ids: Ids = Ids {},
-  drafts: Map<Spelling, u32> = Map(),  // Saves building a Naming again for each piece
+  outlines: Map<Spelling, u32> = Map(),  // Saves building a Naming again for each piece
   bond_count: Int = 0,
   declared_atoms: Int = 0,
   declared_bonds: Int? = none,
 }
-  claim every _, draft in @drafts { @atoms.is_unbonded(draft) }
-  claim every method { topology.keeps_drafts(old @atoms, @atoms) }
+  claim every _, outline in @outlines { @atoms.is_unbonded(outline) }
+  claim every method { topology.keeps_outlines(old @atoms, @atoms) }
 
 // Finds an atom by its id. Most files count up from their first atom, which takes no memory.
 type Ids { first: Int = 0, in_step: Size = 0, others: Map<Int, Size> = Map() }
@@ -92,12 +92,12 @@ pub fn Reader.new(with_points: Bool) -> Reader { Reader { with_points } }
 
 // `text` is whole lines. What the scan found is used only where that sort of line is expected.
 pub fn Reader.add(edit self, text: [u8], scan: Scan) {
-  drafts = @drafts_of(scan)
+  outlines = @outlines_of(scan)
   var atoms = scan.atoms[..], bonds = scan.bonds[..]
   for batch in scan.batches {
     match (batch.sort, @section) {
       (:atoms, :atoms) if @ids.others.is_empty() => {
-        @atoms.add_atoms(drafts, atoms[..batch.lines], batch.last_residue)
+        @atoms.add_atoms(outlines, atoms[..batch.lines], batch.last_residue)
         @ids.in_step += batch.lines
         if @with_points {
           add_scanned_points(edit @points, text[batch.start..batch.end])
@@ -134,21 +134,21 @@ fn parse_point(x: [u8], y: [u8], z: [u8]) -> Point? {
 // Far more than a system has, unless its atoms all have names of their own.
 const spellings_remembered = 1 << 14
 
-fn Reader.drafts_of(edit self, scan: Scan) -> List<u32> {
-  claim every draft in result { @atoms.is_unbonded(draft) }
+fn Reader.outlines_of(edit self, scan: Scan) -> List<u32> {
+  claim every outline in result { @atoms.is_unbonded(outline) }
 
-  if @drafts.size > spellings_remembered { @drafts.clear() }
+  if @outlines.size > spellings_remembered { @outlines.clear() }
 
-  var drafts = List<u32>()
+  var outlines = List<u32>()
   for (spelling, element) in scan.spellings {
-    drafts.push(@drafts.get(spelling) else {
-      draft = @atoms.unbonded_draft(spelling.naming(element), spelling.residue_step)
-      @drafts[spelling] = draft
-      draft
+    outlines.push(@outlines.get(spelling) else {
+      outline = @atoms.unbonded_outline(spelling.naming(element), spelling.residue_step)
+      @outlines[spelling] = outline
+      outline
     })
   }
 
-  drafts
+  outlines
 }
 
 fn Reader.add_bonds(edit self, bonds: [(u32, u32)]) {

@@ -102,34 +102,37 @@ pub spec fn lists_bond(bonds: [(Size, Size)], a: Int, b: Int) -> Bool {
   bonds.any(((first, second)) => (first == a and second == b) or (first == b and second == a))
 }
 
-// Collects atoms and then their bonds, in any order. Until it finishes, an atom has a draft of its
-// role, and each bond moves it on to a longer draft. Atoms that are written alike share their
-// drafts.
+// Collects atoms and then their bonds, in any order. Until it finishes, an atom has an outline of
+// its role, and each bond moves it on to a longer outline. Atoms that are written alike share their
+// outlines.
 pub type Builder {
   namings: Set<Naming> = Set(),
-  drafts: Drafts = Drafts {},
-  draft_of: List<u32> = [],
+  outlines: Outlines = Outlines {},
+  outline_of: List<u32> = [],
   pub readonly residue_number: Int = 0,  // That of the last atom
   pub readonly atoms: ProofOnly<List<Added>> = proof_only([]),
   pub readonly bonds: ProofOnly<List<(Size, Size)>> = proof_only([]),
 }
-  claim every meaning in @drafts.meanings { meaning.naming < @namings.size }
-  claim @atoms.size == @draft_of.size
-  claim every draft in @draft_of { draft < @drafts.meanings.size }
+  claim every meaning in @outlines.meanings { meaning.naming < @namings.size }
+  claim @atoms.size == @outline_of.size
+  claim every outline in @outline_of { outline < @outlines.meanings.size }
   claim every (first, second) in @bonds { first < @atoms.size and second < @atoms.size }
-  // Each atom's draft means what was added: that atom, all of its bonds, and no others.
-  claim every atom, draft in @draft_of { @atoms[atom] == @drafts.meanings[draft].added(@namings) }
-  claim every atom, draft in @draft_of {
+  // Each atom's outline means what was added: that atom, all of its bonds, and no others.
+  claim every atom, outline in @outline_of {
+    @atoms[atom] == @outlines.meanings[outline].added(@namings)
+  }
+  claim every atom, outline in @outline_of {
     every offset: Int {
-      @drafts.meanings[draft].bond_offsets.has(offset) == lists_bond(@bonds, atom, atom + offset)
+      @outlines.meanings[outline].bond_offsets.has(offset)
+        == lists_bond(@bonds, atom, atom + offset)
     }
   }
-  // A draft that was handed out stays good.
-  claim every method { keeps_drafts(old self, self) }
+  // An outline that was handed out stays good.
+  claim every method { keeps_outlines(old self, self) }
 
-pub spec fn keeps_drafts(earlier: Builder, later: Builder) -> Bool {
-  every draft: u32 {
-    if earlier.is_unbonded(draft) { later.is_unbonded(draft) }
+pub spec fn keeps_outlines(earlier: Builder, later: Builder) -> Bool {
+  every outline: u32 {
+    if earlier.is_unbonded(outline) { later.is_unbonded(outline) }
   }
 }
 
@@ -139,15 +142,15 @@ pub fn Builder.new() -> Builder {
   Builder {}
 }
 
-pub fn Builder.size(self) -> Size { @draft_of.size }
+pub fn Builder.size(self) -> Size { @outline_of.size }
 
-pub spec fn Builder.is_unbonded(self, draft: u32) -> Bool {
-  draft < @drafts.meanings.size and @drafts.meanings[draft].bond_offsets.is_empty()
+pub spec fn Builder.is_unbonded(self, outline: u32) -> Bool {
+  outline < @outlines.meanings.size and @outlines.meanings[outline].bond_offsets.is_empty()
 }
 
-// The atom that a draft describes.
-pub spec fn Builder.drafted(self, draft: u32) -> Added? {
-  (try @drafts.meanings.get(draft)).added(@namings)
+// The atom that an outline describes.
+pub spec fn Builder.outlined(self, outline: u32) -> Added? {
+  (try @outlines.meanings.get(outline)).added(@namings)
 }
 
 pub fn Builder.add_atom(edit self, take naming: Naming, residue_number: i32) {
@@ -157,34 +160,34 @@ pub fn Builder.add_atom(edit self, take naming: Naming, residue_number: i32) {
 
   residue_step = residue_number - @residue_number
   spec added = Added { naming, residue_step }
-  draft = @unbonded_draft(naming, residue_step)
-  @draft_of.push(draft)
+  outline = @unbonded_outline(naming, residue_step)
+  @outline_of.push(outline)
   @atoms = proof_only(@atoms + [added])
   @residue_number = residue_number
 }
 
-// Adds an atom for each of `picks`, which are positions in a list of what `unbonded_draft`
+// Adds an atom for each of `picks`, which are positions in a list of what `unbonded_outline`
 // returned.
-pub fn Builder.add_atoms(edit self, drafts: [u32], picks: [u16], last_residue_number: i32) {
-  proved require every draft in drafts { @is_unbonded(draft) }
+pub fn Builder.add_atoms(edit self, outlines: [u32], picks: [u16], last_residue_number: i32) {
+  proved require every outline in outlines { @is_unbonded(outline) }
   claim @atoms.size == old @atoms.size + picks.size and (old @atoms).is_prefix_of(@atoms)
   claim every n, pick in picks {
-    pick < drafts.size and @drafted(drafts[pick]) == @atoms[old @atoms.size + n]
+    pick < outlines.size and @outlined(outlines[pick]) == @atoms[old @atoms.size + n]
   }
 
   claim @bonds == old @bonds and @residue_number == last_residue_number
 
-  for pick in picks { @draft_of.push(drafts[pick]) }
+  for pick in picks { @outline_of.push(outlines[pick]) }
 
-  @atoms = proof_only(@draft_of.map(draft => @drafts.meanings[draft].added(@namings)))
+  @atoms = proof_only(@outline_of.map(outline => @outlines.meanings[outline].added(@namings)))
   @residue_number = last_residue_number
 }
 
-pub fn Builder.unbonded_draft(edit self, take naming: Naming, residue_step: Int) -> u32 {
-  claim @is_unbonded(result) and @drafted(result) == Added { naming, residue_step }
+pub fn Builder.unbonded_outline(edit self, take naming: Naming, residue_step: Int) -> u32 {
+  claim @is_unbonded(result) and @outlined(result) == Added { naming, residue_step }
   claim @atoms == old @atoms and @bonds == old @bonds and @residue_number == old @residue_number
 
-  @drafts.unbonded(intern(edit @namings, naming), residue_step)
+  @outlines.unbonded(intern(edit @namings, naming), residue_step)
 }
 
 // A bond that's added twice counts once.
@@ -193,14 +196,14 @@ pub inline fn Builder.add_bond(edit self, first: Size, second: Size) {
   claim @bonds == old @bonds + [(first, second)]
   claim @atoms == old @atoms and @residue_number == old @residue_number
 
-  @draft_of[first] = @drafts.bonded(@draft_of[first], second - first)
-  @draft_of[second] = @drafts.bonded(@draft_of[second], first - second)
+  @outline_of[first] = @outlines.bonded(@outline_of[first], second - first)
+  @outline_of[second] = @outlines.bonded(@outline_of[second], first - second)
   @bonds = proof_only(@bonds + [(first, second)])
 }
 
-// Drafts are known by their numbers, and each of these lists has an item for each.
-type Drafts {
-  all: Set<Draft> = Set(),
+// Outlines are known by their numbers, and each of these lists has an item for each.
+type Outlines {
+  all: Set<Outline> = Set(),
   shortcuts: List<Shortcut> = [],
   meanings: ProofOnly<List<Meaning>> = proof_only([]),
 }
@@ -212,10 +215,10 @@ type Drafts {
         and @meanings[shortcut.next] == @meanings[number].with_bond(shortcut.offset))
   }
 
-type Draft = unbonded(naming: u32, residue_step: Int) | bonded(earlier: u32, offset: Int)
+type Outline = unbonded(naming: u32, residue_step: Int) | bonded(earlier: u32, offset: Int)
 
-// Where the latest bond led from a draft, which is nearly always where the next one leads. No bond
-// has an offset of 0.
+// Where the latest bond led from an outline, which is nearly always where the next one leads. No
+// bond has an offset of 0.
 type Shortcut { offset: Int = 0, next: u32 = 0 }
 
 // A role whose bonds are in the order that they were added.
@@ -231,20 +234,20 @@ spec fn Meaning.added(self, namings: Set<Naming>) -> Added {
   Added { naming: namings.key_at(@naming), residue_step: @residue_step }
 }
 
-spec fn means(meanings: [Meaning], number: Int, draft: Draft) -> Bool {
-  0 <= number < meanings.size and match draft {
+spec fn means(meanings: [Meaning], number: Int, outline: Outline) -> Bool {
+  0 <= number < meanings.size and match outline {
     :unbonded(naming, residue_step) => meanings[number] == Meaning { naming, residue_step }
     :bonded(earlier, offset) =>
       earlier < number and meanings[number] == meanings[earlier].with_bond(offset)
   }
 }
 
-fn Drafts.unbonded(edit self, naming: u32, residue_step: Int) -> u32 {
+fn Outlines.unbonded(edit self, naming: u32, residue_step: Int) -> u32 {
   spec meaning = Meaning { naming, residue_step }
   claim @meanings == old @meanings or @meanings == old @meanings + [meaning]
   claim @meanings.get(result) == meaning
 
-  number = intern(edit @all, Draft.unbonded(naming, residue_step))
+  number = intern(edit @all, Outline.unbonded(naming, residue_step))
   if number == @shortcuts.size {
     @shortcuts.push(Shortcut {})
     @meanings = proof_only(@meanings + [meaning])
@@ -253,7 +256,7 @@ fn Drafts.unbonded(edit self, naming: u32, residue_step: Int) -> u32 {
   number
 }
 
-inline fn Drafts.bonded(edit self, earlier: u32, offset: Int) -> u32 {
+inline fn Outlines.bonded(edit self, earlier: u32, offset: Int) -> u32 {
   proved require offset != 0 and earlier < @meanings.size
   spec meaning = (old @meanings)[earlier].with_bond(offset)
   claim @meanings == old @meanings or @meanings == old @meanings + [meaning]
@@ -263,13 +266,13 @@ inline fn Drafts.bonded(edit self, earlier: u32, offset: Int) -> u32 {
   @shortcuts[earlier].next
 }
 
-fn Drafts.aim_shortcut(edit self, earlier: u32, offset: Int) {
+fn Outlines.aim_shortcut(edit self, earlier: u32, offset: Int) {
   proved require earlier < @meanings.size
   spec meaning = (old @meanings)[earlier].with_bond(offset)
   claim @meanings == old @meanings or @meanings == old @meanings + [meaning]
   claim @shortcuts[earlier].offset == offset
 
-  next = intern(edit @all, Draft.bonded(earlier, offset))
+  next = intern(edit @all, Outline.bonded(earlier, offset))
   if next == @shortcuts.size {
     @shortcuts.push(Shortcut {})
     @meanings = proof_only(@meanings + [meaning])
@@ -291,54 +294,57 @@ pub fn Builder.finish(take self) -> Topology {
     every b in 0..result.size { result.has_bond(a, b) == lists_bond(@bonds, a, b) }
   }
 
-  var roles = Roles { drafts: @drafts, of_draft: List.filled(@drafts.all.size, none) }
+  var roles = Roles { outlines: @outlines, of_outline: List.filled(@outlines.all.size, none) }
   var blocks = List<Block>(), block_of = Map<List<u32>, u32>(), places = List<Place>()
   var residue_number = 0
-  for index in 0..@draft_of.size.ceil_div(block_atoms) {
-    invariant identical(roles.drafts, @drafts) and places.size == index
-    invariant every drafts, block in block_of {
-      block < blocks.size and roles.is_block_of(blocks[block], drafts)
+  for index in 0..@outline_of.size.ceil_div(block_atoms) {
+    invariant identical(roles.outlines, @outlines) and places.size == index
+    invariant every outlines, block in block_of {
+      block < blocks.size and roles.is_block_of(blocks[block], outlines)
     }
 
     invariant every n, place in places {
-      place.block < blocks.size and roles.is_block_of(blocks[place.block], chunk(@draft_of, n))
+      place.block < blocks.size and roles.is_block_of(blocks[place.block], chunk(@outline_of, n))
     }
 
     invariant every n, place in places { place.residue_before == last_residue(blocks, places, n) }
-    invariant index * block_atoms > @draft_of.size
+    invariant index * block_atoms > @outline_of.size
       or residue_number == last_residue(blocks, places, index)
 
-    drafts = @draft_of[index * block_atoms..].first_items(block_atoms)
-    prove drafts == chunk(@draft_of, index)
-    block = block_of.get_or_insert(drafts, u32(blocks.size))
-    if block == blocks.size { blocks.push(roles.make_block(drafts)) }
+    outlines = @outline_of[index * block_atoms..].first_items(block_atoms)
+    prove outlines == chunk(@outline_of, index)
+    block = block_of.get_or_insert(outlines, u32(blocks.size))
+    if block == blocks.size { blocks.push(roles.make_block(outlines)) }
     places.push(Place { block, residue_before: i32(residue_number) })
-    residue_number += blocks[block].residues_ahead[drafts.size - 1]
+    residue_number += blocks[block].residues_ahead[outlines.size - 1]
   }
 
-  prove every atom, draft in @draft_of {
+  prove every atom, outline in @outline_of {
     atom / block_atoms < places.size
-      and chunk(@draft_of, atom / block_atoms)[atom % block_atoms] == draft
+      and chunk(@outline_of, atom / block_atoms)[atom % block_atoms] == outline
   }
 
-  prove every atom, draft in @draft_of { roles.of_draft[draft] == role_at(blocks, places, atom) }
-  prove every atom, draft in @draft_of {
-    @drafts.meanings[draft].is_role(roles.distinct.key_at(role_at(blocks, places, atom)))
+  prove every atom, outline in @outline_of {
+    roles.of_outline[outline] == role_at(blocks, places, atom)
+  }
+
+  prove every atom, outline in @outline_of {
+    @outlines.meanings[outline].is_role(roles.distinct.key_at(role_at(blocks, places, atom)))
   }
 
   Topology {
     namings: (take @namings).into_list(),
     roles: (take roles.distinct).into_list(),
-    size: @draft_of.size,
+    size: @outline_of.size,
     blocks,
     places,
   }
 }
 
-spec fn chunk(draft_of: [u32], index: Int) -> [u32] {
+spec fn chunk(outline_of: [u32], index: Int) -> [u32] {
   start = index * block_atoms
-  if 0 <= start <= draft_of.size {
-    draft_of[start..min(start + block_atoms, draft_of.size)]
+  if 0 <= start <= outline_of.size {
+    outline_of[start..min(start + block_atoms, outline_of.size)]
   } else {
     []
   }
@@ -350,17 +356,17 @@ spec fn last_residue(blocks: [Block], places: [Place], index: Int) -> Int {
   place.residue_before + block.residues_ahead[block_atoms - 1]
 }
 
-// Only the drafts that atoms ended with become roles.
-type Roles { drafts: read Drafts, of_draft: List<u32?>, distinct: Set<Role> = Set() }
-  claim @of_draft.size == @drafts.meanings.size
-  claim every draft, known in @of_draft {
+// Only the outlines that atoms ended with become roles.
+type Roles { outlines: read Outlines, of_outline: List<u32?>, distinct: Set<Role> = Set() }
+  claim @of_outline.size == @outlines.meanings.size
+  claim every outline, known in @of_outline {
     if known is some(role) {
-      role < @distinct.size and @drafts.meanings[draft].is_role(@distinct.key_at(role))
+      role < @distinct.size and @outlines.meanings[outline].is_role(@distinct.key_at(role))
     }
   }
   claim every method {
-    identical(@drafts, old @drafts)
-      and every draft, known in old @of_draft { known is none or @of_draft[draft] == known }
+    identical(@outlines, old @outlines)
+      and every outline, known in old @of_outline { known is none or @of_outline[outline] == known }
   }
 
 spec fn Meaning.is_role(self, role: Role) -> Bool {
@@ -370,24 +376,24 @@ spec fn Meaning.is_role(self, role: Role) -> Bool {
     and every offset in @bond_offsets { role.bond_offsets.has(offset) }
 }
 
-spec fn Roles.is_block_of(self, block: Block, drafts: [u32]) -> Bool {
-  drafts.size <= block_atoms and every position, draft in drafts {
-    draft < @of_draft.size
-      and @of_draft[draft] == block.roles[position]
+spec fn Roles.is_block_of(self, block: Block, outlines: [u32]) -> Bool {
+  outlines.size <= block_atoms and every position, outline in outlines {
+    outline < @of_outline.size
+      and @of_outline[outline] == block.roles[position]
       and block.residues_ahead[position]
-        == @drafts.meanings[draft].residue_step
+        == @outlines.meanings[outline].residue_step
           + if position == 0 { 0 } else { block.residues_ahead[position - 1] }
   }
 }
 
-fn Roles.make_block(edit self, drafts: [u32]) -> Block {
-  claim @is_block_of(result, drafts)
+fn Roles.make_block(edit self, outlines: [u32]) -> Block {
+  claim @is_block_of(result, outlines)
 
   var block = Block { roles: [0; block_atoms], residues_ahead: [0; block_atoms] }, ahead = 0
-  for position, draft in drafts {
+  for position, outline in outlines {
     invariant ahead == if position == 0 { 0 } else { block.residues_ahead[position - 1] }
 
-    role = @of_draft[draft] else @add(draft)
+    role = @of_outline[outline] else @add(outline)
     ahead += @distinct.key_at(role).residue_step
     (block.roles[position], block.residues_ahead[position]) = (role, ahead)
   }
@@ -395,16 +401,16 @@ fn Roles.make_block(edit self, drafts: [u32]) -> Block {
   block
 }
 
-fn Roles.add(edit self, draft: u32) -> u32 {
-  proved require @of_draft.get(draft) is some(none)
-  claim @of_draft[draft] == result
+fn Roles.add(edit self, outline: u32) -> u32 {
+  proved require @of_outline.get(outline) is some(none)
+  claim @of_outline[outline] == result
 
-  number = intern(edit @distinct, @drafts.complete(draft))
-  @of_draft[draft] = number
+  number = intern(edit @distinct, @outlines.complete(outline))
+  @of_outline[outline] = number
   number
 }
 
-fn Drafts.complete(self, last: u32) -> Role {
+fn Outlines.complete(self, last: u32) -> Role {
   claim last < @meanings.size and @meanings[last].is_role(result)
 
   var bond_offsets = List<Int>(), number = last
