@@ -1,4 +1,4 @@
-// Produces the converted recording in parts, each of which can be made without the others.
+// Produces the converted recording in segments, each of which can be made without the others.
 import ./dcd { Header, Seam }
 import ./plain_copy
 import ./recording { Recording, reads_agree }
@@ -11,7 +11,7 @@ part conversion_proofs
 pub data Tuning {
   // Writes are of whole tiles, since the system then caches the file in fewer and larger pages.
   tile_bytes: Size where it > 0 = 256 << 10,
-  part_tiles: Size where it > 0 = 8,
+  segment_tiles: Size where it > 0 = 8,
   section_atoms: Size = 16 << 10,
   skip_atoms: Size = 4 << 10,
   block_bytes: Size where it > 0 = 128 << 10,  // Frames too small to skip in are read in blocks.
@@ -25,7 +25,7 @@ pub type Conversion {
   block_frames: Size?,  // None if frames are read a section at a time
   skip_atoms: Size,
   tile_bytes: Size,
-  part_bytes: Size,
+  segment_bytes: Size,
   input_bytes: Size,  // The most that one step reads
   step_bytes: Size,   // The most that one step produces
 }
@@ -77,8 +77,9 @@ pub fn Conversion.new(
     }
   }
 
-  // A step that crosses from one part into the next is taken for both, so a part has several.
-  part_tiles = max(tuning.part_tiles, (steps_in_a_part * step_bytes).ceil_div(tuning.tile_bytes))
+  // A step that crosses from one segment into the next is taken for both, so a segment has several.
+  segment_tiles =
+    max(tuning.segment_tiles, (steps_in_a_segment * step_bytes).ceil_div(tuning.tile_bytes))
   Conversion {
     original,
     source_of: proof_only(source_of),
@@ -87,13 +88,13 @@ pub fn Conversion.new(
     block_frames,
     skip_atoms: tuning.skip_atoms,
     tile_bytes: tuning.tile_bytes,
-    part_bytes: part_tiles * tuning.tile_bytes,
+    segment_bytes: segment_tiles * tuning.tile_bytes,
     input_bytes,
     step_bytes,
   }
 }
 
-const steps_in_a_part = 8
+const steps_in_a_segment = 8
 
 pub fn Conversion.size(self) -> Size {
   claim result == @file_size()
@@ -105,13 +106,15 @@ pub spec fn Conversion.file_size(self) -> Int {
   plain_copy.frame_at(@original.header, @source_of.size, @original.header.frames)
 }
 
-// Each part ends where the next begins.
-pub spec fn Conversion.part_at(self, part: Int) -> Int { min(part * @part_bytes, @file_size()) }
+// Each segment ends where the next begins.
+pub spec fn Conversion.segment_at(self, segment: Int) -> Int {
+  min(segment * @segment_bytes, @file_size())
+}
 
-pub fn Conversion.part_count(self) -> Size {
-  claim @part_at(0) == 0 and @part_at(result) == @file_size()
+pub fn Conversion.segment_count(self) -> Size {
+  claim @segment_at(0) == 0 and @segment_at(result) == @file_size()
 
-  @size().ceil_div(@part_bytes)
+  @size().ceil_div(@segment_bytes)
 }
 
 pub type Buffers { input: List<u8>, output: List<u8> }
@@ -123,10 +126,11 @@ pub fn Conversion.new_buffers(self) -> Buffers {
   }
 }
 
-// Passes `write` the part's bytes in order, each time with their offset in the converted recording.
-pub fn Conversion.write_part<E>(
+// Passes `write` the segment's bytes in order, each time with their offset in the converted
+// recording.
+pub fn Conversion.write_segment<E>(
   self,
-  part: Size,
+  segment: Size,
   edit buffers: Buffers,
   write: fn(Size, [u8]) fails E,
 ) {
@@ -137,20 +141,20 @@ pub fn Conversion.write_part<E>(
     }
   }
 
-  // It writes all of the part, and nothing outside it.
+  // It writes all of the segment, and nothing outside it.
   claim before pass_on(offset, bytes, _) {
-    @part_at(part) <= offset and offset + bytes.size <= @part_at(part + 1)
+    @segment_at(segment) <= offset and offset + bytes.size <= @segment_at(segment + 1)
   }
 
   claim if succeeds {
-    every offset in @part_at(part)..@part_at(part + 1) { is_written(offset) }
+    every offset in @segment_at(segment)..@segment_at(segment + 1) { is_written(offset) }
   }
 
-  end = min((part + 1) * @part_bytes, @size())
-  var at = part * @part_bytes, filled = 0
+  end = min((segment + 1) * @segment_bytes, @size())
+  var at = segment * @segment_bytes, filled = 0
   while at < end {
-    // The part has been written as far as `at`, and the buffer holds what comes next.
-    invariant every offset in @part_at(part)..min(at, end) { is_written(offset) }
+    // The segment has been written as far as `at`, and the buffer holds what comes next.
+    invariant every offset in @segment_at(segment)..min(at, end) { is_written(offset) }
     invariant every contents: List<u8> {
       if reads_agree(contents) { @is_right(contents, at, buffers.output[..filled]) }
     }

@@ -8,13 +8,13 @@ import ./recording { Unreadable }
 
 with Fs, Disk, FileInfo, FileControl = FakeDisk.new()
 
-// Makes the parts from last to first, to show that none depends on another.
+// Makes the segments from last to first, to show that none depends on another.
 fn converted(original: Recording, source_of: [Size], tuning: Tuning = Tuning {}) -> List<u8> {
   origins = source_of.map(origin => u32(origin))
   job = Conversion(original, origins, piece_sizes(source_of.map(origin => origin / 5)), tuning)
   var output = List.filled(job.size(), u8(0xee)), buffers = job.new_buffers()
-  for part in reverse 0..job.part_count() {
-    job.write_part(part, edit buffers, (at, bytes) => {
+  for segment in reverse 0..job.segment_count() {
+    job.write_segment(segment, edit buffers, (at, bytes) => {
       expect at % tuning.tile_bytes == 0
       output[at..at + bytes.size].copy_from(bytes)
     })

@@ -187,16 +187,16 @@ test "a system matches any of its own whole molecules, however they're cut" (see
 test "a system matches some of its own molecules, with their atoms in any order" (seed: u64) {
   var rng = random.new(seed), kept = List<List<Atom>>(), all = List<List<Atom>>()
   for _ in 0..4 {
-    part = random_atoms(edit rng, 1 + rng.below(8), rng.below(10))
+    molecule = random_atoms(edit rng, 1 + rng.below(8), rng.below(10))
     for _ in 0..3 {
-      all.push(part)
-      if rng.below(3) > 0 { kept.push(part) }
+      all.push(molecule)
+      if rng.below(3) > 0 { kept.push(molecule) }
     }
   }
 
-  (whole, part) = (joined(all), joined(kept))
+  (whole, subset) = (joined(all), joined(kept))
   source = reordered(whole, random_order(edit rng, whole.size))
-  target = reordered(part, random_order(edit rng, part.size))
+  target = reordered(subset, random_order(edit rng, subset.size))
   source_of = find_in(target, source, Omissions {}).origins_of_atoms()
   expect source_of.size == target.size
   expect preserves_structure(target, source, source_of) and keeps_molecules_whole(source, source_of)
@@ -257,11 +257,15 @@ test "numbers on the ends of residue names don't change which copy is chosen" (s
 }
 
 // Lists the molecules as a system, whose residue numbers count up.
-fn numbered_from(first: Int, parts: [List<Atom>]) -> List<Atom> {
+fn numbered_from(first: Int, molecules: [List<Atom>]) -> List<Atom> {
   var renumbered = List<List<Atom>>(), next = first
-  for part in parts {
-    renumbered.push(part.map(atom => Atom { ..atom, residue_number: next + atom.residue_number }))
-    next += 1 + part[part.size - 1].residue_number
+  for molecule in molecules {
+    renumbered.push(molecule.map(atom => Atom {
+      ..atom,
+      residue_number: next + atom.residue_number,
+    }))
+
+    next += 1 + molecule[molecule.size - 1].residue_number
   }
 
   joined(renumbered)

@@ -1,4 +1,4 @@
-// Produces the recording that a run saves, in parts: the converted frames, after those of an
+// Produces the recording that a run saves, in segments: the converted frames, after those of an
 // earlier recording if there is one.
 import ./conversion { Conversion, Tuning }
 import ./dcd { Header }
@@ -66,7 +66,9 @@ pub fn Output.size(self) -> Size { @added_at() + @added.size() - @added.converte
 // Where the first added frame goes.
 fn Output.added_at(self) -> Size { @earlier?.size() else @header.bytes.size }
 
-pub fn Output.part_count(self) -> Size { (@earlier?.part_count() else 0) + @added.part_count() }
+pub fn Output.segment_count(self) -> Size {
+  (@earlier?.segment_count() else 0) + @added.segment_count()
+}
 
 pub type Buffers { earlier: conversion.Buffers?, added: conversion.Buffers }
 
@@ -74,15 +76,15 @@ pub fn Output.new_buffers(self) -> Buffers {
   Buffers { earlier: @earlier?.new_buffers(), added: @added.new_buffers() }
 }
 
-// Passes `write` the part's bytes in order, each time with their offset in the output.
-pub fn Output.write_part<E>(
+// Passes `write` the segment's bytes in order, each time with their offset in the output.
+pub fn Output.write_segment<E>(
   self,
-  part: Size,
+  segment: Size,
   edit buffers: Buffers,
   write: fn(Size, [u8]) fails E,
 ) {
-  // All that it writes is right. Each part reads just one of the two recordings.
-  spec is_earlier = @earlier is some(job) and part < job.part_count()
+  // All that it writes is right. Each segment reads just one of the two recordings.
+  spec is_earlier = @earlier is some(job) and segment < job.segment_count()
   claim before pass_on(offset, bytes, _) {
     every kept: List<u8>, contents: List<u8> {
       if reads_agree(if is_earlier { kept } else { contents }) {
@@ -91,28 +93,28 @@ pub fn Output.write_part<E>(
     }
   }
 
-  earlier = @earlier else return @added.write_part(
-    part,
+  earlier = @earlier else return @added.write_segment(
+    segment,
     edit buffers.added,
     (at, bytes) => pass_on(at, bytes, write),
   )
 
-  if part >= earlier.part_count() {
-    own_part = part - earlier.part_count()
-    return write_frames(@added, own_part, @added_at(), edit buffers.added, write)
+  if segment >= earlier.segment_count() {
+    own_segment = segment - earlier.segment_count()
+    return write_frames(@added, own_segment, @added_at(), edit buffers.added, write)
   }
 
-  if part == 0 { pass_on(0, @header.bytes, write) }
+  if segment == 0 { pass_on(0, @header.bytes, write) }
   edit own = buffers.earlier else panic("the buffers are another output's")
-  write_frames(earlier, part, @header.bytes.size, edit own, write) catch dcd.Error(problem) {
+  write_frames(earlier, segment, @header.bytes.size, edit own, write) catch dcd.Error(problem) {
     fail DamagedEarlier { problem }
   }
 }
 
-// Writes a part without the job's own header, moved so that the first frame is at `first_at`.
+// Writes a segment without the job's own header, moved so that the first frame is at `first_at`.
 fn write_frames<E>(
   job: Conversion,
-  part: Size,
+  segment: Size,
   first_at: Size,
   edit buffers: conversion.Buffers,
   write: fn(Size, [u8]) fails E,
@@ -127,7 +129,7 @@ fn write_frames<E>(
   }
 
   header_bytes = job.converted.bytes.size
-  job.write_part(part, edit buffers, (at, bytes) => {
+  job.write_segment(segment, edit buffers, (at, bytes) => {
     skipped = max(header_bytes - at, 0)
     if skipped < bytes.size {
       pass_on(first_at + at + skipped - header_bytes, bytes[skipped..], write)

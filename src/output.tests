@@ -13,8 +13,8 @@ fn joined(source_of: [Size], tuning: Tuning = Tuning {}) -> List<u8> {
   added = Conversion(original, source_of.map(origin => u32(origin)), [u32(source_of.size)], tuning)
   job = Output.after(earlier, added, tuning)
   var file = List<u8>(), buffers = job.new_buffers()
-  for part in 0..job.part_count() {
-    job.write_part(part, edit buffers, (at, bytes) => {
+  for segment in 0..job.segment_count() {
+    job.write_segment(segment, edit buffers, (at, bytes) => {
       expect at == file.size
       file.extend(bytes)
     })

@@ -28,7 +28,7 @@ pub fn pass_over(groups: [Group], is_passed_over: [Bool]) -> List<Group> {
     Range { first, count } = group.molecules
     var done: u32 = 0
     for alike in is_passed_over[first..][..count].chunks_by(is_passed => is_passed) {
-      divided.push(Group { ..group.part(done, u32(alike.size)), is_passed_over: alike[0] })
+      divided.push(Group { ..group.subgroup(done, u32(alike.size)), is_passed_over: alike[0] })
       done += u32(alike.size)
     }
   }
@@ -117,21 +117,21 @@ fn list_cuts(targets: [Group], sources: [Group]) -> List<Int> {
   cuts
 }
 
-// Divides the groups at the cuts, so that any two parts have the same labels or none in common.
+// Divides the groups at the cuts, so that any two have the same labels or none in common.
 fn cut_and_sort(groups: [Group], cuts: [Int]) -> List<Group> {
-  var parts = List<Group>()
+  var divided = List<Group>()
   for group in groups {
     var done: u32 = 0
     for cut in cuts[cuts.partition_point(label => label <= group.label())..] {
       end = u32(cut - group.label())
-      parts.push(group.part(done, end - done))
+      divided.push(group.subgroup(done, end - done))
       if end == group.molecules.count { break }
       done = end
     }
   }
 
-  parts.sort_by_int(part => part.label())
-  parts
+  divided.sort_by_int(group => group.label())
+  divided
 }
 
 fn in_system_order(take groups: List<Group>) -> List<Group> {
@@ -197,10 +197,10 @@ fn pair_with_next(
 
 // All but its first molecules, or none if that leaves nothing.
 fn Group.after(self, count: u32) -> Group? {
-  if count == @molecules.count { none } else { @part(count, @molecules.count - count) }
+  if count == @molecules.count { none } else { @subgroup(count, @molecules.count - count) }
 }
 
-fn Group.part(self, skipped: u32, count: u32) -> Group {
+fn Group.subgroup(self, skipped: u32, count: u32) -> Group {
   Group {
     ..self,
     molecules: Range { first: @molecules.first + skipped, count },

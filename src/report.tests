@@ -87,12 +87,12 @@ test "every choice and every refusal is the plain version's" (seed: u64) {
 
   var offered = plain_molecules.take_inventory(source, omissions).molecules
   if rng.below(2) == 0 { rng.shuffle(edit offered) }
-  var parts =
+  var molecules =
     offered[rng.below(offered.size + 1) / 2..].map(molecule => reordered(source, molecule.atoms))
-  if rng.below(6) == 0 and parts.first() is some(part) { parts.push(part) }
-  if rng.below(8) == 0 or parts.is_empty() { parts.push(random_system(edit rng)) }
+  if rng.below(6) == 0 and molecules.first() is some(first) { molecules.push(first) }
+  if rng.below(8) == 0 or molecules.is_empty() { molecules.push(random_system(edit rng)) }
 
-  var target = disturbed(edit rng, joined(parts))
+  var target = disturbed(edit rng, joined(molecules))
   if rng.below(3) == 0 { source = numbered(source) }
   if rng.below(3) == 0 { target = numbered(target) }
   for _ in 0..rng.below(3) {

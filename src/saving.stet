@@ -18,7 +18,7 @@ pub fn save<E>(
   meanwhile: concurrent fn() fails io.Error,
   before_replacing: fn() fails E | io.Error,
 ) {
-  if job.part_count() > 1 {
+  if job.segment_count() > 1 {
     write_on_cores(job, draft, meanwhile)
   } else {
     meanwhile()
@@ -35,13 +35,13 @@ pub fn save<E>(
 
 fn write_in_order(job: Output, draft: Draft) {
   var buffers = job.new_buffers()
-  for part in 0..job.part_count() { write_unsigned(job, part, edit buffers, draft) }
+  for segment in 0..job.segment_count() { write_unsigned(job, segment, edit buffers, draft) }
 }
 
 const no_signature = [u8(0); dcd.signature_bytes]
 
-fn write_unsigned(job: Output, part: Size, edit buffers: Buffers, draft: Draft) {
-  job.write_part(part, edit buffers, (at, bytes) => {
+fn write_unsigned(job: Output, segment: Size, edit buffers: Buffers, draft: Draft) {
+  job.write_segment(segment, edit buffers, (at, bytes) => {
     withheld = (dcd.signature_bytes - at).clamp(0, bytes.size)
     if withheld > 0 { draft.write_at(at, no_signature[..withheld]) }
     draft.write_at(at + withheld, bytes[withheld..])
@@ -54,17 +54,17 @@ const max_writers = 3
 fn write_on_cores(job: Output, draft: Draft, meanwhile: concurrent fn() fails io.Error) {
   draft.reserve(job.size())
   writers = min(cores.count(), max_writers)
-  with Parts = Progress { count: job.part_count() } {
+  with Segments = Progress { count: job.segment_count() } {
     cores.each(writers + 1, core => {
       if core == writers { return keep_syncing(draft) }
       if core == 0 {
-        meanwhile() catch e { Parts.stop(before_all_parts, :unwritable(e)) }
+        meanwhile() catch e { Segments.stop(before_all_segments, :unwritable(e)) }
       }
 
-      write_parts(job, draft)
+      write_segments(job, draft)
     })
 
-    match Parts.first_failure() {
+    match Segments.first_failure() {
       some(:damaged(e)) => fail e
       some(:damaged_earlier(e)) => fail e
       some(:unreadable(e)) => fail e
@@ -80,36 +80,36 @@ type Failure =
   | unreadable(Unreadable)
   | unwritable(io.Error)
 
-// Parts are handed out in order, and one that's begun is finished even if another fails. So the
+// Segments are handed out in order, and one that's begun is finished even if another fails. So the
 // failure that's kept is the one that a single core would have met.
 type Progress { count: Size, begun: Size = 0, failure: (Int, Failure)? = none }
 
-const before_all_parts = -1
+const before_all_segments = -1
 
-locked port Parts = Progress { begin_next, begun_unless_over, stop, first_failure }
+locked port Segments = Progress { begin_next, begun_unless_over, stop, first_failure }
 
 fn Progress.begun_unless_over(self) -> Size? {
   if @begun < @count and @failure is none { @begun } else { none }
 }
 
 fn Progress.begin_next(edit self) -> Size? {
-  part = try @begun_unless_over()
+  segment = try @begun_unless_over()
   @begun += 1
-  part
+  segment
 }
 
-fn Progress.stop(edit self, part: Int, take failure: Failure) {
-  if @failure is some((earlier, _)) and earlier <= part { return }
-  @failure = (part, failure)
+fn Progress.stop(edit self, segment: Int, take failure: Failure) {
+  if @failure is some((earlier, _)) and earlier <= segment { return }
+  @failure = (segment, failure)
 }
 
 fn Progress.first_failure(self) -> Failure? { (try @failure).1 }
 
-fn write_parts(job: Output, draft: Draft) {
+fn write_segments(job: Output, draft: Draft) {
   var buffers = job.new_buffers()
-  while Parts.begin_next() is some(part) {
-    write_unsigned(job, part, edit buffers, draft) catch e {
-      Parts.stop(part, match e {
+  while Segments.begin_next() is some(segment) {
+    write_unsigned(job, segment, edit buffers, draft) catch e {
+      Segments.stop(segment, match e {
         dcd.Error(problem) => :damaged(problem)
         DamagedEarlier(problem) => :damaged_earlier(problem)
         Unreadable(problem) => :unreadable(problem)
@@ -119,14 +119,14 @@ fn write_parts(job: Output, draft: Draft) {
   }
 }
 
-const parts_between_syncs = 4
+const segments_between_syncs = 4
 
 // Keeps the disk busy from the start, so that the last sync has little left to wait for.
 fn keep_syncing(draft: Draft) {
   var synced = 0
-  while Parts.begun_unless_over() is some(begun) {
-    if begun - synced >= parts_between_syncs {
-      draft.sync() catch e { Parts.stop(begun, :unwritable(e)) }
+  while Segments.begun_unless_over() is some(begun) {
+    if begun - synced >= segments_between_syncs {
+      draft.sync() catch e { Segments.stop(begun, :unwritable(e)) }
       synced = begun
     } else if tasks.sleep(250us) is not :woke {
       return

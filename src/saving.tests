@@ -9,11 +9,11 @@ with Fs, Disk, FileInfo, FileControl = FakeDisk.new()
 
 const format = Dcd { frames: 60 }
 
-// Saves the atoms in reverse, in about ten parts.
+// Saves the atoms in reverse, in about ten segments.
 fn save_reversed(original: Recording, meanwhile: concurrent fn() fails io.Error) {
-  tuning = Tuning { tile_bytes: 250, part_tiles: 2, skip_atoms: 0 }
+  tuning = Tuning { tile_bytes: 250, segment_tiles: 2, skip_atoms: 0 }
   job = Output(Conversion(original, [2, 1, 0], [3], tuning))
-  expect job.part_count() > 2 * parts_between_syncs
+  expect job.segment_count() > 2 * segments_between_syncs
   save(job, Draft.begin("out"), meanwhile, () => io.save("done", ""))
 }
 
@@ -46,8 +46,8 @@ test "wherever a save stops, nothing in the folder passes for a recording unless
   io.save("in", whole[0])
   if each(false, true) { file_details.make_symlink("linked", "out") }
 
-  // That's several parts, or only one.
-  tuning = Tuning { tile_bytes: each(250, 1000), part_tiles: 1, block_bytes: 1, skip_atoms: 0 }
+  // That's several segments, or only one.
+  tuning = Tuning { tile_bytes: each(250, 1000), segment_tiles: 1, block_bytes: 1, skip_atoms: 0 }
   original = Recording.open("in")
   job = Output(Conversion(original, [2, 1, 0], [3], tuning))
   always(
@@ -63,7 +63,7 @@ test "nor does anything after a power cut, whichever writes it loses" {
   io.save("in", whole[0])
   if each(false, true) { file_details.make_symlink("linked", "out") }
   original = Recording.open("in")
-  tuning = Tuning { tile_bytes: 2048, part_tiles: 1, skip_atoms: 0 }
+  tuning = Tuning { tile_bytes: 2048, segment_tiles: 1, skip_atoms: 0 }
   job = Output(Conversion(original, [2, 1, 0], [3], tuning))
 
   // The last choice lets the save finish, so every change before that has had its turn.
@@ -79,7 +79,7 @@ test "the signature is saved whole, even if it's split between writes" {
   io.save("in", single.of_atoms([0, 1, 2]))
   if each(false, true) { file_details.make_symlink("linked", "out") }
   original = Recording.open("in")
-  tuning = Tuning { tile_bytes: each(3, 8, 9), part_tiles: 1, skip_atoms: 0 }
+  tuning = Tuning { tile_bytes: each(3, 8, 9), segment_tiles: 1, skip_atoms: 0 }
   save(Output(Conversion(original, [1], [1], tuning)), Draft.begin("out"), () => {}, () => {})
   expect io.read("out") == single.of_atoms([1])
 }
@@ -120,14 +120,14 @@ test "nothing is saved if the recording changes while it's read" {
 }
 
 // The simulated writers finish too soon for the tests above to meet this.
-test "a sync that fails while parts are being written stops the save" {
+test "a sync that fails while segments are being written stops the save" {
   draft = Draft.begin("out")
   draft.write_at(0, "frames")
   Disk.failing_syncs = 1
-  with Parts = Progress { count: 2 * parts_between_syncs, begun: parts_between_syncs } {
+  with Segments = Progress { count: 2 * segments_between_syncs, begun: segments_between_syncs } {
     keep_syncing(draft)
-    expect Parts.first_failure() is some(:unwritable(_))
-    expect Parts.begin_next() is none
+    expect Segments.first_failure() is some(:unwritable(_))
+    expect Segments.begin_next() is none
   }
 
   expect draft.commit() fails io.Error { .. }
@@ -135,12 +135,12 @@ test "a sync that fails while parts are being written stops the save" {
   expect io.list_names(".").is_empty()
 }
 
-// Adds the atoms of `in` to `out` in reverse, in a few parts for each.
+// Adds the atoms of `in` to `out` in reverse, in a few segments for each.
 fn add_reversed() {
   (earlier, original) = (Recording.open("out"), Recording.open("in"))
-  tuning = Tuning { tile_bytes: 250, part_tiles: 1, skip_atoms: 0 }
+  tuning = Tuning { tile_bytes: 250, segment_tiles: 1, skip_atoms: 0 }
   job = Output.after(earlier, Conversion(original, [2, 1, 0], [3], tuning), tuning)
-  expect job.part_count() >= 4
+  expect job.segment_count() >= 4
   save(job, Draft.begin("out"), () => {}, () => {})
 }
 

@@ -1,4 +1,4 @@
-// Cuts the target's axis into sections that fit in a core's cache, and finds the parts of the
+// Cuts the target's axis into sections that fit in a core's cache, and finds the spans of the
 // source's axis that each needs. Omitted water is most of a typical frame, and is never read.
 import parallel
 

@@ -18,7 +18,7 @@ pub const slack_bytes = vector_bytes
 // All the sections share the shuffles.
 pub type Plan { pub readonly sections: List<Section>, shuffles: List<Shuffle> }
 
-// Part of the target's axis. Its input is its spans of the source's axis, one after another.
+// A span of the target's axis. Its input is its spans of the source's axis, one after another.
 //
 // The runs are in the order of their targets, and so are a shuffle's steps. That matters, because
 // a store's unused lanes land on atoms that have yet to be written.

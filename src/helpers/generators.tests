@@ -106,7 +106,7 @@ fn random_point(edit rng: random.Rng) -> Point {
 
 // Copies of a few small molecules, mostly numbered in order and with their atoms together.
 pub fn random_system(edit rng: random.Rng) -> List<Atom> {
-  var kinds = List<List<Atom>>(), parts = List<List<Atom>>(), residue = 0
+  var kinds = List<List<Atom>>(), molecules = List<List<Atom>>(), residue = 0
   for _ in 0..3 {
     var kind = random_atoms(edit rng, 1 + rng.below(6), rng.below(8))
     for edit atom in kind {
@@ -121,11 +121,14 @@ pub fn random_system(edit rng: random.Rng) -> List<Atom> {
     (kind, step) = (kinds[rng.below(kinds.size)], [1, 1, 2][rng.below(3)])
     for _ in 0..1 + rng.below(4) {
       residue = if rng.below(8) == 0 { rng.below(9) - 4 } else { residue + step }
-      parts.push(kind.map(atom => Atom { ..atom, residue_number: residue + atom.residue_number }))
+      molecules.push(kind.map(atom => Atom {
+        ..atom,
+        residue_number: residue + atom.residue_number,
+      }))
     }
   }
 
-  disturbed(edit rng, joined(parts))
+  disturbed(edit rng, joined(molecules))
 }
 
 // A few sorts of ligand, under few names and numbers.
@@ -138,16 +141,16 @@ pub fn random_ligands(edit rng: random.Rng, count: Size) -> List<List<Atom>> {
 
 // Copies of a few complexes, among free ligands.
 pub fn random_complexes(edit rng: random.Rng) -> List<Atom> {
-  var parts = random_ligands(edit rng, rng.below(4))
+  var molecules = random_ligands(edit rng, rng.below(4))
   for _ in 0..1 + rng.below(3) {
     complex = around_zinc(random_ligands(edit rng, 1 + rng.below(3)))
     for n in 0..1 + rng.below(2) {
-      parts.push(complex.map(atom => Atom { ..atom, residue_number: atom.residue_number + n }))
+      molecules.push(complex.map(atom => Atom { ..atom, residue_number: atom.residue_number + n }))
     }
   }
 
-  rng.shuffle(edit parts)
-  disturbed(edit rng, joined(parts))
+  rng.shuffle(edit molecules)
+  disturbed(edit rng, joined(molecules))
 }
 
 pub fn random_omissions(edit rng: random.Rng) -> Omissions {
@@ -161,7 +164,7 @@ pub fn random_omissions(edit rng: random.Rng) -> Omissions {
 pub fn random_tuning(edit rng: random.Rng) -> Tuning {
   Tuning {
     tile_bytes: 1 + rng.below(300),
-    part_tiles: 1 + rng.below(3),
+    segment_tiles: 1 + rng.below(3),
     section_atoms: rng.below(20),
     skip_atoms: rng.below(if rng.below(2) == 0 { 10 } else { 60 }),
     block_bytes: 1 + rng.below(2000),

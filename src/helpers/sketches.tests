@@ -62,11 +62,11 @@ pub fn copies_of(molecule: [Atom], labels: Str) -> List<Atom> {
 }
 
 // Lists molecules one after another, as a system.
-pub fn joined(parts: [List<Atom>]) -> List<Atom> {
+pub fn joined(molecules: [List<Atom>]) -> List<Atom> {
   var system = List<Atom>()
-  for part in parts {
+  for molecule in molecules {
     first = system.size
-    system.append(part.map(atom => Atom {
+    system.append(molecule.map(atom => Atom {
       ..atom,
       bonded: atom.bonded.map(other => first + other),
     }))
