@@ -18,8 +18,8 @@ rounds, folders, programs = int(sys.argv[1]), sys.argv[2:split], sys.argv[split 
 def checksum(path):
     total = 0
     with open(path, "rb") as file:
-        while piece := file.read(1 << 20):
-            total = zlib.crc32(piece, total)
+        while chunk := file.read(1 << 20):
+            total = zlib.crc32(chunk, total)
     return total
 
 

@@ -49,11 +49,12 @@ pub spec fn Conversion.is_right(self, contents: [u8], at: Int, bytes: [u8]) -> B
   }
 }
 
-// `source_of` has an entry for each target atom, and `piece_sizes` divides those into molecules.
+// `source_of` has an entry for each target atom, and `stretch_sizes` divides those into molecules,
+// or into their stretches where they're interleaved.
 pub fn Conversion.new(
   original: Recording,
   source_of: [u32],
-  piece_sizes: [u32],
+  stretch_sizes: [u32],
   tuning: Tuning = Tuning {},
 ) -> Conversion {
   claim result.source_of == source_of and identical(result.original.header, original.header)
@@ -61,14 +62,14 @@ pub fn Conversion.new(
   layout = original.header.layout
   converted = original.header.with_atoms(source_of.size)
   var block_frames: Size? = none, input_bytes = 0, step_bytes = 0
-  var cuts: List<Cut> = [sections.whole(piece_sizes, layout.atoms)]
+  var cuts: List<Cut> = [sections.whole(stretch_sizes, layout.atoms)]
   if layout.atoms <= tuning.skip_atoms {
     frames = max(min(tuning.block_bytes / layout.frame_bytes(), original.header.frames), 1)
     block_frames = frames
     input_bytes = frames * layout.frame_bytes()
     step_bytes = frames * converted.layout.frame_bytes()
   } else {
-    cuts = sections.cut(source_of, piece_sizes, tuning.section_atoms, tuning.skip_atoms)
+    cuts = sections.cut(source_of, stretch_sizes, tuning.section_atoms, tuning.skip_atoms)
     seam_bytes = max(layout.seam_bytes(0), layout.seam_bytes(1))
     for cut in cuts {
       atoms_read = tuning.skip_atoms + cut.input_atoms()
@@ -84,7 +85,7 @@ pub fn Conversion.new(
     original,
     source_of: proof_only(source_of),
     converted,
-    plan: Plan.compile(source_of, piece_sizes, cuts),
+    plan: Plan.compile(source_of, stretch_sizes, cuts),
     block_frames,
     skip_atoms: tuning.skip_atoms,
     tile_bytes: tuning.tile_bytes,

@@ -3,7 +3,7 @@ import random
 import system { FakeDisk }
 import ./helpers/dcd_files { Dcd, marker_at }
 import ./helpers/generators { random_order, random_tuning }
-import ./helpers/sketches { piece_sizes }
+import ./helpers/sketches { stretch_sizes }
 import ./recording { Unreadable }
 
 with Fs, Disk, FileInfo, FileControl = FakeDisk.new()
@@ -11,7 +11,7 @@ with Fs, Disk, FileInfo, FileControl = FakeDisk.new()
 // Makes the segments from last to first, to show that none depends on another.
 fn converted(original: Recording, source_of: [Size], tuning: Tuning = Tuning {}) -> List<u8> {
   origins = source_of.map(origin => u32(origin))
-  job = Conversion(original, origins, piece_sizes(source_of.map(origin => origin / 5)), tuning)
+  job = Conversion(original, origins, stretch_sizes(source_of.map(origin => origin / 5)), tuning)
   var output = List.filled(job.size(), u8(0xee)), buffers = job.new_buffers()
   for segment in reverse 0..job.segment_count() {
     job.write_segment(segment, edit buffers, (at, bytes) => {

@@ -8,9 +8,9 @@ import ./plain_mol2
 with Fs, Disk, FileInfo, FileControl = FakeDisk.new()
 
 // What was read, or why nothing was.
-fn outcome(contents: [u8], piece_bytes: Size) -> Text {
+fn outcome(contents: [u8], chunk_bytes: Size) -> Text {
   io.save("in", contents) catch e { panic("{e}") }
-  "{atoms_of(load("in", piece_bytes).topology)}" catch e {
+  "{atoms_of(load("in", chunk_bytes).topology)}" catch e {
     match e {
       mol2.Error(problem) => problem.message()
       io.Error(problem) => "{problem}"
@@ -22,14 +22,14 @@ fn plain_outcome(contents: [u8]) -> Text {
   "{plain_mol2.parse(contents)}" catch e { e.message() }
 }
 
-test "a file that's read in pieces is read or refused as the plain version does" (seed: u64) {
+test "a file that's read in chunks is read or refused as the plain version does" (seed: u64) {
   var rng = random.new(seed)
   contents = random_mol2(edit rng)
-  piece_bytes = if rng.below(4) == 0 { 5 + rng.below(40) } else { 200 + rng.below(400) }
-  expect outcome(contents, piece_bytes) == plain_outcome(contents)
+  chunk_bytes = if rng.below(4) == 0 { 5 + rng.below(40) } else { 200 + rng.below(400) }
+  expect outcome(contents, chunk_bytes) == plain_outcome(contents)
 }
 
-test "coordinates are read as the plain version does, in pieces or whole" (seed: u64) {
+test "coordinates are read as the plain version does, in chunks or whole" (seed: u64) {
   var rng = random.new(seed)
   contents = random_mol2(edit rng)
   (_, points) = plain_mol2.parse_with_points(contents) catch _ { return }
@@ -37,7 +37,7 @@ test "coordinates are read as the plain version does, in pieces or whole" (seed:
   expect load("in", each(200 + rng.below(400), contents.size), with_points: true).points == points
 }
 
-test "a line may be longer than many pieces" {
+test "a line may be longer than many chunks" {
   name = "C".repeat(1000)
   contents =
     "@<TRIPOS>MOLECULE\n\n2\n@<TRIPOS>ATOM\n1 {name} 0 0 0 C\n2 {name} 0 0 0 C" + each("", "\n")

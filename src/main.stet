@@ -165,7 +165,7 @@ fn save_outputs(
       )
     }
 
-    added = Conversion(original, found.source_of, found.piece_sizes())
+    added = Conversion(original, found.source_of, found.stretch_sizes())
     earlier = if options.append { open_earlier(out) } else { none }
     if earlier is some(kept) and kept.header.frames > 0 {
       confirm_match(options.table, out, explanation)

@@ -26,7 +26,7 @@ pub fn Match.origin_of(self, target_molecule: Size) -> Choice {
 }
 
 // The sizes of the target's molecules, or of their stretches where they're interleaved.
-pub fn Match.piece_sizes(self) -> List<u32> {
+pub fn Match.stretch_sizes(self) -> List<u32> {
   var sizes = List<u32>()
   @target.each_stretch(stretch => sizes.push(stretch.size))
   sizes

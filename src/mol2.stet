@@ -35,7 +35,7 @@ pub fn Error.message(self) -> Text {
 // What the next line holds.
 type Section = start | title | counts | atoms | bonds | ignored
 
-// Takes a file a piece at a time, in order.
+// Takes a file a chunk at a time, in order.
 pub type Reader {
   with_points: Bool,
   points: List<Point> = [],
@@ -43,7 +43,7 @@ pub type Reader {
   section: Section = :start,
   atoms: Builder = Builder(),
   ids: Ids = Ids {},
-  outlines: Map<Spelling, u32> = Map(),  // Saves building a Naming again for each piece
+  outlines: Map<Spelling, u32> = Map(),  // Saves building a Naming again for each chunk
   bond_count: Int = 0,
   declared_atoms: Int = 0,
   declared_bonds: Int? = none,
@@ -68,21 +68,21 @@ fn Ids.add(edit self, id: Int) {
   }
 }
 
-// A piece and its scan stay in a core's cache.
-pub const usual_piece_bytes = 128 << 10
+// A chunk and its scan stay in a core's cache.
+pub const usual_chunk_bytes = 128 << 10
 
 // The atoms are in the order of their lines, which is their order in a recording.
 pub fn parse(
   contents: [u8],
-  piece_bytes: Size = usual_piece_bytes,
+  chunk_bytes: Size = usual_chunk_bytes,
   with_points: Bool = false,
 ) -> Description {
   var reader = Reader(with_points), rest = contents
   while not rest.is_empty() {
-    size = min(piece_bytes, rest.size)
-    piece = rest.first_items(size + rest[size..].find_or_end('\n') + 1)
-    reader.add(piece, mol2_scan.scan(piece))
-    rest = rest[piece.size..]
+    size = min(chunk_bytes, rest.size)
+    chunk = rest.first_items(size + rest[size..].find_or_end('\n') + 1)
+    reader.add(chunk, mol2_scan.scan(chunk))
+    rest = rest[chunk.size..]
   }
 
   reader.finish()

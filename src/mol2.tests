@@ -61,10 +61,10 @@ test "coordinates are kept only on request" {
 }
 
 // What was read, or why nothing was. Keeping the coordinates mustn't change the rest.
-fn outcome(contents: [u8], piece_bytes: Size = usual_piece_bytes) -> Text {
+fn outcome(contents: [u8], chunk_bytes: Size = usual_chunk_bytes) -> Text {
   {
-    atoms = atoms_of(parse(contents, piece_bytes).topology)
-    Description { topology, points } = parse(contents, piece_bytes, with_points: true) catch e {
+    atoms = atoms_of(parse(contents, chunk_bytes).topology)
+    Description { topology, points } = parse(contents, chunk_bytes, with_points: true) catch e {
       panic("{e}")
     }
 

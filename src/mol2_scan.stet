@@ -1,6 +1,6 @@
-// Reads the ordinary atom and bond lines in a piece of a MOL2 file, 64 bytes at a time.
+// Reads the ordinary atom and bond lines in a chunk of a MOL2 file, 64 bytes at a time.
 //
-// It doesn't know which record it's in, so pieces can be scanned in any order. It refuses nothing:
+// It doesn't know which record it's in, so chunks can be scanned in any order. It refuses nothing:
 // a line that's unusual in any way is left for mol2.stet to read or refuse.
 import masks
 import ./atoms { Element }

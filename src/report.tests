@@ -13,7 +13,7 @@ import ./matching { Coordinates, Mismatch }
 import ./plain_matching
 import ./plain_molecules
 import ./plain_report
-import ./rows { piece_bytes }
+import ./rows { chunk_bytes }
 
 test "the table and the summary tell of every choice and every omitted atom" {
   water = sketch("O H1 H2 Du: H1-O-H2 O-Du", "HOH")
@@ -23,7 +23,7 @@ test "the table and the summary tell of every choice and every omitted atom" {
   report = Report(target, source, found)
 
   var written = List<u8>()
-  report.write_table(piece => written.extend(piece))
+  report.write_table(chunk => written.extend(chunk))
   expect written.utf8_lossy().replace("\t", " ") == """
     target_atom target_residue target_name source_atom source_residue source_name element kind status interchangeable_set molecule_chosen_by
     1 CLA:0 Cl 10 CL:0 Cl Cl 3 unique - only_copy
@@ -63,7 +63,7 @@ fn outcome(
 
   report = Report(target, source, found)
   var written = List<u8>()
-  report.write_table(piece => written.extend(piece))
+  report.write_table(chunk => written.extend(chunk))
   written.utf8_lossy() + report.summary()
 }
 
@@ -76,7 +76,7 @@ fn plain_outcome(target: [Atom], source: [Atom], omissions: Omissions) -> Text {
   found = plain_match(target, source, omissions) catch e { return e.message() }
   report = plain_report.Report(target, source, found)
   var written = List<u8>()
-  report.write_table(piece => written.extend(piece))
+  report.write_table(chunk => written.extend(chunk))
   written.utf8_lossy() + report.summary()
 }
 
@@ -142,7 +142,7 @@ fn plain_outcome_by_hands(
 
   report = plain_report.Report(wanted, offered, found)
   var written = List<u8>()
-  report.write_table(piece => written.extend(piece))
+  report.write_table(chunk => written.extend(chunk))
   written.utf8_lossy() + report.summary() + report.stereo_line()
 }
 
@@ -192,9 +192,9 @@ test "with hands, every choice and every refusal is the plain version's" (seed: 
     == plain_outcome_by_hands(target, source, omissions, points)
 }
 
-test "a table of several pieces is the plain version's" {
+test "a table of several chunks is the plain version's" {
   var ions = sketch("Na Na Na Na")
-  for edit ion in ions { ion.name = "N".repeat(piece_bytes / 3) }
+  for edit ion in ions { ion.name = "N".repeat(chunk_bytes / 3) }
   expect outcome(ions[..3], ions, Omissions {}) == plain_outcome(ions[..3], ions, Omissions {})
 }
 

@@ -75,8 +75,8 @@ spec fn atom_text(system: Topology, atom: Size) -> [u8] {
 
 spec fn number_text(position: Int) -> [u8] { signed_decimal(position + 1) + ['\t'] }
 
-// The text is passed on in pieces of exactly this size, which the system writes fastest.
-pub const piece_bytes = 256 << 10
+// The text is passed on in chunks of exactly this size, which the system writes fastest.
+pub const chunk_bytes = 256 << 10
 
 pub type Table {
   pub readonly target: read Topology,
@@ -103,7 +103,7 @@ pub inline fn Table.add<E>(edit self, row: Row, write: fn([u8]) fails E) fails E
 
   add_row(edit @pending, @target, @source, row)
   @rows = proof_only(@rows + [row])
-  if @pending.size >= piece_bytes { @pass_on(@pending.size - @pending.size % piece_bytes, write) }
+  if @pending.size >= chunk_bytes { @pass_on(@pending.size - @pending.size % chunk_bytes, write) }
 }
 
 pub fn Table.finish<E>(edit self, write: fn([u8]) fails E) fails E {

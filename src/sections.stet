@@ -11,17 +11,17 @@ pub spec fn atoms_in(spans: [Span]) -> [Int] {
   spans.flat_map(span => range_list(span.start, span.end))
 }
 
-// Some whole pieces of the target, their atoms, and the spans of source atoms that cover their
+// Some whole stretches of the target, their atoms, and the spans of source atoms that cover their
 // origins. The spans are in rising order.
-pub data Cut { pieces: Span, targets: Span, spans: List<Span> }
+pub data Cut { stretches: Span, targets: Span, spans: List<Span> }
 
 pub fn Cut.input_atoms(self) -> Size { @spans.sum(span => span.size()) }
 
 // One section, which takes the source's axis as it is.
-pub fn whole(piece_sizes: [u32], source_atoms: Size) -> Cut {
+pub fn whole(stretch_sizes: [u32], source_atoms: Size) -> Cut {
   Cut {
-    pieces: Span { start: 0, end: piece_sizes.size },
-    targets: Span { start: 0, end: piece_sizes.sum(size => Int(size)) },
+    stretches: Span { start: 0, end: stretch_sizes.size },
+    targets: Span { start: 0, end: stretch_sizes.sum(size => Int(size)) },
     spans: [Span { start: 0, end: source_atoms }],
   }
 }
@@ -29,29 +29,34 @@ pub fn whole(piece_sizes: [u32], source_atoms: Size) -> Cut {
 // A gap of up to `skip_atoms` is read, since that's quicker than another system call.
 pub fn cut(
   source_of: [u32],
-  piece_sizes: [u32],
+  stretch_sizes: [u32],
   section_atoms: Size,
   skip_atoms: Size,
 ) -> List<Cut> {
-  var bounds = List<(Span, Span)>(), pieces = Span { start: 0, end: 0 }, targets = pieces
-  for size in piece_sizes {
-    pieces.end += 1
+  var bounds = List<(Span, Span)>(), stretches = Span { start: 0, end: 0 }, targets = stretches
+  for size in stretch_sizes {
+    stretches.end += 1
     targets.end += size
-    if targets.size() >= section_atoms or pieces.end == piece_sizes.size {
-      bounds.push((pieces, targets))
-      (pieces.start, targets.start) = (pieces.end, targets.end)
+    if targets.size() >= section_atoms or stretches.end == stretch_sizes.size {
+      bounds.push((stretches, targets))
+      (stretches.start, targets.start) = (stretches.end, targets.end)
     }
   }
 
-  cuts = parallel.map(bounds, ((some_pieces, some_targets)) => Cut {
-    pieces: some_pieces,
+  cuts = parallel.map(bounds, ((some_stretches, some_targets)) => Cut {
+    stretches: some_stretches,
     targets: some_targets,
     spans: cover(source_of[some_targets.start..some_targets.end], skip_atoms),
   })
 
   // If the two orders are unrelated, every section would read most of the axis again.
   spans = merge(cuts.flat_map(section => section.spans), skip_atoms)
-  single = Cut { pieces: Span { ..pieces, start: 0 }, targets: Span { ..targets, start: 0 }, spans }
+  single = Cut {
+    stretches: Span { ..stretches, start: 0 },
+    targets: Span { ..targets, start: 0 },
+    spans,
+  }
+
   cost = cuts.sum(section => section.cost(skip_atoms))
   if cost > 2 * single.cost(skip_atoms) { [single] } else { cuts }
 }

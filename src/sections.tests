@@ -5,7 +5,7 @@ fn spans_of(source_of: [u32], section_atoms: Size, skip_atoms: Size) -> Text {
 }
 
 test spans_of {
-  // A long stretch of omitted atoms isn't read, but a short one is.
+  // A long gap of omitted atoms isn't read, but a short one is.
   [900, 0, 2, 901], 9, 25             => "0..3 900..902"
   [900, 0, 2, 901], 9, 0              => "0..1 2..3 900..902"
   [500, 501, 0, 1, 2], 2, 25          => "500..502, 0..2, 2..3"
@@ -15,7 +15,7 @@ test spans_of {
   [0, 90, 1, 91, 2, 92, 3, 93], 2, 25 => "0..4 90..94"
 }
 
-test "a piece is never cut" {
+test "a stretch is never cut" {
   expect cut([0, 1, 2, 3, 4, 5], [3, 1, 1, 1], 2, 0).map(section => section.targets.size())
     == [3, 2, 1]
 }

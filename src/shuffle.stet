@@ -51,10 +51,10 @@ const batch_atoms = 256
 // number of its shuffle.
 type Patterns = Map<List<Int>, Size>
 
-// `source_of` has an entry for each target atom, and `piece_sizes` divides those into molecules.
+// `source_of` has an entry for each target atom, and `stretch_sizes` divides those into molecules.
 // Molecules whose atoms move alike share a shuffle. One whose atoms aren't together in the target
-// is shuffled in pieces.
-pub fn Plan.compile(source_of: [u32], piece_sizes: [u32], cuts: [Cut]) -> Plan {
+// is shuffled a stretch at a time.
+pub fn Plan.compile(source_of: [u32], stretch_sizes: [u32], cuts: [Cut]) -> Plan {
   claim result.is_exact(source_of)
   claim result.sections.size == cuts.size
   claim every n, cut in cuts { result.sections[n].spans == cut.spans }
@@ -66,7 +66,11 @@ pub fn Plan.compile(source_of: [u32], piece_sizes: [u32], cuts: [Cut]) -> Plan {
       targets: cut.targets,
       spans: cut.spans,
       input_atoms: cut.input_atoms(),
-      runs: list_runs(edit patterns, origins, piece_sizes[cut.pieces.start..cut.pieces.end]),
+      runs: list_runs(
+        edit patterns,
+        origins,
+        stretch_sizes[cut.stretches.start..cut.stretches.end],
+      ),
     })
   }
 
@@ -76,9 +80,9 @@ pub fn Plan.compile(source_of: [u32], piece_sizes: [u32], cuts: [Cut]) -> Plan {
   plan
 }
 
-fn list_runs(edit patterns: Patterns, origins: [u32], piece_sizes: [u32]) -> List<Run> {
+fn list_runs(edit patterns: Patterns, origins: [u32], stretch_sizes: [u32]) -> List<Run> {
   var runs = List<Run>(), target = 0
-  for size in piece_sizes {
+  for size in stretch_sizes {
     if edit runs.last() is some(run)
         and is_repeated(run, patterns.key_at(run.shuffle), origins[target..target + size]) {
       run.repeats += 1

@@ -1,6 +1,6 @@
 import random
 import ./helpers/generators { random_order }
-import ./helpers/sketches { piece_sizes }
+import ./helpers/sketches { stretch_sizes }
 import ./sections
 
 fn plain_copy(source_of: [Size], input: [u8]) -> List<u8> {
@@ -24,13 +24,13 @@ fn Layout.add(edit self, size: Size, order: [Size], copies: Size) {
 fn Layout.origins(self) -> List<u32> { @source_of.map(origin => u32(origin)) }
 
 fn Layout.plan(self) -> Plan {
-  sizes = piece_sizes(@molecule_of)
+  sizes = stretch_sizes(@molecule_of)
   Plan.compile(@origins(), sizes, [sections.whole(sizes, @source_atoms)])
 }
 
 fn Layout.expect_plain_copy(self, edit rng: random.Rng) {
   axis = List.filled_by(4 * @source_atoms, _ => u8(rng.below(256)))
-  sizes = piece_sizes(@molecule_of)
+  sizes = stretch_sizes(@molecule_of)
   cuts = sections.cut(@origins(), sizes, rng.below(600), rng.below(20))
   for plan in [@plan(), Plan.compile(@origins(), sizes, cuts)] {
     var output = List.filled(4 * @source_of.size + slack_bytes, u8(0xee))
@@ -110,7 +110,7 @@ test "the plan's own check notices a wrong span, or a missing section" {
 test "sections share their shuffles" {
   var layout = Layout {}
   layout.add(12, [11, 0, 1, 2, 3, 4, 5, 6, 7, 8], 20)
-  sizes = piece_sizes(layout.molecule_of)
+  sizes = stretch_sizes(layout.molecule_of)
   plan = Plan.compile(layout.origins(), sizes, sections.cut(layout.origins(), sizes, 50, 10))
   expect plan.sections.size == 4 and plan.shuffles.size == 1
 }

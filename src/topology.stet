@@ -304,7 +304,8 @@ pub fn Builder.finish(take self) -> Topology {
     }
 
     invariant every n, place in places {
-      place.block < blocks.size and roles.is_block_of(blocks[place.block], chunk(@outline_of, n))
+      place.block < blocks.size
+        and roles.is_block_of(blocks[place.block], outlines_in_block(@outline_of, n))
     }
 
     invariant every n, place in places { place.residue_before == last_residue(blocks, places, n) }
@@ -312,7 +313,7 @@ pub fn Builder.finish(take self) -> Topology {
       or residue_number == last_residue(blocks, places, index)
 
     outlines = @outline_of[index * block_atoms..].first_items(block_atoms)
-    prove outlines == chunk(@outline_of, index)
+    prove outlines == outlines_in_block(@outline_of, index)
     block = block_of.get_or_insert(outlines, u32(blocks.size))
     if block == blocks.size { blocks.push(roles.make_block(outlines)) }
     places.push(Place { block, residue_before: i32(residue_number) })
@@ -321,7 +322,7 @@ pub fn Builder.finish(take self) -> Topology {
 
   prove every atom, outline in @outline_of {
     atom / block_atoms < places.size
-      and chunk(@outline_of, atom / block_atoms)[atom % block_atoms] == outline
+      and outlines_in_block(@outline_of, atom / block_atoms)[atom % block_atoms] == outline
   }
 
   prove every atom, outline in @outline_of {
@@ -341,7 +342,7 @@ pub fn Builder.finish(take self) -> Topology {
   }
 }
 
-spec fn chunk(outline_of: [u32], index: Int) -> [u32] {
+spec fn outlines_in_block(outline_of: [u32], index: Int) -> [u32] {
   start = index * block_atoms
   if 0 <= start <= outline_of.size {
     outline_of[start..min(start + block_atoms, outline_of.size)]

@@ -136,8 +136,8 @@ pub fn atoms_of(system: Topology) -> List<Atom> {
 }
 
 // The sizes of a system's stretches, given each atom's molecule.
-pub fn piece_sizes(molecule_of: [Size]) -> List<u32> {
-  molecule_of.chunks_by(molecule => molecule).map(piece => u32(piece.size))
+pub fn stretch_sizes(molecule_of: [Size]) -> List<u32> {
+  molecule_of.chunks_by(molecule => molecule).map(stretch => u32(stretch.size))
 }
 
 // A water for each label in a line such as "HOH:1 HOH:2".
