@@ -16,7 +16,7 @@ import ./output { DamagedEarlier, Output }
 import ./recording { Recording, Unreadable }
 import ./report { Report }
 import ./saved_match
-import ./saving
+import ./writing
 
 // Atoms are matched once, and that one match is both explained and applied.
 claim before matching.find(_, _, _, _) { matching.find never called }
@@ -29,14 +29,14 @@ claim before Report.new(explained_target, explained_source, explained) {
   }
 }
 
-claim before saving.save(job, _, _, _) {
+claim before writing.write_draft(job, _, _) {
   any matching.find(_, source, _, _) returned found {
     job.added.source_of == found.source_of and job.added.original.header.layout.atoms == source.size
   }
 }
 
 // No frames are saved after earlier ones until the table has been compared with this run's match.
-claim before saving.save(job, _, _, _) {
+claim before writing.write_draft(job, _, _) {
   if job.earlier is some(earlier) and earlier.original.header.frames > 0 {
     any saved_match.first_difference(_, _) returned difference { difference is none }
   }
@@ -223,28 +223,26 @@ fn save_both(
 ) {
   is_table_first =
     options.append or io.stat(out.path()) is none or shows_match(options.table, explanation)
-  saving.save(
-    job,
-    recording,
-    () => if table is some(draft) { write_table(explanation, draft) },
-    () => {
-      // Another program may have saved frames there meanwhile, which this run would drop.
-      if options.append and io.stat(out.path()) != job.earlier?.original.opened_as {
-        fail cannot_append(out, "it changed during this run")
-      }
+  writing.write_draft(job, recording, () => if table is some(draft) {
+    write_table(explanation, draft)
+  })
 
-      if table is some(draft) {
-        if is_table_first { draft.commit() } else { draft.remove_old() }
-      }
+  // Another program may have saved frames there meanwhile, which this run would drop.
+  if options.append and io.stat(out.path()) != job.earlier?.original.opened_as {
+    fail cannot_append(out, "it changed during this run")
+  }
 
-      // Some disks have other ways to spell a name, which only show once the file exists.
-      if io.is_same_file(options.table.path(), out.path()) { fail overwriting(options.table, out) }
-      if options.append {
-        appended = Appended { added: job.added.original.header.frames, in_all: job.header.frames }
-      }
-    },
-  )
+  if table is some(draft) {
+    if is_table_first { draft.commit() } else { draft.remove_old() }
+  }
 
+  // Some disks have other ways to spell a name, which only show once the file exists.
+  if io.is_same_file(options.table.path(), out.path()) { fail overwriting(options.table, out) }
+  if options.append {
+    appended = Appended { added: job.added.original.header.frames, in_all: job.header.frames }
+  }
+
+  recording.commit()
   if not is_table_first and table is some(draft) { draft.commit() }
 }
 

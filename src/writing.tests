@@ -9,12 +9,22 @@ with Fs, Disk, FileInfo, FileControl = FakeDisk.new()
 
 const format = Dcd { frames: 60 }
 
-// Saves the atoms in reverse, in about ten segments.
+fn save(job: Output) {
+  draft = Draft.begin("out")
+  write_draft(job, draft, () => {})
+  draft.commit()
+}
+
+// Saves the atoms in reverse, in about ten segments. Saving `done` stands for what a run does
+// between writing a draft and committing it.
 fn save_reversed(original: Recording, meanwhile: concurrent fn() fails io.Error) {
   tuning = Tuning { tile_bytes: 250, segment_tiles: 2, skip_atoms: 0 }
   job = Output(Conversion(original, [2, 1, 0], [3], tuning))
   expect job.segment_count() > 2 * segments_between_syncs
-  save(job, Draft.begin("out"), meanwhile, () => io.save("done", ""))
+  draft = Draft.begin("out")
+  write_draft(job, draft, meanwhile)
+  io.save("done", "")
+  draft.commit()
 }
 
 test "whatever fails, and however the cores take turns, the recording is the old one or the new" {
@@ -53,7 +63,7 @@ test "wherever a save stops, nothing in the folder passes for a recording unless
   always(
     () => only_whole_recordings(whole),
     () => simulate(() => {
-      save(job, Draft.begin("out"), () => {}, () => {}) catch _ {}
+      save(job) catch _ {}
     }),
   )
 }
@@ -69,7 +79,7 @@ test "nor does anything after a power cut, whichever writes it loses" {
   // The last choice lets the save finish, so every change before that has had its turn.
   changes = each(0..=20)
   Disk.power_loss_after = changes
-  save(job, Draft.begin("out"), () => {}, () => {}) catch _ { expect changes < 20 }
+  save(job) catch _ { expect changes < 20 }
   Disk.restart(each(0..10))
   expect only_whole_recordings(whole)
 }
@@ -80,7 +90,7 @@ test "the signature is saved whole, even if it's split between writes" {
   if each(false, true) { file_details.make_symlink("linked", "out") }
   original = Recording.open("in")
   tuning = Tuning { tile_bytes: each(3, 8, 9), segment_tiles: 1, skip_atoms: 0 }
-  save(Output(Conversion(original, [1], [1], tuning)), Draft.begin("out"), () => {}, () => {})
+  save(Output(Conversion(original, [1], [1], tuning)))
   expect io.read("out") == single.of_atoms([1])
 }
 
@@ -141,7 +151,7 @@ fn add_reversed() {
   tuning = Tuning { tile_bytes: 250, segment_tiles: 1, skip_atoms: 0 }
   job = Output.after(earlier, Conversion(original, [2, 1, 0], [3], tuning), tuning)
   expect job.segment_count() >= 4
-  save(job, Draft.begin("out"), () => {}, () => {})
+  save(job)
 }
 
 test "whatever fails, and however the cores take turns, frames are all added or none is" {

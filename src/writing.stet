@@ -1,6 +1,6 @@
-// Saves a converted recording, with all the cores at work.
+// Writes a converted recording to its draft, with all the cores at work.
 //
-// A run that's killed leaves its hidden file behind, perhaps at full size. So that file has zeros
+// A run that's killed leaves its draft behind, perhaps at full size. So that file has zeros
 // in place of its signature, and is no DCD to any reader, until all the rest is on the disk.
 import cores
 import io
@@ -10,14 +10,9 @@ import ./drafts { Draft }
 import ./output { Buffers, DamagedEarlier, Output }
 import ./recording { Unreadable }
 
-// `meanwhile` is other work, which one core does first. `before_replacing` is called once that has
-// succeeded, and the whole recording is on the disk.
-pub fn save<E>(
-  job: Output,
-  draft: Draft,
-  meanwhile: concurrent fn() fails io.Error,
-  before_replacing: fn() fails E | io.Error,
-) {
+// Once this succeeds, the whole recording is on the disk, and the draft is ready to be committed.
+// `meanwhile` is other work, which one core does first.
+pub fn write_draft(job: Output, draft: Draft, meanwhile: concurrent fn() fails io.Error) {
   if job.segment_count() > 1 {
     write_on_cores(job, draft, meanwhile)
   } else {
@@ -29,8 +24,6 @@ pub fn save<E>(
   draft.sync()
   draft.write_at(0, job.header.signature())
   draft.sync()
-  before_replacing()
-  draft.commit()
 }
 
 fn write_in_order(job: Output, draft: Draft) {
