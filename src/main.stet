@@ -167,8 +167,12 @@ fn save_outputs(
 
     added = Conversion(original, found.source_of, found.stretch_sizes())
     earlier = if options.append { open_earlier(out) } else { none }
-    if earlier is some(kept) and kept.header.frames > 0 {
-      confirm_match(options.table, out, explanation)
+
+    // Atoms are assigned once for a whole recording, and only its table says how.
+    if earlier is some(kept)
+        and kept.header.frames > 0
+        and saved_match.first_difference(options.table.path(), explanation) is some(difference) {
+      fail cannot_append(out, difference.message(options.table.text()))
     }
 
     job = if earlier is some(kept) { Output.after(kept, added) } else { Output(added) }
@@ -221,8 +225,9 @@ fn save_both(
   recording: Draft,
   edit appended: Appended?,
 ) {
-  is_table_first =
-    options.append or io.stat(out.path()) is none or shows_match(options.table, explanation)
+  is_table_first = options.append
+    or io.stat(out.path()) is none
+    or saved_match.first_difference(options.table.path(), explanation) is none
   writing.write_draft(job, recording, () => if table is some(draft) {
     write_table(explanation, draft)
   })
@@ -267,26 +272,6 @@ fn open_earlier(out: cli.File) -> Recording? {
       else => fail e
     }
   }
-}
-
-// Atoms are assigned once for a whole recording, and only its table says how.
-fn confirm_match(table: cli.File, out: cli.File, explanation: Report) {
-  difference = saved_match.first_difference(table.path(), explanation) catch e {
-    fail cannot_append(out, "{e}")
-  }
-
-  if difference is some(first) {
-    fail cannot_append(
-      out,
-      "{table.text()} {first.message()}. "
-        + "Use the recording's own table, and the same descriptions and options as before",
-    )
-  }
-}
-
-// A table that can't be read may still be replaced.
-fn shows_match(table: cli.File, explanation: Report) -> Bool {
-  (saved_match.first_difference(table.path(), explanation) is none) catch _ { false }
 }
 
 fn cannot_append(out: cli.File, why: Str) -> Failure {

@@ -8,19 +8,34 @@ pub type Difference =
   | no_row(atom: Size)
   | other_row(saved: Text, wanted: Text)
   | extra_row(saved: Text)
+  | unreadable(io.Error)
 
-// What the table has, to follow its name.
-pub fn Difference.message(self) -> Text {
-  match self {
-    :no_row(atom) => "has no row for target atom {atom + 1}"
-    :other_row(saved, wanted) => "has \"{saved}\" where this run has \"{wanted}\""
-    :extra_row(saved) => "has \"{saved}\" after this run's last target atom"
+// `table` is the file's name.
+pub fn Difference.message(self, table: Str) -> Text {
+  found = match self {
+    :no_row(atom) => "no row for target atom {atom + 1}"
+    :other_row(saved, wanted) => "\"{saved}\" where this run has \"{wanted}\""
+    :extra_row(saved) => "\"{saved}\" after this run's last target atom"
+    :unreadable(e) => return "{e}"
   }
+
+  "{table} has {found}. Use the recording's own table, and the same descriptions and options as before"
 }
 
 // Returns none if the file's rows for the target are this run's, in order. Only their atoms count,
 // since earlier versions gave other reasons for the same choices.
 pub fn first_difference(path: Path, current: Report) -> Difference? {
+  compare(path, current) catch e {
+    return match e {
+      Difference(first) => first
+      io.Error(reason) => :unreadable(reason)
+    }
+  }
+
+  none
+}
+
+fn compare(path: Path, current: Report) {
   source_of = current.found.source_of[..]
   var atom: Size = 0, wanted = List<u8>()
   if io.stat(path)?.kind == :file {
@@ -35,12 +50,10 @@ pub fn first_difference(path: Path, current: Report) -> Difference? {
       }
 
       atom += 1
-    }) catch Difference(first) {
-      return first
-    }
+    })
   }
 
-  if atom < source_of.size { :no_row(atom) } else { none }
+  if atom < source_of.size { fail Difference.no_row(atom) }
 }
 
 fn shown(row: [u8]) -> Text {
