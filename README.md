@@ -17,7 +17,8 @@ That prints:
        4  CL (Cl)          1     1        0                             0
     Kept 8 of 14 atoms.
 
-- Leave out `--in` and `--out` to get just the table.
+- Leave out `--in` and `--out` to get just the table. With `--table /dev/null` no table is saved, so
+  no part can be added to that recording until you make one.
 - Molecules that the target lacks, such as water, are omitted. To omit atoms from molecules that are
   kept, name them: `--omit-element H`, or `--omit-atom MW`. Both can be repeated. Name every atom
   that's to go, since omitting one doesn't omit those that hang from it.

@@ -16,6 +16,7 @@ import ./output { DamagedEarlier, Output }
 import ./recording { Recording, Unreadable }
 import ./report { Report }
 import ./saved_match
+import ./table_draft { TableDraft }
 import ./writing
 
 // Atoms are matched once, and that one match is both explained and applied.
@@ -148,8 +149,8 @@ fn save_outputs(
   edit appended: Appended?,
 ) {
   (some(input), some(out)) = (options.input, options.out) else {
-    table = drafts.when_free(() => begin_table(options.table)) else return
-    write_table(explanation, table)
+    table = drafts.when_free(() => TableDraft.begin(options.table))
+    table.write(explanation)
     return table.commit()
   }
 
@@ -192,20 +193,13 @@ fn save_outputs(
   }
 }
 
-type Turn = begun(table: Draft?, recording: Draft) | unwritable(io.Error)
-
-// Returns none if the table is to be dropped.
-fn begin_table(table: cli.File) -> Draft? {
-  if table.text() == "/dev/null" { none } else { Draft.begin(table.path()) }
-}
+type Turn = begun(table: TableDraft, recording: Draft) | unwritable(io.Error)
 
 fn begin_both(table: cli.File, out: cli.File) -> Turn {
-  first = begin_table(table)
+  first = TableDraft.begin(table)
   second = Draft.begin(out.path()) catch e {
     // On a disk that ignores case, this run would be waiting for itself.
-    if e.reason is :busy and first is some(own) and own.is_spelled_like(out.path()) {
-      fail overwriting(table, out)
-    }
+    if e.reason is :busy and first.is_spelled_like(out.path()) { fail overwriting(table, out) }
 
     fail e
   }
@@ -221,25 +215,21 @@ fn save_both(
   out: cli.File,
   explanation: Report,
   job: Output,
-  table: Draft?,
+  table: TableDraft,
   recording: Draft,
   edit appended: Appended?,
 ) {
   is_table_first = options.append
     or io.stat(out.path()) is none
     or saved_match.first_difference(options.table.path(), explanation) is none
-  writing.write_draft(job, recording, () => if table is some(draft) {
-    write_table(explanation, draft)
-  })
+  writing.write_draft(job, recording, () => table.write(explanation))
 
   // Another program may have saved frames there meanwhile, which this run would drop.
   if options.append and io.stat(out.path()) != job.earlier?.original.opened_as {
     fail cannot_append(out, "it changed during this run")
   }
 
-  if table is some(draft) {
-    if is_table_first { draft.commit() } else { draft.remove_old() }
-  }
+  if is_table_first { table.commit() } else { table.remove_old() }
 
   // Some disks have other ways to spell a name, which only show once the file exists.
   if io.is_same_file(options.table.path(), out.path()) { fail overwriting(options.table, out) }
@@ -248,17 +238,7 @@ fn save_both(
   }
 
   recording.commit()
-  if not is_table_first and table is some(draft) { draft.commit() }
-}
-
-fn write_table(explanation: Report, draft: Draft) {
-  var written = 0
-  explanation.write_table(rows => {
-    draft.write_at(written, rows)
-    written += rows.size
-  })
-
-  draft.sync()
+  if not is_table_first { table.commit() }
 }
 
 // Unlike `io.exists`, `io.stat` finds nothing at a link whose file is yet to be written.

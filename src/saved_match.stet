@@ -19,7 +19,8 @@ pub fn Difference.message(self, table: Str) -> Text {
     :unreadable(e) => return "{e}"
   }
 
-  "{table} has {found}. Use the recording's own table, and the same descriptions and options as before"
+  "{table} has {found}. "
+    + "Use the recording's own table, and the same descriptions and options as before"
 }
 
 // Returns none if the file's rows for the target are this run's, in order. Only their atoms count,
