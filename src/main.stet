@@ -2,7 +2,6 @@
 //
 // Reads the command line and the files, and turns failures into messages and exit codes.
 import cli
-import file_details
 import io
 import system
 import ./atoms { Element, Omissions }
@@ -13,6 +12,7 @@ import ./drafts { Draft }
 import ./matching { BadCoordinates, Coordinates, Match, Mismatch }
 import ./mol2 { Description }
 import ./output { DamagedEarlier, Output }
+import ./overwriting { Overwrite }
 import ./recording { Recording, Unreadable }
 import ./report { Report }
 import ./saved_match
@@ -102,7 +102,7 @@ fn report_error(exit_code: u8, message: Str) -> u8 {
 }
 
 fn run(options: Options) {
-  refuse_overwriting(options) catch io.Error(e) { fail Failure.bad_input("{e}") }
+  refuse_overwriting(options)
   source = read_description(options.source, options.stereo)
   target = read_description(options.target, options.stereo)
   omissions = Omissions { elements: options.omit_element, names: options.omit_atom }
@@ -125,8 +125,12 @@ fn run(options: Options) {
   {
     save_outputs(options, explanation, found, source.topology.size, edit appended)
     io.write_stdout(explanation.summary() + (appended?.summary() else ""))
-  } catch io.Error(e) {
-    fail Failure.write_failed("{e}{appended?.warning() else ""}")
+  } catch e {
+    match e {
+      io.Error(problem) => fail Failure.write_failed("{problem}{appended?.warning() else ""}")
+      Overwrite(files) => fail would_overwrite(files)
+      else => fail e
+    }
   }
 }
 
@@ -198,9 +202,7 @@ type Turn = begun(table: TableDraft, recording: Draft) | unwritable(io.Error)
 fn begin_both(table: cli.File, out: cli.File) -> Turn {
   first = TableDraft.begin(table)
   second = Draft.begin(out.path()) catch e {
-    // On a disk that ignores case, this run would be waiting for itself.
-    if e.reason is :busy and first.is_spelled_like(out.path()) { fail overwriting(table, out) }
-
+    if e.reason is :busy { overwriting.refuse_by_draft(first, table, out) }
     fail e
   }
 
@@ -230,9 +232,7 @@ fn save_both(
   }
 
   if is_table_first { table.commit() } else { table.remove_old() }
-
-  // Some disks have other ways to spell a name, which only show once the file exists.
-  if io.is_same_file(options.table.path(), out.path()) { fail overwriting(options.table, out) }
+  overwriting.refuse_by_saved_table(options.table, out)
   if options.append {
     appended = Appended { added: job.added.original.header.frames, in_all: job.header.frames }
   }
@@ -260,28 +260,16 @@ fn cannot_append(out: cli.File, why: Str) -> Failure {
 
 fn refuse_overwriting(options: Options) {
   inputs = [options.source, options.target] + [options.input].filter_map(file => file)
-  for output in [options.table] + [options.out].filter_map(file => file) {
-    for input in inputs {
-      if is_one_file(output.path(), input.path()) { fail overwriting(output, input) }
+  overwriting.refuse_by_paths(inputs, options.table, options.out) catch e {
+    fail match e {
+      Overwrite(files) => would_overwrite(files)
+      io.Error(problem) => Failure.bad_input("{problem}")
     }
   }
-
-  if options.out is some(out) and is_one_file(destination(out), destination(options.table)) {
-    fail overwriting(out, options.table)
-  }
 }
 
-// The first test sees hard links, and the second sees files that don't exist yet.
-fn is_one_file(a: Path, b: Path) -> Bool { io.is_same_file(a, b) or io.is_within(a, b) }
-
-fn overwriting(output: cli.File, other: cli.File) -> Failure {
-  :bad_input("writing {output.text()} would overwrite {other.text()}")
-}
-
-// A save follows a link even if its file is missing, which `io.is_within` doesn't. One that a save
-// wouldn't follow is left for the save to refuse.
-fn destination(output: cli.File) -> Path {
-  file_details.resolve_link(output.path()) catch io.Error { reason: :denied, .. } { output.path() }
+fn would_overwrite(files: Overwrite) -> Failure {
+  :bad_input("writing {files.output} would overwrite {files.other}")
 }
 
 fn read_description(file: cli.File, with_points: Bool) -> Description {
