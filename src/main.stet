@@ -1,22 +1,20 @@
 // reorder SOURCE TARGET --table TABLE [--in RECORDING --out CONVERTED [--append]] [--stereo]
 //
-// Reads the command line and the files, and turns failures into messages and exit codes.
+// Reads the command line and the descriptions, and turns failures into messages and exit codes.
 import cli
 import io
 import system
 import ./atoms { Element, Omissions }
-import ./conversion { Conversion }
 import ./dcd
 import ./description
-import ./drafts { Draft }
-import ./matching { BadCoordinates, Coordinates, Match, Mismatch }
+import ./matching { BadCoordinates, Coordinates, Mismatch }
 import ./mol2 { Description }
-import ./output { DamagedEarlier, Output }
+import ./output { DamagedEarlier }
 import ./overwriting { Overwrite }
-import ./recording { Recording, Unreadable }
+import ./recording { Unreadable }
 import ./report { Report }
 import ./saved_match
-import ./table_draft { TableDraft }
+import ./saving { Appended, Refusal, Request, Unconfirmed }
 import ./writing
 
 // Atoms are matched once, and that one match is both explained and applied.
@@ -44,14 +42,14 @@ claim before writing.write_draft(job, _, _) {
 }
 
 // With --stereo, nothing is saved unless the match was made with coordinates, and so keeps hands.
-claim before save_outputs(options, _, saved, _, _) {
+claim before save_outputs(options, saved) {
   any matching.find(_, _, _, coordinates) returned found {
-    identical(saved, found) and (coordinates is not none) == options.stereo
+    identical(saved.found, found) and (coordinates is not none) == options.stereo
   }
 }
 
 // No file is changed until the outputs have been compared with the inputs and with each other.
-claim before save_outputs(saved, _, _, _, _) {
+claim before save_outputs(saved, _) {
   any refuse_overwriting(checked) returned _ { identical(checked, saved) }
 }
 
@@ -121,137 +119,48 @@ fn run(options: Options) {
   }
 
   explanation = Report(target.topology, source.topology, found)
-  var appended: Appended? = none
-  {
-    save_outputs(options, explanation, found, source.topology.size, edit appended)
-    io.write_stdout(explanation.summary() + (appended?.summary() else ""))
-  } catch e {
-    match e {
-      io.Error(problem) => fail Failure.write_failed("{problem}{appended?.warning() else ""}")
-      Overwrite(files) => fail would_overwrite(files)
-      else => fail e
+  appended = save_outputs(options, explanation)
+  io.write_stdout(explanation.summary() + frames_line(appended)) catch e {
+    fail write_failed(e, appended)
+  }
+}
+
+fn save_outputs(options: Options, explanation: Report) -> Appended? {
+  (some(input), some(out)) = (options.input, options.out) else {
+    saving.save_table(options.table, explanation) catch e { fail write_failed(e, none) }
+    return none
+  }
+
+  request = Request { table: options.table, input, out, append: options.append }
+  saving.save_both(request, explanation) catch e {
+    fail match e {
+      Refusal(:other_atoms(atoms)) => Failure.bad_input(
+        "{input.text()}: it has {atoms} atoms, but the source has {explanation.source.size}"
+      )
+      dcd.Error(problem) => Failure.bad_input("{input.text()}: {problem.message()}")
+      Unreadable(problem) => Failure.bad_input("{problem.reason}")
+      DamagedEarlier(damage) => cannot_append(out, damage.problem.message())
+      dcd.Clash(clash) => cannot_append(out, clash.message())
+      Refusal(:other_match(difference)) =>
+        cannot_append(out, difference.message(options.table.text()))
+      Refusal(:out_replaced) => cannot_append(out, "it changed during this run")
+      Overwrite(files) => would_overwrite(files)
+      io.Error(problem) => write_failed(problem, none)
+      Unconfirmed(problem) => write_failed(problem.reason, problem.appended)
     }
   }
 }
 
-// The counts of frames in a run with --append, from the moment that it may have added them.
-type Appended { added: Size, in_all: Size }
-
-fn Appended.summary(self) -> Text { "Frames added: {@added}. Frames in all: {@in_all}.\n" }
+fn frames_line(appended: Appended?) -> Text {
+  counts = appended else return ""
+  "Frames added: {counts.added}. Frames in all: {counts.in_all}.\n"
+}
 
 // A part that's given again is added again, so a failure mustn't seem to mean that it wasn't added.
-fn Appended.warning(self) -> Text {
-  frames = @in_all.with_noun("frame", "frames")
-  ". The part may have been added. If it was, the recording has {frames}"
-}
-
-fn save_outputs(
-  options: Options,
-  explanation: Report,
-  found: Match,
-  source_atoms: Size,
-  edit appended: Appended?,
-) {
-  (some(input), some(out)) = (options.input, options.out) else {
-    table = drafts.when_free(() => TableDraft.begin(options.table))
-    table.write(explanation)
-    return table.commit()
-  }
-
-  // Other runs are kept out before any recording is read. If an output can't be written, that's
-  // reported only once the inputs are known to fit.
-  turn = drafts.when_free(() => begin_both(options.table, out)) catch io.Error(e) { :unwritable(e) }
-  {
-    original = Recording.open(input.path())
-    atoms = original.header.layout.atoms
-    if atoms != source_atoms {
-      fail Failure.bad_input(
-        "{input.text()}: it has {atoms} atoms, but the source has {source_atoms}"
-      )
-    }
-
-    added = Conversion(original, found.source_of, found.stretch_sizes())
-    earlier = if options.append { open_earlier(out) } else { none }
-
-    // Atoms are assigned once for a whole recording, and only its table says how.
-    if earlier is some(kept)
-        and kept.header.frames > 0
-        and saved_match.first_difference(options.table.path(), explanation) is some(difference) {
-      fail cannot_append(out, difference.message(options.table.text()))
-    }
-
-    job = if earlier is some(kept) { Output.after(kept, added) } else { Output(added) }
-    match turn {
-      :begun(table, recording) =>
-        save_both(options, out, explanation, job, table, recording, edit appended)
-      :unwritable(e) => fail e
-    }
-  } catch e {
-    match e {
-      dcd.Error(problem) => fail Failure.bad_input("{input.text()}: {problem.message()}")
-      DamagedEarlier(damage) => fail cannot_append(out, damage.problem.message())
-      dcd.Clash(clash) => fail cannot_append(out, clash.message())
-      Unreadable(problem) => fail Failure.bad_input("{problem.reason}")
-      else => fail e
-    }
-  }
-}
-
-type Turn = begun(table: TableDraft, recording: Draft) | unwritable(io.Error)
-
-fn begin_both(table: cli.File, out: cli.File) -> Turn {
-  first = TableDraft.begin(table)
-  second = Draft.begin(out.path()) catch e {
-    if e.reason is :busy { overwriting.refuse_by_draft(first, table, out) }
-    fail e
-  }
-
-  :begun(first, second)
-}
-
-// Two files can't be replaced at once, and a run may end between them. No part can be added without
-// a table, so the new one goes first unless it might misdescribe the frames that are at `out` now.
-// In that case the old one is removed first, and the new one goes last.
-fn save_both(
-  options: Options,
-  out: cli.File,
-  explanation: Report,
-  job: Output,
-  table: TableDraft,
-  recording: Draft,
-  edit appended: Appended?,
-) {
-  is_table_first = options.append
-    or io.stat(out.path()) is none
-    or saved_match.first_difference(options.table.path(), explanation) is none
-  writing.write_draft(job, recording, () => table.write(explanation))
-
-  // Another program may have saved frames there meanwhile, which this run would drop.
-  if options.append and io.stat(out.path()) != job.earlier?.original.opened_as {
-    fail cannot_append(out, "it changed during this run")
-  }
-
-  if is_table_first { table.commit() } else { table.remove_old() }
-  overwriting.refuse_by_saved_table(options.table, out)
-  if options.append {
-    appended = Appended { added: job.added.original.header.frames, in_all: job.header.frames }
-  }
-
-  recording.commit()
-  if not is_table_first { table.commit() }
-}
-
-// Unlike `io.exists`, `io.stat` finds nothing at a link whose file is yet to be written.
-fn open_earlier(out: cli.File) -> Recording? {
-  {
-    if io.stat(out.path()) is none { none } else { Recording.open(out.path()) }
-  } catch e {
-    match e {
-      dcd.Error(problem) => fail cannot_append(out, problem.message())
-      io.Error(reason) => fail Unreadable { reason }
-      else => fail e
-    }
-  }
+fn write_failed(reason: io.Error, appended: Appended?) -> Failure {
+  counts = appended else return :write_failed("{reason}")
+  frames = counts.in_all.with_noun("frame", "frames")
+  :write_failed("{reason}. The part may have been added. If it was, the recording has {frames}")
 }
 
 fn cannot_append(out: cli.File, why: Str) -> Failure {
