@@ -3,7 +3,7 @@
 // Many MOL2 writers end a residue's name with its number, so renumbering changes the name. But LG1
 // and LG2 may be real names, so the numbers come off only if a target copy has no namesake.
 import parallel
-import ./matching { Kinds }
+import ./kinds { Kinds }
 import ./molecules { Inventory, Run }
 import ./pairing { Group, Range }
 import ./templates { Template }

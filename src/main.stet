@@ -7,7 +7,8 @@ import system
 import ./atoms { Element, Omissions }
 import ./dcd
 import ./description
-import ./matching { BadCoordinates, Coordinates, Mismatch }
+import ./matching { BadCoordinates, Coordinates }
+import ./mismatch { Mismatch }
 import ./mol2 { Description }
 import ./output { DamagedEarlier }
 import ./overwriting { Overwrite }

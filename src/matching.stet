@@ -1,14 +1,14 @@
 // Matches a whole target system to a source system.
 import parallel
 import ./atoms { Hand, Omissions, Point }
-import ./culprits
 import ./faithful
 import ./geometry { Shape }
 import ./isomorphism
+import ./kinds { Kinds, sort_into_kinds }
 import ./labels { Labels }
+import ./mismatch { Mismatch }
 import ./molecules { Inventory }
 import ./pairing { Choice }
-import ./templates { Template }
 import ./topology { Topology }
 import ./wholes
 
@@ -30,52 +30,6 @@ pub fn Match.stretch_sizes(self) -> List<u32> {
   var sizes = List<u32>()
   @target.each_stretch(stretch => sizes.push(stretch.size))
   sizes
-}
-
-pub data Kinds {
-  all: List<Kind>,  // In the order of their first copies in the source
-  of_source_template: List<Size>,
-  of_target_template: List<Size>,
-  orders: List<List<Size>>,  // Each target template's match with its kind's template
-}
-
-fn Kinds.known_order(self, target_template: Size, source_template: Size) -> List<Size>? {
-  if @all[@of_target_template[target_template]].template != source_template { return none }
-  @orders[target_template]
-}
-
-// The molecules of both systems that have the same elements and bonds, and hands if they count.
-pub data Kind {
-  template: Size,  // That of the first copy in the source
-  source_copies: Size = 0,
-  target_copies: Size = 0,
-}
-
-// `atom` is the first atom of a target molecule that has no source, and `center` is a target atom
-// too. `origin` is a source atom. `only_hands` holds what went wrong once hands counted.
-pub type Mismatch =
-  | unknown_molecule(atom: Size, title: Text, lookalike: Text?)
-  | too_few_copies(title: Text, wanted: Size, found: Size)
-  | lost_piece(origin: Size, label: Text)
-  | other_hands(center: Size, label: Text, title: Text)
-  | only_hands(Mismatch)
-
-pub fn Mismatch.message(self) -> Text {
-  match self {
-    :unknown_molecule(atom, title, lookalike) => {
-      hint = if lookalike is some(other) { ". The closest is {other}" } else { "" }
-      "no source molecule has the elements and bonds of {title} at target atom {atom + 1}{hint}"
-    }
-    :too_few_copies(title, wanted, found) =>
-      "the target has {wanted} copies of {title}, but the source has only {found}"
-    :lost_piece(origin, label) =>
-      "the --omit options cut a molecule into pieces, and the match would keep one but lose "
-        + "source atom {origin + 1} ({label}), which they don't name"
-    :other_hands(center, label, title) =>
-      "the source has {title} only with other hands, and it differs at "
-        + "target atom {center + 1} ({label})"
-    :only_hands(cause) => "only hands prevent a match. When they count, {cause.message()}"
-  }
 }
 
 // A point for each atom of both systems.
@@ -177,7 +131,8 @@ fn match_whole(
       and faithful.keeps_molecules_whole(source, result.source_of, omissions)
   }
 
-  usual = search(wanted, offered)
+  kinds = sort_into_kinds(wanted, offered)
+  usual = pair_up(wanted, offered, kinds, none)
   check(target, source, usual.source_of, omissions)
   origin = faithful.first_lost(source, usual.source_of, omissions) else return usual
 
@@ -199,16 +154,6 @@ fn check(target: Topology, source: Topology, source_of: [u32], omissions: Omissi
   }
 }
 
-fn search(take target: Inventory, take source: Inventory) -> Match {
-  kinds = sort_into_kinds(target, source)
-  if kinds.all.first_where(kind => kind.target_copies > kind.source_copies) is some(kind) {
-    title = source.templates[kind.template].title()
-    fail Mismatch.too_few_copies(title, kind.target_copies, kind.source_copies)
-  }
-
-  pair_up(target, source, kinds, none)
-}
-
 fn pair_up(
   take target: Inventory,
   take source: Inventory,
@@ -219,85 +164,6 @@ fn pair_up(
   origins = choose_origins(targets, sources, is_passed_over)
   source_of = assign_atoms(targets, sources, kinds, origins)
   Match { source_of, source, target, kinds, origins }
-}
-
-// The kinds that have been seen so far, in the order of their first copies in the source.
-type Catalog {
-  templates: [Template],
-  kinds: List<Kind> = [],
-  by_fingerprint: Map<u64, List<Size>> = Map(),
-}
-
-// Returns the template's kind, and its match with that kind's template.
-fn Catalog.look_up(self, template: Template, fingerprint: u64) -> (Size, List<Size>)? {
-  for kind in try @by_fingerprint.get(fingerprint) {
-    if isomorphism.find(template.atoms, @templates[@kinds[kind].template].atoms) is some(order) {
-      return (kind, order)
-    }
-  }
-
-  none
-}
-
-fn Catalog.add(edit self, template: Size, fingerprint: u64) -> Size {
-  if @look_up(@templates[template], fingerprint) is some((kind, _)) { return kind }
-  @by_fingerprint.get_or_insert(fingerprint, []).push(@kinds.size)
-  @kinds.push(Kind { template })
-  @kinds.size - 1
-}
-
-fn sort_into_kinds(target: Inventory, source: Inventory) -> Kinds {
-  var catalog = Catalog { templates: source.templates }, of_source_template = List<Size>()
-  for template, fingerprint in parallel.map(source.templates, template => template.fingerprint()) {
-    of_source_template.push(catalog.add(template, fingerprint))
-  }
-
-  looked_up =
-    parallel.map(target.templates, template => catalog.look_up(template, template.fingerprint()))
-  var all = take catalog.kinds, of_target_template = List<Size>(), orders = List<List<Size>>()
-  for template, found in take looked_up {
-    (kind, order) = found else fail unknown_molecule(target, template, source, all)
-    orders.push(order)
-    of_target_template.push(kind)
-  }
-
-  for run in source.runs {
-    all[of_source_template[source.forms[run.form].template]].source_copies += run.copies
-  }
-
-  for run in target.runs {
-    all[of_target_template[target.forms[run.form].template]].target_copies += run.copies
-  }
-
-  Kinds { all, of_source_template, of_target_template, orders }
-}
-
-fn unknown_molecule(
-  target: Inventory,
-  template: Size,
-  source: Inventory,
-  kinds: [Kind],
-) -> Mismatch {
-  first_copy = target.runs.first_where(run => target.forms[run.form].template == template)
-    else panic("a template has a copy")
-  wanted = target.templates[template]
-  offered = kinds.map(kind => source.templates[kind.template].atoms[..])
-  if culprits.find(wanted.atoms, offered) is some(position) {
-    var center = copy wanted.atoms[position]
-    center.residue_number += first_copy.first_residue
-    atom = first_copy.first_atom + target.forms[first_copy.form].offsets[position]
-    return :other_hands(atom, center.label(), wanted.title())
-  }
-
-  :unknown_molecule(first_copy.first_atom, wanted.title(), lookalike(wanted, source))
-}
-
-// The source molecule that was probably meant. Its formula shows the user what there is to omit.
-fn lookalike(wanted: Template, source: Inventory) -> Text? {
-  (sequence, formula) = (wanted.sequence(), wanted.formula())
-  source.templates
-    .first_where(offered => offered.sequence() == sequence or offered.formula() == formula)
-    ?.title()
 }
 
 fn choose_origins(targets: Labels, sources: Labels, is_passed_over: [Bool]?) -> List<Choice> {

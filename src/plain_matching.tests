@@ -3,7 +3,7 @@ import ./atoms { Atom, Element, Omissions, Point }
 import ./helpers/exhaustive { preserves_structure }
 import ./helpers/sketches { element_of, reordered }
 import ./isomorphism
-import ./matching { Mismatch }
+import ./mismatch { Mismatch }
 import ./plain_geometry
 import ./plain_molecules as molecules { Inventory }
 import ./plain_pairing as pairing { Choice, Label }

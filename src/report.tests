@@ -9,7 +9,8 @@ import ./helpers/sketches {
   around_zinc, copies_of, element_of, joined, numbered, reordered, sketch, topology_of,
   without_zinc,
 }
-import ./matching { Coordinates, Mismatch }
+import ./matching { Coordinates }
+import ./mismatch { Mismatch }
 import ./plain_matching
 import ./plain_molecules
 import ./plain_report
