@@ -7,7 +7,7 @@ import system
 import ./atoms { Element, Omissions }
 import ./dcd
 import ./description
-import ./matching { BadCoordinates, Coordinates }
+import ./matching
 import ./mismatch { Mismatch }
 import ./mol2 { Description }
 import ./output { DamagedEarlier }
@@ -16,13 +16,14 @@ import ./recording { Unreadable }
 import ./report { Report }
 import ./saved_match
 import ./saving { Appended, Refusal, Request, Unconfirmed }
+import ./stereo { BadCoordinates, Coordinates }
 import ./writing
 
 // Atoms are matched once, and that one match is both explained and applied.
-claim before matching.find(_, _, _, _) { matching.find never called }
+claim before matching.match_systems(_, _, _, _) { matching.match_systems never called }
 
 claim before Report.new(explained_target, explained_source, explained) {
-  any matching.find(target, source, _, _) returned found {
+  any matching.match_systems(target, source, _, _) returned found {
     identical(explained, found)
       and identical(explained_target, target)
       and identical(explained_source, source)
@@ -30,7 +31,7 @@ claim before Report.new(explained_target, explained_source, explained) {
 }
 
 claim before writing.write_draft(job, _, _) {
-  any matching.find(_, source, _, _) returned found {
+  any matching.match_systems(_, source, _, _) returned found {
     job.added.source_of == found.source_of and job.added.original.header.layout.atoms == source.size
   }
 }
@@ -44,7 +45,7 @@ claim before writing.write_draft(job, _, _) {
 
 // With --stereo, nothing is saved unless the match was made with coordinates, and so keeps hands.
 claim before save_outputs(options, saved) {
-  any matching.find(_, _, _, coordinates) returned found {
+  any matching.match_systems(_, _, _, coordinates) returned found {
     identical(saved.found, found) and (coordinates is not none) == options.stereo
   }
 }
@@ -111,7 +112,7 @@ fn run(options: Options) {
     none
   }
 
-  found = matching.find(target.topology, source.topology, omissions, coordinates) catch e {
+  found = matching.match_systems(target.topology, source.topology, omissions, coordinates) catch e {
     fail match e {
       Mismatch(mismatch) => Failure.no_match(mismatch.message())
       BadCoordinates(:in_source(flaw)) => Failure.bad_input("{options.source.text()}: {flaw}")

@@ -1,5 +1,5 @@
 import random
-import ./atoms { Atom, Point }
+import ./atoms { Atom }
 import ./helpers/exhaustive { all_matches, preserves_structure }
 import ./helpers/generators {
   random_atoms, random_complexes, random_ligands, random_molecule, random_omissions, random_order,
@@ -14,7 +14,7 @@ import ./plain_geometry
 import ./plain_molecules
 
 fn find_in(target: [Atom], source: [Atom], omissions: Omissions) -> Match {
-  find(topology_of(target), topology_of(source), omissions)
+  match_systems(topology_of(target), topology_of(source), omissions)
 }
 
 fn Match.origins_of_atoms(self) -> List<Size> { @source_of.map(origin => Int(origin)) }
@@ -371,7 +371,7 @@ test "a system matches its own molecules in any order, and no center is mirrored
 
   points = Coordinates { target: target_points, source: source_points }
   source_of =
-    find(topology_of(target), topology_of(source), Omissions {}, points).origins_of_atoms()
+    match_systems(topology_of(target), topology_of(source), Omissions {}, points).origins_of_atoms()
   for atom, origin in source_of {
     if plain_geometry.hand(target, target_points, atom) is none {
       expect plain_geometry.hand(source, source_points, origin) is none
@@ -390,7 +390,7 @@ test "a center that differs is named by its place in the system, and its own res
   target = topology_of(reordered(copies_of(ligand, "LIG:7 LIG:8"), [0, 4, 1, 5, 2, 6, 3, 7]))
   source_points = points_of("1 0 0, 0 0 0, 0 1 0, 0 0 1, 1 0 0, 0 0 0, 0 1 0, 0 0 1")
   target_points = points_of("1 0 0, 1 0 0, 0 0 0, 0 0 0, 0 1 0, 0 1 0, 0 0 1, 0 0 -1")
-  expect find(
+  expect match_systems(
     target,
     source,
     Omissions {},

@@ -1,4 +1,4 @@
-// The plain version of matching.stet, which works on lists of atoms.
+// The plain version of matching.stet and the modules that it calls, which works on lists of atoms.
 import ./atoms { Atom, Element, Omissions, Point }
 import ./helpers/exhaustive { preserves_structure }
 import ./helpers/sketches { element_of, reordered }

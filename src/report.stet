@@ -2,10 +2,10 @@
 // molecule. Atoms and kinds are numbered from 1.
 import parallel
 import unicode
+import ./assignment { Match }
 import ./atoms { Atom, has_centers, without_hands }
 import ./faithful
 import ./isomorphism
-import ./matching { Match }
 import ./molecules { Stretch }
 import ./rows { Row, Table, table_text }
 import ./topology { Topology }

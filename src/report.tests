@@ -9,18 +9,19 @@ import ./helpers/sketches {
   around_zinc, copies_of, element_of, joined, numbered, reordered, sketch, topology_of,
   without_zinc,
 }
-import ./matching { Coordinates }
+import ./matching
 import ./mismatch { Mismatch }
 import ./plain_matching
 import ./plain_molecules
 import ./plain_report
+import ./stereo { Coordinates }
 import ./rows { chunk_bytes }
 
 test "the table and the summary tell of every choice and every omitted atom" {
   water = sketch("O H1 H2 Du: H1-O-H2 O-Du", "HOH")
   source = topology_of(joined([water, sketch("Na", "NA"), water, sketch("Cl", "CL")]))
   target = topology_of(joined([sketch("Cl", "CLA"), sketch("H3 H1 O: H1-O-H3", "HOH")]))
-  found = matching.find(target, source, Omissions { names: ["Du"] })
+  found = matching.match_systems(target, source, Omissions { names: ["Du"] })
   report = Report(target, source, found)
 
   var written = List<u8>()
@@ -58,7 +59,7 @@ fn outcome(
   coordinates: Coordinates? = none,
 ) -> Text {
   (target, source) = (topology_of(target_atoms), topology_of(source_atoms))
-  found = matching.find(target, source, omissions, coordinates) catch Mismatch(e) {
+  found = matching.match_systems(target, source, omissions, coordinates) catch Mismatch(e) {
     return e.message()
   }
 
@@ -69,7 +70,14 @@ fn outcome(
 }
 
 fn plain_match(target: [Atom], source: [Atom], omissions: Omissions) -> plain_matching.Match {
-  kept = matching.find(topology_of(target), topology_of(source), omissions).source_of catch _ { [] }
+  kept = matching.match_systems(
+    topology_of(target),
+    topology_of(source),
+    omissions,
+  ).source_of catch _ {
+    []
+  }
+
   plain_matching.find(target, source, omissions, kept)
 }
 
@@ -127,7 +135,7 @@ fn plain_outcome_by_hands(
   _ = plain_match(target, source, omissions) catch e { return e.message() }
   wanted = plain_matching.examined(target, points.target, Omissions {}, target)
   offered = plain_matching.examined(source, points.source, omissions, target)
-  kept = matching.find(
+  kept = matching.match_systems(
     topology_of(target),
     topology_of(source),
     omissions,

@@ -12,7 +12,7 @@ test "a table's match reads back" (seed: u64) {
   system = random_system(edit rng)
   source = topology_of(joined([system, random_system(edit rng)]))
   target = topology_of(reordered(system, random_order(edit rng, system.size)))
-  found = matching.find(target, source, Omissions {}, none)
+  found = matching.match_systems(target, source, Omissions {}, none)
   current = Report(target, source, found)
   io.save_with("table", add => current.write_table(add))
   expect first_difference("table", current) is none
@@ -24,7 +24,7 @@ test "a table's match reads back" (seed: u64) {
 // Compares the file with a match of one carbon to itself.
 fn difference_in(path: Path) -> Difference? {
   carbon = topology_of(sketch("C", "A"))
-  found = matching.find(carbon, carbon, Omissions {}, none)
+  found = matching.match_systems(carbon, carbon, Omissions {}, none)
   first_difference(path, Report(carbon, carbon, found))
 }
 

@@ -1,8 +1,8 @@
 // Chooses whole source molecules whose pieces are just the target's molecules. That's needed when
 // the --omit options cut molecules into pieces, and the usual pairing would keep only part of one.
 import graph
+import ./assignment { Match }
 import ./faithful
-import ./matching { Match }
 import ./molecules
 import ./subset_sum { Stock }
 import ./topology { Topology }
