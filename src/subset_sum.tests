@@ -47,7 +47,21 @@ test "numbers are found exactly when trying them all finds some" (seed: u64) {
   }
 }
 
-// A recording can only gain parts for as long as the same molecules are chosen.
+// How many copies are taken of four sorts, in which a piece can nearly always come from several.
+fn choice_for(wanted: [Int], copies: Int) -> List<Int>? {
+  sorts: List<List<Int>> = [[1, 0], [2, 1], [0, 1], [1, 2]]
+  solve(sorts.map(counts => stock_of(counts, copies)), by_kind(wanted))
+}
+
+// A recording can only gain parts for as long as the same molecules are chosen. So these answers
+// may not change, though others would do as well.
+test choice_for {
+  [3, 3], 5        => [1, 1, 2, 0]
+  [10, 7], 5       => [5, 1, 0, 3]
+  [7, 10], 9       => [3, 1, 5, 2]
+  [1000, 777], 600 => [344, 244, 197, 168]
+}
+
 test "reviews never change the answer" (seed: u64) {
   var rng = random.new(seed)
   stocks = random_stocks(edit rng, 5) + random_stocks(edit rng, 2) + random_stocks(edit rng, 2)
