@@ -3,12 +3,13 @@
 //
 // Suppose that a bundle could be taken in part. Starting from half of each, this goes as far as it
 // can toward what's wanted, by the simplex method. The prices are those of the limit that stops it.
+import ./bundle { Bundle }
 
 const tolerance = 1e-9
 const highest_price = 1 << 24
 
 // Returns a price for each kind.
-pub fn propose(bundles: [List<Int>], wanted: [Int]) -> List<Int> {
+pub fn propose(bundles: [Bundle], wanted: [Int]) -> List<Int> {
   var tableau = Tableau(bundles, wanted)
 
   // The method can go round in circles, so it gets many more steps than it usually takes.
@@ -35,12 +36,17 @@ type Tableau {
   limits: List<F64>,  // How far each value may be from 0
 }
 
-fn Tableau.new(bundles: [List<Int>], wanted: [Int]) -> Tableau {
+fn Tableau.new(bundles: [Bundle], wanted: [Int]) -> Tableau {
   (distance, kinds) = (bundles.size, wanted.size)
-  rows = List.filled_by(kinds, kind => {
-    counts = bundles.map(bundle => F64(bundle[kind]))
-    counts + [counts.sum() - 2.0 * F64(wanted[kind])] + one_at(kind, kinds)
-  })
+  var rows = List.filled(kinds, List.filled(bundles.size, 0.0))
+  for column, bundle in bundles {
+    for share in bundle.shares { rows[share.slot][column] = F64(share.count) }
+  }
+
+  for kind, edit row in rows {
+    row.push(row.sum() - 2.0 * F64(wanted[kind]))
+    row.append(one_at(kind, kinds))
+  }
 
   Tableau {
     rows,

@@ -4,22 +4,23 @@
 // the bundles that are worth something, so what's wanted can't be either. A membrane's ions, say,
 // can't bring all of its lipids without too many waters. Any prices give a true answer, and better
 // ones only show more.
+import ./bundle { Bundle }
 import ./prices
 
-// Each bundle has a count for each kind. False only means that this found no reason.
-pub fn rules_out(take bundles: List<List<Int>>, take wanted: List<Int>) -> Bool {
+// `wanted` has a count for each slot. False only means that this found no reason.
+pub fn rules_out(take bundles: List<Bundle>, take wanted: List<Int>) -> Bool {
   loop {
     price_of = prices.propose(bundles, wanted)
-    to_spare = bundles.sum(bundle => max(worth(bundle, price_of), 0)) - worth(wanted, price_of)
+    to_spare = bundles.sum(bundle => max(bundle.worth(price_of), 0)) - worth(wanted, price_of)
     if to_spare < 0 { return true }
 
     // A bundle is settled if to choose otherwise would lose more than there is to spare.
     for bundle in bundles {
-      if worth(bundle, price_of) > to_spare { add(edit wanted, -1, bundle) }
+      if bundle.worth(price_of) > to_spare { bundle.subtract_from(edit wanted) }
     }
 
     before = bundles.size
-    bundles.retain(bundle => worth(bundle, price_of).abs() <= to_spare)
+    bundles.retain(bundle => bundle.worth(price_of).abs() <= to_spare)
     for trifle in [to_spare, to_spare / 64] {
       if not may_afford(bundles, wanted, price_of, to_spare, trifle) { return true }
     }
@@ -34,10 +35,6 @@ fn worth(counts: [Int], price_of: [Int]) -> Int {
   total
 }
 
-fn add(edit counts: [Int], times: Int, others: [Int]) {
-  for kind, edit count in counts { count += times * others[kind] }
-}
-
 // Beyond this many, it's quicker to leave the question to the search.
 const max_remainders = 100
 
@@ -45,7 +42,7 @@ const max_remainders = 100
 // much. This supposes that any multiples are to be had of those whose worth is within `trifle` of
 // 0, and tries the others both ways.
 fn may_afford(
-  bundles: [List<Int>],
+  bundles: [Bundle],
   wanted: [Int],
   price_of: [Int],
   to_spare: Int,
@@ -53,18 +50,18 @@ fn may_afford(
 ) -> Bool {
   var multiples = Multiples(wanted.size), missing = copy wanted
   for bundle in bundles {
-    value = worth(bundle, price_of)
+    value = bundle.worth(price_of)
     if value.abs() <= trifle { multiples.include(bundle) }
-    if value > trifle { add(edit missing, -1, bundle) }
+    if value > trifle { bundle.subtract_from(edit missing) }
   }
 
   var least_loss = Map.of_pairs([(multiples.remainder(missing), 0)])
   for bundle in bundles {
-    value = worth(bundle, price_of)
+    value = bundle.worth(price_of)
     if value.abs() <= trifle { continue }
     for remainder, loss in least_loss.filter((_, loss) => loss + value.abs() <= to_spare) {
       var changed = copy remainder
-      add(edit changed, value.sign(), bundle)
+      bundle.add_to(edit changed, value.sign())
       edit least = least_loss.get_or_insert(multiples.remainder(changed), to_spare)
       least = min(least, loss + value.abs())
     }
@@ -92,8 +89,9 @@ fn Multiples.new(kinds: Size) -> Multiples {
   }
 }
 
-fn Multiples.include(edit self, bundle: [Int]) {
-  var rest = bundle.map(count => count.floor_mod(modulus))
+fn Multiples.include(edit self, bundle: Bundle) {
+  var rest = List<Int>.filled(@rows.size, 0)
+  for share in bundle.shares { rest[share.slot] = share.count.floor_mod(modulus) }
   for kind, edit row in @rows {
     // This is Euclid's algorithm, on their counts of this kind.
     while rest[kind] != 0 {

@@ -1,4 +1,15 @@
 import random
+import ./bundle { Share }
+
+// Takes each bundle as a count for every slot.
+fn is_ruled_out(bundles: [List<Int>], wanted: [Int]) -> Bool {
+  rules_out(bundles.map(bundle_of), wanted)
+}
+
+fn bundle_of(counts: List<Int>) -> Bundle {
+  shares = List.filled_by(counts.size, slot => Share { slot, count: counts[slot] })
+  Bundle { stock: 0, copies: 1, shares: shares.filter(share => share.count > 0) }
+}
 
 test "nothing is ruled out that some choice of the bundles has" (seed: u64) {
   var rng = random.new(seed)
@@ -13,15 +24,17 @@ test "nothing is ruled out that some choice of the bundles has" (seed: u64) {
     price_of = List.filled_by(kinds, _ => rng.below(7) - 3)
     var wanted = List<Int>.filled(kinds, 0)
     for bundle in bundles {
-      if (worth(bundle, price_of) > 0) != (rng.below(6) == 0) { add(edit wanted, 1, bundle) }
+      if (worth(bundle, price_of) > 0) != (rng.below(6) == 0) {
+        bundle_of(bundle).add_to(edit wanted)
+      }
     }
 
-    expect not rules_out(bundles, wanted)
+    expect not is_ruled_out(bundles, wanted)
   }
 }
 
 // Each bundle has some lipids and some waters.
-test rules_out {
+test is_ruled_out {
   [[4, 1], [4, 2], [3, 3], [0, 1]], [8, 4]                                   => false
   // Eight lipids bring at least three waters.
   [[4, 1], [4, 2], [3, 3], [0, 1]], [8, 2]                                   => true

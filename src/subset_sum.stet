@@ -8,6 +8,7 @@
 // With many sorts there are still too many, and a wrong choice may only show much later. So a
 // search that keeps going back reviews its earliest choices. That changes how soon it ends, but not
 // its answer.
+import ./bundle { Bundle, Share }
 import ./shortfall
 
 // Copies of a molecule. Each has the same pieces, which `pieces` counts by their kinds.
@@ -24,24 +25,7 @@ pub fn Stock.usable_copies(self, wanted: Map<Size, Int>) -> Int {
 // `wanted` has an entry for each kind of piece that a stock has. `patience` is how often to go back
 // before each review.
 pub fn solve(stocks: [Stock], wanted: Map<Size, Int>, patience: Int? = none) -> List<Int>? {
-  var bundles = tie_bundles(stocks, wanted), supply = List.filled(wanted.size, Supply {})
-  for edit bundle in reverse bundles {
-    for kind, each_has in stocks[bundle.stock].pieces {
-      slot = wanted.position(kind) else panic("every kind has an entry")
-      count = each_has * bundle.copies
-      bundle.shares.push(Share { slot, count, later: supply[slot] })
-      supply[slot] = Supply {
-        total: supply[slot].total + count,
-        step: supply[slot].step.gcd(count),
-      }
-    }
-  }
-
-  counts = wanted.values()
-  for slot, count in counts {
-    if not supply[slot].may_give(count) { return none }
-  }
-
+  (bundles, counts) = (tie_bundles(stocks, wanted), wanted.values())
   var taken = List<Int>.filled(stocks.size, 0)
 
   // The default grows with the cost of a review, so that fruitless ones can't slow a search much.
@@ -52,17 +36,27 @@ pub fn solve(stocks: [Stock], wanted: Map<Size, Int>, patience: Int? = none) -> 
   taken
 }
 
-type Bundle { stock: Size, copies: Int, shares: List<Share> = [] }
-
-// A bundle's pieces of one kind, and those of all the bundles after it. `slot` is the kind's place
-// among those that are wanted.
-type Share { slot: Size, count: Int, later: Supply }
-
 // The pieces of one kind in some bundles, each of which has a multiple of `step`.
 type Supply { total: Int = 0, step: Int = 0 }
 
 fn Supply.may_give(self, count: Int) -> Bool {
   count == 0 or (0 < count <= @total and count % @step == 0)
+}
+
+// Returns the supply of each slot in all the bundles. Then for each bundle, its own slots with
+// their supplies in the bundles after it.
+fn list_supplies(bundles: [Bundle], slots: Size) -> (List<Supply>, List<List<(Size, Supply)>>) {
+  var in_all = List.filled(slots, Supply {}), later = List<List<(Size, Supply)>>()
+  for bundle in reverse bundles {
+    later.push(bundle.shares.map(share => (share.slot, in_all[share.slot])))
+    for share in bundle.shares {
+      Supply { total, step } = in_all[share.slot]
+      in_all[share.slot] = Supply { total: total + share.count, step: step.gcd(share.count) }
+    }
+  }
+
+  later.reverse()
+  (in_all, later)
 }
 
 // Each stock gets one or two bundles of each size, so that any number of its copies can be taken.
@@ -71,7 +65,7 @@ fn tie_bundles(stocks: [Stock], wanted: Map<Size, Int>) -> List<Bundle> {
   for index, stock in stocks {
     var untied = stock.usable_copies(wanted), size = 1
     while untied > 0 {
-      bundles.push(Bundle { stock: index, copies: size })
+      bundles.push(Bundle { stock: index, copies: size, shares: stock.shares(size, wanted) })
       untied -= size
       if untied % (2 * size) == 0 { size *= 2 }
     }
@@ -81,21 +75,34 @@ fn tie_bundles(stocks: [Stock], wanted: Map<Size, Int>) -> List<Bundle> {
   bundles
 }
 
+fn Stock.shares(self, copies: Int, wanted: Map<Size, Int>) -> List<Share> {
+  @pieces.map((kind, count) => Share {
+    slot: wanted.position(kind) else panic("every kind has an entry"),
+    count: count * copies,
+  })
+}
+
 // Returns whether each bundle is taken. It takes each if it can, and goes back when that leads
 // nowhere. That's a loop, since there may be more bundles than a stack has room for.
 fn decide(bundles: [Bundle], take wanted: List<Int>, patience: Int) -> List<Bool>? {
+  (in_all, later) = list_supplies(bundles, wanted.size)
+  for slot, count in wanted {
+    if not in_all[slot].may_give(count) { return none }
+  }
+
   var decided = List<Bool>()
   var dead_ends = List.filled(bundles.size + 1, Set<List<Int>>())  // By the number decided
   var reviewed: Size = 0  // Fewer decisions than this weren't ruled out.
   var setbacks = 0
   while decided.size < bundles.size {
-    for share in bundles[decided.size].shares { wanted[share.slot] -= share.count }
+    bundles[decided.size].subtract_from(edit wanted)
     decided.push(true)
-    while not bundles[decided.size - 1].may_leave(wanted) or dead_ends[decided.size].has(wanted) {
+    while not later[decided.size - 1].all(((slot, supply)) => supply.may_give(wanted[slot]))
+        or dead_ends[decided.size].has(wanted) {
       if setbacks >= patience and reviewed < decided.size {
         setbacks = 0
         earlier = undone(bundles[reviewed..], decided[reviewed..], wanted)
-        if shortfall.rules_out(bundles[reviewed..].map(one => one.counts(wanted.size)), earlier) {
+        if shortfall.rules_out(bundles[reviewed..], earlier) {
           wanted = earlier
           decided.truncate(reviewed)
           dead_ends[reviewed].add(wanted)
@@ -110,7 +117,7 @@ fn decide(bundles: [Bundle], take wanted: List<Int>, patience: Int) -> List<Bool
         setbacks += 1
       }
 
-      for share in bundles[decided.size].shares { wanted[share.slot] += share.count }
+      bundles[decided.size].add_to(edit wanted)
       decided.push(false)
       reviewed = min(reviewed, decided.size)
     }
@@ -122,20 +129,8 @@ fn decide(bundles: [Bundle], take wanted: List<Int>, patience: Int) -> List<Bool
 // What was wanted before these decisions.
 fn undone(bundles: [Bundle], decided: [Bool], take wanted: List<Int>) -> List<Int> {
   for n, is_taken in decided {
-    if not is_taken { continue }
-    for share in bundles[n].shares { wanted[share.slot] += share.count }
+    if is_taken { bundles[n].add_to(edit wanted) }
   }
 
   wanted
-}
-
-fn Bundle.counts(self, kinds: Size) -> List<Int> {
-  var counts = List<Int>.filled(kinds, 0)
-  for share in @shares { counts[share.slot] = share.count }
-  counts
-}
-
-// Whether the later bundles might give what's still wanted of this one's kinds.
-fn Bundle.may_leave(self, wanted: [Int]) -> Bool {
-  @shares.all(share => share.later.may_give(wanted[share.slot]))
 }
