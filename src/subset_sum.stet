@@ -85,52 +85,82 @@ fn Stock.shares(self, copies: Int, wanted: Map<Size, Int>) -> List<Share> {
 // Returns whether each bundle is taken. It takes each if it can, and goes back when that leads
 // nowhere. That's a loop, since there may be more bundles than a stack has room for.
 fn decide(bundles: [Bundle], take wanted: List<Int>, patience: Int) -> List<Bool>? {
+  var search = try Search.begin(bundles, wanted)
+  while search.decided.size < bundles.size {
+    search.take_next()
+    while search.is_stuck() {
+      if search.setbacks >= patience { search.review() }
+      if not search.go_back() { return none }
+    }
+  }
+
+  take search.decided
+}
+
+type Search {
+  bundles: [Bundle],
+  later: List<List<(Size, Supply)>>,  // What the bundles after each one have of its slots
+  wanted: List<Int>,                  // What the undecided bundles have to give
+  decided: List<Bool> = [],           // Whether each of the first bundles is taken
+  dead_ends: List<Set<List<Int>>>,    // What's been wanted in vain, by the number decided
+  reviewed: Size = 0,                 // Fewer decisions than this weren't ruled out.
+  setbacks: Int = 0,                  // The dead ends since the last review
+}
+
+// Returns none if the supplies already show that no choice will do.
+fn Search.begin(bundles: [Bundle], take wanted: List<Int>) -> Search? {
   (in_all, later) = list_supplies(bundles, wanted.size)
   for slot, count in wanted {
     if not in_all[slot].may_give(count) { return none }
   }
 
-  var decided = List<Bool>()
-  var dead_ends = List.filled(bundles.size + 1, Set<List<Int>>())  // By the number decided
-  var reviewed: Size = 0  // Fewer decisions than this weren't ruled out.
-  var setbacks = 0
-  while decided.size < bundles.size {
-    bundles[decided.size].subtract_from(edit wanted)
-    decided.push(true)
-    while not later[decided.size - 1].all(((slot, supply)) => supply.may_give(wanted[slot]))
-        or dead_ends[decided.size].has(wanted) {
-      if setbacks >= patience and reviewed < decided.size {
-        setbacks = 0
-        earlier = undone(bundles[reviewed..], decided[reviewed..], wanted)
-        if shortfall.rules_out(bundles[reviewed..], earlier) {
-          wanted = earlier
-          decided.truncate(reviewed)
-          dead_ends[reviewed].add(wanted)
-        } else {
-          reviewed += 1
-        }
-      }
-
-      // Leave the last one that was taken. Those after it have been tried both ways.
-      while not (try decided.pop()) {
-        dead_ends[decided.size].add(wanted)
-        setbacks += 1
-      }
-
-      bundles[decided.size].add_to(edit wanted)
-      decided.push(false)
-      reviewed = min(reviewed, decided.size)
-    }
-  }
-
-  decided
+  Search { bundles, later, wanted, dead_ends: List.filled(bundles.size + 1, Set<List<Int>>()) }
 }
 
-// What was wanted before these decisions.
-fn undone(bundles: [Bundle], decided: [Bool], take wanted: List<Int>) -> List<Int> {
-  for n, is_taken in decided {
-    if is_taken { bundles[n].add_to(edit wanted) }
+fn Search.take_next(edit self) {
+  @bundles[@decided.size].subtract_from(edit @wanted)
+  @decided.push(true)
+}
+
+// Whether it's plain that the latest decision leads nowhere.
+fn Search.is_stuck(self) -> Bool {
+  @later[@decided.size - 1].any(((slot, supply)) => not supply.may_give(@wanted[slot]))
+    or @dead_ends[@decided.size].has(@wanted)
+}
+
+// Leaves the last bundle that was taken, since those after it have been tried both ways. Returns
+// false if there's none.
+fn Search.go_back(edit self) -> Bool {
+  loop {
+    was_taken = @decided.pop() else return false
+    if was_taken { break }
+    @dead_ends[@decided.size].add(@wanted)
+    @setbacks += 1
   }
 
-  wanted
+  @bundles[@decided.size].add_to(edit @wanted)
+  @decided.push(false)
+  @reviewed = min(@reviewed, @decided.size)
+  true
+}
+
+// Asks whether the search was already lost after its first `reviewed` decisions. If so, it drops
+// all those since, so that `go_back` changes an earlier one. If not, the next review takes in one
+// more decision.
+fn Search.review(edit self) {
+  if @reviewed >= @decided.size { return }
+  @setbacks = 0
+
+  var wanted_then = copy @wanted
+  for n in @reviewed..@decided.size {
+    if @decided[n] { @bundles[n].add_to(edit wanted_then) }
+  }
+
+  if shortfall.rules_out(@bundles[@reviewed..], wanted_then) {
+    @wanted = wanted_then
+    @decided.truncate(@reviewed)
+    @dead_ends[@reviewed].add(@wanted)
+  } else {
+    @reviewed += 1
+  }
 }
