@@ -36,6 +36,12 @@ type Tableau {
   limits: List<F64>,  // How far each value may be from 0
 }
 
+// The way has to go on past what's wanted, since a limit that's just beyond it leaves little to
+// spare, and so has prices that settle many bundles. But it needs an end, since no bundle would
+// ever stop it if what's wanted is just half of each. Any distance above 1 would do. If this one is
+// reached, there's too much to spare for prices to help, and they all come out as 0.
+const max_distance = 2.0
+
 fn Tableau.new(bundles: [Bundle], wanted: [Int]) -> Tableau {
   (distance, kinds) = (bundles.size, wanted.size)
   var rows = List.filled(kinds, List.filled(bundles.size, 0.0))
@@ -43,6 +49,7 @@ fn Tableau.new(bundles: [Bundle], wanted: [Int]) -> Tableau {
     for share in bundle.shares { rows[share.slot][column] = F64(share.count) }
   }
 
+  // A bundle spans 2 from left to taken, so what's wanted is doubled too.
   for kind, edit row in rows {
     row.push(row.sum() - 2.0 * F64(wanted[kind]))
     row.append(one_at(kind, kinds))
@@ -53,7 +60,7 @@ fn Tableau.new(bundles: [Bundle], wanted: [Int]) -> Tableau {
     solved: List.filled_by(kinds, kind => distance + 1 + kind),
     gains: one_at(distance, distance + 1 + kinds),
     values: List.filled(distance + 1 + kinds, 0.0),
-    limits: List.filled(distance, 1.0) + [2.0] + List.filled(kinds, 0.0),
+    limits: List.filled(distance, 1.0) + [max_distance] + List.filled(kinds, 0.0),
   }
 }
 

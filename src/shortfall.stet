@@ -21,8 +21,8 @@ pub fn rules_out(take bundles: List<Bundle>, take wanted: List<Int>) -> Bool {
 
     before = bundles.size
     bundles.retain(bundle => bundle.worth(price_of).abs() <= to_spare)
-    for trifle in [to_spare, to_spare / 64] {
-      if not may_afford(bundles, wanted, price_of, to_spare, trifle) { return true }
+    for trifle in trifles(to_spare) {
+      if rules_out_by_remainders(bundles, wanted, price_of, to_spare, trifle) { return true }
     }
 
     if bundles.size == before { return false }
@@ -35,13 +35,21 @@ fn worth(counts: [Int], price_of: [Int]) -> Int {
   total
 }
 
+// Any trifle gives a true answer, so these only affect the speed. The first leaves no bundle to
+// try, which is quick and can't run into `max_remainders`. The second has every bundle tried that
+// would lose a real share of what there is to spare, and so can show more. It isn't 0, since the
+// prices are rounded, and bundles that should be worth nothing come out only near it. Any small
+// fraction would do for that.
+fn trifles(to_spare: Int) -> [Int; 2] { [to_spare, to_spare / 64] }
+
 // Beyond this many, it's quicker to leave the question to the search.
 const max_remainders = 100
 
+// Whether every choice that leaves the right remainders would lose more than there is to spare.
 // Bundles of four lipids each can't give 450, and one that makes up the difference may lose too
 // much. This supposes that any multiples are to be had of those whose worth is within `trifle` of
 // 0, and tries the others both ways.
-fn may_afford(
+fn rules_out_by_remainders(
   bundles: [Bundle],
   wanted: [Int],
   price_of: [Int],
@@ -66,10 +74,10 @@ fn may_afford(
       least = min(least, loss + value.abs())
     }
 
-    if least_loss.size > max_remainders { return true }
+    if least_loss.size > max_remainders { return false }
   }
 
-  least_loss.has(List.filled(wanted.size, 0))
+  not least_loss.has(List.filled(wanted.size, 0))
 }
 
 // Counts are kept small by this. Any would give a true answer, and every number to 16 divides it.
