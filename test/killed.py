@@ -1,31 +1,13 @@
 #!/usr/bin/env python3
-"""Kills the built program, $PROGRAM, partway through a conversion, and looks at all that it left in
-the output's folder. It runs in an empty folder."""
+"""A run that's killed partway leaves nothing that looks like a recording unless it's whole, and the
+next run clears up."""
 import filecmp
 import os
 import signal
-import struct
-import subprocess
+
+from common import run, start, write_dcd, write_mol2
 
 ATOMS, FRAMES = 5000, 4000
-
-
-def record(body):
-    return struct.pack("<i", len(body)) + body + struct.pack("<i", len(body))
-
-
-with open("ions.mol2", "w") as description:
-    description.write(f"@<TRIPOS>MOLECULE\nions\n{ATOMS} 0\n@<TRIPOS>ATOM\n")
-    description.writelines(f"{n + 1} NA 0 0 0 Na {n + 1} NA\n" for n in range(ATOMS))
-with open("in.dcd", "wb") as recording:
-    recording.write(record(b"CORD" + struct.pack("<20i", FRAMES, *[0] * 18, 24)))
-    recording.write(record(struct.pack("<i", 0)) + record(struct.pack("<i", ATOMS)))
-    recording.writelines([record(b"\x3f" * 4 * ATOMS)] * 3 * FRAMES)
-
-
-def command(folder):
-    return [os.environ["PROGRAM"], "ions.mol2", "ions.mol2", "--table", "match.tsv",
-            "--in", "in.dcd", "--out", f"{folder}/out.dcd"]
 
 
 def files_in(folder):
@@ -42,7 +24,7 @@ def first_bytes(path):
 
 def kill_partway(folder):
     """Returns whether an unfinished file was left. On a busy machine the run may finish first."""
-    child = subprocess.Popen(command(folder), stdout=subprocess.DEVNULL)
+    child = start("--in", "in.dcd", "--out", f"{folder}/out.dcd")
     while child.poll() is None and not any(any(first_bytes(path)) for path in files_in(folder)):
         pass
     child.kill()
@@ -58,6 +40,10 @@ def kill_partway(folder):
     return bool(unfinished)
 
 
+for description in ["source.mol2", "target.mol2"]:
+    write_mol2(description, [("NA", "Na", "NA", n + 1) for n in range(ATOMS)])
+write_dcd("in.dcd", ATOMS, [[b"\x3f" * 4 * ATOMS] * 3] * FRAMES)
+
 for folder, name in [("plain", "out.dcd"), ("link", "linked.dcd")]:
     os.mkdir(folder)
     if name != "out.dcd":
@@ -65,7 +51,7 @@ for folder, name in [("plain", "out.dcd"), ("link", "linked.dcd")]:
     assert any(kill_partway(folder) for _ in range(20)), "every run finished before it was killed"
 
     # The next run clears up.
-    subprocess.run(command(folder), stdout=subprocess.DEVNULL, check=True)
+    run("--in", "in.dcd", "--out", f"{folder}/out.dcd")
     assert files_in(folder) == [f"{folder}/{name}"], files_in(folder)
     assert filecmp.cmp(f"{folder}/{name}", "in.dcd", False)
     os.remove(f"{folder}/{name}")
