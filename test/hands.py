@@ -1,13 +1,11 @@
 #!/usr/bin/env python3
-"""Runs the built program, $PROGRAM, with --stereo on a membrane of a million atoms, and on
-thousands of stereoisomers. It runs in an empty folder. An argument sets the number of frames."""
-import os
+"""With --stereo, every center keeps its hand in a membrane of a million atoms, and among thousands
+of stereoisomers. An argument sets the number of frames."""
 import random
-import struct
-import subprocess
 import sys
-import time
 from array import array
+
+from common import is_dcd, read_table, run, write_dcd, write_mol2
 
 FRAMES = int(sys.argv[1]) if len(sys.argv) > 1 else 2
 DIRECTIONS = [(0.8, 0.8, 0.8), (0.8, -0.8, -0.8), (-0.8, 0.8, -0.8), (-0.8, -0.8, 0.8)]
@@ -50,7 +48,7 @@ class Molecule:
                 points[child] = [a + b for a, b in zip(points[atom], step)]
                 if self.children[child]:
                     frame = [step, *(other for other in frames[atom] if other != step)]
-                    frame = [tuple(-part for part in other) for other in frame]
+                    frame = [tuple(-length for length in other) for other in frame]
                     if volume(frame[1:]) < 0:
                         frame[2], frame[3] = frame[3], frame[2]
                     frames[child] = frame
@@ -110,34 +108,26 @@ def polymer(units):
     return made
 
 
-def write_mol2(path, copies):
+def write_system(path, copies):
     """Takes each copy's molecule and mirrored atoms, and returns the points and the neighbors."""
-    points, neighbors, lines, bonds, residues = [], [], [], [], 1
+    atoms, bonds, points, residues = [], [], [], 1
     for molecule, mirrored in copies:
-        first = len(points)
+        bonds += [(len(atoms) + atom, len(atoms) + child)
+                  for atom, children in enumerate(molecule.children) for child in children]
+        atoms += [(*labels, residues + number) for *labels, number in molecule.atoms]
         points += molecule.place(mirrored)
-        neighbors += [[] for _ in molecule.atoms]
-        for atom, (name, element, residue, number) in enumerate(molecule.atoms, first):
-            place = "%.3f %.3f %.3f" % tuple(points[atom])
-            lines.append(f"{atom + 1} {name} {place} {element} {residues + number} {residue}\n")
-            for child in molecule.children[atom - first]:
-                bonds.append(f"{len(bonds) + 1} {atom + 1} {first + child + 1} 1\n")
-                neighbors[atom].append(first + child)
-                neighbors[first + child].append(atom)
         residues += 1 + molecule.atoms[-1][3]
-    with open(path, "w") as file:
-        file.write(f"@<TRIPOS>MOLECULE\nhands\n{len(lines)} {len(bonds)}\n@<TRIPOS>ATOM\n")
-        file.writelines([*lines, "@<TRIPOS>BOND\n", *bonds])
+    write_mol2(path, atoms, bonds, points)
+
+    neighbors = [[] for _ in atoms]
+    for a, b in bonds:
+        neighbors[a].append(b)
+        neighbors[b].append(a)
     return points, neighbors
 
 
-def run(what, *options):
-    start = time.time()
-    result = subprocess.run(
-        [os.environ["PROGRAM"], "source.mol2", "target.mol2", "--table", "match.tsv", "--stereo",
-         *options], capture_output=True, text=True, timeout=30)
-    print(f"{what}: {time.time() - start:.1f} s")
-    return result
+def run_stereo(*options, exit_code=0):
+    return run("--stereo", *options, exit_code=exit_code, timeout=30)
 
 
 def is_right_handed(points, corners):
@@ -147,10 +137,8 @@ def is_right_handed(points, corners):
 
 def check_hands(result, target, source):
     """Returns each target atom's source atom."""
-    assert result.returncode == 0, result.stderr
     (points, neighbors), (source_points, _) = target, source
-    with open("match.tsv") as table:
-        source_of = [int(row.split("\t")[3]) - 1 for row in list(table)[1:len(points) + 1]]
+    source_of, _ = read_table()
     centers = [corners for corners in neighbors if len(corners) == 4]
     assert f"Centers kept: {len(centers)}. " in result.stdout
     for corners in centers:
@@ -159,45 +147,32 @@ def check_hands(result, target, source):
     return source_of
 
 
-def record(body):
-    return struct.pack("<i", len(body)) + body + struct.pack("<i", len(body))
-
-
-def dcd_pieces(axis):
-    yield record(b"CORD" + struct.pack("<20i", FRAMES, *[0] * 18, 24))
-    yield record(struct.pack("<i", 0)) + record(struct.pack("<i", len(axis)))
-    yield from [record(axis.tobytes())] * (3 * FRAMES)
-
-
 # Every lipid names its hydrogens in its own way, so no two have the same shuffle.
 chain = protein(3000)
 solutes = [(chain, ())] + [(lipid(), ())] * 3000
-source = write_mol2("source.mol2", solutes + [(water(), ())] * 190_000)
-target = write_mol2("target.mol2", solutes[::-1])
+source = write_system("source.mol2", solutes + [(water(), ())] * 190_000)
+target = write_system("target.mol2", solutes[::-1])
 axis = array("I", rng.randbytes(4 * len(source[0])))
-with open("source.dcd", "wb") as recording:
-    recording.writelines(dcd_pieces(axis))
-source_of = check_hands(run("membrane", "--in", "source.dcd", "--out", "out.dcd"), target, source)
-with open("out.dcd", "rb") as converted:
-    for piece in dcd_pieces(array("I", [axis[atom] for atom in source_of])):
-        assert converted.read(len(piece)) == piece
-    assert converted.read() == b""
+write_dcd("source.dcd", len(axis), [[axis.tobytes()] * 3] * FRAMES)
+source_of = check_hands(run_stereo("--in", "source.dcd", "--out", "out.dcd"), target, source)
+converted = array("I", [axis[atom] for atom in source_of])
+assert is_dcd("out.dcd", len(converted), [[converted.tobytes()] * 3] * FRAMES)
 
+# One mirrored alpha carbon in a whole protein is the atom that's named.
 alpha = sorted(chain.stereocenters)[1500]
-write_mol2("target.mol2", [(chain, {alpha})])
-refusal = run("one mirrored alpha carbon")
+write_system("target.mol2", [(chain, {alpha})])
+refusal = run_stereo(exit_code=1)
 _, _, residue, number = chain.atoms[alpha]
-assert refusal.returncode == 1
 assert refusal.stderr.endswith(f"target atom {alpha + 1} ({residue}:{number + 1} CA)\n")
 
 # Trying each of these atactic chains against all the others would take minutes.
 chain = polymer(24)
 isomers = [(chain, {atom for n, atom in enumerate(sorted(chain.stereocenters)) if pattern >> n & 1})
            for pattern in rng.sample(range(1 << 24), 3000)]
-source = write_mol2("source.mol2", isomers)
-target = write_mol2("target.mol2", isomers[::-1])
-source_of = check_hands(run("stereoisomers"), target, source)
+source = write_system("source.mol2", isomers)
+target = write_system("target.mol2", isomers[::-1])
+source_of = check_hands(run_stereo(), target, source)
 assert [atom // len(chain.atoms) for atom in source_of[::len(chain.atoms)]] == [*range(3000)][::-1]
 
-write_mol2("target.mol2", [(chain, ())])
-assert "only with other hands" in run("none of the stereoisomers").stderr
+write_system("target.mol2", [(chain, ())])
+assert "only with other hands" in run_stereo(exit_code=1).stderr

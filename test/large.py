@@ -1,14 +1,12 @@
 #!/usr/bin/env python3
-"""Converts a system of a million atoms with the built program, $PROGRAM, and checks its table and
-every coordinate. Then it adds the same frames again, with --append. It runs in an empty folder. An
-argument sets the number of frames."""
-import os
+"""A system of a million atoms is converted, and its table and every coordinate are checked. Then
+the same frames are added again, with --append. An argument sets the number of frames."""
 import random
 import struct
-import subprocess
 import sys
-import time
 from array import array
+
+from common import is_dcd, read_table, run, write_dcd, write_mol2
 
 FRAMES = int(sys.argv[1]) if len(sys.argv) > 1 else 6
 rng = random.Random(1)
@@ -85,80 +83,49 @@ def relisted(molecule):
     return made
 
 
-def write_mol2(path, parts):
-    """Returns the system's elements and bonds."""
-    elements, bonds, lines, residues = [], [], [], 1
-    for molecule, copies in parts:
+def write_system(path, molecules):
+    """Takes each molecule with its number of copies, and returns the elements and the bonds."""
+    atoms, bonds, residues = [], [], 1
+    for molecule, copies in molecules:
         for _ in range(copies):
-            first = len(elements)
-            bonds += [(first + a, first + b) for a, b in molecule.bonds]
-            for name, element, residue, number in molecule.atoms:
-                elements.append(element)
-                lines.append(f"{len(elements)} {name} 0 0 0 {element} {residues + number} {residue}\n")
+            bonds += [(len(atoms) + a, len(atoms) + b) for a, b in molecule.bonds]
+            atoms += [(*labels, residues + number) for *labels, number in molecule.atoms]
             residues += 1 + max(atom[3] for atom in molecule.atoms)
-    with open(path, "w") as file:
-        file.write(f"@<TRIPOS>MOLECULE\nlarge\n{len(elements)} {len(bonds)}\n@<TRIPOS>ATOM\n")
-        file.writelines(lines)
-        file.write("@<TRIPOS>BOND\n")
-        file.writelines(f"{n + 1} {a + 1} {b + 1} 1\n" for n, (a, b) in enumerate(bonds))
-    return elements, bonds
+    write_mol2(path, atoms, bonds)
+    return [element for _, element, _, _ in atoms], bonds
 
 
-def record(body):
-    return struct.pack("<i", len(body)) + body + struct.pack("<i", len(body))
+def frames_of(axes):
+    """Each frame has a unit cell of its own, and takes the next three of the axes."""
+    axes = [axis.tobytes() for axis in axes]
+    return [[struct.pack("<6d", *[frame] * 6),
+             *(axes[(3 * frame + n) % len(axes)] for n in range(3))]
+            for frame in range(FRAMES)]
 
 
-def dcd_pieces(axes, times=1):
-    """Yields a recording whose frames take their three axes from `axes` in turn."""
-    yield record(b"CORD" + struct.pack("<20i", times * FRAMES, *[0] * 9, 1, *[0] * 8, 24))
-    yield record(struct.pack("<i", 0)) + record(struct.pack("<i", len(axes[0])))
-    records = [record(axis.tobytes()) for axis in axes]
-    for frame in times * list(range(FRAMES)):
-        yield record(struct.pack("<6d", *[frame] * 6))
-        for axis in range(3):
-            yield records[(3 * frame + axis) % len(records)]
+def check(target, molecules):
+    elements, bonds = write_system(target, molecules)
+    run("--in", "source.dcd", "--out", "out.dcd", target=target)
 
-
-def convert(name, *options):
-    start = time.time()
-    subprocess.run([os.environ["PROGRAM"], "source.mol2", f"{name}.mol2", "--table", "match.tsv",
-                    "--in", "source.dcd", "--out", "out.dcd", *options], check=True)
-    print(name, *options, f"took {time.time() - start:.1f} s")
-
-
-def check_output(pieces):
-    with open("out.dcd", "rb") as converted:
-        for piece in pieces:
-            assert converted.read(len(piece)) == piece
-        assert converted.read() == b""
-
-
-def check(name, parts):
-    elements, bonds = write_mol2(f"{name}.mol2", parts)
-    convert(name)
-
-    with open("match.tsv") as table:
-        listed = [int(row.split("\t")[3]) - 1 for row in list(table)[1:]]
-    assert sorted(listed) == list(range(len(source_elements)))
-    source_of = listed[:len(elements)]
+    source_of, omitted = read_table()
+    assert sorted(source_of + omitted) == list(range(len(source_elements)))
     assert [source_elements[atom] for atom in source_of] == elements
     retained = set(source_of)
     assert {frozenset((source_of[a], source_of[b])) for a, b in bonds} == {
         frozenset(bond) for bond in source_bonds if not retained.isdisjoint(bond)}
 
-    converted_axes = [array("I", [axis[atom] for atom in source_of]) for axis in axes]
-    check_output(dcd_pieces(converted_axes))
-    convert(name, "--append")
-    check_output(dcd_pieces(converted_axes, times=2))
+    frames = frames_of([array("I", [axis[atom] for atom in source_of]) for axis in axes])
+    assert is_dcd("out.dcd", len(elements), frames, has_cell=True)
+    run("--in", "source.dcd", "--out", "out.dcd", "--append", target=target)
+    assert is_dcd("out.dcd", len(elements), frames * 2, has_cell=True)
 
 
 solutes = [(protein(3000), 1), (periodic_sheet(220), 1), (chain("LIP", "O", 1, 40), 500)]
 water, ions = (chain("HOH", "O", 2, 0), 270_000), (chain("NA", "Na", 0, 0), 600)
-source_elements, source_bonds = write_mol2("source.mol2", [*solutes, water, ions])
+source_elements, source_bonds = write_system("source.mol2", [*solutes, water, ions])
 axes = [array("I", rng.randbytes(4 * len(source_elements))) for _ in range(5)]
-with open("source.dcd", "wb") as recording:
-    recording.writelines(dcd_pieces(axes))
+write_dcd("source.dcd", len(source_elements), frames_of(axes), has_cell=True)
 
 wet = [(relisted(molecule), copies) for molecule, copies in [water, ions, *reversed(solutes)]]
-check("dry", wet[1:])
-check("wet", wet)
+check("dry.mol2", wet[1:])
+check("wet.mol2", wet)
