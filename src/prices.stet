@@ -9,7 +9,7 @@ const tolerance = 1e-9
 const highest_price = 1 << 24
 
 // Returns a price for each kind.
-pub fn propose(bundles: [Bundle], wanted: [Int]) -> List<Int> {
+pub fn propose(bundles: [read Bundle], wanted: [Int]) -> List<Int> {
   var tableau = Tableau(bundles, wanted)
 
   // The method can go round in circles, so it gets many more steps than it usually takes.
@@ -42,7 +42,7 @@ type Tableau {
 // reached, there's too much to spare for prices to help, and they all come out as 0.
 const max_distance = 2.0
 
-fn Tableau.new(bundles: [Bundle], wanted: [Int]) -> Tableau {
+fn Tableau.new(bundles: [read Bundle], wanted: [Int]) -> Tableau {
   (distance, kinds) = (bundles.size, wanted.size)
   var rows = List.filled(kinds, List.filled(bundles.size, 0.0))
   for column, bundle in bundles {

@@ -8,7 +8,10 @@ import ./bundle { Bundle }
 import ./prices
 
 // `wanted` has a count for each slot. False only means that this found no reason.
-pub fn rules_out(take bundles: List<Bundle>, take wanted: List<Int>) -> Bool {
+pub fn rules_out(undecided: [Bundle], take wanted: List<Int>) -> Bool {
+  var bundles = List<read Bundle>()
+  for bundle in undecided { bundles.push(bundle) }
+
   loop {
     price_of = prices.propose(bundles, wanted)
     to_spare = bundles.sum(bundle => max(bundle.worth(price_of), 0)) - worth(wanted, price_of)
@@ -50,7 +53,7 @@ const max_remainders = 100
 // much. This supposes that any multiples are to be had of those whose worth is within `trifle` of
 // 0, and tries the others both ways.
 fn rules_out_by_remainders(
-  bundles: [Bundle],
+  bundles: [read Bundle],
   wanted: [Int],
   price_of: [Int],
   to_spare: Int,
