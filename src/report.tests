@@ -216,10 +216,10 @@ test "the table's reasons are true, by trying every assignment" (seed: u64) {
   if offered.is_empty() { return }
   rng.shuffle(edit offered)
   var target = disturbed(edit rng, joined(offered[rng.below(offered.size)..]))
+  expect outcome(target, source, omissions) == plain_outcome(target, source, omissions)
 
   // A target that would lose a piece of a molecule gets no table, so that one is given every piece.
   _ = plain_match(target, source, omissions) catch :lost_piece(_, _) {
-    expect outcome(target, source, omissions) == plain_outcome(target, source, omissions)
     target = disturbed(edit rng, joined(offered))
   }
 
