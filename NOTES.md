@@ -39,7 +39,8 @@
 ### Matching
 - **Omitting.** The `--omit` options apply only to the source, and before matching. One that names
   no atom is harmless.
-- **Comparing residue names.** If every target copy of a kind has a namesake in the source, even one
+- **Comparing residue names.** Many programs end a name with its number, as in `GLC1`, and the table
+  always shows it as written. If every target copy of a kind has a namesake in the source, even one
   that another copy takes, its names are compared as written. Otherwise they lose their numbers, in
   each description where all of that kind's names end in their own residue number and have something
   before it. That's so even if it parts two namesakes. An atom with no bonds counts its own name
@@ -53,7 +54,7 @@
 - **Cut molecules.** The pieces that the `--omit` options leave are matched, and listed, as
   molecules. If the usual pairing loses no atom, it stands. Otherwise whole molecules are chosen,
   and those that it kept whole stay if others can make up the rest. The choice is the same on every
-  run and in every version, since recordings that have been begun depend on it. The other copies are
+  run and mustn't change, since recordings that have been begun depend on it. The other copies are
   passed over: they're never taken, but still count for the conditions of steps 1 and 3, and against
   `only_copy`, `residue_number` and `number_only`. If no choice will do, the refusal names the first
   atom that the usual pairing would lose.
@@ -61,7 +62,8 @@
   same residue name, such a match is used. All the names that only one of the two has count as one
   name. If no match keeps them all, they play no part. Among the interchangeable atoms that this
   leaves, one of the same name is preferred, then one at the same place in the molecule's residue
-  numbering, and then the first listed. Other atoms' names aren't used.
+  numbering, and then the first listed. Other atoms' names aren't used. Atoms that only residue
+  names tell apart are still listed as interchangeable.
 - **Centers.** With `--stereo`, a center is a C, N, P or S with just four bonds, or a C, P or S with
   just three, none to hydrogen, that isn't flat. Bonds are counted after the `--omit` options, and
   those to `LP` and `Du` count. The points one unit along each bond, and with three bonds the atom
@@ -82,8 +84,9 @@
 - **The header.** A converted recording keeps the original's byte order, title and settings. With
   `--append`, the existing one's number of steps isn't updated, and the part's time step isn't
   compared with its own.
-- **An existing `--out`.** With `--append`, every frame of it is checked, even if the part has none.
-  An empty file is refused, and so is a total of more frames than a header can count. A link that
+- **An existing `--out`.** With `--append`, every frame of it is checked, even if the part has none,
+  and frames that it doesn't declare are kept. An empty file is refused, and so is one that another
+  program replaces during the run, or a total of more frames than a header can count. A link that
   leads to nothing is an `--out` that doesn't exist yet.
 - **An existing table.** Its rows for the target are its lines that begin with a number, and it may
   not have more of them than the target has atoms. Other lines play no part, so the heading and the
@@ -93,9 +96,10 @@
   replaces another match can leave no table if it fails or is killed just then, and parts are
   refused until it's run again. If an output can't be written, and a recording or the table would be
   refused too, the exit code is 2.
-- **Two names for one file.** The outputs may not lead to one file, even if it doesn't exist yet,
-  and even as `OUT` and `out` on a disk that ignores case. If that only shows once the table is
-  saved, the table stays, and the run fails without a recording.
+- **Two names for one file.** An output may not lead to an input, or to the other output. That holds
+  through links, even if the file doesn't exist yet, and even as `OUT` and `out` on a disk that
+  ignores case. If that only shows once the table is saved, the table stays, and the run fails
+  without a recording.
 - **Taking turns.** A run waits for as long as another has one of its outputs, even one that's
   suspended, and says so on standard error after 10 s. It matches the descriptions first, and reads
   the recordings and the table only once it has its turn. Two hard links are separate outputs, since
